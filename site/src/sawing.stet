@@ -1,0 +1,111 @@
+// What a saw can do to a board. A Sawing changes only by `cut`, so its claims hold for any list of
+// cuts, whoever thought of them.
+import ./geometry { Direction, Rect, Span }
+
+// The width of the wood that the blade turns into sawdust.
+pub type Kerf = Int where 1 <= it <= 10, "The saw's kerf can be from 1 to 10 mm."
+
+// One pass of the saw. `blade` is the part of the piece's side that it takes out.
+pub data Cut { piece: Rect, direction: Direction, blade: Span }
+  where piece.divided_by(direction).contains(blade)
+
+// Returns the cut whose blade starts at `at`, or none if that would miss the piece. A blade that
+// hangs over the edge only shaves the piece.
+pub fn Cut.through(piece: Rect, direction: Direction, at: i32, kerf: Kerf) -> Cut? {
+  blade = try piece.divided_by(direction).between(at, Int(at) + kerf)
+  Cut { piece, direction, blade }
+}
+
+pub fn Cut.sawdust(self) -> Rect { @piece.band(@direction, @blade) }
+
+// The wood to the left of a crosscut, or on the far side of a rip.
+pub fn Cut.first_half(self) -> Rect? {
+  side = @piece.divided_by(@direction)
+  @piece.band(@direction, try side.between(side.from, @blade.from))
+}
+
+pub fn Cut.second_half(self) -> Rect? {
+  side = @piece.divided_by(@direction)
+  @piece.band(@direction, try side.between(@blade.to, side.to))
+}
+
+pub fn Cut.halves(self) -> List<Rect> {
+  var halves = List<Rect>()
+  if @first_half() is some(half) { halves.push(half) }
+  if @second_half() is some(half) { halves.push(half) }
+  halves
+}
+
+// The blade takes its whole width, unless some of it is off the piece.
+pub fn Cut.suits(self, kerf: Kerf) -> Bool {
+  side = @piece.divided_by(@direction)
+  is_at_edge = @blade.from == side.from or @blade.to == side.to
+  @blade.size() == kerf or (@blade.size() < kerf and is_at_edge)
+}
+
+// The sawdust goes from one edge of the piece to the opposite one.
+spec fn runs_right_across(cut: Cut) -> Bool {
+  dust = cut.sawdust()
+  cut.piece.contains(dust) and (dust.along == cut.piece.along or dust.across == cut.piece.across)
+}
+
+// Whether this piece is lying on the bench once these cuts have been made.
+spec fn is_in_hand(whole: Rect, cuts: [Cut], piece: Rect) -> Bool {
+  last = cuts.last() else return piece == whole
+  last.first_half() == some(piece)
+    or last.second_half() == some(piece)
+    or (piece != last.piece and is_in_hand(whole, cuts[..cuts.size - 1], piece))
+}
+
+pub spec fn are_apart(a: Rect, b: Rect, gap: Int) -> Bool {
+  a.along.to + gap <= b.along.from
+    or b.along.to + gap <= a.along.from
+    or a.across.to + gap <= b.across.from
+    or b.across.to + gap <= a.across.from
+}
+
+pub type Sawing {
+  pub readonly whole: Rect,
+  pub readonly kerf: Kerf,
+  pub readonly cuts: List<Cut>,
+  pub readonly pieces: List<Rect>,
+}
+  // Every cut runs right across a piece that the cuts before it have left in hand.
+  claim every i in 0..@cuts.size {
+    is_in_hand(@whole, @cuts[..i], @cuts[i].piece) and runs_right_across(@cuts[i])
+  }
+  claim every piece in @pieces { is_in_hand(@whole, @cuts, piece) and @whole.contains(piece) }
+  // There's room for the blade between any two pieces.
+  claim every cut in @cuts { cut.suits(@kerf) }
+  claim every j in 0..@pieces.size {
+    every i in 0..j { are_apart(@pieces[i], @pieces[j], @kerf) }
+  }
+  // Each of the board's cells is in just one piece or one cut's sawdust, so they add up.
+  claim every x: Int {
+    every y: Int {
+      @pieces.count(piece => piece.has(x, y)) + @cuts.count(cut => cut.sawdust().has(x, y))
+        == if @whole.has(x, y) { 1 } else { 0 }
+    }
+  }
+  claim @pieces.sum(piece => piece.cells()) + @cuts.sum(cut => cut.sawdust().cells())
+    == @whole.cells()
+
+pub data ImpossibleCut { cut: Cut }
+
+pub fn Sawing.new(whole: Rect, kerf: Kerf) -> Sawing {
+  claim result.whole == whole and result.kerf == kerf and result.cuts.is_empty()
+
+  Sawing { whole, kerf, cuts: [], pieces: [whole] }
+}
+
+pub fn Sawing.cut(edit self, cut: Cut) {
+  claim succeeds == ((old @pieces).has(cut.piece) and cut.suits(@kerf))
+  claim if fails { identical(self, old self) } else { @cuts == old @cuts + [cut] }
+  claim @whole == old @whole and @kerf == old @kerf
+
+  position = @pieces.find(cut.piece) else fail ImpossibleCut { cut }
+  if not cut.suits(@kerf) { fail ImpossibleCut { cut } }
+  _ = @pieces.remove(position)
+  @pieces.append(cut.halves())
+  @cuts.push(cut)
+}
