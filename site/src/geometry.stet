@@ -64,3 +64,7 @@ pub fn Rect.divided_by(self, direction: Direction) -> Span {
 pub fn Rect.band(self, direction: Direction, span: Span) -> Rect {
   if direction is :rip { Rect { ..self, across: span } } else { Rect { ..self, along: span } }
 }
+
+pub fn Rect.overlaps(self, other: Rect) -> Bool {
+  @along.overlaps(other.along) and @across.overlaps(other.across)
+}

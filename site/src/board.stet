@@ -1,0 +1,125 @@
+// A rough board, and the flaws that are painted on its two faces.
+import json { Json }
+import ./geometry { Rect, Span, longest_board }
+
+pub const widest_board = 600
+
+// Flaws are painted in squares of this many millimetres.
+pub const square_size = 10
+
+pub type BoardLength = Int where 100 <= it <= longest_board, "A board is 100 to 6000 mm long."
+pub type BoardWidth = Int where 20 <= it <= widest_board, "A board is 20 to 600 mm wide."
+pub type Column = Int where 0 <= it < longest_board / square_size
+pub type Row = Int where 0 <= it < widest_board / square_size
+
+pub table Face | label: Str {
+  top          | "Top face"
+  underside    | "Underside"
+}
+
+// These go from the mildest to the worst.
+pub table Flaw | label: Str {
+  sapwood      | "Sapwood"
+  knot         | "Knot"
+  split        | "Split"
+}
+
+// A square has the same place on both faces, as if the board were made of glass.
+pub data Square { column: Column, row: Row }
+
+pub Square is Json {
+  column as "x"
+  row as "y"
+}
+
+pub fn Square.rect(self) -> Rect {
+  claim every x: Int {
+    every y: Int {
+      result.has(x, y) == (x >= 0 and y >= 0 and x / 10 == @column and y / 10 == @row)
+    }
+  }
+
+  Rect.at(@column * square_size, @row * square_size, square_size, square_size)
+}
+
+pub type Flaws = Map<Square, Flaw>
+
+// Paint that's beyond the board's edges is kept, so that a mistyped size loses none of it.
+pub data Board {
+  key id: Int,
+  length: BoardLength,
+  width: BoardWidth,
+  top: Flaws = Map(),
+  underside: Flaws = Map(),
+}
+
+pub Board is Json
+
+pub fn Board.rect(self) -> Rect { Rect.at(0, 0, @length, @width) }
+
+pub fn Board.flaws(self, face: Face) -> read Flaws {
+  if face is :top { @top } else { @underside }
+}
+
+// What's painted on one of the board's cells.
+pub spec fn Board.flaw_at(self, face: Face, x: Int, y: Int) -> Flaw? {
+  column = try Column.of(x / square_size)
+  row = try Row.of(y / square_size)
+  @flaws(face).get(Square { column, row })
+}
+
+// Paints a square. A milder flaw never covers a worse one, or a sweep of sapwood along an edge
+// would wipe out the split that it crossed.
+pub fn paint(edit flaws: Flaws, square: Square, flaw: Flaw) {
+  claim flaws.get(square) is some(now) and Int(now) >= Int(flaw)
+  claim every painted, before in old flaws {
+    flaws.get(painted) is some(now) and Int(now) >= Int(before)
+  }
+
+  claim every other: Square {
+    other == square or flaws.get(other) == (old flaws).get(other)
+  }
+
+  if flaws.get(square) is some(before) and Int(before) >= Int(flaw) { return }
+  flaws[square] = flaw
+}
+
+// Whether one face of this rectangle is free of flaws that are as bad as `mildest`.
+fn Board.is_free_of(self, mildest: Flaw, face: Face, rect: Rect) -> Bool {
+  claim result == every x in rect.along.from..rect.along.to {
+    every y in rect.across.from..rect.across.to {
+      if @flaw_at(face, x, y) is some(flaw) { Int(flaw) < Int(mildest) }
+    }
+  }
+
+  for square, flaw in @flaws(face) {
+    if Int(flaw) >= Int(mildest) and square.rect().overlaps(rect) {
+      // This is a cell that the two have in common.
+      spec x = max(square.rect().along.from, rect.along.from)
+      spec y = max(square.rect().across.from, rect.across.from)
+      prove rect.has(x, y) and @flaw_at(face, x, y) == some(flaw)
+      return false
+    }
+  }
+
+  true
+}
+
+// A split goes through the board, so it counts whichever face it's painted on.
+pub fn Board.is_sound(self, rect: Rect) -> Bool {
+  claim result == every x in rect.along.from..rect.along.to {
+    every y in rect.across.from..rect.across.to {
+      @flaw_at(:top, x, y) != some(:split) and @flaw_at(:underside, x, y) != some(:split)
+    }
+  }
+
+  @is_free_of(:split, :top, rect) and @is_free_of(:split, :underside, rect)
+}
+
+pub fn Board.is_clear(self, face: Face, rect: Rect) -> Bool {
+  claim result == every x in rect.along.from..rect.along.to {
+    every y in rect.across.from..rect.across.to { @flaw_at(face, x, y) is none }
+  }
+
+  @is_free_of(:sapwood, face, rect)
+}
