@@ -1,0 +1,52 @@
+// What the joiner has, what he needs, and how his shop works.
+import json { Json }
+import ./board { Board, Face, widest_board }
+import ./geometry { Rect, longest_board }
+import ./sawing { Kerf }
+
+pub const most_boards = 12
+pub const most_parts = 40
+
+pub type PartLength = Int where 10 <= it <= longest_board, "A length is from 10 to 6000 mm."
+pub type PartWidth = Int where 10 <= it <= widest_board, "A width is from 10 to 600 mm."
+pub type Quantity = Int where 1 <= it <= 99, "A quantity is from 1 to 99."
+
+// Which of a part's faces will be seen once it's fitted.
+pub table Seen | label: Str {
+  both_faces   | "Both faces"
+  one_face     | "One face"
+  neither      | "Neither"
+}
+
+// A part can be turned over, so `show_face` says which side of the board goes outward.
+pub table Seen.shows(self, show_face: Face, face: Face) -> Bool {
+  :both_faces | _          | _          => true
+  :one_face   | :top       | :top       => true
+  :one_face   | :underside | :underside => true
+  _           | _          | _          => false
+}
+
+// The length goes with the grain, even if it's less than the width.
+pub data Part {
+  key id: Int,
+  name: Text,
+  length: PartLength,
+  width: PartWidth,
+  quantity: Quantity = 1,
+  seen: Seen = :one_face,
+}
+
+pub fn Part.cells(self) -> Int { @length * @width }
+
+pub data Shop {
+  kerf: Kerf = 3,
+  shortest_leftover: PartLength = 200,
+  narrowest_leftover: PartWidth = 25,
+}
+
+pub fn Shop.is_worth_keeping(self, rect: Rect) -> Bool {
+  rect.length() >= @shortest_leftover and rect.width() >= @narrowest_leftover
+}
+
+pub data Job { boards: List<Board>, parts: List<Part> = [], shop: Shop = Shop {} }
+pub Job is Json

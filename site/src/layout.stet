@@ -1,0 +1,133 @@
+// A marked board: the pieces that its cuts leave, and what each one is for.
+import ./board { Board, Face }
+import ./geometry { Rect }
+import ./job { Part, Shop }
+import ./sawing { Sawing }
+
+// What a leftover is good for.
+pub table Grade  | label: Str {
+  clear          | "Clear on both faces"
+  one_clear_face | "Clear on one face"
+  blemished      | "Blemished on both faces"
+  split          | "Has a split"
+}
+
+pub type Use = part(part: Part, show_face: Face) | leftover(Grade) | waste
+
+pub data Piece { rect: Rect, use: Use }
+
+// A proposal to take a part from this place on a board.
+pub data Placement { rect: Rect, part: Part, show_face: Face }
+
+pub data UnfitPlacement { placement: Placement }
+
+// The brief's rules for a part, cell by cell.
+spec fn keeps_the_rules(board: Board, rect: Rect, part: Part, show_face: Face) -> Bool {
+  rect.along.to - rect.along.from == part.length
+    and rect.across.to - rect.across.from == part.width
+    and every x in rect.along.from..rect.along.to {
+      every y in rect.across.from..rect.across.to {
+        board.flaw_at(:top, x, y) != some(:split)
+          and board.flaw_at(:underside, x, y) != some(:split)
+          and match part.seen {
+            :both_faces =>
+              board.flaw_at(:top, x, y) is none and board.flaw_at(:underside, x, y) is none
+            :one_face => board.flaw_at(show_face, x, y) is none
+            :neither => true
+          }
+      }
+    }
+}
+
+fn Placement.suits(self, board: Board) -> Bool {
+  claim result == keeps_the_rules(board, @rect, @part, @show_face)
+
+  @rect.length() == @part.length
+    and @rect.width() == @part.width
+    and board.is_sound(@rect)
+    and (not @part.seen.shows(@show_face, :top) or board.is_clear(:top, @rect))
+    and (not @part.seen.shows(@show_face, :underside) or board.is_clear(:underside, @rect))
+}
+
+fn grade_of(board: Board, rect: Rect) -> Grade {
+  if not board.is_sound(rect) { return :split }
+  match (board.is_clear(:top, rect), board.is_clear(:underside, rect)) {
+    (true, true) => :clear
+    (false, false) => :blemished
+    else => :one_clear_face
+  }
+}
+
+// A board that isn't cut goes back on the rack as it is, whatever its size and its flaws.
+fn use_of_offcut(board: Board, shop: Shop, rect: Rect) -> Use {
+  if rect == board.rect() or (shop.is_worth_keeping(rect) and board.is_sound(rect)) {
+    :leftover(grade_of(board, rect))
+  } else {
+    :waste
+  }
+}
+
+spec fn is_usable(board: Board, shop: Shop, rect: Rect) -> Bool {
+  rect.length() >= shop.shortest_leftover
+    and rect.width() >= shop.narrowest_leftover
+    and board.is_sound(rect)
+}
+
+spec fn is_rightly_used(board: Board, shop: Shop, piece: Piece) -> Bool {
+  match piece.use {
+    :part(part, show_face) => keeps_the_rules(board, piece.rect, part, show_face)
+    :leftover(_) => piece.rect == board.rect() or is_usable(board, shop, piece.rect)
+    :waste => not is_usable(board, shop, piece.rect)
+  }
+}
+
+pub type Layout {
+  pub readonly board: Board,
+  pub readonly shop: Shop,
+  pub readonly sawing: Sawing,
+  pub readonly pieces: List<Piece>,
+}
+  claim @sawing.whole == @board.rect() and @sawing.kerf == @shop.kerf
+  claim @pieces.map(piece => piece.rect) == @sawing.pieces
+  claim every piece in @pieces { is_rightly_used(@board, @shop, piece) }
+
+// Marks the pieces that are placed as parts, and sorts the others into leftovers and waste.
+pub fn Layout.new(board: Board, shop: Shop, sawing: Sawing, placements: [Placement]) -> Layout {
+  require sawing.whole == board.rect() and sawing.kerf == shop.kerf
+  claim if succeeds {
+    result.board == board and result.shop == shop and result.sawing == sawing
+  }
+
+  claim if every it in placements { keeps_the_rules(board, it.rect, it.part, it.show_face) } {
+    succeeds
+  }
+
+  var pieces = List<Piece>()
+  for rect in sawing.pieces {
+    if placements.first_where(it => it.rect == rect) is some(placement) {
+      if not placement.suits(board) { fail UnfitPlacement { placement } }
+      pieces.push(Piece { rect, use: :part(placement.part, placement.show_face) })
+    } else {
+      pieces.push(Piece { rect, use: use_of_offcut(board, shop, rect) })
+    }
+  }
+
+  Layout { board, shop, sawing, pieces }
+}
+
+// Where a board's cells went.
+pub data Tally { parts: Int, leftovers: Int, sawdust: Int, waste: Int }
+
+pub fn Tally.total(self) -> Int { @parts + @leftovers + @sawdust + @waste }
+
+pub fn Layout.tally(self) -> Tally {
+  claim result.parts + result.leftovers + result.sawdust + result.waste
+    == @board.length * @board.width
+
+  Tally {
+    parts: @pieces.sum(piece => if piece.use is :part(_, _) { piece.rect.cells() } else { 0 }),
+    leftovers: @pieces.sum(piece => if piece.use is :leftover(_) { piece.rect.cells() } else { 0 }),
+    sawdust: @sawing.cuts.sum(cut => cut.sawdust().cells()),
+    waste: @pieces.sum(piece => if piece.use is :waste { piece.rect.cells() } else { 0 }),
+  }
+}

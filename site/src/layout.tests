@@ -1,0 +1,61 @@
+import ./helpers { with_flaw }
+import ./board { Flaw }
+import ./job { Seen }
+import ./sawing { Cut }
+
+const plank = Board { id: 1, length: 1000, width: 100 }
+const place = Rect.at(0, 0, 400, 60)
+const strip = Rect.at(0, 63, 1000, 37)
+
+// Rips at 60, crosscuts the first strip at 400, and takes a part from its left end.
+fn lay_out(board: Board, seen: Seen, show_face: Face, shop: Shop = Shop {}) -> Layout {
+  var sawing = Sawing(board.rect(), 3)
+  sawing.cut(Cut.through(board.rect(), :rip, 60, 3) else panic("missed"))
+  sawing.cut(Cut.through(Rect.at(0, 0, 1000, 60), :crosscut, 400, 3) else panic("missed"))
+  part = Part { id: 2, name: "Rail", length: 400, width: 60, seen }
+  Layout(board, shop, sawing, [Placement { rect: place, part, show_face }])
+}
+
+fn use_at(layout: Layout, rect: Rect) -> Use? {
+  layout.pieces.first_where(piece => piece.rect == rect)?.use
+}
+
+test "a blemish may only be on a face that won't show" {
+  board = with_flaw(plank, :top, each(Flaw.knot, Flaw.sapwood), 390, 50)
+  expect use_at(lay_out(board, :one_face, :underside), place) is some(:part(_, :underside))
+  expect use_at(lay_out(board, :neither, :top), place) is some(:part(_, _))
+  expect lay_out(board, :one_face, :top) fails UnfitPlacement { .. }
+  expect lay_out(board, :both_faces, :underside) fails UnfitPlacement { .. }
+}
+
+test "no part may have a split" (seen: Seen, face: Face, show_face: Face) {
+  expect lay_out(with_flaw(plank, face, :split, 0, 0), seen, show_face) fails UnfitPlacement { .. }
+}
+
+test "a leftover is graded by its faces" {
+  knotted = with_flaw(plank, :underside, :knot, 900, 80)
+  sappy = with_flaw(knotted, :top, :sapwood, 0, 90)
+  expect use_at(lay_out(plank, :neither, :top), strip) == some(:leftover(:clear))
+  expect use_at(lay_out(knotted, :neither, :top), strip) == some(:leftover(:one_clear_face))
+  expect use_at(lay_out(sappy, :neither, :top), strip) == some(:leftover(:blemished))
+}
+
+test "an offcut is waste if it's split or too small" {
+  split = with_flaw(plank, :top, :split, 990, 90)
+  expect use_at(lay_out(split, :neither, :top), strip) == some(:waste)
+  expect use_at(lay_out(plank, :neither, :top, Shop { narrowest_leftover: 38 }), strip)
+    == some(:waste)
+  expect use_at(lay_out(plank, :neither, :top, Shop { narrowest_leftover: 37 }), strip)
+    != some(:waste)
+}
+
+test "an uncut board is kept whole, even with a split" {
+  board = with_flaw(plank, :top, :split, 0, 0)
+  layout = Layout(board, Shop {}, Sawing(board.rect(), 3), [])
+  expect layout.pieces == [Piece { rect: board.rect(), use: :leftover(:split) }]
+}
+
+test "the tally says where every cell went" {
+  tally = lay_out(plank, :both_faces, :top, Shop { narrowest_leftover: 40 }).tally()
+  expect tally == Tally { parts: 24_000, leftovers: 35_820, sawdust: 3180, waste: 37_000 }
+}
