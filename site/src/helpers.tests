@@ -1,4 +1,6 @@
 import ./board { Board, Face, Flaw, Square }
+import ./geometry { Rect }
+import ./job { Part, Seen }
 
 // Returns a board with a block of squares painted. The block is given in millimetres.
 pub fn with_flaw(
@@ -17,4 +19,48 @@ pub fn with_flaw(
   }
 
   painted
+}
+
+// A small board for generated tests, whose sides needn't be whole squares.
+pub data Sketch { length: SketchLength, width: SketchWidth, dabs: List<Dab> }
+pub data Dab { face: Face, flaw: Flaw, column: u8, row: u8, is_long: Bool }
+pub type SketchLength = Int where 100 <= it <= 160
+pub type SketchWidth = Int where 20 <= it <= 65
+
+pub fn board_of(sketch: Sketch, id: Int = 1) -> Board {
+  var board = Board { id, length: sketch.length, width: sketch.width }
+  for dab in sketch.dabs {
+    (x, y) = (Int(dab.column) % 16 * 10, Int(dab.row) % 7 * 10)
+    board = with_flaw(board, dab.face, dab.flaw, x, y, length: if dab.is_long { 40 } else { 10 })
+  }
+
+  board
+}
+
+// A slow and plain test of a place, which asks the board about each square under it.
+pub fn is_good_wood(board: Board, rect: Rect, seen: Seen, show_face: Face) -> Bool {
+  for column in rect.along.from / 10..=(rect.along.to - 1) / 10 {
+    for row in rect.across.from / 10..=(rect.across.to - 1) / 10 {
+      for face in Face.all {
+        flaw = board.flaws(face).get(Square { column, row }) else continue
+        is_seen = seen is :both_faces or (seen is :one_face and face == show_face)
+        if flaw is :split or is_seen { return false }
+      }
+    }
+  }
+
+  true
+}
+
+// Tries a part at every millimetre of a piece.
+pub fn fits_anywhere(board: Board, piece: Rect, part: Part, show_face: Face) -> Bool {
+  for x in piece.along.from..=piece.along.to - part.length {
+    for y in piece.across.from..=piece.across.to - part.width {
+      if is_good_wood(board, Rect.at(x, y, part.length, part.width), part.seen, show_face) {
+        return true
+      }
+    }
+  }
+
+  false
 }

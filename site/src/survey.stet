@@ -1,0 +1,153 @@
+// An index of a board's good wood, which lets the search find places without looking at squares.
+// Nothing here is trusted, since a Layout checks each place against the board itself.
+import ./board { Board, Face, Flaw, Square, square_size }
+import ./geometry { Rect, Span }
+import ./job { Seen }
+
+// Where a board is free of some kinds of flaw.
+pub type Clearance {
+  // `stretches[first][n]` has the runs along the grain that are good in rows `first..=first + n`.
+  stretches: List<List<List<Span>>>,
+  // The distances from the far edge at which a flaw begins or ends.
+  flaw_edges: List<Int>,
+}
+
+// A split always counts, and so does any other flaw on one of `clear_faces`.
+fn Clearance.of(board: Board, clear_faces: [Face]) -> Clearance {
+  rows =
+    List.filled_by(board.width.ceil_div(square_size), row => good_runs(board, row, clear_faces))
+  var stretches = List<List<List<Span>>>(), flaw_edges = List<Int>()
+  for first, runs in rows {
+    var bands: List<List<Span>> = [runs]
+    for next in rows[first + 1..] { bands.push(common_runs(bands[bands.size - 1], next)) }
+    stretches.push(bands)
+    if first > 0 and rows[first - 1] != runs { flaw_edges.push(first * square_size) }
+  }
+
+  Clearance { stretches, flaw_edges }
+}
+
+fn good_runs(board: Board, row: Int, clear_faces: [Face]) -> List<Span> {
+  along = board.rect().along
+  var runs = List<Span>(), start = 0
+  for column in 0..board.length.ceil_div(square_size) {
+    square = Square { column, row }
+    is_spoiled = Face.all.any(
+      face => board.flaws(face).get(square) is some(flaw)
+        and (flaw is :split or clear_faces.has(face))
+    )
+    if not is_spoiled { continue }
+    if along.between(start, column * square_size) is some(run) { runs.push(run) }
+    start = (column + 1) * square_size
+  }
+
+  if along.between(start, along.to) is some(run) { runs.push(run) }
+  runs
+}
+
+// Both lists are in order, and so is the result.
+fn common_runs(a: [Span], b: [Span]) -> List<Span> {
+  var common = List<Span>(), i = 0, j = 0
+  while i < a.size and j < b.size {
+    if a[i].between(b[j].from, b[j].to) is some(run) { common.push(run) }
+    if a[i].to < b[j].to { i += 1 } else { j += 1 }
+  }
+
+  common
+}
+
+// The runs along the grain that are good all the way across this span.
+fn Clearance.runs(self, across: Span) -> read List<Span> {
+  first = across.from / square_size
+  @stretches[first][(across.to - 1) / square_size - first]
+}
+
+pub fn Clearance.covers(self, rect: Rect) -> Bool {
+  @runs(rect.across).any(run => run.contains(rect.along))
+}
+
+// The edges of a span, and those of the flaws within it.
+fn Clearance.edges(self, across: Span) -> List<Int> {
+  var edges: List<Int> = [across.from]
+  for edge in @flaw_edges {
+    if across.from < edge < across.to { edges.push(edge) }
+  }
+
+  edges.push(across.to)
+  edges
+}
+
+// Returns the places in a piece for a part of this size that are pushed up against edges or flaws.
+// Any other place could slide into one of these, so there are none only if the part doesn't fit.
+pub fn Clearance.places(self, piece: Rect, length: Int, width: Int) -> List<Rect> {
+  var places = List<Rect>(), tops = List<Int>()
+  for edge in @edges(piece.across) {
+    for top in [edge, edge - width] {
+      if piece.across.from <= top <= piece.across.to - width and not tops.has(top) {
+        tops.push(top)
+      }
+    }
+  }
+
+  for top in tops {
+    for run in @runs(Span { from: top, to: top + width }) {
+      room = run.between(piece.along.from, piece.along.to) else continue
+      if room.size() >= length { places.push(Rect.at(room.from, top, length, width)) }
+      if room.size() > length { places.push(Rect.at(room.to - length, top, length, width)) }
+    }
+  }
+
+  places
+}
+
+// Returns the largest good rectangle in a piece that's at least this long and this wide.
+pub fn Clearance.largest(self, piece: Rect, length: Int, width: Int) -> Rect? {
+  if piece.length() < length or piece.width() < width { return none }
+  if @covers(piece) { return piece }
+
+  edges = @edges(piece.across)
+  var largest: Rect? = none, most_cells = 0
+  for i, top in edges {
+    for bottom in edges[i + 1..] {
+      if bottom - top < width or (bottom - top) * piece.length() <= most_cells { continue }
+      across = Span { from: top, to: bottom }
+      for run in @runs(across) {
+        along = run.between(piece.along.from, piece.along.to) else continue
+        if along.size() >= length and along.size() * across.size() > most_cells {
+          largest = Rect { along, across }
+          most_cells = along.size() * across.size()
+        }
+      }
+    }
+  }
+
+  largest
+}
+
+pub type Survey {
+  pub readonly whole: Rect,
+  pub readonly sound: Clearance,
+  pub readonly clear: Clearance,
+  clear_on_top: Clearance,
+  clear_underneath: Clearance,
+}
+
+pub fn Survey.of(board: Board) -> Survey {
+  Survey {
+    whole: board.rect(),
+    sound: Clearance.of(board, []),
+    clear: Clearance.of(board, Face.all),
+    clear_on_top: Clearance.of(board, [:top]),
+    clear_underneath: Clearance.of(board, [:underside]),
+  }
+}
+
+// The wood that a part may come from, if this face of the board is to go outward.
+pub fn Survey.wood_for(self, seen: Seen, show_face: Face) -> read Clearance {
+  match (seen, show_face) {
+    (:neither, _) => @sound
+    (:both_faces, _) => @clear
+    (:one_face, :top) => @clear_on_top
+    (:one_face, :underside) => @clear_underneath
+  }
+}
