@@ -1,0 +1,165 @@
+// One trial of a job. Parts are taken one at a time, each from the place where it does least harm.
+import ./board { Face }
+import ./geometry { Direction, Rect }
+import ./job { Part, Shop }
+import ./layout { Placement }
+import ./sawing { Cut, Kerf }
+import ./survey { Survey }
+
+// A piece that's still free. `board` is a position in the job's list.
+data Offcut { board: Size, rect: Rect }
+
+data Choice { offcut: Size, place: Rect, show_face: Face, first: Direction, cost: F64 }
+
+// What a trial has done to one board.
+pub data Proposal { cuts: List<Cut> = [], placements: List<Placement> = [] }
+
+pub type Bench {
+  shop: Shop,
+  first: Direction,
+  offcuts: List<Offcut>,
+  pub readonly proposals: List<Proposal>,
+  // A count of the pieces and places that were looked at, by which the search limits its time.
+  pub readonly work: Int = 0,
+}
+
+pub fn Bench.new(surveys: [Survey], shop: Shop, first: Direction) -> Bench {
+  Bench {
+    shop,
+    first,
+    offcuts: List.filled_by(surveys.size, board => Offcut { board, rect: surveys[board].whole }),
+    proposals: List.filled(surveys.size, Proposal {}),
+  }
+}
+
+// Takes one part, or returns false if there's no room for it. A `whim` other than 0 upsets the
+// costs a little, in a way that it always repeats, so that another place may win.
+pub fn Bench.place(edit self, surveys: [Survey], part: Part, whim: Int) -> Bool {
+  choice = @choose(surveys, part, whim) else return false
+  board = @offcuts[choice.offcut].board
+  @free(choice.offcut, choice.place, choice.first)
+  @proposals[board].placements.push(Placement {
+    rect: choice.place,
+    part,
+    show_face: choice.show_face,
+  })
+
+  true
+}
+
+fn Bench.choose(edit self, surveys: [Survey], part: Part, whim: Int) -> Choice? {
+  var best: Choice? = none, work = @offcuts.size
+  for index, offcut in @offcuts {
+    if offcut.rect.length() < part.length or offcut.rect.width() < part.width { continue }
+    survey = surveys[offcut.board]
+    for show_face in Face.all {
+      if show_face is :underside and part.seen is not :one_face { continue }
+      for place in survey.wood_for(part.seen, show_face)
+          .places(offcut.rect, part.length, part.width) {
+        for first in Direction.all {
+          if first != @first and @is_in_first_stage(survey, offcut.rect) { continue }
+          work += 10
+          harm = harm_of(survey, offcut.rect, place, first)
+          cost = harm * jitter(whim, offcut.board, place, first)
+          if best is some(other) and other.cost <= cost { continue }
+          best = Choice { offcut: index, place, show_face, first, cost }
+        }
+      }
+    }
+  }
+
+  @work += work
+  best
+}
+
+// Lengthwise first means that a strip of the board's whole length is ripped before it's crosscut,
+// and crosswise first is the opposite. A smaller piece can go either way.
+fn Bench.is_in_first_stage(self, survey: Survey, piece: Rect) -> Bool {
+  piece.divided_by(@first.other()) == survey.whole.divided_by(@first.other())
+}
+
+// Cuts a place out of an offcut, and keeps what falls away.
+fn Bench.free(edit self, index: Size, place: Rect, first: Direction) {
+  offcut = @offcuts.swap_remove(index)
+  for cut in cuts_to_free(offcut.rect, place, first, @shop.kerf) {
+    @proposals[offcut.board].cuts.push(cut)
+    for half in cut.halves() {
+      if not half.contains(place) { @offcuts.push(Offcut { board: offcut.board, rect: half }) }
+    }
+  }
+}
+
+// There's one cut along each of the place's sides that isn't already an edge.
+fn cuts_to_free(piece: Rect, place: Rect, first: Direction, kerf: Kerf) -> List<Cut> {
+  var cuts = List<Cut>(), in_hand = piece
+  for direction in [first, first.other()] {
+    side = place.divided_by(direction)
+    for at in [side.from - kerf, side.to] {
+      cut = Cut.through(in_hand, direction, i32(at), kerf) else continue
+      cuts.push(cut)
+      in_hand =
+        cut.halves().first_where(half => half.contains(place)) else panic("the cut hit the part")
+    }
+  }
+
+  cuts
+}
+
+// One large piece is worth more than two small ones of the same area.
+fn worth(cells: Int) -> F64 { F64(cells) * F64(cells).sqrt().sqrt() }
+
+// How much less a piece is worth once a place has been cut from it.
+fn harm_of(survey: Survey, piece: Rect, place: Rect, first: Direction) -> F64 {
+  band = piece.band(first, place.divided_by(first))
+  left = worth_beside(piece, place, first) + worth_beside(band, place, first.other())
+
+  // A part that can hide a blemish should, which leaves the clear wood for those that can't.
+  (worth(piece.cells()) - left) * if survey.clear.covers(place) { 1.0 } else { 0.8 }
+}
+
+// The worth of the wood on either side of a place's band, if the kerf is overlooked.
+fn worth_beside(piece: Rect, place: Rect, direction: Direction) -> F64 {
+  (side, taken) = (piece.divided_by(direction), place.divided_by(direction))
+  run = piece.divided_by(direction.other()).size()
+  worth((taken.from - side.from) * run) + worth((side.to - taken.to) * run)
+}
+
+// A factor from 1 to 3 that looks random, but depends only on the arguments.
+fn jitter(whim: Int, board: Int, place: Rect, first: Direction) -> F64 {
+  spot = (place.along.from * 613 + place.across.from * 37 + board * 101 + Int(first) * 503) % 1009
+  1.0 + F64((spot + whim) * (spot + 1) % 1009 * whim % 1009) / 504.0
+}
+
+// An uncut board goes back on the rack, so it isn't trimmed.
+fn Bench.salvage_from(self, surveys: [Survey], offcut: Offcut) -> Rect? {
+  survey = surveys[offcut.board]
+  if offcut.rect == survey.whole { return offcut.rect }
+  survey.sound.largest(offcut.rect, @shop.shortest_leftover, @shop.narrowest_leftover)
+}
+
+// What the leftovers would be worth. Wood that's clear on both faces counts twice.
+pub fn Bench.worth_left(self, surveys: [Survey]) -> F64 {
+  @offcuts.sum(offcut => {
+    sound = @salvage_from(surveys, offcut) else return 0.0
+    clear =
+      surveys[offcut.board].clear.largest(sound, @shop.shortest_leftover, @shop.narrowest_leftover)
+    worth(sound.cells()) + worth(clear?.cells() else 0)
+  })
+}
+
+// Cuts the splits off any offcut that has a usable leftover in it.
+pub fn Bench.trim_splits(edit self, surveys: [Survey]) {
+  var index: Size = 0
+  while index < @offcuts.size {
+    offcut = @offcuts[index]
+    if @salvage_from(surveys, offcut) is some(sound) and sound != offcut.rect {
+      @free(
+        index,
+        sound,
+        if @is_in_first_stage(surveys[offcut.board], offcut.rect) { @first } else { :crosscut },
+      )
+    } else {
+      index += 1
+    }
+  }
+}

@@ -1,0 +1,52 @@
+import ./helpers { with_flaw }
+import ./board { Board }
+
+const plank = Board { id: 1, length: 1000, width: 100 }
+const rail = Part { id: 2, name: "Rail", length: 400, width: 60, seen: :both_faces }
+
+fn cuts_of(bench: Bench) -> List<(Direction, Int, Int)> {
+  bench.proposals[0].cuts.map(cut => (cut.direction, cut.blade.from, cut.blade.to))
+}
+
+test "a part in a corner takes two cuts, in the order that's asked for" {
+  surveys = [Survey.of(plank)]
+  var ripped = Bench(surveys, Shop {}, :rip), crosscut = Bench(surveys, Shop {}, :crosscut)
+  expect ripped.place(surveys, rail, 0) and crosscut.place(surveys, rail, 0)
+  expect cuts_of(ripped) == [(:rip, 60, 63), (:crosscut, 400, 403)]
+  expect cuts_of(crosscut) == [(:crosscut, 400, 403), (:rip, 60, 63)]
+}
+
+test "a place in the middle takes four cuts, and one that's nearly at an edge is shaved" {
+  cuts = cuts_to_free(plank.rect(), Rect.at(100, 2, 400, 60), :rip, 3)
+  expect cuts.map(cut => (cut.blade.from, cut.blade.to))
+    == [(0, 2), (62, 65), (97, 100), (500, 503)]
+}
+
+test "a second part needs room for the blade" {
+  surveys = [Survey.of(Board { id: 1, length: each(802, 803), width: 60 })]
+  var bench = Bench(surveys, Shop {}, :rip)
+  expect bench.place(surveys, rail, 0)
+  expect bench.place(surveys, rail, 0) == (surveys[0].whole.length() == 803)
+}
+
+test "a part with one seen face is turned over to hide a knot" {
+  surveys = [Survey.of(with_flaw(Board { id: 1, length: 400, width: 60 }, :top, :knot, 200, 30))]
+  var bench = Bench(surveys, Shop {}, :rip)
+  expect not bench.place(surveys, rail, 0)
+  expect bench.place(surveys, Part { ..rail, seen: :one_face }, 0)
+  expect bench.proposals[0].placements[0].show_face == :underside
+}
+
+test "a split end is trimmed off a leftover, but not off an uncut board" {
+  surveys = [
+    Survey.of(
+      with_flaw(Board { id: 1, length: 1000, width: 60 }, :top, :split, 900, 30, length: 100)
+    ),
+  ]
+  var bench = Bench(surveys, Shop { narrowest_leftover: 40 }, :rip)
+  bench.trim_splits(surveys)
+  expect cuts_of(bench) == []
+  expect bench.place(surveys, rail, 0)
+  bench.trim_splits(surveys)
+  expect cuts_of(bench) == [(:crosscut, 400, 403), (:crosscut, 900, 903)]
+}
