@@ -1,0 +1,101 @@
+// A plan for a whole job. It's made from the search's proposals, and refuses any that break a rule.
+import ./bench { Proposal }
+import ./board { Board }
+import ./geometry { Direction, Rect }
+import ./job { Job, Part, Shop }
+import ./layout { Layout, Tally }
+import ./sawing { Cut, Sawing }
+
+pub data UnwantedPart {}
+
+pub type Plan {
+  pub readonly job: Job,
+  pub readonly first: Direction,
+  pub readonly layouts: List<Layout>,
+}
+  // Each of the job's boards is laid out just as it was painted.
+  claim @layouts.size == @job.boards.size
+  claim every i, layout in @layouts { layout.board == @job.boards[i] and layout.shop == @job.shop }
+  // No teak is cut into a part that wasn't asked for, or into more of one than are needed.
+  claim every layout in @layouts {
+    every piece in layout.pieces {
+      if piece.use is :part(part, _) { @job.parts.has(part) }
+    }
+  }
+  claim every part in @job.parts { count_cut(@layouts, part) <= part.quantity }
+
+fn count_cut(layouts: [Layout], part: Part) -> Int {
+  layouts.sum(layout => layout.pieces.count(piece => piece.use is :part(it, _) and it == part))
+}
+
+fn has_only(layout: Layout, parts: [Part]) -> Bool {
+  layout.pieces.all(piece => if piece.use is :part(part, _) { parts.has(part) } else { true })
+}
+
+// There's a proposal for each of the job's boards.
+pub fn Plan.new(job: Job, first: Direction, proposals: [Proposal]) -> Plan {
+  require proposals.size == job.boards.size
+  claim if succeeds { result.job == job and result.first == first }
+
+  var layouts = List<Layout>()
+  for i, board in job.boards { layouts.push(lay_out(board, job.shop, first, proposals[i])) }
+  if not layouts.all(layout => has_only(layout, job.parts)) { fail UnwantedPart {} }
+  if job.parts.any(part => count_cut(layouts, part) > part.quantity) { fail UnwantedPart {} }
+  Plan { job, first, layouts }
+}
+
+fn lay_out(board: Board, shop: Shop, first: Direction, proposal: Proposal) -> Layout {
+  claim if succeeds { result.board == board and result.shop == shop }
+
+  var sawing = Sawing(board.rect(), shop.kerf)
+  for cut in in_working_order(proposal.cuts, first) { sawing.cut(cut) }
+  Layout(board, shop, sawing, proposal.placements)
+}
+
+// Puts cuts in the order that changes least often between ripping and crosscutting. Within one
+// stage they go from the far edge to the near one, and from left to right.
+fn in_working_order(cuts: [Cut], first: Direction) -> List<Cut> {
+  var stage_of = Map<Rect, Int>(), staged = List<(Int, Cut)>()
+  for cut in cuts {
+    // The even stages go in the first direction, and the odd ones in the other.
+    ready = stage_of.get(cut.piece) else 0
+    stage = if (ready % 2 == 0) == (cut.direction == first) { ready } else { ready + 1 }
+    for half in cut.halves() { stage_of[half] = stage }
+    staged.push((stage, cut))
+  }
+
+  // The sort is stable, and a half never starts before its piece, so it's still cut afterward.
+  staged.sort_by(((stage, cut)) => (stage, cut.piece.across.from, cut.piece.along.from))
+  staged.map(((_, cut)) => cut)
+}
+
+pub fn Plan.cut_of(self, part: Part) -> Int { count_cut(@layouts, part) }
+
+pub fn Plan.parts_cut(self) -> Int { @job.parts.sum(part => @cut_of(part)) }
+
+pub fn Plan.parts_wanted(self) -> Int { @job.parts.sum(part => part.quantity) }
+
+pub fn Plan.cut_count(self) -> Int { @layouts.sum(layout => layout.sawing.cuts.size) }
+
+pub fn Plan.tally(self) -> Tally {
+  claim result.total() == @job.boards.sum(board => board.length * board.width)
+
+  var sum = Tally { parts: 0, leftovers: 0, sawdust: 0, waste: 0 }
+  for layout in @layouts {
+    tally = layout.tally()
+    sum.parts += tally.parts
+    sum.leftovers += tally.leftovers
+    sum.sawdust += tally.sawdust
+    sum.waste += tally.waste
+  }
+
+  sum
+}
+
+// The better plan puts more wood into parts, or else keeps more as leftovers, or has fewer cuts.
+pub fn Plan.is_better_than(self, other: Plan) -> Bool { @merit() > other.merit() }
+
+fn Plan.merit(self) -> (Int, Int, Int) {
+  tally = @tally()
+  (tally.parts, tally.leftovers, -@cut_count())
+}

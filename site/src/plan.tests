@@ -1,0 +1,60 @@
+import ./layout { Placement }
+import ./sawing { ImpossibleCut }
+
+const plank = Board { id: 1, length: 1000, width: 100 }
+const rail = Part { id: 2, name: "Rail", length: 400, width: 40, quantity: 2 }
+const far_strip = Rect.at(0, 0, 1000, 40)
+
+fn cut_at(piece: Rect, direction: Direction, at: i32) -> Cut {
+  Cut.through(piece, direction, at, 3) else panic("the blade misses the piece")
+}
+
+// Two rails from the left end, cut one after the other.
+fn two_rails() -> Proposal {
+  Proposal {
+    cuts: [
+      cut_at(plank.rect(), :rip, 40),
+      cut_at(far_strip, :crosscut, 400),
+      cut_at(Rect.at(0, 43, 1000, 57), :rip, 83),
+      cut_at(Rect.at(0, 43, 1000, 40), :crosscut, 400),
+    ],
+    placements: [0, 43].map(y => Placement {
+      rect: Rect.at(0, y, 400, 40),
+      part: rail,
+      show_face: :top,
+    }),
+  }
+}
+
+test "all the rips come before the crosscuts" {
+  plan = Plan(Job { boards: [plank], parts: [rail] }, :rip, [two_rails()])
+  expect plan.layouts[0].sawing.cuts.map(cut => (cut.direction, cut.piece.across.from))
+    == [(:rip, 0), (:rip, 43), (:crosscut, 0), (:crosscut, 43)]
+}
+
+test "the figures cover every board" {
+  spare = Board { id: 3, length: 500, width: 50 }
+  plan = Plan(Job { boards: [spare, plank], parts: [rail] }, :rip, [Proposal {}, two_rails()])
+  expect (plan.parts_cut(), plan.parts_wanted(), plan.cut_count()) == (2, 2, 4)
+  expect plan.tally() == Tally { parts: 32_000, leftovers: 72_760, sawdust: 6240, waste: 14_000 }
+}
+
+test "a proposal is refused if it cuts too many of a part, or one that isn't listed" {
+  parts: List<Part> = if each(true, false) { [Part { ..rail, quantity: 1 }] } else { [] }
+  var proposal = two_rails()
+  for edit placement in proposal.placements { placement.part = parts.first() else rail }
+  expect Plan(Job { boards: [plank], parts }, :rip, [proposal]) fails UnwantedPart {}
+}
+
+test "a proposal is refused if it cuts a piece that's never in hand" {
+  proposal = Proposal { cuts: [cut_at(far_strip, :crosscut, 400)] }
+  expect Plan(Job { boards: [plank] }, :rip, [proposal]) fails ImpossibleCut { .. }
+}
+
+test "more parts beat more leftovers" {
+  job = Job { boards: [plank], parts: [rail] }
+  (idle, busy) = (Plan(job, :rip, [Proposal {}]), Plan(job, :rip, [two_rails()]))
+  expect busy.is_better_than(idle)
+    and not idle.is_better_than(busy)
+    and not busy.is_better_than(busy)
+}
