@@ -32,6 +32,10 @@ pub Square is Json {
   row as "y"
 }
 
+pub fn Square.at(column: Int, row: Int) -> Square? {
+  Square { column: try Column.of(column), row: try Row.of(row) }
+}
+
 pub fn Square.rect(self) -> Rect {
   claim every x: Int {
     every y: Int {
@@ -56,6 +60,10 @@ pub data Board {
 pub Board is Json
 
 pub fn Board.rect(self) -> Rect { Rect.at(0, 0, @length, @width) }
+
+pub fn Face.other(self) -> Face {
+  if self is :top { :underside } else { :top }
+}
 
 pub fn Board.flaws(self, face: Face) -> read Flaws {
   if face is :top { @top } else { @underside }

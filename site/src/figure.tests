@@ -1,0 +1,27 @@
+fn knots_at(squares: [(Int, Int)]) -> Flaws {
+  Map.of(squares, ((column, row)) => (Square { column, row }, Flaw.knot))
+}
+
+test "one square is drawn as a round spot in its own place" {
+  found = outlines(knots_at([(3, 1)]), :knot)
+  expect path_of(found) == "M30 15Q30 10 35 10Q40 10 40 15Q40 20 35 20Q30 20 30 15"
+  expect found[0].eye() == some(Eye { x: 35.0, y: 15.0, half_length: 5.0, half_width: 5.0 })
+}
+
+test "squares that touch share an outline, and other flaws have none" {
+  flaws = knots_at([(0, 0), (1, 0), (5, 5)])
+  expect outlines(flaws, :knot).map(outline => outline.corners.size) == [6, 4]
+  expect outlines(flaws, :split).is_empty()
+}
+
+test "the outlines enclose just the squares that are painted" (squares: List<(u8, u8)>) {
+  flaws = knots_at(squares.map(((x, y)) => (Int(x) % 5, Int(y) % 5)))
+  var area = 0
+  for outline in outlines(flaws, :knot) {
+    for i, corner in outline.corners {
+      area += corner.column * (outline.corners[(i + 1) % outline.corners.size].row - corner.row)
+    }
+  }
+
+  expect area == flaws.size
+}

@@ -1,0 +1,41 @@
+.stage {
+  background: var(--bench);
+  color: var(--foreground);
+  border-radius: 14px;
+  padding: 0.6rem 1.25rem 1rem;
+}
+
+.rack { display: flex; flex-wrap: wrap; align-items: center; gap: 0.25rem 0.5rem; }
+.viewport { overflow: auto; padding-bottom: 0.5rem; }
+
+/* A short, wide board is drawn smaller, so that both of its faces fit in the window. */
+.faces {
+  width: calc(min(100%, 15rem * var(--length) / var(--width)) * var(--zoom, 1));
+  margin-inline: auto;
+}
+
+.face {
+  position: relative;
+  aspect-ratio: var(--length) / var(--width);
+  box-shadow: 0 3px 8px #0007;
+}
+
+.hinge {
+  display: flex;
+  flex-wrap: wrap;
+  gap: 0 1.5rem;
+  margin: 0.4rem 0;
+  font-size: 0.78rem;
+  color: var(--muted-foreground);
+}
+
+.ruler { position: relative; height: 1.35rem; font-size: 0.7rem; color: var(--muted-foreground); }
+
+.ruler span {
+  position: absolute;
+  bottom: 3px;
+  padding-left: 4px;
+  border-left: 1px solid currentColor;
+  line-height: 1.2;
+  white-space: nowrap;
+}
