@@ -13,7 +13,7 @@
   --split: #8f1410;
 }
 
-body { background: light-dark(#f7f2e8, #0d1417); }
+html, body { background: light-dark(#f7f2e8, #0d1417); }
 
 main {
   display: grid;

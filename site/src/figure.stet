@@ -43,22 +43,41 @@ fn border_of(flaws: Flaws, flaw: Flaw) -> Map<Corner, List<Corner>> {
   exits
 }
 
-// The curve touches the middle of each side, so a patch loses only the tips of its corners.
+// A corner is rounded for at most this many millimetres along each of its sides.
+const most_rounding = 15
+
 pub fn path_of(outlines: [Outline]) -> Text {
   var path = ""
   for outline in outlines {
-    corners = outline.corners
-    path.add("M{middle_of(corners[corners.size - 1], corners[0])}")
-    for i, corner in corners {
-      path.add("Q{middle_of(corner, corner)} {middle_of(corner, corners[(i + 1) % corners.size])}")
+    turns = outline.turns()
+    for i, turn in turns {
+      (before, after) = (turns[(i + turns.size - 1) % turns.size], turns[(i + 1) % turns.size])
+      path.add("{if i == 0 { "M" } else { "L" }}{toward(turn, before)}")
+      path.add("Q{toward(turn, turn)} {toward(turn, after)}")
     }
   }
 
   path
 }
 
-fn middle_of(a: Corner, b: Corner) -> Text {
-  "{(a.column + b.column) * square_size / 2} {(a.row + b.row) * square_size / 2}"
+fn Outline.turns(self) -> List<Corner> {
+  var turns = List<Corner>()
+  for i, corner in @corners {
+    (before, after) =
+      (@corners[(i + @corners.size - 1) % @corners.size], @corners[(i + 1) % @corners.size])
+    if before.column != after.column and before.row != after.row { turns.push(corner) }
+  }
+
+  turns
+}
+
+// The point where the rounding of one corner ends, on the way to another.
+fn toward(from: Corner, to: Corner) -> Text {
+  "{part_way(from.column, to.column)} {part_way(from.row, to.row)}"
+}
+
+fn part_way(from: Int, to: Int) -> Int {
+  from * square_size + ((to - from) * square_size / 2).clamp(-most_rounding, most_rounding)
 }
 
 // An ellipse, by its middle and its radii.

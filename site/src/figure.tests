@@ -4,7 +4,8 @@ fn knots_at(squares: [(Int, Int)]) -> Flaws {
 
 test "one square is drawn as a round spot in its own place" {
   found = outlines(knots_at([(3, 1)]), :knot)
-  expect path_of(found) == "M30 15Q30 10 35 10Q40 10 40 15Q40 20 35 20Q30 20 30 15"
+  expect path_of(found)
+    == "M30 15Q30 10 35 10L35 10Q40 10 40 15L40 15Q40 20 35 20L35 20Q30 20 30 15"
   expect found[0].eye() == some(Eye { x: 35.0, y: 15.0, half_length: 5.0, half_width: 5.0 })
 }
 
