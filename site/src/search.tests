@@ -1,7 +1,6 @@
 import ./helpers { Sketch, board_of, fits_anywhere, is_good_wood, with_flaw }
 import ./board { Board, Face }
 import ./example
-import ./geometry { Rect }
 import ./job { Part, Seen, Shop }
 import ./layout { Layout }
 import ./sawing { Kerf }

@@ -39,3 +39,7 @@
   line-height: 1.2;
   white-space: nowrap;
 }
+
+/* Marks that are out of date fade, since they may lie over a flaw that has just been painted. */
+.overlay { transition: opacity 0.2s; }
+.overlay.stale { opacity: 0.25; }

@@ -1,6 +1,8 @@
 // The rack of boards, and both faces of the one that's chosen.
 import widgets/tabs
 import ./board { Board, Face }
+import ./marks { Marks }
+import ./planning
 import ./wood { Wood }
 import ./workshop
 
@@ -35,7 +37,14 @@ view Faces(board: Board) {
     <div class="faces" style.--length={board.length} style.--width={board.width}>
       <Ruler length={board.length}/>
       for face in Face.all {
-        <div class="face" data-face={face}><Wood board={board} face={face}/></div>
+        <div class="face" data-face={face}>
+          <Wood board={board} face={face}/>
+          if planning.layout is some(layout) {
+            <div class="overlay" class.stale={planning.is_stale}>
+              <Marks layout={layout} face={face}/>
+            </div>
+          }
+        </div>
         if face is :top {
           <p class="hinge">
             <span>"↑ Top face"</span><span>"↓ Underside, rolled over toward you"</span>

@@ -1,0 +1,59 @@
+.marks { position: absolute; inset: 0; pointer-events: none; }
+[data-area] { position: absolute; }
+
+.part, .leftover { container-type: size; display: grid; place-items: center; overflow: hidden; }
+
+.part {
+  box-shadow: inset 0 0 0 1.5px hsl(var(--hue) 85% 78%);
+}
+
+.part.seen {
+  background: #ffc26b4d;
+  box-shadow: inset 0 0 0 2.5px hsl(var(--hue) 85% 72%), inset 0 0 14px 2px hsl(var(--hue) 85% 70% / 0.7);
+}
+
+.leftover { outline: 1.5px dashed #fff8e6; outline-offset: -3px; }
+.waste { background: repeating-linear-gradient(135deg, #14272fb0 0 1.5px, #14272f55 1.5px 6px); }
+
+.label {
+  display: flex;
+  align-items: center;
+  gap: 0.3em;
+  max-width: 96cqw;
+  padding: 0 0.4em;
+  border-radius: 3px;
+  font-size: clamp(9px, 62cqh, 12.5px);
+  line-height: 1.25;
+  white-space: nowrap;
+  color: #20160b;
+  background: hsl(var(--hue) 85% 93% / 0.92);
+}
+
+.label b { overflow: hidden; text-overflow: ellipsis; font-weight: 600; }
+.label :global(svg) { flex: none; width: 1em; height: 1em; }
+.leftover .label { color: #fff8e6; background: #2a190a99; }
+
+@container (width < 150px) { .size { display: none; } }
+@container (width < 30px) or (height < 11px) { .label { display: none; } }
+
+.kerf { min-width: 1px; min-height: 1px; background: #120a04; }
+
+.cut-number {
+  position: absolute;
+  z-index: 1;
+  left: 50%;
+  top: 50%;
+  translate: -50% -50%;
+  min-width: 15px;
+  border-radius: 8px;
+  font-size: 9.5px;
+  font-weight: 700;
+  line-height: 15px;
+  text-align: center;
+  color: #fff;
+  background: #120a04;
+}
+
+/* Neighbours take different lanes, so that the numbers of two close cuts don't hide each other. */
+.rip .cut-number { left: min(20% + var(--lane) * 20%, 22px + var(--lane) * 18px); }
+.crosscut .cut-number { top: calc(35% + mod(var(--lane), 2) * 30%); }

@@ -1,0 +1,85 @@
+// The chalk marks on one face of a board, which show its parts, leftovers, waste and cuts.
+import icons { Icon }
+import ./board { Board, Face }
+import ./geometry { Rect }
+import ./job { Part }
+import ./layout { Layout, Piece }
+import ./sawing { Cut }
+import ./words { size_of }
+
+// With more cuts than this, their numbers would hide the board.
+const most_numbered_cuts = 60
+
+const hues = [95, 200, 150, 325, 55, 265, 180, 5]
+
+pub fn hue_of(part: Part) -> Int { hues[part.id.floor_mod(hues.size)] }
+
+pub view Marks(layout: Layout, face: Face) {
+  live is_numbered = face is :top and layout.sawing.cuts.size <= most_numbered_cuts
+
+  <div class="marks">
+    for piece in layout.pieces key piece.rect {
+      <PieceMark board={layout.board} face={face} piece={piece}/>
+    }
+    for i, cut in layout.sawing.cuts key i {
+      <CutMark
+        board={layout.board}
+        face={face}
+        cut={cut}
+        number={if @is_numbered { i + 1 } else { none }}
+      />
+    }
+  </div>
+}
+
+pub view PieceMark(board: Board, face: Face, piece: Piece) {
+  match piece.use {
+    :part(part, show_face) => {
+      is_seen = part.seen.shows(show_face, face)
+      <Area
+        board={board}
+        face={face}
+        rect={piece.rect}
+        class="part"
+        class.seen={is_seen}
+        style.--hue={hue_of(part)}
+      >
+        <span class="label" title="{part.name}, {size_of(piece.rect)} mm">
+          if is_seen { <Icon name={icons.eye}/> }
+          <b>{part.name}</b>
+          <span class="size">" {size_of(piece.rect)}"</span>
+        </span>
+      </Area>
+    }
+    :leftover(_) => <Area board={board} face={face} rect={piece.rect} class="leftover">
+      <span class="label"><b>"Leftover"</b><span class="size">" {size_of(piece.rect)}"</span></span>
+    </Area>
+    :waste => <Area board={board} face={face} rect={piece.rect} class="waste"/>
+  }
+}
+
+view CutMark(board: Board, face: Face, cut: Cut, number: Int?) {
+  <Area board={board} face={face} rect={cut.sawdust()} class="kerf {cut.direction.name}">
+    if number is some(shown) {
+      <span class="cut-number" style.--lane={shown % 4}>"{shown}"</span>
+    }
+  </Area>
+}
+
+// A box that covers a rectangle of the board. The underside has the far edge at the bottom.
+pub view Area(board: Board, face: Face, rect: Rect, children: view(), ...div) {
+  live top = if face is :top { rect.across.from } else { board.width - rect.across.to }
+
+  <div
+    data-area
+    style.left="{share(rect.along.from, board.length)}%"
+    style.top="{share(@top, board.width)}%"
+    style.width="{share(rect.length(), board.length)}%"
+    style.height="{share(rect.width(), board.width)}%"
+    ...
+  >
+    children()
+  </div>
+}
+
+fn share(part: Int, whole: Int) -> F64 { F64(part * 100_000 / whole) / 1000.0 }

@@ -1,0 +1,29 @@
+import test_tabs { BrowserTab, css }
+import ./visiting { open_job, small_job }
+
+with test_tabs
+
+// Left, top, width and height, as percentages of the face.
+fn place_of(tab: BrowserTab, selector: Str) -> List<Text> {
+  style = tab.attribute(css(selector), "style") else panic("it has no style")
+  ["left", "top", "width", "height"].map(name => {
+    rule = style.split(';').list().first_where(it => it.trim().starts_with("{name}:"))
+      else panic("no {name}")
+    Text(rule.trim()[name.size + 1..].trim())
+  })
+}
+
+test "a part is marked on both faces, mirrored on the underside, where it shows" {
+  tab = open_job(small_job())
+  expect tab.texts(css(".part")) == ["Rail 400 × 60", "Rail 400 × 60"]
+  expect place_of(tab, "[data-face=top] .part:not(.seen)") == ["0%", "0%", "40%", "60%"]
+  expect place_of(tab, "[data-face=underside] .part.seen") == ["0%", "40%", "40%", "60%"]
+}
+
+test "the cuts are drawn where they go, and numbered in order" {
+  tab = open_job(small_job())
+  expect place_of(tab, "[data-face=top] .kerf.crosscut") == ["40%", "0%", "0.3%", "100%"]
+  expect place_of(tab, "[data-face=top] .kerf.rip") == ["0%", "60%", "40%", "3%"]
+  expect tab.texts(css(".crosscut .cut-number")) == ["1"]
+  expect tab.texts(css("[data-face=top] .leftover")) == ["Leftover 597 × 100", "Leftover 400 × 37"]
+}
