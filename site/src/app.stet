@@ -1,5 +1,8 @@
 // Cutting Around Knots divides rough boards into the parts that a joiner needs.
+import icons { Icon }
+import widgets/tooltips
 import ./stage { Stage }
+import ./workshop
 
 view Page() {
   <main>
@@ -10,7 +13,28 @@ view Page() {
           "Paint each board's flaws and list your parts. Blemishes go only where they won't show."
         </p>
       </hgroup>
+      <div class="row actions">
+        <button
+          class="ghost icon"
+          aria-label="Undo"
+          data-tip="Undo"
+          disabled={not workshop.can_undo}
+          on.click={workshop.undo_change()}
+        >
+          <Icon name={icons.undo_2}/>
+        </button>
+        <button
+          class="ghost icon"
+          aria-label="Redo"
+          data-tip="Redo"
+          disabled={not workshop.can_redo}
+          on.click={workshop.redo_change()}
+        >
+          <Icon name={icons.redo_2}/>
+        </button>
+      </div>
     </header>
     <Stage/>
+    <tooltips.Tooltips/>
   </main>
 }

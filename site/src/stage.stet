@@ -1,6 +1,7 @@
 // The rack of boards, and both faces of the one that's chosen.
 import widgets/tabs
 import ./board { Board, Face }
+import ./easel
 import ./marks { Marks }
 import ./planning
 import ./wood { Wood }
@@ -10,7 +11,9 @@ pub view Stage() {
   <section class="stage dark" aria-label="Boards">
     <Rack/>
     <tabs.Panel id="boards" class="stage-panel">
+      <easel.Toolbar/>
       <Faces board={workshop.board} key={workshop.board.id}/>
+      <easel.Hint/>
     </tabs.Panel>
   </section>
 }
@@ -34,24 +37,32 @@ view Rack() {
 
 view Faces(board: Board) {
   <div class="viewport">
-    <div class="faces" style.--length={board.length} style.--width={board.width}>
+    <div
+      class="faces"
+      style.--length={board.length}
+      style.--width={board.width}
+      style.--zoom={easel.zoom}
+    >
       <Ruler length={board.length}/>
-      for face in Face.all {
-        <div class="face" data-face={face}>
-          <Wood board={board} face={face}/>
-          if planning.layout is some(layout) {
-            <div class="overlay" class.stale={planning.is_stale}>
-              <Marks layout={layout} face={face}/>
-            </div>
-          }
-        </div>
-        if face is :top {
-          <p class="hinge">
-            <span>"↑ Top face"</span><span>"↓ Underside, rolled over toward you"</span>
-          </p>
-        }
-      }
+      <PaintedFace board={board} face={:top}/>
+      <p class="hinge">
+        <span>"↑ Top face"</span>
+        <span>"↓ Underside, rolled over toward you"</span>
+      </p>
+      <PaintedFace board={board} face={:underside}/>
     </div>
+  </div>
+}
+
+view PaintedFace(board: Board, face: Face) {
+  <div class="face" data-face={face}>
+    <Wood board={board} face={face}/>
+    if planning.layout is some(layout) {
+      <div class="overlay" class.stale={planning.is_stale or easel.is_painting}>
+        <Marks layout={layout} face={face}/>
+      </div>
+    }
+    <easel.Canvas board={board} face={face}/>
   </div>
 }
 

@@ -26,3 +26,7 @@ pub fn open_job(job: Job) -> BrowserTab {
 }
 
 pub fn wait_for_plan() { wait(1s) }
+
+pub fn saved_job(tab: BrowserTab) -> Job {
+  json.decode<Job>(tab.stored(:local, "job") else "") catch e { panic("no job is saved: {e}") }
+}

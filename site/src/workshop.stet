@@ -1,10 +1,15 @@
 // The job, which is saved in the browser, and the board that's being looked at.
 import storage
+import extra/undo
 import ./board { Board }
+import ./brush { Stroke }
 import ./example
+import ./job { Job }
 
-live store = storage.slot("job", example.cockpit_table())
+// Undo would erase another tab's work, so a change from there clears the history.
+live store = storage.slot("job", example.cockpit_table(), on.outside_change: @history.clear())
 
+var history = undo.History<Job>.new(max_steps: 100)
 var chosen_id = 0
 
 pub live job = @store.value
@@ -14,3 +19,41 @@ pub live board_index = @job.boards.find_where(board => board.id == @chosen_id) e
 pub live board: Board = @job.boards[@board_index]
 
 pub fn choose_board(id: Int) { @chosen_id = id }
+
+pub live can_undo = @history.can_undo()
+pub live can_redo = @history.can_redo()
+
+// Makes a change as one step that can be undone.
+fn change(make_change: pure fn(edit Job)) {
+  before = @job
+  @store.change(make_change)
+  if @job != before { @history.record(before) }
+}
+
+pub fn undo_change() {
+  var earlier = copy @job
+  if @history.undo(edit earlier) { travel_to(earlier) }
+}
+
+pub fn redo_change() {
+  var later = copy @job
+  if @history.redo(edit later) { travel_to(later) }
+}
+
+// Shows the board that's affected, if there is one, so that no paint comes or goes unseen.
+fn travel_to(version: Job) {
+  if version.boards.first_where(it => not @job.boards.has(it)) is some(changed) {
+    @chosen_id = changed.id
+  }
+
+  @store.set(version)
+}
+
+fn change_board(make_change: pure fn(edit Board)) {
+  id = @board.id
+  change(it => if edit it.boards.first_where(each => each.id == id) is some(found) {
+    make_change(edit found)
+  })
+}
+
+pub fn paint(stroke: Stroke) { change_board(it => stroke.apply(edit it)) }

@@ -1,0 +1,191 @@
+// Painting flaws, with a mouse, a finger or the keys.
+import icons { Icon }
+import ./board { Board, Face, square_size }
+import ./brush { Spot, Stroke, Tip, Tool, spot_at }
+import ./workshop
+
+const most_zoom = 8
+
+// On a touch screen the first swipe is more likely meant to scroll than to paint.
+pub var tool: Tool = if Window.matches_media("(pointer: coarse)") { :hand } else { :knot }
+pub var zoom = 1
+
+// Each tool remembers its own tip.
+var tips = Map.of(Tool.all, it => (it, if it is :split { Tip.fine } else { Tip.medium }))
+live tip = @tips.get(@tool) else Tip.medium
+
+// A stroke changes the board only once it's finished, so one that's interrupted leaves no paint.
+data Gesture { pointer: Int, stroke: Stroke }
+var gesture: Gesture? = none
+pub live is_painting = @gesture is not none
+
+var cursor: (Face, Spot)? = none
+
+task leave_the_last_board {
+  restart on workshop.board.id
+
+  (@gesture, @cursor) = (none, none)
+}
+
+pub fn pick(chosen: Tool) { @tool = chosen }
+
+pub fn cancel_stroke() { @gesture = none }
+
+pub view Toolbar() {
+  <div class="toolbar">
+    <div class="segmented" role="group" aria-label="Tool">
+      for choice in Tool.all {
+        <button aria-pressed={choice == @tool} aria-label={choice.label} on.click={pick(choice)}>
+          match choice {
+            :eraser => <Icon name={icons.eraser}/>
+            :hand => <Icon name={icons.hand}/>
+            else => <span class="swatch {choice.name}"></span>
+          }
+          <span class.wide-only={choice is :eraser | :hand}>{choice.label}</span>
+        </button>
+      }
+    </div>
+    <div class="segmented" role="group" aria-label="Brush size">
+      for choice in Tip.all {
+        label = "{choice.millimetres()} mm brush"
+        <button
+          aria-label={label}
+          data-tip={label}
+          aria-pressed={choice == @tip}
+          disabled={@tool is :hand}
+          on.click={@tips[@tool] = choice}
+        >
+          <span class="tip" style.--reach={choice.reach}></span>
+        </button>
+      }
+    </div>
+    <div class="zoom">
+      <button
+        class="ghost icon"
+        aria-label="Zoom out"
+        data-tip="Zoom out"
+        disabled={@zoom == 1}
+        on.click={@zoom /= 2}
+      >
+        <Icon name={icons.zoom_out}/>
+      </button>
+      <button
+        class="ghost icon"
+        aria-label="Zoom in"
+        data-tip="Zoom in"
+        disabled={@zoom == most_zoom}
+        on.click={@zoom *= 2}
+      >
+        <Icon name={icons.zoom_in}/>
+      </button>
+    </div>
+  </div>
+}
+
+// Says where the brush is, so that a flaw can be copied from the real board with a tape.
+pub view Hint() {
+  <p class="hint">
+    if @cursor is some((face, spot)) {
+      "{face.label}: {spot.column * square_size} mm from the left end, {spot.row * square_size} mm from the far edge."
+    } else if @tool is :hand {
+      {@tool.hint}
+    } else {
+      "Drag on either face to paint. {@tool.hint}"
+    }
+  </p>
+}
+
+// A clear sheet over one face, which hears the pointer and shows the paint that's still wet.
+pub view Canvas(board: Board, face: Face) {
+  fn spot_of(event: PointerEvent) -> Spot {
+    spot_at(board, face, event.x / event.width, event.y / event.height)
+  }
+
+  fn press(event: PointerEvent) {
+    if event.button != 0 or @tool is :hand { return }
+    stroke = Stroke(board, face, @tool, @tip, spot_of(event))
+    @gesture = Gesture { pointer: event.id, stroke }
+  }
+
+  fn follow(event: PointerEvent) {
+    spot = spot_of(event)
+    @cursor = (face, spot.nearest_on(board))
+    if edit @gesture is some(it) and it.pointer == event.id { it.stroke.move_to(board, spot) }
+  }
+
+  fn release(event: PointerEvent) {
+    if @gesture is some(it) and it.pointer == event.id {
+      workshop.paint(it.stroke)
+      @gesture = none
+    }
+  }
+
+  <div
+    class="canvas"
+    data-tool={@tool}
+    tabindex="0"
+    role="application"
+    aria-label={face.label}
+    aria-description="The arrow keys move the brush, and Space paints."
+    on.pointerdown={press(event)}
+    on.pointermove={follow(event)}
+    on.pointerup={release(event)}
+    on.pointercancel={cancel_stroke()}
+    on.pointerleave={@cursor = none}
+    on.blur={@cursor = none}
+    on.keydown={if steer(board, face, event) { event.prevent_default() }}
+  >
+    <WetPaint board={board} face={face}/>
+  </div>
+}
+
+// Returns whether the key was one of the brush's.
+fn steer(board: Board, face: Face, key: KeyEvent) -> Bool {
+  if key.ctrl or key.meta or key.alt { return false }
+  var spot = copy @cursor?.1 else Spot { column: 0, row: 0 }
+  step = if key.shift { 10 } else { 1 }
+  down = if face is :top { step } else { -step }
+  match key.key {
+    "ArrowLeft" => spot.column -= step
+    "ArrowRight" => spot.column += step
+    "ArrowUp" => spot.row -= down
+    "ArrowDown" => spot.row += down
+    " " | "Enter" => workshop.paint(Stroke(board, face, @tool, @tip, spot))
+    else => return false
+  }
+
+  @cursor = (face, spot.nearest_on(board))
+  true
+}
+
+view WetPaint(board: Board, face: Face) {
+  <svg viewBox="0 0 {board.length} {board.width}" preserveAspectRatio="none" aria-hidden="true">
+    <g transform={if face is :underside { "matrix(1 0 0 -1 0 {board.width})" }}>
+      if @gesture is some(it) and it.stroke.face == face {
+        <path class="wet {it.stroke.tool.name}" d={path_of(it.stroke)}/>
+      }
+      // The cursor shows on both faces, to help in lining up a knot that goes right through.
+      if @tool is not :hand and @cursor is some((pointed_face, spot)) {
+        <circle
+          class="cursor"
+          class.from-behind={pointed_face != face}
+          cx={spot.column * square_size + square_size / 2}
+          cy={spot.row * square_size + square_size / 2}
+          r={@tip.millimetres() / 2}
+        />
+      }
+    </g>
+  </svg>
+}
+
+fn path_of(stroke: Stroke) -> Text {
+  var path = ""
+  for square in stroke.squares {
+    rect = square.rect()
+    path.add(
+      "M{rect.along.from} {rect.across.from}H{rect.along.to}V{rect.across.to}H{rect.along.from}z"
+    )
+  }
+
+  path
+}

@@ -1,0 +1,107 @@
+import test_tabs { BrowserTab, css, open_tab }
+import ./board { Flaw, Flaws }
+import ./job { Job, Part }
+import ./visiting { open_job, saved_job, wait_for_plan }
+
+with test_tabs
+
+const plank = Board { id: 1, length: 1000, width: 100 }
+const panel = Part { id: 1, name: "Panel", length: 900, width: 100, seen: :both_faces }
+
+fn open_plank() -> BrowserTab {
+  open_job(Job { boards: [plank, Board { ..plank, id: 2, length: 500 }], parts: [panel] })
+}
+
+// The point is in millimetres from the top left of the face as it's drawn.
+fn point_at(tab: BrowserTab, face: Str, x: F64, y: F64) {
+  box = tab.bounding_box(face)
+  tab.point_at(face, x / 1000.0 * box.width, y / 100.0 * box.height)
+}
+
+fn dab(tab: BrowserTab, face: Str, x: F64, y: F64) {
+  point_at(tab, face, x, y)
+  tab.pointer_down()
+  tab.pointer_up()
+}
+
+fn listed(flaws: Flaws) -> List<(Int, Int, Flaw)> {
+  flaws.map((square, flaw) => (Int(square.column), Int(square.row), flaw))
+}
+
+test "a split is painted where it's dragged, and the underside is mirrored" {
+  tab = open_plank()
+  tab.click("Split")
+  point_at(tab, "Underside", 205.0, 15.0)
+  expect tab.texts(css(".hint"))
+    == ["Underside: 200 mm from the left end, 80 mm from the far edge."]
+  tab.pointer_down()
+  point_at(tab, "Underside", 225.0, 15.0)
+  tab.pointer_up()
+  board = saved_job(tab).boards[0]
+  expect listed(board.underside) == [(20, 8, :split), (21, 8, :split), (22, 8, :split)]
+  expect board.top.is_empty()
+  expect tab.attribute(css("[data-face=top] .split.from-behind"), "d") != ""
+}
+
+test "the plan follows the paint, and Undo and Redo take whole strokes" {
+  tab = open_plank()
+  expect tab.count(css(".part")) == 2
+  dab(tab, "Top face", 505.0, 55.0)
+  wait_for_plan()
+  expect tab.count(css(".part")) == 0
+  tab.click("Undo")
+  wait_for_plan()
+  expect tab.count(css(".part")) == 2 and tab.is_disabled("Undo")
+  tab.click("Redo")
+  tab.reload()
+  wait_for_plan()
+  expect saved_job(tab).boards[0].top.size == 9 and tab.count(css(".part")) == 0
+}
+
+test "the eraser takes off what's under its own tip" {
+  tab = open_plank()
+  tab.click("50 mm brush")
+  dab(tab, "Top face", 505.0, 55.0)
+  tab.click("Eraser")
+  dab(tab, "Top face", 505.0, 55.0)
+  expect saved_job(tab).boards[0].top.size == 21 - 9
+}
+
+test "an interrupted stroke leaves no paint, and nor does the hand" {
+  tab = open_plank()
+  tab.finger_down("Top face", 100.0, 20.0)
+  tab.finger_move("Top face", 200.0, 20.0)
+  expect tab.count(css(".wet")) == 1
+  tab.cancel_touch()
+  tab.click("Hand")
+  dab(tab, "Top face", 505.0, 55.0)
+  expect tab.count(css(".wet")) == 0 and tab.is_disabled("Undo")
+}
+
+test "the keys move the brush and paint" {
+  tab = open_plank()
+  tab.click("Sapwood")
+  tab.click("10 mm brush")
+  for key in ["shift+right", "right", "down", "down", "up", "space"] {
+    tab.press_in("Top face", key)
+  }
+
+  expect listed(saved_job(tab).boards[0].top) == [(11, 1, :sapwood)]
+}
+
+test "Undo goes back to the board that it changes" {
+  tab = open_plank()
+  dab(tab, "Top face", 505.0, 55.0)
+  tab.click("Board 2")
+  tab.click("Undo")
+  expect tab.attribute("Board 1", "aria-selected") == "true"
+}
+
+test "two tabs keep each other's paint, and Undo can't erase the other's" {
+  tab = open_plank()
+  other = open_tab("/")
+  dab(tab, "Top face", 105.0, 55.0)
+  dab(other, "Top face", 505.0, 55.0)
+  wait_for_plan()
+  expect saved_job(tab).boards[0].top.size == 18 and tab.is_disabled("Undo")
+}
