@@ -26,3 +26,5 @@ main {
 
 .masthead { display: flex; flex-wrap: wrap; align-items: center; justify-content: space-between; gap: 0.5rem 1rem; }
 .masthead h1 { font-size: 1.9rem; }
+
+.number-field { width: 4.2rem; text-align: end; font-variant-numeric: tabular-nums; }

@@ -1,5 +1,6 @@
 // Cutting Around Knots divides rough boards into the parts that a joiner needs.
 import icons { Icon }
+import widgets/toasts
 import widgets/tooltips
 import ./stage { Stage }
 import ./workshop
@@ -35,6 +36,7 @@ view Page() {
       </div>
     </header>
     <Stage/>
+    <toasts.ToastList/>
     <tooltips.Tooltips/>
   </main>
 }

@@ -2,13 +2,15 @@
 import json { Json }
 import ./geometry { Rect, Span, longest_board }
 
+pub const shortest_board = 100
+pub const narrowest_board = 20
 pub const widest_board = 600
 
 // Flaws are painted in squares of this many millimetres.
 pub const square_size = 10
 
-pub type BoardLength = Int where 100 <= it <= longest_board, "A board is 100 to 6000 mm long."
-pub type BoardWidth = Int where 20 <= it <= widest_board, "A board is 20 to 600 mm wide."
+pub type BoardLength = Int where shortest_board <= it <= longest_board
+pub type BoardWidth = Int where narrowest_board <= it <= widest_board
 pub type Column = Int where 0 <= it < longest_board / square_size
 pub type Row = Int where 0 <= it < widest_board / square_size
 

@@ -1,6 +1,6 @@
 // What the joiner has, what he needs, and how his shop works.
 import json { Json }
-import ./board { Board, Face, widest_board }
+import ./board { Board, BoardLength, BoardWidth, Face, widest_board }
 import ./geometry { Rect, longest_board }
 import ./sawing { Kerf }
 
@@ -49,4 +49,31 @@ pub fn Shop.is_worth_keeping(self, rect: Rect) -> Bool {
 }
 
 pub data Job { boards: List<Board>, parts: List<Part> = [], shop: Shop = Shop {} }
+  where 1 <= boards.size <= most_boards
+    and parts.size <= most_parts
+    and are_distinct(boards.map(board => board.id))
+    and are_distinct(parts.map(part => part.id))
+
 pub Job is Json
+
+fn are_distinct(ids: [Int]) -> Bool { Set.of(ids).size == ids.size }
+
+fn lowest_unused(ids: [Int]) -> Int {
+  var id = 1
+  while ids.has(id) { id += 1 }
+  id
+}
+
+// A board's id is the number that's chalked on it, so it stays the same when others come and go.
+// Returns the new board's id, or none if the rack is full.
+pub fn Job.add_board(edit self, length: BoardLength, width: BoardWidth) -> Int? {
+  if @boards.size == most_boards { return none }
+  id = lowest_unused(@boards.map(board => board.id))
+  @boards.insert(@boards.count(board => board.id < id), Board { id, length, width })
+  id
+}
+
+// The last board stays.
+pub fn Job.remove_board(edit self, id: Int) {
+  if @boards.size > 1 { @boards.retain(board => board.id != id) }
+}

@@ -13,7 +13,7 @@
 }
 
 .leftover { outline: 1.5px dashed #fff8e6; outline-offset: -3px; }
-.waste { background: repeating-linear-gradient(135deg, #14272fb0 0 1.5px, #14272f55 1.5px 6px); }
+.waste { background: repeating-linear-gradient(135deg, #14272f99 0 1.2px, #14272f26 1.2px 6px); }
 
 .label {
   display: flex;

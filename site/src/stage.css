@@ -6,6 +6,8 @@
 }
 
 .rack { display: flex; flex-wrap: wrap; align-items: center; gap: 0.25rem 0.5rem; }
+.board-size { display: flex; align-items: center; gap: 0.4rem; margin-inline-start: auto; color: var(--muted-foreground); }
+.board-size :global(input) { background: #0b181d; }
 .viewport { overflow: auto; padding-bottom: 0.5rem; }
 
 /* A short, wide board is drawn smaller, so that both of its faces fit in the window. */

@@ -1,8 +1,12 @@
 // The rack of boards, and both faces of the one that's chosen.
+import icons { Icon }
 import widgets/tabs
-import ./board { Board, Face }
+import ./board { Board, Face, narrowest_board, shortest_board, widest_board }
 import ./easel
+import ./geometry { longest_board }
+import ./job { most_boards }
 import ./marks { Marks }
+import ./number_field { NumberField }
 import ./planning
 import ./wood { Wood }
 import ./workshop
@@ -27,11 +31,46 @@ view Rack() {
       selected={workshop.board.id}
       on.select={workshop.choose_board(value)}
     >
-      view label(id) {
-        index = workshop.job.boards.find_where(board => board.id == id) else return
-        "Board {index + 1}"
-      }
+      view label(id) { "Board {id}" }
     </tabs.Tabs>
+    <button
+      class="ghost small"
+      disabled={workshop.job.boards.size == most_boards}
+      on.click={workshop.add_board()}
+    >
+      <Icon name={icons.plus}/>"Add a board"
+    </button>
+    <BoardSize board={workshop.board} key={workshop.board.id}/>
+  </div>
+}
+
+view BoardSize(board: Board) {
+  <div class="board-size">
+    <NumberField
+      label="Board length"
+      number={board.length}
+      least={shortest_board}
+      most={longest_board}
+      on.enter={workshop.set_board_length(value)}
+    />
+    "×"
+    <NumberField
+      label="Board width"
+      number={board.width}
+      least={narrowest_board}
+      most={widest_board}
+      on.enter={workshop.set_board_width(value)}
+    />
+    "mm"
+    <button
+      class="ghost icon"
+      aria-label="Remove this board"
+      data-tip="Remove this board"
+      disabled={workshop.job.boards.size == 1}
+      on.click={workshop.remove_board()}
+    >
+      <Icon name={icons.trash_2}/>
+    </button>
   </div>
 }
 

@@ -1,7 +1,7 @@
 // The job, which is saved in the browser, and the board that's being looked at.
 import storage
 import extra/undo
-import ./board { Board }
+import ./board { Board, BoardLength, BoardWidth }
 import ./brush { Stroke }
 import ./example
 import ./job { Job }
@@ -24,10 +24,11 @@ pub live can_undo = @history.can_undo()
 pub live can_redo = @history.can_redo()
 
 // Makes a change as one step that can be undone.
-fn change(make_change: pure fn(edit Job)) {
+fn change<R: Owned>(make_change: pure fn(edit Job) -> R) -> R {
   before = @job
-  @store.change(make_change)
+  outcome = @store.change(make_change)
   if @job != before { @history.record(before) }
+  outcome
 }
 
 pub fn undo_change() {
@@ -57,3 +58,18 @@ fn change_board(make_change: pure fn(edit Board)) {
 }
 
 pub fn paint(stroke: Stroke) { change_board(it => stroke.apply(edit it)) }
+
+pub fn set_board_length(length: BoardLength) { change_board(it => it.length = length) }
+
+pub fn set_board_width(width: BoardWidth) { change_board(it => it.width = width) }
+
+// Boards are often bought alike, so a new one has the size of the one that's showing.
+pub fn add_board() {
+  (length, width) = (@board.length, @board.width)
+  if change(it => it.add_board(length, width)) is some(id) { @chosen_id = id }
+}
+
+pub fn remove_board() {
+  id = @board.id
+  change(it => it.remove_board(id))
+}

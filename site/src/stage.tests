@@ -1,0 +1,60 @@
+import test_tabs { css, role }
+import ./visiting { open_job, saved_job, small_job, wait_for_plan }
+
+with test_tabs
+
+test "boards keep their numbers as others are added and removed" {
+  tab = open_job(small_job())
+  expect tab.is_disabled("Remove this board")
+  tab.click("Add a board")
+  tab.click("Add a board")
+  expect tab.attribute("Board 3", "aria-selected") == "true"
+  expect (tab.value("Board length"), tab.value("Board width")) == ("1000", "100")
+  tab.click("Board 2")
+  tab.click("Remove this board")
+  expect tab.texts(css(".rack [role=tab]")) == ["Board 1", "Board 3"]
+  tab.click("Add a board")
+  expect saved_job(tab).boards.map(board => board.id) == [1, 2, 3]
+}
+
+test "the rack holds twelve boards" {
+  tab = open_job(small_job())
+  for _ in 0..11 { tab.click("Add a board") }
+  expect tab.is_disabled("Add a board")
+}
+
+test "a removed board comes back with its paint" {
+  tab = open_job(small_job())
+  tab.click("Add a board")
+  tab.click("Board 1")
+  tab.click("Remove this board")
+  tab.click("Undo")
+  expect saved_job(tab).boards[0] == small_job().boards[0]
+}
+
+test "a board that's shortened by mistake loses no paint" {
+  tab = open_job(small_job())
+  tab.type("Board length", "100")
+  tab.press("enter")
+  wait_for_plan()
+  expect tab.count(css(".part")) == 0
+  tab.type("Board length", "1000")
+  tab.press("enter")
+  expect saved_job(tab) == small_job()
+}
+
+test "an impossible size is refused, with the reason" {
+  tab = open_job(small_job())
+  tab.type("Board width", each("601", "19", "", "12.5"))
+  tab.press("tab")
+  expect tab.has_text(css("body"), "Board width has to be a whole number from 20 to 600.")
+  expect tab.value("Board width") == "100" and saved_job(tab) == small_job()
+}
+
+test "a size that's typed goes to its own board, though another is clicked next" {
+  tab = open_job(small_job())
+  tab.click("Add a board")
+  tab.type("Board width", "250")
+  tab.click(role(:tab, "Board 1"))
+  expect saved_job(tab).boards.map(board => board.width) == [100, 250]
+}
