@@ -28,3 +28,21 @@ main {
 .masthead h1 { font-size: 1.9rem; }
 
 .number-field { width: 4.2rem; text-align: end; font-variant-numeric: tabular-nums; }
+
+.desk { display: grid; grid-template-columns: repeat(auto-fit, minmax(min(100%, 36rem), 1fr)); gap: 1.25rem; align-items: start; }
+
+.panel {
+  display: grid;
+  grid-template-columns: minmax(0, 1fr);
+  gap: 0.8rem;
+  padding: 1rem 1.25rem 1.25rem;
+  border: 1px solid var(--border);
+  border-radius: 14px;
+  background: var(--card);
+}
+
+.panel > header { display: flex; flex-wrap: wrap; align-items: center; justify-content: space-between; gap: 0.5rem; }
+.panel h2 { font-size: 1.3rem; }
+
+/* A part has the same color wherever it appears. */
+.part-dot { flex: none; width: 0.7em; height: 0.7em; border-radius: 3px; background: hsl(var(--hue) 70% 58%); }

@@ -2,6 +2,7 @@
 import icons { Icon }
 import widgets/toasts
 import widgets/tooltips
+import ./parts_list { PartsList }
 import ./stage { Stage }
 import ./workshop
 
@@ -36,6 +37,9 @@ view Page() {
       </div>
     </header>
     <Stage/>
+    <div class="desk">
+      <PartsList/>
+    </div>
     <toasts.ToastList/>
     <tooltips.Tooltips/>
   </main>

@@ -1,4 +1,5 @@
 // What the joiner has, what he needs, and how his shop works.
+import fields
 import json { Json }
 import ./board { Board, BoardLength, BoardWidth, Face, widest_board }
 import ./geometry { Rect, longest_board }
@@ -6,10 +7,12 @@ import ./sawing { Kerf }
 
 pub const most_boards = 12
 pub const most_parts = 40
+pub const most_of_one_part = 99
+pub const smallest_part = 10
 
-pub type PartLength = Int where 10 <= it <= longest_board, "A length is from 10 to 6000 mm."
-pub type PartWidth = Int where 10 <= it <= widest_board, "A width is from 10 to 600 mm."
-pub type Quantity = Int where 1 <= it <= 99, "A quantity is from 1 to 99."
+pub type PartLength = Int where smallest_part <= it <= longest_board
+pub type PartWidth = Int where smallest_part <= it <= widest_board
+pub type Quantity = Int where 1 <= it <= most_of_one_part
 
 // Which of a part's faces will be seen once it's fitted.
 pub table Seen | label: Str {
@@ -35,6 +38,8 @@ pub data Part {
   quantity: Quantity = 1,
   seen: Seen = :one_face,
 }
+
+pub Part is fields.Fields
 
 pub fn Part.cells(self) -> Int { @length * @width }
 
@@ -76,4 +81,12 @@ pub fn Job.add_board(edit self, length: BoardLength, width: BoardWidth) -> Int? 
 // The last board stays.
 pub fn Job.remove_board(edit self, id: Int) {
   if @boards.size > 1 { @boards.retain(board => board.id != id) }
+}
+
+// Returns the new part's id, or none if the list is full.
+pub fn Job.add_part(edit self) -> Int? {
+  if @parts.size == most_parts { return none }
+  id = lowest_unused(@parts.map(part => part.id))
+  @parts.push(Part { id, name: "Part {id}", length: 300, width: 50 })
+  id
 }

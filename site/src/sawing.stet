@@ -2,8 +2,10 @@
 // cuts, whoever thought of them.
 import ./geometry { Direction, Rect, Span }
 
+pub const widest_kerf = 10
+
 // The width of the wood that the blade turns into sawdust.
-pub type Kerf = Int where 1 <= it <= 10, "The saw's kerf can be from 1 to 10 mm."
+pub type Kerf = Int where 1 <= it <= widest_kerf
 
 // One pass of the saw. `blade` is the part of the piece's side that it takes out.
 pub data Cut { piece: Rect, direction: Direction, blade: Span }

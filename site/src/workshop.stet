@@ -4,7 +4,7 @@ import extra/undo
 import ./board { Board, BoardLength, BoardWidth }
 import ./brush { Stroke }
 import ./example
-import ./job { Job }
+import ./job { Job, Part, Shop }
 
 // Undo would erase another tab's work, so a change from there clears the history.
 live store = storage.slot("job", example.cockpit_table(), on.outside_change: @history.clear())
@@ -73,3 +73,15 @@ pub fn remove_board() {
   id = @board.id
   change(it => it.remove_board(id))
 }
+
+pub fn add_part() -> Int? { change(it => it.add_part()) }
+
+pub fn remove_part(id: Int) { change(it => it.parts.retain(part => part.id != id)) }
+
+pub fn change_part(id: Int, make_change: pure fn(edit Part)) {
+  change(it => if edit it.parts.first_where(part => part.id == id) is some(found) {
+    make_change(edit found)
+  })
+}
+
+pub fn change_shop(make_change: pure fn(edit Shop)) { change(it => make_change(edit it.shop)) }
