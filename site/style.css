@@ -46,3 +46,6 @@ main {
 
 /* A part has the same color wherever it appears. */
 .part-dot { flex: none; width: 0.7em; height: 0.7em; border-radius: 3px; background: hsl(var(--hue) 70% 58%); }
+
+/* Figures that are out of date fade, unless the new ones come almost at once. */
+.panel.stale > :not(header) { opacity: 0.4; transition: opacity 0.2s 0.3s; }

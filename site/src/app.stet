@@ -4,6 +4,7 @@ import widgets/toasts
 import widgets/tooltips
 import ./parts_list { PartsList }
 import ./stage { Stage }
+import ./verdict { Verdict }
 import ./workshop
 
 view Page() {
@@ -39,6 +40,7 @@ view Page() {
     <Stage/>
     <div class="desk">
       <PartsList/>
+      <Verdict/>
     </div>
     <toasts.ToastList/>
     <tooltips.Tooltips/>

@@ -1,27 +1,46 @@
 // Keeps a plan each way for the job, and knows which one is being shown.
+import json { Json }
+import storage
 import worker
 import ./geometry { Direction }
+import ./job { Job }
 import ./layout { Layout }
+import ./obstacle { Obstacle, obstacles_of }
 import ./plan { Plan }
 import ./search { plans_for }
 import ./workshop
 
 // These are for an earlier version of the job until the search has caught up.
 pub var plans: List<Plan> = []
+pub var obstacles = Map<Int, Obstacle>()
+
+// None stands for whichever is better. It's saved, so that a reload keeps the plan that's being
+// cut.
+data Preference { first: Direction? = none }
+Preference is Json
+
+live preference = storage.slot("preference", Preference {})
 
 task follow_the_job {
   restart on workshop.job
 
   job = workshop.job
-  @plans = await worker.run(() => plans_for(job)) else plans_for(job)
+  (@plans, @obstacles) = await worker.run(() => study(job)) else study(job)
 }
+
+fn study(job: Job) -> (List<Plan>, Map<Int, Obstacle>) { (plans_for(job), obstacles_of(job)) }
 
 pub live is_stale = @plans.first()?.job != some(workshop.job)
 
-pub live best: Direction? =
+live best: Direction? =
   @plans.first_where(plan => not @plans.any(other => other.is_better_than(plan)))?.first
 
-pub live plan: Plan? = @plans.first_where(it => it.first == @best)
+pub live plan: Plan? = @plans.first_where(it => it.first == (@preference.value.first else @best))
 
 // The layout of the board that's being looked at.
 pub live layout: Layout? = @plan?.layouts.first_where(it => it.board.id == workshop.board.id)
+
+// Choosing the better plan goes back to following whichever is better.
+pub fn choose(first: Direction) {
+  @preference.set(Preference { first: if first == @best { none } else { first } })
+}

@@ -1,0 +1,59 @@
+import test_tabs { css, wait }
+import ./job { Job, Part }
+import ./visiting { open_job, small_job, wait_for_plan }
+
+with test_tabs
+
+test "both ways are compared, and the better one is shown" {
+  tab = open_job(small_job())
+  expect tab.texts(css(".way.rip .figures"))
+    == ["1 of 1 part in 2 cuts", "72.8% left over, 3.2% lost"]
+  expect tab.texts(css(".way.crosscut .figures"))
+    == ["1 of 1 part in 2 cuts", "74.5% left over, 1.5% lost"]
+  expect tab.texts(css(".way[aria-pressed=true] :is(b, .badge)")) == ["Crosswise first", "Better"]
+  expect tab.count(css(".badge")) == 1 and tab.is_visible("Every part fits")
+}
+
+test "the account adds up to the board's cells" {
+  tab = open_job(small_job())
+  tab.type("Narrowest leftover", "40")
+  tab.press("enter")
+  wait_for_plan()
+  expect tab.texts(css(".account dt")) == ["Parts", "Leftovers", "Sawdust", "Waste"]
+  expect tab.texts(css(".account dd"))
+    == ["24,000 24.0%", "59,700 59.7%", "1,500 1.5%", "14,800 14.8%"]
+  expect tab.is_visible("That makes 100,000 cells of 1 mm², which is all of its 1000 × 100.")
+}
+
+test "the other way can be chosen, and it's still chosen after a reload" {
+  tab = open_job(small_job())
+  tab.click(css(".way.rip"))
+  tab.reload()
+  wait_for_plan()
+  expect tab.texts(css(".way[aria-pressed=true] b")) == ["Lengthwise first"]
+  expect tab.texts(css("[data-face=top] .leftover")).sorted()
+    == ["Leftover 1000 × 37", "Leftover 597 × 60"]
+}
+
+test "parts that are left out are listed, each with its reason" {
+  parts = [
+    Part { id: 1, name: "Rail", length: 400, width: 60, quantity: 3 },
+    Part { id: 2, name: "Door", length: 300, width: 101 },
+  ]
+  tab = open_job(Job { ..small_job(), parts })
+  expect tab.texts(css(".outcome")) == ["3 parts left out"]
+  expect tab.texts(css(".shortages li")) == [
+    "Rail: 2 of 3 left out. The search found no room left. Another board would help.",
+    "Door: 1 of 1 left out. No board is both long enough and wide enough.",
+  ]
+}
+
+test "a plan that's out of date doesn't say that every part fits" {
+  tab = open_job(small_job())
+  tab.type("Length of Rail", "401")
+  tab.press("enter")
+  expect tab.texts(css(".outcome")) == ["Trying it both ways…"]
+    and tab.count(css(".overlay.stale")) == 2
+  wait(1s)
+  expect tab.texts(css(".outcome")) == ["1 part left out"] and tab.count(css(".stale")) == 0
+}
