@@ -27,9 +27,19 @@ main {
 .masthead { display: flex; flex-wrap: wrap; align-items: center; justify-content: space-between; gap: 0.5rem 1rem; }
 .masthead h1 { font-size: 1.9rem; }
 
-.number-field { width: 4.2rem; text-align: end; font-variant-numeric: tabular-nums; }
+.number-field { width: 3.9rem; text-align: end; font-variant-numeric: tabular-nums; }
 
-.desk { display: grid; grid-template-columns: repeat(auto-fit, minmax(min(100%, 36rem), 1fr)); gap: 1.25rem; align-items: start; }
+.desk, .desk-column { display: grid; grid-template-columns: minmax(0, 1fr); gap: 1.25rem; align-items: start; }
+
+@media (width >= 79rem) {
+  .desk { grid-template-columns: minmax(0, 24fr) minmax(0, 25fr); }
+}
+
+/* In one column, the leftovers come after the cuts that make them. */
+@media (width < 79rem) {
+  .desk-column { display: contents; }
+  .leftovers { order: 1; }
+}
 
 .panel {
   display: grid;
@@ -49,3 +59,7 @@ main {
 
 /* Figures that are out of date fade, unless the new ones come almost at once. */
 .panel.stale > :not(header) { opacity: 0.4; transition: opacity 0.2s 0.3s; }
+
+.compact { font-size: 0.9rem; }
+.compact :is(td, th) { height: auto; padding: 0.35rem 0.5rem; }
+.compact td.wrap { min-width: 0; }

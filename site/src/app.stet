@@ -2,6 +2,7 @@
 import icons { Icon }
 import widgets/toasts
 import widgets/tooltips
+import ./lists { Cuts, Leftovers }
 import ./parts_list { PartsList }
 import ./stage { Stage }
 import ./verdict { Verdict }
@@ -39,8 +40,8 @@ view Page() {
     </header>
     <Stage/>
     <div class="desk">
-      <PartsList/>
-      <Verdict/>
+      <div class="desk-column"><PartsList/><Leftovers/></div>
+      <div class="desk-column"><Verdict/><Cuts/></div>
     </div>
     <toasts.ToastList/>
     <tooltips.Tooltips/>

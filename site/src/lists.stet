@@ -1,0 +1,110 @@
+// The ordered list of a board's cuts, and the list of leftovers.
+import fields
+import extra/data_table { column }
+import ./layout { Layout }
+import ./planning
+import ./steps { steps_of }
+
+// The most rows that a list shows at once.
+const page_size = 200
+
+// The order of the cuts matters, so they can't be sorted.
+const step_columns = [
+  column("number", "No.", sortable: false, cell_class: "card-top"),
+  column("in_hand", "Take", sortable: false),
+  column("instruction", "Cut", sortable: false),
+  column("gives", "You get", sortable: false, cell_class: "wrap"),
+]
+
+pub view Cuts() {
+  layout = planning.layout else return
+
+  <section class="panel cuts" class.stale={planning.is_stale} aria-label="Cuts">
+    <header>
+      <hgroup>
+        <h2>"Cuts for board {layout.board.id}"</h2>
+        <p>"Keep the top face up, and saw just beyond each mark."</p>
+      </hgroup>
+    </header>
+    <CutTable layout={layout} key={layout.board.id}/>
+  </section>
+}
+
+pub view CutTable(layout: Layout) {
+  var query = data_table.Query { page_size }
+  live steps = steps_of(layout)
+  live table = data_table.table(
+    @steps,
+    step => "{step.number}",
+    step_columns,
+    @query,
+    on.query: @query = value,
+  )
+
+  <data_table.Table
+    table={@table}
+    class="compact"
+    label="Cuts for board {layout.board.id}"
+    empty="This board isn't needed, so it stays whole."
+  />
+  if @steps.size > page_size { <data_table.Footer table={@table} label="Pages of cuts"/> }
+}
+
+data Leftover { id: Int, board: Int, length: Int, width: Int, condition: Text }
+Leftover is fields.Fields
+
+const leftover_columns = [
+  column("board", "Board"),
+  column("length", "Length"),
+  column("width", "Width"),
+  column("condition", "Condition"),
+]
+
+// The largest come first.
+fn leftovers_of(layouts: [Layout]) -> List<Leftover> {
+  var rows = List<Leftover>()
+  for layout in layouts {
+    for piece in layout.pieces {
+      :leftover(grade) = piece.use else continue
+      (length, width) = (piece.rect.length(), piece.rect.width())
+      rows.push(Leftover {
+        id: rows.size,
+        board: layout.board.id,
+        length,
+        width,
+        condition: grade.label,
+      })
+    }
+  }
+
+  rows.sorted_by(row => -row.length * row.width)
+}
+
+pub view Leftovers() {
+  plan = planning.plan else return
+
+  <section class="panel leftovers" class.stale={planning.is_stale} aria-label="Leftovers">
+    <header>
+      <hgroup><h2>"Back on the rack"</h2><p>"The usable leftovers from all the boards."</p></hgroup>
+    </header>
+    <LeftoverTable layouts={plan.layouts}/>
+  </section>
+}
+
+pub view LeftoverTable(layouts: List<Layout>) {
+  var query = data_table.Query { page_size }
+  live rows = leftovers_of(layouts)
+  live table =
+    data_table.table(@rows, row => "{row.id}", leftover_columns, @query, on.query: @query = value)
+
+  <data_table.Table
+    table={@table}
+    class="compact"
+    label="Leftovers"
+    cards={false}
+    empty="Nothing that's left is worth keeping."
+  />
+  if @rows.size > page_size {
+    <data_table.Footer table={@table} label="Pages of leftovers"/>
+  }
+}

@@ -1,0 +1,47 @@
+import test_tabs { css }
+import ./board { Board }
+import ./job { Job, Part, Shop }
+import ./visiting { open_job, small_job }
+
+with test_tabs
+
+test "the cuts and the leftovers are those of the way that's chosen" {
+  tab = open_job(small_job())
+  expect tab.texts(css(".cuts tbody tr")) == [
+    "1 Board 1, 1000 × 100 Crosscut 400 mm from the left end Piece A + Leftover",
+    "2 Piece A, 400 × 100 Rip 60 mm from the far edge Rail + Leftover",
+  ]
+  tab.click(css(".way.rip"))
+  expect tab.texts(css(".cuts tbody tr")) == [
+    "1 Board 1, 1000 × 100 Rip 60 mm from the far edge Piece A + Leftover",
+    "2 Piece A, 1000 × 60 Crosscut 400 mm from the left end Rail + Leftover",
+  ]
+  expect tab.texts(css(".leftovers tbody tr"))
+    == ["1 1000 37 Blemished on both faces", "1 597 60 Blemished on both faces"]
+}
+
+test "a board that isn't needed has no cuts, and goes back on the rack" {
+  job = small_job()
+  tab = open_job(Job { ..job, boards: job.boards + [Board { id: 5, length: 900, width: 50 }] })
+  tab.click("Board 5")
+  expect tab.is_visible("Cuts for board 5")
+    and tab.is_visible("This board isn't needed, so it stays whole.")
+  expect tab.texts(css(".leftovers tbody tr")) == [
+    "1 597 100 Blemished on both faces",
+    "5 900 50 Clear on both faces",
+    "1 400 37 Blemished on both faces",
+  ]
+}
+
+test "a board may leave nothing to keep" {
+  tab = open_job(Job { ..small_job(), shop: Shop { shortest_leftover: 2000 } })
+  expect tab.is_visible("Nothing that's left is worth keeping.")
+}
+
+test "a very long list of cuts goes on to a second page" {
+  parts = [1, 2, 3].map(id => Part { id, name: "Plug", length: 10, width: 20, quantity: 70 })
+  tab = open_job(Job { boards: [Board { id: 1, length: 3000, width: 20 }], parts })
+  expect tab.count(css(".cuts tbody tr")) == 200
+  tab.click("Next page")
+  expect tab.count(css(".cuts tbody tr")) == 10
+}

@@ -1,0 +1,65 @@
+// A board's cuts as instructions. A piece that will be cut again gets a letter to chalk on it.
+import fields
+import ./geometry { Rect }
+import ./layout { Layout, Piece }
+import ./sawing { Cut }
+import ./words { size_of }
+
+pub data Step { key number: Int, in_hand: Text, instruction: Text, gives: Text }
+pub Step is fields.Fields
+
+// Returns a step for each cut, in the same order.
+pub fn steps_of(layout: Layout) -> List<Step> {
+  names = names_of(layout)
+  List.filled_by(layout.sawing.cuts.size, i => {
+    cut = layout.sawing.cuts[i]
+    Step {
+      number: i + 1,
+      in_hand: "{name_in(names, cut.piece)}, {size_of(cut.piece)}",
+      instruction: instruction_for(cut),
+      gives: cut.halves().map(half => name_in(names, half)).join(" + "),
+    }
+  })
+}
+
+// What to call each piece that's ever in hand.
+pub fn names_of(layout: Layout) -> Map<Rect, Text> {
+  var names = Map.of(layout.pieces, piece => (piece.rect, final_name(piece)))
+  names[layout.board.rect()] = "Board {layout.board.id}"
+  var lettered = 0
+  for cut in layout.sawing.cuts {
+    for half in cut.halves() {
+      if names.has(half) { continue }
+      names[half] = "Piece {letters(lettered)}"
+      lettered += 1
+    }
+  }
+
+  names
+}
+
+pub fn name_in(names: Map<Rect, Text>, piece: Rect) -> Text {
+  names.get(piece) else panic("every piece has a name")
+}
+
+fn final_name(piece: Piece) -> Text {
+  match piece.use {
+    :part(part, _) => part.name
+    :leftover(_) => "Leftover"
+    :waste => "Waste"
+  }
+}
+
+// After Z come AA, AB and so on.
+fn letters(index: Int) -> Text {
+  last = "{Char(u8(65 + index % 26))}"
+  if index < 26 { last } else { letters(index / 26 - 1) + last }
+}
+
+// A distance is measured on the piece in hand, and the blade goes just beyond it.
+fn instruction_for(cut: Cut) -> Text {
+  edge = if cut.direction is :rip { "the far edge" } else { "the left end" }
+  distance = cut.blade.from - cut.piece.divided_by(cut.direction).from
+  if distance == 0 { return "Shave {cut.blade.size()} mm off {edge}" }
+  "{cut.direction.label} {distance} mm from {edge}"
+}
