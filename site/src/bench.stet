@@ -6,6 +6,12 @@ import ./layout { Placement }
 import ./sawing { Cut, Kerf }
 import ./survey { Survey }
 
+// One more cut is worth making if it saves about this many cells.
+const cells_for_a_cut = 2500
+
+// How many different whims there are. It's a prime, which scatters them well.
+pub const whims = 1009
+
 // A piece that's still free. `board` is a position in the job's list.
 data Offcut { board: Size, rect: Rect }
 
@@ -124,10 +130,10 @@ fn worth_beside(piece: Rect, place: Rect, direction: Direction) -> F64 {
   worth((taken.from - side.from) * run) + worth((side.to - taken.to) * run)
 }
 
-// A factor from 1 to 3 that looks random, but depends only on the arguments.
+// A factor from 1 to 1.5 that looks random, but depends only on the arguments.
 fn jitter(whim: Int, board: Int, place: Rect, first: Direction) -> F64 {
-  spot = (place.along.from * 613 + place.across.from * 37 + board * 101 + Int(first) * 503) % 1009
-  1.0 + F64((spot + whim) * (spot + 1) % 1009 * whim % 1009) / 504.0
+  spot = (place.along.from * 613 + place.across.from * 37 + board * 101 + Int(first) * 503) % whims
+  1.0 + F64((spot + whim) * (spot + 1) % whims * whim % whims) / F64(2 * whims)
 }
 
 // An uncut board goes back on the rack, so it isn't trimmed.
@@ -137,9 +143,11 @@ fn Bench.salvage_from(self, surveys: [Survey], offcut: Offcut) -> Rect? {
   survey.sound.largest(offcut.rect, @shop.shortest_leftover, @shop.narrowest_leftover)
 }
 
-// What the leftovers would be worth. Wood that's clear on both faces counts twice.
+// What the leftovers would be worth, less the trouble of the cuts. Wood that's clear on both faces
+// counts twice.
 pub fn Bench.worth_left(self, surveys: [Survey]) -> F64 {
-  @offcuts.sum(offcut => {
+  trouble = F64(@proposals.sum(proposal => proposal.cuts.size)) * worth(cells_for_a_cut)
+  -trouble + @offcuts.sum(offcut => {
     sound = @salvage_from(surveys, offcut) else return 0.0
     clear =
       surveys[offcut.board].clear.largest(sound, @shop.shortest_leftover, @shop.narrowest_leftover)

@@ -1,19 +1,19 @@
 // Looks for a good plan, by trying the parts in many orders. It may miss the best one. The same job
 // always gives the same plans, so a reload doesn't change a board that's half cut.
 import random
-import ./bench { Bench }
+import ./bench { Bench, whims }
 import ./geometry { Direction }
 import ./job { Job }
 import ./plan { Plan }
 import ./survey { Survey }
 
 // How much work each direction gets, in the units of `Bench.work`.
-pub const usual_effort = 1_000_000
+pub const usual_effort = 4_000_000
 
-const most_trials = 1500
+const most_trials = 4000
 
 // A search that has gone this many trials without gaining starts again from a new order.
-const patience = 120
+const patience = 200
 
 // One part to take. `part` is a position in the job's list.
 data Want { part: Size, whim: Int = 0 }
@@ -42,7 +42,7 @@ fn search(job: Job, surveys: [Survey], first: Direction, effort: Int) -> Bench {
   var rng = random.new(1)
   var current = run_trial(job, surveys, first, opening_order(job, first))
   var best = current, work = current.bench.work, trials_since_gain = 0
-  for _ in 0..min(most_trials, current.order.size * 100) {
+  for _ in 0..min(most_trials, current.order.size * 300) {
     if work > effort { break }
     is_fresh_start = trials_since_gain >= patience
     order = if is_fresh_start { shaken_order(job, edit rng) } else { vary(current, edit rng) }
@@ -99,7 +99,12 @@ fn opening_order(job: Job, first: Direction) -> List<Want> {
 fn shaken_order(job: Job, edit rng: random.Rng) -> List<Want> {
   var sizes = List<Int>()
   for part in job.parts { sizes.push(part.cells() * rng.between(1, 8)) }
-  wants_of(job).sorted_by(want => -sizes[want.part])
+  var order = wants_of(job).sorted_by(want => -sizes[want.part])
+  for edit want in order {
+    if rng.chance(0.3) { want.whim = rng.below(whims) }
+  }
+
+  order
 }
 
 // Makes one small change to a trial's order.
@@ -107,7 +112,7 @@ fn vary(trial: Trial, edit rng: random.Rng) -> List<Want> {
   var order = trial.order
   (a, b) = (rng.below(order.size), rng.below(order.size))
   match rng.below(6) {
-    0 | 1 => order[a].whim = rng.below(1009)
+    0 | 1 => order[a].whim = rng.below(whims)
     2 => order[a].whim = 0
     3 => order.swap(a, b)
     else => {

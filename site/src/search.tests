@@ -1,6 +1,7 @@
 import ./helpers { Sketch, board_of, fits_anywhere, is_good_wood, with_flaw }
 import ./board { Board, Face }
 import ./example
+import ./geometry { Rect, Span }
 import ./job { Part, Seen, Shop }
 import ./layout { Layout }
 import ./sawing { Kerf }
@@ -109,4 +110,59 @@ test "any job's cuts free its parts, and no offcut could hold a part that's miss
       }
     }
   }
+}
+
+// Makes a job backward, so that all of its parts are known to fit. The boards are cut up at random.
+// Most pieces become parts, a little smaller than they could be, and the others get a flaw.
+fn planted_job(seed: Int) -> Job {
+  var rng = random.new(seed), boards = List<Board>(), parts = List<Part>()
+  for id in 1..=2 {
+    var board = Board { id, length: rng.between(120, 240) * 10, width: rng.between(15, 26) * 10 }
+    for rect in random_pieces(board.rect(), edit rng) {
+      (x, y) = ((rect.along.from + rect.along.to) / 2, (rect.across.from + rect.across.to) / 2)
+      seen = Seen.all[rng.below(3)]
+      if rng.chance(0.25) {
+        board = with_flaw(board, :top, :split, x, y)
+      } else {
+        if seen is not :both_faces {
+          board = with_flaw(board, Face.all[rng.below(2)], :knot, x, y)
+        }
+
+        (length, width) = (rect.length() - rng.between(3, 40), rect.width() - rng.between(3, 8))
+        parts.push(Part { ..part(parts.size, length, width), seen })
+      }
+    }
+
+    boards.push(board)
+  }
+
+  Job { boards, parts }
+}
+
+fn random_pieces(whole: Rect, edit rng: random.Rng) -> List<Rect> {
+  var pieces: List<Rect> = [whole]
+  for _ in 0..9 {
+    pieces.sort_by(piece => piece.cells())
+    piece = pieces.pop() else break
+    direction: Direction = if piece.width() >= 80 and rng.chance(0.5) { :rip } else { :crosscut }
+    side = piece.divided_by(direction)
+    at = side.from + side.size() * rng.between(35, 65) / 100
+    pieces.push(piece.band(direction, Span { from: side.from, to: at }))
+    pieces.push(piece.band(direction, Span { from: at, to: side.to }))
+  }
+
+  pieces
+}
+
+// The search isn't exhaustive, so this is a measure of it. The seeds are fixed.
+test "nine in ten tight jobs that can be cut in full are" {
+  set_time_limit(120s)
+  var solved = 0
+  for seed in 0..50 {
+    if plans_for(planted_job(seed)).any(plan => plan.parts_cut() == plan.parts_wanted()) {
+      solved += 1
+    }
+  }
+
+  expect solved >= 45
 }
