@@ -2,6 +2,7 @@
 import icons { Icon }
 import widgets/toasts
 import widgets/tooltips
+import ./at_the_saw { AtTheSaw }
 import ./lists { Cuts, Leftovers }
 import ./parts_list { PartsList }
 import ./stage { Stage }
@@ -43,6 +44,7 @@ view Page() {
       <div class="desk-column"><PartsList/><Leftovers/></div>
       <div class="desk-column"><Verdict/><Cuts/></div>
     </div>
+    <AtTheSaw/>
     <toasts.ToastList/>
     <tooltips.Tooltips/>
   </main>

@@ -1,6 +1,8 @@
 // The ordered list of a board's cuts, and the list of leftovers.
 import fields
+import icons { Icon }
 import extra/data_table { column }
+import ./at_the_saw
 import ./layout { Layout }
 import ./planning
 import ./steps { steps_of }
@@ -25,6 +27,9 @@ pub view Cuts() {
         <h2>"Cuts for board {layout.board.id}"</h2>
         <p>"Keep the top face up, and saw just beyond each mark."</p>
       </hgroup>
+      <button class="primary" disabled={not at_the_saw.can_begin} on.click={at_the_saw.begin()}>
+        <Icon name={icons.play}/>"Step through"
+      </button>
     </header>
     <CutTable layout={layout} key={layout.board.id}/>
   </section>

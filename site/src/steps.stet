@@ -63,3 +63,19 @@ fn instruction_for(cut: Cut) -> Text {
   if distance == 0 { return "Shave {cut.blade.size()} mm off {edge}" }
   "{cut.direction.label} {distance} mm from {edge}"
 }
+
+// A piece on the bench, and the one that it was cut from.
+pub data Loose { key rect: Rect, parent: Rect }
+
+// What's lying on the bench once this many of the cuts have been made.
+pub fn bench_after(layout: Layout, cuts_made: Size) -> List<Loose> {
+  whole = layout.board.rect()
+  var parents = Map.of([whole], rect => (rect, rect))
+  for cut in layout.sawing.cuts[..cuts_made] {
+    _ = parents.swap_remove(cut.piece)
+    for half in cut.halves() { parents[half] = cut.piece }
+  }
+
+  loose = parents.map((rect, parent) => Loose { rect, parent })
+  loose.sorted_by(it => (it.rect.across.from, it.rect.along.from))
+}

@@ -1,0 +1,59 @@
+import test_tabs { BrowserTab, css, open_tab, wait }
+import ./visiting { open_job, small_job, wait_for_plan }
+
+with test_tabs
+
+fn open_saw() -> BrowserTab {
+  tab = open_job(small_job())
+  tab.click("Step through")
+  tab
+}
+
+fn instruction(tab: BrowserTab) -> List<Text> { tab.texts(css(".instruction p")) }
+
+test "each step shows the piece in hand, the distance and what falls off" {
+  tab = open_saw()
+  expect instruction(tab) == [
+    "Cut 1 of 2. Take Board 1, 1000 × 100.",
+    "Crosscut 400 mm from the left end",
+    "You get Piece A + Leftover.",
+  ]
+  expect tab.texts(css(".measure.crosscut")) == ["400"] and tab.count(css(".drifting")) == 1
+
+  tab.click("Next cut")
+  expect instruction(tab)[1] == "Rip 60 mm from the far edge"
+  expect tab.texts(css(".in-hand :is(.chalk, .measure.rip)")) == ["Piece A", "60"]
+  expect tab.attribute(css(".in-hand svg"), "viewBox") == "0 0 400 100"
+
+  tab.click("Next cut")
+  expect instruction(tab)[1] == "This board is done" and tab.count(css(".blade")) == 0
+  expect tab.texts(css(".drifting b")).sorted() == ["Leftover", "Leftover", "Rail"]
+}
+
+test "the keys stop at the first cut and after the last" {
+  tab = open_saw()
+  for key in ["left", "right", "right", "right", "left"] { tab.press(key) }
+  expect tab.value("Cuts made") == "1"
+}
+
+test "Play runs to the end, and a step by hand stops it" {
+  tab = open_saw()
+  tab.click("Play")
+  wait(10s)
+  expect tab.value("Cuts made") == "2"
+  tab.click("Play")
+  expect tab.value("Cuts made") == "0"
+  tab.click("Next cut")
+  wait(10s)
+  expect tab.value("Cuts made") == "1" and tab.is_visible("Play")
+}
+
+test "a change in another tab doesn't alter a board that's half cut" {
+  tab = open_saw()
+  tab.click("Next cut")
+  open_tab("/").click("Remove Rail")
+  wait_for_plan()
+  expect instruction(tab)[1] == "Rip 60 mm from the far edge"
+  tab.click("Close")
+  expect tab.is_disabled("Step through")
+}
