@@ -9,12 +9,12 @@ test "the cuts and the leftovers are those of the way that's chosen" {
   tab = open_job(small_job())
   expect tab.texts(css(".cuts tbody tr")) == [
     "1 Board 1, 1000 × 100 Crosscut 400 mm from the left end Piece A + Leftover",
-    "2 Piece A, 400 × 100 Rip 60 mm from the far edge Rail + Leftover",
+    "2 Piece A, 400 × 100 Rip 60 mm from the far edge Rail (underside shows) + Leftover",
   ]
   tab.click(css(".way.rip"))
   expect tab.texts(css(".cuts tbody tr")) == [
     "1 Board 1, 1000 × 100 Rip 60 mm from the far edge Piece A + Leftover",
-    "2 Piece A, 1000 × 60 Crosscut 400 mm from the left end Rail + Leftover",
+    "2 Piece A, 1000 × 60 Crosscut 400 mm from the left end Rail (underside shows) + Leftover",
   ]
   expect tab.texts(css(".leftovers tbody tr"))
     == ["1 1000 37 Blemished on both faces", "1 597 60 Blemished on both faces"]

@@ -44,6 +44,7 @@ pub fn name_in(names: Map<Rect, Text>, piece: Rect) -> Text {
 
 fn final_name(piece: Piece) -> Text {
   match piece.use {
+    :part(part, :underside) if part.seen is :one_face => "{part.name} (underside shows)"
     :part(part, _) => part.name
     :leftover(_) => "Leftover"
     :waste => "Waste"
