@@ -63,3 +63,8 @@ main {
 .compact { font-size: 0.9rem; }
 .compact :is(td, th) { height: auto; padding: 0.35rem 0.5rem; }
 .compact td.wrap { min-width: 0; }
+
+@media print {
+  html, body { background: none; }
+  main:has(> dialog[open]) > :not(dialog) { display: none; }
+}

@@ -5,11 +5,15 @@ import widgets/tooltips
 import ./at_the_saw { AtTheSaw }
 import ./lists { Cuts, Leftovers }
 import ./parts_list { PartsList }
+import ./planning
+import ./sheet { Sheet }
 import ./stage { Stage }
 import ./verdict { Verdict }
 import ./workshop
 
 view Page() {
+  var shows_sheet = false
+
   <main>
     <header class="masthead">
       <hgroup>
@@ -37,6 +41,9 @@ view Page() {
         >
           <Icon name={icons.redo_2}/>
         </button>
+        <button disabled={planning.is_stale} on.click={@shows_sheet = true}>
+          <Icon name={icons.printer}/>"Cutting sheet"
+        </button>
       </div>
     </header>
     <Stage/>
@@ -45,6 +52,9 @@ view Page() {
       <div class="desk-column"><Verdict/><Cuts/></div>
     </div>
     <AtTheSaw/>
+    if @shows_sheet and planning.plan is some(plan) {
+      <Sheet plan={plan} on.close={@shows_sheet = false}/>
+    }
     <toasts.ToastList/>
     <tooltips.Tooltips/>
   </main>

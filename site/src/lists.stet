@@ -7,8 +7,7 @@ import ./layout { Layout }
 import ./planning
 import ./steps { steps_of }
 
-// The most rows that a list shows at once.
-const page_size = 200
+const usual_page_size = 200
 
 // The order of the cuts matters, so they can't be sorted.
 const step_columns = [
@@ -35,7 +34,7 @@ pub view Cuts() {
   </section>
 }
 
-pub view CutTable(layout: Layout) {
+pub view CutTable(layout: Layout, page_size: Int = usual_page_size) {
   var query = data_table.Query { page_size }
   live steps = steps_of(layout)
   live table = data_table.table(
@@ -50,7 +49,13 @@ pub view CutTable(layout: Layout) {
     table={@table}
     class="compact"
     label="Cuts for board {layout.board.id}"
-    empty="This board isn't needed, so it stays whole."
+    empty={
+      if layout.tally().parts > 0 {
+        "The whole board is one part, so there's nothing to cut."
+      } else {
+        "No part comes from this board, so it stays whole."
+      }
+    }
   />
   if @steps.size > page_size { <data_table.Footer table={@table} label="Pages of cuts"/> }
 }
@@ -96,7 +101,7 @@ pub view Leftovers() {
   </section>
 }
 
-pub view LeftoverTable(layouts: List<Layout>) {
+pub view LeftoverTable(layouts: List<Layout>, page_size: Int = usual_page_size) {
   var query = data_table.Query { page_size }
   live rows = leftovers_of(layouts)
   live table =

@@ -25,7 +25,7 @@ test "a board that isn't needed has no cuts, and goes back on the rack" {
   tab = open_job(Job { ..job, boards: job.boards + [Board { id: 5, length: 900, width: 50 }] })
   tab.click("Board 5")
   expect tab.is_visible("Cuts for board 5")
-    and tab.is_visible("This board isn't needed, so it stays whole.")
+    and tab.is_visible("No part comes from this board, so it stays whole.")
   expect tab.texts(css(".leftovers tbody tr")) == [
     "1 597 100 Blemished on both faces",
     "5 900 50 Clear on both faces",

@@ -12,17 +12,18 @@
   box-shadow: inset 0 0 0 2.5px hsl(var(--hue) 85% 72%), inset 0 0 14px 2px hsl(var(--hue) 85% 70% / 0.7);
 }
 
-.leftover { outline: 1.5px dashed #fff8e6; outline-offset: -3px; }
-.waste { background: repeating-linear-gradient(135deg, #14272f99 0 1.2px, #14272f26 1.2px 6px); }
+.leftover, .kept { outline: 1.5px dashed #fff8e6; outline-offset: -3px; }
+.waste, .lost { background-image: repeating-linear-gradient(135deg, #14272f99 0 1.2px, #14272f26 1.2px 6px); }
 
 .label {
+  position: relative;
   display: flex;
   align-items: center;
   gap: 0.3em;
   max-width: 96cqw;
   padding: 0 0.4em;
   border-radius: 3px;
-  font-size: clamp(9px, 62cqh, 12.5px);
+  font-size: clamp(9px, 62cqh, var(--label-size, 12.5px));
   line-height: 1.25;
   white-space: nowrap;
   color: #20160b;
@@ -55,5 +56,19 @@
 }
 
 /* Neighbours take different lanes, so that the numbers of two close cuts don't hide each other. */
-.rip .cut-number { left: min(20% + var(--lane) * 20%, 22px + var(--lane) * 18px); }
+.rip .cut-number { left: min(20% + var(--lane) * 20%, 12px + var(--lane) * 15px); }
 .crosscut .cut-number { top: calc(35% + mod(var(--lane), 2) * 30%); }
+
+.legend { display: flex; flex-wrap: wrap; gap: 0.2rem 1rem; margin: 0; padding: 0; font-size: 0.8rem; color: var(--muted-foreground); }
+.legend li { display: flex; align-items: center; gap: 0.35rem; margin: 0; }
+.sample { width: 22px; height: 15px; background-color: var(--teak); }
+
+.sample.numbered {
+  width: 15px;
+  border-radius: 50%;
+  font-size: 9.5px;
+  line-height: 15px;
+  text-align: center;
+  color: #fff;
+  background: #120a04;
+}

@@ -66,6 +66,15 @@ view CutMark(board: Board, face: Face, cut: Cut, number: Int?) {
   </Area>
 }
 
+pub view Legend() {
+  <ul class="legend" aria-label="What the marks mean">
+    <li><Icon name={icons.eye}/>"This face shows"</li>
+    <li><span class="sample kept"></span>"Leftover"</li>
+    <li><span class="sample lost"></span>"Waste"</li>
+    <li><span class="sample numbered">"1"</span>"Order of cuts"</li>
+  </ul>
+}
+
 // A box that covers a rectangle of the board. The underside has the far edge at the bottom.
 pub view Area(board: Board, face: Face, rect: Rect, children: view(), ...div) {
   live top = if face is :top { rect.across.from } else { board.width - rect.across.to }

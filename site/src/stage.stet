@@ -5,7 +5,7 @@ import ./board { Board, Face, narrowest_board, shortest_board, widest_board }
 import ./easel
 import ./geometry { longest_board }
 import ./job { most_boards }
-import ./marks { Marks }
+import ./marks { Legend, Marks }
 import ./number_field { NumberField }
 import ./planning
 import ./wood { Wood }
@@ -17,7 +17,7 @@ pub view Stage() {
     <tabs.Panel id="boards" class="stage-panel">
       <easel.Toolbar/>
       <Faces board={workshop.board} key={workshop.board.id}/>
-      <easel.Hint/>
+      <div class="footnotes"><easel.Hint/><Legend/></div>
     </tabs.Panel>
   </section>
 }
