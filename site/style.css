@@ -68,3 +68,7 @@ main {
   html, body { background: none; }
   main:has(> dialog[open]) > :not(dialog) { display: none; }
 }
+
+.actions { --gap: 0.25rem; }
+.job-menu { --popover-width: 16rem; padding: 0.35rem; }
+.job-menu button { display: flex; justify-content: start; width: 100%; margin: 0; }

@@ -3,6 +3,7 @@ import icons { Icon }
 import widgets/toasts
 import widgets/tooltips
 import ./at_the_saw { AtTheSaw }
+import ./job_menu { JobMenu }
 import ./lists { Cuts, Leftovers }
 import ./parts_list { PartsList }
 import ./planning
@@ -41,11 +42,17 @@ view Page() {
         >
           <Icon name={icons.redo_2}/>
         </button>
+        <JobMenu/>
         <button disabled={planning.is_stale} on.click={@shows_sheet = true}>
           <Icon name={icons.printer}/>"Cutting sheet"
         </button>
       </div>
     </header>
+    if workshop.is_unreadable {
+      <p class="alert warning" role="alert">
+        "The job that was saved in this browser can't be read, so this is the example."
+      </p>
+    }
     <Stage/>
     <div class="desk">
       <div class="desk-column"><PartsList/><Leftovers/></div>

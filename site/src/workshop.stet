@@ -13,6 +13,7 @@ var history = undo.History<Job>.new(max_steps: 100)
 var chosen_id = 0
 
 pub live job = @store.value
+pub live is_unreadable = @store.is_unreadable
 
 // If the chosen board has gone, the first takes its place.
 pub live board_index = @job.boards.find_where(board => board.id == @chosen_id) else 0
@@ -85,3 +86,8 @@ pub fn change_part(id: Int, make_change: pure fn(edit Part)) {
 }
 
 pub fn change_shop(make_change: pure fn(edit Shop)) { change(it => make_change(edit it.shop)) }
+
+pub fn replace_job(other: Job) {
+  change(it => it = other)
+  @chosen_id = other.boards[0].id
+}

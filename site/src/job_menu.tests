@@ -1,0 +1,51 @@
+import test_tabs { BrowserTab, css, open_blank_tab }
+import ./visiting { open_job, saved_job, small_job, wait_for_plan }
+
+with test_tabs
+
+fn pick(tab: BrowserTab, item: Str) {
+  tab.click("Job")
+  tab.click(item)
+  wait_for_plan()
+}
+
+fn open_file(tab: BrowserTab, text: Str) {
+  tab.add_file("job.json", "application/json", text.bytes)
+  tab.click("Job")
+  tab.type(css("input[type=file]"), "job.json")
+  wait_for_plan()
+}
+
+test "a new job has one clean board, and Undo brings the last one back" {
+  tab = open_job(small_job())
+  pick(tab, "New job")
+  expect saved_job(tab) == Job { boards: [Board { id: 1, length: 1800, width: 200 }] }
+  tab.click("Undo")
+  expect saved_job(tab) == small_job()
+}
+
+test "a job that's saved to a file opens as it was" {
+  tab = open_job(small_job())
+  pick(tab, "Save to a file")
+  pick(tab, "The cockpit table example")
+  expect saved_job(tab) == example.cockpit_table()
+  open_file(tab, tab.downloads()[0].text())
+  expect saved_job(tab) == small_job()
+}
+
+test "a file that isn't a sound job changes nothing" {
+  board = `{"id": 1, "length": 500, "width": 50}`
+  tab = open_job(small_job())
+  open_file(tab, each("a letter", `{"boards": []}`, "\{\"boards\": [{board}, {board}]}"))
+  expect tab.is_visible("That file isn't a job from this page, so nothing has changed.")
+  expect saved_job(tab) == small_job()
+}
+
+test "a saved job that can't be read isn't passed over in silence" {
+  tab = open_blank_tab()
+  tab.store(:local, "job", `{"boards": 7}`)
+  tab.visit("/")
+  expect tab.is_visible(
+    "The job that was saved in this browser can't be read, so this is the example."
+  )
+}
