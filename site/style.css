@@ -26,6 +26,7 @@ main {
 
 .masthead { display: flex; flex-wrap: wrap; align-items: center; justify-content: space-between; gap: 0.5rem 1rem; }
 .masthead h1 { font-size: 1.9rem; }
+.masthead .title { display: flex; align-items: center; gap: 0.8rem; }
 
 .number-field { width: 3.9rem; text-align: end; font-variant-numeric: tabular-nums; }
 

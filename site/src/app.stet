@@ -3,6 +3,8 @@ import icons { Icon }
 import widgets/toasts
 import widgets/tooltips
 import ./at_the_saw { AtTheSaw }
+import ./commands
+import ./icon_button { IconButton }
 import ./job_menu { JobMenu }
 import ./lists { Cuts, Leftovers }
 import ./parts_list { PartsList }
@@ -12,42 +14,11 @@ import ./stage { Stage }
 import ./verdict { Verdict }
 import ./workshop
 
-view Page() {
-  var shows_sheet = false
+var shows_sheet = false
 
-  <main>
-    <header class="masthead">
-      <hgroup>
-        <h1>"Cutting Around Knots"</h1>
-        <p>
-          "Paint each board's flaws and list your parts. Blemishes go only where they won't show."
-        </p>
-      </hgroup>
-      <div class="row actions">
-        <button
-          class="ghost icon"
-          aria-label="Undo"
-          data-tip="Undo"
-          disabled={not workshop.can_undo}
-          on.click={workshop.undo_change()}
-        >
-          <Icon name={icons.undo_2}/>
-        </button>
-        <button
-          class="ghost icon"
-          aria-label="Redo"
-          data-tip="Redo"
-          disabled={not workshop.can_redo}
-          on.click={workshop.redo_change()}
-        >
-          <Icon name={icons.redo_2}/>
-        </button>
-        <JobMenu/>
-        <button disabled={planning.is_stale} on.click={@shows_sheet = true}>
-          <Icon name={icons.printer}/>"Cutting sheet"
-        </button>
-      </div>
-    </header>
+view Page() {
+  <main on.keydown={commands.press(event)}>
+    <Masthead/>
     if workshop.is_unreadable {
       <p class="alert warning" role="alert">
         "The job that was saved in this browser can't be read, so this is the example."
@@ -62,7 +33,45 @@ view Page() {
     if @shows_sheet and planning.plan is some(plan) {
       <Sheet plan={plan} on.close={@shows_sheet = false}/>
     }
+    <commands.Help/>
     <toasts.ToastList/>
     <tooltips.Tooltips/>
   </main>
+}
+
+view Masthead() {
+  <header class="masthead">
+    <div class="title">
+      <img src="/knot.svg" alt="" width="46" height="46"/>
+      <hgroup>
+        <h1>"Cutting Around Knots"</h1>
+        <p>
+          "Paint each board's flaws and list your parts. Blemishes go only where they won't show."
+        </p>
+      </hgroup>
+    </div>
+    <div class="row actions">
+      <IconButton
+        label="Undo"
+        icon={icons.undo_2}
+        disabled={not workshop.can_undo}
+        on.click={workshop.undo_change()}
+      />
+      <IconButton
+        label="Redo"
+        icon={icons.redo_2}
+        disabled={not workshop.can_redo}
+        on.click={workshop.redo_change()}
+      />
+      <IconButton
+        label="How it works"
+        icon={icons.circle_question_mark}
+        on.click={commands.show_help()}
+      />
+      <JobMenu/>
+      <button disabled={planning.is_stale} on.click={@shows_sheet = true}>
+        <Icon name={icons.printer}/>"Cutting sheet"
+      </button>
+    </div>
+  </header>
 }

@@ -2,13 +2,14 @@
 import icons { Icon }
 import ./board { Board, Face, square_size }
 import ./brush { Spot, Stroke, Tip, Tool, spot_at }
+import ./icon_button { IconButton }
 import ./workshop
 
 const most_zoom = 8
 
 // On a touch screen the first swipe is more likely meant to scroll than to paint.
 pub var tool: Tool = if Window.matches_media("(pointer: coarse)") { :hand } else { :knot }
-pub var zoom = 1
+pub var zoom = if Window.matches_media("(max-width: 700px)") { 2 } else { 1 }
 
 // Each tool remembers its own tip.
 var tips = Map.of(Tool.all, it => (it, if it is :split { Tip.fine } else { Tip.medium }))
@@ -60,24 +61,18 @@ pub view Toolbar() {
       }
     </div>
     <div class="zoom">
-      <button
-        class="ghost icon"
-        aria-label="Zoom out"
-        data-tip="Zoom out"
+      <IconButton
+        label="Zoom out"
+        icon={icons.zoom_out}
         disabled={@zoom == 1}
         on.click={@zoom /= 2}
-      >
-        <Icon name={icons.zoom_out}/>
-      </button>
-      <button
-        class="ghost icon"
-        aria-label="Zoom in"
-        data-tip="Zoom in"
+      />
+      <IconButton
+        label="Zoom in"
+        icon={icons.zoom_in}
         disabled={@zoom == most_zoom}
         on.click={@zoom *= 2}
-      >
-        <Icon name={icons.zoom_in}/>
-      </button>
+      />
     </div>
   </div>
 }

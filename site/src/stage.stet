@@ -4,6 +4,7 @@ import widgets/tabs
 import ./board { Board, Face, narrowest_board, shortest_board, widest_board }
 import ./easel
 import ./geometry { longest_board }
+import ./icon_button { IconButton }
 import ./job { most_boards }
 import ./marks { Legend, Marks }
 import ./number_field { NumberField }
@@ -62,15 +63,12 @@ view BoardSize(board: Board) {
       on.enter={workshop.set_board_width(value)}
     />
     "mm"
-    <button
-      class="ghost icon"
-      aria-label="Remove this board"
-      data-tip="Remove this board"
+    <IconButton
+      label="Remove this board"
+      icon={icons.trash_2}
       disabled={workshop.job.boards.size == 1}
       on.click={workshop.remove_board()}
-    >
-      <Icon name={icons.trash_2}/>
-    </button>
+    />
   </div>
 }
 
