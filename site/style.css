@@ -6,6 +6,10 @@
   --font-heading: "Iowan Old Style", "Palatino Linotype", Palatino, Georgia, serif;
   --font-size: 15px;
 
+  --background: light-dark(#fffdf9, #131e23);
+  --card: light-dark(#fffdf9, #131e23);
+  --popover: light-dark(#fffdf9, #18262c);
+
   --bench: #14272f;
   --teak: #b97a3c;
   --sapwood: #efdcae;
@@ -13,7 +17,7 @@
   --split: #8f1410;
 }
 
-html, body { background: light-dark(#f7f2e8, #0d1417); }
+html, body { background: light-dark(#f7f2e8, #0a1114); }
 
 main {
   display: grid;
@@ -64,6 +68,13 @@ main {
 .compact { font-size: 0.9rem; }
 .compact :is(td, th) { height: auto; padding: 0.35rem 0.5rem; }
 .compact td.wrap { min-width: 0; }
+
+@media (max-width: 640px) {
+  .masthead h1 { font-size: 1.5rem; }
+  .panel { padding-inline: 0.75rem; }
+  .compact { font-size: 0.82rem; }
+  .compact :is(td, th) { padding-inline: 0.25rem; white-space: normal; }
+}
 
 @media print {
   html, body { background: none; }

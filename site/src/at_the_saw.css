@@ -73,3 +73,8 @@
 }
 
 .saw::backdrop { background: #04090bd9; }
+
+@media (max-width: 640px) {
+  .saw { padding-inline: 0.6rem; --label-size: 9px; }
+  .chalk { display: none; }
+}

@@ -6,7 +6,7 @@ pub table Tool | label: Str | hint: Str {
   sapwood      | "Sapwood"  | "Sapwood may go on a face that won't be seen."
   split        | "Split"    | "A split on either face is kept out of every part."
   eraser       | "Eraser"   | "The eraser rubs out paint on one face at a time."
-  hand         | "Hand"     | "The hand paints nothing, so a finger can scroll the board."
+  hand         | "Hand"     | "The hand lets a finger scroll. Pick a brush to paint."
 }
 
 // `reach` is how many squares the brush spreads on each side of the middle one.

@@ -28,3 +28,7 @@
 
 .cursor { fill: #fff3; stroke: #fff; stroke-width: 1.5; vector-effect: non-scaling-stroke; }
 .cursor.from-behind { fill: none; stroke-dasharray: 3 3; }
+
+@media (max-width: 640px) {
+  .segmented button { gap: 0.35rem; padding-inline: 0.45rem; font-size: 0.9rem; }
+}

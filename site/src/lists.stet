@@ -11,7 +11,7 @@ const usual_page_size = 200
 
 // The order of the cuts matters, so they can't be sorted.
 const step_columns = [
-  column("number", "No.", sortable: false, cell_class: "card-top"),
+  column("number", "No.", sortable: false),
   column("in_hand", "Take", sortable: false),
   column("instruction", "Cut", sortable: false),
   column("gives", "You get", sortable: false, cell_class: "wrap"),
@@ -48,6 +48,7 @@ pub view CutTable(layout: Layout, page_size: Int = usual_page_size) {
   <data_table.Table
     table={@table}
     class="compact"
+    cards={false}
     label="Cuts for board {layout.board.id}"
     empty={
       if layout.tally().parts > 0 {

@@ -38,6 +38,7 @@ pub view PartsList() {
     <data_table.Table
       table={@table}
       label="Parts you need"
+      cards={false}
       empty="No parts yet. Add one, and it's marked on a board at once."
     >
       view cell(part, field) { <PartCell part={part} field={field}/> }

@@ -6,6 +6,7 @@
 }
 
 .rack { display: flex; flex-wrap: wrap; align-items: center; gap: 0.25rem 0.5rem; }
+.rack :global([role="tablist"]) { max-width: 100%; overflow-x: auto; }
 .board-size { display: flex; align-items: center; gap: 0.4rem; margin-inline-start: auto; color: var(--muted-foreground); }
 .board-size :global(input) { background: #0b181d; }
 .viewport { overflow: auto; padding-bottom: 0.5rem; }
@@ -47,3 +48,7 @@
 .overlay.stale { opacity: 0.25; }
 
 .footnotes { display: flex; flex-wrap: wrap; align-items: center; justify-content: space-between; gap: 0.3rem 1.5rem; }
+
+@media (max-width: 640px) {
+  .stage { padding-inline: 0.75rem; --label-size: 10.5px; }
+}

@@ -42,5 +42,5 @@
 .account dl { display: grid; grid-template-columns: repeat(auto-fit, minmax(7.2rem, 1fr)); gap: 0.4rem; margin: 0; }
 .account dt { display: flex; align-items: center; gap: 0.4rem; color: var(--muted-foreground); font-weight: 400; }
 .account dd { margin: 0; font-weight: 600; font-variant-numeric: tabular-nums; }
-.account dd small { font-weight: 400; }
+.account dd small { margin-inline-start: 0.2rem; font-weight: 400; color: var(--muted-foreground); }
 .account p { margin: 0; font-size: 0.85rem; }
