@@ -98,6 +98,9 @@ pub view Canvas(board: Board, face: Face) {
 
   fn press(event: PointerEvent) {
     if event.button != 0 or @tool is :hand { return }
+
+    // Two fingers are a pinch, and not paint.
+    if @gesture is some(it) and it.pointer != event.id { return cancel_stroke() }
     stroke = Stroke(board, face, @tool, @tip, spot_of(event))
     @gesture = Gesture { pointer: event.id, stroke }
   }
@@ -136,7 +139,7 @@ pub view Canvas(board: Board, face: Face) {
 
 // Returns whether the key was one of the brush's.
 fn steer(board: Board, face: Face, key: KeyEvent) -> Bool {
-  if key.ctrl or key.meta or key.alt { return false }
+  if key.ctrl or key.meta or key.alt or @tool is :hand { return false }
   var spot = copy @cursor?.1 else Spot { column: 0, row: 0 }
   step = if key.shift { 10 } else { 1 }
   down = if face is :top { step } else { -step }
@@ -145,7 +148,9 @@ fn steer(board: Board, face: Face, key: KeyEvent) -> Bool {
     "ArrowRight" => spot.column += step
     "ArrowUp" => spot.row -= down
     "ArrowDown" => spot.row += down
-    " " | "Enter" => workshop.paint(Stroke(board, face, @tool, @tip, spot))
+    // Without a cursor there, Space is more likely meant to scroll the page.
+    " " | "Enter" if @cursor?.0 == some(face) =>
+      workshop.paint(Stroke(board, face, @tool, @tip, spot))
     else => return false
   }
 

@@ -105,3 +105,30 @@ test "two tabs keep each other's paint, and Undo can't erase the other's" {
   wait_for_plan()
   expect saved_job(tab).boards[0].top.size == 18 and tab.is_disabled("Undo")
 }
+
+test "Space paints nothing once the cursor has left the face" {
+  tab = open_plank()
+  dab(tab, "Top face", 505.0, 55.0)
+  tab.hover(css("h1"))
+  tab.press("space")
+  expect saved_job(tab).boards[0].top.size == 9
+}
+
+test "two fingers paint nothing" {
+  tab = open_plank()
+  tab.finger_down("Top face", 100.0, 20.0)
+  tab.finger_down("Top face", 300.0, 20.0, finger: 2)
+  tab.finger_up(finger: 2)
+  tab.finger_up()
+  expect tab.is_disabled("Undo")
+}
+
+test "paint lands under the pointer when the board is zoomed in" {
+  tab = open_plank()
+  width = tab.bounding_box("Top face").width
+  tab.click("Zoom in")
+  expect (tab.bounding_box("Top face").width - 2.0 * width).abs() < 1.0
+  tab.click("10 mm brush")
+  dab(tab, "Top face", 305.0, 25.0)
+  expect listed(saved_job(tab).boards[0].top) == [(30, 2, :knot)]
+}
