@@ -86,6 +86,10 @@ pub fn paint(edit flaws: Flaws, square: Square, flaw: Flaw) {
     flaws.get(painted) is some(now) and Int(now) >= Int(before)
   }
 
+  claim every painted, before in old flaws {
+    if before is :split { flaws.get(painted) == some(:split) }
+  }
+
   claim every other: Square {
     other == square or flaws.get(other) == (old flaws).get(other)
   }

@@ -73,10 +73,21 @@ spec fn is_usable(board: Board, shop: Shop, rect: Rect) -> Bool {
     and board.is_sound(rect)
 }
 
+spec fn is_graded(board: Board, rect: Rect, grade: Grade) -> Bool {
+  (top, underside) = (board.is_clear(:top, rect), board.is_clear(:underside, rect))
+  match grade {
+    :clear => top and underside
+    :one_clear_face => board.is_sound(rect) and top != underside
+    :blemished => board.is_sound(rect) and not top and not underside
+    :split => not board.is_sound(rect)
+  }
+}
+
 spec fn is_rightly_used(board: Board, shop: Shop, piece: Piece) -> Bool {
   match piece.use {
     :part(part, show_face) => keeps_the_rules(board, piece.rect, part, show_face)
-    :leftover(_) => piece.rect == board.rect() or is_usable(board, shop, piece.rect)
+    :leftover(grade) => (piece.rect == board.rect() or is_usable(board, shop, piece.rect))
+      and is_graded(board, piece.rect, grade)
     :waste => not is_usable(board, shop, piece.rect)
   }
 }
@@ -100,6 +111,12 @@ pub fn Layout.new(board: Board, shop: Shop, sawing: Sawing, placements: [Placeme
 
   claim if every it in placements { keeps_the_rules(board, it.rect, it.part, it.show_face) } {
     succeeds
+  }
+
+  claim if succeeds {
+    every piece in result.pieces {
+      (piece.use is :part(_, _)) == placements.any(it => it.rect == piece.rect)
+    }
   }
 
   var pieces = List<Piece>()
