@@ -26,7 +26,7 @@ The job is kept in the browser, and can be saved to a file. Press `?` for the ke
 - Knots and sapwood are blemishes, and count only on the face that they're painted on. A split on
   either face goes right through. Edges and thickness aren't modelled.
 - A part with one seen face may be turned over. No part is ever turned across the grain.
-- Lengthwise first means that a full-length strip is ripped to a part's width before it's
+- Lengthwise first means that a full-length strip is ripped to its width before it's
   crosscut, and crosswise first is the opposite. Smaller pieces are cut either way.
 - A leftover has no split, and is at least the size that you set. Splits are trimmed off to make
   one. A board that isn't cut is a leftover as it stands, even if it's small or split.

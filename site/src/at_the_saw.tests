@@ -1,4 +1,5 @@
 import test_tabs { BrowserTab, css, open_tab, wait }
+import ./job { Job, Part }
 import ./visiting { open_job, small_job, wait_for_plan }
 
 with test_tabs
@@ -56,4 +57,13 @@ test "a change in another tab doesn't alter a board that's half cut" {
   expect instruction(tab)[1] == "Rip 60 mm from the far edge"
   tab.click("Close")
   expect tab.is_disabled("Step through")
+}
+
+test "the dimension is measured on the piece, and not on the board" {
+  cleat = Part { id: 1, name: "Cleat", length: 300, width: 50, quantity: 2 }
+  tab = open_job(Job { boards: [Board { id: 1, length: 1000, width: 50 }], parts: [cleat] })
+  tab.click("Step through")
+  tab.click("Next cut")
+  expect instruction(tab)[0] == "Cut 2 of 2. Take Piece A, 697 × 50."
+  expect tab.texts(css(".measure")) == ["300"]
 }

@@ -58,3 +58,10 @@ test "more parts beat more leftovers" {
     and not idle.is_better_than(busy)
     and not busy.is_better_than(busy)
 }
+
+test "of two plans that keep the same wood, the one with fewer cuts is better" {
+  job = Job { boards: [plank], parts: [rail] }
+  var fussy = two_rails()
+  fussy.cuts.push(cut_at(Rect.at(0, 86, 1000, 14), :crosscut, 500))
+  expect Plan(job, :rip, [two_rails()]).is_better_than(Plan(job, :rip, [fussy]))
+}

@@ -1,4 +1,7 @@
 import test_tabs { css, role }
+import ./helpers { with_flaw }
+import ./board { Flaw }
+import ./job { Job }
 import ./visiting { open_job, saved_job, small_job, wait_for_plan }
 
 with test_tabs
@@ -57,4 +60,24 @@ test "a size that's typed goes to its own board, though another is clicked next"
   tab.type("Board width", "250")
   tab.click(role(:tab, "Board 1"))
   expect saved_job(tab).boards.map(board => board.width) == [100, 250]
+}
+
+test "a flaw is drawn on its own face, at its place by the ruler" {
+  (flaw, selector) = each(
+    (Flaw.knot, "path.knot"),
+    (Flaw.sapwood, "path.sapwood"),
+    (Flaw.split, ".split:not(.from-behind)"),
+  )
+  (face, top) = each((Face.top, 20.0), (Face.underside, 70.0))
+  plank = Board { id: 1, length: 1000, width: 100 }
+  tab = open_job(Job { boards: [with_flaw(plank, face, flaw, 300, 20)] })
+
+  wood = tab.bounding_box(css("[data-face={face.name}]"))
+  spot = tab.bounding_box(css("[data-face={face.name}] {selector}"))
+  expect (
+    ((spot.x - wood.x) / wood.width * 1000.0).round(),
+    ((spot.y - wood.y) / wood.height * 100.0).round(),
+  ) == (300.0, top)
+  expect (tab.bounding_box(css(".ruler span", text: "300")).x - spot.x).abs() < 1.0
+  expect tab.attribute(css("[data-face={face.other().name}] {selector}"), "d") == ""
 }

@@ -22,6 +22,10 @@ test "the account adds up to the board's cells" {
   expect tab.texts(css(".account dt")) == ["Parts", "Leftovers", "Sawdust", "Waste"]
   expect tab.texts(css(".account dd"))
     == ["24,000 24.0%", "59,700 59.7%", "1,500 1.5%", "14,800 14.8%"]
+  bar = tab.bounding_box(css(".account .bar")).width
+  shares =
+    tab.bounding_boxes(css(".account .bar span")).map(box => (box.width / bar * 1000.0).round())
+  expect shares == [240.0, 597.0, 15.0, 148.0]
   expect tab.is_visible("That makes 100,000 cells of 1 mm², which is all of its 1000 × 100.")
 }
 
@@ -42,6 +46,7 @@ test "parts that are left out are listed, each with its reason" {
   ]
   tab = open_job(Job { ..small_job(), parts })
   expect tab.texts(css(".outcome")) == ["3 parts left out"]
+  expect tab.texts(css(".way.rip .figures"))[0] == "1 of 4 parts in 2 cuts"
   expect tab.texts(css(".shortages li")) == [
     "Rail: 2 of 3 left out. The search found no room left. Another board would help.",
     "Door: 1 of 1 left out. No board is both long enough and wide enough.",
