@@ -64,7 +64,7 @@ It's also proved that painting a square never turns a split into something milde
 - The wording and distances of the steps, where the brush puts its paint, and all that the page
   draws. Page tests read these back, along with Undo, files, two tabs, printing and a phone's screen.
 
-In Chromium the example took about 0.3 s to load and plan, and a job at all of the limits about 4 s.
+In Chromium the example took about 0.3 s to load and plan, and a job at all of the limits about 5 s.
 The search runs in a worker, and does a fixed amount of work, so a job always gets the same plans.
 
 ## The code

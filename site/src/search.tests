@@ -166,3 +166,13 @@ test "nine in ten tight jobs that can be cut in full are" {
 
   expect solved >= 45
 }
+
+test "a job at all of the limits is planned" {
+  set_time_limit(120s)
+  boards = List.filled_by(
+    12,
+    id => with_flaw(Board { id, length: 6000, width: 600 }, :top, :split, 5990, 590),
+  )
+  parts = List.filled_by(40, id => part(id, 10 + id * 5, 10 + id, quantity: 99))
+  expect parts_cut(Job { boards, parts }) == [3960, 3960]
+}
