@@ -61,7 +61,13 @@ pub data Board {
 
 pub Board is Json
 
-pub fn Board.rect(self) -> Rect { Rect.at(0, 0, @length, @width) }
+pub fn Board.rect(self) -> Rect {
+  claim every x: Int {
+    every y: Int { result.has(x, y) == (0 <= x < @length and 0 <= y < @width) }
+  }
+
+  Rect.at(0, 0, @length, @width)
+}
 
 pub fn Face.other(self) -> Face {
   if self is :top { :underside } else { :top }
@@ -71,11 +77,15 @@ pub fn Board.flaws(self, face: Face) -> read Flaws {
   if face is :top { @top } else { @underside }
 }
 
-// What's painted on one of the board's cells.
+// What's painted on one of the board's cells. The claims judge `flaws` by this, so it mustn't call
+// that.
 pub spec fn Board.flaw_at(self, face: Face, x: Int, y: Int) -> Flaw? {
   column = try Column.of(x / square_size)
   row = try Row.of(y / square_size)
-  @flaws(face).get(Square { column, row })
+  match face {
+    :top => @top.get(Square { column, row })
+    :underside => @underside.get(Square { column, row })
+  }
 }
 
 // Paints a square. A milder flaw never covers a worse one, or a sweep of sapwood along an edge

@@ -43,15 +43,40 @@ pub fn Rect.at(x: Mm, y: Mm, length: Mm, width: Mm) -> Rect {
   Rect { along: Span { from: x, to: x + length }, across: Span { from: y, to: y + width } }
 }
 
-pub fn Rect.length(self) -> Int { @along.size() }
+// The rules' claims are worded with the functions from here to `contains`, which the code uses too.
+// So each has a claim that goes back to the corners or the cells, or one slip would change both
+// sides alike.
+pub fn Rect.length(self) -> Int {
+  claim @along.from + result == @along.to
 
-pub fn Rect.width(self) -> Int { @across.size() }
+  @along.size()
+}
+
+pub fn Rect.width(self) -> Int {
+  claim @across.from + result == @across.to
+
+  @across.size()
+}
 
 pub fn Rect.cells(self) -> Int { @length() * @width() }
 
-pub fn Rect.has(self, x: Int, y: Int) -> Bool { @along.has(x) and @across.has(y) }
+// This stands apart from `cells`, where it would slow every proof that adds up areas.
+pub proof fn counts_each_cell(rect: Rect) {
+  claim rect.cells() == range_list(rect.along.from, rect.along.to)
+    .sum(x => range_list(rect.across.from, rect.across.to).count(y => rect.has(x, y)))
+}
+
+pub fn Rect.has(self, x: Int, y: Int) -> Bool {
+  claim result == (@along.from <= x < @along.to and @across.from <= y < @across.to)
+
+  @along.has(x) and @across.has(y)
+}
 
 pub fn Rect.contains(self, other: Rect) -> Bool {
+  claim result == every x in other.along.from..other.along.to {
+    every y in other.across.from..other.across.to { @has(x, y) }
+  }
+
   @along.contains(other.along) and @across.contains(other.across)
 }
 

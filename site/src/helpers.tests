@@ -42,7 +42,8 @@ pub fn is_good_wood(board: Board, rect: Rect, seen: Seen, show_face: Face) -> Bo
   for column in rect.along.from / 10..=(rect.along.to - 1) / 10 {
     for row in rect.across.from / 10..=(rect.across.to - 1) / 10 {
       for face in Face.all {
-        flaw = board.flaws(face).get(Square { column, row }) else continue
+        flaws = if face is :top { board.top } else { board.underside }
+        flaw = flaws.get(Square { column, row }) else continue
         is_seen = seen is :both_faces or (seen is :one_face and face == show_face)
         if flaw is :split or is_seen { return false }
       }

@@ -18,15 +18,42 @@ pub fn Cut.through(piece: Rect, direction: Direction, at: i32, kerf: Kerf) -> Cu
   Cut { piece, direction, blade }
 }
 
-pub fn Cut.sawdust(self) -> Rect { @piece.band(@direction, @blade) }
+// Where a cell lies on the side that the cut divides. A rip runs with the grain, so that's its y.
+spec fn position_of(cut: Cut, x: Int, y: Int) -> Int {
+  if cut.direction is :rip { y } else { x }
+}
+
+pub fn Cut.sawdust(self) -> Rect {
+  claim every x: Int {
+    every y: Int {
+      result.has(x, y) == (@piece.has(x, y) and @blade.from <= position_of(self, x, y) < @blade.to)
+    }
+  }
+
+  @piece.band(@direction, @blade)
+}
 
 // The wood to the left of a crosscut, or on the far side of a rip.
 pub fn Cut.first_half(self) -> Rect? {
+  claim every x: Int {
+    every y: Int {
+      (result is some(half) and half.has(x, y))
+        == (@piece.has(x, y) and position_of(self, x, y) < @blade.from)
+    }
+  }
+
   side = @piece.divided_by(@direction)
   @piece.band(@direction, try side.between(side.from, @blade.from))
 }
 
 pub fn Cut.second_half(self) -> Rect? {
+  claim every x: Int {
+    every y: Int {
+      (result is some(half) and half.has(x, y))
+        == (@piece.has(x, y) and position_of(self, x, y) >= @blade.to)
+    }
+  }
+
   side = @piece.divided_by(@direction)
   @piece.band(@direction, try side.between(@blade.to, side.to))
 }
@@ -38,11 +65,37 @@ pub fn Cut.halves(self) -> List<Rect> {
   halves
 }
 
+proof fn loses_no_cells(cut: Cut) {
+  claim cut.halves().sum(half => half.cells()) + cut.sawdust().cells() == cut.piece.cells()
+
+  side = cut.piece.divided_by(cut.direction)
+  run = cut.piece.divided_by(cut.direction.other()).size()
+  prove (cut.first_half()?.cells() else 0) == (cut.blade.from - side.from) * run
+  prove cut.sawdust().cells() == (cut.blade.to - cut.blade.from) * run
+  prove (cut.second_half()?.cells() else 0) == (side.to - cut.blade.to) * run
+  prove cut.piece.cells() == (side.to - side.from) * run
+}
+
+// Whether a blade of this width, with its first side at `at`, takes out just what the cut does.
+spec fn is_made_by_blade(cut: Cut, at: Int, kerf: Kerf) -> Bool {
+  side = if cut.direction is :rip { cut.piece.across } else { cut.piece.along }
+  cut.blade.from == max(at, side.from) and cut.blade.to == min(at + kerf, side.to)
+}
+
 // The blade takes its whole width, unless some of it is off the piece.
 pub fn Cut.suits(self, kerf: Kerf) -> Bool {
+  claim result == any at: Int { is_made_by_blade(self, at, kerf) }
+
   side = @piece.divided_by(@direction)
   is_at_edge = @blade.from == side.from or @blade.to == side.to
-  @blade.size() == kerf or (@blade.size() < kerf and is_at_edge)
+  is_right = @blade.size() == kerf or (@blade.size() < kerf and is_at_edge)
+
+  // One side of the blade or the other lies in the wood.
+  prove if is_right {
+    is_made_by_blade(self, @blade.from, kerf) or is_made_by_blade(self, @blade.to - kerf, kerf)
+  }
+
+  is_right
 }
 
 // The sawdust goes from one edge of the piece to the opposite one.
@@ -107,6 +160,7 @@ pub fn Sawing.cut(edit self, cut: Cut) {
 
   position = @pieces.find(cut.piece) else fail ImpossibleCut { cut }
   if not cut.suits(@kerf) { fail ImpossibleCut { cut } }
+  proof loses_no_cells(cut)
   _ = @pieces.remove(position)
   @pieces.append(cut.halves())
   @cuts.push(cut)
