@@ -137,7 +137,23 @@ pub data Tally { parts: Int, leftovers: Int, sawdust: Int, waste: Int }
 
 pub fn Tally.total(self) -> Int { @parts + @leftovers + @sawdust + @waste }
 
+pub spec fn Layout.cells_in_parts(self) -> Int {
+  @pieces.sum(piece => if piece.use is :part(part, _) { part.length * part.width } else { 0 })
+}
+
+pub spec fn Layout.cells_left_over(self) -> Int {
+  @pieces.filter(piece => piece.use is :leftover(_)).sum(piece => piece.rect.cells())
+}
+
+pub spec fn Layout.cells_in_no_piece(self) -> Int {
+  @board.length * @board.width - @pieces.sum(piece => piece.rect.cells())
+}
+
+// The claims fix three of the figures and the total, which leaves the waste no freedom.
 pub fn Layout.tally(self) -> Tally {
+  claim result.parts == @cells_in_parts()
+  claim result.leftovers == @cells_left_over()
+  claim result.sawdust == @cells_in_no_piece()
   claim result.parts + result.leftovers + result.sawdust + result.waste
     == @board.length * @board.width
 

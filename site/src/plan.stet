@@ -22,9 +22,19 @@ pub type Plan {
       if piece.use is :part(part, _) { @job.parts.has(part) }
     }
   }
-  claim every part in @job.parts { count_cut(@layouts, part) <= part.quantity }
+  claim every part in @job.parts { copies_of(@layouts, part) <= part.quantity }
+
+spec fn copies_of(layouts: [Layout], part: Part) -> Int {
+  layouts.sum(
+    layout => layout.pieces.count(
+      piece => piece.use == :part(part, :top) or piece.use == :part(part, :underside)
+    )
+  )
+}
 
 fn count_cut(layouts: [Layout], part: Part) -> Int {
+  claim result == copies_of(layouts, part)
+
   layouts.sum(layout => layout.pieces.count(piece => piece.use is :part(it, _) and it == part))
 }
 
@@ -69,7 +79,11 @@ fn in_working_order(cuts: [Cut], first: Direction) -> List<Cut> {
   staged.map(((_, cut)) => cut)
 }
 
-pub fn Plan.cut_of(self, part: Part) -> Int { count_cut(@layouts, part) }
+pub fn Plan.cut_of(self, part: Part) -> Int {
+  claim result == copies_of(@layouts, part)
+
+  count_cut(@layouts, part)
+}
 
 pub fn Plan.parts_cut(self) -> Int { @job.parts.sum(part => @cut_of(part)) }
 
@@ -79,6 +93,9 @@ pub fn Plan.cut_count(self) -> Int { @layouts.sum(layout => layout.sawing.cuts.s
 
 pub fn Plan.tally(self) -> Tally {
   claim result.total() == @job.boards.sum(board => board.length * board.width)
+  claim result.parts == @layouts.sum(layout => layout.cells_in_parts())
+  claim result.leftovers == @layouts.sum(layout => layout.cells_left_over())
+  claim result.sawdust == @layouts.sum(layout => layout.cells_in_no_piece())
 
   var sum = Tally { parts: 0, leftovers: 0, sawdust: 0, waste: 0 }
   for layout in @layouts {
@@ -93,7 +110,18 @@ pub fn Plan.tally(self) -> Tally {
 }
 
 // The better plan puts more wood into parts, or else keeps more as leftovers, or has fewer cuts.
-pub fn Plan.is_better_than(self, other: Plan) -> Bool { @merit() > other.merit() }
+pub fn Plan.is_better_than(self, other: Plan) -> Bool {
+  claim result
+    == if @tally().parts != other.tally().parts {
+      @tally().parts > other.tally().parts
+    } else if @tally().leftovers != other.tally().leftovers {
+      @tally().leftovers > other.tally().leftovers
+    } else {
+      @layouts.sum(it => it.sawing.cuts.size) < other.layouts.sum(it => it.sawing.cuts.size)
+    }
+
+  @merit() > other.merit()
+}
 
 fn Plan.merit(self) -> (Int, Int, Int) {
   tally = @tally()
