@@ -1,5 +1,5 @@
 // Which squares a stroke of the brush covers, and what that does to a board.
-import ./board { Board, Face, Flaw, Square, paint, square_size }
+import ./board { Board, Face, Flaw, Flaws, Square, paint, square_size }
 
 pub table Tool | label: Str | hint: Str {
   knot         | "Knot"     | "A knot may go on a face that won't be seen."
@@ -76,9 +76,54 @@ fn Stroke.dab(edit self, board: Board, middle: Spot) {
   }
 }
 
+spec fn paint_on(board: Board, face: Face, square: Square) -> Flaw? {
+  if face is :top { board.top.get(square) } else { board.underside.get(square) }
+}
+
+// What a square holds once a tool has passed over it.
+spec fn after_tool(tool: Tool, before: Flaw?) -> Flaw? {
+  match tool {
+    :split => :split
+    :knot => if before == some(:split) { :split } else { :knot }
+    :sapwood => before else :sapwood
+    :eraser => none
+    :hand => before
+  }
+}
+
+// The rules for a part are only as good as the paint, so all of it has to reach the board.
 pub fn Stroke.apply(self, edit board: Board) {
-  edit flaws = if @face is :top { board.top } else { board.underside }
+  claim identical(board, Board { ..old board, top: board.top, underside: board.underside })
+  claim every face: Face {
+    every square: Square {
+      before = paint_on(old board, face, square)
+      paint_on(board, face, square)
+        == if face == @face and @squares.has(square) { after_tool(@tool, before) } else { before }
+    }
+  }
+
+  // Only the eraser can take a split away.
+  claim if @tool is not :eraser {
+    every face: Face {
+      every square: Square {
+        if paint_on(old board, face, square) == some(:split) {
+          paint_on(board, face, square) == some(:split)
+        }
+      }
+    }
+  }
+
+  if @face is :top { @pass_over(edit board.top) } else { @pass_over(edit board.underside) }
+}
+
+fn Stroke.pass_over(self, edit flaws: Flaws) {
+  spec dry = flaws
   for square in @squares {
+    invariant every it: Square {
+      is_done = @squares.has(it) and not _rest.has(it)
+      flaws.get(it) == if is_done { after_tool(@tool, dry.get(it)) } else { dry.get(it) }
+    }
+
     match @tool {
       :knot => paint(edit flaws, square, Flaw.knot)
       :sapwood => paint(edit flaws, square, Flaw.sapwood)
