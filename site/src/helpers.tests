@@ -1,6 +1,7 @@
 import ./board { Board, Face, Flaw, Square }
 import ./geometry { Rect }
-import ./job { Part, Seen }
+import ./job { Job, Part, Seen, Shop }
+import ./sawing { Kerf }
 
 // Returns a board with a block of squares painted. The block is given in millimetres.
 pub fn with_flaw(
@@ -35,6 +36,29 @@ pub fn board_of(sketch: Sketch, id: Int = 1) -> Board {
   }
 
   board
+}
+
+// A small job for generated tests.
+pub data JobSketch { boards: (Sketch, Sketch), needs: (Need, Need, Need), kerf: Kerf }
+pub data Need { length: u8, width: u8, quantity: u8, seen: Seen }
+
+pub fn job_of(sketch: JobSketch) -> Job {
+  Job {
+    boards: [board_of(sketch.boards.0, 1), board_of(sketch.boards.1, 2)],
+    parts: [part_for(sketch.needs.0, 1), part_for(sketch.needs.1, 2), part_for(sketch.needs.2, 3)],
+    shop: Shop { kerf: sketch.kerf, shortest_leftover: 30, narrowest_leftover: 12 },
+  }
+}
+
+fn part_for(need: Need, id: Int) -> Part {
+  Part {
+    id,
+    name: "Part {id}",
+    length: 10 + Int(need.length) % 80,
+    width: 10 + Int(need.width) % 30,
+    quantity: 1 + Int(need.quantity) % 4,
+    seen: need.seen,
+  }
 }
 
 // A slow and plain test of a place, which asks the board about each square under it.

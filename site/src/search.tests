@@ -1,10 +1,9 @@
-import ./helpers { Sketch, board_of, fits_anywhere, is_good_wood, with_flaw }
+import ./helpers { JobSketch, fits_anywhere, is_good_wood, job_of, with_flaw }
 import ./board { Board, Face }
 import ./example
 import ./geometry { Rect, Span }
-import ./job { Part, Seen, Shop }
+import ./job { Part, Seen }
 import ./layout { Layout }
-import ./sawing { Kerf }
 
 fn parts_cut(job: Job) -> List<Int> { plans_for(job).map(plan => plan.parts_cut()) }
 
@@ -52,13 +51,6 @@ test "the example can be cut in full, and always in the same way" {
   expect plans == plans_for(example.cockpit_table())
 }
 
-data Need { length: u8, width: u8, quantity: u8, seen: Seen }
-
-fn part_for(need: Need, id: Int) -> Part {
-  size = part(id, 10 + Int(need.length) % 80, 10 + Int(need.width) % 30, 1 + Int(need.quantity) % 4)
-  Part { ..size, seen: need.seen }
-}
-
 // Saws the board cell by cell, with none of the rules' own code. Each cell holds the number of the
 // piece that it's in, or -1 once it's sawdust.
 fn saw_cells(layout: Layout) -> List<Int> {
@@ -82,16 +74,9 @@ fn saw_cells(layout: Layout) -> List<Int> {
 }
 
 test "any job's cuts free its parts, and no offcut could hold a part that's missing" (
-  sketches: (Sketch, Sketch),
-  needs: (Need, Need, Need),
-  kerf: Kerf,
+  sketch: JobSketch,
 ) {
-  job = Job {
-    boards: [board_of(sketches.0, 1), board_of(sketches.1, 2)],
-    parts: [part_for(needs.0, 1), part_for(needs.1, 2), part_for(needs.2, 3)],
-    shop: Shop { kerf, shortest_leftover: 30, narrowest_leftover: 12 },
-  }
-
+  job = job_of(sketch)
   for plan in plans_for(job, effort: 2000) {
     missing = job.parts.filter(part => plan.cut_of(part) < part.quantity)
     for layout in plan.layouts {
@@ -110,6 +95,74 @@ test "any job's cuts free its parts, and no offcut could hold a part that's miss
       }
     }
   }
+}
+
+fn cuts_of(plan: Plan) -> List<(Direction, Int)> {
+  plan.layouts[0].sawing.cuts.map(cut => (cut.direction, cut.blade.from))
+}
+
+// The sizes of a plan's leftovers, with the longest first.
+fn leftovers_of(plan: Plan) -> List<(Int, Int)> {
+  pieces = plan.layouts.flat_map(layout => layout.pieces.filter(it => it.use is :leftover(_)))
+  pieces.map(it => (it.rect.length(), it.rect.width())).sorted().reversed()
+}
+
+test "a split end is trimmed off what a part leaves" {
+  plank = Board { id: 1, length: 1000, width: 60 }
+  board = with_flaw(plank, each(Face.top, Face.underside), :split, 900, 0, length: 100, width: 60)
+  for plan in plans_for(Job { boards: [board], parts: [part(1, 400, 60)] }) {
+    expect leftovers_of(plan) == [(497, 60)]
+  }
+}
+
+test "no usable leftover could be sawn out of any job's waste" (sketch: JobSketch) {
+  job = job_of(sketch)
+  least = Part {
+    ..part(0, job.shop.shortest_leftover, job.shop.narrowest_leftover),
+    seen: :neither,
+  }
+
+  for plan in plans_for(job, effort: 2000) {
+    for layout in plan.layouts {
+      for piece in layout.pieces {
+        if piece.use is :waste {
+          expect not fits_anywhere(layout.board, piece.rect, least, :top)
+        }
+      }
+    }
+  }
+}
+
+// Whether each strip of the board's whole length is as narrow as a part or a leftover in it by the
+// time that it's crosscut. For crosswise first, it's the same with length and width swapped.
+fn goes_first(layout: Layout, first: Direction) -> Bool {
+  layout.sawing.cuts.all(cut => {
+    kept = layout.pieces.filter(it => it.use is not :waste and cut.piece.contains(it.rect))
+    match (first, cut.direction) {
+      (:rip, :crosscut) if cut.piece.length() == layout.board.length =>
+        kept.any(it => it.rect.across == cut.piece.across)
+      (:crosscut, :rip) if cut.piece.width() == layout.board.width =>
+        kept.any(it => it.rect.along == cut.piece.along)
+      else => true
+    }
+  })
+}
+
+test "any job's two plans go lengthwise first and crosswise first" (sketch: JobSketch) {
+  [lengthwise, crosswise] = plans_for(job_of(sketch), effort: 2000) else panic("not two plans")
+  expect lengthwise.first == :rip and lengthwise.layouts.all(it => goes_first(it, :rip))
+  expect crosswise.first == :crosscut and crosswise.layouts.all(it => goes_first(it, :crosscut))
+}
+
+// The part takes the whole of one edge or one end, and the corner that's farthest from it is split.
+test "a whole strip is ripped before its split is crosscut off, and a block the other way round" {
+  var board = Board { id: 1, length: 1000, width: 200 }
+  board = with_flaw(board, :top, :split, 990, 100, width: 100)
+  board = with_flaw(board, :top, :split, 500, 190, length: 500)
+  expect cuts_of(plans_for(Job { boards: [board], parts: [part(1, 1000, 97)] })[0])
+    == [(:rip, 97), (:rip, 190), (:crosscut, 990)]
+  expect cuts_of(plans_for(Job { boards: [board], parts: [part(1, 497, 200)] })[1])
+    == [(:crosscut, 497), (:crosscut, 990), (:rip, 190)]
 }
 
 // Makes a job backward, so that all of its parts are known to fit. The boards are cut up at random.
