@@ -3,7 +3,7 @@ import ./board { Board, Face }
 import ./example
 import ./geometry { Rect, Span }
 import ./job { Part, Seen }
-import ./layout { Layout }
+import ./layout { Layout, Use }
 
 fn parts_cut(job: Job) -> List<Int> { plans_for(job).map(plan => plan.parts_cut()) }
 
@@ -218,6 +218,51 @@ test "nine in ten tight jobs that can be cut in full are" {
   }
 
   expect solved >= 45
+}
+
+// Taking the longest first, each from the tightest place, would leave 300 mm and waste 94.
+test "of the ways to cut every part, the one that saves most teak is found" {
+  boards = [Board { id: 1, length: 900, width: 50 }, Board { id: 2, length: 1003, width: 50 }]
+  parts = [part(1, 500, 50), part(2, 400, 50), part(3, 300, 50), part(4, 297, 50)]
+  for plan in plans_for(Job { boards, parts }) {
+    expect plan.parts_cut() == 4 and leftovers_of(plan) == [(397, 50)] and plan.tally().waste == 0
+  }
+}
+
+test "a hidden part takes the sapwood, and the clear wood goes back on the rack" {
+  plank = Board { id: 1, length: 1000, width: 50 }
+  board = with_flaw(plank, :underside, :sapwood, each(0, 600), 0, length: 400)
+  cleat = Part { ..part(1, 400, 50), seen: :neither }
+  for plan in plans_for(Job { boards: [board], parts: [cleat] }) {
+    expect leftovers_of(plan) == [(597, 50)]
+    expect plan.layouts[0].pieces.any(piece => piece.use == :leftover(:clear))
+  }
+}
+
+fn cells_where(plan: Plan, is_counted: fn(Use) -> Bool) -> Int {
+  plan.layouts.sum(
+    it => it.pieces.filter(piece => is_counted(piece.use)).sum(piece => piece.rect.cells())
+  )
+}
+
+// This is a measure too. With half of each job's parts dropped, the search has wood to spare. When
+// the limits were set, its figures were 88%, 25%, 47% and 474 cuts.
+test "most of the spare wood in roomy jobs is saved, in large and clear pieces and with few cuts" {
+  set_time_limit(120s)
+  var plans = List<Plan>()
+  for seed in 0..12 {
+    job = planted_job(seed)
+    plans.append(plans_for(Job { ..job, parts: job.parts.filter(part => part.id % 2 == 0) }))
+  }
+
+  spare = plans.sum(plan => plan.tally().total() - plan.tally().parts)
+  saved = plans.sum(plan => plan.tally().leftovers)
+  clear = plans.sum(plan => cells_where(plan, use => use == :leftover(:clear)))
+  in_largest = plans.sum(plan => leftovers_of(plan).map(size => size.0 * size.1).max() else 0)
+  expect saved * 100 / spare >= 86
+  expect clear * 100 / spare >= 22
+  expect in_largest * 100 / spare >= 44
+  expect plans.sum(plan => plan.cut_count()) <= 510
 }
 
 test "a job at all of the limits is planned" {
