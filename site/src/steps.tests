@@ -1,8 +1,11 @@
-import ./board { Board }
-import ./geometry { Direction }
-import ./job { Part, Shop }
+import ./helpers { JobSketch, is_good_wood, job_of, with_flaw }
+import ./board { Board, Face }
+import ./example
+import ./geometry { Direction, Span }
+import ./job { Job, Part, Shop }
 import ./layout { Placement }
 import ./sawing { Sawing }
+import ./search { plans_for }
 
 fn saw(edit sawing: Sawing, piece: Rect, direction: Direction, at: i32) {
   sawing.cut(Cut.through(piece, direction, at, 3) else panic("the blade misses the piece"))
@@ -33,3 +36,113 @@ test "each step is measured on the piece in hand, and names what falls from it" 
 }
 
 expect [0, 25, 26, 27, 701, 702].map(letters) == ["A", "Z", "AA", "AB", "ZZ", "AAA"]
+
+// A piece of the real board, and what the steps called it when it fell.
+data Fallen { name: Text, wood: Rect }
+
+// Makes one cut as its words say, and returns the wood on each side of the blade, in order.
+fn saw_as_told(wood: Rect, instruction: Str, kerf: Int) -> List<Rect> {
+  (verb, some(rest)) = instruction.cut(' ') else panic("no verb")
+  (number, some(edge)) = rest.cut(' ') else panic("no distance")
+  distance = number.to_int() else panic("no distance")
+  (is_rip, mark, blade) = match "{verb} {edge}" {
+    "Rip mm from the far edge" => (true, distance, kerf)
+    "Crosscut mm from the left end" => (false, distance, kerf)
+    "Shave mm off the far edge" => (true, 0, distance)
+    "Shave mm off the left end" => (false, 0, distance)
+    else => panic("the joiner doesn't understand {instruction}")
+  }
+
+  side = if is_rip { wood.across } else { wood.along }
+  expect distance > 0 and blade <= kerf and side.from + mark < side.to
+  var halves = List<Rect>()
+  for (from, to) in [(side.from, side.from + mark), (side.from + mark + blade, side.to)] {
+    if from >= to { continue }
+    span = Span { from, to }
+    halves.push(if is_rip { Rect { ..wood, across: span } } else { Rect { ..wood, along: span } })
+  }
+
+  halves
+}
+
+// A joiner who has the board, his saw and the steps' words, but no drawing. He chalks each piece
+// that's given a letter, and returns all the others.
+fn follow(board: Board, kerf: Int, steps: [Step]) -> List<Fallen> {
+  var bench = Map<Text, Rect>(), chalked = Set<Text>(), pile = List<Fallen>()
+  bench["Board {board.id}"] = Rect.at(0, 0, board.length, board.width)
+  for i, step in steps {
+    (name, _) = step.in_hand.cut(',')
+    wood = bench.swap_remove(name) else panic("there's no {name} on the bench")
+    expect step.number == i + 1 and step.in_hand == "{name}, {wood.length()} × {wood.width()}"
+    (halves, names) =
+      (saw_as_told(wood, step.instruction, kerf), step.gives.split_text(" + ").list())
+    expect names.size == halves.size
+    for side, called in names {
+      if called.starts_with("Piece ") {
+        expect not chalked.has(called)
+        chalked.add(called)
+        bench[called] = halves[side]
+      } else {
+        pile.push(Fallen { name: called, wood: halves[side] })
+      }
+    }
+  }
+
+  expect bench.size == 0
+  pile
+}
+
+// Saws both of a job's plans by their words, and looks over all that falls.
+fn saw_by_words(job: Job, effort: Int) {
+  for plan in plans_for(job, effort: effort) {
+    var made = List<Part>()
+    for layout in plan.layouts {
+      (board, steps) = (layout.board, steps_of(layout))
+      if steps.is_empty() {
+        if layout.pieces[0].use is :part(part, _) { made.push(part) }
+        continue
+      }
+
+      var kept = Set<Rect>()
+      for fallen in follow(board, job.shop.kerf, steps) {
+        if fallen.name == "Leftover" { kept.add(fallen.wood) }
+        if fallen.name is "Leftover" | "Waste" { continue }
+
+        (name, show_face) = match fallen.name.strip_suffix(" (underside shows)") {
+          some(bare) => (bare, Face.underside)
+          none => (fallen.name[..], Face.top)
+        }
+
+        part = job.parts.first_where(it => it.name == name) else panic("no part is called {name}")
+        expect (fallen.wood.length(), fallen.wood.width()) == (part.length, part.width)
+        expect is_good_wood(board, fallen.wood, part.seen, show_face)
+        made.push(part)
+      }
+
+      expect kept == Set.of(layout.pieces.filter(it => it.use is :leftover(_)).map(it => it.rect))
+    }
+
+    for part in job.parts { expect made.count(it => it == part) == plan.cut_of(part) }
+  }
+}
+
+test "any job's words alone give its parts, each with a good face showing" (sketch: JobSketch) {
+  saw_by_words(job_of(sketch), 2000)
+}
+
+test "the example's words alone give its parts" { saw_by_words(example.cockpit_table(), 100_000) }
+
+test "the words still tell the pieces apart when their letters go past Z and ZZ" {
+  board = with_flaw(Board { id: 7, length: 2000, width: 200 }, :top, :knot, 500, 50, length: 900)
+  parts = List.filled_by(9, id => Part {
+    id,
+    name: "Plug {id}",
+    length: 12 + id,
+    width: 10 + id % 3,
+    quantity: 99,
+  })
+
+  job = Job { boards: [board], parts }
+  expect plans_for(job, effort: 0).all(plan => names_of(plan.layouts[0]).values().has("Piece AAA"))
+  saw_by_words(job, 0)
+}
