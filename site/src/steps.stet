@@ -1,6 +1,7 @@
 // A board's cuts as instructions. A piece that will be cut again gets a letter to chalk on it.
 import fields
 import ./geometry { Rect }
+import ./job { Part }
 import ./layout { Layout, Piece }
 import ./sawing { Cut }
 import ./words { size_of }
@@ -44,11 +45,18 @@ pub fn name_in(names: Map<Rect, Text>, piece: Rect) -> Text {
 
 fn final_name(piece: Piece) -> Text {
   match piece.use {
-    :part(part, :underside) if part.seen is :one_face => "{part.name} (underside shows)"
-    :part(part, _) => part.name
+    :part(part, :underside) if part.seen is :one_face => "{name_of(part)} (underside shows)"
+    :part(part, _) => name_of(part)
     :leftover(_) => "Leftover"
     :waste => "Waste"
   }
+}
+
+// A part that's called "Piece A" or "Waste" could be sawn up or thrown out by mistake.
+fn name_of(part: Part) -> Text {
+  (first_word, _) = part.name.cut(' ')
+  is_ours = first_word.lower_ascii() is "piece" | "board" | "leftover" | "waste"
+  if is_ours { "the part “{part.name}”" } else { part.name }
 }
 
 // After Z come AA, AB and so on.

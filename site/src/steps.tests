@@ -2,7 +2,7 @@ import ./helpers { JobSketch, is_good_wood, job_of, with_flaw }
 import ./board { Board, Face }
 import ./example
 import ./geometry { Direction, Span }
-import ./job { Job, Part, Shop }
+import ./job { Job, Shop }
 import ./layout { Placement }
 import ./sawing { Sawing }
 import ./search { plans_for }
@@ -113,7 +113,8 @@ fn saw_by_words(job: Job, effort: Int) {
           none => (fallen.name[..], Face.top)
         }
 
-        part = job.parts.first_where(it => it.name == name) else panic("no part is called {name}")
+        part = job.parts.first_where(it => name == it.name or name == "the part “{it.name}”")
+          else panic("no part is called {name}")
         expect (fallen.wood.length(), fallen.wood.width()) == (part.length, part.width)
         expect is_good_wood(board, fallen.wood, part.seen, show_face)
         made.push(part)
@@ -145,4 +146,16 @@ test "the words still tell the pieces apart when their letters go past Z and ZZ"
   job = Job { boards: [board], parts }
   expect plans_for(job, effort: 0).all(plan => names_of(plan.layouts[0]).values().has("Piece AAA"))
   saw_by_words(job, 0)
+}
+
+// Both halves of the first cut are 400 × 60, so only their names say which to cut again.
+test "a part can't be taken for a piece to cut, a leftover or waste, whatever it's called" {
+  name = each("Piece A", "piece a", "Board 1", "Leftover", "Waste")
+  parts = [
+    Part { id: 1, name, length: 400, width: 60 },
+    Part { id: 2, name: "Rail", length: 400, width: 30 },
+  ]
+  job = Job { boards: [Board { id: 1, length: 803, width: 60 }], parts }
+  expect steps_of(plans_for(job)[1].layouts[0])[0].gives == "the part “{name}” + Piece A"
+  saw_by_words(job, 2000)
 }
