@@ -5,7 +5,7 @@ import extra/data_table { column }
 import ./at_the_saw
 import ./layout { Layout }
 import ./planning
-import ./steps { steps_of }
+import ./steps { steps_of, why_uncut }
 
 const usual_page_size = 200
 
@@ -50,13 +50,7 @@ pub view CutTable(layout: Layout, page_size: Int = usual_page_size) {
     class="compact"
     cards={false}
     label="Cuts for board {layout.board.id}"
-    empty={
-      if layout.tally().parts > 0 {
-        "The whole board is one part, so there's nothing to cut."
-      } else {
-        "No part comes from this board, so it stays whole."
-      }
-    }
+    empty={why_uncut(layout)}
   />
   if @steps.size > page_size { <data_table.Footer table={@table} label="Pages of cuts"/> }
 }

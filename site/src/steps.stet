@@ -23,6 +23,16 @@ pub fn steps_of(layout: Layout) -> List<Step> {
   })
 }
 
+// What's said in place of the steps, if a board has none.
+pub fn why_uncut(layout: Layout) -> Str {
+  match layout.pieces.first()?.use {
+    some(:part(part, :underside)) if part.seen is :one_face =>
+      "The whole board is one part, so there's nothing to cut. Its underside shows."
+    some(:part(_, _)) => "The whole board is one part, so there's nothing to cut."
+    else => "No part comes from this board, so it stays whole."
+  }
+}
+
 // What to call each piece that's ever in hand.
 pub fn names_of(layout: Layout) -> Map<Rect, Text> {
   var names = Map.of(layout.pieces, piece => (piece.rect, final_name(piece)))

@@ -99,7 +99,12 @@ fn saw_by_words(job: Job, effort: Int) {
     for layout in plan.layouts {
       (board, steps) = (layout.board, steps_of(layout))
       if steps.is_empty() {
-        if layout.pieces[0].use is :part(part, _) { made.push(part) }
+        words = why_uncut(layout)
+        expect words.contains("is one part") == (layout.pieces[0].use is :part(_, _))
+        :part(part, _) = layout.pieces[0].use else continue
+        show_face: Face = if words.contains("underside shows") { :underside } else { :top }
+        expect is_good_wood(board, board.rect(), part.seen, show_face)
+        made.push(part)
         continue
       }
 
@@ -157,5 +162,18 @@ test "a part can't be taken for a piece to cut, a leftover or waste, whatever it
   ]
   job = Job { boards: [Board { id: 1, length: 803, width: 60 }], parts }
   expect steps_of(plans_for(job)[1].layouts[0])[0].gives == "the part “{name}” + Piece A"
+  saw_by_words(job, 2000)
+}
+
+test "a board that's one whole part has no steps, but its words still say which face shows" {
+  board = with_flaw(
+    Board { id: 1, length: 400, width: 60 },
+    each(Face.top, Face.underside),
+    :knot,
+    200,
+    30,
+  )
+  job = Job { boards: [board], parts: [Part { id: 1, name: "Rail", length: 400, width: 60 }] }
+  expect plans_for(job).map(plan => (plan.parts_cut(), plan.cut_count())) == [(1, 0), (1, 0)]
   saw_by_words(job, 2000)
 }
