@@ -79,6 +79,9 @@ main {
 @media print {
   html, body { background: none; }
   main:has(> dialog[open]) > :not(dialog) { display: none; }
+
+  /* On paper, nothing would say that a plan had been out of date. */
+  .stale { visibility: hidden; }
 }
 
 .actions { --gap: 0.25rem; }

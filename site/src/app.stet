@@ -30,8 +30,8 @@ view Page() {
       <div class="desk-column"><Verdict/><Cuts/></div>
     </div>
     <AtTheSaw/>
-    if @shows_sheet and planning.plan is some(plan) {
-      <Sheet plan={plan} on.close={@shows_sheet = false}/>
+    if @shows_sheet {
+      <Sheet plan={planning.current_plan} on.close={@shows_sheet = false}/>
     }
     <commands.Help/>
     <toasts.ToastList/>
@@ -69,7 +69,7 @@ view Masthead() {
         on.click={commands.show_help()}
       />
       <JobMenu/>
-      <button disabled={planning.is_stale} on.click={@shows_sheet = true}>
+      <button disabled={planning.current_plan is none} on.click={@shows_sheet = true}>
         <Icon name={icons.printer}/>"Cutting sheet"
       </button>
     </div>

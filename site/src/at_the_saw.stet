@@ -34,6 +34,7 @@ view Walkthrough(layout: Layout, on.close) {
   var is_playing = false
   live steps = steps_of(layout)
   live is_done = @cuts_made == @steps.size
+  live is_outdated = planning.is_stale or not planning.plans.any(plan => plan.layouts.has(layout))
 
   task play {
     run while @is_playing
@@ -63,6 +64,11 @@ view Walkthrough(layout: Layout, on.close) {
         <Icon name={icons.x}/>
       </button>
     </header>
+    if @is_outdated {
+      <p class="alert warning" role="alert">
+        "The job has changed since you began, so these cuts may be out of date."
+      </p>
+    }
     <Zoomable label="The pieces on the bench">
       <Bench layout={layout} cuts_made={@cuts_made}/>
     </Zoomable>

@@ -37,6 +37,10 @@ live best: Direction? =
 
 pub live plan: Plan? = @plans.first_where(it => it.first == (@preference.value.first else @best))
 
+// Only this may be printed, since an older plan could put a part over a split that's just been
+// painted.
+pub live current_plan: Plan? = if @is_stale { none } else { @plan }
+
 // The layout of the board that's being looked at.
 pub live layout: Layout? = @plan?.layouts.first_where(it => it.board.id == workshop.board.id)
 

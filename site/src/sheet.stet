@@ -13,17 +13,22 @@ import ./words { size_of }
 // Paper has no button for the next page, so a list's first page has to hold all of it.
 const all_rows = 1_000_000
 
-pub view Sheet(plan: Plan, on.close) {
+// There's no plan while a change from another tab is being planned.
+pub view Sheet(plan: Plan?, on.close) {
   <dialog.Dialog class="sheet light" aria-label="Cutting sheet" on.close={on.close()}>
     <header>
       <hgroup>
         <h2>"Cutting sheet"</h2>
         <p>
-          "{plan.first.first_label}, with a {plan.job.shop.kerf} mm kerf. Keep the top face up, and saw just beyond each mark."
+          if plan is some(it) {
+            "{it.first.first_label}, with a {it.job.shop.kerf} mm kerf. Keep the top face up, and saw just beyond each mark."
+          } else {
+            "The job has changed, and there's no plan for it yet."
+          }
         </p>
       </hgroup>
       <div class="buttons">
-        <button class="primary" on.click={Window.print()}>
+        <button class="primary" disabled={plan is none} on.click={Window.print()}>
           <Icon name={icons.printer}/>"Print"
         </button>
         <button class="ghost icon" aria-label="Close" on.click={on.close()}>
@@ -31,16 +36,20 @@ pub view Sheet(plan: Plan, on.close) {
         </button>
       </div>
     </header>
-    <Shortages plan={plan}/>
-    <Legend/>
-    for layout in plan.layouts key layout.board.id {
-      if layout.tally().parts > 0 { <MarkedBoard layout={layout}/> }
-    }
-    <section class="rack-list">
-      <h3>"Back on the rack"</h3>
-      <LeftoverTable layouts={plan.layouts} page_size={all_rows}/>
-    </section>
+    if plan is some(it) { <Contents plan={it}/> }
   </dialog.Dialog>
+}
+
+view Contents(plan: Plan) {
+  <Shortages plan={plan}/>
+  <Legend/>
+  for layout in plan.layouts key layout.board.id {
+    if layout.tally().parts > 0 { <MarkedBoard layout={layout}/> }
+  }
+  <section class="rack-list">
+    <h3>"Back on the rack"</h3>
+    <LeftoverTable layouts={plan.layouts} page_size={all_rows}/>
+  </section>
 }
 
 view MarkedBoard(layout: Layout) {
