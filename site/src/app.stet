@@ -14,6 +14,8 @@ import ./stage { Stage }
 import ./verdict { Verdict }
 import ./workshop
 
+with planning.Search = planning.SearchInWorker {}
+
 var shows_sheet = false
 
 view Page() {
@@ -22,6 +24,11 @@ view Page() {
     if workshop.is_unreadable {
       <p class="alert warning" role="alert">
         "The job that was saved in this browser can't be read, so this is the example."
+      </p>
+    }
+    if planning.is_refused {
+      <p class="alert danger" role="alert">
+        "The plan that was found for this job breaks a rule, so it isn't shown. That's a fault in this page. Undo, or any other change, tries again."
       </p>
     }
     <Stage/>

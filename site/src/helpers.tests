@@ -1,7 +1,14 @@
 import ./board { Board, Face, Flaw, Square }
 import ./geometry { Rect }
 import ./job { Job, Part, Seen, Shop }
+import ./plan { Plan, checked_plans }
 import ./sawing { Kerf }
+import ./search { schemes_for, usual_effort }
+
+// Plans a job as the page does.
+pub fn plans_for(job: Job, effort: Int = usual_effort) -> List<Plan> {
+  checked_plans(job, schemes_for(job, effort: effort)) else panic("the search broke a rule")
+}
 
 // Returns a board with a block of squares painted. The block is given in millimetres.
 pub fn with_flaw(

@@ -54,6 +54,25 @@ pub fn Plan.new(job: Job, first: Direction, proposals: [Proposal]) -> Plan {
   Plan { job, first, layouts }
 }
 
+// What the search proposes for a whole job, before it's been checked.
+pub data Scheme { first: Direction, proposals: List<Proposal> }
+
+// Returns none if any scheme breaks a rule, since a search that did that can't be relied on.
+pub fn checked_plans(job: Job, schemes: [Scheme]) -> List<Plan>? {
+  claim if result is some(plans) {
+    plans.size == schemes.size
+      and every i, plan in plans { plan.job == job and plan.first == schemes[i].first }
+  }
+
+  var plans = List<Plan>()
+  for scheme in schemes {
+    if scheme.proposals.size != job.boards.size { return none }
+    plans.push(Plan(job, scheme.first, scheme.proposals) catch _ { return none })
+  }
+
+  plans
+}
+
 fn lay_out(board: Board, shop: Shop, first: Direction, proposal: Proposal) -> Layout {
   claim if succeeds { result.board == board and result.shop == shop }
 

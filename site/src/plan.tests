@@ -65,3 +65,15 @@ test "of two plans that keep the same wood, the one with fewer cuts is better" {
   fussy.cuts.push(cut_at(Rect.at(0, 86, 1000, 14), :crosscut, 500))
   expect Plan(job, :rip, [two_rails()]).is_better_than(Plan(job, :rip, [fussy]))
 }
+
+test "one bad scheme is enough to refuse them all" {
+  job = Job { boards: [plank], parts: [rail] }
+  good = Scheme { first: :rip, proposals: [two_rails()] }
+  bad = Scheme {
+    first: :crosscut,
+    proposals: [Proposal { cuts: [cut_at(far_strip, :crosscut, 400)] }],
+  }
+
+  expect checked_plans(job, [good])?.size == some(1)
+  expect checked_plans(job, [good, bad]) is none and checked_plans(job, [bad, good]) is none
+}

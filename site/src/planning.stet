@@ -6,8 +6,8 @@ import ./geometry { Direction }
 import ./job { Job }
 import ./layout { Layout }
 import ./obstacle { Obstacle, obstacles_of }
-import ./plan { Plan }
-import ./search { plans_for }
+import ./plan { Plan, Scheme, checked_plans }
+import ./search { schemes_for }
 import ./workshop
 
 // These are for an earlier version of the job until the search has caught up.
@@ -21,14 +21,42 @@ Preference is Json
 
 live preference = storage.slot("preference", Preference {})
 
+// The real search is never known to break a rule, so a test puts one that does in its place.
+pub port Search {
+  propose(job: Job) within forever -> proposed(List<Scheme>)
+}
+
+pub data SearchInWorker {}
+
+pub SearchInWorker is Search {
+  fn propose(self, job: Job) -> Search.propose {
+    :proposed(await worker.run(() => schemes_for(job)) else schemes_for(job))
+  }
+}
+
+var refused_job: Job? = none
+pub live is_refused = @refused_job == some(workshop.job)
+
 task follow_the_job {
   restart on workshop.job
 
   job = workshop.job
-  (@plans, @obstacles) = await worker.run(() => study(job)) else study(job)
+  schemes = match await Search.propose(job) {
+    :proposed(it) => it
+    :canceled => return
+    else => panic("the search didn't answer")
+  }
+
+  (checked, found) = await worker.run(() => study(job, schemes)) else study(job, schemes)
+
+  // After a refusal the last job's plans go too, or they'd pass for this one's.
+  (@plans, @obstacles) = (checked else [], found)
+  @refused_job = if checked is none { job } else { none }
 }
 
-fn study(job: Job) -> (List<Plan>, Map<Int, Obstacle>) { (plans_for(job), obstacles_of(job)) }
+fn study(job: Job, schemes: [Scheme]) -> (List<Plan>?, Map<Int, Obstacle>) {
+  (checked_plans(job, schemes), obstacles_of(job))
+}
 
 pub live is_stale = @plans.first()?.job != some(workshop.job)
 

@@ -1,5 +1,5 @@
 import json
-import test_tabs { BrowserTab, css, open_tab }
+import test_tabs { BrowserTab, css, open_tab, role }
 import ./helpers { with_flaw }
 import ./visiting { open_job, small_job, wait_for_plan }
 
@@ -86,4 +86,40 @@ test "when two tabs change the job faster than it's planned, both end with the l
     expect it.texts(css("[data-face=top] .part")) == ["Rail 350 × 50"]
     expect it.is_enabled("Cutting sheet")
   }
+}
+
+// It never looks at the job that it's given, and always proposes the small job's cuts.
+data BlindSearch {}
+
+BlindSearch is Search {
+  fn propose(self, _job: Job) -> Search.propose { :proposed(schemes_for(small_job())) }
+}
+
+test "a proposal that breaks a rule gives an error and no plan, until the job changes again"
+    with Search = BlindSearch {} {
+  tab = open_job(small_job())
+  plan_parts = css(":is(.part, .kerf, .way, .account, .cuts, .leftovers)")
+  expect tab.count(plan_parts) > 0 and not tab.is_visible(role(:alert))
+
+  match each("a split", "a wider blade", "another board", "no such part") {
+    "a split" => paint_split(tab)
+    "a wider blade" => {
+      tab.type("Saw kerf", "4")
+      tab.press("enter")
+    }
+    "another board" => tab.click("Add a board")
+    else => tab.click("Remove Rail")
+  }
+
+  wait_for_plan()
+  expect tab.texts(role(:alert)) == [
+    "The plan that was found for this job breaks a rule, so it isn't shown. That's a fault in this page. Undo, or any other change, tries again.",
+  ]
+  expect tab.texts(css(".outcome")) == ["No plan"]
+  expect tab.count(plan_parts) == 0 and tab.is_disabled("Cutting sheet")
+
+  tab.click("Undo")
+  expect not tab.is_visible(role(:alert))
+  wait_for_plan()
+  expect tab.texts(css(".outcome")) == ["Every part fits"] and tab.is_enabled("Cutting sheet")
 }

@@ -4,7 +4,7 @@ import random
 import ./bench { Bench, whims }
 import ./geometry { Direction }
 import ./job { Job }
-import ./plan { Plan }
+import ./plan { Scheme }
 import ./survey { Survey }
 
 // How much work each direction gets, in the units of `Bench.work`.
@@ -28,13 +28,13 @@ fn Score.beats(self, other: Score) -> Bool {
   @worth_left > other.worth_left
 }
 
-// Returns a plan for each of `Direction.all`.
-pub fn plans_for(job: Job, effort: Int = usual_effort) -> List<Plan> {
+// Returns a scheme for each of `Direction.all`.
+pub fn schemes_for(job: Job, effort: Int = usual_effort) -> List<Scheme> {
   surveys = job.boards.map(board => Survey.of(board))
   Direction.all.map(first => {
     var bench = search(job, surveys, first, effort)
     bench.trim_splits(surveys)
-    Plan(job, first, bench.proposals) catch _ { panic("the search broke a rule") }
+    Scheme { first, proposals: bench.proposals }
   })
 }
 

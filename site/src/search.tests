@@ -1,9 +1,10 @@
-import ./helpers { JobSketch, fits_anywhere, is_good_wood, job_of, with_flaw }
+import ./helpers { JobSketch, fits_anywhere, is_good_wood, job_of, plans_for, with_flaw }
 import ./board { Board, Face }
 import ./example
 import ./geometry { Rect, Span }
 import ./job { Part, Seen }
 import ./layout { Layout, Use }
+import ./plan { Plan }
 
 fn parts_cut(job: Job) -> List<Int> { plans_for(job).map(plan => plan.parts_cut()) }
 

@@ -1,11 +1,10 @@
-import ./helpers { JobSketch, is_good_wood, job_of, with_flaw }
+import ./helpers { JobSketch, is_good_wood, job_of, plans_for, with_flaw }
 import ./board { Board, Face }
 import ./example
 import ./geometry { Direction, Span }
 import ./job { Job, Shop }
 import ./layout { Placement }
 import ./sawing { Sawing }
-import ./search { plans_for }
 
 fn saw(edit sawing: Sawing, piece: Rect, direction: Direction, at: i32) {
   sawing.cut(Cut.through(piece, direction, at, 3) else panic("the blade misses the piece"))

@@ -21,7 +21,9 @@ pub view Verdict() {
 
 view Status() {
   <p class="outcome" role="status">
-    if not planning.is_stale and planning.plan is some(plan) {
+    if planning.is_refused {
+      <span class="status danger">"No plan"</span>
+    } else if planning.current_plan is some(plan) {
       missing = plan.parts_wanted() - plan.parts_cut()
       if missing > 0 {
         <span class="status danger">"{missing.with_noun("part", "parts")} left out"</span>
