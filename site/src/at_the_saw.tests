@@ -1,4 +1,6 @@
 import test_tabs { BrowserTab, css, open_tab, wait }
+import ./helpers { with_flaw }
+import ./board { Face }
 import ./job { Job, Part }
 import ./visiting { open_job, small_job, wait_for_plan }
 
@@ -66,4 +68,18 @@ test "the dimension is measured on the piece, and not on the board" {
   tab.click("Next cut")
   expect instruction(tab)[0] == "Cut 2 of 2. Take Piece A, 697 × 50."
   expect tab.texts(css(".measure")) == ["300"]
+}
+
+test "a finished part has an eye only if the face that's up is the one that shows" {
+  knotted = each(Face.top, Face.underside)
+  board = with_flaw(Board { id: 1, length: 400, width: 100 }, knotted, :knot, 200, 0, width: 100)
+  tab = open_job(Job {
+    boards: [board],
+    parts: [Part { id: 1, name: "Rail", length: 400, width: 60 }],
+  })
+
+  tab.click("Step through")
+  tab.click("Next cut")
+  expect tab.count(css(".drifting .part")) == 1
+  expect tab.count(css(".drifting .part.seen svg")) == if knotted is :underside { 1 } else { 0 }
 }

@@ -1,4 +1,4 @@
-import ./helpers { with_flaw }
+import ./helpers { JobSketch, fits_anywhere, job_of, with_flaw }
 import ./board { Board }
 
 test "each part is told the first thing that's in its way" {
@@ -13,4 +13,29 @@ test "each part is told the first thing that's in its way" {
   ]
   expect obstacles_of(Job { boards, parts }).values()
     == [:other_parts, :blemishes, :splits, :too_large]
+}
+
+test "any part's reason is borne out by trying it at every millimetre" (sketch: JobSketch) {
+  job = job_of(sketch)
+  board = job.boards[0]
+  whole = Part { id: 4, name: "Slab", length: board.length, width: board.width }
+  parts = job.parts + [whole, Part { ..whole, id: 5, length: board.length + 1 }]
+  obstacles = obstacles_of(Job { ..job, parts })
+  for part in parts {
+    expected: Obstacle = if fits_on_any(job.boards, part) {
+      :other_parts
+    } else if fits_on_any(job.boards, Part { ..part, seen: :neither }) {
+      :blemishes
+    } else if job.boards.any(it => it.length >= part.length and it.width >= part.width) {
+      :splits
+    } else {
+      :too_large
+    }
+
+    expect obstacles.get(part.id) == some(expected)
+  }
+}
+
+fn fits_on_any(boards: [Board], part: Part) -> Bool {
+  boards.any(board => Face.all.any(face => fits_anywhere(board, board.rect(), part, face)))
 }

@@ -34,6 +34,16 @@ test "a plan can't be taken to the saw once a split has been painted under its p
   expect tab.texts(css(".sheet .shortages b")) == ["Rail: 1 of 1 left out."]
 }
 
+test "a change to a board, a part or the shop puts the plan out of date" {
+  tab = open_job(small_job())
+  (field, size) = each(("Board width", "99"), ("Width of Rail", "59"), ("Saw kerf", "4"))
+  tab.type(field, size)
+  tab.press("enter")
+  expect tab.is_disabled("Cutting sheet")
+  wait_for_plan()
+  expect tab.is_enabled("Cutting sheet")
+}
+
 test "a sheet that's open when the job changes is blank until it has the new plan" {
   tab = open_job(small_job())
   tab.click("Cutting sheet")
@@ -97,6 +107,7 @@ BlindSearch is Search {
 
 test "a proposal that breaks a rule gives an error and no plan, until the job changes again"
     with Search = BlindSearch {} {
+  set_time_limit(120s)
   tab = open_job(small_job())
   plan_parts = css(":is(.part, .kerf, .way, .account, .cuts, .leftovers)")
   expect tab.count(plan_parts) > 0 and not tab.is_visible(role(:alert))

@@ -1,3 +1,4 @@
+import json
 import ./helpers { JobSketch, fits_anywhere, is_good_wood, job_of, plans_for, with_flaw }
 import ./board { Board, Face }
 import ./example
@@ -50,6 +51,12 @@ test "the example can be cut in full, and always in the same way" {
   plans = plans_for(example.cockpit_table())
   expect plans.any(plan => plan.parts_cut() == 14)
   expect plans == plans_for(example.cockpit_table())
+}
+
+test "any job comes back from its file as it was, and gets the same plans" (sketch: JobSketch) {
+  job = job_of(sketch)
+  reopened = json.decode<Job>(json.encode(job))
+  expect reopened == job and plans_for(reopened, effort: 2000) == plans_for(job, effort: 2000)
 }
 
 // Saws the board cell by cell, with none of the rules' own code. Each cell holds the number of the

@@ -1,6 +1,6 @@
 import test_tabs { css }
 import ./board { Board }
-import ./job { Job, Part }
+import ./job { Job, Part, Shop }
 import ./visiting { open_job, small_job }
 
 with test_tabs
@@ -33,4 +33,14 @@ test "a printout has every cut, however many there are, and no buttons" {
   tab.set_printing(true)
   expect tab.count(css(".marked-board tbody tr")) == 210 and not tab.is_visible("Print")
   expect not tab.is_visible(css(".panel"))
+}
+
+test "the sheet gives the job's own kerf, and draws each face with its own flaws" {
+  tab = open_job(Job { ..small_job(), shop: Shop { kerf: 5 } })
+  tab.click("Cutting sheet")
+  expect tab.has_text(css(".sheet > header"), "with a 5 mm kerf.")
+  for (figure, face) in [("first", "top"), ("last", "underside")] {
+    expect tab.attribute(css(".sheet figure:{figure}-of-type path.knot"), "d")
+      == tab.attribute(css("[data-face={face}] path.knot"), "d")
+  }
 }
