@@ -88,7 +88,7 @@ spec fn is_rightly_used(board: Board, shop: Shop, piece: Piece) -> Bool {
     :part(part, show_face) => keeps_the_rules(board, piece.rect, part, show_face)
     :leftover(grade) => (piece.rect == board.rect() or is_usable(board, shop, piece.rect))
       and is_graded(board, piece.rect, grade)
-    :waste => not is_usable(board, shop, piece.rect)
+    :waste => piece.rect != board.rect() and not is_usable(board, shop, piece.rect)
   }
 }
 
