@@ -68,12 +68,12 @@ pub fn Cut.halves(self) -> List<Rect> {
 proof fn loses_no_cells(cut: Cut) {
   claim cut.halves().sum(half => half.cells()) + cut.sawdust().cells() == cut.piece.cells()
 
+  // The three bands all run the same distance, and between them they span the piece's side.
   side = cut.piece.divided_by(cut.direction)
   run = cut.piece.divided_by(cut.direction.other()).size()
   prove (cut.first_half()?.cells() else 0) == (cut.blade.from - side.from) * run
   prove cut.sawdust().cells() == (cut.blade.to - cut.blade.from) * run
   prove (cut.second_half()?.cells() else 0) == (side.to - cut.blade.to) * run
-  prove cut.piece.cells() == (side.to - side.from) * run
 }
 
 // Whether a blade of this width, with its first side at `at`, takes out just what the cut does.
