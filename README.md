@@ -31,13 +31,16 @@ The job is kept in the browser, and can be saved to a file. Press `?` for the ke
 - A leftover has no split, and is at least the size that you set. Splits are trimmed off to make
   one. A board that isn't cut is a leftover as it stands, even if it's small or split.
 - The better plan puts more wood into parts, or else leaves more over, or else has fewer cuts.
+- A plan that's out of date is faded, and can't be printed or stepped through. A step-through that
+  has begun keeps its cuts if another tab changes the job, and shows a warning.
+- If a part's name begins with Piece, Board, Leftover or Waste, the steps put it in quotes, as in
+  `the part “Piece A”`. Two parts that are given the same name are told apart only by the drawing.
 - A job has up to 12 boards of 6000 × 600 mm, and 40 kinds of part with up to 99 of each.
 
 ## What's proved
 
 The search isn't proved. It only proposes cuts and places, and each proposal is checked against the
 rules on every call. What's proved is that a plan which gets through that check keeps these rules.
-If one didn't get through, the page would report an error in place of a new plan.
 
 | Rule | Where |
 |-|-|
@@ -45,27 +48,55 @@ If one didn't get through, the page would report an error in place of a new plan
 | No cell of a face that will be seen has a blemish. | `layout.stet` |
 | A part has exactly its size, with its length along the grain. | `layout.stet` |
 | Every cut runs right across a piece that the earlier cuts have left in hand. | `sawing.stet` |
-| Any two pieces are at least a kerf apart. | `sawing.stet` |
+| A cut takes out just what the shop's blade would, and any two pieces are at least a kerf apart. | `sawing.stet` |
 | Each cell is in just one piece or one cut's sawdust. | `sawing.stet` |
-| Parts, leftovers, sawdust and waste add up to exactly the board's cells. | `layout.stet`, `plan.stet` |
-| Leftovers are as described above and rightly graded, and no piece that could be one is called waste. | `layout.stet` |
-| No part is cut that wasn't listed, or more often than it's wanted. | `plan.stet` |
+| Parts, leftovers, sawdust and waste add up to exactly the board's cells, and each figure is the right one. | `layout.stet`, `plan.stet` |
+| A leftover is an uncut board, or else has no split and is at least the size that you set. It's rightly graded. | `layout.stet` |
+| No piece that could be a leftover as it stands is called waste. | `layout.stet` |
+| No part is cut that wasn't listed, or more often than it's wanted, and the number cut is counted rightly. | `plan.stet` |
+| Of two plans, the one that's judged better is so by the rule above. | `plan.stet` |
 
-It's also proved that painting a square never turns a split into something milder (`board.stet`).
+It's also proved that a finished stroke changes just its own squares on its own face, as its tool
+should, and that no tool but the eraser takes a split away (`brush.stet`).
+
+These claims are worded with some of the code's own helpers, such as a rectangle's area and a cut's
+sawdust. Those have claims of their own, in terms of corners and cells (`geometry.stet`,
+`board.stet`, `sawing.stet`).
+
+The proofs start at a stroke's squares and stop at a plan's rectangles and figures. They don't cover
+the pointer, the saved job, the steps' words or anything that's drawn. Nor do they say that any plan
+gets through the check.
+
+## What's checked as it runs
+
+- Each proposal, as above. If one fails, the page shows an error and no plan until the job changes.
+  A page test sees that, by putting a search that breaks the rules in the real one's place.
+- A job's limits, whenever one is typed, opened or read from the browser's storage.
 
 ## What's only tested
 
-- **That the search finds good plans.** It can miss the best one, and can leave out a part that
+- **That the search cuts the parts.** It can miss the best plan, and can leave out a part that
   could have fitted. A test makes 50 tight jobs that are known to fit, and expects 45 to be cut in
   full. Generated jobs are sawn cell by cell by a separate model, which also checks that no offcut
   could have held a missing part.
-- That each of the tally's four figures is the right one, which plan is better, and the reason
-  that's given for a missing part.
-- The wording and distances of the steps, where the brush puts its paint, and all that the page
-  draws. Page tests read these back, along with Undo, files, two tabs, printing and a phone's screen.
+- **That it saves teak.** Small jobs have to get their known best leftovers. Over 12 roomy jobs, 86%
+  of the spare wood has to be left over, and there are limits on how much of it is clear, how large
+  the pieces are and how many cuts it takes. Those limits are just short of what the search does
+  today, so they show that it hasn't got worse, and not that it's the best.
+- **That splits are trimmed off.** In generated jobs, no leftover could be sawn out of any waste.
+- **That each plan goes lengthwise or crosswise first,** as described above, in generated jobs.
+- **The steps' words.** A model joiner saws generated jobs, the example and a board with over 700
+  lettered pieces by the words alone. He has to end with the right parts, each with a good face
+  showing, and the right leftovers.
+- **That a plan which is out of date can't be printed** or stepped through, whichever tab changed
+  the job.
+- The reason that's given for a missing part, and that a saved job comes back with the same plans.
+- Where the brush puts its paint, and all that the page draws. Page tests read these back, along
+  with Undo, files, two tabs, printing and a phone's screen.
 
-In Chromium the example took about 0.3 s to load and plan, and a job at all of the limits about 5 s.
-The search runs in a worker, and does a fixed amount of work, so a job always gets the same plans.
+In Chromium the example took about 0.3 s to load and plan. A job at all of the limits took under a
+second on clean boards, and about 40 s with 600 scattered flaws on each. The search runs in a worker,
+and its work doesn't depend on the clock, so a job always gets the same plans.
 
 ## The code
 
@@ -76,7 +107,7 @@ It's all in site/src.
 | The rules | `geometry`, `board`, `job`, `sawing`, `layout`, `plan` |
 | The search | `survey` indexes the good wood, `bench` is one trial, `search` varies the trials, and `obstacle` explains a miss |
 | Other plain code | `brush`, `steps`, `figure`, `words`, `example` |
-| The state | `workshop` has the job and Undo, and `planning` has the plans |
+| The state | `workshop` has the job and Undo, and `planning` runs the search and has the plans |
 | The views | `app`, and the rest |
 
 The page uses Stet's look, data tables, tabs, dialogs, popover, toasts, tooltips, shortcuts, file
