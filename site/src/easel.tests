@@ -33,7 +33,7 @@ test "a split is painted where it's dragged, and the underside is mirrored" {
   tab.click("Split")
   point_at(tab, "Underside", 205.0, 15.0)
   expect tab.texts(css(".hint"))
-    == ["Underside: 200 mm from the left end, 80 mm from the far edge."]
+    == ["Underside: 200 mm from the left end, 80 mm from the near edge."]
   tab.pointer_down()
   point_at(tab, "Underside", 225.0, 15.0)
   tab.pointer_up()
