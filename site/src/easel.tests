@@ -43,6 +43,28 @@ test "a split is painted where it's dragged, and the underside is mirrored" {
   expect tab.attribute(css("[data-face=top] .split.from-behind"), "d") != ""
 }
 
+// Each face is drawn as it lies in front of the joiner, so its far edge is at the top.
+test "a tape that's laid as the hint says ends under the brush, on either face" {
+  tab = open_plank()
+  for face in ["Top face", "Underside"] {
+    for (x, y) in [(5.0, 5.0), (335.0, 25.0), (615.0, 65.0), (995.0, 95.0)] {
+      point_at(tab, face, x, y)
+      hint = tab.texts(css(".hint"))[0]
+      [along, "mm", "from", "the", "left", "end,", across, "mm", "from", "the", edge, "edge."] =
+        hint[face.size + 1..].words().list() else panic("the joiner doesn't understand {hint}")
+      tape = across.to_float() else panic("no distance")
+      from_top = match edge {
+        "far" => tape
+        "near" => 100.0 - tape
+        else => panic("there's no {edge} edge")
+      }
+
+      expect ((along.to_float() else panic("no distance")) - x).abs() == 5.0
+      expect (from_top - y).abs() == 5.0
+    }
+  }
+}
+
 test "the plan follows the paint, and Undo and Redo take whole strokes" {
   tab = open_plank()
   expect tab.count(css(".part")) == 2
