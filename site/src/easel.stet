@@ -81,7 +81,9 @@ pub view Toolbar() {
 pub view Hint() {
   <p class="hint">
     if @cursor is some((face, spot)) {
-      "{face.label}: {spot.column * square_size} mm from the left end, {spot.row * square_size} mm from the far edge."
+      // Rolling the board over brings its far edge nearest.
+      edge = if face is :top { "far" } else { "near" }
+      "{face.label}: {spot.column * square_size} mm from the left end, {spot.row * square_size} mm from the {edge} edge."
     } else if @tool is :hand {
       {@tool.hint}
     } else {
