@@ -154,3 +154,17 @@ test "paint lands under the pointer when the board is zoomed in" {
   dab(tab, "Top face", 305.0, 25.0)
   expect listed(saved_job(tab).boards[0].top) == [(30, 2, :knot)]
 }
+
+fn is_brush_in_sight(tab: BrowserTab) -> Bool {
+  (brush, frame) =
+    (tab.bounding_box(css(".cursor:not(.from-behind)")), tab.bounding_box(css(".viewport")))
+  (x, y) = (brush.x + brush.width / 2.0, brush.y + brush.height / 2.0)
+  frame.x <= x <= frame.x + frame.width and 0.0 <= y <= 800.0
+}
+
+test "a board that's zoomed in scrolls to follow the keys" {
+  tab = open_plank()
+  tab.click("Zoom in")
+  for _ in 0..7 { tab.press_in("Top face", "shift+right") }
+  expect is_brush_in_sight(tab)
+}
