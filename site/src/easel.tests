@@ -168,3 +168,14 @@ test "a board that's zoomed in scrolls to follow the keys" {
   for _ in 0..7 { tab.press_in("Top face", "shift+right") }
   expect is_brush_in_sight(tab)
 }
+
+test "the brush stays in sight all the way round either face, at any zoom" {
+  set_time_limit(120s)
+  (face, zooms) = (each("Top face", "Underside"), each(0, 3))
+  tab = open_job(Job { boards: [Board { id: 1, length: 300, width: 100 }] })
+  for _ in 0..zooms { tab.click("Zoom in") }
+  for key in ["right", "down", "right", "right", "up", "left", "left", "down", "left"] {
+    tab.press_in(face, "shift+{key}")
+    expect is_brush_in_sight(tab)
+  }
+}
