@@ -20,7 +20,8 @@ data Gesture { pointer: Int, stroke: Stroke }
 var gesture: Gesture? = none
 pub live is_painting = @gesture is not none
 
-var cursor: (Face, Spot)? = none
+data Cursor { face: Face, spot: Spot, follows_pointer: Bool }
+var cursor: Cursor? = none
 
 task leave_the_last_board {
   restart on workshop.board.id
@@ -80,7 +81,7 @@ pub view Toolbar() {
 // Says where the brush is, so that a flaw can be copied from the real board with a tape.
 pub view Hint() {
   <p class="hint">
-    if @cursor is some((face, spot)) {
+    if @cursor is some(Cursor { face, spot, .. }) {
       // Rolling the board over brings its far edge nearest.
       edge = if face is :top { "far" } else { "near" }
       "{face.label}: {spot.column * square_size} mm from the left end, {spot.row * square_size} mm from the {edge} edge."
@@ -109,7 +110,7 @@ pub view Canvas(board: Board, face: Face) {
 
   fn follow(event: PointerEvent) {
     spot = spot_of(event)
-    @cursor = (face, spot.nearest_on(board))
+    @cursor = Cursor { face, spot: spot.nearest_on(board), follows_pointer: true }
     if edit @gesture is some(it) and it.pointer == event.id { it.stroke.move_to(board, spot) }
   }
 
@@ -118,6 +119,11 @@ pub view Canvas(board: Board, face: Face) {
       workshop.paint(it.stroke)
       @gesture = none
     }
+  }
+
+  // The keys can scroll a face out from under a mouse that's lying still.
+  fn leave() {
+    if @cursor is some(it) and it.follows_pointer { @cursor = none }
   }
 
   <div
@@ -131,7 +137,7 @@ pub view Canvas(board: Board, face: Face) {
     on.pointermove={follow(event)}
     on.pointerup={release(event)}
     on.pointercancel={cancel_stroke()}
-    on.pointerleave={@cursor = none}
+    on.pointerleave={leave()}
     on.blur={@cursor = none}
     on.keydown={if steer(board, face, event) { event.prevent_default() }}
   >
@@ -142,7 +148,7 @@ pub view Canvas(board: Board, face: Face) {
 // Returns whether the key was one of the brush's.
 fn steer(board: Board, face: Face, key: KeyEvent) -> Bool {
   if key.ctrl or key.meta or key.alt or @tool is :hand { return false }
-  var spot = copy @cursor?.1 else Spot { column: 0, row: 0 }
+  var spot = copy @cursor?.spot else Spot { column: 0, row: 0 }
   step = if key.shift { 10 } else { 1 }
   down = if face is :top { step } else { -step }
   match key.key {
@@ -151,12 +157,13 @@ fn steer(board: Board, face: Face, key: KeyEvent) -> Bool {
     "ArrowUp" => spot.row -= down
     "ArrowDown" => spot.row += down
     // Without a cursor there, Space is more likely meant to scroll the page.
-    " " | "Enter" if @cursor?.0 == some(face) =>
+    " " | "Enter" if @cursor?.face == some(face) =>
       workshop.paint(Stroke(board, face, @tool, @tip, spot))
     else => return false
   }
 
-  @cursor = (face, spot.nearest_on(board))
+  @cursor = Cursor { face, spot: spot.nearest_on(board), follows_pointer: false }
+  Window.scroll_into_view("brush-{face.name}")
   true
 }
 
@@ -167,8 +174,9 @@ view WetPaint(board: Board, face: Face) {
         <path class="wet {it.stroke.tool.name}" d={path_of(it.stroke)}/>
       }
       // The cursor shows on both faces, to help in lining up a knot that goes right through.
-      if @tool is not :hand and @cursor is some((pointed_face, spot)) {
+      if @tool is not :hand and @cursor is some(Cursor { face: pointed_face, spot, .. }) {
         <circle
+          id="brush-{face.name}"
           class="cursor"
           class.from-behind={pointed_face != face}
           cx={spot.column * square_size + square_size / 2}
