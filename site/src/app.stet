@@ -4,6 +4,7 @@ import widgets/toasts
 import widgets/tooltips
 import ./at_the_saw { AtTheSaw }
 import ./commands
+import ./example
 import ./icon_button { IconButton }
 import ./job_menu { JobMenu }
 import ./lists { Cuts, Leftovers }
@@ -22,8 +23,9 @@ view Page() {
   <main on.keydown={commands.press(event)}>
     <Masthead/>
     if workshop.is_unreadable {
+      shown = if workshop.job == example.cockpit_table() { "the example" } else { "an earlier one" }
       <p class="alert warning" role="alert">
-        "The job that was saved in this browser can't be read, so this is the example."
+        "The job that was saved in this browser can't be read, so this is {shown}."
       </p>
     }
     if planning.is_refused {

@@ -1,4 +1,4 @@
-import test_tabs { BrowserTab, css, open_blank_tab }
+import test_tabs { BrowserTab, TabStorageArea, css, open_tab }
 import ./visiting { open_job, saved_job, small_job, wait_for_plan }
 
 with test_tabs
@@ -42,9 +42,9 @@ test "a file that isn't a sound job changes nothing" {
 }
 
 test "a saved job that can't be read isn't passed over in silence" {
-  tab = open_blank_tab()
-  tab.store(:local, "job", `{"boards": 7}`)
-  tab.visit("/")
+  tab = open_tab("/")
+  tab.store(each(TabStorageArea.unsent, TabStorageArea.local), "job", `{"boards": 7}`)
+  tab.reload()
   expect tab.is_visible(
     "The job that was saved in this browser can't be read, so this is the example."
   )

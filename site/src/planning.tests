@@ -18,7 +18,7 @@ fn paint_split(tab: BrowserTab) {
   tab.press("space")
 }
 
-fn change_in_another_tab(tab: BrowserTab, job: Job) { tab.store(:local, "job", json.encode(job)) }
+fn change_in_another_tab(tab: BrowserTab, job: Job) { tab.store(:unsent, "job", json.encode(job)) }
 
 test "a plan can't be taken to the saw once a split has been painted under its part" {
   tab = open_job(small_job())

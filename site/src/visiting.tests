@@ -19,8 +19,11 @@ pub fn small_job() -> Job {
 
 pub fn open_job(job: Job) -> BrowserTab {
   tab = open_blank_tab()
+
+  // `:unsent` can't be written before the visit, so the older place spares planning the example.
   tab.store(:local, "job", json.encode(job))
   tab.visit("/")
+  tab.store(:unsent, "job", json.encode(job))
   wait_for_plan()
   tab
 }
@@ -28,5 +31,5 @@ pub fn open_job(job: Job) -> BrowserTab {
 pub fn wait_for_plan() { wait(1s) }
 
 pub fn saved_job(tab: BrowserTab) -> Job {
-  json.decode<Job>(tab.stored(:local, "job") else "") catch e { panic("no job is saved: {e}") }
+  json.decode<Job>(tab.stored(:unsent, "job") else "") catch e { panic("no job is saved: {e}") }
 }

@@ -6,14 +6,21 @@ import ./brush { Stroke }
 import ./example
 import ./job { Job, Part, Shop }
 
-// Undo would erase another tab's work, so a change from there clears the history.
-live store = storage.slot("job", example.cockpit_table(), on.outside_change: @history.clear())
+// Earlier versions of the page kept the job here. It's used until the first change is saved.
+live earlier_store = storage.slot("job", example.cockpit_table())
+
+// `:unsent` outlasts a browser that's killed. Undo would erase another tab's work, so a change from
+// there clears the history.
+live store =
+  storage.slot("job", @earlier_store.value, area: :unsent, on.outside_change: @history.clear())
 
 var history = undo.History<Job>.new(max_steps: 100)
 var chosen_id = 0
 
 pub live job = @store.value
-pub live is_unreadable = @store.is_unreadable
+
+pub live is_unreadable =
+  @store.is_unreadable or (@store.found is none and @earlier_store.is_unreadable)
 
 // If the chosen board has gone, the first takes its place.
 pub live board_index = @job.boards.find_where(board => board.id == @chosen_id) else 0

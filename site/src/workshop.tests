@@ -1,6 +1,7 @@
 import json
 import test_tabs
-import ./visiting { open_job, small_job }
+import test_tabs { open_blank_tab }
+import ./visiting { open_job, saved_job, small_job }
 
 with test_tabs
 
@@ -9,4 +10,14 @@ test "a change is saved where it outlasts a browser that's killed" {
   tab = open_job(small_job())
   tab.click("Remove Rail")
   expect tab.stored(:unsent, "job") == some(json.encode(Job { ..small_job(), parts: [] }))
+}
+
+test "a job that an earlier version of the page saved is carried on" {
+  tab = open_blank_tab()
+  tab.store(:local, "job", json.encode(small_job()))
+  tab.visit("/")
+  tab.click("Remove Rail")
+  tab.reload()
+  expect saved_job(tab) == Job { ..small_job(), parts: [] }
+  expect tab.is_visible("No parts yet. Add one, and it's marked on a board at once.")
 }
