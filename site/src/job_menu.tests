@@ -49,3 +49,10 @@ test "a saved job that can't be read isn't passed over in silence" {
     "The job that was saved in this browser can't be read, so this is the example."
   )
 }
+
+test "one click on the example and a reload don't cost the joiner his job" {
+  tab = open_job(small_job())
+  pick(tab, "The cockpit table example")
+  tab.reload()
+  expect saved_job(tab) == small_job()
+}
