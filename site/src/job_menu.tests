@@ -1,4 +1,5 @@
 import test_tabs { BrowserTab, TabStorageArea, css, open_tab }
+import ./helpers { with_flaw }
 import ./visiting { open_job, saved_job, small_job, wait_for_plan }
 
 with test_tabs
@@ -55,4 +56,23 @@ test "one click on the example and a reload don't cost the joiner his job" {
   pick(tab, "The cockpit table example")
   tab.reload()
   expect saved_job(tab) == small_job()
+}
+
+test "no kind of work is replaced in any way until the joiner agrees" {
+  set_time_limit(120s)
+  blank = Job { boards: [Board { id: 1, length: 1800, width: 200 }] }
+  job = each(
+    Job { ..blank, parts: small_job().parts },
+    Job { boards: [with_flaw(blank.boards[0], :underside, :knot, 0, 0)] },
+    Job { ..example.cockpit_table(), parts: [] },
+  )
+  tab = open_job(job)
+  match each("New job", "The cockpit table example", "a file") {
+    "a file" => open_file(tab, json.encode(small_job()))
+    item => pick(tab, item)
+  }
+
+  expect saved_job(tab) == job
+  tab.click("Keep it")
+  expect saved_job(tab) == job
 }
