@@ -1,5 +1,6 @@
 // Cutting Around Knots divides rough boards into the parts that a joiner needs.
 import icons { Icon }
+import widgets/dialog
 import widgets/toasts
 import widgets/tooltips
 import ./at_the_saw { AtTheSaw }
@@ -43,6 +44,7 @@ view Page() {
       <Sheet plan={planning.current_plan} on.close={@shows_sheet = false}/>
     }
     <commands.Help/>
+    <dialog.ConfirmDialog/>
     <toasts.ToastList/>
     <tooltips.Tooltips/>
   </main>

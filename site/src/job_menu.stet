@@ -3,6 +3,7 @@ import browser
 import icons { Icon }
 import json
 import uploads
+import widgets/dialog
 import widgets/menus
 import widgets/toasts
 import ./board { Board }
@@ -36,8 +37,22 @@ fn empty_job() -> Job {
   Job { boards: [Board { id: 1, length: 1800, width: 200 }], shop: workshop.job.shop }
 }
 
-fn start(job: Job, news: Str) {
+action start(job: Job, news: Str) {
+  queue if running
+
   menus.close_popover()
+  has_work = workshop.job != empty_job() and workshop.job != example.cockpit_table()
+  if has_work {
+    is_agreed = await dialog.confirm(
+      "Replace this job?",
+      detail: "Undo can't bring it back after the page is closed or reloaded, so save it to a file first if you'll want it again.",
+      accept: "Replace it",
+      decline: "Keep it",
+      is_destructive: true,
+    )
+    if not is_agreed { return }
+  }
+
   workshop.replace_job(job)
   toasts.show("{news} Undo brings back the one before.")
 }

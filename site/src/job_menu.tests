@@ -20,6 +20,7 @@ fn open_file(tab: BrowserTab, text: Str) {
 test "a new job has one clean board, and Undo brings the last one back" {
   tab = open_job(small_job())
   pick(tab, "New job")
+  tab.click("Replace it")
   expect saved_job(tab) == Job { boards: [Board { id: 1, length: 1800, width: 200 }] }
   tab.click("Undo")
   expect saved_job(tab) == small_job()
@@ -29,6 +30,7 @@ test "a job that's saved to a file opens as it was" {
   tab = open_job(small_job())
   pick(tab, "Save to a file")
   pick(tab, "The cockpit table example")
+  tab.click("Replace it")
   expect saved_job(tab) == example.cockpit_table()
   open_file(tab, tab.downloads()[0].text())
   expect saved_job(tab) == small_job()
