@@ -21,3 +21,19 @@ test "a job that an earlier version of the page saved is carried on" {
   expect saved_job(tab) == Job { ..small_job(), parts: [] }
   expect tab.is_visible("No parts yet. Add one, and it's marked on a board at once.")
 }
+
+test "while the job isn't saved, the page says so, and the browser asks before leaving" {
+  warning =
+    "This browser couldn't save the job. Save it to a file, from the Job menu, before you leave."
+  tab = open_job(small_job())
+  tab.set_storage_full(true)
+  tab.click("Add a board")
+  tab.click("Dismiss")
+  is_full = each(true, false)
+  tab.set_storage_full(is_full)
+  tab.click("Remove Rail")
+  expect tab.is_visible(warning) == is_full
+  tab.reload()
+  expect tab.browser_messages().has("Leave site?") == is_full
+  expect saved_job(tab).boards.size == if is_full { 1 } else { 2 }
+}
