@@ -29,6 +29,11 @@ view Page() {
         "The job that was saved in this browser can't be read, so this is {shown}."
       </p>
     }
+    if workshop.is_unsaved {
+      <p class="alert danger" role="alert">
+        "This browser couldn't save the job. Save it to a file, from the Job menu, before you leave."
+      </p>
+    }
     if planning.is_refused {
       <p class="alert danger" role="alert">
         "The plan that was found for this job breaks a rule, so it isn't shown. That's a fault in this page. Undo, or any other change, tries again."

@@ -1,4 +1,5 @@
 // The job, which is saved in the browser, and the board that's being looked at.
+import router
 import storage
 import extra/undo
 import ./board { Board, BoardLength, BoardWidth }
@@ -21,6 +22,14 @@ pub live job = @store.value
 
 pub live is_unreadable =
   @store.is_unreadable or (@store.found is none and @earlier_store.is_unreadable)
+
+pub live is_unsaved = @store.has_failed
+
+task guard_unsaved_work {
+  run while @is_unsaved
+
+  await router.ask_before_leaving("The job hasn't been saved. Leave anyway?")
+}
 
 // If the chosen board has gone, the first takes its place.
 pub live board_index = @job.boards.find_where(board => board.id == @chosen_id) else 0
