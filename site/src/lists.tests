@@ -1,4 +1,5 @@
 import test_tabs { css }
+import ./helpers { with_flaw }
 import ./board { Board }
 import ./job { Job, Part, Shop }
 import ./visiting { open_job, small_job }
@@ -44,4 +45,17 @@ test "a very long list of cuts goes on to a second page" {
   expect tab.count(css(".cuts tbody tr")) == 200
   tab.click("Next page")
   expect tab.count(css(".cuts tbody tr")) == 10
+}
+
+test "two parts of one name and size are told apart in the list, at the saw and on the sheet" {
+  board = with_flaw(Board { id: 1, length: 803, width: 60 }, :underside, :sapwood, 100, 0)
+  rail = Part { id: 1, name: "Rail", length: 400, width: 60, seen: :both_faces }
+  tab = open_job(Job { boards: [board], parts: [rail, Part { ..rail, id: 9, seen: :neither }] })
+  gives = "Rail, 400 × 60, neither seen + Rail, 400 × 60, both faces seen"
+  expect tab.has_text(css(".cuts tbody"), gives)
+  tab.click("Step through")
+  expect tab.has_text(css(".instruction"), gives)
+  tab.click("Close")
+  tab.click("Cutting sheet")
+  expect tab.has_text(css(".marked-board tbody"), gives)
 }
