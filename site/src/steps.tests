@@ -91,6 +91,38 @@ fn follow(board: Board, kerf: Int, steps: [Step]) -> List<Fallen> {
   pile
 }
 
+fn could_mean(words: Str, part: Part) -> Bool {
+  (name, details) = words.cut_text(", ")
+  faces = match part.seen {
+    :both_faces => "both faces"
+    :one_face => "one face"
+    :neither => "neither"
+  }
+
+  is_named = (not name.is_blank() and name.trim().equals_no_case_ascii(part.name.trim()))
+    or name == "the part “{part.name}”"
+  is_named and (details is none or details == some("{part.length} × {part.width}, {faces} seen"))
+}
+
+// The wood has to do for every part that the words could be taken to mean. Returns one of those.
+fn take_part(job: Job, board: Board, fallen: Fallen) -> Part {
+  (name, show_face) = match fallen.name.strip_suffix(" (underside shows)") {
+    some(bare) => (bare, Face.underside)
+    none => (fallen.name[..], Face.top)
+  }
+
+  meant = job.parts.filter(part => could_mean(name, part))
+  for part in meant {
+    expect (fallen.wood.length(), fallen.wood.width()) == (part.length, part.width)
+    expect is_good_wood(board, fallen.wood, part.seen, show_face)
+  }
+
+  meant.first() else panic("no part is called {name}")
+}
+
+// Two rows of the list that have the same kind ask for the very same thing.
+fn kind_of(part: Part) -> Part { Part { ..part, id: 0, name: part.name.trim().lower_ascii() } }
+
 // Saws both of a job's plans by their words, and looks over all that falls.
 fn saw_by_words(job: Job, effort: Int) {
   for plan in plans_for(job, effort: effort) {
@@ -100,10 +132,9 @@ fn saw_by_words(job: Job, effort: Int) {
       if steps.is_empty() {
         words = why_uncut(layout)
         expect words.contains("is one part") == (layout.pieces[0].use is :part(_, _))
-        :part(part, _) = layout.pieces[0].use else continue
-        show_face: Face = if words.contains("underside shows") { :underside } else { :top }
-        expect is_good_wood(board, board.rect(), part.seen, show_face)
-        made.push(part)
+        if not words.contains("is one part") { continue }
+        name = words.cut_text("You get ").1?.strip_suffix(".") else panic("which part is it?")
+        made.push(take_part(job, board, Fallen { name, wood: board.rect() }))
         continue
       }
 
@@ -111,28 +142,34 @@ fn saw_by_words(job: Job, effort: Int) {
       for fallen in follow(board, job.shop.kerf, steps) {
         if fallen.name == "Leftover" { kept.add(fallen.wood) }
         if fallen.name is "Leftover" | "Waste" { continue }
-
-        (name, show_face) = match fallen.name.strip_suffix(" (underside shows)") {
-          some(bare) => (bare, Face.underside)
-          none => (fallen.name[..], Face.top)
-        }
-
-        part = job.parts.first_where(it => name == it.name or name == "the part “{it.name}”")
-          else panic("no part is called {name}")
-        expect (fallen.wood.length(), fallen.wood.width()) == (part.length, part.width)
-        expect is_good_wood(board, fallen.wood, part.seen, show_face)
-        made.push(part)
+        made.push(take_part(job, board, fallen))
       }
 
       expect kept == Set.of(layout.pieces.filter(it => it.use is :leftover(_)).map(it => it.rect))
     }
 
-    for part in job.parts { expect made.count(it => it == part) == plan.cut_of(part) }
+    for part in job.parts {
+      alike = job.parts.filter(it => kind_of(it) == kind_of(part))
+      expect made.count(it => alike.has(it)) == alike.sum(it => plan.cut_of(it))
+    }
   }
 }
 
 test "any job's words alone give its parts, each with a good face showing" (sketch: JobSketch) {
   saw_by_words(job_of(sketch), 2000)
+}
+
+// A file can give a part a name that the page's field wouldn't take.
+const awkward_names: List<Text> = ["Rail", "rail", "Waste", " Waste", "Piece A", ""]
+
+test "the words give any job's parts, however they're named" (sketch: JobSketch, picks: [u8; 3]) {
+  job = job_of(sketch)
+  parts = List.filled_by(3, i => Part {
+    ..job.parts[i],
+    name: awkward_names[Int(picks[i]) % awkward_names.size],
+  })
+
+  saw_by_words(Job { ..job, parts }, 2000)
 }
 
 test "the example's words alone give its parts" { saw_by_words(example.cockpit_table(), 100_000) }
