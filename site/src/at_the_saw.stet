@@ -4,6 +4,7 @@ import extra/zoomable { Zoomable }
 import widgets/dialog
 import ./board { Board }
 import ./geometry { Rect, Span }
+import ./job { Part }
 import ./layout { Layout }
 import ./marks { Area, PieceMark }
 import ./planning
@@ -14,25 +15,27 @@ import ./wood { Timber }
 const time_for_a_cut = 1200ms
 
 // This is a copy, so that a change in another tab can't alter a board that's half cut.
-var cutting: Layout? = none
+var cutting: (Layout, List<Part>)? = none
 
 pub live can_begin =
   not planning.is_stale and planning.layout is some(it) and not it.sawing.cuts.is_empty()
 
 pub fn begin() {
-  if @can_begin { @cutting = planning.layout }
-}
-
-pub view AtTheSaw() {
-  if @cutting is some(layout) {
-    <Walkthrough layout={layout} on.close={@cutting = none}/>
+  if @can_begin and planning.plan is some(plan) and planning.layout is some(layout) {
+    @cutting = (layout, plan.job.parts)
   }
 }
 
-view Walkthrough(layout: Layout, on.close) {
+pub view AtTheSaw() {
+  if @cutting is some((layout, parts)) {
+    <Walkthrough layout={layout} parts={parts} on.close={@cutting = none}/>
+  }
+}
+
+view Walkthrough(layout: Layout, parts: List<Part>, on.close) {
   var cuts_made = 0
   var is_playing = false
-  live steps = steps_of(layout)
+  live steps = steps_of(layout, parts)
   live is_done = @cuts_made == @steps.size
   live is_outdated = planning.is_stale or not planning.plans.any(plan => plan.layouts.has(layout))
 
@@ -70,7 +73,7 @@ view Walkthrough(layout: Layout, on.close) {
       </p>
     }
     <Zoomable label="The pieces on the bench">
-      <Bench layout={layout} cuts_made={@cuts_made}/>
+      <Bench layout={layout} parts={parts} cuts_made={@cuts_made}/>
     </Zoomable>
     <Instruction step={@steps.get(@cuts_made)} count={@steps.size}/>
     <div
@@ -115,9 +118,9 @@ view Instruction(step: Step?, count: Int) {
   </div>
 }
 
-view Bench(layout: Layout, cuts_made: Size) {
+view Bench(layout: Layout, parts: List<Part>, cuts_made: Size) {
   live board = layout.board
-  live names = names_of(layout)
+  live names = names_of(layout, parts)
   live finished = Map.of(layout.pieces, piece => (piece.rect, piece))
   live next = layout.sawing.cuts.get(cuts_made)
 

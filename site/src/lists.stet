@@ -3,6 +3,7 @@ import fields
 import icons { Icon }
 import extra/data_table { column }
 import ./at_the_saw
+import ./job { Part }
 import ./layout { Layout }
 import ./planning
 import ./steps { steps_of, why_uncut }
@@ -18,6 +19,7 @@ const step_columns = [
 ]
 
 pub view Cuts() {
+  plan = planning.plan else return
   layout = planning.layout else return
 
   <section class="panel cuts" class.stale={planning.is_stale} aria-label="Cuts">
@@ -30,13 +32,13 @@ pub view Cuts() {
         <Icon name={icons.play}/>"Step through"
       </button>
     </header>
-    <CutTable layout={layout} key={layout.board.id}/>
+    <CutTable layout={layout} parts={plan.job.parts} key={layout.board.id}/>
   </section>
 }
 
-pub view CutTable(layout: Layout, page_size: Int = usual_page_size) {
+pub view CutTable(layout: Layout, parts: List<Part>, page_size: Int = usual_page_size) {
   var query = data_table.Query { page_size }
-  live steps = steps_of(layout)
+  live steps = steps_of(layout, parts)
   live table = data_table.table(
     @steps,
     step => "{step.number}",
@@ -50,7 +52,7 @@ pub view CutTable(layout: Layout, page_size: Int = usual_page_size) {
     class="compact"
     cards={false}
     label="Cuts for board {layout.board.id}"
-    empty={why_uncut(layout)}
+    empty={why_uncut(layout, parts)}
   />
   if @steps.size > page_size { <data_table.Footer table={@table} label="Pages of cuts"/> }
 }

@@ -2,6 +2,7 @@
 import icons { Icon }
 import widgets/dialog
 import ./board { Face }
+import ./job { Part }
 import ./layout { Layout }
 import ./lists { CutTable, LeftoverTable }
 import ./marks { Legend, Marks }
@@ -44,7 +45,7 @@ view Contents(plan: Plan) {
   <Shortages plan={plan}/>
   <Legend/>
   for layout in plan.layouts key layout.board.id {
-    if layout.tally().parts > 0 { <MarkedBoard layout={layout}/> }
+    if layout.tally().parts > 0 { <MarkedBoard layout={layout} parts={plan.job.parts}/> }
   }
   <section class="rack-list">
     <h3>"Back on the rack"</h3>
@@ -52,7 +53,7 @@ view Contents(plan: Plan) {
   </section>
 }
 
-view MarkedBoard(layout: Layout) {
+view MarkedBoard(layout: Layout, parts: List<Part>) {
   live board = layout.board
 
   <section class="marked-board">
@@ -73,7 +74,7 @@ view MarkedBoard(layout: Layout) {
         </figure>
       }
     </div>
-    <CutTable layout={layout} page_size={all_rows}/>
+    <CutTable layout={layout} parts={parts} page_size={all_rows}/>
     <Account layout={layout}/>
   </section>
 }

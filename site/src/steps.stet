@@ -1,5 +1,6 @@
 // A board's cuts as instructions. A piece that will be cut again gets a letter to chalk on it.
 import fields
+import unicode
 import ./geometry { Rect }
 import ./job { Part }
 import ./layout { Layout, Piece }
@@ -9,9 +10,9 @@ import ./words { size_of }
 pub data Step { key number: Int, in_hand: Text, instruction: Text, gives: Text }
 pub Step is fields.Fields
 
-// Returns a step for each cut, in the same order.
-pub fn steps_of(layout: Layout) -> List<Step> {
-  names = names_of(layout)
+// Returns a step for each cut, in the same order. `parts` are all of the job's.
+pub fn steps_of(layout: Layout, parts: [Part]) -> List<Step> {
+  names = names_of(layout, parts)
   List.filled_by(layout.sawing.cuts.size, i => {
     cut = layout.sawing.cuts[i]
     Step {
@@ -24,18 +25,19 @@ pub fn steps_of(layout: Layout) -> List<Step> {
 }
 
 // What's said in place of the steps, if a board has none.
-pub fn why_uncut(layout: Layout) -> Str {
-  match layout.pieces.first()?.use {
-    some(:part(part, :underside)) if part.seen is :one_face =>
-      "The whole board is one part, so there's nothing to cut. Its underside shows."
-    some(:part(_, _)) => "The whole board is one part, so there's nothing to cut."
-    else => "No part comes from this board, so it stays whole."
+pub fn why_uncut(layout: Layout, parts: [Part]) -> Text {
+  if layout.pieces.first() is some(piece) and piece.use is :part(_, _) {
+    name = final_name(piece, part_names(parts))
+    return "The whole board is one part, so there's nothing to cut. You get {name}."
   }
+
+  "No part comes from this board, so it stays whole."
 }
 
 // What to call each piece that's ever in hand.
-pub fn names_of(layout: Layout) -> Map<Rect, Text> {
-  var names = Map.of(layout.pieces, piece => (piece.rect, final_name(piece)))
+pub fn names_of(layout: Layout, parts: [Part]) -> Map<Rect, Text> {
+  by_id = part_names(parts)
+  var names = Map.of(layout.pieces, piece => (piece.rect, final_name(piece, by_id)))
   names[layout.board.rect()] = "Board {layout.board.id}"
   var lettered = 0
   for cut in layout.sawing.cuts {
@@ -53,20 +55,40 @@ pub fn name_in(names: Map<Rect, Text>, piece: Rect) -> Text {
   names.get(piece) else panic("every piece has a name")
 }
 
-fn final_name(piece: Piece) -> Text {
+fn final_name(piece: Piece, names: Map<Int, Text>) -> Text {
   match piece.use {
-    :part(part, :underside) if part.seen is :one_face => "{name_of(part)} (underside shows)"
-    :part(part, _) => name_of(part)
+    :part(part, show_face) => {
+      name = names.get(part.id) else panic("only listed parts are cut")
+      if show_face is :underside and part.seen is :one_face {
+        "{name} (underside shows)"
+      } else {
+        name
+      }
+    }
     :leftover(_) => "Leftover"
     :waste => "Waste"
   }
 }
 
-// A part that's called "Piece A" or "Waste" could be sawn up or thrown out by mistake.
+// What to call each part, by its id. Parts that share a name are described too, or one that hides a
+// blemish could be fitted where the other would be seen.
+fn part_names(parts: [Part]) -> Map<Int, Text> {
+  Map.of(parts, part => {
+    var name = name_of(part)
+    if parts.count(it => unicode.name_key(it.name) == unicode.name_key(part.name)) > 1 {
+      name.add(", {part.length} × {part.width}, {part.seen.label.lower_ascii()} seen")
+    }
+
+    (part.id, name)
+  })
+}
+
+// A part that's called "Piece A" or "Waste" could be sawn up or thrown out by mistake, and so could
+// one from a file that gave it no name.
 fn name_of(part: Part) -> Text {
-  (first_word, _) = part.name.cut(' ')
-  is_ours = first_word.lower_ascii() is "piece" | "board" | "leftover" | "waste"
-  if is_ours { "the part “{part.name}”" } else { part.name }
+  key = unicode.name_key(part.name)
+  is_misleading = key.cut(' ').0 is "" | "piece" | "board" | "leftover" | "waste"
+  if is_misleading { "the part “{part.name}”" } else { part.name }
 }
 
 // After Z come AA, AB and so on.

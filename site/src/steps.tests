@@ -23,7 +23,7 @@ test "each step is measured on the piece in hand, and names what falls from it" 
     Placement { rect: Rect.at(100, 45, 400, 54), part, show_face: :top },
   ])
 
-  expect steps_of(layout)
+  expect steps_of(layout, [part])
       .map(step => "{step.number}. {step.in_hand}: {step.instruction} = {step.gives}")
     == [
       "1. Board 4, 1000 × 100: Rip 40 mm from the far edge = Leftover + Piece A",
@@ -121,16 +121,18 @@ fn take_part(job: Job, board: Board, fallen: Fallen) -> Part {
 }
 
 // Two rows of the list that have the same kind ask for the very same thing.
-fn kind_of(part: Part) -> Part { Part { ..part, id: 0, name: part.name.trim().lower_ascii() } }
+fn kind_of(part: Part) -> Part {
+  Part { ..part, id: 0, quantity: 1, name: part.name.trim().lower_ascii() }
+}
 
 // Saws both of a job's plans by their words, and looks over all that falls.
 fn saw_by_words(job: Job, effort: Int) {
   for plan in plans_for(job, effort: effort) {
     var made = List<Part>()
     for layout in plan.layouts {
-      (board, steps) = (layout.board, steps_of(layout))
+      (board, steps) = (layout.board, steps_of(layout, job.parts))
       if steps.is_empty() {
-        words = why_uncut(layout)
+        words = why_uncut(layout, job.parts)
         expect words.contains("is one part") == (layout.pieces[0].use is :part(_, _))
         if not words.contains("is one part") { continue }
         name = words.cut_text("You get ").1?.strip_suffix(".") else panic("which part is it?")
@@ -185,7 +187,8 @@ test "the words still tell the pieces apart when their letters go past Z and ZZ"
   })
 
   job = Job { boards: [board], parts }
-  expect plans_for(job, effort: 0).all(plan => names_of(plan.layouts[0]).values().has("Piece AAA"))
+  expect plans_for(job, effort: 0)
+    .all(plan => names_of(plan.layouts[0], job.parts).values().has("Piece AAA"))
   saw_by_words(job, 0)
 }
 
@@ -197,7 +200,7 @@ test "a part can't be taken for a piece to cut, a leftover or waste, whatever it
     Part { id: 2, name: "Rail", length: 400, width: 30 },
   ]
   job = Job { boards: [Board { id: 1, length: 803, width: 60 }], parts }
-  expect steps_of(plans_for(job)[1].layouts[0])[0].gives == "the part “{name}” + Piece A"
+  expect steps_of(plans_for(job)[1].layouts[0], job.parts)[0].gives == "the part “{name}” + Piece A"
   saw_by_words(job, 2000)
 }
 
