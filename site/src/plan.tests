@@ -51,6 +51,13 @@ test "a proposal is refused if it cuts a piece that's never in hand" {
   expect Plan(Job { boards: [plank] }, :rip, [proposal]) fails ImpossibleCut { .. }
 }
 
+test "a proposal is refused if its cuts don't free one of its parts" {
+  var proposal = two_rails()
+  _ = proposal.cuts.pop()
+  scheme = Scheme { first: :rip, proposals: [proposal] }
+  expect checked_plans(Job { boards: [plank], parts: [rail] }, [scheme]) is none
+}
+
 test "more parts beat more leftovers" {
   job = Job { boards: [plank], parts: [rail] }
   (idle, busy) = (Plan(job, :rip, [Proposal {}]), Plan(job, :rip, [two_rails()]))
