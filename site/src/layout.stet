@@ -119,6 +119,13 @@ pub fn Layout.new(board: Board, shop: Shop, sawing: Sawing, placements: [Placeme
     }
   }
 
+  // No part that was proposed goes missing, which would pass for a lack of room.
+  claim if succeeds {
+    every it in placements {
+      result.pieces.has(Piece { rect: it.rect, use: :part(it.part, it.show_face) })
+    }
+  }
+
   var pieces = List<Piece>()
   for rect in sawing.pieces {
     if placements.first_where(it => it.rect == rect) is some(placement) {
