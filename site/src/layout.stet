@@ -109,9 +109,13 @@ pub fn Layout.new(board: Board, shop: Shop, sawing: Sawing, placements: [Placeme
     result.board == board and result.shop == shop and result.sawing == sawing
   }
 
-  claim if every it in placements { keeps_the_rules(board, it.rect, it.part, it.show_face) } {
-    succeeds
+  spec are_fit = every it in placements {
+    keeps_the_rules(board, it.rect, it.part, it.show_face)
+      and sawing.pieces.has(it.rect)
+      and every other in placements { other.rect != it.rect or other == it }
   }
+
+  claim if are_fit { succeeds }
 
   claim if succeeds {
     every piece in result.pieces {
@@ -127,13 +131,26 @@ pub fn Layout.new(board: Board, shop: Shop, sawing: Sawing, placements: [Placeme
   }
 
   var pieces = List<Piece>()
-  for rect in sawing.pieces {
+  for at, rect in sawing.pieces {
+    invariant if are_fit {
+      every it in placements {
+        if sawing.pieces[..at].has(it.rect) {
+          pieces.has(Piece { rect: it.rect, use: :part(it.part, it.show_face) })
+        }
+      }
+    }
+
     if placements.first_where(it => it.rect == rect) is some(placement) {
       if not placement.suits(board) { fail UnfitPlacement { placement } }
       pieces.push(Piece { rect, use: :part(placement.part, placement.show_face) })
     } else {
       pieces.push(Piece { rect, use: use_of_offcut(board, shop, rect) })
     }
+  }
+
+  for placement in placements {
+    piece = Piece { rect: placement.rect, use: :part(placement.part, placement.show_face) }
+    if not pieces.has(piece) { fail UnfitPlacement { placement } }
   }
 
   Layout { board, shop, sawing, pieces }

@@ -3,7 +3,7 @@ import ./bench { Proposal }
 import ./board { Board }
 import ./geometry { Direction, Rect }
 import ./job { Job, Part, Shop }
-import ./layout { Layout, Tally }
+import ./layout { Layout, Piece, Tally }
 import ./sawing { Cut, Sawing }
 
 pub data UnwantedPart {}
@@ -42,10 +42,19 @@ fn has_only(layout: Layout, parts: [Part]) -> Bool {
   layout.pieces.all(piece => if piece.use is :part(part, _) { parts.has(part) } else { true })
 }
 
+spec fn has_all_of(layout: Layout, proposal: Proposal) -> Bool {
+  every it in proposal.placements {
+    layout.pieces.has(Piece { rect: it.rect, use: :part(it.part, it.show_face) })
+  }
+}
+
 // There's a proposal for each of the job's boards.
 pub fn Plan.new(job: Job, first: Direction, proposals: [Proposal]) -> Plan {
   require proposals.size == job.boards.size
   claim if succeeds { result.job == job and result.first == first }
+  claim if succeeds {
+    every i, layout in result.layouts { has_all_of(layout, proposals[i]) }
+  }
 
   var layouts = List<Layout>()
   for i, board in job.boards { layouts.push(lay_out(board, job.shop, first, proposals[i])) }
@@ -75,6 +84,7 @@ pub fn checked_plans(job: Job, schemes: [Scheme]) -> List<Plan>? {
 
 fn lay_out(board: Board, shop: Shop, first: Direction, proposal: Proposal) -> Layout {
   claim if succeeds { result.board == board and result.shop == shop }
+  claim if succeeds { has_all_of(result, proposal) }
 
   var sawing = Sawing(board.rect(), shop.kerf)
   for cut in in_working_order(proposal.cuts, first) { sawing.cut(cut) }
