@@ -118,6 +118,14 @@ pub fn Plan.parts_cut(self) -> Int { @job.parts.sum(part => @cut_of(part)) }
 
 pub fn Plan.parts_wanted(self) -> Int { @job.parts.sum(part => part.quantity) }
 
+// The page says that every part fits when this is 0.
+pub fn Plan.parts_missing(self) -> Int {
+  claim result == @job.parts.sum(part => part.quantity - copies_of(@layouts, part))
+  claim (result <= 0) == every part in @job.parts { copies_of(@layouts, part) == part.quantity }
+
+  @job.parts.sum(part => part.quantity - @cut_of(part))
+}
+
 pub fn Plan.cut_count(self) -> Int { @layouts.sum(layout => layout.sawing.cuts.size) }
 
 pub fn Plan.tally(self) -> Tally {

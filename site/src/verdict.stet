@@ -24,7 +24,7 @@ view Status() {
     if planning.is_refused {
       <span class="status danger">"No plan"</span>
     } else if planning.current_plan is some(plan) {
-      missing = plan.parts_wanted() - plan.parts_cut()
+      missing = plan.parts_missing()
       if missing > 0 {
         <span class="status danger">"{missing.with_noun("part", "parts")} left out"</span>
       } else if plan.parts_wanted() > 0 {
