@@ -1,4 +1,5 @@
 import test_tabs { css, wait }
+import ./board { Board }
 import ./job { Job, Part }
 import ./visiting { open_job, small_job, wait_for_plan }
 
@@ -51,6 +52,21 @@ test "parts that are left out are listed, each with its reason" {
     "Rail: 2 of 3 left out. The search found no room left. Another board would help.",
     "Door: 1 of 1 left out. No board is both long enough and wide enough.",
   ]
+}
+
+fn job_for(width: Int, sizes: [(Int, Int)]) -> Job {
+  parts =
+    sizes.map(size => Part { id: size.0 + size.1, name: "Slat", length: size.0, width: size.1 })
+  Job { boards: [Board { id: 1, length: 1000, width }], parts }
+}
+
+// Each of these fits its board in only one way.
+const blocks = job_for(100, [(600, 70), (600, 27), (397, 55), (397, 42)])
+
+test "the joiner isn't sent for another board when the other plan needs none" {
+  tab = open_job(blocks)
+  tab.click(css(".way.rip"))
+  expect tab.texts(css(".shortages li")) == ["Slat: 1 of 1 left out. Crosswise first has room."]
 }
 
 test "a plan that's out of date doesn't say that every part fits" {
