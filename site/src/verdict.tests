@@ -62,11 +62,30 @@ fn job_for(width: Int, sizes: [(Int, Int)]) -> Job {
 
 // Each of these fits its board in only one way.
 const blocks = job_for(100, [(600, 70), (600, 27), (397, 55), (397, 42)])
+const strips = job_for(93, [(700, 50), (297, 50), (550, 40), (447, 40)])
 
 test "the joiner isn't sent for another board when the other plan needs none" {
   tab = open_job(blocks)
   tab.click(css(".way.rip"))
   expect tab.texts(css(".shortages li")) == ["Slat: 1 of 1 left out. Crosswise first has room."]
+}
+
+test "either plan's sheet asks for another board just when both run out of room" {
+  set_time_limit(120s)
+  job = each(blocks, strips)
+
+  // No board could hold the door, but the panel only lacks room.
+  (extra, is_crowded) = each(
+    (Part { id: 1, name: "Door", length: 2000, width: 500 }, false),
+    (Part { id: 1, name: "Panel", length: 500, width: 90 }, true),
+  )
+  tab = open_job(Job { ..job, parts: job.parts + [extra] })
+  for way in ["rip", "crosscut"] {
+    tab.click(css(".way.{way}"))
+    tab.click("Cutting sheet")
+    expect tab.has_text(css(".sheet .shortages"), "Another board") == is_crowded
+    tab.click("Close")
+  }
 }
 
 test "a plan that's out of date doesn't say that every part fits" {
