@@ -68,7 +68,12 @@ pub view Shortages(plan: Plan) {
       for part in @short {
         <li>
           <b>"{part.name}: {part.quantity - plan.cut_of(part)} of {part.quantity} left out. "</b>
-          {planning.obstacles.get(part.id)?.advice else ""}
+          obstacle = planning.obstacles.get(part.id)
+          if obstacle is some(:other_parts) and planning.roomy is some(way) {
+            "{way.first_label} has room."
+          } else {
+            {obstacle?.advice else ""}
+          }
         </li>
       }
     </ul>
