@@ -70,7 +70,11 @@ pub live plan: Plan? = @plans.first_where(it => it.first == (@preference.value.f
 pub live current_plan: Plan? = if @is_stale { none } else { @plan }
 
 // A plan that leaves out no part for lack of room, if either is one.
-pub live roomy: Direction? = @plans.first_where(plan => plan.job.parts.all(part => plan.cut_of(part) == part.quantity or @obstacles.get(part.id) != some(:other_parts)))?.first
+pub live roomy: Direction? = @plans.first_where(
+  plan => plan.job.parts.all(
+    part => plan.cut_of(part) == part.quantity or @obstacles.get(part.id) != some(:other_parts)
+  )
+)?.first
 
 // The layout of the board that's being looked at.
 pub live layout: Layout? = @plan?.layouts.first_where(it => it.board.id == workshop.board.id)

@@ -134,3 +134,22 @@ test "a proposal that breaks a rule gives an error and no plan, until the job ch
   wait_for_plan()
   expect tab.texts(css(".outcome")) == ["Every part fits"] and tab.is_enabled("Cutting sheet")
 }
+
+data BrokenSearch {}
+
+BrokenSearch is Search {
+  fn propose(self, job: Job) -> Search.propose {
+    if job == small_job() { :proposed(schemes_for(job)) } else { :malformed }
+  }
+}
+
+test "a search that breaks down gives an error and no plan" with Search = BrokenSearch {} {
+  tab = open_job(small_job())
+  paint_split(tab)
+  wait_for_plan()
+  expect tab.texts(css(".outcome")) == ["No plan"] and tab.count(css(".part")) == 0
+  expect tab.has_text(role(:alert), "That's a fault in this page.")
+  tab.click("Undo")
+  wait_for_plan()
+  expect tab.texts(css(".outcome")) == ["Every part fits"]
+}
