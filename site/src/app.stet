@@ -36,7 +36,7 @@ view Page() {
     }
     if planning.is_refused {
       <p class="alert danger" role="alert">
-        "The plan that was found for this job breaks a rule, so it isn't shown. That's a fault in this page. Undo, or any other change, tries again."
+        "The search failed or broke a rule, so no plan is shown. That's a fault in this page. Undo, or any other change, tries again."
       </p>
     }
     <Stage/>

@@ -1,6 +1,7 @@
 // Keeps a plan each way for the job, and knows which one is being shown.
 import json { Json }
 import storage
+import tasks
 import worker
 import ./geometry { Direction }
 import ./job { Job }
@@ -41,21 +42,23 @@ task follow_the_job {
   restart on workshop.job
 
   job = workshop.job
-  schemes = match await Search.propose(job) {
-    :proposed(it) => it
-    :canceled => return
-    else => panic("the search didn't answer")
-  }
-
-  (checked, found) = await worker.run(() => study(job, schemes)) else study(job, schemes)
+  findings = await tasks.isolated(() => investigate(job)) catch tasks.StopReport(_) { none }
 
   // After a refusal the last job's plans go too, or they'd pass for this one's.
-  (@plans, @obstacles) = (checked else [], found)
-  @refused_job = if checked is none { job } else { none }
+  (@plans, @obstacles) = findings else ([], Map())
+  @refused_job = if findings is none { job } else { none }
 }
 
-fn study(job: Job, schemes: [Scheme]) -> (List<Plan>?, Map<Int, Obstacle>) {
-  (checked_plans(job, schemes), obstacles_of(job))
+type Findings = (List<Plan>, Map<Int, Obstacle>)
+
+// Returns none if the search breaks down or breaks a rule.
+fn investigate(job: Job) -> Findings? {
+  :proposed(schemes) = await Search.propose(job) else return none
+  await worker.run(() => study(job, schemes)) else study(job, schemes)
+}
+
+fn study(job: Job, schemes: [Scheme]) -> Findings? {
+  (try checked_plans(job, schemes), obstacles_of(job))
 }
 
 pub live is_stale = @plans.first()?.job != some(workshop.job)

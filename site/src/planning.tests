@@ -124,7 +124,7 @@ test "a proposal that breaks a rule gives an error and no plan, until the job ch
 
   wait_for_plan()
   expect tab.texts(role(:alert)) == [
-    "The plan that was found for this job breaks a rule, so it isn't shown. That's a fault in this page. Undo, or any other change, tries again.",
+    "The search failed or broke a rule, so no plan is shown. That's a fault in this page. Undo, or any other change, tries again.",
   ]
   expect tab.texts(css(".outcome")) == ["No plan"]
   expect tab.count(plan_parts) == 0 and tab.is_disabled("Cutting sheet")
@@ -152,4 +152,13 @@ test "a search that breaks down gives an error and no plan" with Search = Broken
   tab.click("Undo")
   wait_for_plan()
   expect tab.texts(css(".outcome")) == ["Every part fits"]
+}
+
+test "a search that's cut short by the next change isn't taken for one that broke down" {
+  tab = open_job(small_job())
+  paint_split(tab)
+  tab.click("Add a part")
+  tab.click("Undo")
+  expect tab.texts(css(".outcome")) == ["Trying it both ways…"]
+  expect tab.count(css(".overlay.stale")) == 2
 }
