@@ -1,6 +1,6 @@
 import json
 import ./helpers { JobSketch, fits_anywhere, is_good_wood, job_of, plans_for, with_flaw }
-import ./board { Board, Face }
+import ./board { Board, Face, Flaw }
 import ./example
 import ./geometry { Rect, Span }
 import ./job { Part, Seen }
@@ -280,5 +280,26 @@ test "a job at all of the limits is planned" {
     id => with_flaw(Board { id, length: 6000, width: 600 }, :top, :split, 5990, 590),
   )
   parts = List.filled_by(40, id => part(id, 10 + id * 5, 10 + id, quantity: 99))
+  expect parts_cut(Job { boards, parts }) == [3960, 3960]
+}
+
+test "a job at all of the limits is planned in good time, with flaws all over its boards" {
+  set_time_limit(30s)
+  var rng = random.new(1), boards = List<Board>()
+  for id in 0..12 {
+    var board = Board { id, length: 6000, width: 600 }
+    for _ in 0..600 {
+      (face, flaw) = (Face.all[rng.below(2)], Flaw.all[rng.below(3)])
+      board = with_flaw(board, face, flaw, rng.below(600) * 10, rng.below(60) * 10)
+    }
+
+    boards.push(board)
+  }
+
+  parts = List.filled_by(40, id => Part {
+    ..part(id, 10 + id * 5, 10 + id, quantity: 99),
+    seen: Seen.all[id % 3],
+  })
+
   expect parts_cut(Job { boards, parts }) == [3960, 3960]
 }
