@@ -13,9 +13,12 @@ const cells_for_a_cut = 2500
 pub const whims = 1009
 
 // A piece that's still free. `board` is a position in the job's list.
-data Offcut { board: Size, rect: Rect }
+data Offcut { board: Size, rect: Rect, last_offer: Offer? = none }
 
-data Choice { offcut: Size, place: Rect, show_face: Face, first: Direction, cost: F64 }
+data Choice { place: Rect, show_face: Face, first: Direction, cost: F64 }
+
+// An offcut's best place for a part, and the work that it took to find.
+data Offer { part: Part, whim: Int, choice: Choice?, work: Int }
 
 // What a trial has done to one board.
 pub data Proposal { cuts: List<Cut> = [], placements: List<Placement> = [] }
@@ -25,7 +28,7 @@ pub type Bench {
   first: Direction,
   offcuts: List<Offcut>,
   pub readonly proposals: List<Proposal>,
-  // A count of the pieces and places that were looked at, by which the search limits its time.
+  // A count of the pieces and places that were weighed, by which the search limits its time.
   pub readonly work: Int = 0,
 }
 
@@ -41,9 +44,9 @@ pub fn Bench.new(surveys: [Survey], shop: Shop, first: Direction) -> Bench {
 // Takes one part, or returns false if there's no room for it. A `whim` other than 0 upsets the
 // costs a little, in a way that it always repeats, so that another place may win.
 pub fn Bench.place(edit self, surveys: [Survey], part: Part, whim: Int) -> Bool {
-  choice = @choose(surveys, part, whim) else return false
-  board = @offcuts[choice.offcut].board
-  @free(choice.offcut, choice.place, choice.first)
+  (index, choice) = @choose(surveys, part, whim) else return false
+  board = @offcuts[index].board
+  @free(index, choice.place, choice.first)
   @proposals[board].placements.push(Placement {
     rect: choice.place,
     part,
@@ -53,29 +56,49 @@ pub fn Bench.place(edit self, surveys: [Survey], part: Part, whim: Int) -> Bool 
   true
 }
 
-fn Bench.choose(edit self, surveys: [Survey], part: Part, whim: Int) -> Choice? {
-  var best: Choice? = none, work = @offcuts.size
-  for index, offcut in @offcuts {
-    if offcut.rect.length() < part.length or offcut.rect.width() < part.width { continue }
-    survey = surveys[offcut.board]
-    for show_face in Face.all {
-      if show_face is :underside and part.seen is not :one_face { continue }
-      for place in survey.wood_for(part.seen, show_face)
-          .places(offcut.rect, part.length, part.width) {
-        for first in Direction.all {
-          if first != @first and @is_in_first_stage(survey, offcut.rect) { continue }
-          work += 10
-          harm = harm_of(survey, offcut.rect, place, first)
-          cost = harm * jitter(whim, offcut.board, place, first)
-          if best is some(other) and other.cost <= cost { continue }
-          best = Choice { offcut: index, place, show_face, first, cost }
-        }
+// Returns the best place, and the position of its offcut.
+fn Bench.choose(edit self, surveys: [Survey], part: Part, whim: Int) -> (Size, Choice)? {
+  var best: (Size, Choice)? = none
+  @work += @offcuts.size
+  for index in 0..@offcuts.size {
+    rect = @offcuts[index].rect
+    if rect.length() < part.length or rect.width() < part.width { continue }
+
+    // Copies of a part come in runs, and each changes only one offcut, so most offers still stand.
+    is_standing = @offcuts[index].last_offer is some(it) and it.whim == whim and it.part == part
+    if not is_standing {
+      @offcuts[index].last_offer = @offer_of(surveys, @offcuts[index], part, whim)
+    }
+
+    offer = @offcuts[index].last_offer else panic("it has just been made")
+    @work += offer.work
+    choice = offer.choice else continue
+    if best is some((_, other)) and other.cost <= choice.cost { continue }
+    best = (index, choice)
+  }
+
+  best
+}
+
+fn Bench.offer_of(self, surveys: [Survey], offcut: Offcut, part: Part, whim: Int) -> Offer {
+  var best: Choice? = none, work = 0
+  survey = surveys[offcut.board]
+  for show_face in Face.all {
+    if show_face is :underside and part.seen is not :one_face { continue }
+    for place in survey.wood_for(part.seen, show_face)
+        .places(offcut.rect, part.length, part.width) {
+      for first in Direction.all {
+        if first != @first and @is_in_first_stage(survey, offcut.rect) { continue }
+        work += 10
+        harm = harm_of(survey, offcut.rect, place, first)
+        cost = harm * jitter(whim, offcut.board, place, first)
+        if best is some(other) and other.cost <= cost { continue }
+        best = Choice { place, show_face, first, cost }
       }
     }
   }
 
-  @work += work
-  best
+  Offer { part, whim, choice: best, work }
 }
 
 // Lengthwise first means that a strip of the board's whole length is ripped before it's crosscut,

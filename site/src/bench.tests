@@ -1,4 +1,4 @@
-import ./helpers { with_flaw }
+import ./helpers { JobSketch, job_of, with_flaw }
 import ./board { Board }
 
 const plank = Board { id: 1, length: 1000, width: 100 }
@@ -49,4 +49,21 @@ test "a split end is trimmed off a leftover, but not off an uncut board" {
   expect bench.place(surveys, rail, 0)
   bench.trim_splits(surveys)
   expect cuts_of(bench) == [(:crosscut, 400, 403), (:crosscut, 900, 903)]
+}
+
+test "a bench that forgets its offers does just the same" (
+  sketch: JobSketch,
+  first: Direction,
+  wants: List<(u8, Bool)>,
+) {
+  job = job_of(sketch)
+  surveys = job.boards.map(board => Survey.of(board))
+  var bench = Bench(surveys, job.shop, first), forgetful = Bench(surveys, job.shop, first)
+  for (pick, has_whim) in wants {
+    (part, whim) = (job.parts[Int(pick) % job.parts.size], if has_whim { 500 } else { 0 })
+    for edit offcut in forgetful.offcuts { offcut.last_offer = none }
+    expect bench.place(surveys, part, whim) == forgetful.place(surveys, part, whim)
+  }
+
+  expect bench.proposals == forgetful.proposals and bench.work == forgetful.work
 }
