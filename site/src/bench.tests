@@ -67,3 +67,10 @@ test "a bench that forgets its offers does just the same" (
 
   expect bench.proposals == forgetful.proposals and bench.work == forgetful.work
 }
+
+test "of two trials that leave nothing to keep, the one with fewer cuts is worth more" {
+  surveys = [Survey.of(Board { id: 1, length: 500, width: 60 })]
+  var one_cut = Bench(surveys, Shop {}, :rip), two_cuts = Bench(surveys, Shop {}, :rip)
+  expect one_cut.place(surveys, rail, 0) and two_cuts.place(surveys, Part { ..rail, width: 50 }, 0)
+  expect one_cut.worth_left(surveys) > two_cuts.worth_left(surveys)
+}

@@ -59,6 +59,16 @@ test "any job comes back from its file as it was, and gets the same plans" (sket
   expect reopened == job and plans_for(reopened, effort: 2000) == plans_for(job, effort: 2000)
 }
 
+test "a file as the page has written it is read and planned" {
+  job = json.decode<Job>(
+    `{"boards":[{"id":1,"length":500,"width":50,"top":[[{"x":0,"y":0},"knot"]],"underside":[[{"x":30,"y":2},"split"]]}],"parts":[{"id":1,"name":"Rail","length":140,"width":50,"quantity":4,"seen":"both_faces"}],"shop":{"kerf":4,"shortest_leftover":200,"narrowest_leftover":25}}`
+  )
+  knotted = with_flaw(Board { id: 1, length: 500, width: 50 }, :top, :knot, 0, 0)
+  expect job.boards == [with_flaw(knotted, :underside, :split, 300, 20)] and job.shop.kerf == 4
+  expect job.parts == [Part { ..part(1, 140, 50, quantity: 4), name: "Rail" }]
+  expect parts_cut(job) == [3, 3]
+}
+
 // Saws the board cell by cell, with none of the rules' own code. Each cell holds the number of the
 // piece that it's in, or -1 once it's sawdust.
 fn saw_cells(layout: Layout) -> List<Int> {
