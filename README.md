@@ -9,6 +9,22 @@ are experimental, and it has been tried only in Chromium.
     stet test           # runs the tests, which need Node 22.15 and Chromium
     stet release        # writes the site to site/dist
 
+## Open questions for the owner
+
+The spec doesn't settle these. The first two can cost teak, so please decide them before a release.
+
+1. **Does a split board count as usable?** If it isn't cut, all of it counts as left over. So given
+   a board that's four fifths split and a clean one, the page cuts the clean one, though the part
+   fits the other's good end, and reports 87% left over when 34% is sound. But once a board gives
+   one part, its splits are all sawn out, however many cuts that takes. The alternative is to count
+   only sound wood, and let the joiner choose whether to trim.
+2. **Does the kerf need tenths of a millimetre?** A 3.2 mm blade has to be entered as 3 or 4. Each
+   cut is measured on the piece in hand, so the error adds up, to 2 or 8 mm after ten cuts in a
+   row, and parts lie hard against flaws. The alternative is finer cells, or a margin round flaws.
+3. **Should a choice of plan outlast its job?** After the worse plan is chosen, that way stays
+   chosen for every later job, even where it leaves parts out, until the better one is clicked. The
+   alternative is to go back to the better plan for each new job.
+
 ## Using it
 
 1. Give each board its size, and paint its knots, sapwood and splits on both faces. The underside
@@ -34,7 +50,11 @@ The job is kept in the browser, and can be saved to a file. Press `?` for the ke
 - A plan that's out of date is faded, and can't be printed or stepped through. A step-through that
   has begun keeps its cuts if another tab changes the job, and shows a warning.
 - If a part's name begins with Piece, Board, Leftover or Waste, the steps put it in quotes, as in
-  `the part “Piece A”`. Two parts that are given the same name are told apart only by the drawing.
+  `the part “Piece A”`. Parts that share a name get their sizes and seen faces too.
+- Replacing a job that has work in it takes a confirmation, since Undo doesn't outlast a reload. If
+  the browser can't save the job, the page says so until it can, and asks before it's left.
+- What's typed in a field counts, and is saved, once Enter is pressed or the field is left.
+- Near and far are as the board lies, so the brush's place on the underside is from the near edge.
 - A job has up to 12 boards of 6000 × 600 mm, and 40 kinds of part with up to 99 of each.
 
 ## What's proved
@@ -53,7 +73,9 @@ rules on every call. What's proved is that a plan which gets through that check 
 | Parts, leftovers, sawdust and waste add up to exactly the board's cells, and each figure is the right one. | `layout.stet`, `plan.stet` |
 | A leftover is an uncut board, or else has no split and is at least the size that you set. It's rightly graded. | `layout.stet` |
 | No piece that could be a leftover as it stands is called waste. | `layout.stet` |
-| No part is cut that wasn't listed, or more often than it's wanted, and the number cut is counted rightly. | `plan.stet` |
+| No part is cut that wasn't listed, or more often than it's wanted, and the number cut of each is counted rightly. | `plan.stet` |
+| Every part that the search proposed is a piece of its own. | `layout.stet`, `plan.stet` |
+| The number of parts left out is right, and is 0 only if every part is cut in full. | `plan.stet` |
 | Of two plans, the one that's judged better is so by the rule above. | `plan.stet` |
 
 It's also proved that a finished stroke changes just its own squares on its own face, as its tool
@@ -64,13 +86,14 @@ sawdust. Those have claims of their own, in terms of corners and cells (`geometr
 `board.stet`, `sawing.stet`).
 
 The proofs start at a stroke's squares and stop at a plan's rectangles and figures. They don't cover
-the pointer, the saved job, the steps' words or anything that's drawn. Nor do they say that any plan
-gets through the check.
+the pointer, the saved job, which plan is shown, the steps' words or anything that's drawn. Nor do
+they say that any plan gets through the check.
 
 ## What's checked as it runs
 
-- Each proposal, as above. If one fails, the page shows an error and no plan until the job changes.
-  A page test sees that, by putting a search that breaks the rules in the real one's place.
+- Each proposal, as above. If one fails, or the search breaks down, the page shows an error and no
+  plan until the job changes. Page tests see that, by putting faulty searches in the real one's
+  place. A panic in the search was only tried by hand.
 - A job's limits, whenever one is typed, opened or read from the browser's storage.
 
 ## What's only tested
@@ -87,15 +110,16 @@ gets through the check.
 - **That each plan goes lengthwise or crosswise first,** as described above, in generated jobs.
 - **The steps' words.** A model joiner saws generated jobs, the example and a board with over 700
   lettered pieces by the words alone. He has to end with the right parts, each with a good face
-  showing, and the right leftovers.
+  showing, and the right leftovers, even if parts share a name.
 - **That a plan which is out of date can't be printed** or stepped through, whichever tab changed
   the job.
 - The reason that's given for a missing part, and that a saved job comes back with the same plans.
 - Where the brush puts its paint, and all that the page draws. Page tests read these back, along
-  with Undo, files, two tabs, printing and a phone's screen.
+  with Undo, files, two tabs, full storage, printing and a phone's screen.
+- That the job is saved where Stet restores it after a crash. A real kill was only tried by hand.
 
 In Chromium the example took about 0.3 s to load and plan. A job at all of the limits took under a
-second on clean boards, and about 40 s with 600 scattered flaws on each. The search runs in a worker,
+second on clean boards, and about 2 s with 600 scattered flaws on each. The search runs in a worker,
 and its work doesn't depend on the clock, so a job always gets the same plans.
 
 ## The code
