@@ -24,6 +24,8 @@ The spec doesn't settle these. The first two can cost teak, so please decide the
 3. **Should a choice of plan outlast its job?** After the worse plan is chosen, that way stays
    chosen for every later job, even where it leaves parts out, until the better one is clicked. The
    alternative is to go back to the better plan for each new job.
+4. **Is a whole board worth more than its area?** Add a clean board to the example, which fits on
+   its two, and the plan saws into the new one. The alternative is to open as few boards as it can.
 
 ## Using it
 

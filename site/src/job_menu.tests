@@ -76,5 +76,5 @@ test "no kind of work is replaced in any way until the joiner agrees" {
 
   expect saved_job(tab) == job
   tab.click("Keep it")
-  expect saved_job(tab) == job
+  expect saved_job(tab) == job and tab.is_focused("Job")
 }

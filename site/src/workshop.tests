@@ -1,5 +1,4 @@
 import json
-import test_tabs
 import test_tabs { open_blank_tab }
 import ./visiting { open_job, saved_job, small_job }
 
