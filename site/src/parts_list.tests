@@ -1,4 +1,5 @@
 import test_tabs { BrowserTab, css }
+import ./board { Board }
 import ./job { Job }
 import ./visiting { open_job, saved_job, small_job, wait_for_plan }
 
@@ -59,4 +60,13 @@ test "the kerf and the least leftover change what's kept" {
   expect tab.texts(css("[data-face=top] .leftover")) == ["Leftover 595 × 100"]
   enter(tab, "Shortest leftover", "596")
   expect tab.count(css(".leftover")) == 0
+}
+
+test "a 3.2 mm blade gets nine parts from a board that would give ten with a 3 mm one" {
+  slat = Part { id: 1, name: "Slat", length: 100, width: 50, quantity: 10, seen: :both_faces }
+  tab = open_job(Job { boards: [Board { id: 1, length: 1027, width: 50 }], parts: [slat] })
+  expect tab.is_visible("Every part fits")
+  enter(tab, "Saw kerf", "3.2")
+  expect tab.value("Saw kerf") == "3.2"
+  expect tab.texts(css(".way span.figures")) == List.filled(2, "9 of 10 parts in 9 cuts")
 }
