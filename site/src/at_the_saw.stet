@@ -11,6 +11,7 @@ import ./planning
 import ./sawing { Cut }
 import ./steps { Step, bench_after, name_in, names_of, steps_of }
 import ./wood { Timber }
+import ./words { mm }
 
 const time_for_a_cut = 1200ms
 
@@ -139,7 +140,7 @@ view Bench(layout: Layout, parts: List<Part>, cuts_made: Size) {
         >
           <Area board={@board} face={:top} rect={rect} class="cutout">
             <svg
-              viewBox="{rect.along.from} {rect.across.from} {rect.length()} {rect.width()}"
+              viewBox="{mm(rect.along.from)} {mm(rect.across.from)} {mm(rect.length())} {mm(rect.width())}"
               preserveAspectRatio="none"
               aria-hidden="true"
             >
@@ -172,12 +173,12 @@ view Drifting(board: Board, rect: Rect, parent: Rect, is_in_hand: Bool, children
 }
 
 // How far a span's middle is from the board's, from -1 to 1.
-fn offset(span: Span, whole: Int) -> F64 { F64(span.from + span.to - whole) / F64(whole) }
+fn offset(span: Span, whole: Int) -> F64 { (F64(span.from + span.to) - F64(whole)) / F64(whole) }
 
 view Blade(board: Board, cut: Cut) {
   if cut.first_half() is some(measured) {
     <Area board={board} face={:top} rect={measured} class="measure {cut.direction.name}">
-      <span>"{measured.divided_by(cut.direction).size()}"</span>
+      <span>"{mm(measured.divided_by(cut.direction).size())}"</span>
     </Area>
   }
   <Area board={board} face={:top} rect={cut.sawdust()} class="blade {cut.direction.name}"/>

@@ -1,13 +1,13 @@
 // One trial of a job. Parts are taken one at a time, each from the place where it does least harm.
 import ./board { Face }
-import ./geometry { Direction, Rect }
+import ./geometry { Direction, Mm, Rect, SquareMm, area_of }
 import ./job { Part, Shop }
 import ./layout { Placement }
 import ./sawing { Cut, Kerf }
-import ./survey { Survey }
+import ./survey { Clearance, Survey }
 
-// One more cut is worth making if it saves about this many cells.
-const cells_for_a_cut = 2500
+// One more cut is worth making if it saves about this much wood.
+const area_for_a_cut: SquareMm = 2500
 
 // How many different whims there are. It's a prime, which scatters them well.
 pub const whims = 1009
@@ -62,7 +62,7 @@ fn Bench.choose(edit self, surveys: [Survey], part: Part, whim: Int) -> (Size, C
   @work += @offcuts.size
   for index in 0..@offcuts.size {
     rect = @offcuts[index].rect
-    if rect.length() < part.length or rect.width() < part.width { continue }
+    if rect.length() < Mm(part.length) or rect.width() < Mm(part.width) { continue }
 
     // Copies of a part come in runs, and each changes only one offcut, so most offers still stand.
     is_standing = @offcuts[index].last_offer is some(it) and it.whim == whim and it.part == part
@@ -86,7 +86,7 @@ fn Bench.offer_of(self, surveys: [Survey], offcut: Offcut, part: Part, whim: Int
   for show_face in Face.all {
     if show_face is :underside and part.seen is not :one_face { continue }
     for place in survey.wood_for(part.seen, show_face)
-        .places(offcut.rect, part.length, part.width) {
+        .places(offcut.rect, Mm(part.length), Mm(part.width)) {
       for first in Direction.all {
         if first != @first and @is_in_first_stage(survey, offcut.rect) { continue }
         work += 10
@@ -123,8 +123,8 @@ fn cuts_to_free(piece: Rect, place: Rect, first: Direction, kerf: Kerf) -> List<
   var cuts = List<Cut>(), in_hand = piece
   for direction in [first, first.other()] {
     side = place.divided_by(direction)
-    for at in [side.from - kerf, side.to] {
-      cut = Cut.through(in_hand, direction, i32(at), kerf) else continue
+    for at in [side.from - Mm(kerf), side.to] {
+      cut = Cut.through(in_hand, direction, at, kerf) else continue
       cuts.push(cut)
       in_hand =
         cut.halves().first_where(half => half.contains(place)) else panic("the cut hit the part")
@@ -135,7 +135,7 @@ fn cuts_to_free(piece: Rect, place: Rect, first: Direction, kerf: Kerf) -> List<
 }
 
 // One large piece is worth more than two small ones of the same area.
-fn worth(cells: Int) -> F64 { F64(cells) * F64(cells).sqrt().sqrt() }
+fn worth(area: SquareMm) -> F64 { F64(area) * F64(area).sqrt().sqrt() }
 
 // How much less a piece is worth once a place has been cut from it.
 fn harm_of(survey: Survey, piece: Rect, place: Rect, first: Direction) -> F64 {
@@ -143,19 +143,20 @@ fn harm_of(survey: Survey, piece: Rect, place: Rect, first: Direction) -> F64 {
   left = worth_beside(piece, place, first) + worth_beside(band, place, first.other())
 
   // A part that can hide a blemish should, which leaves the clear wood for those that can't.
-  (worth(piece.cells()) - left) * if survey.clear.covers(place) { 1.0 } else { 0.8 }
+  (worth(piece.area()) - left) * if survey.clear.covers(place) { 1.0 } else { 0.8 }
 }
 
 // The worth of the wood on either side of a place's band, if the kerf is overlooked.
 fn worth_beside(piece: Rect, place: Rect, direction: Direction) -> F64 {
   (side, taken) = (piece.divided_by(direction), place.divided_by(direction))
   run = piece.divided_by(direction.other()).size()
-  worth((taken.from - side.from) * run) + worth((side.to - taken.to) * run)
+  worth(area_of(taken.from - side.from, run)) + worth(area_of(side.to - taken.to, run))
 }
 
 // A factor from 1 to 1.5 that looks random, but depends only on the arguments.
 fn jitter(whim: Int, board: Int, place: Rect, first: Direction) -> F64 {
-  spot = (place.along.from * 613 + place.across.from * 37 + board * 101 + Int(first) * 503) % whims
+  (x, y) = (place.along.from.units / 10, place.across.from.units / 10)
+  spot = (x * 613 + y * 37 + board * 101 + Int(first) * 503) % whims
   1.0 + F64((spot + whim) * (spot + 1) % whims * whim % whims) / F64(2 * whims)
 }
 
@@ -163,18 +164,21 @@ fn jitter(whim: Int, board: Int, place: Rect, first: Direction) -> F64 {
 fn Bench.salvage_from(self, surveys: [Survey], offcut: Offcut) -> Rect? {
   survey = surveys[offcut.board]
   if offcut.rect == survey.whole { return offcut.rect }
-  survey.sound.largest(offcut.rect, @shop.shortest_leftover, @shop.narrowest_leftover)
+  @largest_leftover(survey.sound, offcut.rect)
+}
+
+fn Bench.largest_leftover(self, wood: Clearance, piece: Rect) -> Rect? {
+  wood.largest(piece, Mm(@shop.shortest_leftover), Mm(@shop.narrowest_leftover))
 }
 
 // What the leftovers would be worth, less the trouble of the cuts. Wood that's clear on both faces
 // counts twice.
 pub fn Bench.worth_left(self, surveys: [Survey]) -> F64 {
-  trouble = F64(@proposals.sum(proposal => proposal.cuts.size)) * worth(cells_for_a_cut)
+  trouble = F64(@proposals.sum(proposal => proposal.cuts.size)) * worth(area_for_a_cut)
   -trouble + @offcuts.sum(offcut => {
     sound = @salvage_from(surveys, offcut) else return 0.0
-    clear =
-      surveys[offcut.board].clear.largest(sound, @shop.shortest_leftover, @shop.narrowest_leftover)
-    worth(sound.cells()) + worth(clear?.cells() else 0)
+    clear = @largest_leftover(surveys[offcut.board].clear, sound)
+    worth(sound.area()) + worth(clear?.area() else 0)
   })
 }
 

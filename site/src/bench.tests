@@ -4,7 +4,7 @@ import ./board { Board }
 const plank = Board { id: 1, length: 1000, width: 100 }
 const rail = Part { id: 2, name: "Rail", length: 400, width: 60, seen: :both_faces }
 
-fn cuts_of(bench: Bench) -> List<(Direction, Int, Int)> {
+fn cuts_of(bench: Bench) -> List<(Direction, Mm, Mm)> {
   bench.proposals[0].cuts.map(cut => (cut.direction, cut.blade.from, cut.blade.to))
 }
 

@@ -1,6 +1,6 @@
 // A rough board, and the flaws that are painted on its two faces.
 import json { Json }
-import ./geometry { Rect, Span, longest_board }
+import ./geometry { Mm, Rect, Span, longest_board }
 
 pub const shortest_board = 100
 pub const narrowest_board = 20
@@ -41,11 +41,12 @@ pub fn Square.at(column: Int, row: Int) -> Square? {
 pub fn Square.rect(self) -> Rect {
   claim every x: Int {
     every y: Int {
-      result.has(x, y) == (x >= 0 and y >= 0 and x / 10 == @column and y / 10 == @row)
+      result.has(x, y) == (x >= 0 and y >= 0 and x / 100 == @column and y / 100 == @row)
     }
   }
 
-  Rect.at(@column * square_size, @row * square_size, square_size, square_size)
+  side = Mm(square_size)
+  Rect.at(side * @column, side * @row, side, side)
 }
 
 pub type Flaws = Map<Square, Flaw>
@@ -63,10 +64,12 @@ pub Board is Json
 
 pub fn Board.rect(self) -> Rect {
   claim every x: Int {
-    every y: Int { result.has(x, y) == (0 <= x < @length and 0 <= y < @width) }
+    every y: Int {
+      result.has(x, y) == (0 <= x < @length * 10 and 0 <= y < @width * 10)
+    }
   }
 
-  Rect.at(0, 0, @length, @width)
+  Rect.at(0, 0, Mm(@length), Mm(@width))
 }
 
 pub fn Face.other(self) -> Face {
@@ -80,8 +83,8 @@ pub fn Board.flaws(self, face: Face) -> read Flaws {
 // What's painted on one of the board's cells. The claims judge `flaws` by this, so it mustn't call
 // that.
 pub spec fn Board.flaw_at(self, face: Face, x: Int, y: Int) -> Flaw? {
-  column = try Column.of(x / square_size)
-  row = try Row.of(y / square_size)
+  column = try Column.of(x / Mm(square_size).units)
+  row = try Row.of(y / Mm(square_size).units)
   match face {
     :top => @top.get(Square { column, row })
     :underside => @underside.get(Square { column, row })
@@ -110,8 +113,8 @@ pub fn paint(edit flaws: Flaws, square: Square, flaw: Flaw) {
 
 // Whether one face of this rectangle is free of flaws that are as bad as `mildest`.
 fn Board.is_free_of(self, mildest: Flaw, face: Face, rect: Rect) -> Bool {
-  claim result == every x in rect.along.from..rect.along.to {
-    every y in rect.across.from..rect.across.to {
+  claim result == every x in rect.along.from.units..rect.along.to.units {
+    every y in rect.across.from.units..rect.across.to.units {
       if @flaw_at(face, x, y) is some(flaw) { Int(flaw) < Int(mildest) }
     }
   }
@@ -119,8 +122,8 @@ fn Board.is_free_of(self, mildest: Flaw, face: Face, rect: Rect) -> Bool {
   for square, flaw in @flaws(face) {
     if Int(flaw) >= Int(mildest) and square.rect().overlaps(rect) {
       // This is a cell that the two have in common.
-      spec x = max(square.rect().along.from, rect.along.from)
-      spec y = max(square.rect().across.from, rect.across.from)
+      spec x = max(square.rect().along.from, rect.along.from).units
+      spec y = max(square.rect().across.from, rect.across.from).units
       prove rect.has(x, y) and @flaw_at(face, x, y) == some(flaw)
       return false
     }
@@ -131,8 +134,8 @@ fn Board.is_free_of(self, mildest: Flaw, face: Face, rect: Rect) -> Bool {
 
 // A split goes through the board, so it counts whichever face it's painted on.
 pub fn Board.is_sound(self, rect: Rect) -> Bool {
-  claim result == every x in rect.along.from..rect.along.to {
-    every y in rect.across.from..rect.across.to {
+  claim result == every x in rect.along.from.units..rect.along.to.units {
+    every y in rect.across.from.units..rect.across.to.units {
       @flaw_at(:top, x, y) != some(:split) and @flaw_at(:underside, x, y) != some(:split)
     }
   }
@@ -141,8 +144,8 @@ pub fn Board.is_sound(self, rect: Rect) -> Bool {
 }
 
 pub fn Board.is_clear(self, face: Face, rect: Rect) -> Bool {
-  claim result == every x in rect.along.from..rect.along.to {
-    every y in rect.across.from..rect.across.to { @flaw_at(face, x, y) is none }
+  claim result == every x in rect.along.from.units..rect.along.to.units {
+    every y in rect.across.from.units..rect.across.to.units { @flaw_at(face, x, y) is none }
   }
 
   @is_free_of(:sapwood, face, rect)

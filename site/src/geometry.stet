@@ -1,9 +1,16 @@
-// Rectangles on a board. A board is a grid of cells that are one millimetre square. Its left end
-// and its far edge are at 0, and the grain runs from left to right.
+// Rectangles on a board. Its left end and its far edge are at 0, and the grain runs from left to
+// right. The claims see it as a grid of cells that are a tenth of a millimetre square, so a
+// measure's `units` count cells.
 
 pub const longest_board = 6000
 
-pub type Mm = Int where 0 <= it <= longest_board
+// These are exact, and don't mix with the whole millimetres that boards and parts are given in.
+pub type Mm = Decimal(1)
+pub type SquareMm = Decimal(2)
+
+pub type Position = Mm where 0 <= it <= Mm(longest_board)
+
+pub fn area_of(length: Mm, width: Mm) -> SquareMm { SquareMm.units(length.units * width.units) }
 
 // A rip runs lengthwise, with the grain. A crosscut runs crosswise.
 pub table Direction | label: Str | first_label: Str {
@@ -16,20 +23,20 @@ pub fn Direction.other(self) -> Direction {
 }
 
 // The cells from `from` up to, but not including, `to`. It's never empty.
-pub data Span { from: Mm, to: Mm } where from < to
+pub data Span { from: Position, to: Position } where from < to
 
-pub fn Span.size(self) -> Int { @to - @from }
+pub fn Span.size(self) -> Mm { @to - @from }
 
-pub fn Span.has(self, cell: Int) -> Bool { @from <= cell < @to }
+pub fn Span.has(self, cell: Int) -> Bool { @from.units <= cell < @to.units }
 
 pub fn Span.contains(self, other: Span) -> Bool { @from <= other.from and other.to <= @to }
 
 pub fn Span.overlaps(self, other: Span) -> Bool { @from < other.to and other.from < @to }
 
 // The cells of this span that lie from `from` up to `to`, if there are any.
-pub fn Span.between(self, from: Int, to: Int) -> Span? {
+pub fn Span.between(self, from: Mm, to: Mm) -> Span? {
   claim every cell: Int {
-    (result is some(span) and span.has(cell)) == (@has(cell) and from <= cell < to)
+    (result is some(span) and span.has(cell)) == (@has(cell) and from.units <= cell < to.units)
   }
 
   (start, end) = (max(@from, from), min(@to, to))
@@ -46,35 +53,36 @@ pub fn Rect.at(x: Mm, y: Mm, length: Mm, width: Mm) -> Rect {
 // The rules' claims are worded with the functions from here to `contains`, which the code uses too.
 // So each has a claim that goes back to the corners or the cells, or one slip would change both
 // sides alike.
-pub fn Rect.length(self) -> Int {
+pub fn Rect.length(self) -> Mm {
   claim @along.from + result == @along.to
 
   @along.size()
 }
 
-pub fn Rect.width(self) -> Int {
+pub fn Rect.width(self) -> Mm {
   claim @across.from + result == @across.to
 
   @across.size()
 }
 
-pub fn Rect.cells(self) -> Int { @length() * @width() }
+pub fn Rect.area(self) -> SquareMm { area_of(@length(), @width()) }
 
-// This stands apart from `cells`, where it would slow every proof that adds up areas.
+// This stands apart from `area`, where it would slow every proof that adds up areas.
 pub proof fn counts_each_cell(rect: Rect) {
-  claim rect.cells() == range_list(rect.along.from, rect.along.to)
-    .sum(x => range_list(rect.across.from, rect.across.to).count(y => rect.has(x, y)))
+  claim rect.area().units == range_list(rect.along.from.units, rect.along.to.units)
+    .sum(x => range_list(rect.across.from.units, rect.across.to.units).count(y => rect.has(x, y)))
 }
 
 pub fn Rect.has(self, x: Int, y: Int) -> Bool {
-  claim result == (@along.from <= x < @along.to and @across.from <= y < @across.to)
+  claim result
+    == (@along.from.units <= x < @along.to.units and @across.from.units <= y < @across.to.units)
 
   @along.has(x) and @across.has(y)
 }
 
 pub fn Rect.contains(self, other: Rect) -> Bool {
-  claim result == every x in other.along.from..other.along.to {
-    every y in other.across.from..other.across.to { @has(x, y) }
+  claim result == every x in other.along.from.units..other.along.to.units {
+    every y in other.across.from.units..other.across.to.units { @has(x, y) }
   }
 
   @along.contains(other.along) and @across.contains(other.across)

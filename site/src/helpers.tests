@@ -1,5 +1,5 @@
 import ./board { Board, Face, Flaw, Square }
-import ./geometry { Rect }
+import ./geometry { Mm, Rect, Span }
 import ./job { Job, Part, Seen, Shop }
 import ./plan { Plan, checked_plans }
 import ./sawing { Kerf }
@@ -70,8 +70,8 @@ fn part_for(need: Need, id: Int) -> Part {
 
 // A slow and plain test of a place, which asks the board about each square under it.
 pub fn is_good_wood(board: Board, rect: Rect, seen: Seen, show_face: Face) -> Bool {
-  for column in rect.along.from / 10..=(rect.along.to - 1) / 10 {
-    for row in rect.across.from / 10..=(rect.across.to - 1) / 10 {
+  for column in rect.along.from.units / 100..=(rect.along.to.units - 1) / 100 {
+    for row in rect.across.from.units / 100..=(rect.across.to.units - 1) / 100 {
       for face in Face.all {
         flaws = if face is :top { board.top } else { board.underside }
         flaw = flaws.get(Square { column, row }) else continue
@@ -84,11 +84,23 @@ pub fn is_good_wood(board: Board, rect: Rect, seen: Seen, show_face: Face) -> Bo
   true
 }
 
+// Where a part could start on one side of a piece: at its edge, or at any whole millimetre. Flaws
+// end on whole millimetres, so a part that's anywhere else could slide back to one of these.
+fn starts_in(side: Span, size: Int) -> List<Mm> {
+  var starts = List<Mm>(), at = Mm(side.from)
+  while at + Mm(size) <= side.to {
+    starts.push(at)
+    at = Mm(at.to_int(:down) + 1)
+  }
+
+  starts
+}
+
 // Tries a part at every millimetre of a piece.
 pub fn fits_anywhere(board: Board, piece: Rect, part: Part, show_face: Face) -> Bool {
-  for x in piece.along.from..=piece.along.to - part.length {
-    for y in piece.across.from..=piece.across.to - part.width {
-      if is_good_wood(board, Rect.at(x, y, part.length, part.width), part.seen, show_face) {
+  for x in starts_in(piece.along, part.length) {
+    for y in starts_in(piece.across, part.width) {
+      if is_good_wood(board, Rect.at(x, y, Mm(part.length), Mm(part.width)), part.seen, show_face) {
         return true
       }
     }

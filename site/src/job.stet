@@ -2,7 +2,7 @@
 import fields
 import json { Json }
 import ./board { Board, BoardLength, BoardWidth, Face, widest_board }
-import ./geometry { Rect, longest_board }
+import ./geometry { Mm, Rect, SquareMm, longest_board }
 import ./sawing { Kerf }
 
 pub const most_boards = 12
@@ -41,7 +41,7 @@ pub data Part {
 
 pub Part is fields.Fields
 
-pub fn Part.cells(self) -> Int { @length * @width }
+pub fn Part.area(self) -> SquareMm { SquareMm(@length * @width) }
 
 pub data Shop {
   kerf: Kerf = 3,
@@ -50,7 +50,7 @@ pub data Shop {
 }
 
 pub fn Shop.is_worth_keeping(self, rect: Rect) -> Bool {
-  rect.length() >= @shortest_leftover and rect.width() >= @narrowest_leftover
+  rect.length() >= Mm(@shortest_leftover) and rect.width() >= Mm(@narrowest_leftover)
 }
 
 pub data Job { boards: List<Board>, parts: List<Part> = [], shop: Shop = Shop {} }

@@ -1,6 +1,6 @@
 // A marked board: the pieces that its cuts leave, and what each one is for.
 import ./board { Board, Face }
-import ./geometry { Rect }
+import ./geometry { Mm, Rect, SquareMm }
 import ./job { Part, Shop }
 import ./sawing { Sawing }
 
@@ -23,10 +23,10 @@ pub data UnfitPlacement { placement: Placement }
 
 // The brief's rules for a part, cell by cell.
 spec fn keeps_the_rules(board: Board, rect: Rect, part: Part, show_face: Face) -> Bool {
-  rect.along.to - rect.along.from == part.length
-    and rect.across.to - rect.across.from == part.width
-    and every x in rect.along.from..rect.along.to {
-      every y in rect.across.from..rect.across.to {
+  rect.along.to - rect.along.from == Mm(part.length)
+    and rect.across.to - rect.across.from == Mm(part.width)
+    and every x in rect.along.from.units..rect.along.to.units {
+      every y in rect.across.from.units..rect.across.to.units {
         board.flaw_at(:top, x, y) != some(:split)
           and board.flaw_at(:underside, x, y) != some(:split)
           and match part.seen {
@@ -42,8 +42,8 @@ spec fn keeps_the_rules(board: Board, rect: Rect, part: Part, show_face: Face) -
 fn Placement.suits(self, board: Board) -> Bool {
   claim result == keeps_the_rules(board, @rect, @part, @show_face)
 
-  @rect.length() == @part.length
-    and @rect.width() == @part.width
+  @rect.length() == Mm(@part.length)
+    and @rect.width() == Mm(@part.width)
     and board.is_sound(@rect)
     and (not @part.seen.shows(@show_face, :top) or board.is_clear(:top, @rect))
     and (not @part.seen.shows(@show_face, :underside) or board.is_clear(:underside, @rect))
@@ -68,8 +68,8 @@ fn use_of_offcut(board: Board, shop: Shop, rect: Rect) -> Use {
 }
 
 spec fn is_usable(board: Board, shop: Shop, rect: Rect) -> Bool {
-  rect.length() >= shop.shortest_leftover
-    and rect.width() >= shop.narrowest_leftover
+  rect.length() >= Mm(shop.shortest_leftover)
+    and rect.width() >= Mm(shop.narrowest_leftover)
     and board.is_sound(rect)
 }
 
@@ -157,34 +157,38 @@ pub fn Layout.new(board: Board, shop: Shop, sawing: Sawing, placements: [Placeme
 }
 
 // Where a board's cells went.
-pub data Tally { parts: Int, leftovers: Int, sawdust: Int, waste: Int }
+pub data Tally { parts: SquareMm, leftovers: SquareMm, sawdust: SquareMm, waste: SquareMm }
 
-pub fn Tally.total(self) -> Int { @parts + @leftovers + @sawdust + @waste }
+pub fn Tally.total(self) -> SquareMm { @parts + @leftovers + @sawdust + @waste }
 
-pub spec fn Layout.cells_in_parts(self) -> Int {
-  @pieces.sum(piece => if piece.use is :part(part, _) { part.length * part.width } else { 0 })
+pub spec fn Layout.area_in_parts(self) -> SquareMm {
+  @pieces.sum(piece => if piece.use is :part(part, _) {
+    SquareMm(part.length * part.width)
+  } else {
+    0
+  })
 }
 
-pub spec fn Layout.cells_left_over(self) -> Int {
-  @pieces.filter(piece => piece.use is :leftover(_)).sum(piece => piece.rect.cells())
+pub spec fn Layout.area_left_over(self) -> SquareMm {
+  @pieces.filter(piece => piece.use is :leftover(_)).sum(piece => piece.rect.area())
 }
 
-pub spec fn Layout.cells_in_no_piece(self) -> Int {
-  @board.length * @board.width - @pieces.sum(piece => piece.rect.cells())
+pub spec fn Layout.area_in_no_piece(self) -> SquareMm {
+  SquareMm(@board.length * @board.width) - @pieces.sum(piece => piece.rect.area())
 }
 
 // The claims fix three of the figures and the total, which leaves the waste no freedom.
 pub fn Layout.tally(self) -> Tally {
-  claim result.parts == @cells_in_parts()
-  claim result.leftovers == @cells_left_over()
-  claim result.sawdust == @cells_in_no_piece()
+  claim result.parts == @area_in_parts()
+  claim result.leftovers == @area_left_over()
+  claim result.sawdust == @area_in_no_piece()
   claim result.parts + result.leftovers + result.sawdust + result.waste
-    == @board.length * @board.width
+    == SquareMm(@board.length * @board.width)
 
   Tally {
-    parts: @pieces.sum(piece => if piece.use is :part(_, _) { piece.rect.cells() } else { 0 }),
-    leftovers: @pieces.sum(piece => if piece.use is :leftover(_) { piece.rect.cells() } else { 0 }),
-    sawdust: @sawing.cuts.sum(cut => cut.sawdust().cells()),
-    waste: @pieces.sum(piece => if piece.use is :waste { piece.rect.cells() } else { 0 }),
+    parts: @pieces.sum(piece => if piece.use is :part(_, _) { piece.rect.area() } else { 0 }),
+    leftovers: @pieces.sum(piece => if piece.use is :leftover(_) { piece.rect.area() } else { 0 }),
+    sawdust: @sawing.cuts.sum(cut => cut.sawdust().area()),
+    waste: @pieces.sum(piece => if piece.use is :waste { piece.rect.area() } else { 0 }),
   }
 }

@@ -3,10 +3,12 @@ import fields
 import icons { Icon }
 import extra/data_table { column }
 import ./at_the_saw
+import ./geometry { Mm, area_of }
 import ./job { Part }
 import ./layout { Layout }
 import ./planning
 import ./steps { steps_of, why_uncut }
+import ./words { mm }
 
 const usual_page_size = 200
 
@@ -57,7 +59,7 @@ pub view CutTable(layout: Layout, parts: List<Part>, page_size: Int = usual_page
   if @steps.size > page_size { <data_table.Footer table={@table} label="Pages of cuts"/> }
 }
 
-data Leftover { id: Int, board: Int, length: Int, width: Int, condition: Text }
+data Leftover { id: Int, board: Int, length: Mm, width: Mm, condition: Text }
 Leftover is fields.Fields
 
 const leftover_columns = [
@@ -84,7 +86,7 @@ fn leftovers_of(layouts: [Layout]) -> List<Leftover> {
     }
   }
 
-  rows.sorted_by(row => -row.length * row.width)
+  rows.sorted_by(row => -area_of(row.length, row.width))
 }
 
 pub view Leftovers() {
@@ -110,7 +112,15 @@ pub view LeftoverTable(layouts: List<Layout>, page_size: Int = usual_page_size) 
     label="Leftovers"
     cards={false}
     empty="Nothing that's left is worth keeping."
-  />
+  >
+    view cell(row, field) {
+      match field {
+        "length" => "{mm(row.length)}"
+        "width" => "{mm(row.width)}"
+        else => "{@table.cell_text(row, field)}"
+      }
+    }
+  </data_table.Table>
   if @rows.size > page_size {
     <data_table.Footer table={@table} label="Pages of leftovers"/>
   }

@@ -1,7 +1,7 @@
 // The chalk marks on one face of a board, which show its parts, leftovers, waste and cuts.
 import icons { Icon }
 import ./board { Board, Face }
-import ./geometry { Rect }
+import ./geometry { Mm, Rect }
 import ./job { Part }
 import ./layout { Layout, Piece }
 import ./sawing { Cut }
@@ -77,7 +77,7 @@ pub view Legend() {
 
 // A box that covers a rectangle of the board. The underside has the far edge at the bottom.
 pub view Area(board: Board, face: Face, rect: Rect, children: view(), ...div) {
-  live top = if face is :top { rect.across.from } else { board.width - rect.across.to }
+  live top = if face is :top { rect.across.from } else { Mm(board.width) - rect.across.to }
 
   <div
     data-area
@@ -91,4 +91,4 @@ pub view Area(board: Board, face: Face, rect: Rect, children: view(), ...div) {
   </div>
 }
 
-fn share(part: Int, whole: Int) -> F64 { F64(part * 100_000 / whole) / 1000.0 }
+fn share(part: Mm, whole: Int) -> F64 { F64(part.units * 100_000 / Mm(whole).units) / 1000.0 }

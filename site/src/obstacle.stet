@@ -1,5 +1,6 @@
 // Why a part may be left out of a plan, so that the page can say what would help.
 import ./board { Face }
+import ./geometry { Mm }
 import ./job { Job, Part }
 import ./survey { Survey }
 
@@ -20,7 +21,7 @@ fn obstacle_of(surveys: [Survey], part: Part) -> Obstacle {
   if fits_alone(surveys, part) { return :other_parts }
   if fits_alone(surveys, Part { ..part, seen: :neither }) { return :blemishes }
   is_small_enough =
-    surveys.any(it => part.length <= it.whole.length() and part.width <= it.whole.width())
+    surveys.any(it => Mm(part.length) <= it.whole.length() and Mm(part.width) <= it.whole.width())
   if is_small_enough { :splits } else { :too_large }
 }
 
@@ -28,7 +29,7 @@ fn fits_alone(surveys: [Survey], part: Part) -> Bool {
   surveys.any(
     survey => Face.all.any(
       face => not survey.wood_for(part.seen, face)
-        .places(survey.whole, part.length, part.width)
+        .places(survey.whole, Mm(part.length), Mm(part.width))
         .is_empty()
     )
   )

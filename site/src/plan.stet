@@ -1,7 +1,7 @@
 // A plan for a whole job. It's made from the search's proposals, and refuses any that break a rule.
 import ./bench { Proposal }
 import ./board { Board }
-import ./geometry { Direction, Rect }
+import ./geometry { Direction, Rect, SquareMm }
 import ./job { Job, Part, Shop }
 import ./layout { Layout, Piece, Tally }
 import ./sawing { Cut, Sawing }
@@ -129,10 +129,10 @@ pub fn Plan.parts_missing(self) -> Int {
 pub fn Plan.cut_count(self) -> Int { @layouts.sum(layout => layout.sawing.cuts.size) }
 
 pub fn Plan.tally(self) -> Tally {
-  claim result.total() == @job.boards.sum(board => board.length * board.width)
-  claim result.parts == @layouts.sum(layout => layout.cells_in_parts())
-  claim result.leftovers == @layouts.sum(layout => layout.cells_left_over())
-  claim result.sawdust == @layouts.sum(layout => layout.cells_in_no_piece())
+  claim result.total() == @job.boards.sum(board => SquareMm(board.length * board.width))
+  claim result.parts == @layouts.sum(layout => layout.area_in_parts())
+  claim result.leftovers == @layouts.sum(layout => layout.area_left_over())
+  claim result.sawdust == @layouts.sum(layout => layout.area_in_no_piece())
 
   var sum = Tally { parts: 0, leftovers: 0, sawdust: 0, waste: 0 }
   for layout in @layouts {
@@ -160,7 +160,7 @@ pub fn Plan.is_better_than(self, other: Plan) -> Bool {
   @merit() > other.merit()
 }
 
-fn Plan.merit(self) -> (Int, Int, Int) {
+fn Plan.merit(self) -> (SquareMm, SquareMm, Int) {
   tally = @tally()
   (tally.parts, tally.leftovers, -@cut_count())
 }

@@ -1,3 +1,4 @@
+import ./geometry { Mm }
 import ./layout { Placement }
 import ./sawing { ImpossibleCut }
 
@@ -5,7 +6,7 @@ const plank = Board { id: 1, length: 1000, width: 100 }
 const rail = Part { id: 2, name: "Rail", length: 400, width: 40, quantity: 2 }
 const far_strip = Rect.at(0, 0, 1000, 40)
 
-fn cut_at(piece: Rect, direction: Direction, at: i32) -> Cut {
+fn cut_at(piece: Rect, direction: Direction, at: Mm) -> Cut {
   Cut.through(piece, direction, at, 3) else panic("the blade misses the piece")
 }
 
@@ -18,7 +19,7 @@ fn two_rails() -> Proposal {
       cut_at(Rect.at(0, 43, 1000, 57), :rip, 83),
       cut_at(Rect.at(0, 43, 1000, 40), :crosscut, 400),
     ],
-    placements: [0, 43].map(y => Placement {
+    placements: [Mm(0), Mm(43)].map(y => Placement {
       rect: Rect.at(0, y, 400, 40),
       part: rail,
       show_face: :top,

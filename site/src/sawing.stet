@@ -1,6 +1,6 @@
 // What a saw can do to a board. A Sawing changes only by `cut`, so its claims hold for any list of
 // cuts, whoever thought of them.
-import ./geometry { Direction, Rect, Span }
+import ./geometry { Direction, Mm, Rect, Span, area_of }
 
 pub const widest_kerf = 10
 
@@ -13,8 +13,8 @@ pub data Cut { piece: Rect, direction: Direction, blade: Span }
 
 // Returns the cut whose blade starts at `at`, or none if that would miss the piece. A blade that
 // hangs over the edge only shaves the piece.
-pub fn Cut.through(piece: Rect, direction: Direction, at: i32, kerf: Kerf) -> Cut? {
-  blade = try piece.divided_by(direction).between(at, Int(at) + kerf)
+pub fn Cut.through(piece: Rect, direction: Direction, at: Mm, kerf: Kerf) -> Cut? {
+  blade = try piece.divided_by(direction).between(at, at + Mm(kerf))
   Cut { piece, direction, blade }
 }
 
@@ -26,7 +26,8 @@ spec fn position_of(cut: Cut, x: Int, y: Int) -> Int {
 pub fn Cut.sawdust(self) -> Rect {
   claim every x: Int {
     every y: Int {
-      result.has(x, y) == (@piece.has(x, y) and @blade.from <= position_of(self, x, y) < @blade.to)
+      result.has(x, y)
+        == (@piece.has(x, y) and @blade.from.units <= position_of(self, x, y) < @blade.to.units)
     }
   }
 
@@ -38,7 +39,7 @@ pub fn Cut.first_half(self) -> Rect? {
   claim every x: Int {
     every y: Int {
       (result is some(half) and half.has(x, y))
-        == (@piece.has(x, y) and position_of(self, x, y) < @blade.from)
+        == (@piece.has(x, y) and position_of(self, x, y) < @blade.from.units)
     }
   }
 
@@ -50,7 +51,7 @@ pub fn Cut.second_half(self) -> Rect? {
   claim every x: Int {
     every y: Int {
       (result is some(half) and half.has(x, y))
-        == (@piece.has(x, y) and position_of(self, x, y) >= @blade.to)
+        == (@piece.has(x, y) and position_of(self, x, y) >= @blade.to.units)
     }
   }
 
@@ -66,33 +67,33 @@ pub fn Cut.halves(self) -> List<Rect> {
 }
 
 proof fn loses_no_cells(cut: Cut) {
-  claim cut.halves().sum(half => half.cells()) + cut.sawdust().cells() == cut.piece.cells()
+  claim cut.halves().sum(half => half.area()) + cut.sawdust().area() == cut.piece.area()
 
   // The three bands all run the same distance, and between them they span the piece's side.
   side = cut.piece.divided_by(cut.direction)
   run = cut.piece.divided_by(cut.direction.other()).size()
-  prove (cut.first_half()?.cells() else 0) == (cut.blade.from - side.from) * run
-  prove cut.sawdust().cells() == (cut.blade.to - cut.blade.from) * run
-  prove (cut.second_half()?.cells() else 0) == (side.to - cut.blade.to) * run
+  prove (cut.first_half()?.area() else 0) == area_of(cut.blade.from - side.from, run)
+  prove cut.sawdust().area() == area_of(cut.blade.to - cut.blade.from, run)
+  prove (cut.second_half()?.area() else 0) == area_of(side.to - cut.blade.to, run)
 }
 
 // Whether a blade of this width, with its first side at `at`, takes out just what the cut does.
-spec fn is_made_by_blade(cut: Cut, at: Int, kerf: Kerf) -> Bool {
+spec fn is_made_by_blade(cut: Cut, at: Mm, kerf: Kerf) -> Bool {
   side = if cut.direction is :rip { cut.piece.across } else { cut.piece.along }
-  cut.blade.from == max(at, side.from) and cut.blade.to == min(at + kerf, side.to)
+  cut.blade.from == max(at, side.from) and cut.blade.to == min(at + Mm(kerf), side.to)
 }
 
 // The blade takes its whole width, unless some of it is off the piece.
 pub fn Cut.suits(self, kerf: Kerf) -> Bool {
-  claim result == any at: Int { is_made_by_blade(self, at, kerf) }
+  claim result == any at: Mm { is_made_by_blade(self, at, kerf) }
 
   side = @piece.divided_by(@direction)
   is_at_edge = @blade.from == side.from or @blade.to == side.to
-  is_right = @blade.size() == kerf or (@blade.size() < kerf and is_at_edge)
+  is_right = @blade.size() == Mm(kerf) or (@blade.size() < Mm(kerf) and is_at_edge)
 
   // One side of the blade or the other lies in the wood.
   prove if is_right {
-    is_made_by_blade(self, @blade.from, kerf) or is_made_by_blade(self, @blade.to - kerf, kerf)
+    is_made_by_blade(self, @blade.from, kerf) or is_made_by_blade(self, @blade.to - Mm(kerf), kerf)
   }
 
   is_right
@@ -112,7 +113,7 @@ spec fn is_in_hand(whole: Rect, cuts: [Cut], piece: Rect) -> Bool {
     or (piece != last.piece and is_in_hand(whole, cuts[..cuts.size - 1], piece))
 }
 
-pub spec fn are_apart(a: Rect, b: Rect, gap: Int) -> Bool {
+pub spec fn are_apart(a: Rect, b: Rect, gap: Mm) -> Bool {
   a.along.to + gap <= b.along.from
     or b.along.to + gap <= a.along.from
     or a.across.to + gap <= b.across.from
@@ -133,7 +134,7 @@ pub type Sawing {
   // There's room for the blade between any two pieces.
   claim every cut in @cuts { cut.suits(@kerf) }
   claim every j in 0..@pieces.size {
-    every i in 0..j { are_apart(@pieces[i], @pieces[j], @kerf) }
+    every i in 0..j { are_apart(@pieces[i], @pieces[j], Mm(@kerf)) }
   }
   // Each of the board's cells is in just one piece or one cut's sawdust, so they add up.
   claim every x: Int {
@@ -142,8 +143,7 @@ pub type Sawing {
         == if @whole.has(x, y) { 1 } else { 0 }
     }
   }
-  claim @pieces.sum(piece => piece.cells()) + @cuts.sum(cut => cut.sawdust().cells())
-    == @whole.cells()
+  claim @pieces.sum(piece => piece.area()) + @cuts.sum(cut => cut.sawdust().area()) == @whole.area()
 
 pub data ImpossibleCut { cut: Cut }
 

@@ -1,6 +1,6 @@
 const plank = Rect.at(0, 0, 1000, 200)
 
-fn cut_at(piece: Rect, direction: Direction, at: i32) -> Cut {
+fn cut_at(piece: Rect, direction: Direction, at: Mm) -> Cut {
   Cut.through(piece, direction, at, 3) else panic("the blade misses the piece")
 }
 

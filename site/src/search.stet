@@ -2,7 +2,7 @@
 // always gives the same plans, so a reload doesn't change a board that's half cut.
 import random
 import ./bench { Bench, whims }
-import ./geometry { Direction }
+import ./geometry { Direction, SquareMm }
 import ./job { Job }
 import ./plan { Scheme }
 import ./survey { Survey }
@@ -21,10 +21,10 @@ data Want { part: Size, whim: Int = 0 }
 // `missed` has the positions in `order` of the parts that found no room.
 data Trial { order: List<Want>, bench: Bench, missed: List<Size>, score: Score }
 
-data Score { placed_cells: Int, worth_left: F64 }
+data Score { placed: SquareMm, worth_left: F64 }
 
 fn Score.beats(self, other: Score) -> Bool {
-  if @placed_cells != other.placed_cells { return @placed_cells > other.placed_cells }
+  if @placed != other.placed { return @placed > other.placed }
   @worth_left > other.worth_left
 }
 
@@ -63,21 +63,21 @@ fn search(job: Job, surveys: [Survey], first: Direction, effort: Int) -> Bench {
 }
 
 fn run_trial(job: Job, surveys: [Survey], first: Direction, take order: List<Want>) -> Trial {
-  var bench = Bench(surveys, job.shop, first), missed = List<Size>(), placed_cells = 0
+  var bench = Bench(surveys, job.shop, first), missed = List<Size>(), placed = SquareMm(0)
 
   // Pieces only get smaller, so a part that has found no room never will.
   var has_no_room = List.filled(job.parts.size, false)
   for position, want in order {
     part = job.parts[want.part]
     if not has_no_room[want.part] and bench.place(surveys, part, want.whim) {
-      placed_cells += part.cells()
+      placed += part.area()
     } else {
       has_no_room[want.part] = true
       missed.push(position)
     }
   }
 
-  score = Score { placed_cells, worth_left: bench.worth_left(surveys) }
+  score = Score { placed, worth_left: bench.worth_left(surveys) }
   Trial { order, bench, missed, score }
 }
 
@@ -91,14 +91,14 @@ fn wants_of(job: Job) -> List<Want> {
 fn opening_order(job: Job, first: Direction) -> List<Want> {
   wants_of(job).sorted_by(want => {
     part = job.parts[want.part]
-    (if first is :rip { -part.width } else { -part.length }, -part.cells())
+    (if first is :rip { -part.width } else { -part.length }, -part.area())
   })
 }
 
 // Large parts still tend to come first.
 fn shaken_order(job: Job, edit rng: random.Rng) -> List<Want> {
-  var sizes = List<Int>()
-  for part in job.parts { sizes.push(part.cells() * rng.between(1, 8)) }
+  var sizes = List<SquareMm>()
+  for part in job.parts { sizes.push(part.area() * rng.between(1, 8)) }
   var order = wants_of(job).sorted_by(want => -sizes[want.part])
   for edit want in order {
     if rng.chance(0.3) { want.whim = rng.below(whims) }

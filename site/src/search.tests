@@ -2,7 +2,7 @@ import json
 import ./helpers { JobSketch, fits_anywhere, is_good_wood, job_of, plans_for, with_flaw }
 import ./board { Board, Face, Flaw }
 import ./example
-import ./geometry { Rect, Span }
+import ./geometry { Mm, Rect, Span, area_of }
 import ./job { Part, Seen }
 import ./layout { Layout, Use }
 import ./plan { Plan }
@@ -69,26 +69,62 @@ test "a file as the page has written it is read and planned" {
   expect parts_cut(job) == [3, 3]
 }
 
-// Saws the board cell by cell, with none of the rules' own code. Each cell holds the number of the
-// piece that it's in, or -1 once it's sawdust.
-fn saw_cells(layout: Layout) -> List<Int> {
-  length = layout.board.length
-  var cells = List.filled(length * layout.board.width, 0)
+// `piece` is the number of the piece that this wood is in, or -1 once it's sawdust.
+data Block { x: Mm, y: Mm, area: SquareMm, piece: Int = 0 }
+
+// A board has too many cells to saw singly, so they go in blocks that no cut or piece divides.
+fn blocks_of(layout: Layout) -> List<Block> {
+  rects = [layout.board.rect()]
+    + layout.sawing.pieces
+    + layout.sawing.cuts.flat_map(cut => [cut.piece, cut.sawdust()])
+  (xs, ys) = (edges_of(rects.map(it => it.along)), edges_of(rects.map(it => it.across)))
+  var blocks = List<Block>()
+  for i in 1..xs.size {
+    for j in 1..ys.size {
+      area = SquareMm.units((xs[i] - xs[i - 1]).units * (ys[j] - ys[j - 1]).units)
+      blocks.push(Block { x: xs[i - 1], y: ys[j - 1], area })
+    }
+  }
+
+  blocks
+}
+
+fn edges_of(spans: [Span]) -> List<Mm> {
+  var edges = List<Mm>()
+  for span in spans {
+    for edge in [span.from, span.to] {
+      if not edges.has(edge) { edges.push(edge) }
+    }
+  }
+
+  edges.sorted()
+}
+
+fn Block.is_in(self, rect: Rect) -> Bool {
+  rect.along.from <= @x < rect.along.to and rect.across.from <= @y < rect.across.to
+}
+
+// Returns the number of the piece that this rectangle is, and expects it to be all of one.
+fn piece_at(blocks: [Block], rect: Rect) -> Int {
+  number = blocks.first_where(it => it.is_in(rect))?.piece else panic("it's off the board")
+  expect number >= 0 and blocks.all(it => (it.piece == number) == it.is_in(rect))
+  number
+}
+
+// Saws the board block by block, with none of the rules' own code.
+fn saw_blocks(layout: Layout) -> List<Block> {
+  var blocks = blocks_of(layout)
   for number, cut in layout.sawing.cuts {
-    in_hand = cells[cut.piece.across.from * length + cut.piece.along.from]
-    expect in_hand >= 0 and cells.count(it => it == in_hand) == cut.piece.cells()
-    for y in cut.piece.across.from..cut.piece.across.to {
-      for x in cut.piece.along.from..cut.piece.along.to {
-        expect cells[y * length + x] == in_hand
-        at = if cut.direction is :rip { y } else { x }
-        if at >= cut.blade.from {
-          cells[y * length + x] = if at < cut.blade.to { -1 } else { number + 1 }
-        }
+    in_hand = piece_at(blocks, cut.piece)
+    for edit block in blocks {
+      at = if cut.direction is :rip { block.y } else { block.x }
+      if block.piece == in_hand and at >= cut.blade.from {
+        block.piece = if at < cut.blade.to { -1 } else { number + 1 }
       }
     }
   }
 
-  cells
+  blocks
 }
 
 test "any job's cuts free its parts, and no offcut could hold a part that's missing" (
@@ -98,11 +134,11 @@ test "any job's cuts free its parts, and no offcut could hold a part that's miss
   for plan in plans_for(job, effort: 2000) {
     missing = job.parts.filter(part => plan.cut_of(part) < part.quantity)
     for layout in plan.layouts {
-      cells = saw_cells(layout)
-      expect cells.count(it => it == -1) == layout.tally().sawdust
+      blocks = saw_blocks(layout)
+      expect blocks.filter(it => it.piece == -1).sum(it => it.area) == layout.tally().sawdust
       for piece in layout.pieces {
-        number = cells[piece.rect.across.from * layout.board.length + piece.rect.along.from]
-        expect cells.count(it => it == number) == piece.rect.cells()
+        number = piece_at(blocks, piece.rect)
+        expect blocks.filter(it => it.piece == number).sum(it => it.area) == piece.rect.area()
         if piece.use is :part(part, show_face) {
           expect is_good_wood(layout.board, piece.rect, part.seen, show_face)
         } else {
@@ -115,12 +151,12 @@ test "any job's cuts free its parts, and no offcut could hold a part that's miss
   }
 }
 
-fn cuts_of(plan: Plan) -> List<(Direction, Int)> {
+fn cuts_of(plan: Plan) -> List<(Direction, Mm)> {
   plan.layouts[0].sawing.cuts.map(cut => (cut.direction, cut.blade.from))
 }
 
 // The sizes of a plan's leftovers, with the longest first.
-fn leftovers_of(plan: Plan) -> List<(Int, Int)> {
+fn leftovers_of(plan: Plan) -> List<(Mm, Mm)> {
   pieces = plan.layouts.flat_map(layout => layout.pieces.filter(it => it.use is :leftover(_)))
   pieces.map(it => (it.rect.length(), it.rect.width())).sorted().reversed()
 }
@@ -157,9 +193,9 @@ fn goes_first(layout: Layout, first: Direction) -> Bool {
   layout.sawing.cuts.all(cut => {
     kept = layout.pieces.filter(it => it.use is not :waste and cut.piece.contains(it.rect))
     match (first, cut.direction) {
-      (:rip, :crosscut) if cut.piece.length() == layout.board.length =>
+      (:rip, :crosscut) if cut.piece.length() == Mm(layout.board.length) =>
         kept.any(it => it.rect.across == cut.piece.across)
-      (:crosscut, :rip) if cut.piece.width() == layout.board.width =>
+      (:crosscut, :rip) if cut.piece.width() == Mm(layout.board.width) =>
         kept.any(it => it.rect.along == cut.piece.along)
       else => true
     }
@@ -190,7 +226,8 @@ fn planted_job(seed: Int) -> Job {
   for id in 1..=2 {
     var board = Board { id, length: rng.between(120, 240) * 10, width: rng.between(15, 26) * 10 }
     for rect in random_pieces(board.rect(), edit rng) {
-      (x, y) = ((rect.along.from + rect.along.to) / 2, (rect.across.from + rect.across.to) / 2)
+      (x, y) =
+        (whole(rect.along.from + rect.along.to) / 2, whole(rect.across.from + rect.across.to) / 2)
       seen = Seen.all[rng.below(3)]
       if rng.chance(0.25) {
         board = with_flaw(board, :top, :split, x, y)
@@ -199,7 +236,8 @@ fn planted_job(seed: Int) -> Job {
           board = with_flaw(board, Face.all[rng.below(2)], :knot, x, y)
         }
 
-        (length, width) = (rect.length() - rng.between(3, 40), rect.width() - rng.between(3, 8))
+        (length, width) =
+          (whole(rect.length()) - rng.between(3, 40), whole(rect.width()) - rng.between(3, 8))
         parts.push(Part { ..part(parts.size, length, width), seen })
       }
     }
@@ -210,14 +248,16 @@ fn planted_job(seed: Int) -> Job {
   Job { boards, parts }
 }
 
-fn random_pieces(whole: Rect, edit rng: random.Rng) -> List<Rect> {
-  var pieces: List<Rect> = [whole]
+fn whole(measure: Mm) -> Int { measure.to_int(:down) }
+
+fn random_pieces(board: Rect, edit rng: random.Rng) -> List<Rect> {
+  var pieces: List<Rect> = [board]
   for _ in 0..9 {
-    pieces.sort_by(piece => piece.cells())
+    pieces.sort_by(piece => piece.area())
     piece = pieces.pop() else break
     direction: Direction = if piece.width() >= 80 and rng.chance(0.5) { :rip } else { :crosscut }
     side = piece.divided_by(direction)
-    at = side.from + side.size() * rng.between(35, 65) / 100
+    at = side.from + Mm(whole(side.size()) * rng.between(35, 65) / 100)
     pieces.push(piece.band(direction, Span { from: side.from, to: at }))
     pieces.push(piece.band(direction, Span { from: at, to: side.to }))
   }
@@ -257,9 +297,9 @@ test "a hidden part takes the sapwood, and the clear wood goes back on the rack"
   }
 }
 
-fn cells_where(plan: Plan, is_counted: fn(Use) -> Bool) -> Int {
+fn area_where(plan: Plan, is_counted: fn(Use) -> Bool) -> SquareMm {
   plan.layouts.sum(
-    it => it.pieces.filter(piece => is_counted(piece.use)).sum(piece => piece.rect.cells())
+    it => it.pieces.filter(piece => is_counted(piece.use)).sum(piece => piece.rect.area())
   )
 }
 
@@ -275,11 +315,12 @@ test "most of the spare wood in roomy jobs is saved, in large and clear pieces a
 
   spare = plans.sum(plan => plan.tally().total() - plan.tally().parts)
   saved = plans.sum(plan => plan.tally().leftovers)
-  clear = plans.sum(plan => cells_where(plan, use => use == :leftover(:clear)))
-  in_largest = plans.sum(plan => leftovers_of(plan).map(size => size.0 * size.1).max() else 0)
-  expect saved * 100 / spare >= 86
-  expect clear * 100 / spare >= 22
-  expect in_largest * 100 / spare >= 44
+  clear = plans.sum(plan => area_where(plan, use => use == :leftover(:clear)))
+  in_largest =
+    plans.sum(plan => leftovers_of(plan).map(size => area_of(size.0, size.1)).max() else 0)
+  expect saved * 100 >= spare * 86
+  expect clear * 100 >= spare * 22
+  expect in_largest * 100 >= spare * 44
   expect plans.sum(plan => plan.cut_count()) <= 510
 }
 

@@ -5,7 +5,7 @@ import ./geometry { Rect }
 import ./job { Part }
 import ./layout { Layout, Piece }
 import ./sawing { Cut }
-import ./words { size_of }
+import ./words { mm, size_of }
 
 pub data Step { key number: Int, in_hand: Text, instruction: Text, gives: Text }
 pub Step is fields.Fields
@@ -101,8 +101,8 @@ fn letters(index: Int) -> Text {
 fn instruction_for(cut: Cut) -> Text {
   edge = if cut.direction is :rip { "the far edge" } else { "the left end" }
   distance = cut.blade.from - cut.piece.divided_by(cut.direction).from
-  if distance == 0 { return "Shave {cut.blade.size()} mm off {edge}" }
-  "{cut.direction.label} {distance} mm from {edge}"
+  if distance == 0 { return "Shave {mm(cut.blade.size())} mm off {edge}" }
+  "{cut.direction.label} {mm(distance)} mm from {edge}"
 }
 
 // A piece on the bench, and the one that it was cut from.

@@ -1,12 +1,12 @@
 import ./helpers { JobSketch, is_good_wood, job_of, plans_for, with_flaw }
 import ./board { Board, Face }
 import ./example
-import ./geometry { Direction, Span }
+import ./geometry { Direction, Mm, Span }
 import ./job { Job, Shop }
 import ./layout { Placement }
 import ./sawing { Sawing }
 
-fn saw(edit sawing: Sawing, piece: Rect, direction: Direction, at: i32) {
+fn saw(edit sawing: Sawing, piece: Rect, direction: Direction, at: Mm) {
   sawing.cut(Cut.through(piece, direction, at, 3) else panic("the blade misses the piece"))
 }
 
@@ -39,16 +39,21 @@ expect [0, 25, 26, 27, 701, 702].map(letters) == ["A", "Z", "AA", "AB", "ZZ", "A
 // A piece of the real board, and what the steps called it when it fell.
 data Fallen { name: Text, wood: Rect }
 
+fn on_tape(measure: Mm) -> Text {
+  (whole, tenths) = (measure.units / 10, measure.units % 10)
+  if tenths == 0 { "{whole}" } else { "{whole}.{tenths}" }
+}
+
 // Makes one cut as its words say, and returns the wood on each side of the blade, in order.
-fn saw_as_told(wood: Rect, instruction: Str, kerf: Int) -> List<Rect> {
+fn saw_as_told(wood: Rect, instruction: Str, kerf: Mm) -> List<Rect> {
   (verb, some(rest)) = instruction.cut(' ') else panic("no verb")
   (number, some(edge)) = rest.cut(' ') else panic("no distance")
-  distance = number.to_int() else panic("no distance")
+  distance = Mm.read(number) else panic("no distance")
   (is_rip, mark, blade) = match "{verb} {edge}" {
     "Rip mm from the far edge" => (true, distance, kerf)
     "Crosscut mm from the left end" => (false, distance, kerf)
-    "Shave mm off the far edge" => (true, 0, distance)
-    "Shave mm off the left end" => (false, 0, distance)
+    "Shave mm off the far edge" => (true, Mm(0), distance)
+    "Shave mm off the left end" => (false, Mm(0), distance)
     else => panic("the joiner doesn't understand {instruction}")
   }
 
@@ -66,13 +71,14 @@ fn saw_as_told(wood: Rect, instruction: Str, kerf: Int) -> List<Rect> {
 
 // A joiner who has the board, his saw and the steps' words, but no drawing. He chalks each piece
 // that's given a letter, and returns all the others.
-fn follow(board: Board, kerf: Int, steps: [Step]) -> List<Fallen> {
+fn follow(board: Board, kerf: Mm, steps: [Step]) -> List<Fallen> {
   var bench = Map<Text, Rect>(), chalked = Set<Text>(), pile = List<Fallen>()
-  bench["Board {board.id}"] = Rect.at(0, 0, board.length, board.width)
+  bench["Board {board.id}"] = Rect.at(0, 0, Mm(board.length), Mm(board.width))
   for i, step in steps {
     (name, _) = step.in_hand.cut(',')
     wood = bench.swap_remove(name) else panic("there's no {name} on the bench")
-    expect step.number == i + 1 and step.in_hand == "{name}, {wood.length()} × {wood.width()}"
+    expect step.number == i + 1
+      and step.in_hand == "{name}, {on_tape(wood.length())} × {on_tape(wood.width())}"
     (halves, names) =
       (saw_as_told(wood, step.instruction, kerf), step.gives.split_text(" + ").list())
     expect names.size == halves.size
@@ -113,7 +119,7 @@ fn take_part(job: Job, board: Board, fallen: Fallen) -> Part {
 
   meant = job.parts.filter(part => could_mean(name, part))
   for part in meant {
-    expect (fallen.wood.length(), fallen.wood.width()) == (part.length, part.width)
+    expect (fallen.wood.length(), fallen.wood.width()) == (Mm(part.length), Mm(part.width))
     expect is_good_wood(board, fallen.wood, part.seen, show_face)
   }
 
@@ -141,7 +147,7 @@ fn saw_by_words(job: Job, effort: Int) {
       }
 
       var kept = Set<Rect>()
-      for fallen in follow(board, job.shop.kerf, steps) {
+      for fallen in follow(board, Mm(job.shop.kerf), steps) {
         if fallen.name == "Leftover" { kept.add(fallen.wood) }
         if fallen.name is "Leftover" | "Waste" { continue }
         made.push(take_part(job, board, fallen))

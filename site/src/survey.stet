@@ -1,27 +1,29 @@
 // An index of a board's good wood, which lets the search find places without looking at squares.
 // Nothing here is trusted, since a Layout checks each place against the board itself.
 import ./board { Board, Face, Flaw, Square, square_size }
-import ./geometry { Rect, Span }
+import ./geometry { Mm, Rect, Span, SquareMm, area_of }
 import ./job { Seen }
+
+const square_side = Mm(square_size)
 
 // Where a board is free of some kinds of flaw.
 pub type Clearance {
   // `stretches[first][n]` has the runs along the grain that are good in rows `first..=first + n`.
   stretches: List<List<List<Span>>>,
   // The distances from the far edge at which a flaw begins or ends.
-  flaw_edges: List<Int>,
+  flaw_edges: List<Mm>,
 }
 
 // A split always counts, and so does any other flaw on one of `clear_faces`.
 fn Clearance.of(board: Board, clear_faces: [Face]) -> Clearance {
   rows =
     List.filled_by(board.width.ceil_div(square_size), row => good_runs(board, row, clear_faces))
-  var stretches = List<List<List<Span>>>(), flaw_edges = List<Int>()
+  var stretches = List<List<List<Span>>>(), flaw_edges = List<Mm>()
   for first, runs in rows {
     var bands: List<List<Span>> = [runs]
     for next in rows[first + 1..] { bands.push(common_runs(bands[bands.size - 1], next)) }
     stretches.push(bands)
-    if first > 0 and rows[first - 1] != runs { flaw_edges.push(first * square_size) }
+    if first > 0 and rows[first - 1] != runs { flaw_edges.push(square_side * first) }
   }
 
   Clearance { stretches, flaw_edges }
@@ -29,7 +31,7 @@ fn Clearance.of(board: Board, clear_faces: [Face]) -> Clearance {
 
 fn good_runs(board: Board, row: Int, clear_faces: [Face]) -> List<Span> {
   along = board.rect().along
-  var runs = List<Span>(), start = 0
+  var runs = List<Span>(), start = Mm(0)
   for column in 0..board.length.ceil_div(square_size) {
     square = Square { column, row }
     is_spoiled = Face.all.any(
@@ -37,8 +39,8 @@ fn good_runs(board: Board, row: Int, clear_faces: [Face]) -> List<Span> {
         and (flaw is :split or clear_faces.has(face))
     )
     if not is_spoiled { continue }
-    if along.between(start, column * square_size) is some(run) { runs.push(run) }
-    start = (column + 1) * square_size
+    if along.between(start, square_side * column) is some(run) { runs.push(run) }
+    start = square_side * (column + 1)
   }
 
   if along.between(start, along.to) is some(run) { runs.push(run) }
@@ -58,8 +60,8 @@ fn common_runs(a: [Span], b: [Span]) -> List<Span> {
 
 // The runs along the grain that are good all the way across this span.
 fn Clearance.runs(self, across: Span) -> read List<Span> {
-  first = across.from / square_size
-  @stretches[first][(across.to - 1) / square_size - first]
+  first = across.from.units / square_side.units
+  @stretches[first][(across.to.units - 1) / square_side.units - first]
 }
 
 pub fn Clearance.covers(self, rect: Rect) -> Bool {
@@ -67,8 +69,8 @@ pub fn Clearance.covers(self, rect: Rect) -> Bool {
 }
 
 // The edges of a span, and those of the flaws within it.
-fn Clearance.edges(self, across: Span) -> List<Int> {
-  var edges: List<Int> = [across.from]
+fn Clearance.edges(self, across: Span) -> List<Mm> {
+  var edges: List<Mm> = [across.from]
   for edge in @flaw_edges {
     if across.from < edge < across.to { edges.push(edge) }
   }
@@ -79,8 +81,8 @@ fn Clearance.edges(self, across: Span) -> List<Int> {
 
 // Returns the places in a piece for a part of this size that are pushed up against edges or flaws.
 // Any other place could slide into one of these, so there are none only if the part doesn't fit.
-pub fn Clearance.places(self, piece: Rect, length: Int, width: Int) -> List<Rect> {
-  var places = List<Rect>(), tops = List<Int>()
+pub fn Clearance.places(self, piece: Rect, length: Mm, width: Mm) -> List<Rect> {
+  var places = List<Rect>(), tops = List<Mm>()
   for edge in @edges(piece.across) {
     for top in [edge, edge - width] {
       if piece.across.from <= top <= piece.across.to - width and not tops.has(top) {
@@ -101,21 +103,21 @@ pub fn Clearance.places(self, piece: Rect, length: Int, width: Int) -> List<Rect
 }
 
 // Returns the largest good rectangle in a piece that's at least this long and this wide.
-pub fn Clearance.largest(self, piece: Rect, length: Int, width: Int) -> Rect? {
+pub fn Clearance.largest(self, piece: Rect, length: Mm, width: Mm) -> Rect? {
   if piece.length() < length or piece.width() < width { return none }
   if @covers(piece) { return piece }
 
   edges = @edges(piece.across)
-  var largest: Rect? = none, most_cells = 0
+  var largest: Rect? = none, most_area = SquareMm(0)
   for i, top in edges {
     for bottom in edges[i + 1..] {
-      if bottom - top < width or (bottom - top) * piece.length() <= most_cells { continue }
+      if bottom - top < width or area_of(piece.length(), bottom - top) <= most_area { continue }
       across = Span { from: top, to: bottom }
       for run in @runs(across) {
         along = run.between(piece.along.from, piece.along.to) else continue
-        if along.size() >= length and along.size() * across.size() > most_cells {
+        if along.size() >= length and area_of(along.size(), across.size()) > most_area {
           largest = Rect { along, across }
-          most_cells = along.size() * across.size()
+          most_area = area_of(along.size(), across.size())
         }
       }
     }

@@ -28,10 +28,10 @@ test "places are all good, and there's one whenever the part fits anywhere" (
 ) {
   board = board_of(sketch)
   part = Part { id: 2, name: "", length: 10 + Int(length) % 90, width: 10 + Int(width) % 30, seen }
-  inset = Int(margin) % 13
-  piece = Rect.at(inset, inset, board.length - inset - 3, board.width - inset - 1)
+  inset = Mm.units(Int(margin) % 130)
+  piece = Rect.at(inset, inset, Mm(board.length) - inset - 3, Mm(board.width) - inset - 1)
 
-  places = Survey.of(board).wood_for(seen, show_face).places(piece, part.length, part.width)
+  places = Survey.of(board).wood_for(seen, show_face).places(piece, Mm(part.length), Mm(part.width))
   expect places.all(place => piece.contains(place) and is_good_wood(board, place, seen, show_face))
   expect places.is_empty() != fits_anywhere(board, piece, part, show_face)
 }

@@ -1,9 +1,10 @@
 // The two plans side by side, the parts that don't fit, and where a board's cells go.
 import icons { Icon }
+import ./geometry { SquareMm }
 import ./layout { Layout, Tally }
 import ./plan { Plan }
 import ./planning
-import ./words { percent }
+import ./words { percent, square_mm }
 
 pub view Verdict() {
   <section class="panel" class.stale={planning.is_stale} aria-label="Plan">
@@ -87,7 +88,7 @@ table Share | label: Str {
   waste     | "Waste"
 }
 
-fn Share.of(self, tally: Tally) -> Int {
+fn Share.of(self, tally: Tally) -> SquareMm {
   match self {
     :parts => tally.parts
     :leftovers => tally.leftovers
@@ -99,7 +100,7 @@ fn Share.of(self, tally: Tally) -> Int {
 view Bar(tally: Tally) {
   <span class="bar" aria-hidden="true">
     for share in Share.all {
-      <span data-share={share} style.flex-grow={share.of(tally)}></span>
+      <span data-share={share} style.flex-grow={F64(share.of(tally))}></span>
     }
   </span>
 }
@@ -115,14 +116,14 @@ pub view Account(layout: Layout) {
         <div>
           <dt><span class="part-dot" data-share={share}></span>{share.label}</dt>
           <dd>
-            "{share.of(@tally).with_commas()} "
+            "{square_mm(share.of(@tally))} "
             <small>{percent(share.of(@tally), @tally.total())}</small>
           </dd>
         </div>
       }
     </dl>
     <p class="muted">
-      "That makes {@tally.total().with_commas()} cells of 1 mm², which is all of its {layout.board.length} × {layout.board.width}."
+      "That makes {square_mm(@tally.total())} cells of 1 mm², which is all of its {layout.board.length} × {layout.board.width}."
     </p>
   </div>
 }

@@ -1,6 +1,13 @@
 // How the page says things, wherever two views have to agree.
-import ./geometry { Rect }
+import ./geometry { Mm, Rect, SquareMm }
 
-pub fn size_of(rect: Rect) -> Text { "{rect.length()} × {rect.width()}" }
+// A measure shows its tenth only if it has one.
+pub fn mm(measure: Mm) -> Text { measure.text().without_trailing_zeros() }
 
-pub fn percent(part: Int, whole: Int) -> Text { "{(F64(part) * 100.0 / F64(whole)).to_fixed(1)}%" }
+pub fn square_mm(area: SquareMm) -> Text { area.text().without_trailing_zeros().with_commas() }
+
+pub fn size_of(rect: Rect) -> Text { "{mm(rect.length())} × {mm(rect.width())}" }
+
+pub fn percent(part: SquareMm, whole: SquareMm) -> Text {
+  "{(F64(part) * 100.0 / F64(whole)).to_fixed(1)}%"
+}
