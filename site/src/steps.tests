@@ -1,3 +1,4 @@
+import json
 import ./helpers { JobSketch, is_good_wood, job_of, plans_for, with_flaw }
 import ./board { Board, Face }
 import ./example
@@ -131,8 +132,9 @@ fn kind_of(part: Part) -> Part {
   Part { ..part, id: 0, quantity: 1, name: part.name.trim().lower_ascii() }
 }
 
-// Saws both of a job's plans by their words, and looks over all that falls.
-fn saw_by_words(job: Job, effort: Int) {
+// Saws both of a job's plans by their words, with the blade that the job names unless another is
+// given, and looks over all that falls.
+fn saw_by_words(job: Job, effort: Int, blade: Mm? = none) {
   for plan in plans_for(job, effort: effort) {
     var made = List<Part>()
     for layout in plan.layouts {
@@ -147,10 +149,13 @@ fn saw_by_words(job: Job, effort: Int) {
       }
 
       var kept = Set<Rect>()
-      for fallen in follow(board, Mm(job.shop.kerf), steps) {
+      for fallen in follow(board, blade else Mm(job.shop.kerf), steps) {
         if fallen.name == "Leftover" { kept.add(fallen.wood) }
         if fallen.name is "Leftover" | "Waste" { continue }
-        made.push(take_part(job, board, fallen))
+        part = take_part(job, board, fallen)
+        marked = layout.pieces.first_where(it => it.rect == fallen.wood)?.use
+        expect marked is some(:part(it, _)) and kind_of(it) == kind_of(part)
+        made.push(part)
       }
 
       expect kept == Set.of(layout.pieces.filter(it => it.use is :leftover(_)).map(it => it.rect))
@@ -165,6 +170,17 @@ fn saw_by_words(job: Job, effort: Int) {
 
 test "any job's words alone give its parts, each with a good face showing" (sketch: JobSketch) {
   saw_by_words(job_of(sketch), 2000)
+}
+
+type Blade = Mm where 1 <= it <= 10
+
+test "with any blade that a job is given, each part falls at its size and in its marked place" (
+  sketch: JobSketch,
+  blade: Blade,
+) {
+  (head, rest) = json.encode(job_of(sketch)).cut_text(`"kerf":`)
+  tail = rest?.cut(',').1 else panic("the file has no kerf")
+  saw_by_words(json.decode<Job>("{head}\"kerf\":{on_tape(blade)},{tail}"), 2000, blade: blade)
 }
 
 // A file can give a part a name that the page's field wouldn't take.
