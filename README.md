@@ -11,20 +11,17 @@ are experimental, and it has been tried only in Chromium.
 
 ## Open questions for the owner
 
-The spec doesn't settle these. The first two can cost teak, so please decide them before a release.
+The spec doesn't settle these. The first can cost teak, so please decide it before a release.
 
 1. **Does a split board count as usable?** If it isn't cut, all of it counts as left over. So given
    a board that's four fifths split and a clean one, the page cuts the clean one, though the part
    fits the other's good end, and reports 87% left over when 34% is sound. But once a board gives
    one part, its splits are all sawn out, however many cuts that takes. The alternative is to count
    only sound wood, and let the joiner choose whether to trim.
-2. **Does the kerf need tenths of a millimetre?** A 3.2 mm blade has to be entered as 3 or 4. Each
-   cut is measured on the piece in hand, so the error adds up, to 2 or 8 mm after ten cuts in a
-   row, and parts lie hard against flaws. The alternative is finer cells, or a margin round flaws.
-3. **Should a choice of plan outlast its job?** After the worse plan is chosen, that way stays
+2. **Should a choice of plan outlast its job?** After the worse plan is chosen, that way stays
    chosen for every later job, even where it leaves parts out, until the better one is clicked. The
    alternative is to go back to the better plan for each new job.
-4. **Is a whole board worth more than its area?** Add a clean board to the example, which fits on
+3. **Is a whole board worth more than its area?** Add a clean board to the example, which fits on
    its two, and the plan saws into the new one. The alternative is to open as few boards as it can.
 
 ## Using it
@@ -40,7 +37,10 @@ The job is kept in the browser, and can be saved to a file. Press `?` for the ke
 
 ## What was decided
 
-- A cell is 1 mm square, so sizes and the kerf are exact. Flaws are painted in 10 mm squares.
+- The kerf is in tenths of a millimetre, from 1 to 10, and may be typed with a point or a comma.
+  Boards, parts and the least leftover are whole millimetres, and flaws are painted in 10 mm squares.
+- A measure is shown with its tenth if it has one. A board's four figures are in square millimetres,
+  with up to two decimals. Neither is ever rounded.
 - Knots and sapwood are blemishes, and count only on the face that they're painted on. A split on
   either face goes right through. Edges and thickness aren't modelled.
 - A part with one seen face may be turned over. No part is ever turned across the grain.

@@ -1,7 +1,7 @@
 import test_tabs { BrowserTab, css, open_tab, wait }
 import ./helpers { with_flaw }
 import ./board { Face }
-import ./job { Job, Part }
+import ./job { Job, Part, Shop }
 import ./visiting { open_job, small_job, wait_for_plan }
 
 with test_tabs
@@ -68,6 +68,26 @@ test "the dimension is measured on the piece, and not on the board" {
   tab.click("Next cut")
   expect instruction(tab)[0] == "Cut 2 of 2. Take Piece A, 697 × 50."
   expect tab.texts(css(".measure")) == ["300"]
+}
+
+test "a piece's size and a distance show their tenths" {
+  board = with_flaw(
+    Board { id: 1, length: 1000, width: 60 },
+    :top,
+    :split,
+    900,
+    0,
+    length: 100,
+    width: 60,
+  )
+  rail = Part { id: 1, name: "Rail", length: 400, width: 60 }
+  tab = open_job(Job { boards: [board], parts: [rail], shop: Shop { kerf: 3.2 } })
+  tab.click("Step through")
+  tab.click("Next cut")
+  expect instruction(tab)[..2]
+    == ["Cut 2 of 2. Take Piece A, 596.8 × 60.", "Crosscut 496.8 mm from the left end"]
+  expect tab.texts(css(".measure")) == ["496.8"]
+  expect tab.attribute(css(".in-hand svg"), "viewBox") == "403.2 0 596.8 60"
 }
 
 test "a finished part has an eye only if the face that's up is the one that shows" {

@@ -123,7 +123,7 @@ fn cuts_to_free(piece: Rect, place: Rect, first: Direction, kerf: Kerf) -> List<
   var cuts = List<Cut>(), in_hand = piece
   for direction in [first, first.other()] {
     side = place.divided_by(direction)
-    for at in [side.from - Mm(kerf), side.to] {
+    for at in [side.from - kerf, side.to] {
       cut = Cut.through(in_hand, direction, at, kerf) else continue
       cuts.push(cut)
       in_hand =

@@ -49,6 +49,29 @@ pub data Shop {
   narrowest_leftover: PartWidth = 25,
 }
 
+pub Shop is Json {
+  version = 2
+
+  fn upgrade(take old: ShopV1) -> Shop {
+    Shop {
+      kerf: Mm(old.kerf),
+      shortest_leftover: old.shortest_leftover,
+      narrowest_leftover: old.narrowest_leftover,
+    }
+  }
+}
+
+// A shop as it was saved while the kerf was whole millimetres.
+data ShopV1 {
+  kerf: WholeKerf = 3,
+  shortest_leftover: PartLength = 200,
+  narrowest_leftover: PartWidth = 25,
+}
+
+type WholeKerf = Int where 1 <= it <= 10
+
+pub ShopV1 is Json
+
 pub fn Shop.is_worth_keeping(self, rect: Rect) -> Bool {
   rect.length() >= Mm(@shortest_leftover) and rect.width() >= Mm(@narrowest_leftover)
 }
@@ -59,7 +82,7 @@ pub data Job { boards: List<Board>, parts: List<Part> = [], shop: Shop = Shop {}
     and are_distinct(boards.map(board => board.id))
     and are_distinct(parts.map(part => part.id))
 
-pub Job is Json
+pub Job is Json { is_saved = true }
 
 fn are_distinct(ids: [Int]) -> Bool { Set.of(ids).size == ids.size }
 

@@ -1,21 +1,10 @@
-import test_tabs { BrowserTab, TabStorageArea, css, open_tab }
+import test_tabs { TabStorageArea, css, open_tab }
 import ./helpers { with_flaw }
-import ./visiting { open_job, saved_job, small_job, wait_for_plan }
+import ./visiting {
+  enter, open_file, open_job, pick, rail_job, saved_job, small_job, wait_for_plan,
+}
 
 with test_tabs
-
-fn pick(tab: BrowserTab, item: Str) {
-  tab.click("Job")
-  tab.click(item)
-  wait_for_plan()
-}
-
-fn open_file(tab: BrowserTab, text: Str) {
-  tab.add_file("job.json", "application/json", text.bytes)
-  tab.click("Job")
-  tab.type(css("input[type=file]"), "job.json")
-  wait_for_plan()
-}
 
 test "a new job has one clean board, and Undo brings the last one back" {
   tab = open_job(small_job())
@@ -36,10 +25,23 @@ test "a job that's saved to a file opens as it was" {
   expect saved_job(tab) == small_job()
 }
 
+test "a kerf's tenth outlasts a reload and a file" {
+  tab = open_job(rail_job())
+  enter(tab, "Saw kerf", "2.4")
+  tab.reload()
+  expect tab.value("Saw kerf") == "2.4"
+  pick(tab, "Save to a file")
+  enter(tab, "Saw kerf", "5")
+  open_file(tab, tab.downloads()[0].text())
+  tab.click("Replace it")
+  expect tab.value("Saw kerf") == "2.4"
+}
+
 test "a file that isn't a sound job changes nothing" {
   board = `{"id": 1, "length": 500, "width": 50}`
   tab = open_job(small_job())
-  open_file(tab, each("a letter", `{"boards": []}`, "\{\"boards\": [{board}, {board}]}"))
+  too_fine = "\{\"boards\": [{board}], \"shop\": \{\"kerf\": 3.25}}"
+  open_file(tab, each("a letter", `{"boards": []}`, "\{\"boards\": [{board}, {board}]}", too_fine))
   expect tab.is_visible("That file isn't a job from this page, so nothing has changed.")
   expect saved_job(tab) == small_job()
 }

@@ -2,7 +2,7 @@ import test_tabs { css }
 import ./helpers { with_flaw }
 import ./board { Board }
 import ./job { Job, Part, Shop }
-import ./visiting { open_job, small_job }
+import ./visiting { open_job, rail_job, small_job }
 
 with test_tabs
 
@@ -32,6 +32,13 @@ test "a board that isn't needed has no cuts, and goes back on the rack" {
     "5 900 50 Clear on both faces",
     "1 400 37 Blemished on both faces",
   ]
+}
+
+test "leftovers are sorted by their sizes, and not by their digits" {
+  tab = open_job(rail_job())
+  tab.click(css(".way.rip"))
+  tab.click(css(".leftovers th button", text: "Length"))
+  expect tab.texts(css(".leftovers tbody td:nth-child(2)")) == ["596.8", "1000"]
 }
 
 test "a board may leave nothing to keep" {

@@ -1,5 +1,7 @@
-// A field for a whole number, which turns down anything else and says what it wanted.
+// Fields for a whole number and for tenths, which turn down anything else and say what they wanted.
 import widgets/toasts
+import ./geometry { Mm }
+import ./words { mm }
 
 pub view NumberField(label: Str, number: Int, least: Int, most: Int, on.enter: Int) {
   fn enter(typed: Str) {
@@ -15,6 +17,28 @@ pub view NumberField(label: Str, number: Int, least: Int, most: Int, on.enter: I
     aria-label={label}
     inputmode="numeric"
     value="{number}"
+    on.change={enter(value)}
+  />
+}
+
+pub view TenthsField(label: Str, measure: Mm, least: Mm, most: Mm, on.enter: Mm) {
+  fn enter(typed: Str) {
+    // In many languages, a phone's keypad has a comma and no point.
+    if Mm.read(typed.trim().replace(",", ".")) is some(entered) and least <= entered <= most {
+      on.enter(entered)
+    } else {
+      toasts.show(
+        "{label} has to be a number from {mm(least)} to {mm(most)}, with at most one decimal place.",
+        kind: :warning,
+      )
+    }
+  }
+
+  <input
+    class="number-field"
+    aria-label={label}
+    inputmode="decimal"
+    value={mm(measure)}
     on.change={enter(value)}
   />
 }

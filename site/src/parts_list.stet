@@ -6,8 +6,8 @@ import ./board { widest_board }
 import ./geometry { longest_board }
 import ./job { Part, Seen, Shop, most_of_one_part, most_parts, smallest_part }
 import ./marks { hue_of }
-import ./number_field { NumberField }
-import ./sawing { widest_kerf }
+import ./number_field { NumberField, TenthsField }
+import ./sawing { narrowest_kerf, widest_kerf }
 import ./workshop
 
 // They can't be sorted, since a row would jump away while it was being edited.
@@ -111,10 +111,10 @@ view ShopSettings(shop: Shop) {
   <div class="shop">
     <span>
       "The saw takes"
-      <NumberField
+      <TenthsField
         label="Saw kerf"
-        number={shop.kerf}
-        least={1}
+        measure={shop.kerf}
+        least={narrowest_kerf}
         most={widest_kerf}
         on.enter={workshop.change_shop(it => it.kerf = value)}
       />

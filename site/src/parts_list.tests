@@ -1,15 +1,9 @@
-import test_tabs { BrowserTab, css }
+import test_tabs { css }
 import ./board { Board }
 import ./job { Job }
-import ./visiting { open_job, saved_job, small_job, wait_for_plan }
+import ./visiting { enter, open_file, open_job, saved_job, small_job, wait_for_plan }
 
 with test_tabs
-
-fn enter(tab: BrowserTab, field: Str, text: Str) {
-  tab.type(field, text)
-  tab.press("enter")
-  wait_for_plan()
-}
 
 test "a new part is filled in, and is marked on the board" {
   tab = open_job(small_job())
@@ -69,4 +63,46 @@ test "a 3.2 mm blade gets nine parts from a board that would give ten with a 3 m
   enter(tab, "Saw kerf", "3.2")
   expect tab.value("Saw kerf") == "3.2"
   expect tab.texts(css(".way span.figures")) == List.filled(2, "9 of 10 parts in 9 cuts")
+}
+
+test "a job from before the kerf had tenths keeps its own, until a finer one is entered" {
+  file = `{"boards":[{"id":1,"length":603,"width":50,"top":[],"underside":[]}],"parts":[{"id":1,"name":"Rail","length":400,"width":50,"quantity":1,"seen":"both_faces"}],"shop":{"kerf":3,"shortest_leftover":200,"narrowest_leftover":25}}`
+  tab = open_job(small_job())
+  if each(true, false) {
+    open_file(tab, file)
+    tab.click("Replace it")
+  } else {
+    tab.store(:unsent, "job", file)
+    tab.reload()
+  }
+
+  wait_for_plan()
+  expect tab.value("Saw kerf") == "3"
+  expect tab.texts(css(".leftovers tbody tr")) == ["1 200 50 Clear on both faces"]
+
+  enter(tab, "Saw kerf", "3.2")
+  for way in ["rip", "crosscut"] {
+    tab.click(css(".way.{way}"))
+    expect tab.count(css(".leftover")) == 0
+    expect tab.texts(css(".account dd")) == ["20,000 66.3%", "0 0.0%", "160 0.5%", "9,990 33.1%"]
+  }
+}
+
+test "a kerf that isn't in tenths from 1 to 10 is refused, with the reason" {
+  set_time_limit(120s)
+  tab = open_job(small_job())
+  for typed in ["1", "10", " 3.2 "] {
+    enter(tab, "Saw kerf", typed)
+    expect tab.value("Saw kerf") == typed.trim()
+  }
+
+  enter(tab, "Saw kerf", each("3.25", "0.9", "10.1", "-3", "", "thin"))
+  expect tab.is_visible("Saw kerf has to be a number from 1 to 10, with at most one decimal place.")
+  expect tab.value("Saw kerf") == "3.2" and saved_job(tab).shop.kerf == 3.2
+}
+
+test "the kerf can be typed with a decimal comma" {
+  tab = open_job(small_job())
+  enter(tab, "Saw kerf", "3,2")
+  expect tab.value("Saw kerf") == "3.2" and saved_job(tab).shop.kerf == 3.2
 }

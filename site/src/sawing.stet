@@ -2,10 +2,11 @@
 // cuts, whoever thought of them.
 import ./geometry { Direction, Mm, Rect, Span, area_of }
 
-pub const widest_kerf = 10
+pub const narrowest_kerf: Mm = 1
+pub const widest_kerf: Mm = 10
 
 // The width of the wood that the blade turns into sawdust.
-pub type Kerf = Int where 1 <= it <= widest_kerf
+pub type Kerf = Mm where narrowest_kerf <= it <= widest_kerf
 
 // One pass of the saw. `blade` is the part of the piece's side that it takes out.
 pub data Cut { piece: Rect, direction: Direction, blade: Span }
@@ -14,7 +15,7 @@ pub data Cut { piece: Rect, direction: Direction, blade: Span }
 // Returns the cut whose blade starts at `at`, or none if that would miss the piece. A blade that
 // hangs over the edge only shaves the piece.
 pub fn Cut.through(piece: Rect, direction: Direction, at: Mm, kerf: Kerf) -> Cut? {
-  blade = try piece.divided_by(direction).between(at, at + Mm(kerf))
+  blade = try piece.divided_by(direction).between(at, at + kerf)
   Cut { piece, direction, blade }
 }
 
@@ -80,7 +81,7 @@ proof fn loses_no_cells(cut: Cut) {
 // Whether a blade of this width, with its first side at `at`, takes out just what the cut does.
 spec fn is_made_by_blade(cut: Cut, at: Mm, kerf: Kerf) -> Bool {
   side = if cut.direction is :rip { cut.piece.across } else { cut.piece.along }
-  cut.blade.from == max(at, side.from) and cut.blade.to == min(at + Mm(kerf), side.to)
+  cut.blade.from == max(at, side.from) and cut.blade.to == min(at + kerf, side.to)
 }
 
 // The blade takes its whole width, unless some of it is off the piece.
@@ -89,11 +90,11 @@ pub fn Cut.suits(self, kerf: Kerf) -> Bool {
 
   side = @piece.divided_by(@direction)
   is_at_edge = @blade.from == side.from or @blade.to == side.to
-  is_right = @blade.size() == Mm(kerf) or (@blade.size() < Mm(kerf) and is_at_edge)
+  is_right = @blade.size() == kerf or (@blade.size() < kerf and is_at_edge)
 
   // One side of the blade or the other lies in the wood.
   prove if is_right {
-    is_made_by_blade(self, @blade.from, kerf) or is_made_by_blade(self, @blade.to - Mm(kerf), kerf)
+    is_made_by_blade(self, @blade.from, kerf) or is_made_by_blade(self, @blade.to - kerf, kerf)
   }
 
   is_right
@@ -134,7 +135,7 @@ pub type Sawing {
   // There's room for the blade between any two pieces.
   claim every cut in @cuts { cut.suits(@kerf) }
   claim every j in 0..@pieces.size {
-    every i in 0..j { are_apart(@pieces[i], @pieces[j], Mm(@kerf)) }
+    every i in 0..j { are_apart(@pieces[i], @pieces[j], @kerf) }
   }
   // Each of the board's cells is in just one piece or one cut's sawdust, so they add up.
   claim every x: Int {

@@ -3,8 +3,8 @@ import ./helpers { JobSketch, fits_anywhere, is_good_wood, job_of, plans_for, wi
 import ./board { Board, Face, Flaw }
 import ./example
 import ./geometry { Mm, Rect, Span, area_of }
-import ./job { Part, Seen }
-import ./layout { Layout, Use }
+import ./job { Part, Seen, Shop }
+import ./layout { Layout, Tally, Use }
 import ./plan { Plan }
 
 fn parts_cut(job: Job) -> List<Int> { plans_for(job).map(plan => plan.parts_cut()) }
@@ -21,6 +21,20 @@ test "strips of different lengths come out only when the board is ripped first" 
 test "blocks of different widths come out only when the board is crosscut first" {
   parts = [part(1, 600, 70), part(2, 600, 27), part(3, 397, 55), part(4, 397, 42)]
   expect parts_cut(Job { boards: [Board { id: 1, length: 1000, width: 100 }], parts }) == [3, 4]
+}
+
+test "ten parts need room for nine passes of a 3.2 mm blade, and a tenth takes off what's over" {
+  job = Job {
+    boards: [Board { id: 1, length: 1029, width: 50 }],
+    parts: [part(1, 100, 50, quantity: 10)],
+    shop: Shop { kerf: 3.2 },
+  }
+
+  for plan in plans_for(job) {
+    blades = plan.layouts[0].sawing.cuts.map(cut => cut.blade.size())
+    expect plan.parts_cut() == 10 and blades.sorted() == [Mm(0.2)] + List.filled(9, Mm(3.2))
+    expect plan.tally() == Tally { parts: 50_000, leftovers: 0, sawdust: 1450, waste: 0 }
+  }
 }
 
 test "a part is never turned across the grain" {

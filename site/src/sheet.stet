@@ -9,7 +9,7 @@ import ./marks { Legend, Marks }
 import ./plan { Plan }
 import ./verdict { Account, Shortages }
 import ./wood { Wood }
-import ./words { size_of }
+import ./words { mm, size_of }
 
 // Paper has no button for the next page, so a list's first page has to hold all of it.
 const all_rows = 1_000_000
@@ -22,7 +22,7 @@ pub view Sheet(plan: Plan?, on.close) {
         <h2>"Cutting sheet"</h2>
         <p>
           if plan is some(it) {
-            "{it.first.first_label}, with a {it.job.shop.kerf} mm kerf. Keep the top face up, and saw just beyond each mark."
+            "{it.first.first_label}, with a {mm(it.job.shop.kerf)} mm kerf. Keep the top face up, and saw just beyond each mark."
           } else {
             "The job has changed, and there's no plan for it yet."
           }

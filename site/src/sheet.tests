@@ -36,9 +36,10 @@ test "a printout has every cut, however many there are, and no buttons" {
 }
 
 test "the sheet gives the job's own kerf, and draws each face with its own flaws" {
-  tab = open_job(Job { ..small_job(), shop: Shop { kerf: 5 } })
+  (shop, words) = each((Shop { kerf: 5 }, "5 mm"), (Shop { kerf: 3.2 }, "3.2 mm"))
+  tab = open_job(Job { ..small_job(), shop })
   tab.click("Cutting sheet")
-  expect tab.has_text(css(".sheet > header"), "with a 5 mm kerf.")
+  expect tab.has_text(css(".sheet > header"), "with a {words} kerf.")
   for (figure, face) in [("first", "top"), ("last", "underside")] {
     expect tab.attribute(css(".sheet figure:{figure}-of-type path.knot"), "d")
       == tab.attribute(css("[data-face={face}] path.knot"), "d")

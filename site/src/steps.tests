@@ -149,7 +149,7 @@ fn saw_by_words(job: Job, effort: Int, blade: Mm? = none) {
       }
 
       var kept = Set<Rect>()
-      for fallen in follow(board, blade else Mm(job.shop.kerf), steps) {
+      for fallen in follow(board, blade else job.shop.kerf, steps) {
         if fallen.name == "Leftover" { kept.add(fallen.wood) }
         if fallen.name is "Leftover" | "Waste" { continue }
         part = take_part(job, board, fallen)

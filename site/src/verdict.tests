@@ -1,7 +1,7 @@
 import test_tabs { css, wait }
 import ./board { Board }
 import ./job { Job, Part }
-import ./visiting { open_job, small_job, wait_for_plan }
+import ./visiting { enter, open_job, rail_job, small_job, wait_for_plan }
 
 with test_tabs
 
@@ -28,6 +28,23 @@ test "the account adds up to the board's cells" {
     tab.bounding_boxes(css(".account .bar span")).map(box => (box.width / bar * 1000.0).round())
   expect shares == [240.0, 597.0, 15.0, 148.0]
   expect tab.is_visible("That makes 100,000 cells of 1 mm², which is all of its 1000 × 100.")
+}
+
+test "the figures and the leftovers allow for the blade's tenths, and nothing is rounded" {
+  tab = open_job(rail_job())
+  expect tab.texts(css(".way[aria-pressed=true] :is(b, .badge)")) == ["Crosswise first", "Better"]
+  expect tab.texts(css(".account dd")) == ["24,000 24.0%", "74,400 74.4%", "1,600 1.6%", "0 0.0%"]
+  expect tab.texts(css(".leftovers tbody tr"))
+    == ["1 596.8 100 Clear on both faces", "1 400 36.8 Clear on both faces"]
+
+  tab.click(css(".way.rip"))
+  expect tab.texts(css(".account dd")) == ["24,000 24.0%", "72,608 72.6%", "3,392 3.4%", "0 0.0%"]
+  expect tab.texts(css("[data-face=top] .leftover")).sorted()
+    == ["Leftover 1000 × 36.8", "Leftover 596.8 × 60"]
+
+  enter(tab, "Width of Rail", "61")
+  expect tab.texts(css(".account dd"))
+    == ["24,400 24.4%", "72,204.8 72.2%", "3,395.2 3.4%", "0 0.0%"]
 }
 
 test "the other way can be chosen, and it's still chosen after a reload" {

@@ -1,9 +1,9 @@
 // Helpers for the page's tests.
 import json
-import test_tabs { BrowserTab, open_blank_tab, wait }
+import test_tabs { BrowserTab, css, open_blank_tab, wait }
 import ./helpers { with_flaw }
 import ./board { Board }
-import ./job { Job, Part }
+import ./job { Job, Part, Shop }
 
 // The rail can only go in the far left corner, with its underside showing. Ripping first leaves
 // 1000 × 37 and 597 × 60. Crosscutting first is better, and leaves 597 × 100 and 400 × 37.
@@ -15,6 +15,16 @@ pub fn small_job() -> Job {
   board = with_flaw(board, :top, :sapwood, 0, 60, length: 1000)
   board = with_flaw(board, :underside, :sapwood, 0, 60, length: 1000)
   Job { boards: [board], parts: [Part { id: 2, name: "Rail", length: 400, width: 60 }] }
+}
+
+// One rail from a clean board, with a blade that isn't a whole number of millimetres. Crosscutting
+// first is better.
+pub fn rail_job() -> Job {
+  Job {
+    boards: [Board { id: 1, length: 1000, width: 100 }],
+    parts: [Part { id: 1, name: "Rail", length: 400, width: 60, seen: :both_faces }],
+    shop: Shop { kerf: 3.2 },
+  }
 }
 
 pub fn open_job(job: Job) -> BrowserTab {
@@ -32,4 +42,24 @@ pub fn wait_for_plan() { wait(1s) }
 
 pub fn saved_job(tab: BrowserTab) -> Job {
   json.decode<Job>(tab.stored(:unsent, "job") else "") catch e { panic("no job is saved: {e}") }
+}
+
+pub fn enter(tab: BrowserTab, field: Str, text: Str) {
+  tab.type(field, text)
+  tab.press("enter")
+  wait_for_plan()
+}
+
+// Picks an item from the Job menu.
+pub fn pick(tab: BrowserTab, item: Str) {
+  tab.click("Job")
+  tab.click(item)
+  wait_for_plan()
+}
+
+pub fn open_file(tab: BrowserTab, text: Str) {
+  tab.add_file("job.json", "application/json", text.bytes)
+  tab.click("Job")
+  tab.type(css("input[type=file]"), "job.json")
+  wait_for_plan()
 }
