@@ -1,4 +1,5 @@
 import test_tabs { css, wait }
+import ./helpers { with_flaw }
 import ./board { Board }
 import ./job { Job, Part }
 import ./visiting { enter, open_job, rail_job, small_job, wait_for_plan }
@@ -45,6 +46,22 @@ test "the figures and the leftovers allow for the blade's tenths, and nothing is
   enter(tab, "Width of Rail", "61")
   expect tab.texts(css(".account dd"))
     == ["24,400 24.4%", "72,204.8 72.2%", "3,395.2 3.4%", "0 0.0%"]
+}
+
+// A clean board, and one of the same size whose left four fifths are split.
+fn split_rack() -> List<Board> {
+  plank = Board { id: 1, length: 1000, width: 100 }
+  [plank, with_flaw(Board { ..plank, id: 2 }, :top, :split, 0, 0, length: 800, width: 100)]
+}
+
+test "a split board goes back on the rack whole, but its splits count as waste" {
+  tab = open_job(Job { boards: split_rack() })
+  tab.click("Board 2")
+  expect tab.is_visible("No part comes from this board, so it stays whole.")
+  expect tab.texts(css(".leftovers tbody tr"))
+    == ["1 1000 100 Clear on both faces", "2 1000 100 Has a split"]
+  expect tab.texts(css(".account dd")) == ["0 0.0%", "20,000 20.0%", "0 0.0%", "80,000 80.0%"]
+  expect tab.texts(css(".way small.figures")) == List.filled(2, "60.0% left over, 40.0% lost")
 }
 
 test "the other way can be chosen, and it's still chosen after a reload" {
