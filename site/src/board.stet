@@ -143,6 +143,17 @@ pub fn Board.is_sound(self, rect: Rect) -> Bool {
   @is_free_of(:split, :top, rect) and @is_free_of(:split, :underside, rect)
 }
 
+pub spec fn Board.is_split_at(self, x: Int, y: Int) -> Bool {
+  @flaw_at(:top, x, y) == some(:split) or @flaw_at(:underside, x, y) == some(:split)
+}
+
+// How many of a rectangle's cells have no split on either face.
+pub spec fn Board.split_free_cells(self, rect: Rect) -> Int {
+  range_list(rect.along.from.units, rect.along.to.units).sum(
+    x => range_list(rect.across.from.units, rect.across.to.units).count(y => not @is_split_at(x, y))
+  )
+}
+
 pub fn Board.is_clear(self, face: Face, rect: Rect) -> Bool {
   claim result == every x in rect.along.from.units..rect.along.to.units {
     every y in rect.across.from.units..rect.across.to.units { @flaw_at(face, x, y) is none }

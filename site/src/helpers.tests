@@ -1,5 +1,5 @@
 import ./board { Board, Face, Flaw, Square }
-import ./geometry { Mm, Rect, Span }
+import ./geometry { Mm, Rect, Span, SquareMm }
 import ./job { Job, Part, Seen, Shop }
 import ./plan { Plan, checked_plans }
 import ./sawing { Kerf }
@@ -82,6 +82,18 @@ pub fn is_good_wood(board: Board, rect: Rect, seen: Seen, show_face: Face) -> Bo
   }
 
   true
+}
+
+// Counts the wood that has no split, a square millimetre at a time.
+pub fn count_split_free(board: Board) -> SquareMm {
+  var count = 0
+  for x in 0..board.length {
+    for y in 0..board.width {
+      if is_good_wood(board, Rect.at(Mm(x), Mm(y), 1, 1), :neither, :top) { count += 1 }
+    }
+  }
+
+  SquareMm(count)
 }
 
 // Where a part could start on one side of a piece: at its edge, or at any whole millimetre. Flaws

@@ -169,8 +169,13 @@ pub spec fn Layout.area_in_parts(self) -> SquareMm {
   })
 }
 
-pub spec fn Layout.area_left_over(self) -> SquareMm {
-  @pieces.filter(piece => piece.use is :leftover(_)).sum(piece => piece.rect.area())
+// A cell with a split is never counted as left over, even in a board that's kept whole.
+pub spec fn Layout.cells_left_over(self) -> Int {
+  @pieces.sum(piece => if piece.use is :leftover(_) {
+    @board.split_free_cells(piece.rect)
+  } else {
+    0
+  })
 }
 
 pub spec fn Layout.area_in_no_piece(self) -> SquareMm {
@@ -180,7 +185,7 @@ pub spec fn Layout.area_in_no_piece(self) -> SquareMm {
 // The claims fix three of the figures and the total, which leaves the waste no freedom.
 pub fn Layout.tally(self) -> Tally {
   claim result.parts == @area_in_parts()
-  claim result.leftovers == @area_left_over()
+  claim result.leftovers.units == @cells_left_over()
   claim result.sawdust == @area_in_no_piece()
   claim result.parts + result.leftovers + result.sawdust + result.waste
     == SquareMm(@board.length * @board.width)

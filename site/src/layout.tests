@@ -1,4 +1,4 @@
-import ./helpers { with_flaw }
+import ./helpers { Sketch, board_of, count_split_free, with_flaw }
 import ./board { Flaw }
 import ./job { Seen }
 import ./sawing { Cut }
@@ -53,6 +53,14 @@ test "an uncut board is kept whole, even with a split" {
   board = with_flaw(plank, :top, :split, 0, 0)
   layout = Layout(board, Shop {}, Sawing(board.rect(), 3), [])
   expect layout.pieces == [Piece { rect: board.rect(), use: :leftover(:split) }]
+}
+
+test "any unopened board's split-free wood is left over, and the rest is waste" (sketch: Sketch) {
+  board = board_of(sketch)
+  leftovers = count_split_free(board)
+  waste = SquareMm(board.length * board.width) - leftovers
+  expect Layout(board, Shop {}, Sawing(board.rect(), 3), []).tally()
+    == Tally { parts: 0, leftovers, sawdust: 0, waste }
 }
 
 test "the tally says where every cell went" {

@@ -131,7 +131,7 @@ pub fn Plan.cut_count(self) -> Int { @layouts.sum(layout => layout.sawing.cuts.s
 pub fn Plan.tally(self) -> Tally {
   claim result.total() == @job.boards.sum(board => SquareMm(board.length * board.width))
   claim result.parts == @layouts.sum(layout => layout.area_in_parts())
-  claim result.leftovers == @layouts.sum(layout => layout.area_left_over())
+  claim result.leftovers.units == @layouts.sum(layout => layout.cells_left_over())
   claim result.sawdust == @layouts.sum(layout => layout.area_in_no_piece())
 
   var sum = Tally { parts: 0, leftovers: 0, sawdust: 0, waste: 0 }
