@@ -11,17 +11,12 @@ are experimental, and it has been tried only in Chromium.
 
 ## Open questions for the owner
 
-The spec doesn't settle these. The first can cost teak, so please decide it before a release.
+The spec doesn't settle these.
 
-1. **Does a split board count as usable?** If it isn't cut, all of it counts as left over. So given
-   a board that's four fifths split and a clean one, the page cuts the clean one, though the part
-   fits the other's good end, and reports 87% left over when 34% is sound. But once a board gives
-   one part, its splits are all sawn out, however many cuts that takes. The alternative is to count
-   only sound wood, and let the joiner choose whether to trim.
-2. **Should a choice of plan outlast its job?** After the worse plan is chosen, that way stays
+1. **Should a choice of plan outlast its job?** After the worse plan is chosen, that way stays
    chosen for every later job, even where it leaves parts out, until the better one is clicked. The
    alternative is to go back to the better plan for each new job.
-3. **Is a whole board worth more than its area?** Add a clean board to the example, which fits on
+2. **Is a whole board worth more than its area?** Add a clean board to the example, which fits on
    its two, and the plan saws into the new one. The alternative is to open as few boards as it can.
 
 ## Using it
@@ -47,7 +42,11 @@ The job is kept in the browser, and can be saved to a file. Press `?` for the ke
 - Lengthwise first means that a full-length strip is ripped to its width before it's
   crosscut, and crosswise first is the opposite. Smaller pieces are cut either way.
 - A leftover has no split, and is at least the size that you set. Splits are trimmed off to make
-  one. A board that isn't cut is a leftover as it stands, even if it's small or split.
+  one.
+- A board is opened if any part comes from it. One that isn't has no cuts, and goes back on the rack
+  at its full size, even if it's small or split. In the figures, its split-free wood is left over,
+  and wood with a split on either face is waste. That doesn't ask whether the wood between the
+  splits is large enough to use, so a board that's riddled with them counts for more than it's worth.
 - The better plan puts more wood into parts, or else leaves more over, or else has fewer cuts.
 - A plan that's out of date is faded, and can't be printed or stepped through. A step-through that
   has begun keeps its cuts if another tab changes the job, and shows a warning.

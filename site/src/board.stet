@@ -1,6 +1,6 @@
 // A rough board, and the flaws that are painted on its two faces.
 import json { Json }
-import ./geometry { Mm, Rect, Span, longest_board }
+import ./geometry { Mm, Rect, Span, SquareMm, longest_board }
 
 pub const shortest_board = 100
 pub const narrowest_board = 20
@@ -143,15 +143,94 @@ pub fn Board.is_sound(self, rect: Rect) -> Bool {
   @is_free_of(:split, :top, rect) and @is_free_of(:split, :underside, rect)
 }
 
-pub spec fn Board.is_split_at(self, x: Int, y: Int) -> Bool {
+spec fn Board.is_split_at(self, x: Int, y: Int) -> Bool {
   @flaw_at(:top, x, y) == some(:split) or @flaw_at(:underside, x, y) == some(:split)
+}
+
+spec fn Board.split_free_cells_at(self, x: Int, from_y: Int, to_y: Int) -> Int {
+  range_list(from_y, to_y).count(y => not @is_split_at(x, y))
 }
 
 // How many of a rectangle's cells have no split on either face.
 pub spec fn Board.split_free_cells(self, rect: Rect) -> Int {
-  range_list(rect.along.from.units, rect.along.to.units).sum(
-    x => range_list(rect.across.from.units, rect.across.to.units).count(y => not @is_split_at(x, y))
-  )
+  range_list(rect.along.from.units, rect.along.to.units)
+    .sum(x => @split_free_cells_at(x, rect.across.from.units, rect.across.to.units))
+}
+
+// The last column and the last row may hang over the board's edges.
+pub fn Board.split_free_area(self) -> SquareMm {
+  claim result.units == @split_free_cells(@rect())
+
+  var area = 0
+  for column in 0..@length.ceil_div(square_size) {
+    invariant area * 100 == range_list(0, min(column * 100, @length * 10))
+      .sum(x => @split_free_cells_at(x, 0, @width * 10))
+
+    length = min(square_size, @length - column * square_size)
+    width = @split_free_width(column)
+    proof adds_a_column(self, column * 100, length * 10, width * 10)
+    area += length * width
+  }
+
+  SquareMm(area)
+}
+
+proof fn adds_a_column(board: Board, from_x: Int, length: Int, cells: Int) {
+  require from_x >= 0 and length >= 0
+  require every x in from_x..from_x + length {
+    board.split_free_cells_at(x, 0, board.width * 10) == cells
+  }
+
+  claim range_list(0, from_x + length).sum(x => board.split_free_cells_at(x, 0, board.width * 10))
+    == range_list(0, from_x).sum(x => board.split_free_cells_at(x, 0, board.width * 10))
+      + length * cells
+
+  if length > 0 { adds_a_column(board, from_x, length - 1, cells) }
+}
+
+fn Board.split_free_width(self, column: Column) -> Int {
+  claim every x in column * 100..column * 100 + 100 {
+    @split_free_cells_at(x, 0, @width * 10) == result * 10
+  }
+
+  var width = 0
+  for row in 0..@width.ceil_div(square_size) {
+    invariant every x in column * 100..column * 100 + 100 {
+      @split_free_cells_at(x, 0, min(row * 100, @width * 10)) == width * 10
+    }
+
+    square = Square { column, row }
+    side = min(square_size, @width - row * square_size)
+    is_split = @top.get(square) == some(:split) or @underside.get(square) == some(:split)
+    prove every x in column * 100..column * 100 + 100 {
+      @split_free_cells_at(x, 0, row * 100 + side * 10)
+        == (width + if is_split { 0 } else { side }) * 10
+    } by {
+      adds_a_square(self, x, row * 100, side * 10, is_split)
+    }
+
+    if not is_split { width += side }
+  }
+
+  width
+}
+
+proof fn adds_a_square(board: Board, x: Int, from_y: Int, side: Int, is_split: Bool) {
+  require from_y >= 0 and side >= 0
+  require every y in from_y..from_y + side { board.is_split_at(x, y) == is_split }
+  claim board.split_free_cells_at(x, 0, from_y + side)
+    == board.split_free_cells_at(x, 0, from_y) + if is_split { 0 } else { side }
+
+  if side > 0 { adds_a_square(board, x, from_y, side - 1, is_split) }
+}
+
+pub proof fn counts_all_of_sound_wood(board: Board, rect: Rect) {
+  require board.is_sound(rect)
+  claim board.split_free_cells(rect) == rect.area().units
+
+  prove every x in rect.along.from.units..rect.along.to.units {
+    board.split_free_cells_at(x, rect.across.from.units, rect.across.to.units) == rect.width().units
+  }
 }
 
 pub fn Board.is_clear(self, face: Face, rect: Rect) -> Bool {

@@ -1,5 +1,5 @@
 // A marked board: the pieces that its cuts leave, and what each one is for.
-import ./board { Board, Face }
+import ./board { Board, Face, counts_all_of_sound_wood }
 import ./geometry { Mm, Rect, SquareMm }
 import ./job { Part, Shop }
 import ./sawing { Sawing }
@@ -20,6 +20,8 @@ pub data Piece { rect: Rect, use: Use }
 pub data Placement { rect: Rect, part: Part, show_face: Face }
 
 pub data UnfitPlacement { placement: Placement }
+
+pub data CutsWithoutParts {}
 
 // The brief's rules for a part, cell by cell.
 spec fn keeps_the_rules(board: Board, rect: Rect, part: Part, show_face: Face) -> Bool {
@@ -97,10 +99,19 @@ pub type Layout {
   pub readonly shop: Shop,
   pub readonly sawing: Sawing,
   pub readonly pieces: List<Piece>,
+  // The board's split-free wood if it isn't opened, and otherwise 0.
+  pub readonly kept_whole: SquareMm,
 }
   claim @sawing.whole == @board.rect() and @sawing.kerf == @shop.kerf
   claim @pieces.map(piece => piece.rect) == @sawing.pieces
   claim every piece in @pieces { is_rightly_used(@board, @shop, piece) }
+  claim has_a_part(@pieces) or @sawing.cuts.is_empty()
+  claim @kept_whole.units
+    == if has_a_part(@pieces) { 0 } else { @board.split_free_cells(@board.rect()) }
+
+spec fn has_a_part(pieces: [Piece]) -> Bool {
+  any piece in pieces { piece.use is :part(_, _) }
+}
 
 // Marks the pieces that are placed as parts, and sorts the others into leftovers and waste.
 pub fn Layout.new(board: Board, shop: Shop, sawing: Sawing, placements: [Placement]) -> Layout {
@@ -115,7 +126,7 @@ pub fn Layout.new(board: Board, shop: Shop, sawing: Sawing, placements: [Placeme
       and every other in placements { other.rect != it.rect or other == it }
   }
 
-  claim if are_fit { succeeds }
+  claim if are_fit and (sawing.cuts.is_empty() or not placements.is_empty()) { succeeds }
 
   claim if succeeds {
     every piece in result.pieces {
@@ -129,6 +140,8 @@ pub fn Layout.new(board: Board, shop: Shop, sawing: Sawing, placements: [Placeme
       result.pieces.has(Piece { rect: it.rect, use: :part(it.part, it.show_face) })
     }
   }
+
+  if placements.is_empty() and not sawing.cuts.is_empty() { fail CutsWithoutParts {} }
 
   var pieces = List<Piece>()
   for at, rect in sawing.pieces {
@@ -153,7 +166,15 @@ pub fn Layout.new(board: Board, shop: Shop, sawing: Sawing, placements: [Placeme
     if not pieces.has(piece) { fail UnfitPlacement { placement } }
   }
 
-  Layout { board, shop, sawing, pieces }
+  kept_whole = if placements.is_empty() { board.split_free_area() } else { 0 }
+  Layout { board, shop, sawing, pieces, kept_whole }
+}
+
+// A board is opened if any part comes from it, even one that needs no cut.
+pub fn Layout.is_opened(self) -> Bool {
+  claim result == has_a_part(@pieces)
+
+  @pieces.any(piece => piece.use is :part(_, _))
 }
 
 // Where a board's cells went.
@@ -189,6 +210,27 @@ pub fn Layout.tally(self) -> Tally {
   claim result.sawdust == @area_in_no_piece()
   claim result.parts + result.leftovers + result.sawdust + result.waste
     == SquareMm(@board.length * @board.width)
+
+  if not @is_opened() {
+    return Tally {
+      parts: 0,
+      leftovers: @kept_whole,
+      sawdust: 0,
+      waste: @board.rect().area() - @kept_whole,
+    }
+  }
+
+  prove every piece in @pieces {
+    if piece.use is :leftover(_) { piece.rect != @board.rect() }
+  }
+
+  prove every piece in @pieces {
+    if piece.use is :leftover(_) {
+      @board.split_free_cells(piece.rect) == piece.rect.area().units
+    }
+  } by {
+    if piece.use is :leftover(_) { counts_all_of_sound_wood(@board, piece.rect) }
+  }
 
   Tally {
     parts: @pieces.sum(piece => if piece.use is :part(_, _) { piece.rect.area() } else { 0 }),

@@ -55,6 +55,12 @@ test "an uncut board is kept whole, even with a split" {
   expect layout.pieces == [Piece { rect: board.rect(), use: :leftover(:split) }]
 }
 
+test "a board that gives no part may not be cut" {
+  var sawing = Sawing(plank.rect(), 3)
+  sawing.cut(Cut.through(plank.rect(), :rip, 60, 3) else panic("missed"))
+  expect Layout(plank, Shop {}, sawing, []) fails CutsWithoutParts {}
+}
+
 test "any unopened board's split-free wood is left over, and the rest is waste" (sketch: Sketch) {
   board = board_of(sketch)
   leftovers = count_split_free(board)

@@ -132,6 +132,7 @@ pub type Sawing {
     is_in_hand(@whole, @cuts[..i], @cuts[i].piece) and runs_right_across(@cuts[i])
   }
   claim every piece in @pieces { is_in_hand(@whole, @cuts, piece) and @whole.contains(piece) }
+  claim if @cuts.is_empty() { @pieces == [@whole] }
   // There's room for the blade between any two pieces.
   claim every cut in @cuts { cut.suits(@kerf) }
   claim every j in 0..@pieces.size {

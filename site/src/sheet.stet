@@ -45,7 +45,7 @@ view Contents(plan: Plan) {
   <Shortages plan={plan}/>
   <Legend/>
   for layout in plan.layouts key layout.board.id {
-    if layout.tally().parts > 0 { <MarkedBoard layout={layout} parts={plan.job.parts}/> }
+    if layout.is_opened() { <MarkedBoard layout={layout} parts={plan.job.parts}/> }
   }
   <section class="rack-list">
     <h3>"Back on the rack"</h3>
