@@ -56,6 +56,53 @@ test "a board that isn't needed is left whole" {
   }
 }
 
+fn planks(lengths: [Int]) -> List<Board> {
+  List.filled_by(lengths.size, i => Board { id: i + 1, length: lengths[i], width: 100 })
+}
+
+// The boards that a plan takes parts from.
+fn opened(plan: Plan) -> List<Int> {
+  plan.layouts.filter(it => it.tally().parts > 0).map(it => it.board.id)
+}
+
+test "a second board is opened only if the first can't hold both parts" {
+  job = Job { boards: planks([1000, 1000]), parts: [part(1, 700, 100), part(2, 150, 100)] }
+  for plan in plans_for(job) {
+    expect opened(plan).size == 1
+    expect plan.layouts.any(
+      it => it.tally() == Tally { parts: 85_000, leftovers: 0, sawdust: 600, waste: 14_400 }
+    )
+  }
+
+  for plan in plans_for(Job { ..job, parts: [part(1, 700, 100), part(2, 300, 100)] }) {
+    expect opened(plan) == [1, 2] and plan.parts_cut() == 2
+  }
+}
+
+test "two boards are opened in place of one just when they hold less wood" {
+  parts = [part(1, 400, 100, quantity: 2)]
+  expect plans_for(Job { boards: planks([1000, 620, 620]), parts }).map(opened) == [[1], [1]]
+  expect plans_for(Job { boards: planks([1000, 450, 450]), parts }).map(opened) == [[2, 3], [2, 3]]
+}
+
+test "a spare board doesn't make the example open three" {
+  job = example.cockpit_table()
+  for plan in plans_for(Job {
+    ..job,
+    boards: job.boards + [Board { id: 3, length: 1800, width: 240 }],
+  }) {
+    expect plan.parts_cut() == 14 and opened(plan).size <= 2
+  }
+}
+
+test "a part comes from a split board's good end, and the clean board stays whole" {
+  var boards = planks([1000, 1000])
+  boards[1] = with_flaw(boards[1], :top, :split, 0, 0, length: 800, width: 100)
+  for plan in plans_for(Job { boards, parts: [part(1, 150, 100)] }) {
+    expect opened(plan) == [2] and plan.tally().leftovers == 100_000
+  }
+}
+
 test "a job with no parts has plans with no cuts" {
   job = Job { ..example.cockpit_table(), parts: [] }
   expect plans_for(job).map(plan => plan.cut_count()) == [0, 0]
