@@ -146,11 +146,18 @@ pub fn Plan.tally(self) -> Tally {
   sum
 }
 
-// The better plan puts more wood into parts, or else keeps more as leftovers, or has fewer cuts.
+spec fn Plan.cells_kept_whole(self) -> Int {
+  @layouts.sum(it => if it.is_opened() { 0 } else { it.board.split_free_cells(it.board.rect()) })
+}
+
+// The better plan puts more wood into parts, or else keeps more split-free wood in unopened boards,
+// or else leaves more over, or else has fewer cuts.
 pub fn Plan.is_better_than(self, other: Plan) -> Bool {
   claim result
     == if @tally().parts != other.tally().parts {
       @tally().parts > other.tally().parts
+    } else if @cells_kept_whole() != other.cells_kept_whole() {
+      @cells_kept_whole() > other.cells_kept_whole()
     } else if @tally().leftovers != other.tally().leftovers {
       @tally().leftovers > other.tally().leftovers
     } else {

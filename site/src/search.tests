@@ -6,6 +6,7 @@ import ./geometry { Mm, Rect, Span, area_of }
 import ./job { Part, Seen, Shop }
 import ./layout { Layout, Tally, Use }
 import ./plan { Plan }
+import ./sawing { Kerf }
 
 fn parts_cut(job: Job) -> List<Int> { plans_for(job).map(plan => plan.parts_cut()) }
 
@@ -100,6 +101,54 @@ test "a part comes from a split board's good end, and the clean board stays whol
   boards[1] = with_flaw(boards[1], :top, :split, 0, 0, length: 800, width: 100)
   for plan in plans_for(Job { boards, parts: [part(1, 150, 100)] }) {
     expect opened(plan) == [2] and plan.tally().leftovers == 100_000
+  }
+}
+
+// Boards and parts of one width, so that the best plan can be found by trying every way to share
+// the parts out. A board is split from its good length onward, and the sizes are in squares.
+data Stick { good: GoodSquares, split: u8 }
+type GoodSquares = Int where 10 <= it <= 60
+
+// Returns the most length in parts, and then the most good length in boards that give none.
+fn best_sharing(good_lengths: [Int], lengths: [Int], kerf: Mm) -> (Int, Int) {
+  var best = (0, 0)
+  choices = good_lengths.size + 1
+  for sharing in 0..choices.pow(lengths.size) {
+    // The last share has the parts that are left out.
+    var shares = List.filled(choices, List<Int>())
+    for i, length in lengths { shares[sharing / choices.pow(i) % choices].push(length) }
+    var in_parts = 0, kept = 0, do_all_fit = true
+    for i, good in good_lengths {
+      in_parts += shares[i].sum()
+      if shares[i].is_empty() { kept += good }
+      if Mm(shares[i].sum()) + kerf * (shares[i].size - 1) > Mm(good) { do_all_fit = false }
+    }
+
+    if do_all_fit and (in_parts, kept) > best { best = (in_parts, kept) }
+  }
+
+  best
+}
+
+test "a small job keeps as much good wood unopened as any way of cutting it could" (
+  sticks: [Stick; 4],
+  picks: [u8; 4],
+  count: u8,
+  kerf: Kerf,
+) {
+  boards = List.filled_by(sticks.size, id => {
+    (good, split) = (sticks[id].good * 10, Int(sticks[id].split) % 4 * 200)
+    plank = Board { id, length: good + split, width: 20 }
+    with_flaw(plank, Face.all[id % 2], :split, good, 0, length: split, width: 20)
+  })
+
+  lengths = picks[..=Int(count) % 4].map(pick => 40 + Int(pick))
+  parts = List.filled_by(lengths.size, id => part(id, lengths[id], 20))
+  (in_parts, kept) = best_sharing(sticks.map(stick => stick.good * 10), lengths, kerf)
+  for plan in plans_for(Job { boards, parts, shop: Shop { kerf } }) {
+    unopened = plan.layouts.filter(it => it.tally().parts == 0)
+    expect plan.tally().parts == SquareMm(in_parts * 20)
+    expect unopened.sum(it => sticks[it.board.id].good * 10) == kept
   }
 }
 
