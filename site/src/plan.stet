@@ -128,6 +128,8 @@ pub fn Plan.parts_missing(self) -> Int {
 
 pub fn Plan.cut_count(self) -> Int { @layouts.sum(layout => layout.sawing.cuts.size) }
 
+pub fn Plan.boards_opened(self) -> Int { @layouts.count(layout => layout.is_opened()) }
+
 pub fn Plan.tally(self) -> Tally {
   claim result.total() == @job.boards.sum(board => SquareMm(board.length * board.width))
   claim result.parts == @layouts.sum(layout => layout.area_in_parts())
@@ -146,8 +148,12 @@ pub fn Plan.tally(self) -> Tally {
   sum
 }
 
-spec fn Plan.cells_kept_whole(self) -> Int {
-  @layouts.sum(it => if it.is_opened() { 0 } else { it.board.split_free_cells(it.board.rect()) })
+// The split-free wood in the boards that aren't opened.
+fn Plan.kept_whole(self) -> SquareMm {
+  claim result.units
+    == @layouts.sum(it => if it.is_opened() { 0 } else { it.board.split_free_cells(it.board.rect()) })
+
+  @layouts.sum(layout => layout.kept_whole)
 }
 
 // The better plan puts more wood into parts, or else keeps more split-free wood in unopened boards,
@@ -156,8 +162,8 @@ pub fn Plan.is_better_than(self, other: Plan) -> Bool {
   claim result
     == if @tally().parts != other.tally().parts {
       @tally().parts > other.tally().parts
-    } else if @cells_kept_whole() != other.cells_kept_whole() {
-      @cells_kept_whole() > other.cells_kept_whole()
+    } else if @kept_whole() != other.kept_whole() {
+      @kept_whole() > other.kept_whole()
     } else if @tally().leftovers != other.tally().leftovers {
       @tally().leftovers > other.tally().leftovers
     } else {
@@ -167,7 +173,7 @@ pub fn Plan.is_better_than(self, other: Plan) -> Bool {
   @merit() > other.merit()
 }
 
-fn Plan.merit(self) -> (SquareMm, SquareMm, Int) {
+fn Plan.merit(self) -> (SquareMm, SquareMm, SquareMm, Int) {
   tally = @tally()
-  (tally.parts, tally.leftovers, -@cut_count())
+  (tally.parts, @kept_whole(), tally.leftovers, -@cut_count())
 }

@@ -67,6 +67,17 @@ test "more parts beat more leftovers" {
     and not busy.is_better_than(busy)
 }
 
+test "more wood in unopened boards beats more leftovers" {
+  job = Job { boards: [plank, Board { id: 3, length: 400, width: 40 }], parts: [rail] }
+  both = two_rails()
+  one = Proposal { cuts: both.cuts[..2], placements: both.placements[..1] }
+  uncut = Proposal { placements: both.placements[..1] }
+  (sparing, opening) = (Plan(job, :rip, [both, Proposal {}]), Plan(job, :rip, [one, uncut]))
+  expect (sparing.boards_opened(), opening.boards_opened()) == (1, 2)
+  expect sparing.tally().leftovers < opening.tally().leftovers
+  expect sparing.is_better_than(opening) and not opening.is_better_than(sparing)
+}
+
 test "of two plans that keep the same wood, the one with fewer cuts is better" {
   job = Job { boards: [plank], parts: [rail] }
   var fussy = two_rails()

@@ -55,6 +55,9 @@ view Way(plan: Plan) {
     <span class="figures">
       "{plan.parts_cut()} of {plan.parts_wanted().with_noun("part", "parts")} in {plan.cut_count().with_noun("cut", "cuts")}"
     </span>
+    <span class="opens">
+      "Opens {plan.boards_opened()} of {plan.layouts.size.with_noun("board", "boards")}"
+    </span>
     <small class="figures">
       "{percent(@tally.leftovers, @tally.total())} left over, {percent(@tally.sawdust + @tally.waste, @tally.total())} lost"
     </small>

@@ -1,7 +1,7 @@
 import test_tabs { css, wait }
 import ./helpers { with_flaw }
 import ./board { Board }
-import ./job { Job, Part }
+import ./job { Job, Part, Shop }
 import ./visiting { enter, open_job, rail_job, small_job, wait_for_plan }
 
 with test_tabs
@@ -13,6 +13,7 @@ test "both ways are compared, and the better one is shown" {
   expect tab.texts(css(".way.crosscut .figures"))
     == ["1 of 1 part in 2 cuts", "74.5% left over, 1.5% lost"]
   expect tab.texts(css(".way[aria-pressed=true] :is(b, .badge)")) == ["Crosswise first", "Better"]
+  expect tab.texts(css(".opens")) == ["Opens 1 of 1 board", "Opens 1 of 1 board"]
   expect tab.count(css(".badge")) == 1 and tab.is_visible("Every part fits")
 }
 
@@ -62,6 +63,7 @@ test "a split board goes back on the rack whole, but its splits count as waste" 
     == ["1 1000 100 Clear on both faces", "2 1000 100 Has a split"]
   expect tab.texts(css(".account dd")) == ["0 0.0%", "20,000 20.0%", "0 0.0%", "80,000 80.0%"]
   expect tab.texts(css(".way small.figures")) == List.filled(2, "60.0% left over, 40.0% lost")
+  expect tab.texts(css(".opens")) == List.filled(2, "Opens 0 of 2 boards")
 }
 
 test "the other way can be chosen, and it's still chosen after a reload" {
@@ -102,6 +104,17 @@ test "the joiner isn't sent for another board when the other plan needs none" {
   tab = open_job(blocks)
   tab.click(css(".way.rip"))
   expect tab.texts(css(".shortages li")) == ["Slat: 1 of 1 left out. Crosswise first has room."]
+}
+
+// Ripping first takes the whole of the small board as a part, and so saves more of the large one.
+test "the plan that keeps a board whole is marked Better, though the other leaves more over" {
+  job = job_for(100, [(600, 70), (600, 22), (397, 55), (397, 37)])
+  boards = job.boards + [Board { id: 2, length: 397, width: 37 }]
+  tab = open_job(Job { ..job, boards, shop: Shop { narrowest_leftover: 10 } })
+  expect tab.texts(css(".opens")) == ["Opens 2 of 2 boards", "Opens 1 of 2 boards"]
+  expect tab.texts(css(".way small.figures"))
+    == ["13.5% left over, 6.6% lost", "12.8% left over, 7.2% lost"]
+  expect tab.texts(css(".way[aria-pressed=true] :is(b, .badge)")) == ["Crosswise first", "Better"]
 }
 
 test "either plan's sheet asks for another board just when both run out of room" {
