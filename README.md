@@ -16,8 +16,6 @@ The spec doesn't settle these.
 1. **Should a choice of plan outlast its job?** After the worse plan is chosen, that way stays
    chosen for every later job, even where it leaves parts out, until the better one is clicked. The
    alternative is to go back to the better plan for each new job.
-2. **Is a whole board worth more than its area?** Add a clean board to the example, which fits on
-   its two, and the plan saws into the new one. The alternative is to open as few boards as it can.
 
 ## Using it
 
@@ -47,7 +45,9 @@ The job is kept in the browser, and can be saved to a file. Press `?` for the ke
   at its full size, even if it's small or split. In the figures, its split-free wood is left over,
   and wood with a split on either face is waste. That doesn't ask whether the wood between the
   splits is large enough to use, so a board that's riddled with them counts for more than it's worth.
-- The better plan puts more wood into parts, or else leaves more over, or else has fewer cuts.
+- The better plan puts more wood into parts, or else keeps more split-free wood in unopened boards,
+  or else leaves more over, or else has fewer cuts. Both ways of cutting aim for that order, but the
+  search may miss the best choice of boards. Each plan's card says how many it opens.
 - A plan that's out of date is faded, and can't be printed or stepped through. A step-through that
   has begun keeps its cuts if another tab changes the job, and shows a warning.
 - If a part's name begins with Piece, Board, Leftover or Waste, the steps put it in quotes, as in

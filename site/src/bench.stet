@@ -32,11 +32,13 @@ pub type Bench {
   pub readonly work: Int = 0,
 }
 
-pub fn Bench.new(surveys: [Survey], shop: Shop, first: Direction) -> Bench {
+// The boards at the positions in `spared` are left on the rack.
+pub fn Bench.new(surveys: [Survey], shop: Shop, first: Direction, spared: [Size] = []) -> Bench {
+  boards = List.filled_by(surveys.size, board => Offcut { board, rect: surveys[board].whole })
   Bench {
     shop,
     first,
-    offcuts: List.filled_by(surveys.size, board => Offcut { board, rect: surveys[board].whole }),
+    offcuts: boards.filter(it => not spared.has(it.board)),
     proposals: List.filled(surveys.size, Proposal {}),
   }
 }
@@ -163,7 +165,7 @@ fn jitter(whim: Int, board: Int, place: Rect, first: Direction) -> F64 {
 // An uncut board goes back on the rack, so it isn't trimmed.
 fn Bench.salvage_from(self, surveys: [Survey], offcut: Offcut) -> Rect? {
   survey = surveys[offcut.board]
-  if offcut.rect == survey.whole { return offcut.rect }
+  if offcut.rect == survey.whole { return none }
   @largest_leftover(survey.sound, offcut.rect)
 }
 
@@ -171,11 +173,27 @@ fn Bench.largest_leftover(self, wood: Clearance, piece: Rect) -> Rect? {
   wood.largest(piece, Mm(@shop.shortest_leftover), Mm(@shop.narrowest_leftover))
 }
 
+// The positions of the boards that have given no part.
+fn Bench.unopened(self) -> List<Size> {
+  var boards = List<Size>()
+  for board, proposal in @proposals {
+    if proposal.placements.is_empty() { boards.push(board) }
+  }
+
+  boards
+}
+
+pub fn Bench.kept_whole(self, surveys: [Survey]) -> SquareMm {
+  @unopened().sum(board => surveys[board].split_free)
+}
+
 // What the leftovers would be worth, less the trouble of the cuts. Wood that's clear on both faces
 // counts twice.
 pub fn Bench.worth_left(self, surveys: [Survey]) -> F64 {
   trouble = F64(@proposals.sum(proposal => proposal.cuts.size)) * worth(area_for_a_cut)
-  -trouble + @offcuts.sum(offcut => {
+  on_the_rack =
+    @unopened().sum(board => worth(surveys[board].split_free) + worth(surveys[board].largest_clear))
+  on_the_rack - trouble + @offcuts.sum(offcut => {
     sound = @salvage_from(surveys, offcut) else return 0.0
     clear = @largest_leftover(surveys[offcut.board].clear, sound)
     worth(sound.area()) + worth(clear?.area() else 0)

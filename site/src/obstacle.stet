@@ -1,5 +1,4 @@
 // Why a part may be left out of a plan, so that the page can say what would help.
-import ./board { Face }
 import ./geometry { Mm }
 import ./job { Job, Part }
 import ./survey { Survey }
@@ -25,12 +24,4 @@ fn obstacle_of(surveys: [Survey], part: Part) -> Obstacle {
   if is_small_enough { :splits } else { :too_large }
 }
 
-fn fits_alone(surveys: [Survey], part: Part) -> Bool {
-  surveys.any(
-    survey => Face.all.any(
-      face => not survey.wood_for(part.seen, face)
-        .places(survey.whole, Mm(part.length), Mm(part.width))
-        .is_empty()
-    )
-  )
-}
+fn fits_alone(surveys: [Survey], part: Part) -> Bool { surveys.any(it => it.could_give(part)) }

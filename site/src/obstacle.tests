@@ -1,5 +1,5 @@
 import ./helpers { JobSketch, fits_anywhere, job_of, with_flaw }
-import ./board { Board }
+import ./board { Board, Face }
 
 test "each part is told the first thing that's in its way" {
   split = with_flaw(Board { id: 1, length: 1000, width: 50 }, :top, :split, 900, 20)

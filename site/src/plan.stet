@@ -150,8 +150,11 @@ pub fn Plan.tally(self) -> Tally {
 
 // The split-free wood in the boards that aren't opened.
 fn Plan.kept_whole(self) -> SquareMm {
-  claim result.units
-    == @layouts.sum(it => if it.is_opened() { 0 } else { it.board.split_free_cells(it.board.rect()) })
+  claim result.units == @layouts.sum(it => if it.is_opened() {
+    0
+  } else {
+    it.board.split_free_cells(it.board.rect())
+  })
 
   @layouts.sum(layout => layout.kept_whole)
 }

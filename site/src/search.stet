@@ -1,10 +1,12 @@
-// Looks for a good plan, by trying the parts in many orders. It may miss the best one. The same job
-// always gives the same plans, so a reload doesn't change a board that's half cut.
+// Looks for a good plan, by trying the parts in many orders and on fewer boards. It may miss the
+// best one. The same job always gives the same plans, so a reload doesn't change a board that's
+// half cut.
 import random
 import ./bench { Bench, whims }
 import ./geometry { Direction, SquareMm }
 import ./job { Job }
 import ./plan { Scheme }
+import ./sparing { Sparing, sparings_of }
 import ./survey { Survey }
 
 // How much work each direction gets, in the units of `Bench.work`.
@@ -15,38 +17,87 @@ const most_trials = 4000
 // A search that has gone this many trials without gaining starts again from a new order.
 const patience = 200
 
+// How many sets of boards each direction tries to spare. The fewest are tried whatever they cost,
+// since one trial of a large job is more than the usual effort.
+const fewest_attempts = 4
+const most_attempts = 64
+
 // One part to take. `part` is a position in the job's list.
 data Want { part: Size, whim: Int = 0 }
 
-// `missed` has the positions in `order` of the parts that found no room.
-data Trial { order: List<Want>, bench: Bench, missed: List<Size>, score: Score }
+// `spared` has the positions of the boards that it may not open, and `missed` has the positions in
+// `order` of the parts that found no room.
+data Trial { spared: List<Size>, order: List<Want>, bench: Bench, missed: List<Size>, score: Score }
 
-data Score { placed: SquareMm, worth_left: F64 }
+data Score { placed: SquareMm, kept_whole: SquareMm, worth_left: F64 }
 
 fn Score.beats(self, other: Score) -> Bool {
   if @placed != other.placed { return @placed > other.placed }
+  if @kept_whole != other.kept_whole { return @kept_whole > other.kept_whole }
   @worth_left > other.worth_left
 }
+
+// The search for one direction's plan.
+data Search { job: read Job, surveys: [Survey], first: Direction, effort: Int }
 
 // Returns a scheme for each of `Direction.all`.
 pub fn schemes_for(job: Job, effort: Int = usual_effort) -> List<Scheme> {
   surveys = job.boards.map(board => Survey.of(board))
+  sparings = sparings_of(job, surveys)
   Direction.all.map(first => {
-    var bench = search(job, surveys, first, effort)
+    var bench = Search { job, surveys, first, effort }.best_trial(sparings).bench
     bench.trim_splits(surveys)
     Scheme { first, proposals: bench.proposals }
   })
 }
 
-fn search(job: Job, surveys: [Survey], first: Direction, effort: Int) -> Bench {
+// Finds how much can be cut from all the boards, and then tries to cut as much from fewer.
+fn Search.best_trial(self, sparings: [Sparing]) -> Trial {
+  (with_all, _) = @improve(@run_trial([], opening_order(@job, @first)), 1, _ => false)
+  best = @spare_boards(sparings, with_all)
+  if best.spared.is_empty() { best } else { @improve(best, 2, _ => false).0 }
+}
+
+// There can be thousands of sparings, so each attempt aims halfway between the least wood that's
+// worth sparing and the last amount that was too much.
+fn Search.spare_boards(self, sparings: [Sparing], take start: Trial) -> Trial {
+  var best = start, untried = copy sparings, too_much: SquareMm? = none, work = 0
+  for attempt in 0..most_attempts {
+    if attempt >= fewest_attempts and work > @effort { break }
+    rival = best.score
+
+    // One that spares just as much as the best may still leave better leftovers.
+    untried.retain(it => it.most_in_parts >= rival.placed and it.wood >= rival.kept_whole)
+    if untried.is_empty() { break }
+    (least, most) = (untried[0].wood, untried[untried.size - 1].wood)
+    ceiling = if too_much is some(it) and least < it < most { it } else { most }
+    shares = untried.size.clamp(2, 16)
+    sparing = untried.remove(untried.partition_point(it => it.wood * 2 <= least + ceiling) - 1)
+
+    opening = @run_trial(sparing.boards, opening_order(@job, @first))
+    (trial, spent) = @improve(opening, shares, score => score.beats(rival))
+    work += spent
+    if trial.score.beats(rival) {
+      best = trial
+    } else if trial.score.placed < rival.placed {
+      too_much = sparing.wood
+      untried.retain(it => not it.includes(sparing))
+    }
+  }
+
+  best
+}
+
+// Varies a trial's order until its score is enough, or it has had one of this many shares of the
+// effort. Returns the best trial, and the work that was done.
+fn Search.improve(self, start: Trial, shares: Int, is_enough: fn(Score) -> Bool) -> (Trial, Int) {
   var rng = random.new(1)
-  var current = run_trial(job, surveys, first, opening_order(job, first))
-  var best = current, work = current.bench.work, trials_since_gain = 0
-  for _ in 0..min(most_trials, current.order.size * 300) {
-    if work > effort { break }
+  var current = start, best = start, work = start.bench.work, trials_since_gain = 0
+  for _ in 0..min(most_trials, start.order.size * 300) / shares {
+    if work > @effort / shares or is_enough(best.score) { break }
     is_fresh_start = trials_since_gain >= patience
-    order = if is_fresh_start { shaken_order(job, edit rng) } else { vary(current, edit rng) }
-    trial = run_trial(job, surveys, first, order)
+    order = if is_fresh_start { shaken_order(@job, edit rng) } else { vary(current, edit rng) }
+    trial = @run_trial(start.spared, order)
     work += trial.bench.work
 
     trials_since_gain = if is_fresh_start or trial.score.beats(current.score) {
@@ -59,17 +110,18 @@ fn search(job: Job, surveys: [Survey], first: Direction, effort: Int) -> Bench {
     if is_fresh_start or not current.score.beats(trial.score) { current = trial }
   }
 
-  best.bench
+  (best, work)
 }
 
-fn run_trial(job: Job, surveys: [Survey], first: Direction, take order: List<Want>) -> Trial {
-  var bench = Bench(surveys, job.shop, first), missed = List<Size>(), placed = SquareMm(0)
+fn Search.run_trial(self, spared: [Size], take order: List<Want>) -> Trial {
+  var bench = Bench(@surveys, @job.shop, @first, spared: spared)
+  var missed = List<Size>(), placed = SquareMm(0)
 
   // Pieces only get smaller, so a part that has found no room never will.
-  var has_no_room = List.filled(job.parts.size, false)
+  var has_no_room = List.filled(@job.parts.size, false)
   for position, want in order {
-    part = job.parts[want.part]
-    if not has_no_room[want.part] and bench.place(surveys, part, want.whim) {
+    part = @job.parts[want.part]
+    if not has_no_room[want.part] and bench.place(@surveys, part, want.whim) {
       placed += part.area()
     } else {
       has_no_room[want.part] = true
@@ -77,8 +129,13 @@ fn run_trial(job: Job, surveys: [Survey], first: Direction, take order: List<Wan
     }
   }
 
-  score = Score { placed, worth_left: bench.worth_left(surveys) }
-  Trial { order, bench, missed, score }
+  score = Score {
+    placed,
+    kept_whole: bench.kept_whole(@surveys),
+    worth_left: bench.worth_left(@surveys),
+  }
+
+  Trial { spared, order, bench, missed, score }
 }
 
 fn wants_of(job: Job) -> List<Want> {

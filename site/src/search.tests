@@ -388,6 +388,34 @@ test "nine in ten tight jobs that can be cut in full are" {
   expect solved >= 45
 }
 
+// This is a measure as well. When its limit was set, none of the 16 plans opened more.
+test "a spare board seldom makes a tight job open more wood" {
+  set_time_limit(120s)
+  spare = Board { id: 3, length: 2500, width: 260 }
+  var could = 0, did = 0
+  for seed in 0..8 {
+    job = planted_job(seed)
+    with_spare = plans_for(Job { ..job, boards: job.boards + [spare] })
+    for i, plan in plans_for(job) {
+      if plan.parts_missing() > 0 { continue }
+      expect with_spare[i].parts_missing() == 0
+      could += 1
+      if with_spare[i].layouts.sum(it => it.kept_whole) >= spare.rect().area() { did += 1 }
+    }
+  }
+
+  expect could >= 14 and did >= could - 1
+}
+
+test "of two boards that hold as much wood, a hidden part opens the blemished one" {
+  var boards = planks([1000, 1000])
+  knotted = each(0, 1)
+  boards[knotted] = with_flaw(boards[knotted], :top, :knot, 100, 40)
+  for plan in plans_for(Job { boards, parts: [Part { ..part(1, 400, 100), seen: :neither }] }) {
+    expect opened(plan) == [boards[knotted].id]
+  }
+}
+
 // Taking the longest first, each from the tightest place, would leave 300 mm and waste 94.
 test "of the ways to cut every part, the one that saves most teak is found" {
   boards = [Board { id: 1, length: 900, width: 50 }, Board { id: 2, length: 1003, width: 50 }]
@@ -414,7 +442,7 @@ fn area_where(plan: Plan, is_counted: fn(Use) -> Bool) -> SquareMm {
 }
 
 // This is a measure too. With half of each job's parts dropped, the search has wood to spare. When
-// the limits were set, its figures were 88%, 25%, 47% and 474 cuts.
+// the limits were set, its figures were 90%, 60%, 44%, 62% and 424 cuts.
 test "most of the spare wood in roomy jobs is saved, in large and clear pieces and with few cuts" {
   set_time_limit(120s)
   var plans = List<Plan>()
@@ -425,13 +453,17 @@ test "most of the spare wood in roomy jobs is saved, in large and clear pieces a
 
   spare = plans.sum(plan => plan.tally().total() - plan.tally().parts)
   saved = plans.sum(plan => plan.tally().leftovers)
+  kept_whole = plans.sum(plan => plan.layouts.sum(it => it.kept_whole))
   clear = plans.sum(plan => area_where(plan, use => use == :leftover(:clear)))
   in_largest =
     plans.sum(plan => leftovers_of(plan).map(size => area_of(size.0, size.1)).max() else 0)
-  expect saved * 100 >= spare * 86
-  expect clear * 100 >= spare * 22
-  expect in_largest * 100 >= spare * 44
-  expect plans.sum(plan => plan.cut_count()) <= 510
+  expect saved * 100 >= spare * 88
+  expect kept_whole * 100 >= spare * 58
+
+  // A board that's kept whole keeps its blemishes too, so it's left out of this share.
+  expect clear * 100 >= (spare - kept_whole) * 41
+  expect in_largest * 100 >= spare * 59
+  expect plans.sum(plan => plan.cut_count()) <= 460
 }
 
 test "a job at all of the limits is planned" {
@@ -441,7 +473,11 @@ test "a job at all of the limits is planned" {
     id => with_flaw(Board { id, length: 6000, width: 600 }, :top, :split, 5990, 590),
   )
   parts = List.filled_by(40, id => part(id, 10 + id * 5, 10 + id, quantity: 99))
-  expect parts_cut(Job { boards, parts }) == [3960, 3960]
+
+  // The parts have more wood than four boards do.
+  for plan in plans_for(Job { boards, parts }) {
+    expect plan.parts_cut() == 3960 and plan.boards_opened() == 5
+  }
 }
 
 test "a job at all of the limits is planned in good time, with flaws all over its boards" {

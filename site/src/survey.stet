@@ -2,7 +2,7 @@
 // Nothing here is trusted, since a Layout checks each place against the board itself.
 import ./board { Board, Face, Flaw, Square, square_size }
 import ./geometry { Mm, Rect, Span, SquareMm, area_of }
-import ./job { Seen }
+import ./job { Part, Seen }
 
 const square_side = Mm(square_size)
 
@@ -128,6 +128,8 @@ pub fn Clearance.largest(self, piece: Rect, length: Mm, width: Mm) -> Rect? {
 
 pub type Survey {
   pub readonly whole: Rect,
+  pub readonly split_free: SquareMm,
+  pub readonly largest_clear: SquareMm,
   pub readonly sound: Clearance,
   pub readonly clear: Clearance,
   clear_on_top: Clearance,
@@ -135,10 +137,13 @@ pub type Survey {
 }
 
 pub fn Survey.of(board: Board) -> Survey {
+  clear = Clearance.of(board, Face.all)
   Survey {
     whole: board.rect(),
+    split_free: board.split_free_area(),
+    largest_clear: clear.largest(board.rect(), 1, 1)?.area() else 0,
     sound: Clearance.of(board, []),
-    clear: Clearance.of(board, Face.all),
+    clear,
     clear_on_top: Clearance.of(board, [:top]),
     clear_underneath: Clearance.of(board, [:underside]),
   }
@@ -152,4 +157,13 @@ pub fn Survey.wood_for(self, seen: Seen, show_face: Face) -> read Clearance {
     (:one_face, :top) => @clear_on_top
     (:one_face, :underside) => @clear_underneath
   }
+}
+
+// Whether the part would fit, if it had the board to itself.
+pub fn Survey.could_give(self, part: Part) -> Bool {
+  Face.all.any(
+    face => not @wood_for(part.seen, face)
+      .places(@whole, Mm(part.length), Mm(part.width))
+      .is_empty()
+  )
 }

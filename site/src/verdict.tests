@@ -1,7 +1,7 @@
 import test_tabs { css, wait }
 import ./helpers { with_flaw }
 import ./board { Board }
-import ./job { Job, Part, Shop }
+import ./job { Job, Part }
 import ./visiting { enter, open_job, rail_job, small_job, wait_for_plan }
 
 with test_tabs
@@ -106,14 +106,21 @@ test "the joiner isn't sent for another board when the other plan needs none" {
   expect tab.texts(css(".shortages li")) == ["Slat: 1 of 1 left out. Crosswise first has room."]
 }
 
-// Ripping first takes the whole of the small board as a part, and so saves more of the large one.
+test "a part that fits a split board's good end opens only that board" {
+  cleat = Part { id: 1, name: "Cleat", length: 150, width: 100, seen: :both_faces }
+  tab = open_job(Job { boards: split_rack(), parts: [cleat] })
+  expect tab.texts(css(".opens")) == List.filled(2, "Opens 1 of 2 boards")
+  expect tab.texts(css(".way small.figures")) == List.filled(2, "50.0% left over, 42.5% lost")
+  expect tab.texts(css(".leftovers tbody tr")) == ["1 1000 100 Clear on both faces"]
+}
+
+// In strips, these parts need the small board too.
 test "the plan that keeps a board whole is marked Better, though the other leaves more over" {
-  job = job_for(100, [(600, 70), (600, 22), (397, 55), (397, 37)])
-  boards = job.boards + [Board { id: 2, length: 397, width: 37 }]
-  tab = open_job(Job { ..job, boards, shop: Shop { narrowest_leftover: 10 } })
+  job = job_for(100, [(390, 70), (290, 50), (190, 40), (190, 60)])
+  tab = open_job(Job { ..job, boards: job.boards + [Board { id: 2, length: 600, width: 60 }] })
   expect tab.texts(css(".opens")) == ["Opens 2 of 2 boards", "Opens 1 of 2 boards"]
   expect tab.texts(css(".way small.figures"))
-    == ["13.5% left over, 6.6% lost", "12.8% left over, 7.2% lost"]
+    == ["45.5% left over, 9.8% lost", "34.2% left over, 21.1% lost"]
   expect tab.texts(css(".way[aria-pressed=true] :is(b, .badge)")) == ["Crosswise first", "Better"]
 }
 
