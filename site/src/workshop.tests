@@ -1,6 +1,8 @@
 import json
-import test_tabs { open_blank_tab }
-import ./visiting { open_job, saved_job, small_job }
+import test_tabs { BrowserTab, css, open_blank_tab }
+import ./visiting {
+  enter, open_file, open_job, pick, rail_job, saved_job, small_job, wait_for_plan,
+}
 
 with test_tabs
 
@@ -35,4 +37,36 @@ test "while the job isn't saved, the page says so, and the browser asks before l
   tab.reload()
   expect tab.browser_messages().has("Leave site?") == is_full
   expect saved_job(tab).boards.size == if is_full { 1 } else { 2 }
+}
+
+fn shown_plan(tab: BrowserTab) -> List<Text> {
+  wait_for_plan()
+  tab.texts(css(".way[aria-pressed=true] :is(b, .badge)"))
+}
+
+fn job_named(name: Str) -> Job {
+  rail = rail_job()
+  Job { ..rail, parts: [Part { ..rail.parts[0], name }] }
+}
+
+test "the worse plan stays chosen in its own job, and comes back with it, but goes to no other" {
+  set_time_limit(120s)
+  tab = open_job(rail_job())
+  tab.click(css(".way.rip"))
+  enter(tab, "Name of Rail", "Slat")
+  expect shown_plan(tab) == ["Lengthwise first"]
+  tab.reload()
+  expect shown_plan(tab) == ["Lengthwise first"]
+
+  match each("the example", "a file", "a new job") {
+    "the example" => pick(tab, "The cockpit table example")
+    "a file" => open_file(tab, json.encode(job_named("Batten")))
+    else => pick(tab, "New job")
+  }
+
+  tab.click("Replace it")
+  if saved_job(tab).parts.is_empty() { tab.click("Add a part") }
+  expect shown_plan(tab) == ["Crosswise first", "Better"]
+  while tab.is_enabled("Undo") { tab.click("Undo") }
+  expect saved_job(tab) == job_named("Slat") and shown_plan(tab) == ["Lengthwise first"]
 }
