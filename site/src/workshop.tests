@@ -1,4 +1,5 @@
 import json
+import random
 import test_tabs { BrowserTab, css, open_blank_tab }
 import ./visiting {
   enter, open_file, open_job, pick, rail_job, saved_job, small_job, wait_for_plan,
@@ -69,4 +70,86 @@ test "the worse plan stays chosen in its own job, and comes back with it, but go
   expect shown_plan(tab) == ["Crosswise first", "Better"]
   while tab.is_enabled("Undo") { tab.click("Undo") }
   expect saved_job(tab) == job_named("Slat") and shown_plan(tab) == ["Lengthwise first"]
+}
+
+type Move =
+  | choose_worse
+  | choose_better
+  | rename
+  | open_another
+  | open_the_same
+  | undo
+  | redo
+  | reload
+
+// `job` counts the jobs that have been opened, and `name` is that of its part.
+data Edition { job: Int, name: Text }
+
+test "whatever is done, the worse plan is shown just in the jobs that it was chosen in" {
+  set_time_limit(120s)
+  var rng = random.new(each(1, 2, 3)), jobs_opened = 0, chose_worse = Set<Int>()
+  var now = Edition { job: 0, name: "Rail" }, past = List<Edition>(), future = List<Edition>()
+  moves = Move.all.map(it => it) + [Move.choose_worse, :undo, :undo, :redo]
+  tab = open_job(rail_job())
+  for turn in 0..30 {
+    before = now
+    move = moves[rng.below(moves.size)]
+    match move {
+      :choose_worse => {
+        tab.click(css(".way.rip"))
+        chose_worse.add(now.job)
+      }
+      :choose_better => {
+        tab.click(css(".way.crosscut"))
+        _ = chose_worse.swap_remove(now.job)
+      }
+      :rename => {
+        now.name = "Rail {turn}"
+        enter(tab, "Name of {before.name}", now.name)
+        (past, future) = (past + [before], [])
+      }
+      :open_another | :open_the_same => {
+        name = if move is :open_another { "Rail {turn}" } else { before.name }
+        open_file(tab, json.encode(job_named(name)))
+        tab.click("Replace it")
+
+        // If neither the job nor its plan is any different, there's nothing to undo.
+        if move is :open_another or chose_worse.has(now.job) {
+          jobs_opened += 1
+          now = Edition { job: jobs_opened, name }
+          (past, future) = (past + [before], [])
+        }
+      }
+      :undo => if past.pop() is some(earlier) {
+        tab.click("Undo")
+        future.push(replace(edit now, earlier))
+      }
+      :redo => if future.pop() is some(later) {
+        tab.click("Redo")
+        past.push(replace(edit now, later))
+      }
+      :reload => {
+        tab.reload()
+        (past, future) = ([], [])
+      }
+    }
+
+    is_worse = chose_worse.has(now.job)
+    expect shown_plan(tab)[0] == if is_worse { "Lengthwise first" } else { "Crosswise first" }
+    expect saved_job(tab) == job_named(now.name)
+  }
+}
+
+test "a job and its choice are saved together or not at all" {
+  tab = open_job(rail_job())
+  tab.click(css(".way.rip"))
+  tab.set_storage_full(true)
+  open_file(tab, json.encode(job_named("Batten")))
+  tab.click("Replace it")
+  tab.set_storage_full(false)
+  is_saved_later = each(true, false)
+  if is_saved_later { enter(tab, "Name of Batten", "Slat") }
+  tab.reload()
+  expect saved_job(tab) == job_named(if is_saved_later { "Slat" } else { "Rail" })
+  expect shown_plan(tab)[0] == if is_saved_later { "Crosswise first" } else { "Lengthwise first" }
 }
