@@ -9,14 +9,6 @@ are experimental, and it has been tried only in Chromium.
     stet test           # runs the tests, which need Node 22.15 and Chromium
     stet release        # writes the site to site/dist
 
-## Open questions for the owner
-
-The spec doesn't settle these.
-
-1. **Should a choice of plan outlast its job?** After the worse plan is chosen, that way stays
-   chosen for every later job, even where it leaves parts out, until the better one is clicked. The
-   alternative is to go back to the better plan for each new job.
-
 ## Using it
 
 1. Give each board its size, and paint its knots, sapwood and splits on both faces. The underside
@@ -48,6 +40,9 @@ The job is kept in the browser, and can be saved to a file. Press `?` for the ke
 - The better plan puts more wood into parts, or else keeps more split-free wood in unopened boards,
   or else leaves more over, or else has fewer cuts. Both ways of cutting aim for that order, but the
   search may miss the best choice of boards. Each plan's card says how many it opens.
+- A choice of plan belongs to its job. Edits, Undo of an edit and reloads keep it. A new job, the
+  example or a file shows its better plan, and Undo or Redo brings a job back with its choice. A
+  file doesn't hold the choice.
 - A plan that's out of date is faded, and can't be printed or stepped through. A step-through that
   has begun keeps its cuts if another tab changes the job, and shows a warning.
 - If a part's name begins with Piece, Board, Leftover or Waste, the steps put it in quotes, as in

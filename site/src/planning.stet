@@ -1,6 +1,4 @@
 // Keeps a plan each way for the job, and knows which one is being shown.
-import json { Json }
-import storage
 import tasks
 import worker
 import ./geometry { Direction }
@@ -14,13 +12,6 @@ import ./workshop
 // These are for an earlier version of the job until the search has caught up.
 pub var plans: List<Plan> = []
 pub var obstacles = Map<Int, Obstacle>()
-
-// None stands for whichever is better. It's saved, so that a reload keeps the plan that's being
-// cut.
-data Preference { first: Direction? = none }
-Preference is Json
-
-live preference = storage.slot("preference", Preference {})
 
 // The real search is never known to break a rule, so a test puts one that does in its place.
 pub port Search {
@@ -66,7 +57,7 @@ pub live is_stale = @plans.first()?.job != some(workshop.job)
 live best: Direction? =
   @plans.first_where(plan => not @plans.any(other => other.is_better_than(plan)))?.first
 
-pub live plan: Plan? = @plans.first_where(it => it.first == (@preference.value.first else @best))
+pub live plan: Plan? = @plans.first_where(it => it.first == (workshop.chosen_first else @best))
 
 // Only this may be printed, since an older plan could put a part over a split that's just been
 // painted.
@@ -84,5 +75,5 @@ pub live layout: Layout? = @plan?.layouts.first_where(it => it.board.id == works
 
 // Choosing the better plan goes back to following whichever is better.
 pub fn choose(first: Direction) {
-  @preference.set(Preference { first: if first == @best { none } else { first } })
+  workshop.choose_first(if first == @best { none } else { first })
 }

@@ -1,24 +1,52 @@
-// The job, which is saved in the browser, and the board that's being looked at.
+// The job and the plan that's chosen for it, which are saved in the browser, and the board that's
+// being looked at.
+import format { Flat }
+import json { Json }
 import router
 import storage
 import extra/undo
 import ./board { Board, BoardLength, BoardWidth }
 import ./brush { Stroke }
 import ./example
+import ./geometry { Direction }
 import ./job { Job, Part, Shop }
 
-// Earlier versions of the page kept the job here. It's used until the first change is saved.
+// None stands for whichever plan is better.
+data Preference { first: Direction? = none }
+Preference is Json
+
+// These are saved as one, so that neither a crash nor full storage can give a choice to another
+// job. An earlier version of the page saved just the job's fields.
+data Work { job: Flat<Job>, preference: Preference? = none }
+Work is Json { is_saved = true }
+
+// Earlier versions of the page kept these here. Each is used until it's saved in the new place.
 live earlier_store = storage.slot("job", example.cockpit_table())
+live earlier_preference = storage.slot("preference", Preference {})
 
-// `:unsent` outlasts a browser that's killed. Undo would erase another tab's work, so a change from
-// there clears the history.
-live store =
-  storage.slot("job", @earlier_store.value, area: :unsent, on.outside_change: @history.clear())
+// `:unsent` outlasts a browser that's killed. Undo would erase another tab's work, so a change to
+// the job from there clears the history.
+live store = storage.slot(
+  "job",
+  Work { job: Flat(@earlier_store.value) },
+  area: :unsent,
+  on.outside_change: if some(@job) != @last_own_job { @history.clear() },
+)
 
-var history = undo.History<Job>.new(max_steps: 100)
+// What Undo goes back to. `serial` goes up when a job is replaced, and not when it's edited.
+data Version { serial: Int, job: Job, preference: Preference }
+
+var history = undo.History<Version>.new(max_steps: 100)
+var serial = 0
+var last_own_job: Job? = none
 var chosen_id = 0
 
-pub live job = @store.value
+pub live job: Job = @store.value.job.value
+
+live preference = @store.value.preference else @earlier_preference.value
+pub live chosen_first = @preference.first
+
+pub fn choose_first(first: Direction?) { @store.change(it => it.preference = Preference { first }) }
 
 pub live is_unreadable =
   @store.is_unreadable or (@store.found is none and @earlier_store.is_unreadable)
@@ -40,31 +68,43 @@ pub fn choose_board(id: Int) { @chosen_id = id }
 pub live can_undo = @history.can_undo()
 pub live can_redo = @history.can_redo()
 
+fn current_version() -> Version {
+  Version { serial: @serial, job: @job, preference: @preference }
+}
+
+fn record(before: Version) {
+  @history.record(before)
+  @last_own_job = @job
+}
+
 // Makes a change as one step that can be undone.
 fn change<R: Owned>(make_change: pure fn(edit Job) -> R) -> R {
-  before = @job
-  outcome = @store.change(make_change)
-  if @job != before { @history.record(before) }
+  before = current_version()
+  outcome = @store.change(it => make_change(edit it.job.value))
+  if @job != before.job { record(before) }
   outcome
 }
 
 pub fn undo_change() {
-  var earlier = copy @job
+  var earlier = current_version()
   if @history.undo(edit earlier) { travel_to(earlier) }
 }
 
 pub fn redo_change() {
-  var later = copy @job
+  var later = current_version()
   if @history.redo(edit later) { travel_to(later) }
 }
 
 // Shows the board that's affected, if there is one, so that no paint comes or goes unseen.
-fn travel_to(version: Job) {
-  if version.boards.first_where(it => not @job.boards.has(it)) is some(changed) {
+fn travel_to(version: Version) {
+  if version.job.boards.first_where(it => not @job.boards.has(it)) is some(changed) {
     @chosen_id = changed.id
   }
 
-  @store.set(version)
+  // Undoing an edit keeps the choice, as making one does. A job that comes back brings its own.
+  kept = if version.serial == @serial { @preference } else { version.preference }
+  @store.set(Work { job: Flat(version.job), preference: kept })
+  (@serial, @last_own_job) = (version.serial, version.job)
 }
 
 fn change_board(make_change: pure fn(edit Board)) {
@@ -104,6 +144,12 @@ pub fn change_part(id: Int, make_change: pure fn(edit Part)) {
 pub fn change_shop(make_change: pure fn(edit Shop)) { change(it => make_change(edit it.shop)) }
 
 pub fn replace_job(other: Job) {
-  change(it => it = other)
+  before = current_version()
+  @store.set(Work { job: Flat(other), preference: Preference {} })
+  if current_version() != before {
+    @serial += 1
+    record(before)
+  }
+
   @chosen_id = other.boards[0].id
 }

@@ -1,6 +1,6 @@
 import json
 import random
-import test_tabs { BrowserTab, css, open_blank_tab }
+import test_tabs { BrowserTab, css, open_blank_tab, open_tab }
 import ./visiting {
   enter, open_file, open_job, pick, rail_job, saved_job, small_job, wait_for_plan,
 }
@@ -152,4 +152,28 @@ test "a job and its choice are saved together or not at all" {
   tab.reload()
   expect saved_job(tab) == job_named(if is_saved_later { "Slat" } else { "Rail" })
   expect shown_plan(tab)[0] == if is_saved_later { "Crosswise first" } else { "Lengthwise first" }
+}
+
+test "a plan that was chosen in an earlier version of the page stays chosen, in that job alone" {
+  tab = open_job(rail_job())
+  tab.store(:local, "preference", `{"first":"rip"}`)
+  enter(tab, "Name of Rail", "Slat")
+  tab.reload()
+  expect shown_plan(tab) == ["Lengthwise first"]
+  open_file(tab, json.encode(rail_job()))
+  tab.click("Replace it")
+  tab.reload()
+  expect shown_plan(tab) == ["Crosswise first", "Better"]
+}
+
+test "two tabs share a choice and lose it together, and choosing doesn't cost the other its Undo" {
+  (tab, other) = (open_job(rail_job()), open_tab("/"))
+  enter(tab, "Name of Rail", "Slat")
+  other.click(css(".way.rip"))
+  expect shown_plan(tab) == ["Lengthwise first"]
+  tab.click("Undo")
+  expect saved_job(tab) == rail_job() and shown_plan(other) == ["Lengthwise first"]
+  open_file(other, json.encode(job_named("Batten")))
+  other.click("Replace it")
+  expect shown_plan(tab) == ["Crosswise first", "Better"] and tab.is_disabled("Redo")
 }
