@@ -72,6 +72,29 @@ test "the worse plan stays chosen in its own job, and comes back with it, but go
   expect saved_job(tab) == job_named("Slat") and shown_plan(tab) == ["Lengthwise first"]
 }
 
+test "Undo and Redo of an edit keep a choice that was made since" {
+  tab = open_job(rail_job())
+  enter(tab, "Name of Rail", "Slat")
+  tab.click(css(".way.rip"))
+  tab.click("Undo")
+  expect shown_plan(tab) == ["Lengthwise first"]
+  tab.click(css(".way.crosscut"))
+  tab.click("Redo")
+  expect shown_plan(tab) == ["Crosswise first", "Better"]
+}
+
+test "Redo brings back the job that replaced another, with its own choice" {
+  tab = open_job(rail_job())
+  open_file(tab, json.encode(job_named("Batten")))
+  tab.click("Replace it")
+  wait_for_plan()
+  tab.click(css(".way.rip"))
+  tab.click("Undo")
+  expect shown_plan(tab) == ["Crosswise first", "Better"]
+  tab.click("Redo")
+  expect shown_plan(tab) == ["Lengthwise first"]
+}
+
 type Move =
   | choose_worse
   | choose_better
