@@ -11,11 +11,12 @@ pub data Sparing { boards: List<Size>, wood: SquareMm, most_in_parts: SquareMm }
 // Returns every way to spare a board or more, from the least wood to the most. Of boards that are
 // just alike, the last are the ones that are spared.
 pub fn sparings_of(job: Job, surveys: [Survey]) -> List<Sparing> {
+  positions: List<Size> = List.filled_by(job.boards.size, index => index)
   var sets: List<List<Size>> = [[]]
-  for index in reverse 0..job.boards.size {
+  for _, index in reverse positions {
     board = job.boards[index]
-    twins = job.boards[index + 1..].find_where(it => Board { ..it, id: board.id } == board)
-    twin = twins.map(offset => index + 1 + offset)
+    twin =
+      positions.first_where(it => it > index and Board { ..job.boards[it], id: board.id } == board)
     sets.append(
       sets
         .filter(set => if twin is some(it) { set.has(it) } else { true })
@@ -23,7 +24,7 @@ pub fn sparings_of(job: Job, surveys: [Survey]) -> List<Sparing> {
     )
   }
 
-  homes = job.parts.map(part => positions(surveys).filter(index => surveys[index].could_give(part)))
+  homes = job.parts.map(part => positions.filter(index => surveys[index].could_give(part)))
   all_wood = surveys.sum(survey => survey.split_free)
   sparings = sets[1..].map(boards => {
     wood = boards.sum(index => surveys[index].split_free)
@@ -37,8 +38,6 @@ pub fn sparings_of(job: Job, surveys: [Survey]) -> List<Sparing> {
 
   sparings.sorted_by(it => it.wood)
 }
-
-fn positions(surveys: [Survey]) -> List<Size> { List.filled_by(surveys.size, index => index) }
 
 pub fn Sparing.includes(self, other: Sparing) -> Bool {
   other.boards.all(index => @boards.has(index))
