@@ -23,7 +23,7 @@ The job is kept in the browser, and can be saved to a file. Press `?` for the ke
 ## What was decided
 
 - The kerf is in tenths of a millimetre, from 1 to 10, and may be typed with a point or a comma.
-  Boards, parts and the least leftover are whole millimetres, and flaws are painted in 10 mm squares.
+  Boards, parts and the least leftover are whole millimetres, and paint goes in 10 mm squares.
 - A measure is shown with its tenth if it has one. A board's four figures are in square millimetres,
   with up to two decimals. Neither is ever rounded.
 - Knots and sapwood are blemishes, and count only on the face that they're painted on. A split on
@@ -36,10 +36,12 @@ The job is kept in the browser, and can be saved to a file. Press `?` for the ke
 - A board is opened if any part comes from it. One that isn't has no cuts, and goes back on the rack
   at its full size, even if it's small or split. In the figures, its split-free wood is left over,
   and wood with a split on either face is waste. That doesn't ask whether the wood between the
-  splits is large enough to use, so a board that's riddled with them counts for more than it's worth.
+  splits is large enough to use, so a board that's riddled with them is overvalued.
 - The better plan puts more wood into parts, or else keeps more split-free wood in unopened boards,
   or else leaves more over, or else has fewer cuts. Both ways of cutting aim for that order, but the
   search may miss the best choice of boards. Each plan's card says how many it opens.
+- Among trials that tie on parts and on unopened wood, the search judges the leftovers by more than
+  their area. It favours large and clear pieces, and counts each cut as a small cost.
 - A choice of plan belongs to its job. Edits, Undo of an edit and reloads keep it. A new job, the
   example or a file shows its better plan, and Undo or Redo brings a job back with its choice. A
   file doesn't hold the choice.
@@ -57,6 +59,7 @@ The job is kept in the browser, and can be saved to a file. Press `?` for the ke
 
 The search isn't proved. It only proposes cuts and places, and each proposal is checked against the
 rules on every call. What's proved is that a plan which gets through that check keeps these rules.
+A cell here is a tenth of a millimetre square.
 
 | Rule | Where |
 |-|-|
@@ -64,10 +67,12 @@ rules on every call. What's proved is that a plan which gets through that check 
 | No cell of a face that will be seen has a blemish. | `layout.stet` |
 | A part has exactly its size, with its length along the grain. | `layout.stet` |
 | Every cut runs right across a piece that the earlier cuts have left in hand. | `sawing.stet` |
-| A cut takes out just what the shop's blade would, and any two pieces are at least a kerf apart. | `sawing.stet` |
+| A cut takes out just what the shop's blade would, to the tenth of a millimetre, and any two pieces are at least a kerf apart. | `sawing.stet` |
 | Each cell is in just one piece or one cut's sawdust. | `sawing.stet` |
-| Parts, leftovers, sawdust and waste add up to exactly the board's cells, and each figure is the right one. | `layout.stet`, `plan.stet` |
+| Parts, leftovers, sawdust and waste add up to exactly the board, at every kerf and whether or not it's opened, and each figure is the right one. | `layout.stet`, `plan.stet` |
 | A leftover is an uncut board, or else has no split and is at least the size that you set. It's rightly graded. | `layout.stet` |
+| A board that gives no part has no cuts. | `layout.stet` |
+| The figure for leftovers counts just their cells that have no split on either face, even in an unopened board. | `board.stet`, `layout.stet` |
 | No piece that could be a leftover as it stands is called waste. | `layout.stet` |
 | No part is cut that wasn't listed, or more often than it's wanted, and the number cut of each is counted rightly. | `plan.stet` |
 | Every part that the search proposed is a piece of its own. | `layout.stet`, `plan.stet` |
@@ -82,8 +87,8 @@ sawdust. Those have claims of their own, in terms of corners and cells (`geometr
 `board.stet`, `sawing.stet`).
 
 The proofs start at a stroke's squares and stop at a plan's rectangles and figures. They don't cover
-the pointer, the saved job, which plan is shown, the steps' words or anything that's drawn. Nor do
-they say that any plan gets through the check.
+the pointer, the saved job, which plan is shown, the steps' words, how a number is typed or written,
+or anything that's drawn. Nor do they say that any plan gets through the check.
 
 ## What's checked as it runs
 
@@ -96,17 +101,26 @@ they say that any plan gets through the check.
 
 - **That the search cuts the parts.** It can miss the best plan, and can leave out a part that
   could have fitted. A test makes 50 tight jobs that are known to fit, and expects 45 to be cut in
-  full. Generated jobs are sawn cell by cell by a separate model, which also checks that no offcut
-  could have held a missing part.
-- **That it saves teak.** Small jobs have to get their known best leftovers. Over 12 roomy jobs, 86%
-  of the spare wood has to be left over, and there are limits on how much of it is clear, how large
-  the pieces are and how many cuts it takes. Those limits are just short of what the search does
-  today, so they show that it hasn't got worse, and not that it's the best.
+  full. Generated jobs are sawn by a separate model, which also checks that no offcut could have
+  held a missing part.
+- **That it keeps boards whole.** It can miss the best choice of boards, most of all with many
+  boards or a tight fit. Generated jobs of four boards and up to four parts, all of one width, have
+  to keep as much wood unopened as trying every way does. Tight jobs that are given a large spare
+  board may open more wood for it in one plan at most.
+- **That it saves teak.** Small jobs have to get their known best leftovers. Over 12 roomy jobs, 88%
+  of the spare wood has to be left over, and there are limits on how much of it is unopened or
+  clear, how large the pieces are and how many cuts it takes. Those limits are just short of what
+  the search does today, so they show that it hasn't got worse, and not that it's the best.
 - **That splits are trimmed off.** In generated jobs, no leftover could be sawn out of any waste.
 - **That each plan goes lengthwise or crosswise first,** as described above, in generated jobs.
 - **The steps' words.** A model joiner saws generated jobs, the example and a board with over 700
-  lettered pieces by the words alone. He has to end with the right parts, each with a good face
-  showing, and the right leftovers, even if parts share a name.
+  lettered pieces by the words alone, with any blade that can be entered. He has to end with the
+  right leftovers, and with each part at its size, in its marked place and with a good face showing,
+  even if parts share a name.
+- **That a choice of plan stays with its job,** against a model, through edits, files, Undo, Redo
+  and reloads. Other tests cover two tabs and full storage.
+- That the Better mark goes on the plan that's judged better, and the count of opened boards.
+- That jobs, files and choices from earlier versions of the page still open.
 - **That a plan which is out of date can't be printed** or stepped through, whichever tab changed
   the job.
 - The reason that's given for a missing part, and that a saved job comes back with the same plans.
@@ -114,8 +128,8 @@ they say that any plan gets through the check.
   with Undo, files, two tabs, full storage, printing and a phone's screen.
 - That the job is saved where Stet restores it after a crash. A real kill was only tried by hand.
 
-In Chromium the example took about 0.3 s to load and plan. A job at all of the limits took under a
-second on clean boards, and about 2 s with 600 scattered flaws on each. The search runs in a worker,
+In Chromium the example took about 0.5 s to load and plan. A job at all of the limits took about a
+second on clean boards, and about 4 s with 600 scattered flaws on each. The search runs in a worker,
 and its work doesn't depend on the clock, so a job always gets the same plans.
 
 ## The code
@@ -125,9 +139,9 @@ It's all in site/src.
 | | |
 |-|-|
 | The rules | `geometry`, `board`, `job`, `sawing`, `layout`, `plan` |
-| The search | `survey` indexes the good wood, `bench` is one trial, `search` varies the trials, and `obstacle` explains a miss |
+| The search | `survey` indexes the good wood, `bench` is one trial, `search` varies the trials, `sparing` lists the boards that it might do without, and `obstacle` explains a miss |
 | Other plain code | `brush`, `steps`, `figure`, `words`, `example` |
-| The state | `workshop` has the job and Undo, and `planning` runs the search and has the plans |
+| The state | `workshop` has the job, its choice of plan and Undo, and `planning` runs the search and has the plans |
 | The views | `app`, and the rest |
 
 The page uses Stet's look, data tables, tabs, dialogs, popover, toasts, tooltips, shortcuts, file
