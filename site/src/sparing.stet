@@ -15,8 +15,7 @@ pub fn sparings_of(job: Job, surveys: [Survey]) -> List<Sparing> {
   var sets: List<List<Size>> = [[]]
   for _, index in reverse positions {
     board = job.boards[index]
-    twin =
-      positions.first_where(it => it > index and Board { ..job.boards[it], id: board.id } == board)
+    twin = positions.first_where(it => it > index and are_alike(job.boards[it], board))
     sets.append(
       sets
         .filter(set => if twin is some(it) { set.has(it) } else { true })
@@ -37,6 +36,10 @@ pub fn sparings_of(job: Job, surveys: [Survey]) -> List<Sparing> {
   })
 
   sparings.sorted_by(it => it.wood)
+}
+
+fn are_alike(a: Board, b: Board) -> Bool {
+  a.rect() == b.rect() and a.top == b.top and a.underside == b.underside
 }
 
 pub fn Sparing.includes(self, other: Sparing) -> Bool {
