@@ -237,10 +237,7 @@ fn saw_blocks(layout: Layout) -> List<Block> {
   blocks
 }
 
-test "any job's cuts free its parts, and no offcut could hold a part that's missing" (
-  sketch: JobSketch,
-) {
-  job = job_of(sketch)
+fn check_the_sawing(job: Job) {
   for plan in plans_for(job, effort: 2000) {
     missing = job.parts.filter(part => plan.cut_of(part) < part.quantity)
     for layout in plan.layouts {
@@ -259,6 +256,22 @@ test "any job's cuts free its parts, and no offcut could hold a part that's miss
       }
     }
   }
+}
+
+test "any job's cuts free its parts, and no offcut could hold a part that's missing" (
+  sketch: JobSketch,
+) {
+  check_the_sawing(job_of(sketch))
+}
+
+// A short search cuts as much from one of these boards as it did from both.
+test "a board isn't spared while it could hold a part that's missing" {
+  split = with_flaw(Board { id: 1, length: 100, width: 21 }, :underside, :split, 0, 10, length: 40)
+  check_the_sawing(Job {
+    boards: [split, Board { id: 2, length: 100, width: 20 }],
+    parts: [part(1, 10, 10), part(2, 81, 11), part(3, 10, 12)],
+    shop: Shop { kerf: 9.1, shortest_leftover: 30, narrowest_leftover: 12 },
+  })
 }
 
 fn cuts_of(plan: Plan) -> List<(Direction, Mm)> {
