@@ -43,6 +43,11 @@ pub fn Bench.new(surveys: [Survey], shop: Shop, first: Direction, spared: [Size]
   }
 }
 
+// Puts boards that were spared on the bench after all.
+pub fn Bench.fetch(edit self, surveys: [Survey], boards: [Size]) {
+  for board in boards { @offcuts.push(Offcut { board, rect: surveys[board].whole }) }
+}
+
 // Takes one part, or returns false if there's no room for it. A `whim` other than 0 upsets the
 // costs a little, in a way that it always repeats, so that another place may win.
 pub fn Bench.place(edit self, surveys: [Survey], part: Part, whim: Int) -> Bool {

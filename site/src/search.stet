@@ -45,17 +45,27 @@ pub fn schemes_for(job: Job, effort: Int = usual_effort) -> List<Scheme> {
   surveys = job.boards.map(board => Survey.of(board))
   sparings = sparings_of(job, surveys)
   Direction.all.map(first => {
-    var bench = Search { job, surveys, first, effort }.best_trial(sparings).bench
+    var bench = Search { job, surveys, first, effort }.best_bench(sparings)
     bench.trim_splits(surveys)
     Scheme { first, proposals: bench.proposals }
   })
 }
 
 // Finds how much can be cut from all the boards, and then tries to cut as much from fewer.
-fn Search.best_trial(self, sparings: [Sparing]) -> Trial {
+fn Search.best_bench(self, sparings: [Sparing]) -> Bench {
   (with_all, _) = @improve(@run_trial([], opening_order(@job, @first)), 1, _ => false)
-  best = @spare_boards(sparings, with_all)
-  if best.spared.is_empty() { best } else { @improve(best, 2, _ => false).0 }
+  with_fewer = @spare_boards(sparings, with_all)
+  if with_fewer.spared.is_empty() { return with_fewer.bench }
+  (best, _) = @improve(with_fewer, 2, _ => false)
+
+  // Parts come before whole boards, so any that were left out get a chance on those too.
+  var bench = best.bench
+  bench.fetch(@surveys, best.spared)
+  for position in best.missed {
+    _ = bench.place(@surveys, @job.parts[best.order[position].part], 0)
+  }
+
+  bench
 }
 
 // There can be thousands of sparings, so each attempt aims halfway between the least wood that's
