@@ -11,11 +11,13 @@ are experimental, and it has been tried only in Chromium.
 
 ## Using it
 
-1. Give each board its size, and paint its knots, sapwood and splits on both faces. The underside
-   is drawn as you'd see it after rolling the board toward you.
-2. List the parts, and say whether both faces, one or neither will be seen.
+1. Give each board its size and thickness, and paint its knots, sapwood and splits on both faces.
+   The underside is drawn as you'd see it after rolling the board toward you.
+2. List the parts at their finished sizes, and say whether both faces, one or neither will be seen.
+   Set the allowances for trimming and planing them, and for how far a split runs on.
 3. The page plans the job lengthwise first and crosswise first after every change. It marks the
-   better plan on the boards, and you can choose the other. A part that's left out gets a reason.
+   better plan on the boards, and you can choose the other. The tabs of the boards that it opens are
+   marked, and a part that's left out gets a reason.
 4. Read the cuts in order, watch them with **Step through**, or print the **Cutting sheet**.
 
 The job is kept in the browser, and can be saved to a file. Press `?` for the keys.
@@ -27,7 +29,19 @@ The job is kept in the browser, and can be saved to a file. Press `?` for the ke
 - A measure is shown with its tenth if it has one. A board's four figures are in square millimetres,
   with up to two decimals. Neither is ever rounded.
 - Knots and sapwood are blemishes, and count only on the face that they're painted on. A split on
-  either face goes right through. Edges and thickness aren't modelled.
+  either face goes right through. Edges aren't modelled.
+- A thickness is whole millimetres from 3 to 150. A part that has none may come from any board.
+- A job has four allowances, in whole millimetres: at each end of a part (0 to 50), on each edge
+  (0 to 10), on each face (0 to 10), and past a split (0 to 200, in tens). A new job keeps them.
+- Each part is sawn as a blank, with the finished part exactly in its middle. Its board is at least
+  as thick as the part plus the allowance on both faces. A blank has no split, but a blemish may lie
+  in what's trimmed off its ends and edges.
+- **Planing a face never removes a flaw, and no board is sawn into thinner ones.**
+- A split runs on by its allowance, both ways along the grain, and that wood counts as split in
+  every rule. Paint that a shortened board has left beyond its end is kept, but doesn't run on.
+- In the figures, a part counts at its finished size, and the rest of its blank is waste.
+- The example, and older jobs and files, have boards 25 thick, parts with no thickness and
+  allowances of 0. They get the plans that they always did.
 - A part with one seen face may be turned over. No part is ever turned across the grain.
 - Lengthwise first means that a full-length strip is ripped to its width before it's
   crosscut, and crosswise first is the opposite. Smaller pieces are cut either way.
@@ -38,17 +52,18 @@ The job is kept in the browser, and can be saved to a file. Press `?` for the ke
   and wood with a split on either face is waste. That doesn't ask whether the wood between the
   splits is large enough to use, so a board that's riddled with them is overvalued.
 - The better plan puts more wood into parts, or else keeps more split-free wood in unopened boards,
-  or else leaves more over, or else has fewer cuts. Both ways of cutting aim for that order, but the
-  search may miss the best choice of boards. Each plan's card says how many it opens.
+  or else leaves more over, or else has fewer cuts. Parts count by area, and the other two by volume,
+  so the better plan's card may show less area left over. Both ways of cutting aim for that order,
+  but the search may miss the best choice of boards. Each plan's card says how many it opens.
 - Among trials that tie on parts and on unopened wood, the search judges the leftovers by more than
-  their area. It favours large and clear pieces, and counts each cut as a small cost.
+  their volume. It favours large and clear pieces, and counts each cut as a small cost.
 - A choice of plan belongs to its job. Edits, Undo of an edit and reloads keep it. A new job, the
   example or a file shows its better plan, and Undo or Redo brings a job back with its choice. A
   file doesn't hold the choice.
 - A plan that's out of date is faded, and can't be printed or stepped through. A step-through that
   has begun keeps its cuts if another tab changes the job, and shows a warning.
 - If a part's name begins with Piece, Board, Leftover or Waste, the steps put it in quotes, as in
-  `the part “Piece A”`. Parts that share a name get their sizes and seen faces too.
+  `the part “Piece A”`. Parts that share a name get their finished sizes and seen faces too.
 - Replacing a job that has work in it takes a confirmation, since Undo doesn't outlast a reload. If
   the browser can't save the job, the page says so until it can, and asks before it's left.
 - What's typed in a field counts, and is saved, once Enter is pressed or the field is left.
