@@ -179,6 +179,41 @@ test "a file as the page has written it is read and planned" {
   expect parts_cut(job) == [3, 3]
 }
 
+// A number that changes if any of a plan's cuts moves, or any part does.
+fn fingerprint(plan: Plan) -> Int {
+  var numbers = List<Int>()
+  for layout in plan.layouts {
+    for rect in layout.sawing.cuts.map(cut => cut.sawdust()) {
+      numbers.extend(
+        [rect.along.from, rect.along.to, rect.across.from, rect.across.to].map(it => it.units)
+      )
+    }
+
+    for piece in layout.pieces {
+      numbers.push(if piece.use is :part(it, face) { it.id * 2 + Int(face) } else { -1 })
+    }
+  }
+
+  var print = 0
+  for number in numbers { print = (print * 31 + number + 1) % 1_000_003 }
+  print
+}
+
+// The numbers were taken before boards had a thickness, or jobs had allowances.
+test "the example and older jobs get the plans that they always did" {
+  set_time_limit(120s)
+  spare = Board { id: 3, length: 2500, width: 260 }
+  jobs = [
+    example.cockpit_table(),
+    planted_job(1),
+    Job { ..planted_job(2), boards: planted_job(2).boards + [spare] },
+    Job { ..planted_job(3), parts: planted_job(3).parts[..7], shop: Shop { kerf: 3.2 } },
+  ]
+
+  expect jobs.flat_map(job => plans_for(job).map(fingerprint))
+    == [505_453, 415_478, 555_578, 15_389, 2960, 920_864, 132_069, 76_818]
+}
+
 // `piece` is the number of the piece that this wood is in, or -1 once it's sawdust.
 data Block { x: Mm, y: Mm, area: SquareMm, piece: Int = 0 }
 
