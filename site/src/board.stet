@@ -5,12 +5,16 @@ import ./geometry { Mm, Rect, Span, SquareMm, longest_board }
 pub const shortest_board = 100
 pub const narrowest_board = 20
 pub const widest_board = 600
+pub const thinnest = 3
+pub const thickest = 150
+pub const usual_thickness = 25
 
 // Flaws are painted in squares of this many millimetres.
 pub const square_size = 10
 
 pub type BoardLength = Int where shortest_board <= it <= longest_board
 pub type BoardWidth = Int where narrowest_board <= it <= widest_board
+pub type Thickness = Int where thinnest <= it <= thickest
 pub type Column = Int where 0 <= it < longest_board / square_size
 pub type Row = Int where 0 <= it < widest_board / square_size
 
@@ -56,6 +60,7 @@ pub data Board {
   key id: Int,
   length: BoardLength,
   width: BoardWidth,
+  thickness: Thickness = usual_thickness,
   top: Flaws = Map(),
   underside: Flaws = Map(),
 }

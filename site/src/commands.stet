@@ -54,7 +54,7 @@ pub view Help() {
     <div class="columns">
       <ol>
         <li>
-          "Chalk a number on each board and enter its size. All of a job's boards should be one thickness."
+          "Chalk a number on each board and enter its length, width and thickness."
         </li>
         <li>
           "Lay it with its top face up, and paint the flaws. Paint a ragged edge or a bad end as a split."

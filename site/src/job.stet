@@ -1,7 +1,7 @@
 // What the joiner has, what he needs, and how his shop works.
 import fields
 import json { Json }
-import ./board { Board, BoardLength, BoardWidth, Face, widest_board }
+import ./board { Board, BoardLength, BoardWidth, Face, Thickness, widest_board }
 import ./geometry { Mm, Rect, SquareMm, longest_board }
 import ./sawing { Kerf }
 
@@ -94,10 +94,10 @@ fn lowest_unused(ids: [Int]) -> Int {
 
 // A board's id is the number that's chalked on it, so it stays the same when others come and go.
 // Returns the new board's id, or none if the rack is full.
-pub fn Job.add_board(edit self, length: BoardLength, width: BoardWidth) -> Int? {
+pub fn Job.add_board(edit self, length: BoardLength, width: BoardWidth, thickness: Thickness) -> Int? {
   if @boards.size == most_boards { return none }
   id = lowest_unused(@boards.map(board => board.id))
-  @boards.insert(@boards.count(board => board.id < id), Board { id, length, width })
+  @boards.insert(@boards.count(board => board.id < id), Board { id, length, width, thickness })
   id
 }
 

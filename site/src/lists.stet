@@ -59,13 +59,14 @@ pub view CutTable(layout: Layout, parts: List<Part>, page_size: Int = usual_page
   if @steps.size > page_size { <data_table.Footer table={@table} label="Pages of cuts"/> }
 }
 
-data Leftover { id: Int, board: Int, length: Mm, width: Mm, condition: Text }
+data Leftover { id: Int, board: Int, length: Mm, width: Mm, thickness: Int, condition: Text }
 Leftover is fields.Fields
 
 const leftover_columns = [
   column("board", "Board"),
   column("length", "Length"),
   column("width", "Width"),
+  column("thickness", "Thickness"),
   column("condition", "Condition"),
 ]
 
@@ -81,6 +82,7 @@ fn leftovers_of(layouts: [Layout]) -> List<Leftover> {
         board: layout.board.id,
         length,
         width,
+        thickness: layout.board.thickness,
         condition: grade.label,
       })
     }

@@ -78,7 +78,7 @@ test "a job from before the kerf had tenths keeps its own, until a finer one is 
 
   wait_for_plan()
   expect tab.value("Saw kerf") == "3"
-  expect tab.texts(css(".leftovers tbody tr")) == ["1 200 50 Clear on both faces"]
+  expect tab.texts(css(".leftovers tbody tr")) == ["1 200 50 25 Clear on both faces"]
 
   enter(tab, "Saw kerf", "3.2")
   for way in ["rip", "crosscut"] {

@@ -58,7 +58,7 @@ view MarkedBoard(layout: Layout, parts: List<Part>) {
 
   <section class="marked-board">
     <div class="drawings">
-      <h3>"Board {@board.id}, {size_of(@board.rect())} mm"</h3>
+      <h3>"Board {@board.id}, {size_of(@board.rect())} mm, {@board.thickness} thick"</h3>
       for face in Face.all {
         <figure style.--length={@board.length} style.--width={@board.width}>
           <figcaption>

@@ -7,21 +7,24 @@ with test_tabs
 
 test "the sheet has each board that's used, what's left out and all the leftovers" {
   job = small_job()
-  boards =
-    job.boards + [Board { id: 2, length: 200, width: 200 }, Board { id: 3, length: 300, width: 30 }]
+  boards = job.boards + [
+    Board { id: 2, length: 200, width: 200, thickness: 32 },
+    Board { id: 3, length: 300, width: 30, thickness: 12 },
+  ]
   lid = Part { id: 3, name: "Lid", length: 200, width: 200, quantity: 2 }
   tab = open_job(Job { boards, parts: job.parts + [lid] })
   tab.click("Cutting sheet")
 
-  expect tab.texts(css(".drawings h3")) == ["Board 1, 1000 × 100 mm", "Board 2, 200 × 200 mm"]
+  expect tab.texts(css(".drawings h3"))
+    == ["Board 1, 1000 × 100 mm, 25 thick", "Board 2, 200 × 200 mm, 32 thick"]
   expect tab.has_text(css(".sheet > header"), "Crosswise first, with a 3 mm kerf.")
   expect tab.texts(css(".sheet .shortages b")) == ["Lid: 1 of 2 left out."]
   expect tab.texts(css(".sheet .part.seen b")) == ["Rail", "Lid"]
   expect tab.is_visible("The whole board is one part, so there's nothing to cut. You get Lid.")
   expect tab.texts(css(".rack-list tbody tr")) == [
-    "1 597 100 Blemished on both faces",
-    "1 400 37 Blemished on both faces",
-    "3 300 30 Clear on both faces",
+    "1 597 100 25 Blemished on both faces",
+    "1 400 37 25 Blemished on both faces",
+    "3 300 30 12 Clear on both faces",
   ]
 }
 

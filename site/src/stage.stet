@@ -1,7 +1,7 @@
 // The rack of boards, and both faces of the one that's chosen.
 import icons { Icon }
 import widgets/tabs
-import ./board { Board, Face, narrowest_board, shortest_board, widest_board }
+import ./board { Board, Face, narrowest_board, shortest_board, thickest, thinnest, widest_board }
 import ./easel
 import ./geometry { longest_board }
 import ./icon_button { IconButton }
@@ -61,6 +61,14 @@ view BoardSize(board: Board) {
       least={narrowest_board}
       most={widest_board}
       on.enter={workshop.set_board_width(value)}
+    />
+    "×"
+    <NumberField
+      label="Board thickness"
+      number={board.thickness}
+      least={thinnest}
+      most={thickest}
+      on.enter={workshop.set_board_thickness(value)}
     />
     "mm"
     <IconButton

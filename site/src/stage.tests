@@ -2,7 +2,7 @@ import test_tabs { css, role }
 import ./helpers { with_flaw }
 import ./board { Flaw }
 import ./job { Job }
-import ./visiting { open_job, saved_job, small_job, wait_for_plan }
+import ./visiting { enter, open_job, saved_job, small_job, wait_for_plan }
 
 with test_tabs
 
@@ -52,6 +52,25 @@ test "an impossible size is refused, with the reason" {
   tab.press("tab")
   expect tab.has_text(css("body"), "Board width has to be a whole number from 20 to 600.")
   expect tab.value("Board width") == "100" and saved_job(tab) == small_job()
+}
+
+test "a board is 25 thick until that's changed, and an added one is as thick as the one showing" {
+  tab = open_job(small_job())
+  expect tab.value("Board thickness") == "25"
+  tab.click("Add a board")
+  enter(tab, "Board thickness", "150")
+  tab.click("Add a board")
+  enter(tab, "Board thickness", "3")
+  tab.click("Board 2")
+  tab.click("Add a board")
+  expect saved_job(tab).boards.map(board => board.thickness) == [25, 150, 3, 150]
+}
+
+test "an impossible thickness is refused, with the reason" {
+  tab = open_job(small_job())
+  enter(tab, "Board thickness", each("2", "151", "", "12.5"))
+  expect tab.is_visible("Board thickness has to be a whole number from 3 to 150.")
+  expect tab.value("Board thickness") == "25" and saved_job(tab) == small_job()
 }
 
 test "a size that's typed goes to its own board, though another is clicked next" {

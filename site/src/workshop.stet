@@ -5,7 +5,7 @@ import json { Json }
 import router
 import storage
 import extra/undo
-import ./board { Board, BoardLength, BoardWidth }
+import ./board { Board, BoardLength, BoardWidth, Thickness }
 import ./brush { Stroke }
 import ./example
 import ./geometry { Direction }
@@ -120,10 +120,12 @@ pub fn set_board_length(length: BoardLength) { change_board(it => it.length = le
 
 pub fn set_board_width(width: BoardWidth) { change_board(it => it.width = width) }
 
+pub fn set_board_thickness(thickness: Thickness) { change_board(it => it.thickness = thickness) }
+
 // Boards are often bought alike, so a new one has the size of the one that's showing.
 pub fn add_board() {
-  (length, width) = (@board.length, @board.width)
-  if change(it => it.add_board(length, width)) is some(id) { @chosen_id = id }
+  (length, width, thickness) = (@board.length, @board.width, @board.thickness)
+  if change(it => it.add_board(length, width, thickness)) is some(id) { @chosen_id = id }
 }
 
 pub fn remove_board() {
