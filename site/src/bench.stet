@@ -70,6 +70,7 @@ fn Bench.choose(edit self, surveys: [Survey], part: Part, whim: Int) -> (Size, C
   for index in 0..@offcuts.size {
     rect = @offcuts[index].rect
     if rect.length() < Mm(part.length) or rect.width() < Mm(part.width) { continue }
+    if not surveys[@offcuts[index].board].is_thick_enough(part) { continue }
 
     // Copies of a part come in runs, and each changes only one offcut, so most offers still stand.
     is_standing = @offcuts[index].last_offer is some(it) and it.whim == whim and it.part == part

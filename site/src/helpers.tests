@@ -1,6 +1,6 @@
-import ./board { Board, Face, Flaw, Square }
+import ./board { Board, Face, Flaw, Square, Thickness }
 import ./geometry { Mm, Rect, Span, SquareMm }
-import ./job { Job, Part, Seen, Shop }
+import ./job { Allowances, Job, Part, Seen, Shop }
 import ./plan { Plan, checked_plans }
 import ./sawing { Kerf }
 import ./search { schemes_for, usual_effort }
@@ -30,13 +30,13 @@ pub fn with_flaw(
 }
 
 // A small board for generated tests, whose sides needn't be whole squares.
-pub data Sketch { length: SketchLength, width: SketchWidth, dabs: List<Dab> }
+pub data Sketch { length: SketchLength, width: SketchWidth, thickness: Thickness, dabs: List<Dab> }
 pub data Dab { face: Face, flaw: Flaw, column: u8, row: u8, is_long: Bool }
 pub type SketchLength = Int where 100 <= it <= 160
 pub type SketchWidth = Int where 20 <= it <= 65
 
 pub fn board_of(sketch: Sketch, id: Int = 1) -> Board {
-  var board = Board { id, length: sketch.length, width: sketch.width }
+  var board = Board { id, length: sketch.length, width: sketch.width, thickness: sketch.thickness }
   for dab in sketch.dabs {
     (x, y) = (Int(dab.column) % 16 * 10, Int(dab.row) % 7 * 10)
     board = with_flaw(board, dab.face, dab.flaw, x, y, length: if dab.is_long { 40 } else { 10 })
@@ -46,14 +46,14 @@ pub fn board_of(sketch: Sketch, id: Int = 1) -> Board {
 }
 
 // A small job for generated tests.
-pub data JobSketch { boards: (Sketch, Sketch), needs: (Need, Need, Need), kerf: Kerf }
-pub data Need { length: u8, width: u8, quantity: u8, seen: Seen }
+pub data JobSketch { boards: (Sketch, Sketch), needs: (Need, Need, Need), kerf: Kerf, allowances: Allowances }
+pub data Need { length: u8, width: u8, thickness: Thickness?, quantity: u8, seen: Seen }
 
 pub fn job_of(sketch: JobSketch) -> Job {
   Job {
     boards: [board_of(sketch.boards.0, 1), board_of(sketch.boards.1, 2)],
     parts: [part_for(sketch.needs.0, 1), part_for(sketch.needs.1, 2), part_for(sketch.needs.2, 3)],
-    shop: Shop { kerf: sketch.kerf, shortest_leftover: 30, narrowest_leftover: 12 },
+    shop: Shop { kerf: sketch.kerf, shortest_leftover: 30, narrowest_leftover: 12, allowances: sketch.allowances },
   }
 }
 
@@ -63,6 +63,7 @@ fn part_for(need: Need, id: Int) -> Part {
     name: "Part {id}",
     length: 10 + Int(need.length) % 80,
     width: 10 + Int(need.width) % 30,
+    thickness: need.thickness,
     quantity: 1 + Int(need.quantity) % 4,
     seen: need.seen,
   }
@@ -82,6 +83,11 @@ pub fn is_good_wood(board: Board, rect: Rect, seen: Seen, show_face: Face) -> Bo
   }
 
   true
+}
+
+// Whether a board that's had the allowance planed off each face could still give this part.
+pub fn can_be_planed_to(board: Board, part: Part, allowances: Allowances) -> Bool {
+  board.thickness - allowances.face - allowances.face >= (part.thickness else return true)
 }
 
 // Counts the wood that has no split, a square millimetre at a time.
@@ -109,7 +115,8 @@ fn starts_in(side: Span, size: Int) -> List<Mm> {
 }
 
 // Tries a part at every millimetre of a piece.
-pub fn fits_anywhere(board: Board, piece: Rect, part: Part, show_face: Face) -> Bool {
+pub fn fits_anywhere(board: Board, piece: Rect, part: Part, show_face: Face, allowances: Allowances) -> Bool {
+  if not can_be_planed_to(board, part, allowances) { return false }
   for x in starts_in(piece.along, part.length) {
     for y in starts_in(piece.across, part.width) {
       if is_good_wood(board, Rect.at(x, y, Mm(part.length), Mm(part.width)), part.seen, show_face) {

@@ -9,6 +9,7 @@ pub const most_boards = 12
 pub const most_parts = 40
 pub const most_of_one_part = 99
 pub const smallest_part = 10
+pub const most_on_a_face = 10
 
 pub type PartLength = Int where smallest_part <= it <= longest_board
 pub type PartWidth = Int where smallest_part <= it <= widest_board
@@ -29,12 +30,13 @@ pub table Seen.shows(self, show_face: Face, face: Face) -> Bool {
   _           | _          | _          => false
 }
 
-// The length goes with the grain, even if it's less than the width.
+// The sizes are finished ones. The length goes with the grain, even if it's less than the width.
 pub data Part {
   key id: Int,
   name: Text,
   length: PartLength,
   width: PartWidth,
+  thickness: Thickness? = none,
   quantity: Quantity = 1,
   seen: Seen = :one_face,
 }
@@ -43,10 +45,25 @@ pub Part is fields.Fields
 
 pub fn Part.area(self) -> SquareMm { SquareMm(@length * @width) }
 
+pub type FaceAllowance = Int where 0 <= it <= most_on_a_face
+
+// The spare wood, in millimetres, that a part is sawn with.
+pub data Allowances { face: FaceAllowance = 0 }
+
+pub Allowances is Json
+
+// The thinnest board that a part may come from, or none if any will do.
+pub fn Allowances.least_thickness(self, part: Part) -> Int? { (try part.thickness) + 2 * @face }
+
+pub fn Allowances.is_thick_enough(self, thickness: Thickness, part: Part) -> Bool {
+  if @least_thickness(part) is some(least) { thickness >= least } else { true }
+}
+
 pub data Shop {
   kerf: Kerf = 3,
   shortest_leftover: PartLength = 200,
   narrowest_leftover: PartWidth = 25,
+  allowances: Allowances = Allowances {},
 }
 
 pub Shop is Json {

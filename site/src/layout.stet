@@ -1,7 +1,7 @@
 // A marked board: the pieces that its cuts leave, and what each one is for.
 import ./board { Board, Face, counts_all_of_sound_wood }
 import ./geometry { Mm, Rect, SquareMm }
-import ./job { Part, Shop }
+import ./job { Allowances, Part, Shop }
 import ./sawing { Sawing }
 
 // What a leftover is good for.
@@ -24,9 +24,20 @@ pub data UnfitPlacement { placement: Placement }
 pub data CutsWithoutParts {}
 
 // The brief's rules for a part, cell by cell.
-spec fn keeps_the_rules(board: Board, rect: Rect, part: Part, show_face: Face) -> Bool {
+spec fn keeps_the_rules(
+  board: Board,
+  spare: Allowances,
+  rect: Rect,
+  part: Part,
+  show_face: Face,
+) -> Bool {
   rect.along.to - rect.along.from == Mm(part.length)
     and rect.across.to - rect.across.from == Mm(part.width)
+    and (if part.thickness is some(finished) {
+      board.thickness - spare.face - spare.face >= finished
+    } else {
+      true
+    })
     and every x in rect.along.from.units..rect.along.to.units {
       every y in rect.across.from.units..rect.across.to.units {
         board.flaw_at(:top, x, y) != some(:split)
@@ -41,11 +52,12 @@ spec fn keeps_the_rules(board: Board, rect: Rect, part: Part, show_face: Face) -
     }
 }
 
-fn Placement.suits(self, board: Board) -> Bool {
-  claim result == keeps_the_rules(board, @rect, @part, @show_face)
+fn Placement.suits(self, board: Board, allowances: Allowances) -> Bool {
+  claim result == keeps_the_rules(board, allowances, @rect, @part, @show_face)
 
   @rect.length() == Mm(@part.length)
     and @rect.width() == Mm(@part.width)
+    and allowances.is_thick_enough(board.thickness, @part)
     and board.is_sound(@rect)
     and (not @part.seen.shows(@show_face, :top) or board.is_clear(:top, @rect))
     and (not @part.seen.shows(@show_face, :underside) or board.is_clear(:underside, @rect))
@@ -87,7 +99,7 @@ spec fn is_graded(board: Board, rect: Rect, grade: Grade) -> Bool {
 
 spec fn is_rightly_used(board: Board, shop: Shop, piece: Piece) -> Bool {
   match piece.use {
-    :part(part, show_face) => keeps_the_rules(board, piece.rect, part, show_face)
+    :part(part, show_face) => keeps_the_rules(board, shop.allowances, piece.rect, part, show_face)
     :leftover(grade) => (piece.rect == board.rect() or is_usable(board, shop, piece.rect))
       and is_graded(board, piece.rect, grade)
     :waste => piece.rect != board.rect() and not is_usable(board, shop, piece.rect)
@@ -121,7 +133,7 @@ pub fn Layout.new(board: Board, shop: Shop, sawing: Sawing, placements: [Placeme
   }
 
   spec are_fit = every it in placements {
-    keeps_the_rules(board, it.rect, it.part, it.show_face)
+    keeps_the_rules(board, shop.allowances, it.rect, it.part, it.show_face)
       and sawing.pieces.has(it.rect)
       and every other in placements { other.rect != it.rect or other == it }
   }
@@ -154,7 +166,7 @@ pub fn Layout.new(board: Board, shop: Shop, sawing: Sawing, placements: [Placeme
     }
 
     if placements.first_where(it => it.rect == rect) is some(placement) {
-      if not placement.suits(board) { fail UnfitPlacement { placement } }
+      if not placement.suits(board, shop.allowances) { fail UnfitPlacement { placement } }
       pieces.push(Piece { rect, use: :part(placement.part, placement.show_face) })
     } else {
       pieces.push(Piece { rect, use: use_of_offcut(board, shop, rect) })

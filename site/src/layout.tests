@@ -12,7 +12,7 @@ fn lay_out(board: Board, seen: Seen, show_face: Face, shop: Shop = Shop {}) -> L
   var sawing = Sawing(board.rect(), 3)
   sawing.cut(Cut.through(board.rect(), :rip, 60, 3) else panic("missed"))
   sawing.cut(Cut.through(Rect.at(0, 0, 1000, 60), :crosscut, 400, 3) else panic("missed"))
-  part = Part { id: 2, name: "Rail", length: 400, width: 60, seen }
+  part = Part { id: 2, name: "Rail", length: 400, width: 60, thickness: 21, seen }
   Layout(board, shop, sawing, [Placement { rect: place, part, show_face }])
 }
 
@@ -30,6 +30,12 @@ test "a blemish may only be on a face that won't show" {
 
 test "no part may have a split" (seen: Seen, face: Face, show_face: Face) {
   expect lay_out(with_flaw(plank, face, :split, 0, 0), seen, show_face) fails UnfitPlacement { .. }
+}
+
+test "a board has to be as thick as the part and the allowance on both its faces" {
+  shop = Shop { allowances: Allowances { face: 2 } }
+  expect lay_out(plank, :neither, :top, shop).is_opened()
+  expect lay_out(Board { ..plank, thickness: 24 }, :neither, :top, shop) fails UnfitPlacement { .. }
 }
 
 test "a leftover is graded by its faces" {

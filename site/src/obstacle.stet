@@ -3,24 +3,40 @@ import ./geometry { Mm }
 import ./job { Job, Part }
 import ./survey { Survey }
 
-pub table Obstacle | advice: Str {
-  too_large        | "No board is both long enough and wide enough."
-  splits           | "Every place that's large enough has a split in it."
-  blemishes        | "Every sound place has a blemish on a face that would be seen."
-  other_parts      | "The search found no room left. Another board would help."
+pub type Obstacle = too_thin | too_large | splits | blemishes | other_parts
+
+// All but the first speak only of the boards that are thick enough.
+pub fn Obstacle.advice(self, part: Part) -> Text {
+  (thick, on_thick) = if part.thickness is none {
+    ("", "")
+  } else {
+    (" that's thick enough", ", on a board that's thick enough,")
+  }
+
+  match self {
+    :too_thin => "No board is thick enough."
+    :too_large => "No board{thick} is both long enough and wide enough."
+    :splits => "Every place that's large enough{on_thick} has a split in it."
+    :blemishes => "Every sound place{on_thick} has a blemish on a face that would be seen."
+    :other_parts => "The search found no room left. Another board{thick} would help."
+  }
 }
 
 // Returns what would stand in the way of each of the job's parts, by the part's id.
 pub fn obstacles_of(job: Job) -> Map<Int, Obstacle> {
-  surveys = job.boards.map(board => Survey.of(board))
+  surveys = job.boards.map(board => Survey.of(board, job.shop.allowances))
   Map.of(job.parts, part => (part.id, obstacle_of(surveys, part)))
 }
 
 fn obstacle_of(surveys: [Survey], part: Part) -> Obstacle {
+  if not surveys.any(it => it.is_thick_enough(part)) { return :too_thin }
   if fits_alone(surveys, part) { return :other_parts }
   if fits_alone(surveys, Part { ..part, seen: :neither }) { return :blemishes }
-  is_small_enough =
-    surveys.any(it => Mm(part.length) <= it.whole.length() and Mm(part.width) <= it.whole.width())
+  is_small_enough = surveys.any(
+    it => it.is_thick_enough(part)
+      and Mm(part.length) <= it.whole.length()
+      and Mm(part.width) <= it.whole.width()
+  )
   if is_small_enough { :splits } else { :too_large }
 }
 

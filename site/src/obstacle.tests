@@ -1,4 +1,4 @@
-import ./helpers { JobSketch, fits_anywhere, job_of, with_flaw }
+import ./helpers { JobSketch, can_be_planed_to, fits_anywhere, job_of, with_flaw }
 import ./board { Board, Face }
 
 test "each part is told the first thing that's in its way" {
@@ -10,9 +10,10 @@ test "each part is told the first thing that's in its way" {
     Part { ..rail, id: 2, seen: :both_faces },
     Part { ..rail, id: 3, length: 901 },
     Part { ..rail, id: 4, width: 51 },
+    Part { ..rail, id: 5, width: 51, thickness: 26 },
   ]
   expect obstacles_of(Job { boards, parts }).values()
-    == [:other_parts, :blemishes, :splits, :too_large]
+    == [:other_parts, :blemishes, :splits, :too_large, :too_thin]
 }
 
 test "any part's reason is borne out by trying it at every millimetre" (sketch: JobSketch) {
@@ -22,11 +23,14 @@ test "any part's reason is borne out by trying it at every millimetre" (sketch: 
   parts = job.parts + [whole, Part { ..whole, id: 5, length: board.length + 1 }]
   obstacles = obstacles_of(Job { ..job, parts })
   for part in parts {
-    expected: Obstacle = if fits_on_any(job.boards, part) {
+    boards = job.boards.filter(it => can_be_planed_to(it, part, job.shop.allowances))
+    expected: Obstacle = if boards.is_empty() {
+      :too_thin
+    } else if fits_on_any(job, part) {
       :other_parts
-    } else if fits_on_any(job.boards, Part { ..part, seen: :neither }) {
+    } else if fits_on_any(job, Part { ..part, seen: :neither }) {
       :blemishes
-    } else if job.boards.any(it => it.length >= part.length and it.width >= part.width) {
+    } else if boards.any(it => it.length >= part.length and it.width >= part.width) {
       :splits
     } else {
       :too_large
@@ -36,6 +40,21 @@ test "any part's reason is borne out by trying it at every millimetre" (sketch: 
   }
 }
 
-fn fits_on_any(boards: [Board], part: Part) -> Bool {
-  boards.any(board => Face.all.any(face => fits_anywhere(board, board.rect(), part, face)))
+fn fits_on_any(job: Job, part: Part) -> Bool {
+  job.boards.any(
+    board => Face.all.any(
+      face => fits_anywhere(board, board.rect(), part, face, job.shop.allowances)
+    )
+  )
+}
+
+test "a part that has a thickness is told nothing that a thinner board would belie" {
+  leg = Part { id: 1, name: "Leg", length: 400, width: 50, thickness: 32 }
+  expect Obstacle.all.map(it => it.advice(leg)) == [
+    "No board is thick enough.",
+    "No board that's thick enough is both long enough and wide enough.",
+    "Every place that's large enough, on a board that's thick enough, has a split in it.",
+    "Every sound place, on a board that's thick enough, has a blemish on a face that would be seen.",
+    "The search found no room left. Another board that's thick enough would help.",
+  ]
 }

@@ -42,7 +42,7 @@ data Search { job: read Job, surveys: [Survey], first: Direction, effort: Int }
 
 // Returns a scheme for each of `Direction.all`.
 pub fn schemes_for(job: Job, effort: Int = usual_effort) -> List<Scheme> {
-  surveys = job.boards.map(board => Survey.of(board))
+  surveys = job.boards.map(board => Survey.of(board, job.shop.allowances))
   sparings = sparings_of(job, surveys)
   Direction.all.map(first => {
     var bench = Search { job, surveys, first, effort }.best_bench(sparings)

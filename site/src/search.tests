@@ -1,9 +1,11 @@
 import json
-import ./helpers { JobSketch, fits_anywhere, is_good_wood, job_of, plans_for, with_flaw }
+import ./helpers {
+  JobSketch, can_be_planed_to, fits_anywhere, is_good_wood, job_of, plans_for, with_flaw,
+}
 import ./board { Board, Face, Flaw }
 import ./example
 import ./geometry { Mm, Rect, Span, area_of }
-import ./job { Part, Seen, Shop }
+import ./job { Allowances, Part, Seen, Shop }
 import ./layout { Layout, Tally, Use }
 import ./plan { Plan }
 import ./sawing { Kerf }
@@ -64,6 +66,17 @@ fn planks(lengths: [Int]) -> List<Board> {
 // The boards that a plan takes parts from.
 fn opened(plan: Plan) -> List<Int> {
   plan.layouts.filter(it => it.tally().parts > 0).map(it => it.board.id)
+}
+
+test "a part comes only from a board that's thick enough, though a smaller one would do otherwise" {
+  boards = [
+    Board { id: 1, length: 400, width: 100 },
+    Board { id: 2, length: 1000, width: 100, thickness: 26 },
+  ]
+  (thickness, board) = each((some(21), 1), (none, 1), (some(22), 2))
+  parts = [Part { ..part(1, 400, 100), thickness }]
+  shop = Shop { allowances: Allowances { face: 2 } }
+  expect plans_for(Job { boards, parts, shop }).map(opened) == [[board], [board]]
 }
 
 test "a second board is opened only if the first can't hold both parts" {
@@ -283,9 +296,12 @@ fn check_the_sawing(job: Job) {
         expect blocks.filter(it => it.piece == number).sum(it => it.area) == piece.rect.area()
         if piece.use is :part(part, show_face) {
           expect is_good_wood(layout.board, piece.rect, part.seen, show_face)
+          expect can_be_planed_to(layout.board, part, job.shop.allowances)
         } else {
           expect not missing.any(
-            part => Face.all.any(face => fits_anywhere(layout.board, piece.rect, part, face))
+            part => Face.all.any(
+              face => fits_anywhere(layout.board, piece.rect, part, face, job.shop.allowances)
+            )
           )
         }
       }
@@ -338,7 +354,7 @@ test "no usable leftover could be sawn out of any job's waste" (sketch: JobSketc
     for layout in plan.layouts {
       for piece in layout.pieces {
         if piece.use is :waste {
-          expect not fits_anywhere(layout.board, piece.rect, least, :top)
+          expect not fits_anywhere(layout.board, piece.rect, least, :top, Allowances {})
         }
       }
     }

@@ -39,7 +39,10 @@ pub fn sparings_of(job: Job, surveys: [Survey]) -> List<Sparing> {
 }
 
 fn are_alike(a: Board, b: Board) -> Bool {
-  a.rect() == b.rect() and a.top == b.top and a.underside == b.underside
+  a.rect() == b.rect()
+    and a.thickness == b.thickness
+    and a.top == b.top
+    and a.underside == b.underside
 }
 
 pub fn Sparing.includes(self, other: Sparing) -> Bool {

@@ -2,7 +2,7 @@ import ./helpers { with_flaw }
 import ./job { Part }
 
 fn sparings(job: Job) -> List<(List<Size>, SquareMm, SquareMm)> {
-  sparings_of(job, job.boards.map(board => Survey.of(board)))
+  sparings_of(job, job.boards.map(board => Survey.of(board, job.shop.allowances)))
     .map(it => (it.boards.sorted(), it.wood, it.most_in_parts))
 }
 

@@ -5,7 +5,7 @@ import ./geometry { Rect }
 import ./job { Part }
 import ./layout { Layout, Piece }
 import ./sawing { Cut }
-import ./words { mm, size_of }
+import ./words { finished_size_of, mm, size_of }
 
 pub data Step { key number: Int, in_hand: Text, instruction: Text, gives: Text }
 pub Step is fields.Fields
@@ -76,7 +76,7 @@ fn part_names(parts: [Part]) -> Map<Int, Text> {
   Map.of(parts, part => {
     var name = name_of(part)
     if parts.count(it => unicode.name_key(it.name) == unicode.name_key(part.name)) > 1 {
-      name.add(", {part.length} × {part.width}, {part.seen.label.lower_ascii()} seen")
+      name.add(", {finished_size_of(part)}, {part.seen.label.lower_ascii()} seen")
     }
 
     (part.id, name)

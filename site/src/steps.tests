@@ -1,5 +1,5 @@
 import json
-import ./helpers { JobSketch, is_good_wood, job_of, plans_for, with_flaw }
+import ./helpers { JobSketch, can_be_planed_to, is_good_wood, job_of, plans_for, with_flaw }
 import ./board { Board, Face }
 import ./example
 import ./geometry { Direction, Mm, Span }
@@ -108,7 +108,10 @@ fn could_mean(words: Str, part: Part) -> Bool {
 
   is_named = (not name.is_blank() and name.trim().equals_no_case_ascii(part.name.trim()))
     or name == "the part “{part.name}”"
-  is_named and (details is none or details == some("{part.length} × {part.width}, {faces} seen"))
+  thickness = if part.thickness is some(it) { " × {it}" } else { "" }
+  is_named
+    and (details is none
+      or details == some("{part.length} × {part.width}{thickness}, {faces} seen"))
 }
 
 // The wood has to do for every part that the words could be taken to mean. Returns one of those.
@@ -122,6 +125,7 @@ fn take_part(job: Job, board: Board, fallen: Fallen) -> Part {
   for part in meant {
     expect (fallen.wood.length(), fallen.wood.width()) == (Mm(part.length), Mm(part.width))
     expect is_good_wood(board, fallen.wood, part.seen, show_face)
+    expect can_be_planed_to(board, part, job.shop.allowances)
   }
 
   meant.first() else panic("no part is called {name}")
@@ -237,4 +241,15 @@ test "a board that's one whole part has no steps, but its words still say which 
   job = Job { boards: [board], parts: [Part { id: 1, name: "Rail", length: 400, width: 60 }] }
   expect plans_for(job).map(plan => (plan.parts_cut(), plan.cut_count())) == [(1, 0), (1, 0)]
   saw_by_words(job, 2000)
+}
+
+test "parts that differ only in thickness are told apart" {
+  leg = Part { id: 1, name: "Leg", length: 400, width: 60, thickness: 32 }
+  saw_by_words(
+    Job {
+      boards: [19, 32].map(thickness => Board { id: thickness, length: 500, width: 60, thickness }),
+      parts: [leg, Part { ..leg, id: 2, thickness: 19 }],
+    },
+    2000,
+  )
 }

@@ -1,8 +1,8 @@
 // An index of a board's good wood, which lets the search find places without looking at squares.
 // Nothing here is trusted, since a Layout checks each place against the board itself.
-import ./board { Board, Face, Flaw, Square, square_size }
+import ./board { Board, Face, Flaw, Square, Thickness, square_size }
 import ./geometry { Mm, Rect, Span, SquareMm, area_of }
-import ./job { Part, Seen }
+import ./job { Allowances, Part, Seen }
 
 const square_side = Mm(square_size)
 
@@ -128,6 +128,8 @@ pub fn Clearance.largest(self, piece: Rect, length: Mm, width: Mm) -> Rect? {
 
 pub type Survey {
   pub readonly whole: Rect,
+  pub readonly thickness: Thickness,
+  allowances: Allowances,
   pub readonly split_free: SquareMm,
   pub readonly largest_clear: SquareMm,
   pub readonly sound: Clearance,
@@ -136,10 +138,12 @@ pub type Survey {
   clear_underneath: Clearance,
 }
 
-pub fn Survey.of(board: Board) -> Survey {
+pub fn Survey.of(board: Board, allowances: Allowances) -> Survey {
   clear = Clearance.of(board, Face.all)
   Survey {
     whole: board.rect(),
+    thickness: board.thickness,
+    allowances,
     split_free: board.split_free_area(),
     largest_clear: clear.largest(board.rect(), 1, 1)?.area() else 0,
     sound: Clearance.of(board, []),
@@ -159,11 +163,16 @@ pub fn Survey.wood_for(self, seen: Seen, show_face: Face) -> read Clearance {
   }
 }
 
+pub fn Survey.is_thick_enough(self, part: Part) -> Bool {
+  @allowances.is_thick_enough(@thickness, part)
+}
+
 // Whether the part would fit, if it had the board to itself.
 pub fn Survey.could_give(self, part: Part) -> Bool {
-  Face.all.any(
-    face => not @wood_for(part.seen, face)
-      .places(@whole, Mm(part.length), Mm(part.width))
-      .is_empty()
-  )
+  @is_thick_enough(part)
+    and Face.all.any(
+      face => not @wood_for(part.seen, face)
+        .places(@whole, Mm(part.length), Mm(part.width))
+        .is_empty()
+    )
 }
