@@ -21,6 +21,28 @@ pub view NumberField(label: Str, number: Int, least: Int, most: Int, on.enter: I
   />
 }
 
+// The same, but it may be emptied.
+pub view OptionalField(label: Str, number: Int?, least: Int, most: Int, on.enter: Int?) {
+  fn enter(typed: Str) {
+    if typed.is_blank() {
+      on.enter(none)
+    } else if typed.trim().to_int() is some(entered) and least <= entered <= most {
+      on.enter(entered)
+    } else {
+      toasts.show("{label} has to be empty, or a whole number from {least} to {most}.", kind: :warning)
+    }
+  }
+
+  <input
+    class="number-field"
+    aria-label={label}
+    inputmode="numeric"
+    placeholder="any"
+    value={if number is some(it) { "{it}" } else { "" }}
+    on.change={enter(value)}
+  />
+}
+
 pub view TenthsField(label: Str, measure: Mm, least: Mm, most: Mm, on.enter: Mm) {
   fn enter(typed: Str) {
     // In many languages, a phone's keypad has a comma and no point.

@@ -2,11 +2,13 @@
 import icons { Icon }
 import unicode
 import extra/data_table { column }
-import ./board { widest_board }
+import ./board { thickest, thinnest, widest_board }
 import ./geometry { longest_board }
-import ./job { Part, Seen, Shop, most_of_one_part, most_parts, smallest_part }
+import ./job {
+  Allowances, Part, Seen, Shop, most_of_one_part, most_on_a_face, most_parts, smallest_part,
+}
 import ./marks { hue_of }
-import ./number_field { NumberField, TenthsField }
+import ./number_field { NumberField, OptionalField, TenthsField }
 import ./sawing { narrowest_kerf, widest_kerf }
 import ./workshop
 
@@ -15,6 +17,7 @@ const columns = [
   column("name", "Part", sortable: false),
   column("length", "Length", sortable: false),
   column("width", "Width", sortable: false),
+  column("thickness", "Thickness", sortable: false),
   column("quantity", "Quantity", sortable: false),
   column("seen", "Faces seen", sortable: false),
   data_table.actions_column("Remove", width: 48),
@@ -29,7 +32,7 @@ pub view PartsList() {
     <header>
       <hgroup>
         <h2>"Parts you need"</h2>
-        <p>"Sizes are in millimetres, and the length goes with the grain."</p>
+        <p>"Finished sizes are in millimetres, and the length goes with the grain."</p>
       </hgroup>
       <button disabled={workshop.job.parts.size == most_parts} on.click={add_part()}>
         <Icon name={icons.plus}/>"Add a part"
@@ -43,6 +46,7 @@ pub view PartsList() {
     >
       view cell(part, field) { <PartCell part={part} field={field}/> }
     </data_table.Table>
+    <AllowanceSettings allowances={workshop.job.shop.allowances}/>
     <ShopSettings shop={workshop.job.shop}/>
   </section>
 }
@@ -83,6 +87,13 @@ view PartCell(part: Part, field: Str) {
       most={widest_board}
       on.enter={workshop.change_part(part.id, it => it.width = value)}
     />
+    "thickness" => <OptionalField
+      label="Thickness of {part.name}"
+      number={part.thickness}
+      least={thinnest}
+      most={thickest}
+      on.enter={workshop.change_part(part.id, it => it.thickness = value)}
+    />
     "quantity" => <NumberField
       label="Quantity of {part.name}"
       number={part.quantity}
@@ -105,6 +116,22 @@ view PartCell(part: Part, field: Str) {
       <Icon name={icons.x}/>
     </button>
   }
+}
+
+view AllowanceSettings(allowances: Allowances) {
+  <div class="shop allowances" role="group" aria-label="Allowances">
+    <span>"Allow, in mm,"</span>
+    <span>
+      <NumberField
+        label="Allowance on each face"
+        number={allowances.face}
+        least={0}
+        most={most_on_a_face}
+        on.enter={workshop.change_shop(it => it.allowances.face = value)}
+      />
+      "on each face"
+    </span>
+  </div>
 }
 
 view ShopSettings(shop: Shop) {

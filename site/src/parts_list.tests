@@ -106,3 +106,45 @@ test "the kerf can be typed with a decimal comma" {
   enter(tab, "Saw kerf", "3,2")
   expect tab.value("Saw kerf") == "3.2" and saved_job(tab).shop.kerf == 3.2
 }
+
+test "a part is cut just while some board is thick enough, and large enough, to plane to it" {
+  set_time_limit(120s)
+  rail = Part { id: 1, name: "Rail", length: 400, width: 100, seen: :both_faces }
+  tab = open_job(Job { boards: [Board { id: 1, length: 1000, width: 100 }], parts: [rail] })
+  enter(tab, "Allowance on each face", "2")
+  for (thickness, outcome) in [
+    ("21", "Every part fits"), ("22", "1 part left out"), ("", "Every part fits"),
+  ] {
+    enter(tab, "Thickness of Rail", thickness)
+    expect tab.value("Thickness of Rail") == thickness and tab.texts(css(".outcome")) == [outcome]
+  }
+
+  enter(tab, "Thickness of Rail", "22")
+  expect tab.texts(css(".shortages li")) == ["Rail: 1 of 1 left out. No board is thick enough."]
+  tab.click("Add a board")
+  enter(tab, "Board length", "300")
+  enter(tab, "Board thickness", "32")
+  expect tab.texts(css(".shortages li"))
+    == ["Rail: 1 of 1 left out. No board that's thick enough is both long enough and wide enough."]
+
+  enter(tab, "Board length", "400")
+  for way in ["rip", "crosscut"] {
+    tab.click(css(".way.{way}"))
+    expect tab.count(css("[data-face=top] .part")) == 1 and tab.is_visible("Every part fits")
+  }
+}
+
+test "any other thickness or allowance is refused, with the reason" {
+  set_time_limit(120s)
+  tab = open_job(small_job())
+  (field, wrong, wanted) = each(
+    ("Thickness of Rail", "2 151 18.5 thin", "empty, or a whole number from 3 to 150"),
+    ("Allowance on each face", "11 -1 1.5", "a whole number from 0 to 10"),
+  )
+  before = tab.value(field)
+  for typed in wrong.words() {
+    enter(tab, field, typed)
+    expect tab.is_visible("{field} has to be {wanted}.")
+    expect tab.value(field) == before and saved_job(tab) == small_job()
+  }
+}
