@@ -1,6 +1,6 @@
 // One trial of a job. Parts are taken one at a time, each from the place where it does least harm.
-import ./board { Face }
-import ./geometry { Direction, Mm, Rect, SquareMm, area_of }
+import ./board { Face, usual_thickness }
+import ./geometry { CubicMm, Direction, Mm, Rect, SquareMm, area_of }
 import ./job { Part, Shop }
 import ./layout { Placement }
 import ./sawing { Cut, Kerf }
@@ -145,13 +145,16 @@ fn cuts_to_free(piece: Rect, place: Rect, first: Direction, kerf: Kerf) -> List<
 // One large piece is worth more than two small ones of the same area.
 fn worth(area: SquareMm) -> F64 { F64(area) * F64(area).sqrt().sqrt() }
 
+// What a board's wood is worth, beside the same area of a board of the usual thickness.
+fn heft(survey: Survey) -> F64 { F64(survey.thickness) / F64(usual_thickness) }
+
 // How much less a piece is worth once a place has been cut from it.
 fn harm_of(survey: Survey, piece: Rect, place: Rect, first: Direction) -> F64 {
   band = piece.band(first, place.divided_by(first))
   left = worth_beside(piece, place, first) + worth_beside(band, place, first.other())
 
   // A part that can hide a blemish should, which leaves the clear wood for those that can't.
-  (worth(piece.area()) - left) * if survey.clear.covers(place) { 1.0 } else { 0.8 }
+  (worth(piece.area()) - left) * heft(survey) * if survey.clear.covers(place) { 1.0 } else { 0.8 }
 }
 
 // The worth of the wood on either side of a place's band, if the kerf is overlooked.
@@ -189,20 +192,23 @@ fn Bench.unopened(self) -> List<Size> {
   boards
 }
 
-pub fn Bench.kept_whole(self, surveys: [Survey]) -> SquareMm {
-  @unopened().sum(board => surveys[board].split_free)
+pub fn Bench.kept_whole(self, surveys: [Survey]) -> CubicMm {
+  @unopened().sum(board => surveys[board].split_free_volume())
 }
 
 // What the leftovers would be worth, less the trouble of the cuts. Wood that's clear on both faces
 // counts twice.
 pub fn Bench.worth_left(self, surveys: [Survey]) -> F64 {
   trouble = F64(@proposals.sum(proposal => proposal.cuts.size)) * worth(area_for_a_cut)
-  on_the_rack =
-    @unopened().sum(board => worth(surveys[board].split_free) + worth(surveys[board].largest_clear))
+  on_the_rack = @unopened().sum(board => {
+    survey = surveys[board]
+    (worth(survey.split_free) + worth(survey.largest_clear)) * heft(survey)
+  })
+
   on_the_rack - trouble + @offcuts.sum(offcut => {
     sound = @salvage_from(surveys, offcut) else return 0.0
     clear = @largest_leftover(surveys[offcut.board].clear, sound)
-    worth(sound.area()) + worth(clear?.area() else 0)
+    (worth(sound.area()) + worth(clear?.area() else 0)) * heft(surveys[offcut.board])
   })
 }
 

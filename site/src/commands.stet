@@ -66,7 +66,7 @@ pub view Help() {
           "List your parts at their sawn sizes, with your allowance for planing. A part with one seen face may be turned over to hide a blemish."
         </li>
         <li>
-          "Choose a plan. The better one puts more wood into parts, or else keeps more split-free wood in unopened boards, or else leaves more over, or else takes fewer cuts."
+          "Choose a plan. The better one puts more wood into parts, or else keeps more split-free wood in unopened boards, or else leaves more over, or else takes fewer cuts. Unopened boards and leftovers count by volume."
         </li>
       </ol>
       <div>

@@ -7,10 +7,13 @@ pub const longest_board = 6000
 // These are exact, and don't mix with the whole millimetres that boards and parts are given in.
 pub type Mm = Decimal(1)
 pub type SquareMm = Decimal(2)
+pub type CubicMm = Decimal(2)
 
 pub type Position = Mm where 0 <= it <= Mm(longest_board)
 
 pub fn area_of(length: Mm, width: Mm) -> SquareMm { SquareMm.units(length.units * width.units) }
+
+pub fn volume_of(area: SquareMm, thickness: Int) -> CubicMm { CubicMm.units(area.units * thickness) }
 
 // A rip runs lengthwise, with the grain. A crosscut runs crosswise.
 pub table Direction | label: Str | first_label: Str {

@@ -1,7 +1,7 @@
 // A plan for a whole job. It's made from the search's proposals, and refuses any that break a rule.
 import ./bench { Proposal }
 import ./board { Board }
-import ./geometry { Direction, Rect, SquareMm }
+import ./geometry { CubicMm, Direction, Rect, SquareMm, volume_of }
 import ./job { Job, Part, Shop }
 import ./layout { Layout, Piece, Tally }
 import ./sawing { Cut, Sawing }
@@ -149,26 +149,32 @@ pub fn Plan.tally(self) -> Tally {
 }
 
 // The split-free wood in the boards that aren't opened.
-fn Plan.kept_whole(self) -> SquareMm {
+fn Plan.kept_whole(self) -> CubicMm {
   claim result.units == @layouts.sum(it => if it.is_opened() {
     0
   } else {
-    it.board.split_free_cells(it.board.rect())
+    it.board.split_free_cells(it.board.rect()) * it.board.thickness
   })
 
-  @layouts.sum(layout => layout.kept_whole)
+  @layouts.sum(layout => volume_of(layout.kept_whole, layout.board.thickness))
+}
+
+fn Plan.left_over(self) -> CubicMm {
+  claim result.units == @layouts.sum(it => it.cells_left_over() * it.board.thickness)
+
+  @layouts.sum(layout => volume_of(layout.tally().leftovers, layout.board.thickness))
 }
 
 // The better plan puts more wood into parts, or else keeps more split-free wood in unopened boards,
-// or else leaves more over, or else has fewer cuts.
+// or else leaves more over, or else has fewer cuts. Parts count by area, and the rest by volume.
 pub fn Plan.is_better_than(self, other: Plan) -> Bool {
   claim result
     == if @tally().parts != other.tally().parts {
       @tally().parts > other.tally().parts
     } else if @kept_whole() != other.kept_whole() {
       @kept_whole() > other.kept_whole()
-    } else if @tally().leftovers != other.tally().leftovers {
-      @tally().leftovers > other.tally().leftovers
+    } else if @left_over() != other.left_over() {
+      @left_over() > other.left_over()
     } else {
       @layouts.sum(it => it.sawing.cuts.size) < other.layouts.sum(it => it.sawing.cuts.size)
     }
@@ -176,7 +182,6 @@ pub fn Plan.is_better_than(self, other: Plan) -> Bool {
   @merit() > other.merit()
 }
 
-fn Plan.merit(self) -> (SquareMm, SquareMm, SquareMm, Int) {
-  tally = @tally()
-  (tally.parts, @kept_whole(), tally.leftovers, -@cut_count())
+fn Plan.merit(self) -> (SquareMm, CubicMm, CubicMm, Int) {
+  (@tally().parts, @kept_whole(), @left_over(), -@cut_count())
 }

@@ -27,6 +27,17 @@ fn two_rails() -> Proposal {
   }
 }
 
+// One rail from a board's far left corner.
+fn one_rail(board: Board, first: Direction = :rip) -> Proposal {
+  cuts = if first is :rip {
+    [cut_at(board.rect(), :rip, 40), cut_at(Rect.at(0, 0, Mm(board.length), 40), :crosscut, 400)]
+  } else {
+    [cut_at(board.rect(), :crosscut, 400), cut_at(Rect.at(0, 0, 400, 100), :rip, 40)]
+  }
+
+  Proposal { cuts, placements: two_rails().placements[..1] }
+}
+
 test "all the rips come before the crosscuts" {
   plan = Plan(Job { boards: [plank], parts: [rail] }, :rip, [two_rails()])
   expect plan.layouts[0].sawing.cuts.map(cut => (cut.direction, cut.piece.across.from))
@@ -76,6 +87,28 @@ test "more wood in unopened boards beats more leftovers" {
   expect (sparing.boards_opened(), opening.boards_opened()) == (1, 2)
   expect sparing.tally().leftovers < opening.tally().leftovers
   expect sparing.is_better_than(opening) and not opening.is_better_than(sparing)
+}
+
+test "an unopened board counts by its volume" {
+  (thickness, is_worth_keeping) = each((50, true), (40, false))
+  short = Board { id: 3, length: 600, width: 100, thickness }
+  job = Job { boards: [plank, short], parts: [rail] }
+  long_kept = Plan(job, :rip, [Proposal {}, one_rail(short)])
+  short_kept = Plan(job, :rip, [one_rail(plank), Proposal {}])
+  expect short_kept.is_better_than(long_kept) == is_worth_keeping
+  expect long_kept.is_better_than(short_kept) != is_worth_keeping
+}
+
+// Crosscutting first saves 1,791 mm² of the plank, or 1,191 of the shorter board.
+test "leftovers count by their volume" {
+  (thickness, is_thicker_better) = each((25, false), (50, true))
+  short = Board { id: 3, length: 800, width: 100, thickness }
+  job = Job { boards: [plank, short], parts: [rail] }
+  thick_saved = Plan(job, :rip, [one_rail(plank), one_rail(short, :crosscut)])
+  thin_saved = Plan(job, :rip, [one_rail(plank, :crosscut), one_rail(short)])
+  expect thin_saved.tally().leftovers - thick_saved.tally().leftovers == 600
+  expect thick_saved.is_better_than(thin_saved) == is_thicker_better
+  expect thin_saved.is_better_than(thick_saved) != is_thicker_better
 }
 
 test "of two plans that keep the same wood, the one with fewer cuts is better" {

@@ -3,7 +3,7 @@
 // half cut.
 import random
 import ./bench { Bench, whims }
-import ./geometry { Direction, SquareMm }
+import ./geometry { CubicMm, Direction, SquareMm }
 import ./job { Job }
 import ./plan { Scheme }
 import ./sparing { Sparing, sparings_of }
@@ -29,7 +29,7 @@ data Want { part: Size, whim: Int = 0 }
 // `order` of the parts that found no room.
 data Trial { spared: List<Size>, order: List<Want>, bench: Bench, missed: List<Size>, score: Score }
 
-data Score { placed: SquareMm, kept_whole: SquareMm, worth_left: F64 }
+data Score { placed: SquareMm, kept_whole: CubicMm, worth_left: F64 }
 
 fn Score.beats(self, other: Score) -> Bool {
   if @placed != other.placed { return @placed > other.placed }
@@ -71,7 +71,7 @@ fn Search.best_bench(self, sparings: [Sparing]) -> Bench {
 // There can be thousands of sparings, so each attempt aims halfway between the least wood that's
 // worth sparing and the last amount that was too much.
 fn Search.spare_boards(self, sparings: [Sparing], take start: Trial) -> Trial {
-  var best = start, untried = copy sparings, too_much: SquareMm? = none, work = 0
+  var best = start, untried = copy sparings, too_much: CubicMm? = none, work = 0
   for attempt in 0..most_attempts {
     if attempt >= fewest_attempts and work > @effort { break }
     rival = best.score

@@ -2,7 +2,7 @@ import json
 import ./helpers {
   JobSketch, can_be_planed_to, fits_anywhere, is_good_wood, job_of, plans_for, with_flaw,
 }
-import ./board { Board, Face, Flaw }
+import ./board { Board, Face, Flaw, Thickness }
 import ./example
 import ./geometry { Mm, Rect, Span, area_of }
 import ./job { Allowances, Part, Seen, Shop }
@@ -119,22 +119,24 @@ test "a part comes from a split board's good end, and the clean board stays whol
 
 // Boards and parts of one width, so that the best plan can be found by trying every way to share
 // the parts out. A board is split from its good length onward, and the sizes are in squares.
-data Stick { good: GoodSquares, split: u8 }
+data Stick { good: GoodSquares, split: u8, thickness: Thickness }
 type GoodSquares = Int where 10 <= it <= 60
 
-// Returns the most length in parts, and then the most good length in boards that give none.
-fn best_sharing(good_lengths: [Int], lengths: [Int], kerf: Mm) -> (Int, Int) {
+// Returns the most length in parts, and then the most good wood in boards that give none.
+fn best_sharing(sticks: [Stick], parts: [Part], kerf: Mm) -> (Int, Int) {
   var best = (0, 0)
-  choices = good_lengths.size + 1
-  for sharing in 0..choices.pow(lengths.size) {
+  choices = sticks.size + 1
+  for sharing in 0..choices.pow(parts.size) {
     // The last share has the parts that are left out.
-    var shares = List.filled(choices, List<Int>())
-    for i, length in lengths { shares[sharing / choices.pow(i) % choices].push(length) }
+    var shares = List.filled(choices, List<Part>())
+    for i, part in parts { shares[sharing / choices.pow(i) % choices].push(part) }
     var in_parts = 0, kept = 0, do_all_fit = true
-    for i, good in good_lengths {
-      in_parts += shares[i].sum()
-      if shares[i].is_empty() { kept += good }
-      if Mm(shares[i].sum()) + kerf * (shares[i].size - 1) > Mm(good) { do_all_fit = false }
+    for i, stick in sticks {
+      (good, length) = (stick.good * 10, shares[i].sum(it => it.length))
+      in_parts += length
+      if shares[i].is_empty() { kept += good * stick.thickness }
+      if Mm(length) + kerf * (shares[i].size - 1) > Mm(good) { do_all_fit = false }
+      if shares[i].any(it => (it.thickness else 0) > stick.thickness) { do_all_fit = false }
     }
 
     if do_all_fit and (in_parts, kept) > best { best = (in_parts, kept) }
@@ -144,24 +146,52 @@ fn best_sharing(good_lengths: [Int], lengths: [Int], kerf: Mm) -> (Int, Int) {
 }
 
 test "a small job keeps as much good wood unopened as any way of cutting it could" (
-  sticks: [Stick; 4],
-  picks: [u8; 4],
+  drawn: [Stick; 4],
+  is_one_thickness: Bool,
+  picks: [(u8, Thickness?); 4],
   count: u8,
   kerf: Kerf,
 ) {
+  sticks = drawn.map(it => if is_one_thickness { Stick { ..it, thickness: 150 } } else { it })
   boards = List.filled_by(sticks.size, id => {
     (good, split) = (sticks[id].good * 10, Int(sticks[id].split) % 4 * 200)
-    plank = Board { id, length: good + split, width: 20 }
+    plank = Board { id, length: good + split, width: 20, thickness: sticks[id].thickness }
     with_flaw(plank, Face.all[id % 2], :split, good, 0, length: split, width: 20)
   })
 
-  lengths = picks[..=Int(count) % 4].map(pick => 40 + Int(pick))
-  parts = List.filled_by(lengths.size, id => part(id, lengths[id], 20))
-  (in_parts, kept) = best_sharing(sticks.map(stick => stick.good * 10), lengths, kerf)
+  parts = List.filled_by(Int(count) % 4 + 1, id => Part {
+    ..part(id, 40 + Int(picks[id].0), 20),
+    thickness: picks[id].1,
+  })
+
+  (in_parts, kept) = best_sharing(sticks, parts, kerf)
   for plan in plans_for(Job { boards, parts, shop: Shop { kerf } }) {
     unopened = plan.layouts.filter(it => it.tally().parts == 0)
     expect plan.tally().parts == SquareMm(in_parts * 20)
-    expect unopened.sum(it => sticks[it.board.id].good * 10) == kept
+    expect unopened.sum(it => sticks[it.board.id].good * 10 * it.board.thickness) == kept
+  }
+}
+
+test "a short board stays whole if it's thick enough to hold more wood than a long one" {
+  (thickness, board) = each((50, 1), (40, 2))
+  boards = [
+    Board { id: 1, length: 1000, width: 100 },
+    Board { id: 2, length: 600, width: 100, thickness },
+  ]
+  parts = [Part { ..part(1, 400, 100), thickness: 18 }]
+  expect plans_for(Job { boards, parts }).map(opened) == [[board], [board]]
+}
+
+test "the longer leftover comes from the thicker board" {
+  var boards = planks([1000, 1000])
+  boards[each(0, 1)].thickness = 50
+  for plan in plans_for(Job { boards, parts: [part(1, 600, 100), part(2, 700, 100)] }) {
+    rack = plan.layouts.flat_map(
+      layout => layout.pieces
+        .filter(it => it.use is :leftover(_))
+        .map(it => (it.rect.length(), layout.board.thickness))
+    )
+    expect rack.sorted() == [(297, 25), (397, 50)]
   }
 }
 

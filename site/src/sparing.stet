@@ -1,12 +1,12 @@
 // The sets of boards that a job might do without, which the search tries to leave unopened.
 import ./board { Board }
-import ./geometry { SquareMm }
+import ./geometry { CubicMm, SquareMm }
 import ./job { Job }
 import ./survey { Survey }
 
 // `boards` are positions in the job's list, and `wood` is their split-free wood. The other boards
 // can't give more than `most_in_parts`.
-pub data Sparing { boards: List<Size>, wood: SquareMm, most_in_parts: SquareMm }
+pub data Sparing { boards: List<Size>, wood: CubicMm, most_in_parts: SquareMm }
 
 // Returns every way to spare a board or more, from the least wood to the most. Of boards that are
 // just alike, the last are the ones that are spared.
@@ -24,15 +24,16 @@ pub fn sparings_of(job: Job, surveys: [Survey]) -> List<Sparing> {
   }
 
   homes = job.parts.map(part => positions.filter(index => surveys[index].could_give(part)))
-  all_wood = surveys.sum(survey => survey.split_free)
+  all_area = surveys.sum(survey => survey.split_free)
   sparings = sets[1..].map(boards => {
-    wood = boards.sum(index => surveys[index].split_free)
+    wood = boards.sum(index => surveys[index].split_free_volume())
+    area = boards.sum(index => surveys[index].split_free)
     var wanted = SquareMm(0)
     for i, part in job.parts {
       if homes[i].any(index => not boards.has(index)) { wanted += part.area() * part.quantity }
     }
 
-    Sparing { boards, wood, most_in_parts: min(wanted, all_wood - wood) }
+    Sparing { boards, wood, most_in_parts: min(wanted, all_area - area) }
   })
 
   sparings.sorted_by(it => it.wood)

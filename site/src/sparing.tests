@@ -1,7 +1,7 @@
 import ./helpers { with_flaw }
 import ./job { Part }
 
-fn sparings(job: Job) -> List<(List<Size>, SquareMm, SquareMm)> {
+fn sparings(job: Job) -> List<(List<Size>, CubicMm, SquareMm)> {
   sparings_of(job, job.boards.map(board => Survey.of(board, job.shop.allowances)))
     .map(it => (it.boards.sorted(), it.wood, it.most_in_parts))
 }
@@ -21,11 +21,18 @@ test "the other boards can't give more than their wood, or a part that fits none
     Part { id: 2, name: "Cleat", length: 100, width: 50, quantity: 3 },
   ]
 
-  expect sparings(Job { boards: [split, Board { id: 2, length: 500, width: 60 }], parts })
-    == [([0], 20_000, 30_000), ([1], 30_000, 15_000), ([0, 1], 50_000, 0)]
+  expect sparings(Job {
+    boards: [split, Board { id: 2, length: 500, width: 60, thickness: 10 }],
+    parts,
+  }) == [([1], 300_000, 15_000), ([0], 500_000, 30_000), ([0, 1], 800_000, 0)]
 }
 
 test "boards that are just alike aren't tried in each other's places" {
   boards = [1, 2, 3].map(id => Board { id, length: 1000, width: 100 })
   expect sparings(Job { boards }).map(it => it.0) == [[2], [1, 2], [0, 1, 2]]
+}
+
+test "boards that differ only in thickness aren't alike" {
+  boards = [50, 25].map(thickness => Board { id: thickness, length: 1000, width: 100, thickness })
+  expect sparings(Job { boards }).map(it => it.0) == [[1], [0], [0, 1]]
 }

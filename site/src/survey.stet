@@ -1,7 +1,7 @@
 // An index of a board's good wood, which lets the search find places without looking at squares.
 // Nothing here is trusted, since a Layout checks each place against the board itself.
 import ./board { Board, Face, Flaw, Square, Thickness, square_size }
-import ./geometry { Mm, Rect, Span, SquareMm, area_of }
+import ./geometry { CubicMm, Mm, Rect, Span, SquareMm, area_of, volume_of }
 import ./job { Allowances, Part, Seen }
 
 const square_side = Mm(square_size)
@@ -152,6 +152,8 @@ pub fn Survey.of(board: Board, allowances: Allowances) -> Survey {
     clear_underneath: Clearance.of(board, [:underside]),
   }
 }
+
+pub fn Survey.split_free_volume(self) -> CubicMm { volume_of(@split_free, @thickness) }
 
 // The wood that a part may come from, if this face of the board is to go outward.
 pub fn Survey.wood_for(self, seen: Seen, show_face: Face) -> read Clearance {
