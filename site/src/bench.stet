@@ -66,10 +66,11 @@ pub fn Bench.place(edit self, surveys: [Survey], part: Part, whim: Int) -> Bool 
 // Returns the best place, and the position of its offcut.
 fn Bench.choose(edit self, surveys: [Survey], part: Part, whim: Int) -> (Size, Choice)? {
   var best: (Size, Choice)? = none
+  (length, width) = @shop.allowances.blank_of(part)
   @work += @offcuts.size
   for index in 0..@offcuts.size {
     rect = @offcuts[index].rect
-    if rect.length() < Mm(part.length) or rect.width() < Mm(part.width) { continue }
+    if rect.length() < length or rect.width() < width { continue }
     if not surveys[@offcuts[index].board].is_thick_enough(part) { continue }
 
     // Copies of a part come in runs, and each changes only one offcut, so most offers still stand.
@@ -93,8 +94,7 @@ fn Bench.offer_of(self, surveys: [Survey], offcut: Offcut, part: Part, whim: Int
   survey = surveys[offcut.board]
   for show_face in Face.all {
     if show_face is :underside and part.seen is not :one_face { continue }
-    for place in survey.wood_for(part.seen, show_face)
-        .places(offcut.rect, Mm(part.length), Mm(part.width)) {
+    for place in survey.places(offcut.rect, part, show_face) {
       for first in Direction.all {
         if first != @first and @is_in_first_stage(survey, offcut.rect) { continue }
         work += 10

@@ -46,14 +46,24 @@ pub fn board_of(sketch: Sketch, id: Int = 1) -> Board {
 }
 
 // A small job for generated tests.
-pub data JobSketch { boards: (Sketch, Sketch), needs: (Need, Need, Need), kerf: Kerf, allowances: Allowances }
+pub data JobSketch { boards: (Sketch, Sketch), needs: (Need, Need, Need), kerf: Kerf, trimming: Trimming }
+pub type Trimming = nothing | slight(Allowances) | full(Allowances)
 pub data Need { length: u8, width: u8, thickness: Thickness?, quantity: u8, seen: Seen }
 
 pub fn job_of(sketch: JobSketch) -> Job {
   Job {
     boards: [board_of(sketch.boards.0, 1), board_of(sketch.boards.1, 2)],
     parts: [part_for(sketch.needs.0, 1), part_for(sketch.needs.1, 2), part_for(sketch.needs.2, 3)],
-    shop: Shop { kerf: sketch.kerf, shortest_leftover: 30, narrowest_leftover: 12, allowances: sketch.allowances },
+    shop: Shop { kerf: sketch.kerf, shortest_leftover: 30, narrowest_leftover: 12, allowances: allowances_of(sketch.trimming) },
+  }
+}
+
+// The largest allowances leave little room on such small boards, so most are scaled down.
+pub fn allowances_of(trimming: Trimming) -> Allowances {
+  match trimming {
+    :nothing => Allowances {}
+    :slight(it) => Allowances { ..it, end: it.end % 13, edge: it.edge % 4 }
+    :full(it) => it
   }
 }
 
@@ -90,6 +100,16 @@ pub fn can_be_planed_to(board: Board, part: Part, allowances: Allowances) -> Boo
   board.thickness - allowances.face - allowances.face >= (part.thickness else return true)
 }
 
+// Whether this wood, once it's been trimmed and planed by the allowances, is the part.
+pub fn finishes_as(board: Board, blank: Rect, part: Part, show_face: Face, allowances: Allowances) -> Bool {
+  (end, edge) = (Mm(allowances.end), Mm(allowances.edge))
+  (length, width) = (blank.length() - end - end, blank.width() - edge - edge)
+  (length, width) == (Mm(part.length), Mm(part.width))
+    and can_be_planed_to(board, part, allowances)
+    and is_good_wood(board, blank, :neither, show_face)
+    and is_good_wood(board, Rect.at(blank.along.from + end, blank.across.from + edge, length, width), part.seen, show_face)
+}
+
 // Counts the wood that has no split, a square millimetre at a time.
 pub fn count_split_free(board: Board) -> SquareMm {
   var count = 0
@@ -114,14 +134,12 @@ fn starts_in(side: Span, size: Int) -> List<Mm> {
   starts
 }
 
-// Tries a part at every millimetre of a piece.
+// Tries a part's blank at every millimetre of a piece.
 pub fn fits_anywhere(board: Board, piece: Rect, part: Part, show_face: Face, allowances: Allowances) -> Bool {
-  if not can_be_planed_to(board, part, allowances) { return false }
-  for x in starts_in(piece.along, part.length) {
-    for y in starts_in(piece.across, part.width) {
-      if is_good_wood(board, Rect.at(x, y, Mm(part.length), Mm(part.width)), part.seen, show_face) {
-        return true
-      }
+  (length, width) = (part.length + allowances.end * 2, part.width + allowances.edge * 2)
+  for x in starts_in(piece.along, length) {
+    for y in starts_in(piece.across, width) {
+      if finishes_as(board, Rect.at(x, y, Mm(length), Mm(width)), part, show_face, allowances) { return true }
     }
   }
 

@@ -2,13 +2,15 @@
 import fields
 import json { Json }
 import ./board { Board, BoardLength, BoardWidth, Face, Thickness, widest_board }
-import ./geometry { Mm, Rect, SquareMm, longest_board }
+import ./geometry { Mm, Rect, Span, SquareMm, longest_board }
 import ./sawing { Kerf }
 
 pub const most_boards = 12
 pub const most_parts = 40
 pub const most_of_one_part = 99
 pub const smallest_part = 10
+pub const most_at_an_end = 50
+pub const most_on_an_edge = 10
 pub const most_on_a_face = 10
 
 pub type PartLength = Int where smallest_part <= it <= longest_board
@@ -45,12 +47,34 @@ pub Part is fields.Fields
 
 pub fn Part.area(self) -> SquareMm { SquareMm(@length * @width) }
 
+pub type EndAllowance = Int where 0 <= it <= most_at_an_end
+pub type EdgeAllowance = Int where 0 <= it <= most_on_an_edge
 pub type FaceAllowance = Int where 0 <= it <= most_on_a_face
 
 // The spare wood, in millimetres, that a part is sawn with.
-pub data Allowances { face: FaceAllowance = 0 }
+pub data Allowances { end: EndAllowance = 0, edge: EdgeAllowance = 0, face: FaceAllowance = 0 }
 
 pub Allowances is Json
+
+// Whether a blank is any longer or wider than its part.
+pub fn Allowances.has_trim(self) -> Bool { @end > 0 or @edge > 0 }
+
+// The length and the width that a part is sawn at.
+pub fn Allowances.blank_of(self, part: Part) -> (Mm, Mm) {
+  (Mm(part.length + 2 * @end), Mm(part.width + 2 * @edge))
+}
+
+// Where the finished part lies in a blank.
+pub fn Allowances.trimmed(self, blank: Rect) -> Rect {
+  require blank.length() > Mm(2 * @end) and blank.width() > Mm(2 * @edge)
+  claim result.along.from - blank.along.from == Mm(@end) and blank.along.to - result.along.to == Mm(@end)
+  claim result.across.from - blank.across.from == Mm(@edge) and blank.across.to - result.across.to == Mm(@edge)
+
+  Rect {
+    along: Span { from: blank.along.from + Mm(@end), to: blank.along.to - Mm(@end) },
+    across: Span { from: blank.across.from + Mm(@edge), to: blank.across.to - Mm(@edge) },
+  }
+}
 
 // The thinnest board that a part may come from, or none if any will do.
 pub fn Allowances.least_thickness(self, part: Part) -> Int? { (try part.thickness) + 2 * @face }

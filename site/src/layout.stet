@@ -14,53 +14,60 @@ pub table Grade  | label: Str {
 
 pub type Use = part(part: Part, show_face: Face) | leftover(Grade) | waste
 
+// A part's piece is its blank.
 pub data Piece { rect: Rect, use: Use }
 
-// A proposal to take a part from this place on a board.
+// A proposal to take a part's blank from this place on a board.
 pub data Placement { rect: Rect, part: Part, show_face: Face }
 
 pub data UnfitPlacement { placement: Placement }
 
 pub data CutsWithoutParts {}
 
-// The brief's rules for a part, cell by cell.
+// The rules for a part's blank, cell by cell. The finished part is what's left once the allowance
+// has been trimmed off each end and each edge.
 spec fn keeps_the_rules(
   board: Board,
   spare: Allowances,
-  rect: Rect,
+  blank: Rect,
   part: Part,
   show_face: Face,
 ) -> Bool {
-  rect.along.to - rect.along.from == Mm(part.length)
-    and rect.across.to - rect.across.from == Mm(part.width)
-    and (if part.thickness is some(finished) {
-      board.thickness - spare.face - spare.face >= finished
-    } else {
-      true
-    })
-    and every x in rect.along.from.units..rect.along.to.units {
-      every y in rect.across.from.units..rect.across.to.units {
-        board.flaw_at(:top, x, y) != some(:split)
-          and board.flaw_at(:underside, x, y) != some(:split)
-          and match part.seen {
-            :both_faces =>
-              board.flaw_at(:top, x, y) is none and board.flaw_at(:underside, x, y) is none
-            :one_face => board.flaw_at(show_face, x, y) is none
-            :neither => true
-          }
+  (left, right) = (blank.along.from + Mm(spare.end), blank.along.to - Mm(spare.end))
+  (far, near) = (blank.across.from + Mm(spare.edge), blank.across.to - Mm(spare.edge))
+  planed = board.thickness - spare.face - spare.face
+  has_no_split = every x in blank.along.from.units..blank.along.to.units {
+    every y in blank.across.from.units..blank.across.to.units {
+      board.flaw_at(:top, x, y) != some(:split) and board.flaw_at(:underside, x, y) != some(:split)
+    }
+  }
+
+  shows_no_blemish = every x in left.units..right.units {
+    every y in far.units..near.units {
+      match part.seen {
+        :both_faces => board.flaw_at(:top, x, y) is none and board.flaw_at(:underside, x, y) is none
+        :one_face => board.flaw_at(show_face, x, y) is none
+        :neither => true
       }
     }
+  }
+
+  right - left == Mm(part.length)
+    and near - far == Mm(part.width)
+    and (if part.thickness is some(thickness) { planed >= thickness } else { true })
+    and has_no_split
+    and shows_no_blemish
 }
 
 fn Placement.suits(self, board: Board, allowances: Allowances) -> Bool {
   claim result == keeps_the_rules(board, allowances, @rect, @part, @show_face)
 
-  @rect.length() == Mm(@part.length)
-    and @rect.width() == Mm(@part.width)
-    and allowances.is_thick_enough(board.thickness, @part)
+  if (@rect.length(), @rect.width()) != allowances.blank_of(@part) { return false }
+  finished = allowances.trimmed(@rect)
+  allowances.is_thick_enough(board.thickness, @part)
     and board.is_sound(@rect)
-    and (not @part.seen.shows(@show_face, :top) or board.is_clear(:top, @rect))
-    and (not @part.seen.shows(@show_face, :underside) or board.is_clear(:underside, @rect))
+    and (not @part.seen.shows(@show_face, :top) or board.is_clear(:top, finished))
+    and (not @part.seen.shows(@show_face, :underside) or board.is_clear(:underside, finished))
 }
 
 fn grade_of(board: Board, rect: Rect) -> Grade {
@@ -245,9 +252,13 @@ pub fn Layout.tally(self) -> Tally {
   }
 
   Tally {
-    parts: @pieces.sum(piece => if piece.use is :part(_, _) { piece.rect.area() } else { 0 }),
+    parts: @pieces.sum(piece => if piece.use is :part(part, _) { part.area() } else { 0 }),
     leftovers: @pieces.sum(piece => if piece.use is :leftover(_) { piece.rect.area() } else { 0 }),
     sawdust: @sawing.cuts.sum(cut => cut.sawdust().area()),
-    waste: @pieces.sum(piece => if piece.use is :waste { piece.rect.area() } else { 0 }),
+    waste: @pieces.sum(piece => match piece.use {
+      :part(part, _) => piece.rect.area() - part.area()
+      :leftover(_) => 0
+      :waste => piece.rect.area()
+    }),
   }
 }

@@ -38,6 +38,32 @@ test "a board has to be as thick as the part and the allowance on both its faces
   expect lay_out(Board { ..plank, thickness: 24 }, :neither, :top, shop) fails UnfitPlacement { .. }
 }
 
+// The finished part runs from 10 to 390 along the board, and from 10 to 50 across it.
+fn lay_out_blank(board: Board, length: Int = 380, width: Int = 40) -> Layout {
+  part = Part { id: 2, name: "Rail", length, width, seen: :both_faces }
+  shop = Shop { allowances: Allowances { end: 10, edge: 10 } }
+  Layout(board, shop, lay_out(plank, :neither, :top).sawing, [
+    Placement { rect: place, part, show_face: :top },
+  ])
+}
+
+test "a blank is refused unless it trims to exactly its part's size" {
+  (length, width) = each((400, 60), (381, 40), (379, 40), (380, 41), (380, 39))
+  expect lay_out_blank(plank, length: length, width: width) fails UnfitPlacement { .. }
+}
+
+test "what's trimmed off a blank may have a blemish, but not a split" (face: Face) {
+  (x, y) = each((0, 20), (390, 20), (200, 0), (200, 50))
+  expect lay_out_blank(with_flaw(plank, face, :knot, x, y)).is_opened()
+  expect lay_out_blank(with_flaw(plank, face, :split, x, y)) fails UnfitPlacement { .. }
+}
+
+test "a blemish may not reach any corner of the finished part" (face: Face) {
+  expect lay_out_blank(
+    with_flaw(plank, face, :knot, each(10, 380), each(10, 40))
+  ) fails UnfitPlacement { .. }
+}
+
 test "a leftover is graded by its faces" {
   knotted = with_flaw(plank, :underside, :knot, 900, 80)
   sappy = with_flaw(knotted, :top, :sapwood, 0, 90)

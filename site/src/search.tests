@@ -1,7 +1,5 @@
 import json
-import ./helpers {
-  JobSketch, can_be_planed_to, fits_anywhere, is_good_wood, job_of, plans_for, with_flaw,
-}
+import ./helpers { JobSketch, finishes_as, fits_anywhere, job_of, plans_for, with_flaw }
 import ./board { Board, Face, Flaw, Thickness }
 import ./example
 import ./geometry { Mm, Rect, Span, area_of }
@@ -38,6 +36,58 @@ test "ten parts need room for nine passes of a 3.2 mm blade, and a tenth takes o
     expect plan.parts_cut() == 10 and blades.sorted() == [Mm(0.2)] + List.filled(9, Mm(3.2))
     expect plan.tally() == Tally { parts: 50_000, leftovers: 0, sawdust: 1450, waste: 0 }
   }
+}
+
+fn one_rail(board: Board, allowances: Allowances) -> List<Plan> {
+  plans_for(Job { boards: [board], parts: [part(1, 400, 60)], shop: Shop { allowances } })
+}
+
+test "a part counts at its finished size, and the rest of its blank is waste" {
+  [lengthwise, crosswise] = one_rail(
+    Board { id: 1, length: 1000, width: 100 },
+    Allowances { end: 10, edge: 2 },
+  ) else panic("not two plans")
+  expect crosswise.is_better_than(lengthwise)
+  expect leftovers_of(crosswise) == [(577, 100), (420, 33)]
+  expect crosswise.tally() == Tally { parts: 24_000, leftovers: 71_560, sawdust: 1560, waste: 2880 }
+  expect leftovers_of(lengthwise) == [(1000, 33), (577, 64)]
+  expect lengthwise.tally()
+    == Tally { parts: 24_000, leftovers: 69_928, sawdust: 3192, waste: 2880 }
+}
+
+test "a board that's just the size of a blank is opened with no cuts" {
+  for plan in one_rail(Board { id: 1, length: 420, width: 64 }, Allowances { end: 10, edge: 2 }) {
+    expect plan.boards_opened() == 1 and plan.cut_count() == 0
+    expect plan.tally() == Tally { parts: 24_000, leftovers: 0, sawdust: 0, waste: 2880 }
+  }
+}
+
+test "a blemish may lie in what's trimmed off an end or an edge" {
+  (board, allowances, blank) = each(
+    (
+      with_flaw(Board { id: 1, length: 415, width: 60 }, :top, :knot, 0, 0, width: 60),
+      Allowances { end: 5 },
+      Rect.at(5, 0, 410, 60),
+    ),
+    (
+      with_flaw(Board { id: 1, length: 400, width: 73 }, :top, :knot, 200, 0),
+      Allowances { edge: 3 },
+      Rect.at(0, 7, 400, 66),
+    ),
+  )
+  for plan in one_rail(board, allowances) {
+    expect plan.layouts[0].pieces.filter(it => it.use is :part(_, _)).map(it => it.rect) == [blank]
+  }
+}
+
+test "a blank may be larger than any board could be" {
+  job = Job {
+    boards: [Board { id: 1, length: 6000, width: 600 }],
+    parts: [part(1, 6000, 600), part(2, 5900, 580)],
+    shop: Shop { allowances: Allowances { end: 50, edge: 10 } },
+  }
+
+  expect parts_cut(job) == [1, 1]
 }
 
 test "a part is never turned across the grain" {
@@ -325,8 +375,7 @@ fn check_the_sawing(job: Job) {
         number = piece_at(blocks, piece.rect)
         expect blocks.filter(it => it.piece == number).sum(it => it.area) == piece.rect.area()
         if piece.use is :part(part, show_face) {
-          expect is_good_wood(layout.board, piece.rect, part.seen, show_face)
-          expect can_be_planed_to(layout.board, part, job.shop.allowances)
+          expect finishes_as(layout.board, piece.rect, part, show_face, job.shop.allowances)
         } else {
           expect not missing.any(
             part => Face.all.any(

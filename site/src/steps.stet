@@ -28,7 +28,8 @@ pub fn steps_of(layout: Layout, parts: [Part]) -> List<Step> {
 pub fn why_uncut(layout: Layout, parts: [Part]) -> Text {
   if layout.pieces.first() is some(piece) and piece.use is :part(_, _) {
     name = final_name(piece, part_names(parts))
-    return "The whole board is one part, so there's nothing to cut. You get {name}."
+    what = if layout.shop.allowances.has_trim() { "one part's blank" } else { "one part" }
+    return "The whole board is {what}, so there's nothing to cut. You get {name}."
   }
 
   "No part comes from this board, so it stays whole."

@@ -1,9 +1,9 @@
 import json
-import ./helpers { JobSketch, can_be_planed_to, is_good_wood, job_of, plans_for, with_flaw }
+import ./helpers { JobSketch, finishes_as, job_of, plans_for, with_flaw }
 import ./board { Board, Face }
 import ./example
 import ./geometry { Direction, Mm, Span }
-import ./job { Job, Shop }
+import ./job { Allowances, Job, Shop }
 import ./layout { Placement }
 import ./sawing { Sawing }
 
@@ -123,9 +123,7 @@ fn take_part(job: Job, board: Board, fallen: Fallen) -> Part {
 
   meant = job.parts.filter(part => could_mean(name, part))
   for part in meant {
-    expect (fallen.wood.length(), fallen.wood.width()) == (Mm(part.length), Mm(part.width))
-    expect is_good_wood(board, fallen.wood, part.seen, show_face)
-    expect can_be_planed_to(board, part, job.shop.allowances)
+    expect finishes_as(board, fallen.wood, part, show_face, job.shop.allowances)
   }
 
   meant.first() else panic("no part is called {name}")
@@ -200,7 +198,10 @@ test "the words give any job's parts, however they're named" (sketch: JobSketch,
   saw_by_words(Job { ..job, parts }, 2000)
 }
 
-test "the example's words alone give its parts" { saw_by_words(example.cockpit_table(), 100_000) }
+test "the example's words alone give its parts, with or without allowances" {
+  allowances = each(Allowances {}, Allowances { end: 10, edge: 2 })
+  saw_by_words(Job { ..example.cockpit_table(), shop: Shop { allowances } }, 100_000)
+}
 
 test "the words still tell the pieces apart when their letters go past Z and ZZ" {
   board = with_flaw(Board { id: 7, length: 2000, width: 200 }, :top, :knot, 500, 50, length: 900)

@@ -79,27 +79,13 @@ fn Clearance.edges(self, across: Span) -> List<Mm> {
   edges
 }
 
-// Returns the places in a piece for a part of this size that are pushed up against edges or flaws.
-// Any other place could slide into one of these, so there are none only if the part doesn't fit.
-pub fn Clearance.places(self, piece: Rect, length: Mm, width: Mm) -> List<Rect> {
-  var places = List<Rect>(), tops = List<Mm>()
-  for edge in @edges(piece.across) {
-    for top in [edge, edge - width] {
-      if piece.across.from <= top <= piece.across.to - width and not tops.has(top) {
-        tops.push(top)
-      }
+// Adds where a strip of this width could start, if it's to overlap an edge by just `margin`.
+fn Clearance.add_tops(self, edit tops: List<Mm>, across: Span, width: Mm, margin: Mm) {
+  for edge in @edges(across) {
+    for top in [edge - margin, edge + margin - width] {
+      if across.from <= top <= across.to - width and not tops.has(top) { tops.push(top) }
     }
   }
-
-  for top in tops {
-    for run in @runs(Span { from: top, to: top + width }) {
-      room = run.between(piece.along.from, piece.along.to) else continue
-      if room.size() >= length { places.push(Rect.at(room.from, top, length, width)) }
-      if room.size() > length { places.push(Rect.at(room.to - length, top, length, width)) }
-    }
-  }
-
-  places
 }
 
 // Returns the largest good rectangle in a piece that's at least this long and this wide.
@@ -155,8 +141,8 @@ pub fn Survey.of(board: Board, allowances: Allowances) -> Survey {
 
 pub fn Survey.split_free_volume(self) -> CubicMm { volume_of(@split_free, @thickness) }
 
-// The wood that a part may come from, if this face of the board is to go outward.
-pub fn Survey.wood_for(self, seen: Seen, show_face: Face) -> read Clearance {
+// The wood that a finished part may lie in, if this face of the board is to go outward.
+fn Survey.wood_for(self, seen: Seen, show_face: Face) -> read Clearance {
   match (seen, show_face) {
     (:neither, _) => @sound
     (:both_faces, _) => @clear
@@ -169,12 +155,40 @@ pub fn Survey.is_thick_enough(self, part: Part) -> Bool {
   @allowances.is_thick_enough(@thickness, part)
 }
 
+// Returns the places in a piece for a part's blank that are pushed up against edges or flaws. Any
+// other place could slide into one of these, so there are none only if the blank doesn't fit.
+pub fn Survey.places(self, piece: Rect, part: Part, show_face: Face) -> List<Rect> {
+  (length, width) = @allowances.blank_of(part)
+  (end, edge) = (Mm(@allowances.end), Mm(@allowances.edge))
+  wood = @wood_for(part.seen, show_face)
+  var places = List<Rect>()
+  for top in @tops(wood, piece.across, width) {
+    across = Span { from: top, to: top + width }
+    for run in wood.runs(Span { from: top + edge, to: top + width - edge }) {
+      // A blank's ends may reach past the good wood, but not into a split.
+      reach = piece.along.between(run.from - end, run.to + end) else continue
+      if reach.size() < length { continue }
+      for sound in @sound.runs(across) {
+        room = sound.between(reach.from, reach.to) else continue
+        if room.size() >= length { places.push(Rect.at(room.from, top, length, width)) }
+        if room.size() > length { places.push(Rect.at(room.to - length, top, length, width)) }
+      }
+    }
+  }
+
+  places
+}
+
+// Where a blank's far edge may go. Either the blank touches a split or the piece's side, or else
+// its finished part touches a flaw. If nothing is trimmed, the second covers the first.
+fn Survey.tops(self, wood: Clearance, across: Span, width: Mm) -> List<Mm> {
+  var tops = List<Mm>()
+  if @allowances.has_trim() { @sound.add_tops(edit tops, across, width, 0) }
+  wood.add_tops(edit tops, across, width, Mm(@allowances.edge))
+  tops
+}
+
 // Whether the part would fit, if it had the board to itself.
 pub fn Survey.could_give(self, part: Part) -> Bool {
-  @is_thick_enough(part)
-    and Face.all.any(
-      face => not @wood_for(part.seen, face)
-        .places(@whole, Mm(part.length), Mm(part.width))
-        .is_empty()
-    )
+  @is_thick_enough(part) and Face.all.any(face => not @places(@whole, part, face).is_empty())
 }

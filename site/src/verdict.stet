@@ -76,7 +76,7 @@ pub view Shortages(plan: Plan) {
           if obstacle is some(:other_parts) and planning.roomy is some(way) {
             "{way.first_label} has room."
           } else {
-            {obstacle?.advice(part) else ""}
+            {obstacle?.advice(part, plan.job.shop.allowances) else ""}
           }
         </li>
       }

@@ -1,6 +1,6 @@
 // How the page says things, wherever two views have to agree.
 import ./geometry { Mm, Rect, SquareMm }
-import ./job { Part }
+import ./job { Allowances, Part }
 
 // A measure shows its tenth only if it has one.
 pub fn mm(measure: Mm) -> Text { measure.text().without_trailing_zeros() }
@@ -12,6 +12,11 @@ pub fn size_of(rect: Rect) -> Text { "{mm(rect.length())} × {mm(rect.width())}"
 pub fn finished_size_of(part: Part) -> Text {
   size = "{part.length} × {part.width}"
   if part.thickness is some(thickness) { "{size} × {thickness}" } else { size }
+}
+
+pub fn blank_size_of(part: Part, allowances: Allowances) -> Text {
+  (length, width) = allowances.blank_of(part)
+  "{mm(length)} × {mm(width)}"
 }
 
 pub fn percent(part: SquareMm, whole: SquareMm) -> Text {
