@@ -149,7 +149,12 @@ view Bench(layout: Layout, parts: List<Part>, cuts_made: Size) {
             if not @finished.has(rect) { <span class="chalk">{name_in(@names, rect)}</span> }
           </Area>
           if @finished.get(rect) is some(piece) {
-            <PieceMark board={@board} face={:top} piece={piece}/>
+            <PieceMark
+              board={@board}
+              allowances={layout.shop.allowances}
+              face={:top}
+              piece={piece}
+            />
           }
           if @next is some(cut) and cut.piece == rect { <Blade board={@board} cut={cut}/> }
         </Drifting>

@@ -63,7 +63,7 @@ pub view Help() {
           "Roll it over toward you, so that the left end stays on the left, and paint the underside."
         </li>
         <li>
-          "List your parts at their sawn sizes, with your allowance for planing. A part with one seen face may be turned over to hide a blemish."
+          "List your parts at their finished sizes, and set your allowances. Each is sawn as a blank, which you trim equally at both ends and both edges. A part with one seen face may be turned over to hide a blemish."
         </li>
         <li>
           "Choose a plan. The better one puts more wood into parts, or else keeps more split-free wood in unopened boards, or else leaves more over, or else takes fewer cuts. Unopened boards and leftovers count by volume."

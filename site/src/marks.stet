@@ -2,10 +2,10 @@
 import icons { Icon }
 import ./board { Board, Face }
 import ./geometry { Mm, Rect }
-import ./job { Part }
+import ./job { Allowances, Part }
 import ./layout { Layout, Piece }
 import ./sawing { Cut }
-import ./words { size_of }
+import ./words { finished_size_of, size_of }
 
 // With more cuts than this, their numbers would hide the board.
 const most_numbered_cuts = 60
@@ -19,7 +19,12 @@ pub view Marks(layout: Layout, face: Face) {
 
   <div class="marks">
     for piece in layout.pieces key piece.rect {
-      <PieceMark board={layout.board} face={face} piece={piece}/>
+      <PieceMark
+        board={layout.board}
+        allowances={layout.shop.allowances}
+        face={face}
+        piece={piece}
+      />
     }
     for i, cut in layout.sawing.cuts key i {
       <CutMark
@@ -32,22 +37,33 @@ pub view Marks(layout: Layout, face: Face) {
   </div>
 }
 
-pub view PieceMark(board: Board, face: Face, piece: Piece) {
+pub view PieceMark(board: Board, allowances: Allowances, face: Face, piece: Piece) {
   match piece.use {
     :part(part, show_face) => {
       is_seen = part.seen.shows(show_face, face)
+      finished = allowances.trimmed(piece.rect)
+      if allowances.has_trim() {
+        <Area
+          board={board}
+          face={face}
+          rect={piece.rect}
+          class="blank"
+          style.--end={F64(allowances.end) / F64(piece.rect.length())}
+          style.--edge={F64(allowances.edge) / F64(piece.rect.width())}
+        />
+      }
       <Area
         board={board}
         face={face}
-        rect={piece.rect}
+        rect={finished}
         class="part"
         class.seen={is_seen}
         style.--hue={hue_of(part)}
       >
-        <span class="label" title="{part.name}, {size_of(piece.rect)} mm">
+        <span class="label" title="{part.name}, {finished_size_of(part)} mm">
           if is_seen { <Icon name={icons.eye}/> }
           <b>{part.name}</b>
-          <span class="size">" {size_of(piece.rect)}"</span>
+          <span class="size">" {finished_size_of(part)}"</span>
         </span>
       </Area>
     }
@@ -66,9 +82,12 @@ view CutMark(board: Board, face: Face, cut: Cut, number: Int?) {
   </Area>
 }
 
-pub view Legend() {
+pub view Legend(allowances: Allowances) {
   <ul class="legend" aria-label="What the marks mean">
     <li><Icon name={icons.eye}/>"This face shows"</li>
+    if allowances.has_trim() {
+      <li><span class="sample trim"></span>"Trimmed off the blank"</li>
+    }
     <li><span class="sample kept"></span>"Leftover"</li>
     <li><span class="sample lost"></span>"Waste"</li>
     <li><span class="sample numbered">"1"</span>"Order of cuts"</li>

@@ -1,5 +1,5 @@
 import test_tabs { BrowserTab, css }
-import ./visiting { open_job, small_job }
+import ./visiting { open_job, rough_job, small_job }
 
 with test_tabs
 
@@ -18,6 +18,24 @@ test "a part is marked on both faces, mirrored on the underside, where it shows"
   expect tab.texts(css(".part")) == ["Rail 400 × 60", "Rail 400 × 60"]
   expect place_of(tab, "[data-face=top] .part:not(.seen)") == ["0%", "0%", "40%", "60%"]
   expect place_of(tab, "[data-face=underside] .part.seen") == ["0%", "40%", "40%", "60%"]
+}
+
+test "a blank has its finished part in its middle, wherever a board is marked" {
+  tab = open_job(rough_job())
+  (button, top, underside) = each(
+    (none, "[data-face=top]", some("[data-face=underside]")),
+    (some("Cutting sheet"), ".sheet figure:first-of-type", some(".sheet figure:last-of-type")),
+    (some("Step through"), ".saw", none),
+  )
+  if button is some(it) { tab.click(it) }
+  if button == some("Step through") { tab.type("Cuts made", "2") }
+  expect place_of(tab, "{top} .blank") == ["0%", "0%", "42%", "64%"]
+  expect place_of(tab, "{top} .part") == ["1%", "2%", "40%", "60%"]
+  expect tab.texts(css("{top} .part")) == ["Rail 400 × 60"]
+  if underside is some(it) {
+    expect place_of(tab, "{it} .blank") == ["0%", "36%", "42%", "64%"]
+    expect place_of(tab, "{it} .part") == ["1%", "38%", "40%", "60%"]
+  }
 }
 
 test "the cuts are drawn where they go, and numbered in order" {

@@ -5,7 +5,8 @@ import extra/data_table { column }
 import ./board { thickest, thinnest, widest_board }
 import ./geometry { longest_board }
 import ./job {
-  Allowances, Part, Seen, Shop, most_of_one_part, most_on_a_face, most_parts, smallest_part,
+  Allowances, Part, Seen, Shop, most_at_an_end, most_of_one_part, most_on_a_face, most_on_an_edge,
+  most_parts, smallest_part,
 }
 import ./marks { hue_of }
 import ./number_field { NumberField, OptionalField, TenthsField }
@@ -121,6 +122,26 @@ view PartCell(part: Part, field: Str) {
 view AllowanceSettings(allowances: Allowances) {
   <div class="shop allowances" role="group" aria-label="Allowances">
     <span>"Allow, in mm,"</span>
+    <span>
+      <NumberField
+        label="Allowance at each end"
+        number={allowances.end}
+        least={0}
+        most={most_at_an_end}
+        on.enter={workshop.change_shop(it => it.allowances.end = value)}
+      />
+      "at each end"
+    </span>
+    <span>
+      <NumberField
+        label="Allowance on each edge"
+        number={allowances.edge}
+        least={0}
+        most={most_on_an_edge}
+        on.enter={workshop.change_shop(it => it.allowances.edge = value)}
+      />
+      "on each edge"
+    </span>
     <span>
       <NumberField
         label="Allowance on each face"

@@ -1,7 +1,7 @@
 import test_tabs { css }
 import ./board { Board }
 import ./job { Job }
-import ./visiting { enter, open_file, open_job, saved_job, small_job, wait_for_plan }
+import ./visiting { enter, open_file, open_job, rough_job, saved_job, small_job, wait_for_plan }
 
 with test_tabs
 
@@ -134,11 +134,24 @@ test "a part is cut just while some board is thick enough, and large enough, to 
   }
 }
 
+test "the allowances at the ends and the edges come out of the leftovers" {
+  tab = open_job(Job { ..rough_job(), shop: Shop {} })
+  enter(tab, "Allowance at each end", "10")
+  enter(tab, "Allowance on each edge", "2")
+  expect tab.texts(css(".way[aria-pressed=true] :is(b, .badge)")) == ["Crosswise first", "Better"]
+  expect tab.texts(css(".account dd"))
+    == ["24,000 24.0%", "71,560 71.6%", "1,560 1.6%", "2,880 2.9%"]
+  expect tab.texts(css(".leftovers tbody tr"))
+    == ["1 577 100 25 Clear on both faces", "1 420 33 25 Clear on both faces"]
+}
+
 test "any other thickness or allowance is refused, with the reason" {
   set_time_limit(120s)
   tab = open_job(small_job())
   (field, wrong, wanted) = each(
     ("Thickness of Rail", "2 151 18.5 thin", "empty, or a whole number from 3 to 150"),
+    ("Allowance at each end", "51 -1 2.5", "a whole number from 0 to 50"),
+    ("Allowance on each edge", "11 -1 2.5", "a whole number from 0 to 10"),
     ("Allowance on each face", "11 -1 1.5", "a whole number from 0 to 10"),
   )
   before = tab.value(field)

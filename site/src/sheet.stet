@@ -1,5 +1,7 @@
 // The whole plan as one document, to print and take to the saw.
+import fields
 import icons { Icon }
+import extra/data_table { column }
 import widgets/dialog
 import ./board { Face }
 import ./job { Part }
@@ -9,7 +11,7 @@ import ./marks { Legend, Marks }
 import ./plan { Plan }
 import ./verdict { Account, Shortages }
 import ./wood { Wood }
-import ./words { mm, size_of }
+import ./words { blank_size_of, finished_size_of, mm, size_of }
 
 // Paper has no button for the next page, so a list's first page has to hold all of it.
 const all_rows = 1_000_000
@@ -43,13 +45,60 @@ pub view Sheet(plan: Plan?, on.close) {
 
 view Contents(plan: Plan) {
   <Shortages plan={plan}/>
-  <Legend/>
+  <Blanks plan={plan}/>
+  <Legend allowances={plan.job.shop.allowances}/>
   for layout in plan.layouts key layout.board.id {
     if layout.is_opened() { <MarkedBoard layout={layout} parts={plan.job.parts}/> }
   }
   <section class="rack-list">
     <h3>"Back on the rack"</h3>
     <LeftoverTable layouts={plan.layouts} page_size={all_rows}/>
+  </section>
+}
+
+const blank_columns = [
+  column("name", "Part", sortable: false, cell_class: "wrap"),
+  column("cut", "Cut", sortable: false),
+  column("finished", "Finished size", sortable: false),
+  column("blank", "Blank", sortable: false),
+  column("board", "Board thickness", sortable: false),
+]
+
+data Blank { id: Int, name: Text, cut: Text, finished: Text, blank: Text, board: Text }
+Blank is fields.Fields
+
+fn blanks_of(plan: Plan) -> List<Blank> {
+  allowances = plan.job.shop.allowances
+  plan.job.parts.map(part => Blank {
+    id: part.id,
+    name: part.name,
+    cut: "{plan.cut_of(part)} of {part.quantity}",
+    finished: finished_size_of(part),
+    blank: blank_size_of(part, allowances),
+    board: if allowances.least_thickness(part) is some(least) { "{least} or more" } else { "Any" },
+  })
+}
+
+view Blanks(plan: Plan) {
+  live spare = plan.job.shop.allowances
+  live rows = blanks_of(plan)
+  live table = data_table.table(@rows, row => "{row.id}", blank_columns, data_table.Query {
+    page_size: all_rows,
+  })
+
+  <section class="blanks">
+    <h3>"Blanks"</h3>
+    <p>
+      "The allowances are {@spare.end} mm at each end, {@spare.edge} mm on each edge and {@spare.face} mm on each face."
+      " Trim both ends of a blank equally, and both edges, since the finished part lies exactly in its middle."
+    </p>
+    <data_table.Table
+      table={@table}
+      class="compact"
+      label="Blanks"
+      cards={false}
+      empty="No parts are listed."
+    />
   </section>
 }
 

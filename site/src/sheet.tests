@@ -1,7 +1,7 @@
 import test_tabs { css }
 import ./board { Board }
-import ./job { Job, Part, Shop }
-import ./visiting { open_job, small_job }
+import ./job { Allowances, Job, Part, Shop }
+import ./visiting { open_job, rough_job, small_job }
 
 with test_tabs
 
@@ -26,6 +26,29 @@ test "the sheet has each board that's used, what's left out and all the leftover
     "1 400 37 25 Blemished on both faces",
     "3 300 30 12 Clear on both faces",
   ]
+}
+
+test "the sheet gives the allowances, and each part's blank beside its finished size" {
+  job = rough_job()
+  leg = Part { id: 2, name: "Leg", length: 300, width: 30, thickness: 20, quantity: 2 }
+  shop = Shop { allowances: Allowances { end: 10, edge: 2, face: 3 } }
+  tab = open_job(Job { ..job, parts: job.parts + [leg], shop })
+  tab.click("Cutting sheet")
+  expect tab.texts(css(".blanks p")) == [
+    "The allowances are 10 mm at each end, 2 mm on each edge and 3 mm on each face. Trim both ends of a blank equally, and both edges, since the finished part lies exactly in its middle.",
+  ]
+  expect tab.texts(css(".blanks tbody tr"))
+    == ["Rail 1 of 1 400 × 60 420 × 64 Any", "Leg 0 of 2 300 × 30 × 20 320 × 34 26 or more"]
+}
+
+test "a board that's one whole blank is on the sheet, with its trimmings as waste" {
+  tab = open_job(Job { ..rough_job(), boards: [Board { id: 1, length: 420, width: 64 }] })
+  tab.click("Cutting sheet")
+  expect tab.has_text(
+    css(".marked-board"),
+    "The whole board is one part's blank, so there's nothing to cut. You get Rail.",
+  )
+  expect tab.texts(css(".sheet .account dd")) == ["24,000 89.3%", "0 0.0%", "0 0.0%", "2,880 10.7%"]
 }
 
 test "a printout has every cut, however many there are, and no buttons" {

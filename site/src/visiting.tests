@@ -3,7 +3,7 @@ import json
 import test_tabs { BrowserTab, css, open_blank_tab, wait }
 import ./helpers { with_flaw }
 import ./board { Board }
-import ./job { Job, Part, Shop }
+import ./job { Allowances, Job, Part, Shop }
 
 // The rail can only go in the far left corner, with its underside showing. Ripping first leaves
 // 1000 × 37 and 597 × 60. Crosscutting first is better, and leaves 597 × 100 and 400 × 37.
@@ -25,6 +25,11 @@ pub fn rail_job() -> Job {
     parts: [Part { id: 1, name: "Rail", length: 400, width: 60, seen: :both_faces }],
     shop: Shop { kerf: 3.2 },
   }
+}
+
+// The same rail, sawn with a 3 mm blade as a blank of 420 × 64.
+pub fn rough_job() -> Job {
+  Job { ..rail_job(), shop: Shop { allowances: Allowances { end: 10, edge: 2 } } }
 }
 
 pub fn open_job(job: Job) -> BrowserTab {
