@@ -12,6 +12,10 @@ pub const usual_thickness = 25
 // Flaws are painted in squares of this many millimetres.
 pub const square_size = 10
 
+// How many millimetres a split is taken to run on past its paint, each way along the grain.
+pub const longest_run_on = 200
+pub type RunOn = Int where 0 <= it <= longest_run_on and it % square_size == 0
+
 pub type BoardLength = Int where shortest_board <= it <= longest_board
 pub type BoardWidth = Int where narrowest_board <= it <= widest_board
 pub type Thickness = Int where thinnest <= it <= thickest
@@ -137,81 +141,127 @@ fn Board.is_free_of(self, mildest: Flaw, face: Face, rect: Rect) -> Bool {
   true
 }
 
-// A split goes through the board, so it counts whichever face it's painted on.
-pub fn Board.is_sound(self, rect: Rect) -> Bool {
+// A split goes through the board, so it counts whichever face it's painted on. Paint that's beyond
+// the board's end isn't on it.
+spec fn Board.is_painted_split_at(self, x: Int, y: Int) -> Bool {
+  0 <= x < @length * 10
+    and (@flaw_at(:top, x, y) == some(:split) or @flaw_at(:underside, x, y) == some(:split))
+}
+
+// Whether a cell has a split painted on it, or one runs on into it along the grain.
+pub spec fn Board.is_split_at(self, run_on: RunOn, x: Int, y: Int) -> Bool {
+  any painted in x - run_on * 10..=x + run_on * 10 { @is_painted_split_at(painted, y) }
+}
+
+pub fn Board.is_sound(self, rect: Rect, run_on: RunOn) -> Bool {
   claim result == every x in rect.along.from.units..rect.along.to.units {
-    every y in rect.across.from.units..rect.across.to.units {
-      @flaw_at(:top, x, y) != some(:split) and @flaw_at(:underside, x, y) != some(:split)
-    }
+    every y in rect.across.from.units..rect.across.to.units { not @is_split_at(run_on, x, y) }
   }
 
-  @is_free_of(:split, :top, rect) and @is_free_of(:split, :underside, rect)
+  // A split that's anywhere in this stretch would run on into the rectangle.
+  along =
+    @rect().along.between(rect.along.from - Mm(run_on), rect.along.to + Mm(run_on)) else return true
+  @is_free_of(:split, :top, Rect { ..rect, along })
+    and @is_free_of(:split, :underside, Rect { ..rect, along })
 }
 
-spec fn Board.is_split_at(self, x: Int, y: Int) -> Bool {
-  @flaw_at(:top, x, y) == some(:split) or @flaw_at(:underside, x, y) == some(:split)
+pub fn Board.is_painted_split(self, square: Square) -> Bool {
+  @top.get(square) == some(:split) or @underside.get(square) == some(:split)
 }
 
-spec fn Board.split_free_cells_at(self, x: Int, from_y: Int, to_y: Int) -> Int {
-  range_list(from_y, to_y).count(y => not @is_split_at(x, y))
+spec fn Board.has_splits(self, run_on: RunOn, splits: [List<Bool>]) -> Bool {
+  splits.size == @width.ceil_div(square_size)
+    and every row in 0..splits.size { @has_row_of_splits(run_on, row, splits[row]) }
+}
+
+spec fn Board.has_row_of_splits(self, run_on: RunOn, row: Int, splits: [Bool]) -> Bool {
+  splits.size == @length.ceil_div(square_size) and every x in 0..@length * 10 {
+    every y in row * 100..row * 100 + 100 { splits[x / 100] == @is_split_at(run_on, x, y) }
+  }
+}
+
+// Says which of the board's squares count as split, by row and then by column.
+pub fn Board.split_squares(self, run_on: RunOn) -> List<List<Bool>> {
+  claim @has_splits(run_on, result)
+
+  List.filled_by(@width.ceil_div(square_size), row => @splits_in_row(run_on, row))
+}
+
+fn Board.splits_in_row(self, run_on: RunOn, row: Row) -> List<Bool> {
+  claim @has_row_of_splits(run_on, row, result)
+
+  (columns, reach) = (@length.ceil_div(square_size), run_on / square_size)
+  var splits = List.filled(columns, false)
+  for column in 0..columns {
+    if not @is_painted_split(Square { column, row }) { continue }
+    for near in max(column - reach, 0)..min(column + reach + 1, columns) { splits[near] = true }
+  }
+
+  splits
+}
+
+spec fn Board.split_free_cells_at(self, run_on: RunOn, x: Int, from_y: Int, to_y: Int) -> Int {
+  range_list(from_y, to_y).count(y => not @is_split_at(run_on, x, y))
 }
 
 // How many of a rectangle's cells have no split on either face.
-pub spec fn Board.split_free_cells(self, rect: Rect) -> Int {
+pub spec fn Board.split_free_cells(self, rect: Rect, run_on: RunOn) -> Int {
   range_list(rect.along.from.units, rect.along.to.units)
-    .sum(x => @split_free_cells_at(x, rect.across.from.units, rect.across.to.units))
+    .sum(x => @split_free_cells_at(run_on, x, rect.across.from.units, rect.across.to.units))
 }
 
 // The last column and the last row may hang over the board's edges.
-pub fn Board.split_free_area(self) -> SquareMm {
-  claim result.units == @split_free_cells(@rect())
+pub fn Board.split_free_area(self, run_on: RunOn) -> SquareMm {
+  claim result.units == @split_free_cells(@rect(), run_on)
 
+  splits = @split_squares(run_on)
   var area = 0
   for column in 0..@length.ceil_div(square_size) {
     invariant area * 100 == range_list(0, min(column * 100, @length * 10))
-      .sum(x => @split_free_cells_at(x, 0, @width * 10))
+      .sum(x => @split_free_cells_at(run_on, x, 0, @width * 10))
 
     length = min(square_size, @length - column * square_size)
-    width = @split_free_width(column)
-    proof adds_a_column(self, column * 100, length * 10, width * 10)
+    width = @split_free_width(run_on, splits, column)
+    proof adds_a_column(self, run_on, column * 100, length * 10, width * 10)
     area += length * width
   }
 
   SquareMm(area)
 }
 
-proof fn adds_a_column(board: Board, from_x: Int, length: Int, cells: Int) {
+proof fn adds_a_column(board: Board, run_on: RunOn, from_x: Int, length: Int, cells: Int) {
   require from_x >= 0 and length >= 0
   require every x in from_x..from_x + length {
-    board.split_free_cells_at(x, 0, board.width * 10) == cells
+    board.split_free_cells_at(run_on, x, 0, board.width * 10) == cells
   }
 
-  claim range_list(0, from_x + length).sum(x => board.split_free_cells_at(x, 0, board.width * 10))
-    == range_list(0, from_x).sum(x => board.split_free_cells_at(x, 0, board.width * 10))
+  claim range_list(0, from_x + length)
+      .sum(x => board.split_free_cells_at(run_on, x, 0, board.width * 10))
+    == range_list(0, from_x).sum(x => board.split_free_cells_at(run_on, x, 0, board.width * 10))
       + length * cells
 
-  if length > 0 { adds_a_column(board, from_x, length - 1, cells) }
+  if length > 0 { adds_a_column(board, run_on, from_x, length - 1, cells) }
 }
 
-fn Board.split_free_width(self, column: Column) -> Int {
-  claim every x in column * 100..column * 100 + 100 {
-    @split_free_cells_at(x, 0, @width * 10) == result * 10
+fn Board.split_free_width(self, run_on: RunOn, splits: [List<Bool>], column: Column) -> Int {
+  proved require @has_splits(run_on, splits) and column * square_size < @length
+  claim every x in column * 100..min(column * 100 + 100, @length * 10) {
+    @split_free_cells_at(run_on, x, 0, @width * 10) == result * 10
   }
 
   var width = 0
   for row in 0..@width.ceil_div(square_size) {
-    invariant every x in column * 100..column * 100 + 100 {
-      @split_free_cells_at(x, 0, min(row * 100, @width * 10)) == width * 10
+    invariant every x in column * 100..min(column * 100 + 100, @length * 10) {
+      @split_free_cells_at(run_on, x, 0, min(row * 100, @width * 10)) == width * 10
     }
 
-    square = Square { column, row }
     side = min(square_size, @width - row * square_size)
-    is_split = @top.get(square) == some(:split) or @underside.get(square) == some(:split)
-    prove every x in column * 100..column * 100 + 100 {
-      @split_free_cells_at(x, 0, row * 100 + side * 10)
+    is_split = splits[row][column]
+    prove every x in column * 100..min(column * 100 + 100, @length * 10) {
+      @split_free_cells_at(run_on, x, 0, row * 100 + side * 10)
         == (width + if is_split { 0 } else { side }) * 10
     } by {
-      adds_a_square(self, x, row * 100, side * 10, is_split)
+      adds_a_square(self, run_on, x, row * 100, side * 10, is_split)
     }
 
     if not is_split { width += side }
@@ -220,21 +270,29 @@ fn Board.split_free_width(self, column: Column) -> Int {
   width
 }
 
-proof fn adds_a_square(board: Board, x: Int, from_y: Int, side: Int, is_split: Bool) {
+proof fn adds_a_square(
+  board: Board,
+  run_on: RunOn,
+  x: Int,
+  from_y: Int,
+  side: Int,
+  is_split: Bool,
+) {
   require from_y >= 0 and side >= 0
-  require every y in from_y..from_y + side { board.is_split_at(x, y) == is_split }
-  claim board.split_free_cells_at(x, 0, from_y + side)
-    == board.split_free_cells_at(x, 0, from_y) + if is_split { 0 } else { side }
+  require every y in from_y..from_y + side { board.is_split_at(run_on, x, y) == is_split }
+  claim board.split_free_cells_at(run_on, x, 0, from_y + side)
+    == board.split_free_cells_at(run_on, x, 0, from_y) + if is_split { 0 } else { side }
 
-  if side > 0 { adds_a_square(board, x, from_y, side - 1, is_split) }
+  if side > 0 { adds_a_square(board, run_on, x, from_y, side - 1, is_split) }
 }
 
-pub proof fn counts_all_of_sound_wood(board: Board, rect: Rect) {
-  require board.is_sound(rect)
-  claim board.split_free_cells(rect) == rect.area().units
+pub proof fn counts_all_of_sound_wood(board: Board, rect: Rect, run_on: RunOn) {
+  require board.is_sound(rect, run_on)
+  claim board.split_free_cells(rect, run_on) == rect.area().units
 
   prove every x in rect.along.from.units..rect.along.to.units {
-    board.split_free_cells_at(x, rect.across.from.units, rect.across.to.units) == rect.width().units
+    board.split_free_cells_at(run_on, x, rect.across.from.units, rect.across.to.units)
+      == rect.width().units
   }
 }
 

@@ -1,4 +1,4 @@
-import ./board { Board, Face, Flaw, Square, Thickness }
+import ./board { Board, Face, Flaw, RunOn, Square, Thickness }
 import ./geometry { Mm, Rect, Span, SquareMm }
 import ./job { Allowances, Job, Part, Seen, Shop }
 import ./plan { Plan, checked_plans }
@@ -62,7 +62,7 @@ pub fn job_of(sketch: JobSketch) -> Job {
 pub fn allowances_of(trimming: Trimming) -> Allowances {
   match trimming {
     :nothing => Allowances {}
-    :slight(it) => Allowances { ..it, end: it.end % 13, edge: it.edge % 4 }
+    :slight(it) => Allowances { ..it, end: it.end % 13, edge: it.edge % 4, split: it.split % 30 }
     :full(it) => it
   }
 }
@@ -95,6 +95,13 @@ pub fn is_good_wood(board: Board, rect: Rect, seen: Seen, show_face: Face) -> Bo
   true
 }
 
+// Whether no split that's on the board is within `run_on` of this place, along the grain.
+pub fn is_far_from_splits(board: Board, rect: Rect, run_on: RunOn) -> Bool {
+  from = max(rect.along.from - Mm(run_on), 0)
+  to = min(rect.along.to + Mm(run_on), Mm(board.length))
+  is_good_wood(board, Rect { ..rect, along: Span { from, to } }, :neither, :top)
+}
+
 // Whether a board that's had the allowance planed off each face could still give this part.
 pub fn can_be_planed_to(board: Board, part: Part, allowances: Allowances) -> Bool {
   board.thickness - allowances.face - allowances.face >= (part.thickness else return true)
@@ -106,16 +113,16 @@ pub fn finishes_as(board: Board, blank: Rect, part: Part, show_face: Face, allow
   (length, width) = (blank.length() - end - end, blank.width() - edge - edge)
   (length, width) == (Mm(part.length), Mm(part.width))
     and can_be_planed_to(board, part, allowances)
-    and is_good_wood(board, blank, :neither, show_face)
+    and is_far_from_splits(board, blank, allowances.split)
     and is_good_wood(board, Rect.at(blank.along.from + end, blank.across.from + edge, length, width), part.seen, show_face)
 }
 
 // Counts the wood that has no split, a square millimetre at a time.
-pub fn count_split_free(board: Board) -> SquareMm {
+pub fn count_split_free(board: Board, run_on: RunOn) -> SquareMm {
   var count = 0
   for x in 0..board.length {
     for y in 0..board.width {
-      if is_good_wood(board, Rect.at(Mm(x), Mm(y), 1, 1), :neither, :top) { count += 1 }
+      if is_far_from_splits(board, Rect.at(Mm(x), Mm(y), 1, 1), run_on) { count += 1 }
     }
   }
 

@@ -1,7 +1,7 @@
 // What the joiner has, what he needs, and how his shop works.
 import fields
 import json { Json }
-import ./board { Board, BoardLength, BoardWidth, Face, Thickness, widest_board }
+import ./board { Board, BoardLength, BoardWidth, Face, RunOn, Thickness, widest_board }
 import ./geometry { Mm, Rect, Span, SquareMm, longest_board }
 import ./sawing { Kerf }
 
@@ -51,8 +51,8 @@ pub type EndAllowance = Int where 0 <= it <= most_at_an_end
 pub type EdgeAllowance = Int where 0 <= it <= most_on_an_edge
 pub type FaceAllowance = Int where 0 <= it <= most_on_a_face
 
-// The spare wood, in millimetres, that a part is sawn with.
-pub data Allowances { end: EndAllowance = 0, edge: EdgeAllowance = 0, face: FaceAllowance = 0 }
+// The spare wood, in millimetres, that a part is sawn with and that's given up past a split.
+pub data Allowances { end: EndAllowance = 0, edge: EdgeAllowance = 0, face: FaceAllowance = 0, split: RunOn = 0 }
 
 pub Allowances is Json
 

@@ -1,5 +1,5 @@
 // A marked board: the pieces that its cuts leave, and what each one is for.
-import ./board { Board, Face, counts_all_of_sound_wood }
+import ./board { Board, Face, RunOn, counts_all_of_sound_wood }
 import ./geometry { Mm, Rect, SquareMm }
 import ./job { Allowances, Part, Shop }
 import ./sawing { Sawing }
@@ -38,7 +38,7 @@ spec fn keeps_the_rules(
   planed = board.thickness - spare.face - spare.face
   has_no_split = every x in blank.along.from.units..blank.along.to.units {
     every y in blank.across.from.units..blank.across.to.units {
-      board.flaw_at(:top, x, y) != some(:split) and board.flaw_at(:underside, x, y) != some(:split)
+      not board.is_split_at(spare.split, x, y)
     }
   }
 
@@ -65,13 +65,13 @@ fn Placement.suits(self, board: Board, allowances: Allowances) -> Bool {
   if (@rect.length(), @rect.width()) != allowances.blank_of(@part) { return false }
   finished = allowances.trimmed(@rect)
   allowances.is_thick_enough(board.thickness, @part)
-    and board.is_sound(@rect)
+    and board.is_sound(@rect, allowances.split)
     and (not @part.seen.shows(@show_face, :top) or board.is_clear(:top, finished))
     and (not @part.seen.shows(@show_face, :underside) or board.is_clear(:underside, finished))
 }
 
-fn grade_of(board: Board, rect: Rect) -> Grade {
-  if not board.is_sound(rect) { return :split }
+fn grade_of(board: Board, rect: Rect, run_on: RunOn) -> Grade {
+  if not board.is_sound(rect, run_on) { return :split }
   match (board.is_clear(:top, rect), board.is_clear(:underside, rect)) {
     (true, true) => :clear
     (false, false) => :blemished
@@ -81,8 +81,9 @@ fn grade_of(board: Board, rect: Rect) -> Grade {
 
 // A board that isn't cut goes back on the rack as it is, whatever its size and its flaws.
 fn use_of_offcut(board: Board, shop: Shop, rect: Rect) -> Use {
-  if rect == board.rect() or (shop.is_worth_keeping(rect) and board.is_sound(rect)) {
-    :leftover(grade_of(board, rect))
+  run_on = shop.allowances.split
+  if rect == board.rect() or (shop.is_worth_keeping(rect) and board.is_sound(rect, run_on)) {
+    :leftover(grade_of(board, rect, run_on))
   } else {
     :waste
   }
@@ -91,16 +92,17 @@ fn use_of_offcut(board: Board, shop: Shop, rect: Rect) -> Use {
 spec fn is_usable(board: Board, shop: Shop, rect: Rect) -> Bool {
   rect.length() >= Mm(shop.shortest_leftover)
     and rect.width() >= Mm(shop.narrowest_leftover)
-    and board.is_sound(rect)
+    and board.is_sound(rect, shop.allowances.split)
 }
 
-spec fn is_graded(board: Board, rect: Rect, grade: Grade) -> Bool {
+spec fn is_graded(board: Board, shop: Shop, rect: Rect, grade: Grade) -> Bool {
   (top, underside) = (board.is_clear(:top, rect), board.is_clear(:underside, rect))
+  is_sound = board.is_sound(rect, shop.allowances.split)
   match grade {
-    :clear => top and underside
-    :one_clear_face => board.is_sound(rect) and top != underside
-    :blemished => board.is_sound(rect) and not top and not underside
-    :split => not board.is_sound(rect)
+    :clear => is_sound and top and underside
+    :one_clear_face => is_sound and top != underside
+    :blemished => is_sound and not top and not underside
+    :split => not is_sound
   }
 }
 
@@ -108,7 +110,7 @@ spec fn is_rightly_used(board: Board, shop: Shop, piece: Piece) -> Bool {
   match piece.use {
     :part(part, show_face) => keeps_the_rules(board, shop.allowances, piece.rect, part, show_face)
     :leftover(grade) => (piece.rect == board.rect() or is_usable(board, shop, piece.rect))
-      and is_graded(board, piece.rect, grade)
+      and is_graded(board, shop, piece.rect, grade)
     :waste => piece.rect != board.rect() and not is_usable(board, shop, piece.rect)
   }
 }
@@ -126,7 +128,11 @@ pub type Layout {
   claim every piece in @pieces { is_rightly_used(@board, @shop, piece) }
   claim has_a_part(@pieces) or @sawing.cuts.is_empty()
   claim @kept_whole.units
-    == if has_a_part(@pieces) { 0 } else { @board.split_free_cells(@board.rect()) }
+    == if has_a_part(@pieces) {
+      0
+    } else {
+      @board.split_free_cells(@board.rect(), @shop.allowances.split)
+    }
 
 spec fn has_a_part(pieces: [Piece]) -> Bool {
   any piece in pieces { piece.use is :part(_, _) }
@@ -185,7 +191,7 @@ pub fn Layout.new(board: Board, shop: Shop, sawing: Sawing, placements: [Placeme
     if not pieces.has(piece) { fail UnfitPlacement { placement } }
   }
 
-  kept_whole = if placements.is_empty() { board.split_free_area() } else { 0 }
+  kept_whole = if placements.is_empty() { board.split_free_area(shop.allowances.split) } else { 0 }
   Layout { board, shop, sawing, pieces, kept_whole }
 }
 
@@ -212,7 +218,7 @@ pub spec fn Layout.area_in_parts(self) -> SquareMm {
 // A cell with a split is never counted as left over, even in a board that's kept whole.
 pub spec fn Layout.cells_left_over(self) -> Int {
   @pieces.sum(piece => if piece.use is :leftover(_) {
-    @board.split_free_cells(piece.rect)
+    @board.split_free_cells(piece.rect, @shop.allowances.split)
   } else {
     0
   })
@@ -245,10 +251,12 @@ pub fn Layout.tally(self) -> Tally {
 
   prove every piece in @pieces {
     if piece.use is :leftover(_) {
-      @board.split_free_cells(piece.rect) == piece.rect.area().units
+      @board.split_free_cells(piece.rect, @shop.allowances.split) == piece.rect.area().units
     }
   } by {
-    if piece.use is :leftover(_) { counts_all_of_sound_wood(@board, piece.rect) }
+    if piece.use is :leftover(_) {
+      counts_all_of_sound_wood(@board, piece.rect, @shop.allowances.split)
+    }
   }
 
   Tally {

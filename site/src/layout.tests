@@ -1,4 +1,4 @@
-import ./helpers { Sketch, board_of, count_split_free, with_flaw }
+import ./helpers { Sketch, Trimming, allowances_of, board_of, count_split_free, with_flaw }
 import ./board { Flaw }
 import ./job { Seen }
 import ./sawing { Cut }
@@ -81,6 +81,26 @@ test "an offcut is waste if it's split or too small" {
     != some(:waste)
 }
 
+test "wood that a split runs on into is neither a part nor a leftover" (face: Face) {
+  shop = Shop { allowances: Allowances { split: 30 } }
+  expect lay_out(with_flaw(plank, face, :split, 430, 0), :neither, :top, shop).is_opened()
+  expect lay_out(
+    with_flaw(plank, face, :split, 420, 0),
+    :neither,
+    :top,
+    shop,
+  ) fails UnfitPlacement { .. }
+
+  // One more cut takes this split's paint off the strip, but perhaps not all that it runs into.
+  board = with_flaw(plank, face, :split, 900, 80)
+  var sawing = copy lay_out(plank, :neither, :top).sawing
+  (at, use) = each((Mm(870), Use.leftover(:clear)), (Mm(870.1), Use.waste))
+  sawing.cut(Cut.through(strip, :crosscut, at, 3) else panic("missed"))
+  part = Part { id: 2, name: "Rail", length: 400, width: 60 }
+  layout = Layout(board, shop, sawing, [Placement { rect: place, part, show_face: :top }])
+  expect use_at(layout, Rect.at(0, 63, at, 37)) == some(use)
+}
+
 test "an uncut board is kept whole, even with a split" {
   board = with_flaw(plank, :top, :split, 0, 0)
   layout = Layout(board, Shop {}, Sawing(board.rect(), 3), [])
@@ -93,11 +113,15 @@ test "a board that gives no part may not be cut" {
   expect Layout(plank, Shop {}, sawing, []) fails CutsWithoutParts {}
 }
 
-test "any unopened board's split-free wood is left over, and the rest is waste" (sketch: Sketch) {
+test "any unopened board's split-free wood is left over, and the rest is waste" (
+  sketch: Sketch,
+  trimming: Trimming,
+) {
   board = board_of(sketch)
-  leftovers = count_split_free(board)
+  allowances = allowances_of(trimming)
+  leftovers = count_split_free(board, allowances.split)
   waste = SquareMm(board.length * board.width) - leftovers
-  expect Layout(board, Shop {}, Sawing(board.rect(), 3), []).tally()
+  expect Layout(board, Shop { allowances }, Sawing(board.rect(), 3), []).tally()
     == Tally { parts: 0, leftovers, sawdust: 0, waste }
 }
 

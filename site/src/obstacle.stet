@@ -19,10 +19,11 @@ pub fn Obstacle.advice(self, part: Part, allowances: Allowances) -> Text {
     (" that's thick enough", ", on a board that's thick enough,")
   }
 
+  or_near = if allowances.split > 0 { ", or one that runs on into it" } else { "" }
   match self {
     :too_thin => "No board is thick enough."
     :too_large => "No board{thick} is both long enough and wide enough{for_blank}."
-    :splits => "Every place that's large enough{for_blank}{on_thick} has a split in it."
+    :splits => "Every place that's large enough{for_blank}{on_thick} has a split in it{or_near}."
     :blemishes => "Every sound place{on_thick} has a blemish on a face that would be seen."
     :other_parts => "The search found no room left. Another board{thick} would help."
   }

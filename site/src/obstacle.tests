@@ -89,3 +89,9 @@ test "a blemish is in the way if it reaches the finished part, and a split if it
   board = with_flaw(Board { id: 1, length, width: 60 }, :top, flaw, 0, 0, width: 60)
   expect reason_for(board, Allowances { end: 5 }) == reason
 }
+
+test "a split that only runs on into a blank's place is given as the reason too" {
+  board = with_flaw(Board { id: 1, length: 430, width: 60 }, :top, :split, 0, 0)
+  expect reason_for(board, Allowances { split: 30 })
+    == "Every place that's large enough has a split in it, or one that runs on into it."
+}

@@ -153,7 +153,7 @@ fn Plan.kept_whole(self) -> CubicMm {
   claim result.units == @layouts.sum(it => if it.is_opened() {
     0
   } else {
-    it.board.split_free_cells(it.board.rect()) * it.board.thickness
+    it.board.split_free_cells(it.board.rect(), it.shop.allowances.split) * it.board.thickness
   })
 
   @layouts.sum(layout => volume_of(layout.kept_whole, layout.board.thickness))

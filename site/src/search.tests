@@ -1,5 +1,7 @@
 import json
-import ./helpers { JobSketch, finishes_as, fits_anywhere, job_of, plans_for, with_flaw }
+import ./helpers {
+  JobSketch, finishes_as, fits_anywhere, is_far_from_splits, job_of, plans_for, with_flaw,
+}
 import ./board { Board, Face, Flaw, Thickness }
 import ./example
 import ./geometry { Mm, Rect, Span, area_of }
@@ -88,6 +90,36 @@ test "a blank may be larger than any board could be" {
   }
 
   expect parts_cut(job) == [1, 1]
+}
+
+test "parts are cut on both sides of a split, until it runs on too far" {
+  board =
+    with_flaw(Board { id: 1, length: 1000, width: 50 }, :top, :split, 490, 0, length: 20, width: 50)
+  (split, parts, tally) = each(
+    (
+      30,
+      [part(1, 460, 50, quantity: 2)],
+      Tally { parts: 46_000, leftovers: 0, sawdust: 300, waste: 3700 },
+    ),
+    (
+      40,
+      [part(1, 460, 50, quantity: 2)],
+      Tally { parts: 0, leftovers: 45_000, sawdust: 0, waste: 5000 },
+    ),
+    (
+      0,
+      [part(1, 490, 50, quantity: 2)],
+      Tally { parts: 49_000, leftovers: 0, sawdust: 300, waste: 700 },
+    ),
+  )
+  job = Job { boards: [board], parts, shop: Shop { allowances: Allowances { split } } }
+  expect plans_for(job).map(plan => plan.tally()) == [tally, tally]
+}
+
+test "a split along one edge doesn't run across the grain" {
+  board = with_flaw(Board { id: 1, length: 1000, width: 100 }, :top, :split, 490, 0, length: 20)
+  shop = Shop { allowances: Allowances { split: 200 } }
+  expect parts_cut(Job { boards: [board], parts: [part(1, 1000, 90)], shop }) == [1, 1]
 }
 
 test "a part is never turned across the grain" {
@@ -377,6 +409,10 @@ fn check_the_sawing(job: Job) {
         if piece.use is :part(part, show_face) {
           expect finishes_as(layout.board, piece.rect, part, show_face, job.shop.allowances)
         } else {
+          if piece.use is :leftover(_) and layout.is_opened() {
+            expect is_far_from_splits(layout.board, piece.rect, job.shop.allowances.split)
+          }
+
           expect not missing.any(
             part => Face.all.any(
               face => fits_anywhere(layout.board, piece.rect, part, face, job.shop.allowances)
@@ -433,7 +469,9 @@ test "no usable leftover could be sawn out of any job's waste" (sketch: JobSketc
     for layout in plan.layouts {
       for piece in layout.pieces {
         if piece.use is :waste {
-          expect not fits_anywhere(layout.board, piece.rect, least, :top, Allowances {})
+          expect not fits_anywhere(layout.board, piece.rect, least, :top, Allowances {
+            split: job.shop.allowances.split,
+          })
         }
       }
     }

@@ -1,6 +1,6 @@
 // An index of a board's good wood, which lets the search find places without looking at squares.
 // Nothing here is trusted, since a Layout checks each place against the board itself.
-import ./board { Board, Face, Flaw, Square, Thickness, square_size }
+import ./board { Board, Face, Square, Thickness, square_size }
 import ./geometry { CubicMm, Mm, Rect, Span, SquareMm, area_of, volume_of }
 import ./job { Allowances, Part, Seen }
 
@@ -14,10 +14,9 @@ pub type Clearance {
   flaw_edges: List<Mm>,
 }
 
-// A split always counts, and so does any other flaw on one of `clear_faces`.
-fn Clearance.of(board: Board, clear_faces: [Face]) -> Clearance {
-  rows =
-    List.filled_by(board.width.ceil_div(square_size), row => good_runs(board, row, clear_faces))
+// The squares in `splits` always count, and so does any flaw on one of `clear_faces`.
+fn Clearance.of(board: Board, splits: [List<Bool>], clear_faces: [Face]) -> Clearance {
+  rows = List.filled_by(splits.size, row => good_runs(board, row, splits[row], clear_faces))
   var stretches = List<List<List<Span>>>(), flaw_edges = List<Mm>()
   for first, runs in rows {
     var bands: List<List<Span>> = [runs]
@@ -29,15 +28,12 @@ fn Clearance.of(board: Board, clear_faces: [Face]) -> Clearance {
   Clearance { stretches, flaw_edges }
 }
 
-fn good_runs(board: Board, row: Int, clear_faces: [Face]) -> List<Span> {
+fn good_runs(board: Board, row: Int, splits: [Bool], clear_faces: [Face]) -> List<Span> {
   along = board.rect().along
   var runs = List<Span>(), start = Mm(0)
-  for column in 0..board.length.ceil_div(square_size) {
+  for column, is_split in splits {
     square = Square { column, row }
-    is_spoiled = Face.all.any(
-      face => board.flaws(face).get(square) is some(flaw)
-        and (flaw is :split or clear_faces.has(face))
-    )
+    is_spoiled = is_split or clear_faces.any(face => board.flaws(face).has(square))
     if not is_spoiled { continue }
     if along.between(start, square_side * column) is some(run) { runs.push(run) }
     start = square_side * (column + 1)
@@ -125,17 +121,18 @@ pub type Survey {
 }
 
 pub fn Survey.of(board: Board, allowances: Allowances) -> Survey {
-  clear = Clearance.of(board, Face.all)
+  splits = board.split_squares(allowances.split)
+  clear = Clearance.of(board, splits, Face.all)
   Survey {
     whole: board.rect(),
     thickness: board.thickness,
     allowances,
-    split_free: board.split_free_area(),
+    split_free: board.split_free_area(allowances.split),
     largest_clear: clear.largest(board.rect(), 1, 1)?.area() else 0,
-    sound: Clearance.of(board, []),
+    sound: Clearance.of(board, splits, []),
     clear,
-    clear_on_top: Clearance.of(board, [:top]),
-    clear_underneath: Clearance.of(board, [:underside]),
+    clear_on_top: Clearance.of(board, splits, [:top]),
+    clear_underneath: Clearance.of(board, splits, [:underside]),
   }
 }
 

@@ -1,6 +1,7 @@
 import ./helpers {
   Sketch, Trimming, allowances_of, board_of, finishes_as, fits_anywhere, with_flaw,
 }
+import ./board { Flaw }
 import ./job { Part }
 
 const plank = Board { id: 1, length: 1000, width: 100 }
