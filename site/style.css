@@ -15,6 +15,7 @@
   --sapwood: #efdcae;
   --knot: #4b250d;
   --split: #8f1410;
+  --run-on: #ff8f9e99;
 }
 
 html, body { background: light-dark(#f7f2e8, #0a1114); }

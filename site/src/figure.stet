@@ -1,6 +1,6 @@
 // The shapes in a picture of wood: the outlines of the flaws, and the grain that flows round them.
 // They're SVG paths, in millimetres.
-import ./board { Flaw, Flaws, Square, square_size }
+import ./board { Board, Flaw, Flaws, RunOn, Square, square_size }
 
 // A corner of the grid of squares.
 data Corner { column: Int, row: Int }
@@ -78,6 +78,31 @@ fn toward(from: Corner, to: Corner) -> Text {
 
 fn part_way(from: Int, to: Int) -> Int {
   from * square_size + ((to - from) * square_size / 2).clamp(-most_rounding, most_rounding)
+}
+
+// The wood that splits run on into, where none is painted. Each stretch of a row is one rectangle.
+pub fn run_on_path(board: Board, run_on: RunOn) -> Text {
+  var path = ""
+  if run_on == 0 { return path }
+  for row, splits in board.split_squares(run_on) {
+    var start = 0
+    for column in 0..=splits.size {
+      if column < splits.size
+          and splits[column]
+          and not board.is_painted_split(Square { column, row }) {
+        continue
+      }
+
+      if column > start {
+        (left, right, top) = (start * square_size, column * square_size, row * square_size)
+        path.add("M{left} {top}H{right}v{square_size}H{left}z")
+      }
+
+      start = column + 1
+    }
+  }
+
+  path
 }
 
 // An ellipse, by its middle and its radii.

@@ -26,3 +26,9 @@ test "the outlines enclose just the squares that are painted" (squares: List<(u8
 
   expect area == flaws.size
 }
+
+test "a split's run-on is drawn up to the board's ends, and never over a painted split" {
+  splits = Map.of([1, 4, 9], column => (Square { column, row: 1 }, Flaw.split))
+  board = Board { id: 1, length: 100, width: 30, underside: splits }
+  expect run_on_path(board, 20) == "M0 10H10v10H0zM20 10H40v10H20zM50 10H90v10H50z"
+}

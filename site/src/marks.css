@@ -73,6 +73,8 @@
 .legend li { display: flex; align-items: center; gap: 0.35rem; margin: 0; }
 .sample { width: 22px; height: 15px; background-color: var(--teak); }
 
+.sample.runs-on { border: 1px dashed var(--split); background-image: linear-gradient(var(--run-on) 0 0); }
+
 .sample.numbered {
   width: 15px;
   border-radius: 50%;

@@ -3,12 +3,13 @@ import widgets/toasts
 import ./geometry { Mm }
 import ./words { mm }
 
-pub view NumberField(label: Str, number: Int, least: Int, most: Int, on.enter: Int) {
+pub view NumberField(label: Str, number: Int, least: Int, most: Int, on.enter: Int, step: Int = 1) {
   fn enter(typed: Str) {
-    if typed.trim().to_int() is some(entered) and least <= entered <= most {
+    if typed.trim().to_int() is some(entered) and least <= entered <= most and entered % step == 0 {
       on.enter(entered)
     } else {
-      toasts.show("{label} has to be a whole number from {least} to {most}.", kind: :warning)
+      kind = if step == 1 { "a whole number" } else { "a multiple of {step}" }
+      toasts.show("{label} has to be {kind} from {least} to {most}.", kind: :warning)
     }
   }
 
@@ -21,7 +22,7 @@ pub view NumberField(label: Str, number: Int, least: Int, most: Int, on.enter: I
   />
 }
 
-// The same, but it may be emptied.
+// A whole number that may be left out.
 pub view OptionalField(label: Str, number: Int?, least: Int, most: Int, on.enter: Int?) {
   fn enter(typed: Str) {
     if typed.is_blank() {

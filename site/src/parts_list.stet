@@ -2,7 +2,7 @@
 import icons { Icon }
 import unicode
 import extra/data_table { column }
-import ./board { thickest, thinnest, widest_board }
+import ./board { longest_run_on, square_size, thickest, thinnest, widest_board }
 import ./geometry { longest_board }
 import ./job {
   Allowances, Part, Seen, Shop, most_at_an_end, most_of_one_part, most_on_a_face, most_on_an_edge,
@@ -151,6 +151,17 @@ view AllowanceSettings(allowances: Allowances) {
         on.enter={workshop.change_shop(it => it.allowances.face = value)}
       />
       "on each face"
+    </span>
+    <span>
+      <NumberField
+        label="Allowance past a split"
+        number={allowances.split}
+        least={0}
+        most={longest_run_on}
+        step={square_size}
+        on.enter={workshop.change_shop(it => it.allowances.split = value)}
+      />
+      "past a split"
     </span>
   </div>
 }

@@ -152,6 +152,7 @@ test "any other thickness or allowance is refused, with the reason" {
     ("Thickness of Rail", "2 151 18.5 thin", "empty, or a whole number from 3 to 150"),
     ("Allowance at each end", "51 -1 2.5", "a whole number from 0 to 50"),
     ("Allowance on each edge", "11 -1 2.5", "a whole number from 0 to 10"),
+    ("Allowance past a split", "25 210 -10", "a multiple of 10 from 0 to 200"),
     ("Allowance on each face", "11 -1 1.5", "a whole number from 0 to 10"),
   )
   before = tab.value(field)

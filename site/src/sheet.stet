@@ -89,7 +89,7 @@ view Blanks(plan: Plan) {
   <section class="blanks">
     <h3>"Blanks"</h3>
     <p>
-      "The allowances are {@spare.end} mm at each end, {@spare.edge} mm on each edge and {@spare.face} mm on each face."
+      "The allowances are {@spare.end} mm at each end, {@spare.edge} mm on each edge, {@spare.face} mm on each face and {@spare.split} mm past a split."
       " Trim both ends of a blank equally, and both edges, since the finished part lies exactly in its middle."
     </p>
     <data_table.Table
@@ -118,7 +118,8 @@ view MarkedBoard(layout: Layout, parts: List<Part>) {
             }
           </figcaption>
           <div class="drawing">
-            <Wood board={@board} face={face}/><Marks layout={layout} face={face}/>
+            <Wood board={@board} face={face} run_on={layout.shop.allowances.split}/>
+            <Marks layout={layout} face={face}/>
           </div>
         </figure>
       }

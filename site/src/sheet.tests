@@ -31,11 +31,11 @@ test "the sheet has each board that's used, what's left out and all the leftover
 test "the sheet gives the allowances, and each part's blank beside its finished size" {
   job = rough_job()
   leg = Part { id: 2, name: "Leg", length: 300, width: 30, thickness: 20, quantity: 2 }
-  shop = Shop { allowances: Allowances { end: 10, edge: 2, face: 3 } }
+  shop = Shop { allowances: Allowances { end: 10, edge: 2, face: 3, split: 40 } }
   tab = open_job(Job { ..job, parts: job.parts + [leg], shop })
   tab.click("Cutting sheet")
   expect tab.texts(css(".blanks p")) == [
-    "The allowances are 10 mm at each end, 2 mm on each edge and 3 mm on each face. Trim both ends of a blank equally, and both edges, since the finished part lies exactly in its middle.",
+    "The allowances are 10 mm at each end, 2 mm on each edge, 3 mm on each face and 40 mm past a split. Trim both ends of a blank equally, and both edges, since the finished part lies exactly in its middle.",
   ]
   expect tab.texts(css(".blanks tbody tr"))
     == ["Rail 1 of 1 400 × 60 420 × 64 Any", "Leg 0 of 2 300 × 30 × 20 320 × 34 26 or more"]

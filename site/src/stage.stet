@@ -101,7 +101,7 @@ view Faces(board: Board) {
 
 view PaintedFace(board: Board, face: Face) {
   <div class="face" data-face={face}>
-    <Wood board={board} face={face}/>
+    <Wood board={board} face={face} run_on={workshop.job.shop.allowances.split}/>
     if planning.layout is some(layout) {
       <div class="overlay" class.stale={planning.is_stale or easel.is_painting}>
         <Marks layout={layout} face={face}/>

@@ -1,7 +1,7 @@
 import test_tabs { css, role }
 import ./helpers { with_flaw }
 import ./board { Flaw }
-import ./job { Job }
+import ./job { Job, Part }
 import ./visiting { enter, open_job, saved_job, small_job, wait_for_plan }
 
 with test_tabs
@@ -99,4 +99,35 @@ test "a flaw is drawn on its own face, at its place by the ruler" {
   ) == (300.0, top)
   expect (tab.bounding_box(css(".ruler span", text: "300")).x - spot.x).abs() < 1.0
   expect tab.attribute(css("[data-face={face.other().name}] {selector}"), "d") == ""
+}
+
+test "a split's run-on is drawn on both faces, on the sheet and at the saw, and changes no paint" {
+  set_time_limit(120s)
+  board = with_flaw(Board { id: 1, length: 1000, width: 50 }, :top, :split, 490, 20, length: 20)
+  job = Job {
+    boards: [board],
+    parts: [Part { id: 1, name: "Rail", length: 460, width: 50, quantity: 2 }],
+  }
+
+  tab = open_job(job)
+  paint = tab.attribute(css("[data-face=top] .split:not(.from-behind)"), "d")
+  enter(tab, "Allowance past a split", "30")
+  run_on = "M460 20H490v10H460zM510 20H540v10H510z"
+  for face in Face.all {
+    expect tab.attribute(css("[data-face={face.name}] .run-on"), "d") == run_on
+  }
+
+  expect tab.attribute(css("[data-face=top] .split:not(.from-behind)"), "d") == paint
+  expect tab.is_visible("A split runs on") and tab.is_visible("Every part fits")
+  for (button, place) in [
+    ("Cutting sheet", ".sheet figure:last-of-type"),
+    ("Step through", ".saw"),
+  ] {
+    tab.click(button)
+    expect tab.attribute(css("{place} .run-on"), "d") == run_on
+    tab.click("Close")
+  }
+
+  enter(tab, "Allowance past a split", "0")
+  expect tab.attribute(css("[data-face=top] .run-on"), "d") == "" and saved_job(tab) == job
 }

@@ -1,12 +1,12 @@
 // A picture of one face of a board. Its colors are in wood.css.
-import ./board { Board, Face }
-import ./figure { grain, outlines, path_of }
+import ./board { Board, Face, RunOn }
+import ./figure { grain, outlines, path_of, run_on_path }
 
 // More knots than this would make the grain slow to draw, and no prettier.
 const most_eyes = 30
 
 // The underside is drawn as it's seen when the board has been rolled over toward you.
-pub view Wood(board: Board, face: Face) {
+pub view Wood(board: Board, face: Face, run_on: RunOn) {
   <svg
     class="wood"
     viewBox="0 0 {board.length} {board.width}"
@@ -14,13 +14,13 @@ pub view Wood(board: Board, face: Face) {
     aria-hidden="true"
   >
     <g transform={if face is :underside { "matrix(1 0 0 -1 0 {board.width})" }}>
-      <Timber board={board} face={face}/>
+      <Timber board={board} face={face} run_on={run_on}/>
     </g>
   </svg>
 }
 
 // The same picture, to put in an <svg> that's measured in millimetres.
-pub view Timber(board: Board, face: Face) {
+pub view Timber(board: Board, face: Face, run_on: RunOn) {
   live knots = outlines(board.flaws(face), :knot)
   live eyes = @knots.filter_map(outline => outline.eye())
   live seed = board.id % 100 * 2 + Int(face)
@@ -43,6 +43,7 @@ pub view Timber(board: Board, face: Face) {
       />
     }
   }
+  <path class="run-on" d={run_on_path(board, run_on)}/>
   <path class="split from-behind" d={path_of(outlines(board.flaws(face.other()), :split))}/>
   <path class="split" d={path_of(outlines(board.flaws(face), :split))}/>
 }
