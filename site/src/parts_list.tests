@@ -131,6 +131,7 @@ test "a part is cut just while some board is thick enough, and large enough, to 
   for way in ["rip", "crosscut"] {
     tab.click(css(".way.{way}"))
     expect tab.count(css("[data-face=top] .part")) == 1 and tab.is_visible("Every part fits")
+    expect tab.texts(css("[role=tab]:has(.opened)")) == ["Board 2"]
   }
 }
 

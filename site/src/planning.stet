@@ -73,6 +73,10 @@ pub live roomy: Direction? = @plans.first_where(
 // The layout of the board that's being looked at.
 pub live layout: Layout? = @plan?.layouts.first_where(it => it.board.id == workshop.board.id)
 
+// The numbers of the boards that the shown plan takes parts from.
+pub live opened: List<Int> =
+  @plan?.layouts.filter(it => it.is_opened()).map(it => it.board.id) else []
+
 // Choosing the better plan goes back to following whichever is better.
 pub fn choose(first: Direction) {
   workshop.choose_first(if first == @best { none } else { first })

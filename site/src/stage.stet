@@ -28,11 +28,15 @@ view Rack() {
     <tabs.Tabs
       id="boards"
       aria-label="Boards"
+      aria-describedby="to-fetch"
       items={workshop.job.boards.map(board => board.id)}
       selected={workshop.board.id}
       on.select={workshop.choose_board(value)}
     >
-      view label(id) { "Board {id}" }
+      view label(id) {
+        "Board {id}"
+        if planning.opened.has(id) { <OpenedMark/> }
+      }
     </tabs.Tabs>
     <button
       class="ghost small"
@@ -41,8 +45,28 @@ view Rack() {
     >
       <Icon name={icons.plus}/>"Add a board"
     </button>
+    <ToFetch/>
     <BoardSize board={workshop.board} key={workshop.board.id}/>
   </div>
+}
+
+view OpenedMark() {
+  <span
+    class="opened"
+    class.stale={planning.is_stale}
+    title="The plan opens this board"
+    aria-hidden="true"
+  ></span>
+}
+
+// Says in words what the marks on the tabs do.
+view ToFetch() {
+  <p id="to-fetch" class="to-fetch" class.stale={planning.is_stale}>
+    if not planning.opened.is_empty() {
+      noun = if planning.opened.size == 1 { "board" } else { "boards" }
+      <OpenedMark/>"Fetch {noun} {planning.opened.map(id => "{id}").join(", ")}"
+    }
+  </p>
 }
 
 view BoardSize(board: Board) {

@@ -131,3 +131,23 @@ test "a split's run-on is drawn on both faces, on the sheet and at the saw, and 
   enter(tab, "Allowance past a split", "0")
   expect tab.attribute(css("[data-face=top] .run-on"), "d") == "" and saved_job(tab) == job
 }
+
+// In strips, these parts need the small board too.
+test "the tabs that are marked are those of the boards that the shown plan opens" {
+  sizes = [(390, 70), (290, 50), (190, 40), (190, 60)]
+  parts =
+    List.filled_by(4, id => Part { id, name: "Slat", length: sizes[id].0, width: sizes[id].1 })
+  boards = [
+    Board { id: 1, length: 100, width: 20 },
+    Board { id: 3, length: 1000, width: 100 },
+    Board { id: 7, length: 600, width: 60 },
+  ]
+  tab = open_job(Job { boards, parts })
+  marked = css("[role=tab]:has(.opened)")
+  expect tab.texts(marked) == ["Board 3"] and tab.is_visible("Fetch board 3")
+  tab.click(css(".way.rip"))
+  expect tab.texts(marked) == ["Board 3", "Board 7"] and tab.is_visible("Fetch boards 3, 7")
+  tab.type("Board length", "101")
+  tab.press("enter")
+  expect tab.count(css("[role=tab] .opened.stale")) == 2
+}
