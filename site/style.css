@@ -75,6 +75,10 @@ main {
   .panel { padding-inline: 0.75rem; }
   .compact { font-size: 0.82rem; }
   .compact :is(td, th) { padding-inline: 0.25rem; white-space: normal; }
+
+  /* A sorting arrow takes room even while it's hidden, and five columns have none to spare. */
+  .compact th { font-size: inherit; }
+  .compact th:not([aria-sort="ascending"], [aria-sort="descending"]) svg { display: none; }
 }
 
 @media print {

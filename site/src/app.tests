@@ -23,6 +23,8 @@ test "the page fits a phone, and a swipe doesn't paint until a brush is picked" 
   tab.visit("/")
   wait(1s)
   expect not tab.overflows_horizontally(css("html"))
+  expect not tab.overflows_horizontally("Length of Table leaf")
+  expect tab.bounding_box(css(".leftovers table")).width < tab.bounding_box(css(".leftovers")).width
   tab.tap("Top face")
   expect tab.is_disabled("Undo")
   tab.tap("Knot")

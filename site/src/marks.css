@@ -14,13 +14,13 @@
 
 /* Only the blank's margins are tinted, so the wood in its part shows as it is. */
 .blank, .sample.trim {
-  --tint: #fff8e6a6;
+  --tint: hsl(var(--hue) 70% 62% / 0.5);
   background-image:
     linear-gradient(90deg, var(--tint) calc(var(--end) * 100%), transparent 0 calc(100% - var(--end) * 100%), var(--tint) 0),
     linear-gradient(var(--tint) calc(var(--edge) * 100%), transparent 0 calc(100% - var(--edge) * 100%), var(--tint) 0);
 }
 
-.sample.trim { --end: 0.2; --edge: 0.2; }
+.sample.trim { --hue: 200; --end: 0.2; --edge: 0.2; }
 
 .leftover, .kept { outline: 1.5px dashed #fff8e6; outline-offset: -3px; }
 .waste, .lost { background-image: repeating-linear-gradient(135deg, #14272f99 0 1.2px, #14272f26 1.2px 6px); }

@@ -48,6 +48,7 @@ pub view PieceMark(board: Board, allowances: Allowances, face: Face, piece: Piec
           face={face}
           rect={piece.rect}
           class="blank"
+          style.--hue={hue_of(part)}
           style.--end={F64(allowances.end) / F64(piece.rect.length())}
           style.--edge={F64(allowances.edge) / F64(piece.rect.width())}
         />

@@ -121,7 +121,7 @@ view PartCell(part: Part, field: Str) {
 
 view AllowanceSettings(allowances: Allowances) {
   <div class="shop allowances" role="group" aria-label="Allowances">
-    <span>"Allow, in mm,"</span>
+    <span>"Allowances, in millimetres:"</span>
     <span>
       <NumberField
         label="Allowance at each end"

@@ -52,7 +52,7 @@
 
 /* Marks that are out of date fade, since they may lie over a flaw that has just been painted. */
 .overlay { transition: opacity 0.2s; }
-.overlay.stale, .rack .stale { opacity: 0.25; }
+.overlay.stale, .to-fetch.stale, .rack .stale { opacity: 0.25; }
 
 .footnotes { display: flex; flex-wrap: wrap; align-items: center; justify-content: space-between; gap: 0.3rem 1.5rem; }
 

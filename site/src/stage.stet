@@ -18,7 +18,7 @@ pub view Stage() {
     <tabs.Panel id="boards" class="stage-panel">
       <easel.Toolbar/>
       <Faces board={workshop.board} key={workshop.board.id}/>
-      <div class="footnotes"><easel.Hint/><Legend allowances={workshop.job.shop.allowances}/></div>
+      <div class="footnotes"><easel.Hint/><ToFetch/><Legend allowances={workshop.job.shop.allowances}/></div>
     </tabs.Panel>
   </section>
 }
@@ -45,7 +45,6 @@ view Rack() {
     >
       <Icon name={icons.plus}/>"Add a board"
     </button>
-    <ToFetch/>
     <BoardSize board={workshop.board} key={workshop.board.id}/>
   </div>
 }
