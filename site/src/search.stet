@@ -53,8 +53,9 @@ pub fn schemes_for(job: Job, effort: Int = usual_effort) -> List<Scheme> {
 
 // Finds how much can be cut from all the boards, and then tries to cut as much from fewer.
 fn Search.best_bench(self, sparings: [Sparing]) -> Bench {
-  (with_all, _) = @improve(@run_trial([], opening_order(@job, @first)), 1, _ => false)
-  with_fewer = @spare_boards(sparings, with_all)
+  opening = @opening_trial()
+  (with_all, _) = @improve(opening, 1, _ => false)
+  with_fewer = @spare_boards(sparings, opening.order, with_all)
   if with_fewer.spared.is_empty() { return with_fewer.bench }
   (best, _) = @improve(with_fewer, 2, _ => false)
 
@@ -68,9 +69,21 @@ fn Search.best_bench(self, sparings: [Sparing]) -> Bench {
   bench
 }
 
+// Parts that few boards are thick enough for go first, before others use those boards up. But if
+// some are left out anyway, going by size alone may put more wood into parts.
+fn Search.opening_trial(self) -> Trial {
+  by_size = opening_order(@job, @first)
+  by_choice =
+    by_size.sorted_by(want => @surveys.count(it => it.is_thick_enough(@job.parts[want.part])))
+  trial = @run_trial([], by_choice)
+  if trial.missed.is_empty() or by_choice == by_size { return trial }
+  other = @run_trial([], by_size)
+  if other.score.beats(trial.score) { other } else { trial }
+}
+
 // There can be thousands of sparings, so each attempt aims halfway between the least wood that's
 // worth sparing and the last amount that was too much.
-fn Search.spare_boards(self, sparings: [Sparing], take start: Trial) -> Trial {
+fn Search.spare_boards(self, sparings: [Sparing], order: [Want], take start: Trial) -> Trial {
   var best = start, untried = copy sparings, too_much: CubicMm? = none, work = 0
   for attempt in 0..most_attempts {
     if attempt >= fewest_attempts and work > @effort { break }
@@ -84,7 +97,7 @@ fn Search.spare_boards(self, sparings: [Sparing], take start: Trial) -> Trial {
     shares = untried.size.clamp(2, 16)
     sparing = untried.remove(untried.partition_point(it => it.wood * 2 <= least + ceiling) - 1)
 
-    opening = @run_trial(sparing.boards, opening_order(@job, @first))
+    opening = @run_trial(sparing.boards, copy order)
     (trial, spent) = @improve(opening, shares, score => score.beats(rival))
     work += spent
     if trial.score.beats(rival) {

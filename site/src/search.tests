@@ -264,6 +264,26 @@ test "a short board stays whole if it's thick enough to hold more wood than a lo
   expect plans_for(Job { boards, parts }).map(opened) == [[board], [board]]
 }
 
+// A large job gets few trials, and with no effort this gets one. Board 1 has room for the thick
+// parts and one of the others.
+test "thin parts don't use up the only board that the thick ones can come from" {
+  boards = [
+    Board { id: 1, length: 1606, width: 61, thickness: 32 },
+    Board { id: 2, length: 3012, width: 189 },
+  ]
+  parts = [Part { ..part(1, 500, 61, quantity: 2), thickness: 32 }, part(2, 600, 61, quantity: 16)]
+  expect plans_for(Job { boards, parts }, effort: 0).map(plan => plan.parts_missing()) == [0, 0]
+}
+
+test "a thick part doesn't take the place of a larger one, if there's no room for both" {
+  boards = [
+    Board { id: 1, length: 1000, width: 100, thickness: 32 },
+    Board { id: 2, length: 100, width: 20 },
+  ]
+  parts = [Part { ..part(1, 500, 30), thickness: 32 }, part(2, 1000, 100)]
+  expect plans_for(Job { boards, parts }, effort: 0).map(plan => plan.cut_of(parts[1])) == [1, 1]
+}
+
 test "the longer leftover comes from the thicker board" {
   var boards = planks([1000, 1000])
   boards[each(0, 1)].thickness = 50
