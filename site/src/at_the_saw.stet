@@ -127,7 +127,11 @@ view Bench(layout: Layout, parts: List<Part>, cuts_made: Size) {
 
   <div class="bench" class.busy={@next is not none}>
     <svg class="pattern" aria-hidden="true">
-      <defs><g id="timber"><Timber board={@board} face={:top} run_on={layout.shop.allowances.split}/></g></defs>
+      <defs>
+        <g id="timber">
+          <Timber board={@board} face={:top} run_on={layout.shop.allowances.split}/>
+        </g>
+      </defs>
     </svg>
     <div class="spread" style.--length={@board.length} style.--width={@board.width}>
       for loose in bench_after(layout, cuts_made) {

@@ -193,11 +193,54 @@ fn Board.splits_in_row(self, run_on: RunOn, row: Row) -> List<Bool> {
   (columns, reach) = (@length.ceil_div(square_size), run_on / square_size)
   var splits = List.filled(columns, false)
   for column in 0..columns {
+    invariant splits.size == columns
+    invariant every it in 0..columns { splits[it] == @has_split_near(reach, row, it, column) }
+
     if not @is_painted_split(Square { column, row }) { continue }
-    for near in max(column - reach, 0)..min(column + reach + 1, columns) { splits[near] = true }
+    for near in max(column - reach, 0)..min(column + reach + 1, columns) {
+      invariant splits.size == columns
+      invariant every it in 0..columns {
+        splits[it] == (column - reach <= it < near or @has_split_near(reach, row, it, column))
+      }
+
+      splits[near] = true
+    }
+  }
+
+  prove every x in 0..@length * 10 {
+    every y in row * 100..row * 100 + 100 {
+      @has_split_near(reach, row, x / 100, columns) == @is_split_at(run_on, x, y)
+    }
+  } by {
+    runs_on_by_squares(self, run_on, row, x, y)
   }
 
   splits
+}
+
+// Whether a split is painted within `reach` squares of this one, in the columns before `until`.
+spec fn Board.has_split_near(self, reach: Int, row: Row, column: Int, until: Int) -> Bool {
+  any it: Column {
+    it < until
+      and column - reach <= it <= column + reach
+      and @is_painted_split(Square { column: it, row })
+  }
+}
+
+// A split runs on by whole squares, so all of a square's cells are alike.
+proof fn runs_on_by_squares(board: Board, run_on: RunOn, row: Row, x: Int, y: Int) {
+  require 0 <= x < board.length * 10 and row * 100 <= y < row * 100 + 100
+  claim board.has_split_near(run_on / square_size, row, x / 100, board.length.ceil_div(square_size))
+    == board.is_split_at(run_on, x, y)
+
+  prove every it: Column {
+    nearest = max(it * 100, x - run_on * 10)
+    if it * 10 < board.length
+        and (it - x / 100).abs() <= run_on / square_size
+        and board.is_painted_split(Square { column: it, row }) {
+      board.is_painted_split_at(nearest, y) and x - run_on * 10 <= nearest <= x + run_on * 10
+    }
+  }
 }
 
 spec fn Board.split_free_cells_at(self, run_on: RunOn, x: Int, from_y: Int, to_y: Int) -> Int {

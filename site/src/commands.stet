@@ -53,9 +53,7 @@ pub view Help() {
     </header>
     <div class="columns">
       <ol>
-        <li>
-          "Chalk a number on each board and enter its length, width and thickness."
-        </li>
+        <li>"Chalk a number on each board and enter its length, width and thickness."</li>
         <li>
           "Lay it with its top face up, and paint the flaws. Paint a ragged edge or a bad end as a split."
         </li>

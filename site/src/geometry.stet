@@ -13,7 +13,9 @@ pub type Position = Mm where 0 <= it <= Mm(longest_board)
 
 pub fn area_of(length: Mm, width: Mm) -> SquareMm { SquareMm.units(length.units * width.units) }
 
-pub fn volume_of(area: SquareMm, thickness: Int) -> CubicMm { CubicMm.units(area.units * thickness) }
+pub fn volume_of(area: SquareMm, thickness: Int) -> CubicMm {
+  CubicMm.units(area.units * thickness)
+}
 
 // A rip runs lengthwise, with the grain. A crosscut runs crosswise.
 pub table Direction | label: Str | first_label: Str {

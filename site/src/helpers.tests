@@ -46,7 +46,13 @@ pub fn board_of(sketch: Sketch, id: Int = 1) -> Board {
 }
 
 // A small job for generated tests.
-pub data JobSketch { boards: (Sketch, Sketch), needs: (Need, Need, Need), kerf: Kerf, trimming: Trimming }
+pub data JobSketch {
+  boards: (Sketch, Sketch),
+  needs: (Need, Need, Need),
+  kerf: Kerf,
+  trimming: Trimming,
+}
+
 pub type Trimming = nothing | slight(Allowances) | full(Allowances)
 pub data Need { length: u8, width: u8, thickness: Thickness?, quantity: u8, seen: Seen }
 
@@ -54,7 +60,12 @@ pub fn job_of(sketch: JobSketch) -> Job {
   Job {
     boards: [board_of(sketch.boards.0, 1), board_of(sketch.boards.1, 2)],
     parts: [part_for(sketch.needs.0, 1), part_for(sketch.needs.1, 2), part_for(sketch.needs.2, 3)],
-    shop: Shop { kerf: sketch.kerf, shortest_leftover: 30, narrowest_leftover: 12, allowances: allowances_of(sketch.trimming) },
+    shop: Shop {
+      kerf: sketch.kerf,
+      shortest_leftover: 30,
+      narrowest_leftover: 12,
+      allowances: allowances_of(sketch.trimming),
+    },
   }
 }
 
@@ -108,13 +119,24 @@ pub fn can_be_planed_to(board: Board, part: Part, allowances: Allowances) -> Boo
 }
 
 // Whether this wood, once it's been trimmed and planed by the allowances, is the part.
-pub fn finishes_as(board: Board, blank: Rect, part: Part, show_face: Face, allowances: Allowances) -> Bool {
+pub fn finishes_as(
+  board: Board,
+  blank: Rect,
+  part: Part,
+  show_face: Face,
+  allowances: Allowances,
+) -> Bool {
   (end, edge) = (Mm(allowances.end), Mm(allowances.edge))
   (length, width) = (blank.length() - end - end, blank.width() - edge - edge)
   (length, width) == (Mm(part.length), Mm(part.width))
     and can_be_planed_to(board, part, allowances)
     and is_far_from_splits(board, blank, allowances.split)
-    and is_good_wood(board, Rect.at(blank.along.from + end, blank.across.from + edge, length, width), part.seen, show_face)
+    and is_good_wood(
+      board,
+      Rect.at(blank.along.from + end, blank.across.from + edge, length, width),
+      part.seen,
+      show_face,
+    )
 }
 
 // Counts the wood that has no split, a square millimetre at a time.
@@ -142,11 +164,19 @@ fn starts_in(side: Span, size: Int) -> List<Mm> {
 }
 
 // Tries a part's blank at every millimetre of a piece.
-pub fn fits_anywhere(board: Board, piece: Rect, part: Part, show_face: Face, allowances: Allowances) -> Bool {
+pub fn fits_anywhere(
+  board: Board,
+  piece: Rect,
+  part: Part,
+  show_face: Face,
+  allowances: Allowances,
+) -> Bool {
   (length, width) = (part.length + allowances.end * 2, part.width + allowances.edge * 2)
   for x in starts_in(piece.along, length) {
     for y in starts_in(piece.across, width) {
-      if finishes_as(board, Rect.at(x, y, Mm(length), Mm(width)), part, show_face, allowances) { return true }
+      if finishes_as(board, Rect.at(x, y, Mm(length), Mm(width)), part, show_face, allowances) {
+        return true
+      }
     }
   }
 

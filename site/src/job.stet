@@ -52,7 +52,12 @@ pub type EdgeAllowance = Int where 0 <= it <= most_on_an_edge
 pub type FaceAllowance = Int where 0 <= it <= most_on_a_face
 
 // The spare wood, in millimetres, that a part is sawn with and that's given up past a split.
-pub data Allowances { end: EndAllowance = 0, edge: EdgeAllowance = 0, face: FaceAllowance = 0, split: RunOn = 0 }
+pub data Allowances {
+  end: EndAllowance = 0,
+  edge: EdgeAllowance = 0,
+  face: FaceAllowance = 0,
+  split: RunOn = 0,
+}
 
 pub Allowances is Json
 
@@ -67,8 +72,10 @@ pub fn Allowances.blank_of(self, part: Part) -> (Mm, Mm) {
 // Where the finished part lies in a blank.
 pub fn Allowances.trimmed(self, blank: Rect) -> Rect {
   require blank.length() > Mm(2 * @end) and blank.width() > Mm(2 * @edge)
-  claim result.along.from - blank.along.from == Mm(@end) and blank.along.to - result.along.to == Mm(@end)
-  claim result.across.from - blank.across.from == Mm(@edge) and blank.across.to - result.across.to == Mm(@edge)
+  claim result.along.from - blank.along.from == Mm(@end)
+    and blank.along.to - result.along.to == Mm(@end)
+  claim result.across.from - blank.across.from == Mm(@edge)
+    and blank.across.to - result.across.to == Mm(@edge)
 
   Rect {
     along: Span { from: blank.along.from + Mm(@end), to: blank.along.to - Mm(@end) },
@@ -135,7 +142,12 @@ fn lowest_unused(ids: [Int]) -> Int {
 
 // A board's id is the number that's chalked on it, so it stays the same when others come and go.
 // Returns the new board's id, or none if the rack is full.
-pub fn Job.add_board(edit self, length: BoardLength, width: BoardWidth, thickness: Thickness) -> Int? {
+pub fn Job.add_board(
+  edit self,
+  length: BoardLength,
+  width: BoardWidth,
+  thickness: Thickness,
+) -> Int? {
   if @boards.size == most_boards { return none }
   id = lowest_unused(@boards.map(board => board.id))
   @boards.insert(@boards.count(board => board.id < id), Board { id, length, width, thickness })

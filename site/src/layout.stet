@@ -195,6 +195,19 @@ pub fn Layout.new(board: Board, shop: Shop, sawing: Sawing, placements: [Placeme
   Layout { board, shop, sawing, pieces, kept_whole }
 }
 
+// The rule about splits, seen from the split: follow one along the grain, and it meets no blank.
+pub proof fn keeps_blanks_from_splits(layout: Layout, piece: Piece, face: Face, x: Int, y: Int) {
+  require layout.pieces.has(piece) and piece.use is :part(_, _)
+  require layout.board.rect().has(x, y) and layout.board.flaw_at(face, x, y) == some(:split)
+
+  spec run_on = Mm(layout.shop.allowances.split).units
+  claim every reached in x - run_on..=x + run_on { not piece.rect.has(reached, y) }
+
+  prove every reached in x - run_on..=x + run_on {
+    layout.board.is_split_at(layout.shop.allowances.split, reached, y)
+  }
+}
+
 // A board is opened if any part comes from it, even one that needs no cut.
 pub fn Layout.is_opened(self) -> Bool {
   claim result == has_a_part(@pieces)

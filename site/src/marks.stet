@@ -89,7 +89,9 @@ pub view Legend(allowances: Allowances) {
     if allowances.has_trim() {
       <li><span class="sample trim"></span>"Trimmed off the blank"</li>
     }
-    if allowances.split > 0 { <li><span class="sample runs-on"></span>"A split runs on"</li> }
+    if allowances.split > 0 {
+      <li><span class="sample runs-on"></span>"A split runs on"</li>
+    }
     <li><span class="sample kept"></span>"Leftover"</li>
     <li><span class="sample lost"></span>"Waste"</li>
     <li><span class="sample numbered">"1"</span>"Order of cuts"</li>

@@ -30,7 +30,10 @@ pub view OptionalField(label: Str, number: Int?, least: Int, most: Int, on.enter
     } else if typed.trim().to_int() is some(entered) and least <= entered <= most {
       on.enter(entered)
     } else {
-      toasts.show("{label} has to be empty, or a whole number from {least} to {most}.", kind: :warning)
+      toasts.show(
+        "{label} has to be empty, or a whole number from {least} to {most}.",
+        kind: :warning,
+      )
     }
   }
 

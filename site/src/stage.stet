@@ -18,7 +18,9 @@ pub view Stage() {
     <tabs.Panel id="boards" class="stage-panel">
       <easel.Toolbar/>
       <Faces board={workshop.board} key={workshop.board.id}/>
-      <div class="footnotes"><easel.Hint/><ToFetch/><Legend allowances={workshop.job.shop.allowances}/></div>
+      <div class="footnotes">
+        <easel.Hint/><ToFetch/><Legend allowances={workshop.job.shop.allowances}/>
+      </div>
     </tabs.Panel>
   </section>
 }
