@@ -193,18 +193,10 @@ fn Board.splits_in_row(self, run_on: RunOn, row: Row) -> List<Bool> {
   (columns, reach) = (@length.ceil_div(square_size), run_on / square_size)
   var splits = List.filled(columns, false)
   for column in 0..columns {
-    invariant splits.size == columns
     invariant every it in 0..columns { splits[it] == @has_split_near(reach, row, it, column) }
 
     if not @is_painted_split(Square { column, row }) { continue }
-    for near in max(column - reach, 0)..min(column + reach + 1, columns) {
-      invariant splits.size == columns
-      invariant every it in 0..columns {
-        splits[it] == (column - reach <= it < near or @has_split_near(reach, row, it, column))
-      }
-
-      splits[near] = true
-    }
+    for near in max(column - reach, 0)..min(column + reach + 1, columns) { splits[near] = true }
   }
 
   prove every x in 0..@length * 10 {
