@@ -304,7 +304,8 @@ test "a job with no parts has plans with no cuts" {
 
 test "the example can be cut in full, and always in the same way" {
   plans = plans_for(example.cockpit_table())
-  expect plans.any(plan => plan.parts_cut() == 14)
+  expect plans[1].is_better_than(plans[0])
+    and (plans[1].parts_cut(), plans[1].cut_count()) == (14, 29)
   expect plans == plans_for(example.cockpit_table())
 }
 
@@ -683,9 +684,16 @@ test "a job at all of the limits is planned" {
 
 test "a job at all of the limits is planned in good time, with flaws all over its boards" {
   set_time_limit(30s)
+  is_rough = each(false, true)
   var rng = random.new(1), boards = List<Board>()
   for id in 0..12 {
-    var board = Board { id, length: 6000, width: 600 }
+    var board = Board {
+      id,
+      length: 6000,
+      width: 600,
+      thickness: if is_rough { 20 + id } else { 25 },
+    }
+
     for _ in 0..600 {
       (face, flaw) = (Face.all[rng.below(2)], Flaw.all[rng.below(3)])
       board = with_flaw(board, face, flaw, rng.below(600) * 10, rng.below(60) * 10)
@@ -696,8 +704,15 @@ test "a job at all of the limits is planned in good time, with flaws all over it
 
   parts = List.filled_by(40, id => Part {
     ..part(id, 10 + id * 5, 10 + id, quantity: 99),
+    thickness: if is_rough { 10 + id % 12 } else { none },
     seen: Seen.all[id % 3],
   })
 
-  expect parts_cut(Job { boards, parts }) == [3960, 3960]
+  allowances = if is_rough {
+    Allowances { end: 10, edge: 2, face: 2, split: 50 }
+  } else {
+    Allowances {}
+  }
+
+  expect parts_cut(Job { boards, parts, shop: Shop { allowances } }) == [3960, 3960]
 }
