@@ -40,6 +40,8 @@ The job is kept in the browser, and can be saved to a file. Press `?` for the ke
 - A split runs on by its allowance, both ways along the grain, and that wood counts as split in
   every rule. Paint that a shortened board has left beyond its end is kept, but doesn't run on.
 - In the figures, a part counts at its finished size, and the rest of its blank is waste.
+- A left-out part's reason speaks of its blank, and only of the boards that are thick enough.
+- A mark on a board is labelled with its part's finished size. The sheet gives the blank's.
 - The example, and older jobs and files, have boards 25 thick, parts with no thickness and
   allowances of 0. They get the plans that they always did.
 - A part with one seen face may be turned over. No part is ever turned across the grain.
@@ -74,17 +76,18 @@ The job is kept in the browser, and can be saved to a file. Press `?` for the ke
 
 The search isn't proved. It only proposes cuts and places, and each proposal is checked against the
 rules on every call. What's proved is that a plan which gets through that check keeps these rules.
-A cell here is a tenth of a millimetre square.
+A cell here is a tenth of a millimetre square, and a split includes the wood that it runs on into.
 
 | Rule | Where |
 |-|-|
-| No cell of a part has a split, on either face. | `layout.stet` |
-| No cell of a face that will be seen has a blemish. | `layout.stet` |
-| A part has exactly its size, with its length along the grain. | `layout.stet` |
+| No cell of a blank has a split, on either face. | `board.stet`, `layout.stet` |
+| No cell of a finished part has a blemish on a face that will be seen. | `layout.stet` |
+| A blank that's trimmed by the allowances has exactly its part's size, with its length along the grain. | `layout.stet` |
+| A part's board is at least as thick as the part and the allowance on both faces. | `layout.stet` |
 | Every cut runs right across a piece that the earlier cuts have left in hand. | `sawing.stet` |
 | A cut takes out just what the shop's blade would, to the tenth of a millimetre, and any two pieces are at least a kerf apart. | `sawing.stet` |
 | Each cell is in just one piece or one cut's sawdust. | `sawing.stet` |
-| Parts, leftovers, sawdust and waste add up to exactly the board, at every kerf and whether or not it's opened, and each figure is the right one. | `layout.stet`, `plan.stet` |
+| Parts, leftovers, sawdust and waste add up to exactly the board, at every kerf and allowance and whether or not it's opened, and each figure is the right one. | `layout.stet`, `plan.stet` |
 | A leftover is an uncut board, or else has no split and is at least the size that you set. It's rightly graded. | `layout.stet` |
 | A board that gives no part has no cuts. | `layout.stet` |
 | The figure for leftovers counts just their cells that have no split on either face, even in an unopened board. | `board.stet`, `layout.stet` |
@@ -116,12 +119,12 @@ or anything that's drawn. Nor do they say that any plan gets through the check.
 
 - **That the search cuts the parts.** It can miss the best plan, and can leave out a part that
   could have fitted. A test makes 50 tight jobs that are known to fit, and expects 45 to be cut in
-  full. Generated jobs are sawn by a separate model, which also checks that no offcut could have
-  held a missing part.
+  full. Those have no thicknesses or allowances. Generated jobs, which do, are sawn by a separate
+  model, which also checks that no offcut could have held a missing part's blank.
 - **That it keeps boards whole.** It can miss the best choice of boards, most of all with many
-  boards or a tight fit. Generated jobs of four boards and up to four parts, all of one width, have
-  to keep as much wood unopened as trying every way does. Tight jobs that are given a large spare
-  board may open more wood for it in one plan at most.
+  boards or a tight fit. Generated jobs of four boards and up to four parts, all of one width but
+  of any thicknesses, have to keep as much wood unopened as trying every way does. Tight jobs that
+  are given a large spare board may open more wood for it in one plan at most.
 - **That it saves teak.** Small jobs have to get their known best leftovers. Over 12 roomy jobs, 88%
   of the spare wood has to be left over, and there are limits on how much of it is unopened or
   clear, how large the pieces are and how many cuts it takes. Those limits are just short of what
@@ -130,12 +133,15 @@ or anything that's drawn. Nor do they say that any plan gets through the check.
 - **That each plan goes lengthwise or crosswise first,** as described above, in generated jobs.
 - **The steps' words.** A model joiner saws generated jobs, the example and a board with over 700
   lettered pieces by the words alone, with any blade that can be entered. He has to end with the
-  right leftovers, and with each part at its size, in its marked place and with a good face showing,
-  even if parts share a name.
+  right leftovers, and with each blank in its marked place, on a board that's thick enough. Trimmed
+  by the allowances, it has to be its part's size with a good face showing, even if parts share a
+  name.
 - **That a choice of plan stays with its job,** against a model, through edits, files, Undo, Redo
   and reloads. Other tests cover two tabs and full storage.
-- That the Better mark goes on the plan that's judged better, and the count of opened boards.
-- That jobs, files and choices from earlier versions of the page still open.
+- That the Better mark goes on the plan that's judged better, and the count and the marked tabs of
+  the boards that are opened.
+- That jobs, files and choices from earlier versions of the page still open, and that the example
+  and three other jobs get just the plans that they did before there were allowances.
 - **That a plan which is out of date can't be printed** or stepped through, whichever tab changed
   the job.
 - The reason that's given for a missing part, and that a saved job comes back with the same plans.
@@ -144,8 +150,9 @@ or anything that's drawn. Nor do they say that any plan gets through the check.
 - That the job is saved where Stet restores it after a crash. A real kill was only tried by hand.
 
 In Chromium the example took about 0.5 s to load and plan. A job at all of the limits took about a
-second on clean boards, and about 4 s with 600 scattered flaws on each. The search runs in a worker,
-and its work doesn't depend on the clock, so a job always gets the same plans.
+second on clean boards, and about 5 s with 600 scattered flaws on each, or up to 7 s with allowances
+too. The search runs in a worker, and its work doesn't depend on the clock, so a job always gets the
+same plans.
 
 ## The code
 
