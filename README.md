@@ -19,6 +19,8 @@ are experimental, and it has been tried only in Chromium.
    better plan on the boards, and you can choose the other. The tabs of the boards that it opens are
    marked, and a part that's left out gets a reason.
 4. Read the cuts in order, watch them with **Step through**, or print the **Cutting sheet**.
+5. Choose **New job from the leftovers** in the Job menu, and the pieces under "Back on the rack"
+   become the next job's boards, with their paint.
 
 The job is kept in the browser, and can be saved to a file. Press `?` for the keys.
 
@@ -70,6 +72,20 @@ The job is kept in the browser, and can be saved to a file. Press `?` for the ke
   the browser can't save the job, the page says so until it can, and asks before it's left.
 - What's typed in a field counts, and is saved, once Enter is pressed or the field is left.
 - Near and far are as the board lies, so the brush's place on the underside is from the near edge.
+- A job from the leftovers takes the shown plan's rack. It has no parts, and keeps the kerf, the
+  least leftover and the allowances. Of the pieces that are at least 100 × 20, it takes the 12 with
+  the largest areas, numbered in the rack's usual order, and says how many it took and didn't take.
+  It can't be started without a plan that's up to date, or if no piece would be taken.
+- Each leftover keeps its thickness, and lies as it did in its old board. Tenths are dropped from
+  its right end and its near edge.
+- A leftover's squares start at its own corner, so they seldom line up with the old ones. Each gets
+  the worst flaw that's on its own wood. So no flaw is lost, but one may spread by under 10 mm each
+  way whenever it's carried forward. Paint in the kerf, in a neighbour or in the dropped tenths stays
+  behind.
+- An unopened board is carried forward as it is, apart from its number. That includes paint that's
+  beyond its edges, which isn't on either face, and shows only if the board is made larger again.
+- If the job or the choice of plan changes while the page asks whether to replace it with its
+  leftovers, nothing is replaced, and the page says so.
 - A job has up to 12 boards of 6000 × 600 mm, and 40 kinds of part with up to 99 of each.
 
 ## What's proved
