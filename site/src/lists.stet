@@ -3,10 +3,11 @@ import fields
 import icons { Icon }
 import extra/data_table { column }
 import ./at_the_saw
-import ./geometry { Mm, area_of }
+import ./geometry { Mm }
 import ./job { Part }
 import ./layout { Layout }
 import ./planning
+import ./rack { rack_of }
 import ./steps { steps_of, why_uncut }
 import ./words { mm }
 
@@ -59,8 +60,8 @@ pub view CutTable(layout: Layout, parts: List<Part>, page_size: Int = usual_page
   if @steps.size > page_size { <data_table.Footer table={@table} label="Pages of cuts"/> }
 }
 
-data Leftover { id: Int, board: Int, length: Mm, width: Mm, thickness: Int, condition: Text }
-Leftover is fields.Fields
+data LeftoverRow { id: Int, board: Int, length: Mm, width: Mm, thickness: Int, condition: Text }
+LeftoverRow is fields.Fields
 
 const leftover_columns = [
   column("board", "Board"),
@@ -70,25 +71,21 @@ const leftover_columns = [
   column("condition", "Condition"),
 ]
 
-// The largest come first.
-fn leftovers_of(layouts: [Layout]) -> List<Leftover> {
-  var rows = List<Leftover>()
-  for layout in layouts {
-    for piece in layout.pieces {
-      :leftover(grade) = piece.use else continue
-      (length, width) = (piece.rect.length(), piece.rect.width())
-      rows.push(Leftover {
-        id: rows.size,
-        board: layout.board.id,
-        length,
-        width,
-        thickness: layout.board.thickness,
-        condition: grade.label,
-      })
-    }
+fn rows_of(layouts: [Layout]) -> List<LeftoverRow> {
+  var rows = List<LeftoverRow>()
+  for id, leftover in rack_of(layouts) {
+    board = layouts[leftover.source].board
+    rows.push(LeftoverRow {
+      id,
+      board: board.id,
+      length: leftover.rect.length(),
+      width: leftover.rect.width(),
+      thickness: board.thickness,
+      condition: leftover.grade.label,
+    })
   }
 
-  rows.sorted_by(row => -area_of(row.length, row.width))
+  rows
 }
 
 pub view Leftovers() {
@@ -104,7 +101,7 @@ pub view Leftovers() {
 
 pub view LeftoverTable(layouts: List<Layout>, page_size: Int = usual_page_size) {
   var query = data_table.Query { page_size }
-  live rows = leftovers_of(layouts)
+  live rows = rows_of(layouts)
   live table =
     data_table.table(@rows, row => "{row.id}", leftover_columns, @query, on.query: @query = value)
 
