@@ -1,4 +1,4 @@
-// Starting a job afresh, and keeping one in a file.
+// Starting a job afresh or from the leftovers, and keeping one in a file.
 import browser
 import icons { Icon }
 import json
@@ -9,13 +9,21 @@ import widgets/toasts
 import ./board { Board }
 import ./example
 import ./job { Job }
+import ./plan { Plan }
+import ./planning
+import ./rack { next_job, rack_of, taken_from }
 import ./workshop
 
 pub view JobMenu() {
+  live has_leftovers = planning.current_plan is some(plan) and not taken_from(plan).is_empty()
+
   <menus.Popover class="ghost" popup_label="Job" popup_class="job-menu">
     view label() { "Job"<Icon name={icons.chevron_down}/> }
     <button class="ghost" on.click={start(empty_job(), "Started a new job.")}>
       <Icon name={icons.file_plus}/>"New job"
+    </button>
+    <button class="ghost" disabled={not @has_leftovers} on.click={start_from_leftovers()}>
+      <Icon name={icons.recycle}/>"New job from the leftovers"
     </button>
     <button class="ghost" on.click={start(example.cockpit_table(), "Opened the example.")}>
       <Icon name={icons.sailboat}/>"The cockpit table example"
@@ -37,7 +45,17 @@ fn empty_job() -> Job {
   Job { boards: [Board { id: 1, length: 1800, width: 200 }], shop: workshop.job.shop }
 }
 
-action start(job: Job, news: Str) {
+fn start_from_leftovers() {
+  plan = planning.current_plan else return
+  job = next_job(plan) else return
+  not_taken = rack_of(plan.layouts).size - job.boards.size
+  var count = "{job.boards.size.with_noun("piece", "pieces")} taken"
+  if not_taken > 0 { count.add(", {not_taken} not taken") }
+  start(job, "Started a new job from the leftovers: {count}.", left_by: plan)
+}
+
+// `left_by` is the plan whose leftovers the job is made of, if it is.
+action start(job: Job, news: Str, left_by: Plan? = none) {
   queue if running
 
   menus.close_popover()
@@ -51,6 +69,12 @@ action start(job: Job, news: Str) {
       is_destructive: true,
     )
     if not is_agreed { return }
+  }
+
+  // Another tab may have changed the plan while the joiner was being asked.
+  if left_by is not none and left_by != planning.current_plan {
+    toasts.show("The plan has changed since you asked, so no leftovers were taken.", kind: :error)
+    return
   }
 
   workshop.replace_job(job)

@@ -1,11 +1,13 @@
-import test_tabs { TabStorageArea, css, open_tab }
+import test_tabs { BrowserTab, TabStorageArea, css, open_tab }
 import ./helpers { with_flaw }
-import ./job { Allowances, Part }
+import ./job { Allowances, Part, Shop }
 import ./visiting {
   enter, open_file, open_job, pick, rail_job, rough_job, saved_job, small_job, wait_for_plan,
 }
 
 with test_tabs
+
+const from_leftovers = "New job from the leftovers"
 
 test "a new job has one clean board, and Undo brings the last one back" {
   tab = open_job(small_job())
@@ -145,7 +147,7 @@ test "no kind of work is replaced in any way until the joiner agrees" {
     Job { ..example.cockpit_table(), parts: [] },
   )
   tab = open_job(job)
-  match each("New job", "The cockpit table example", "a file") {
+  match each("New job", from_leftovers, "The cockpit table example", "a file") {
     "a file" => open_file(tab, json.encode(small_job()))
     item => pick(tab, item)
   }
@@ -153,4 +155,141 @@ test "no kind of work is replaced in any way until the joiner agrees" {
   expect saved_job(tab) == job
   tab.click("Keep it")
   expect saved_job(tab) == job and tab.is_focused("Job")
+}
+
+// Crosscutting first is better, and leaves 597 × 100 and 400 × 37. Ripping first leaves 1000 × 37
+// and 597 × 60.
+fn thick_job() -> Job {
+  Job {
+    boards: [Board { id: 1, length: 1000, width: 100, thickness: 32 }],
+    parts: rail_job().parts,
+  }
+}
+
+fn thick_boards(sizes: [(Int, Int)]) -> Job {
+  Job {
+    boards: List.filled_by(sizes.size, i => Board {
+      id: i + 1,
+      length: sizes[i].0,
+      width: sizes[i].1,
+      thickness: 32,
+    }),
+  }
+}
+
+fn take_leftovers(tab: BrowserTab) {
+  pick(tab, from_leftovers)
+  tab.click("Replace it")
+  wait_for_plan()
+}
+
+fn says_it_took(tab: BrowserTab, count: Str) -> Bool {
+  tab.is_visible("Started a new job from the leftovers: {count}. Undo brings back the one before.")
+}
+
+test "a job from the leftovers is planned and carried forward like any other" {
+  set_time_limit(120s)
+  tab = open_job(thick_job())
+  take_leftovers(tab)
+  expect saved_job(tab) == thick_boards([(597, 100), (400, 37)])
+  expect says_it_took(tab, "2 pieces taken")
+  expect ["length", "width", "thickness"].map(it => tab.value("Board {it}")) == ["597", "100", "32"]
+  expect tab.texts(css(".leftovers tbody tr"))
+    == ["1 597 100 32 Clear on both faces", "2 400 37 32 Clear on both faces"]
+
+  tab.click("Add a part")
+  enter(tab, "Width of Part 1", "37")
+  expect tab.texts(css("#to-fetch")) == ["Fetch board 2"]
+  take_leftovers(tab)
+  expect saved_job(tab) == thick_boards([(597, 100)]) and says_it_took(tab, "1 piece taken")
+}
+
+test "the chosen plan's leftovers are taken, and Undo brings back the job with that choice" {
+  set_time_limit(120s)
+  shown = css(".way[aria-pressed=true] b")
+  tab = open_job(thick_job())
+  tab.click(css(".way.rip"))
+  pick(tab, from_leftovers)
+  tab.click("Keep it")
+  expect saved_job(tab) == thick_job() and tab.texts(shown) == ["Lengthwise first"]
+  expect tab.is_disabled("Undo")
+
+  next = thick_boards([(1000, 37), (597, 60)])
+  take_leftovers(tab)
+  expect saved_job(tab) == next
+  tab.click("Undo")
+  wait_for_plan()
+  expect saved_job(tab) == thick_job() and tab.texts(shown) == ["Lengthwise first"]
+  tab.click("Redo")
+  tab.reload()
+  wait_for_plan()
+  expect saved_job(tab) == next
+  expect tab.texts(css(".leftovers tbody tr"))
+    == ["1 1000 37 32 Clear on both faces", "2 597 60 32 Clear on both faces"]
+}
+
+test "the page counts a piece that's too small, and can't start a job from only those" {
+  shop = Shop { shortest_leftover: 50, narrowest_leftover: 10 }
+  part = Part { ..rail_job().parts[0], length: 897, width: 82 }
+  tab = open_job(Job { ..rail_job(), parts: [part], shop })
+  take_leftovers(tab)
+  expect saved_job(tab) == Job { boards: [Board { id: 1, length: 100, width: 100 }], shop }
+  expect says_it_took(tab, "1 piece taken, 1 not taken")
+
+  tab.click("Undo")
+  enter(tab, "Length of Rail", "900")
+  expect tab.count(css(".leftovers tbody tr")) == 2
+  tab.click("Job")
+  expect tab.is_disabled(from_leftovers)
+}
+
+test "the 12 largest leftovers are taken, however the rack is sorted" {
+  set_time_limit(120s)
+  small = List.filled_by(11, i => Board { id: i + 1, length: 300, width: 50 })
+  boards = small + [Board { id: 12, length: 1000, width: 100 }]
+  tab = open_job(Job { boards, parts: rail_job().parts })
+  if each(false, true) {
+    tab.click(css(".leftovers th button", text: "Width"))
+    expect tab.texts(css(".leftovers tbody td:nth-child(3)"))[0] == "37"
+  }
+
+  take_leftovers(tab)
+  expect saved_job(tab).boards
+    == [Board { id: 1, length: 597, width: 100 }] + small.map(it => Board { ..it, id: it.id + 1 })
+  expect says_it_took(tab, "12 pieces taken, 1 not taken")
+}
+
+test "the example's leftovers are taken without asking, since it isn't the joiner's work" {
+  set_time_limit(120s)
+  tab = open_job(example.cockpit_table())
+  pick(tab, from_leftovers)
+  expect saved_job(tab).parts.is_empty()
+  tab.click("Undo")
+  expect saved_job(tab) == example.cockpit_table()
+}
+
+test "no leftovers can be taken from a plan that's out of date" {
+  tab = open_job(thick_job())
+  tab.click("Job")
+  expect tab.is_enabled(from_leftovers)
+  tab.store(:unsent, "job", json.encode(rail_job()))
+  expect tab.is_disabled(from_leftovers)
+  wait_for_plan()
+  expect tab.is_enabled(from_leftovers)
+}
+
+test "no leftovers are taken if another tab changes the plan while the page is asking" {
+  set_time_limit(120s)
+  (tab, other) = (open_job(thick_job()), open_tab("/"))
+  pick(tab, from_leftovers)
+  match each("another plan", "another job", "a job with no plan yet") {
+    "another plan" => other.click(css(".way.rip"))
+    "another job" => enter(other, "Board length", "500")
+    else => other.click("Add a board")
+  }
+
+  changed = saved_job(tab)
+  tab.click("Replace it")
+  expect tab.is_visible("The plan has changed since you asked, so no leftovers were taken.")
+  expect saved_job(tab) == changed and not changed.parts.is_empty()
 }

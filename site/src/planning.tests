@@ -149,6 +149,9 @@ test "a search that breaks down gives an error and no plan" with Search = Broken
   wait_for_plan()
   expect tab.texts(css(".outcome")) == ["No plan"] and tab.count(css(".part")) == 0
   expect tab.has_text(role(:alert), "That's a fault in this page.")
+  tab.click("Job")
+  expect tab.is_disabled("New job from the leftovers")
+  tab.press("escape")
   tab.click("Undo")
   wait_for_plan()
   expect tab.texts(css(".outcome")) == ["Every part fits"]
