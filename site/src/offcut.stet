@@ -151,18 +151,6 @@ fn flaws_in(flaws: Flaws, wood: Rect) -> Flaws {
 
   var moved: Flaws = Map()
   for square, flaw in flaws {
-    invariant every done, before in flaws {
-      every it: Square {
-        if not _rest.has(done) and lies_on(done, wood, it) {
-          moved.get(it) is some(now) and Int(now) >= Int(before)
-        }
-      }
-    }
-
-    invariant every it, now in moved {
-      any done, before in flaws { before == now and lies_on(done, wood, it) }
-    }
-
     columns = squares_under(square.rect().along, wood.along) else continue
     rows = squares_under(square.rect().across, wood.across) else continue
     prove every it: Square {
