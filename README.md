@@ -84,6 +84,7 @@ The job is kept in the browser, and can be saved to a file. Press `?` for the ke
   behind.
 - An unopened board is carried forward as it is, apart from its number. That includes paint that's
   beyond its edges, which isn't on either face, and shows only if the board is made larger again.
+- Taking the leftovers is always one step for Undo, even if they make just the same job.
 - If another tab changes the job or the plan while the page asks whether to replace the job with its
   leftovers, nothing is replaced, and the page says so.
 - A job has up to 12 boards of 6000 × 600 mm, and 40 kinds of part with up to 99 of each.

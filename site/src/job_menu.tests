@@ -228,6 +228,16 @@ test "the chosen plan's leftovers are taken, and Undo brings back the job with t
     == ["1 1000 37 32 Clear on both faces", "2 597 60 32 Clear on both faces"]
 }
 
+test "if the leftovers make just the same job, Undo doesn't take back an earlier edit" {
+  tab = open_job(thick_boards([(597, 100)]))
+  enter(tab, "Board length", "500")
+  take_leftovers(tab)
+  tab.click("Undo")
+  expect saved_job(tab) == thick_boards([(500, 100)])
+  tab.click("Undo")
+  expect saved_job(tab) == thick_boards([(597, 100)])
+}
+
 test "the page counts a piece that's too small, and can't start a job from only those" {
   shop = Shop { shortest_leftover: 50, narrowest_leftover: 10 }
   part = Part { ..rail_job().parts[0], length: 897, width: 82 }
