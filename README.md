@@ -80,8 +80,8 @@ The job is kept in the browser, and can be saved to a file. Press `?` for the ke
   its right end and its near edge.
 - A leftover's squares start at its own corner, so they seldom line up with the old ones. Each gets
   the worst flaw that's on its own wood. So no flaw is lost, but one may spread by under 10 mm each
-  way whenever it's carried forward. Paint in the kerf, in a neighbour or in the dropped tenths stays
-  behind.
+  way whenever it's carried forward. Paint in the kerf, in a neighbour or in the dropped tenths
+  stays behind.
 - An unopened board is carried forward as it is, apart from its number. That includes paint that's
   beyond its edges, which isn't on either face, and shows only if the board is made larger again.
 - Taking the leftovers is always one step for Undo, even if they make just the same job.
@@ -117,13 +117,26 @@ A cell here is a tenth of a millimetre square, and a split includes the wood tha
 It's also proved that a finished stroke changes just its own squares on its own face, as its tool
 should, and that no tool but the eraser takes a split away (`brush.stet`).
 
+And these are proved of the job that's made from any plan's leftovers:
+
+| Rule | Where |
+|-|-|
+| The rack has all of the plan's leftovers and nothing else, largest first, and no two share any wood. | `rack.stet` |
+| The boards are the rack's first 12 pieces of at least 100 × 20, numbered from 1. There's no job only if there's no such piece. | `rack.stet` |
+| The job has no parts, and the same kerf, least leftover and allowances. | `rack.stet` |
+| Each board has its piece's thickness, and its size less any tenths. An unopened board has just the paint that it had. | `offcut.stet` |
+| Each flawed cell of a cut piece, outside the dropped tenths, has that flaw or a worse one, in the same place on the same face. | `offcut.stet` |
+| A square of a cut piece is painted only with a flaw that one of its own cells had. | `offcut.stet` |
+| A face that the rack calls clear has no paint on it. | `offcut.stet`, `rack.stet` |
+
 These claims are worded with some of the code's own helpers, such as a rectangle's area and a cut's
 sawdust. Those have claims of their own, in terms of corners and cells (`geometry.stet`,
 `board.stet`, `sawing.stet`).
 
-The proofs start at a stroke's squares and stop at a plan's rectangles and figures. They don't cover
-the pointer, the saved job, which plan is shown, the steps' words, how a number is typed or written,
-or anything that's drawn. Nor do they say that any plan gets through the check.
+The proofs start at a stroke's squares and stop at a plan's rectangles and figures, and the job that's
+made from them. They don't cover the pointer, the saved job, which plan is shown, the steps' words,
+how a number is typed or written, or anything that's drawn. Nor do they say that any plan gets
+through the check.
 
 ## What's checked as it runs
 
@@ -161,6 +174,9 @@ or anything that's drawn. Nor do they say that any plan gets through the check.
   and three other jobs get just the plans that they did before there were allowances.
 - **That a plan which is out of date can't be printed** or stepped through, whichever tab changed
   the job.
+- **That the leftovers are taken from the plan that's shown,** and never from one that's out of date
+  or has changed since the page asked. Tests also cover the order of pieces with the same area, the
+  page's counts, and that Undo brings back the old job with its choice.
 - The reason that's given for a missing part, and that a saved job comes back with the same plans.
 - Where the brush puts its paint, and all that the page draws. Page tests read these back, along
   with Undo, files, two tabs, full storage, printing and a phone's screen.
@@ -169,7 +185,7 @@ or anything that's drawn. Nor do they say that any plan gets through the check.
 In Chromium the example took about 0.5 s to load and plan. A job at all of the limits took about a
 second on clean boards, and about 5 s with 600 scattered flaws on each, or up to 7 s with allowances
 too. The search runs in a worker, and its work doesn't depend on the clock, so a job always gets the
-same plans.
+same plans. Taking such a job's leftovers and planning the new job took about 2 s in a page test.
 
 ## The code
 
@@ -177,7 +193,7 @@ It's all in site/src.
 
 | | |
 |-|-|
-| The rules | `geometry`, `board`, `job`, `sawing`, `layout`, `plan` |
+| The rules | `geometry`, `board`, `job`, `sawing`, `layout`, `plan`, and for the next job `rack` and `offcut` |
 | The search | `survey` indexes the good wood, `bench` is one trial, `search` varies the trials, `sparing` lists the boards that it might do without, and `obstacle` explains a miss |
 | Other plain code | `brush`, `steps`, `figure`, `words`, `example` |
 | The state | `workshop` has the job, its choice of plan and Undo, and `planning` runs the search and has the plans |
