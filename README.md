@@ -91,52 +91,54 @@ The job is kept in the browser, and can be saved to a file. Press `?` for the ke
 
 ## What's proved
 
-The search isn't proved. It only proposes cuts and places, and each proposal is checked against the
-rules on every call. What's proved is that a plan which gets through that check keeps these rules.
-A cell here is a tenth of a millimetre square, and a split includes the wood that it runs on into.
+A search proposes the cuts, and says where each part goes. The search isn't proved, so every plan
+that it proposes is checked before it's shown. What's proved is that a plan which passes keeps the
+rules below, to a tenth of a millimetre. It isn't proved that a plan is found, that it's the best,
+or that a part which is left out couldn't have fitted.
+
+The rules know only the paint that's within a board's edges. A split includes the wood that it runs
+on into, and a blank is a part as it's sawn, with its allowances.
 
 | Rule | Where |
 |-|-|
-| No cell of a blank has a split, on either face. | `board.stet`, `layout.stet` |
-| No cell of a finished part has a blemish on a face that will be seen. | `layout.stet` |
+| No blank has a split, on either face. | `board.stet`, `layout.stet` |
+| No finished part has a blemish on a face that will be seen. If only one will, that's the face that the plan chose. | `layout.stet` |
 | A blank that's trimmed by the allowances has exactly its part's size, with its length along the grain. | `layout.stet` |
-| A part's board is at least as thick as the part and the allowance on both faces. | `layout.stet` |
+| A part's board is at least as thick as the part plus the allowance on both faces. | `layout.stet` |
 | Every cut runs right across a piece that the earlier cuts have left in hand. | `sawing.stet` |
-| A cut takes out just what the shop's blade would, to the tenth of a millimetre, and any two pieces are at least a kerf apart. | `sawing.stet` |
-| Each cell is in just one piece or one cut's sawdust. | `sawing.stet` |
-| Parts, leftovers, sawdust and waste add up to exactly the board, at every kerf and allowance and whether or not it's opened, and each figure is the right one. | `layout.stet`, `plan.stet` |
-| A leftover is an uncut board, or else has no split and is at least the size that you set. It's rightly graded. | `layout.stet` |
+| A cut takes out just what the blade would, and any two pieces are at least a kerf apart. | `sawing.stet` |
+| Every bit of a board is in just one piece, or in one cut's sawdust. | `sawing.stet` |
+| The areas of parts, leftovers, sawdust and waste are each right, and add up to exactly the board, whether or not it's opened. | `layout.stet`, `plan.stet` |
+| A leftover is an unopened board, or else has no split and is at least the size that you set. Its condition, such as "Clear on one face", is right. | `layout.stet` |
 | A board that gives no part has no cuts. | `layout.stet` |
-| The figure for leftovers counts just their cells that have no split on either face, even in an unopened board. | `board.stet`, `layout.stet` |
-| No piece that could be a leftover as it stands is called waste. | `layout.stet` |
-| No part is cut that wasn't listed, or more often than it's wanted, and the number cut of each is counted rightly. | `plan.stet` |
-| Every part that the search proposed is a piece of its own. | `layout.stet`, `plan.stet` |
-| The number of parts left out is right, and is 0 only if every part is cut in full. | `plan.stet` |
-| Of two plans, the one that's judged better is so by the rule above. | `plan.stet` |
+| Split wood never counts in the area that's left over, even in an unopened board. | `board.stet`, `layout.stet` |
+| No piece that could be a leftover without another cut is called waste. | `layout.stet` |
+| Only listed parts are cut, never more of one than are wanted, and each is counted rightly. | `plan.stet` |
+| Wherever the search placed a part, the cuts leave its blank as one piece. | `layout.stet`, `plan.stet` |
+| The number of parts left out is the number wanted less the number cut, and is 0 only if all are cut. | `plan.stet` |
+| Two plans are compared by wood in parts, then split-free wood in unopened boards, then wood left over, then fewer cuts. | `plan.stet` |
 
 It's also proved that a finished stroke changes just its own squares on its own face, as its tool
 should, and that no tool but the eraser takes a split away (`brush.stet`).
 
-And these are proved of the job that's made from any plan's leftovers:
+And these are proved of a new job from a plan's leftovers:
 
 | Rule | Where |
 |-|-|
-| The rack has all of the plan's leftovers and nothing else, largest first, and no two share any wood. | `rack.stet` |
-| The boards are the rack's first 12 pieces of at least 100 × 20, numbered from 1. There's no job only if there's no such piece. | `rack.stet` |
+| The rack has all of the plan's leftovers and nothing else, largest area first, and no two share any wood. | `rack.stet` |
+| The new boards are the rack's first 12 pieces of at least 100 × 20, numbered from 1. A job is made whenever there's such a piece. | `rack.stet` |
 | The job has no parts, and the same kerf, least leftover and allowances. | `rack.stet` |
-| Each board has its piece's thickness, and its size less any tenths. An unopened board has just the paint that it had. | `offcut.stet` |
-| Each flawed cell of a cut piece, outside the dropped tenths, has that flaw or a worse one, in the same place on the same face. | `offcut.stet` |
-| A square of a cut piece is painted only with a flaw that one of its own cells had. | `offcut.stet` |
-| A face that the rack calls clear has no paint on it. | `offcut.stet`, `rack.stet` |
+| Each new board has its piece's thickness, and its size less any tenths. An unopened board keeps all of its paint, even any that's beyond its edges. | `offcut.stet` |
+| Every flaw on a new board's wood is still painted there, on the same face, as that flaw or a worse one. | `offcut.stet` |
+| A 10 mm square on a cut piece is painted only with a flaw that was on some of that square's wood. | `offcut.stet` |
+| A face that the rack calls clear has no paint within its edges. | `offcut.stet`, `rack.stet` |
 
-These claims are worded with some of the code's own helpers, such as a rectangle's area and a cut's
-sawdust. Those have claims of their own, in terms of corners and cells (`geometry.stet`,
-`board.stet`, `sawing.stet`).
+The proofs stop short of the screen. They don't cover which squares the pointer paints, the saved
+job, which plan is shown, how a number is typed or written, or anything that's drawn or printed. So
+the steps' words, and the marks that say which face of a part shows, are only tested.
 
-The proofs start at a stroke's squares and stop at a plan's rectangles and figures, and the job that's
-made from them. They don't cover the pointer, the saved job, which plan is shown, the steps' words,
-how a number is typed or written, or anything that's drawn. Nor do they say that any plan gets
-through the check.
+The claims share some helpers with the code, such as a rectangle's area and a cut's sawdust. Those
+have claims of their own (`geometry.stet`, `board.stet`, `sawing.stet`).
 
 ## What's checked as it runs
 
