@@ -11,8 +11,8 @@ All of it was on the built page, in Chromium.
 
 - 110 random jobs with flaws, thicknesses, allowances and kerfs in tenths. A separate checker sawed
   each by the cutting sheet's words, and checked its parts (787 in all), leftovers and four figures.
-  It then took the leftovers, and checked every square of paint on the 631 new boards. Those boards
-  were planned and carried forward once more. Nothing differed.
+  It then took the leftovers, and checked every square of paint on the 631 new boards. About half of
+  the jobs were themselves made from leftovers. Nothing differed.
 - About 2,000 tight jobs of up to 12 parts that are known to fit. Three left a part out, and two
   opened a spare board that they didn't need.
 - A job at all of the limits, with 6,818 cuts. It planned in about 3 s, and its sheet opened in 4.
