@@ -1,5 +1,74 @@
 # Reviews
 
+## 2027-01-09, second review, at d80fe92
+
+**Two bugs were found,** both on the screen. No plan broke a rule for the paint that it was given.
+
+Boards are clean and 25 thick, the kerf is 3, both faces are seen and the window is 1440 × 900,
+unless a case says otherwise.
+
+### Bugs
+
+1. **A double click on "Keep it" or "Replace it" paints on the board behind the question, and can
+   rub out a split.**
+   - Input: a board of 1000 × 150 and a part of 1000 × 150. The underside has a split from 530 to
+     560 mm along, and from 100 to 110 mm from the edge that's far when the top face is up. The part
+     is left out for it. Pick the Eraser, choose New job, and double-click "Keep it".
+   - Right answer: the job is as it was. The ticket's case 7 says that "Keep it" changes nothing.
+   - What it did: the split was erased, and the page said "Every part fits", after a reload too. So
+     the part is sawn with a split in it, and nothing says that any paint has gone.
+   - It also happens with the Knot brush, which the page starts with. With a board of 1000 × 150
+     and a part of 400 × 60, choose New job from the leftovers, and double-click "Replace it". The
+     new board 1 gets a knot, though the rack called it clear. Undo then takes back just the knot,
+     where the page had said that it "brings back the one before". "Keep it" adds a knot to the old
+     job. Both were also seen at 1920 × 1000 and 1366 × 680, with 80 and 200 ms between the clicks.
+2. **At the saw, a narrow part has no eye though its top face is the one that shows.**
+   - Input: a board of 3000 × 200 with sapwood all over its underside, a Fiddle of 900 × 25 and a
+     Panel of 800 × 100, each with one face seen. Step through to the end.
+   - Right answer: both have an eye. The page says there "A part with an eye shows this face. Chalk
+     it before you move it", and it draws a part that has to be turned over without one. SPEC.md
+     allows no blemish on a visible face.
+   - What it did: the Panel has an eye, and the Fiddle has none, however far it's zoomed in. A joiner
+     who goes by the eye turns the Fiddle's sapwood outward. The steps' words are right, but say
+     nothing of the face when it's the top that shows.
+   - The example does it on a phone 390 wide: neither Apron on board 1 has an eye, and one has a
+     knot underneath. On the sheet such a part has no eye, name or size on either face, though
+     README.md says that a mark is labelled. At the width of A4, that goes for a part 35 wide on a
+     board of 2400.
+
+### What was tried
+
+All of it was on the built page, in Chromium, and only the two bugs and the cases below came of it.
+
+- 264 random jobs at the edges of the limits, with flaws in the last squares and beyond the ends.
+  Each of the 1,080 parts in the sheet's drawings was checked for its size, its board's thickness,
+  splits, and paint on a face that's marked as seen.
+- About 900 jobs of one or two kinds of part, up to 99 of each, that plain strips would give. Half
+  had knots. None left a part out.
+- A browser that's killed 50 ms to 3 s after an edit, a frozen tab, Back to a page whose job another
+  tab has changed, an unsaved tab beside another, and losing the network. No work was lost.
+- The browser's own Undo in fields, Undo in dialogs, double clicks, strokes that leave the board,
+  and opening one file twice.
+- Twelve boards with wide sapwood, up to 8 MB of job. A dab was planned in under 2 s. The largest
+  job couldn't be saved in the browser, and the page said so.
+
+Other browsers weren't tried.
+
+### For the owner to decide
+
+1. **Should the page say which old piece each new board is?** Take three boards of 2000 × 200, with
+   a split right across the first 600 mm of board 2 and the last 600 mm of board 3, and a part of
+   1900 × 200. In the job from the leftovers, the boards that he has chalked 2 and 3 are 1 and 2, as
+   the ticket asks, but nothing tells him to chalk them again. Add two parts of 1400 × 200, and the
+   steps for "Board 2", followed on the board that's chalked 2, put its split into the part.
+2. **May a spare board make a plan worse?** Boards of 3500 × 200 and 2400 × 140 give all of these,
+   either way: 6 of 660 × 20, 3 of 310 × 75, 2 of 1220 × 45, 2 of 480 × 105, 2 of 1380 × 55, 6 of
+   700 × 55 and 4 of 1110 × 20. Add a board of 1600 × 120, and both plans open all three. Five of
+   some 400 jobs that filled four fifths or more of their boards did that. README.md says that the
+   search may miss the best choice of boards.
+3. **Should a click that closes the Job menu paint?** Open the menu, and click on the board to be
+   rid of it. The board gets a knot.
+
 ## 2027-01-09, at 99fb570
 
 **No bug was found.** The cases under "For the owner to decide" can cost a joiner wood or work, but
