@@ -1,4 +1,5 @@
-import test_tabs { BrowserTab, css, open_tab }
+import test_tabs { BrowserTab, css, open_tab, wait }
+import ./helpers { with_flaw }
 import ./board { Flaw, Flaws }
 import ./job { Job, Part }
 import ./visiting { open_job, saved_job, wait_for_plan }
@@ -178,4 +179,60 @@ test "the brush stays in sight all the way round either face, at any zoom" {
     tab.press_in(face, "shift+{key}")
     expect is_brush_in_sight(tab)
   }
+}
+
+fn open_in_a_window(job: Job) -> BrowserTab {
+  tab = open_job(job)
+  tab.resize(1440, 900)
+  tab
+}
+
+fn click_twice(tab: BrowserTab, target: Str, gap: Duration) {
+  tab.hover(target)
+  for pause in [gap, 1s] {
+    tab.pointer_down()
+    tab.pointer_up()
+    wait(pause)
+  }
+}
+
+test "a double click on Keep it doesn't rub out the split behind it" {
+  set_time_limit(120s)
+  board = with_flaw(Board { ..plank, width: 150 }, :underside, :split, 530, 100, length: 30)
+  job = Job { boards: [board], parts: [Part { ..panel, length: 1000, width: 150 }] }
+  tab = open_in_a_window(job)
+  tab.click("Eraser")
+  visiting.pick(tab, "New job")
+  click_twice(tab, "Keep it", each(0ms, 200ms))
+  expect saved_job(tab) == job
+  expect tab.texts(css(".shortages b")) == ["Panel: 1 of 1 left out."]
+}
+
+fn wide_job() -> Job {
+  Job { boards: [Board { ..plank, width: 150 }], parts: [Part { ..panel, length: 400, width: 60 }] }
+}
+
+test "neither a double click in the Job menu nor a click that closes it adds a knot" {
+  set_time_limit(120s)
+  tab = open_in_a_window(wide_job())
+  tab.click("Job")
+  if each(true, false) { click_twice(tab, "Save to a file", 80ms) } else { tab.click("Underside") }
+  expect not tab.is_visible("Save to a file") and saved_job(tab) == wide_job()
+}
+
+test "a double click on Replace it leaves the leftovers clear, and is one step for Undo" {
+  tab = open_in_a_window(wide_job())
+  visiting.pick(tab, "New job from the leftovers")
+  click_twice(tab, "Replace it", 80ms)
+  expect saved_job(tab).boards
+    == [Board { id: 1, length: 597, width: 150 }, Board { id: 2, length: 400, width: 87 }]
+  tab.click("Undo")
+  expect saved_job(tab) == wide_job()
+}
+
+test "quick dabs all paint, however close they are" {
+  tab = open_plank()
+  tab.click("10 mm brush")
+  for x in [105.0, 605.0, 615.0] { dab(tab, "Top face", x, 5.0) }
+  expect listed(saved_job(tab).boards[0].top) == [(10, 0, :knot), (60, 0, :knot), (61, 0, :knot)]
 }
