@@ -1,3 +1,5 @@
+import json
+import random
 import test_tabs { BrowserTab, css, open_tab, wait }
 import ./helpers { with_flaw }
 import ./board { Flaw, Flaws }
@@ -235,4 +237,119 @@ test "quick dabs all paint, however close they are" {
   tab.click("10 mm brush")
   for x in [105.0, 605.0, 615.0] { dab(tab, "Top face", x, 5.0) }
   expect listed(saved_job(tab).boards[0].top) == [(10, 0, :knot), (60, 0, :knot), (61, 0, :knot)]
+}
+
+// A point in the window.
+type Point = (F64, F64)
+type Pointer = mouse | finger
+
+fn just_inside(tab: BrowserTab, target: Str) -> Point {
+  box = tab.bounding_box(target)
+  (box.x + 3.0, box.y + box.height / 2.0)
+}
+
+// Presses whatever is there. An open dialog takes the presses that are beside it too.
+fn click_at(tab: BrowserTab, pointer: Pointer, point: Point) {
+  front = if tab.count(css("dialog")) > 0 { css("dialog") } else { css("html") }
+  box = tab.bounding_box(front)
+  (x, y) = (point.0 - box.x, point.1 - box.y)
+  if pointer is :mouse {
+    tab.point_at(front, x, y)
+    tab.pointer_down()
+    tab.pointer_up()
+  } else {
+    tab.finger_down(front, x, y)
+    tab.finger_up()
+  }
+}
+
+// What opens each thing that can cover the board, and what closes it, where none is a click beside
+// it. The saw is opened by its key, so that the page isn't scrolled.
+const covers: List<(List<Text>, Text?)> = [
+  (["Job"], none),
+  (["Job"], "Save to a file"),
+  (["Job", "New job"], "Keep it"),
+  (["How it works"], none),
+  (["How it works"], "Close"),
+  (["c"], none),
+  (["c"], "Close"),
+  (["Cutting sheet"], none),
+  (["Cutting sheet"], "Close"),
+  (["Job", "New job", "Replace it", "Undo"], "Dismiss"),
+  (["Job", "New job"], "Replace it"),
+]
+
+test "whatever is closed over the board, only a later click paints" {
+  set_time_limit(240s)
+  pointer = each(Pointer.mouse, Pointer.finger)
+  var rng = random.new(Int(pointer))
+  new_job = Job { boards: [Board { id: 1, length: 1800, width: 200 }] }
+  tab = open_job(wide_job())
+
+  // The board then lies behind every dialog.
+  tab.resize(1200, 2400)
+  for _ in 0..3 { tab.click("Zoom in") }
+  for (openers, closer) in covers {
+    for opener in openers {
+      if opener == "c" { tab.press(opener) } else { tab.click(opener) }
+    }
+
+    wait(1s)
+    (x, y) = if closer is some(it) { just_inside(tab, it) } else { (60.0, 600.0) }
+    click_at(tab, pointer, (x, y))
+    wait(Duration.from_ms(rng.below(400)))
+    click_at(tab, pointer, (x - rng.float() * 10.0, y - rng.float() * 10.0))
+    wait(1s)
+    job = saved_job(tab)
+    expect job == if closer == some("Replace it") { new_job } else { wide_job() }
+
+    click_at(tab, pointer, (x, y))
+    expect saved_job(tab) != job
+    tab.click("Undo")
+    wait(5s)
+  }
+}
+
+test "a click that closes a list of choices doesn't paint" {
+  tab = open_plank()
+  tab.click("Faces seen of Panel")
+  wait(1s)
+  dab(tab, "Underside", 505.0, 55.0)
+  expect tab.is_disabled("Undo")
+  wait(1s)
+  dab(tab, "Underside", 505.0, 55.0)
+  expect tab.is_enabled("Undo")
+}
+
+test "a pinch that closes the menu doesn't paint" {
+  tab = open_plank()
+  tab.tap("Job")
+  tab.finger_down("Top face", 100.0, 20.0)
+  tab.finger_down("Top face", 300.0, 20.0, finger: 2)
+  tab.finger_up(finger: 2)
+  tab.finger_up()
+  expect tab.is_disabled("Undo")
+}
+
+// The browser's own dialog takes the first half.
+test "the second half of a double click that opens a file doesn't paint" {
+  tab = open_tab("/")
+  tab.add_file("job.json", "application/json", json.encode(wide_job()).bytes)
+  tab.click("Job")
+  tab.type(css("input[type=file]"), "job.json")
+  wait(200ms)
+  tab.click("Underside")
+  expect saved_job(tab) == wide_job()
+}
+
+test "a dab paints at once if it's away from the last click, or if that just missed the board" {
+  tab = open_plank()
+  tab.click("10 mm brush")
+  visiting.pick(tab, "New job")
+  tab.click("Keep it")
+  dab(tab, "Top face", 105.0, 5.0)
+  top = tab.bounding_box("Top face")
+  click_at(tab, :mouse, (top.x + top.width * 0.205, top.y - 3.0))
+  dab(tab, "Top face", 205.0, 5.0)
+  expect listed(saved_job(tab).boards[0].top) == [(10, 0, :knot), (20, 0, :knot)]
 }
