@@ -71,6 +71,11 @@ The job is kept in the browser, and can be saved to a file. Press `?` for the ke
 - Replacing a job that has work in it takes a confirmation, since Undo doesn't outlast a reload. If
   the browser can't save the job, the page says so until it can, and asks before it's left.
 - What's typed in a field counts, and is saved, once Enter is pressed or the field is left.
+- A click or tap that closes one of the page's menus or dialogs changes no paint. Nor does the second
+  half of a double click that began away from the board, which is a press within **half a second**
+  and 40 pixels of the first half's end. After a part's list of seen faces closes, or a file is
+  chosen, that half second covers the whole board. Dabs on the board paint however quick they are.
+  The page can't tell that a click has closed the browser's right-click menu.
 - Near and far are as the board lies, so the brush's place on the underside is from the near edge.
 - A job from the leftovers takes the shown plan's rack. It has no parts, and keeps the kerf, the
   least leftover and the allowances. Of the pieces that are at least 100 × 20, it takes the 12 with
@@ -180,6 +185,8 @@ have claims of their own (`geometry.stet`, `board.stet`, `sawing.stet`).
   or has changed since the page asked. Tests also cover the order of pieces with the same area, the
   page's counts, and that Undo brings back the old job with its choice.
 - The reason that's given for a missing part, and that a saved job comes back with the same plans.
+- **That only a stroke that's meant for the board paints.** Each menu and dialog is closed over the
+  board with a double click and a double tap.
 - Where the brush puts its paint, and all that the page draws. Page tests read these back, along
   with Undo, files, two tabs, full storage, printing and a phone's screen.
 - That the job is saved where Stet restores it after a crash. A real kill was only tried by hand.
@@ -198,7 +205,7 @@ It's all in site/src.
 | The rules | `geometry`, `board`, `job`, `sawing`, `layout`, `plan`, and for the next job `rack` and `offcut` |
 | The search | `survey` indexes the good wood, `bench` is one trial, `search` varies the trials, `sparing` lists the boards that it might do without, and `obstacle` explains a miss |
 | Other plain code | `brush`, `steps`, `figure`, `words`, `example` |
-| The state | `workshop` has the job, its choice of plan and Undo, and `planning` runs the search and has the plans |
+| The state | `workshop` has the job, its choice of plan and Undo, `planning` runs the search and has the plans, and `aim` knows whether a press is meant for the board |
 | The views | `app`, and the rest |
 
 The page uses Stet's look, data tables, tabs, dialogs, popover, toasts, tooltips, shortcuts, file

@@ -3,6 +3,7 @@ import icons { Icon }
 import widgets/dialog
 import widgets/toasts
 import widgets/tooltips
+import ./aim
 import ./at_the_saw { AtTheSaw }
 import ./commands
 import ./example
@@ -21,7 +22,7 @@ with planning.Search = planning.SearchInWorker {}
 var shows_sheet = false
 
 view Page() {
-  <main on.keydown={commands.press(event)}>
+  <main on.keydown={commands.press(event)} on.pointerup={aim.note_release(event)}>
     <Masthead/>
     if workshop.is_unreadable {
       shown = if workshop.job == example.cockpit_table() { "the example" } else { "an earlier one" }

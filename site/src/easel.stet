@@ -1,5 +1,6 @@
 // Painting flaws, with a mouse, a finger or the keys.
 import icons { Icon }
+import ./aim
 import ./board { Board, Face, square_size }
 import ./brush { Spot, Stroke, Tip, Tool, spot_at }
 import ./icon_button { IconButton }
@@ -100,7 +101,7 @@ pub view Canvas(board: Board, face: Face) {
   }
 
   fn press(event: PointerEvent) {
-    if event.button != 0 or @tool is :hand { return }
+    if event.button != 0 or @tool is :hand or not aim.admit(event) { return }
 
     // Two fingers are a pinch, and not paint.
     if @gesture is some(it) and it.pointer != event.id { return cancel_stroke() }

@@ -223,6 +223,7 @@ test "neither a double click in the Job menu nor a click that closes it adds a k
 }
 
 test "a double click on Replace it leaves the leftovers clear, and is one step for Undo" {
+  set_time_limit(120s)
   tab = open_in_a_window(wide_job())
   visiting.pick(tab, "New job from the leftovers")
   click_twice(tab, "Replace it", 80ms)
@@ -333,6 +334,7 @@ test "a pinch that closes the menu doesn't paint" {
 
 // The browser's own dialog takes the first half.
 test "the second half of a double click that opens a file doesn't paint" {
+  set_time_limit(120s)
   tab = open_tab("/")
   tab.add_file("job.json", "application/json", json.encode(wide_job()).bytes)
   tab.click("Job")

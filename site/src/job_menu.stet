@@ -6,6 +6,7 @@ import uploads
 import widgets/dialog
 import widgets/menus
 import widgets/toasts
+import ./aim
 import ./board { Board }
 import ./example
 import ./job { Job }
@@ -85,6 +86,7 @@ action start(job: Job, news: Str, left_by: Plan? = none) {
 action open(file: File) {
   queue if running
 
+  aim.note_unseen_click()
   if await Files.read_text(file) is some(text) and json.try_decode<Job>(text) is some(job) {
     start(job, "Opened the file.")
   } else {
