@@ -103,3 +103,59 @@ test "a finished part has an eye only if the face that's up is the one that show
   expect tab.count(css(".drifting .part")) == 1
   expect tab.count(css(".drifting .part.seen svg")) == if knotted is :underside { 1 } else { 0 }
 }
+
+fn fiddle_job(sappy: Face) -> Job {
+  board = Board { id: 1, length: 3000, width: 200 }
+  Job {
+    boards: [with_flaw(board, sappy, :sapwood, 0, 0, length: 3000, width: 200)],
+    parts: [
+      Part { id: 1, name: "Fiddle", length: 900, width: 25 },
+      Part { id: 2, name: "Panel", length: 800, width: 100 },
+    ],
+  }
+}
+
+fn saw_it_all(tab: BrowserTab) {
+  tab.click("Step through")
+  tab.press_in("Cuts made", "end")
+}
+
+fn zoom_in(tab: BrowserTab) {
+  tab.click(css(".saw [aria-label='Zoom in']"))
+  wait(1s)
+}
+
+test "the steps say which face of a narrow part shows, on the page, on the sheet and at the saw" {
+  set_time_limit(120s)
+  (sappy, shows) = each((Face.underside, "(top shows)"), (Face.top, "(underside shows)"))
+  tab = open_job(fiddle_job(sappy))
+  on_page = tab.texts(css(".cuts tbody td:last-child"))
+  for name in ["Panel", "Fiddle"] {
+    expect on_page.count(it => it.contains("{name} {shows}")) == 1
+  }
+
+  tab.click("Cutting sheet")
+  expect tab.texts(css(".marked-board tbody td:last-child")) == on_page
+  tab.click("Close")
+  tab.click("Step through")
+  for gives in on_page {
+    expect instruction(tab)[2] == "You get {gives}."
+    tab.click("Next cut")
+  }
+}
+
+test "a narrow part gets its name and eye on zooming in, and the last words say what to turn over" {
+  set_time_limit(120s)
+  (sappy, words, eyes) = each(
+    (Face.underside, "No part needs turning over.", 2),
+    (Face.top, "Turn over these parts: Panel; Fiddle.", 0),
+  )
+  tab = open_job(fiddle_job(sappy))
+  tab.resize(1440, 900)
+  saw_it_all(tab)
+  expect tab.texts(css(".saw .part b")) == ["Panel"]
+  zoom_in(tab)
+  expect tab.texts(css(".saw .part b")).sorted() == ["Fiddle", "Panel"]
+  expect tab.count(css(".saw .part svg")) == eyes
+  expect instruction(tab)[2] == words
+}

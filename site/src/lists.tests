@@ -1,7 +1,7 @@
 import test_tabs { css }
 import ./helpers { with_flaw }
 import ./board { Board }
-import ./job { Job, Part, Shop }
+import ./job { Job, Part, Seen, Shop }
 import ./visiting { open_job, rail_job, small_job }
 
 with test_tabs
@@ -65,4 +65,20 @@ test "two parts of one name and size are told apart in the list, at the saw and 
   tab.click("Close")
   tab.click("Cutting sheet")
   expect tab.has_text(css(".marked-board tbody"), gives)
+}
+
+test "a step says which face of a part shows, though its mark is too small for a label" {
+  set_time_limit(120s)
+  (seen, called) =
+    each((Seen.one_face, "Plug (top shows)"), (Seen.both_faces, "Plug"), (Seen.neither, "Plug"))
+  var board = Board { id: 1, length: 6000, width: 600 }
+  if seen is not :both_faces {
+    board = with_flaw(board, :underside, :sapwood, 0, 0, length: 6000, width: 600)
+  }
+
+  plug = Part { id: 1, name: "Plug", length: 10, width: 10, seen }
+  tab = open_job(Job { boards: [board], parts: [plug] })
+  given = tab.texts(css(".cuts tbody td:last-child")).flat_map(it => it.split_text(" + ").list())
+  expect given.filter(it => it.starts_with("Plug")) == [called]
+  expect tab.count(css(".part .label")) == 0
 }
