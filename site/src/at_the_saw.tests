@@ -1,3 +1,4 @@
+import random
 import test_tabs { BrowserTab, css, open_tab, wait }
 import ./helpers { with_flaw }
 import ./board { Face }
@@ -156,6 +157,32 @@ test "a narrow part gets its name and eye on zooming in, and the last words say 
   expect tab.texts(css(".saw .part b")) == ["Panel"]
   zoom_in(tab)
   expect tab.texts(css(".saw .part b")).sorted() == ["Fiddle", "Panel"]
-  expect tab.count(css(".saw .part svg")) == eyes
+  expect tab.texts(css(".saw .part svg")).size == eyes
   expect instruction(tab)[2] == words
+}
+
+test "at any zoom, whatever has room on the screen has its label, and its eye if it shows" {
+  set_time_limit(120s)
+  window_width = each(390, 800, 1440)
+  var rng = random.new(window_width)
+  parts = List.filled_by(8, id => Part {
+    id,
+    name: "Part {id}",
+    length: 10 + rng.below(500),
+    width: 10 + rng.below(60),
+  })
+
+  tab = open_job(Job { ..fiddle_job(:underside), parts })
+  tab.resize(window_width, 900)
+  saw_it_all(tab)
+  for zooms in 0..=3 {
+    if zooms > 0 { zoom_in(tab) }
+    for (mark, label) in [
+      (".part", ".part b"), (".part", ".part svg"), (".leftover", ".leftover b"),
+    ] {
+      boxes = tab.bounding_boxes(css(".saw {mark}"))
+      expect tab.texts(css(".saw {label}")).size
+        == boxes.count(it => it.width >= 30.0 and it.height >= 11.0)
+    }
+  }
 }

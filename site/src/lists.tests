@@ -80,5 +80,5 @@ test "a step says which face of a part shows, though its mark is too small for a
   tab = open_job(Job { boards: [board], parts: [plug] })
   given = tab.texts(css(".cuts tbody td:last-child")).flat_map(it => it.split_text(" + ").list())
   expect given.filter(it => it.starts_with("Plug")) == [called]
-  expect tab.count(css(".part .label")) == 0
+  expect tab.texts(css(".part .label")).is_empty()
 }

@@ -114,16 +114,23 @@ fn could_mean(words: Str, part: Part) -> Bool {
       or details == some("{part.length} × {part.width}{thickness}, {faces} seen"))
 }
 
-// The wood has to do for every part that the words could be taken to mean. Returns one of those.
-fn take_part(job: Job, board: Board, fallen: Fallen) -> Part {
-  (name, show_face) = match fallen.name.strip_suffix(" (underside shows)") {
-    some(bare) => (bare, Face.underside)
-    none => (fallen.name[..], Face.top)
-  }
+// A part's name, and the face that's said to show.
+fn name_and_face(words: Str) -> (Text, Face?) {
+  if words.strip_suffix(" (top shows)") is some(name) { return (name, :top) }
+  if words.strip_suffix(" (underside shows)") is some(name) { return (name, :underside) }
+  (words, none)
+}
 
+// The wood has to do for every part that the words could be taken to mean, and either way up
+// unless they say which. Returns one of those parts.
+fn take_part(job: Job, board: Board, fallen: Fallen) -> Part {
+  (name, said) = name_and_face(fallen.name)
   meant = job.parts.filter(part => could_mean(name, part))
   for part in meant {
-    expect finishes_as(board, fallen.wood, part, show_face, job.shop.allowances)
+    expect (said is not none) == (part.seen is :one_face)
+    for face in Face.all {
+      expect finishes_as(board, fallen.wood, part, said else face, job.shop.allowances)
+    }
   }
 
   meant.first() else panic("no part is called {name}")
@@ -186,7 +193,16 @@ test "with any blade that a job is given, each part falls at its size and in its
 }
 
 // A file can give a part a name that the page's field wouldn't take.
-const awkward_names: List<Text> = ["Rail", "rail", "Waste", " Waste", "Piece A", ""]
+const awkward_names: List<Text> = [
+  "Rail",
+  "rail",
+  "Waste",
+  " Waste",
+  "Piece A",
+  "",
+  "Rail (top shows)",
+  "Rail (underside shows)",
+]
 
 test "the words give any job's parts, however they're named" (sketch: JobSketch, picks: [u8; 3]) {
   job = job_of(sketch)
