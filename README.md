@@ -44,6 +44,11 @@ The job is kept in the browser, and can be saved to a file. Press `?` for the ke
 - In the figures, a part counts at its finished size, and the rest of its blank is waste.
 - A left-out part's reason speaks of its blank, and only of the boards that are thick enough.
 - A mark on a board is labelled with its part's finished size. The sheet gives the blank's.
+- **A small mark has no label,** and so no eye. That's one that's drawn under 30 × 11 pixels. At the
+  saw, zooming in brings out the label once there's room. On paper, go by the steps.
+- The steps say "(top shows)" or "(underside shows)" of each part that has one seen face. After a
+  board's last cut, the words at the saw list the parts to turn over, or say that there are none. If
+  only some parts of one name are among them, the words give the cut that freed each, and its side.
 - The example, and older jobs and files, have boards 25 thick, parts with no thickness and
   allowances of 0. They get the plans that they always did.
 - A part with one seen face may be turned over. No part is ever turned across the grain.
@@ -66,8 +71,9 @@ The job is kept in the browser, and can be saved to a file. Press `?` for the ke
   file doesn't hold the choice.
 - A plan that's out of date is faded, and can't be printed or stepped through. A step-through that
   has begun keeps its cuts if another tab changes the job, and shows a warning.
-- If a part's name begins with Piece, Board, Leftover or Waste, the steps put it in quotes, as in
-  `the part “Piece A”`. Parts that share a name get their finished sizes and seen faces too.
+- If a part's name begins with Piece, Board, Leftover or Waste, or ends with "shows)", the steps put
+  it in quotes, as in `the part “Piece A”`. Parts that share a name get their finished sizes and
+  seen faces too.
 - Replacing a job that has work in it takes a confirmation, since Undo doesn't outlast a reload. If
   the browser can't save the job, the page says so until it can, and asks before it's left.
 - What's typed in a field counts, and is saved, once Enter is pressed or the field is left.
@@ -172,7 +178,7 @@ have claims of their own (`geometry.stet`, `board.stet`, `sawing.stet`).
   lettered pieces by the words alone, with any blade that can be entered. He has to end with the
   right leftovers, and with each blank in its marked place, on a board that's thick enough. Trimmed
   by the allowances, it has to be its part's size with a good face showing, even if parts share a
-  name.
+  name. He takes no face for granted, and the last words have to turn over just the right pieces.
 - **That a choice of plan stays with its job,** against a model, through edits, files, Undo, Redo
   and reloads. Other tests cover two tabs and full storage.
 - That the Better mark goes on the plan that's judged better, and the count and the marked tabs of

@@ -32,8 +32,8 @@
 .in-hand { z-index: 1; }
 .in-hand .cutout { box-shadow: 0 0 0 2px #fff8e6, 0 6px 18px #000a; }
 
-.cutout { container-type: size; }
-.cutout svg { display: block; width: 100%; height: 100%; }
+/* These don't follow the zoom, or each piece's copy of the grain would be styled again with it. */
+.cutout svg { --magnified: 1; --label-size: 0; display: block; width: 100%; height: 100%; }
 
 .chalk {
   position: absolute;
@@ -64,6 +64,7 @@
 .instruction { margin: 1rem 0; text-align: center; }
 .instruction p { margin: 0; color: var(--muted-foreground); }
 .instruction .order { margin: 0.15rem 0; font-size: clamp(1.15rem, 3vw, 2rem); font-weight: 700; color: var(--foreground); }
+.instruction .turning { max-height: 7.5em; overflow-y: auto; font-weight: 600; color: var(--foreground); }
 
 .controls { display: flex; flex-wrap: wrap; align-items: center; justify-content: center; gap: 0.6rem; }
 .controls input { flex: 1 1 12rem; max-width: 30rem; }
@@ -75,6 +76,7 @@
 .saw::backdrop { background: #04090bd9; }
 
 @media (max-width: 640px) {
-  .saw { padding-inline: 0.6rem; --label-size: 9px; }
+  .saw { padding-inline: 0.6rem; }
+  .bench { --label-size: min(9px * var(--magnified), 12.5px); }
   .chalk { display: none; }
 }

@@ -9,7 +9,7 @@ import ./layout { Layout }
 import ./marks { Area, PieceMark }
 import ./planning
 import ./sawing { Cut }
-import ./steps { Step, bench_after, name_in, names_of, steps_of }
+import ./steps { Step, bench_after, name_in, names_of, parts_to_turn, steps_of }
 import ./wood { Timber }
 import ./words { mm }
 
@@ -36,7 +36,10 @@ pub view AtTheSaw() {
 view Walkthrough(layout: Layout, parts: List<Part>, on.close) {
   var cuts_made = 0
   var is_playing = false
+  var zoom = zoomable.Zoom.new()
+  var magnified = 1.0
   live steps = steps_of(layout, parts)
+  live to_turn = parts_to_turn(layout, parts)
   live is_done = @cuts_made == @steps.size
   live is_outdated = planning.is_stale or not planning.plans.any(plan => plan.layouts.has(layout))
 
@@ -49,6 +52,14 @@ view Walkthrough(layout: Layout, parts: List<Part>, on.close) {
     }
 
     @is_playing = false
+  }
+
+  // Laying out thousands of labels takes too long to do all through a pinch.
+  task fit_labels {
+    restart on @zoom.scale
+
+    await sleep(100ms)
+    @magnified = @zoom.scale
   }
 
   fn go_to(count: Int) {
@@ -73,10 +84,10 @@ view Walkthrough(layout: Layout, parts: List<Part>, on.close) {
         "The job has changed since you began, so these cuts may be out of date."
       </p>
     }
-    <Zoomable label="The pieces on the bench">
+    <Zoomable label="The pieces on the bench" zoom={edit @zoom} style.--magnified={@magnified}>
       <Bench layout={layout} parts={parts} cuts_made={@cuts_made}/>
     </Zoomable>
-    <Instruction step={@steps.get(@cuts_made)} count={@steps.size}/>
+    <Instruction step={@steps.get(@cuts_made)} count={@steps.size} to_turn={@to_turn}/>
     <div
       class="controls"
       on.keydown.left.prevent={go_to(@cuts_made - 1)}
@@ -105,7 +116,7 @@ view Walkthrough(layout: Layout, parts: List<Part>, on.close) {
   </dialog.Dialog>
 }
 
-view Instruction(step: Step?, count: Int) {
+view Instruction(step: Step?, count: Int, to_turn: List<Text>) {
   <div class="instruction" role="status">
     if step is some(next) {
       <p>"Cut {next.number} of {count}. Take {next.in_hand}."</p>
@@ -114,7 +125,16 @@ view Instruction(step: Step?, count: Int) {
     } else {
       <p>"That was the last cut."</p>
       <p class="order">"This board is done"</p>
-      <p>"A part with an eye shows this face. Chalk it before you move it."</p>
+      <p class="turning">
+        if to_turn.is_empty() {
+          "No part needs turning over."
+        } else {
+          "Turn over these parts: {to_turn.join("; ")}."
+        }
+      </p>
+      <p>
+        "A part with an eye shows this face, but a small one may have no eye. Chalk each part before you move it."
+      </p>
     }
   </div>
 }
@@ -150,7 +170,9 @@ view Bench(layout: Layout, parts: List<Part>, cuts_made: Size) {
             >
               <use href="#timber"/>
             </svg>
-            if not @finished.has(rect) { <span class="chalk">{name_in(@names, rect)}</span> }
+            if not @finished.has(rect) {
+              <div class="room"><span class="chalk">{name_in(@names, rect)}</span></div>
+            }
           </Area>
           if @finished.get(rect) is some(piece) {
             <PieceMark

@@ -1,7 +1,21 @@
 .marks { position: absolute; inset: 0; pointer-events: none; }
 [data-area] { position: absolute; }
 
-.part, .leftover { container-type: size; display: grid; place-items: center; overflow: hidden; }
+.part, .leftover { overflow: hidden; }
+
+/* A label is laid out in the room that its mark has on the screen, however far that's magnified. */
+:global(.room) {
+  position: absolute;
+  top: 0;
+  left: 0;
+  width: calc(100% * var(--magnified, 1));
+  height: calc(100% * var(--magnified, 1));
+  scale: calc(1 / var(--magnified, 1));
+  transform-origin: 0 0;
+  container-type: size;
+  display: grid;
+  place-items: center;
+}
 
 .part {
   box-shadow: inset 0 0 0 1.5px hsl(var(--hue) 85% 78%);

@@ -61,15 +61,21 @@ pub view PieceMark(board: Board, allowances: Allowances, face: Face, piece: Piec
         class.seen={is_seen}
         style.--hue={hue_of(part)}
       >
-        <span class="label" title="{part.name}, {finished_size_of(part)} mm">
-          if is_seen { <Icon name={icons.eye}/> }
-          <b>{part.name}</b>
-          <span class="size">" {finished_size_of(part)}"</span>
-        </span>
+        <div class="room">
+          <span class="label" title="{part.name}, {finished_size_of(part)} mm">
+            if is_seen { <Icon name={icons.eye}/> }
+            <b>{part.name}</b>
+            <span class="size">" {finished_size_of(part)}"</span>
+          </span>
+        </div>
       </Area>
     }
     :leftover(_) => <Area board={board} face={face} rect={piece.rect} class="leftover">
-      <span class="label"><b>"Leftover"</b><span class="size">" {size_of(piece.rect)}"</span></span>
+      <div class="room">
+        <span class="label">
+          <b>"Leftover"</b><span class="size">" {size_of(piece.rect)}"</span>
+        </span>
+      </div>
     </Area>
     :waste => <Area board={board} face={face} rect={piece.rect} class="waste"/>
   }

@@ -20,7 +20,9 @@ test "the sheet has each board that's used, what's left out and all the leftover
   expect tab.has_text(css(".sheet > header"), "Crosswise first, with a 3 mm kerf.")
   expect tab.texts(css(".sheet .shortages b")) == ["Lid: 1 of 2 left out."]
   expect tab.texts(css(".sheet .part.seen b")) == ["Rail", "Lid"]
-  expect tab.is_visible("The whole board is one part, so there's nothing to cut. You get Lid.")
+  expect tab.is_visible(
+    "The whole board is one part, so there's nothing to cut. You get Lid (top shows)."
+  )
   expect tab.texts(css(".rack-list tbody tr")) == [
     "1 597 100 25 Blemished on both faces",
     "1 400 37 25 Blemished on both faces",

@@ -1,7 +1,7 @@
 // A board's cuts as instructions. A piece that will be cut again gets a letter to chalk on it.
 import fields
 import unicode
-import ./geometry { Rect }
+import ./geometry { Direction, Rect }
 import ./job { Part }
 import ./layout { Layout, Piece }
 import ./sawing { Cut }
@@ -35,6 +35,42 @@ pub fn why_uncut(layout: Layout, parts: [Part]) -> Text {
   "No part comes from this board, so it stays whole."
 }
 
+// A part on the bench, and where it fell, as in "left of cut 3".
+data Sawn { name: Text, place: Text, is_upside_down: Bool }
+
+// The parts whose undersides show. If others of the same name don't, it says where each one fell.
+pub fn parts_to_turn(layout: Layout, parts: [Part]) -> List<Text> {
+  names = part_names(parts)
+  uses = Map.of(layout.pieces, piece => (piece.rect, piece.use))
+  var by_name = Map<Text, List<Sawn>>()
+  for i, cut in layout.sawing.cuts {
+    for half in cut.halves() {
+      some(:part(part, show_face)) = uses.get(half) else continue
+      name = names.get(part.id) else panic("only listed parts are cut")
+      by_name.get_or_insert(unicode.name_key(name), []).push(Sawn {
+        name,
+        place: "{side_of(cut.direction, cut.first_half() == some(half))} cut {i + 1}",
+        is_upside_down: part.seen is :one_face and show_face is :underside,
+      })
+    }
+  }
+
+  by_name.values().filter_map(alike => {
+    turned = alike.filter(it => it.is_upside_down)
+    name = (try turned.first()).name
+    if alike.size == 1 { return name }
+    if turned.size == alike.size { return "{name} (all {alike.size})" }
+    "{name} ({turned.size} of {alike.size}: {turned.map(it => it.place).join(", ")})"
+  })
+}
+
+table side_of(direction: Direction, is_first_half: Bool) -> Str {
+  :crosscut | true  => "left of"
+  :crosscut | false => "right of"
+  :rip      | true  => "on the far side of"
+  :rip      | false => "on the near side of"
+}
+
 // What to call each piece that's ever in hand.
 pub fn names_of(layout: Layout, parts: [Part]) -> Map<Rect, Text> {
   by_id = part_names(parts)
@@ -60,11 +96,7 @@ fn final_name(piece: Piece, names: Map<Int, Text>) -> Text {
   match piece.use {
     :part(part, show_face) => {
       name = names.get(part.id) else panic("only listed parts are cut")
-      if show_face is :underside and part.seen is :one_face {
-        "{name} (underside shows)"
-      } else {
-        name
-      }
+      if part.seen is :one_face { "{name} ({show_face.name} shows)" } else { name }
     }
     :leftover(_) => "Leftover"
     :waste => "Waste"
@@ -85,10 +117,11 @@ fn part_names(parts: [Part]) -> Map<Int, Text> {
 }
 
 // A part that's called "Piece A" or "Waste" could be sawn up or thrown out by mistake, and so could
-// one from a file that gave it no name.
+// one from a file that gave it no name. One called "Rail (top shows)" could go in upside down.
 fn name_of(part: Part) -> Text {
   key = unicode.name_key(part.name)
-  is_misleading = key.cut(' ').0 is "" | "piece" | "board" | "leftover" | "waste"
+  is_misleading =
+    key.cut(' ').0 is "" | "piece" | "board" | "leftover" | "waste" or key.ends_with(" shows)")
   if is_misleading { "the part “{part.name}”" } else { part.name }
 }
 

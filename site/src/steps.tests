@@ -31,14 +31,14 @@ test "each step is measured on the piece in hand, and names what falls from it" 
       "2. Piece A, 1000 × 57: Shave 2 mm off the far edge = Piece B",
       "3. Piece B, 1000 × 55: Crosscut 97 mm from the left end = Waste + Piece C",
       "4. Piece C, 900 × 55: Crosscut 400 mm from the left end = Piece D + Leftover",
-      "5. Piece D, 400 × 55: Rip 54 mm from the far edge = Rail",
+      "5. Piece D, 400 × 55: Rip 54 mm from the far edge = Rail (top shows)",
     ]
 }
 
 expect [0, 25, 26, 27, 701, 702].map(letters) == ["A", "Z", "AA", "AB", "ZZ", "AAA"]
 
-// A piece of the real board, and what the steps called it when it fell.
-data Fallen { name: Text, wood: Rect }
+// A piece of the real board, what the steps called it when it fell, and where that was.
+data Fallen { name: Text, wood: Rect, place: Text = "" }
 
 fn on_tape(measure: Mm) -> Text {
   (whole, tenths) = (measure.units / 10, measure.units % 10)
@@ -70,6 +70,12 @@ fn saw_as_told(wood: Rect, instruction: Str, kerf: Mm) -> List<Rect> {
   halves
 }
 
+fn side_of_blade(wood: Rect, half: Rect) -> Str {
+  if half.along.to < wood.along.to { return "left of" }
+  if half.along.from > wood.along.from { return "right of" }
+  if half.across.to < wood.across.to { "on the far side of" } else { "on the near side of" }
+}
+
 // A joiner who has the board, his saw and the steps' words, but no drawing. He chalks each piece
 // that's given a letter, and returns all the others.
 fn follow(board: Board, kerf: Mm, steps: [Step]) -> List<Fallen> {
@@ -89,7 +95,8 @@ fn follow(board: Board, kerf: Mm, steps: [Step]) -> List<Fallen> {
         chalked.add(called)
         bench[called] = halves[side]
       } else {
-        pile.push(Fallen { name: called, wood: halves[side] })
+        place = "{side_of_blade(wood, halves[side])} cut {step.number}"
+        pile.push(Fallen { name: called, wood: halves[side], place })
       }
     }
   }
@@ -136,6 +143,30 @@ fn take_part(job: Job, board: Board, fallen: Fallen) -> Part {
   meant.first() else panic("no part is called {name}")
 }
 
+// The pieces that the last words at the saw tell the joiner to turn over.
+fn turned_as_told(pile: [Fallen], told: [Text]) -> Set<Rect> {
+  var turned = Set<Rect>()
+  for words in told {
+    (name, which) = if words.ends_with(")") { words.cut_last('(') } else { (words[..], none) }
+    called = pile.filter(it => name_and_face(it.name).0.trim().equals_no_case_ascii(name.trim()))
+    (count, places) = (which?.strip_suffix(")") else "").cut_text(": ")
+    meant =
+      called.filter(it => places is none or (places else "").split_text(", ").list().has(it.place))
+    expect count
+      == if called.size == 1 {
+        ""
+      } else if places is none {
+        "all {called.size}"
+      } else {
+        "{meant.size} of {called.size}"
+      }
+
+    for it in meant { turned.add(it.wood) }
+  }
+
+  turned
+}
+
 // Two rows of the list that have the same kind ask for the very same thing.
 fn kind_of(part: Part) -> Part {
   Part { ..part, id: 0, quantity: 1, name: part.name.trim().lower_ascii() }
@@ -158,7 +189,10 @@ fn saw_by_words(job: Job, effort: Int, blade: Mm? = none) {
       }
 
       var kept = Set<Rect>()
-      for fallen in follow(board, blade else job.shop.kerf, steps) {
+      pile = follow(board, blade else job.shop.kerf, steps)
+      turned = turned_as_told(pile, parts_to_turn(layout, job.parts))
+      for fallen in pile {
+        expect turned.has(fallen.wood) == (name_and_face(fallen.name).1 == some(:underside))
         if fallen.name == "Leftover" { kept.add(fallen.wood) }
         if fallen.name is "Leftover" | "Waste" { continue }
         part = take_part(job, board, fallen)
@@ -243,7 +277,8 @@ test "a part can't be taken for a piece to cut, a leftover or waste, whatever it
     Part { id: 2, name: "Rail", length: 400, width: 30 },
   ]
   job = Job { boards: [Board { id: 1, length: 803, width: 60 }], parts }
-  expect steps_of(plans_for(job)[1].layouts[0], job.parts)[0].gives == "the part “{name}” + Piece A"
+  expect steps_of(plans_for(job)[1].layouts[0], job.parts)[0].gives
+    == "the part “{name}” (top shows) + Piece A"
   saw_by_words(job, 2000)
 }
 
@@ -269,4 +304,17 @@ test "parts that differ only in thickness are told apart" {
     },
     2000,
   )
+}
+
+test "if only some parts of one name have to be turned over, the last words say which" {
+  var board = with_flaw(Board { id: 1, length: 1206, width: 60 }, :underside, :knot, 600, 20)
+  for x in [200, 1000] { board = with_flaw(board, :top, :knot, x, 20) }
+  job = Job {
+    boards: [board],
+    parts: [Part { id: 1, name: "Apron", length: 400, width: 60, quantity: 3 }],
+  }
+
+  expect parts_to_turn(plans_for(job)[0].layouts[0], job.parts)
+    == ["Apron (2 of 3: left of cut 1, right of cut 2)"]
+  saw_by_words(job, 2000)
 }
