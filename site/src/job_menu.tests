@@ -242,6 +242,8 @@ test "the page counts a piece that's too small, and can't start a job from only 
   shop = Shop { shortest_leftover: 50, narrowest_leftover: 10 }
   part = Part { ..rail_job().parts[0], length: 897, width: 82 }
   tab = open_job(Job { ..rail_job(), parts: [part], shop })
+  expect tab.texts(css(".leftovers tbody tr"))
+    == ["1 897 15 25 Clear on both faces Not taken", "1 100 100 25 Clear on both faces 1"]
   take_leftovers(tab)
   expect saved_job(tab) == Job { boards: [Board { id: 1, length: 100, width: 100 }], shop }
   expect says_it_took(tab, "1 piece taken, 1 not taken")
@@ -263,6 +265,9 @@ test "the 12 largest leftovers are taken, however the rack is sorted" {
     expect tab.texts(css(".leftovers tbody td:nth-child(3)"))[0] == "37"
   }
 
+  rack = small.map(it => "{it.id} 300 50 25 Clear on both faces {it.id + 1}")
+    + ["12 597 100 25 Clear on both faces 1", "12 400 37 25 Clear on both faces Not taken"]
+  expect tab.texts(css(".leftovers tbody tr")).sorted() == rack.sorted()
   take_leftovers(tab)
   expect saved_job(tab).boards
     == [Board { id: 1, length: 597, width: 100 }] + small.map(it => Board { ..it, id: it.id + 1 })
@@ -302,4 +307,26 @@ test "no leftovers are taken if another tab changes the plan while the page is a
   tab.click("Replace it")
   expect tab.is_visible("The plan has changed since you asked, so no leftovers were taken.")
   expect saved_job(tab) == changed and not changed.parts.is_empty()
+}
+
+const chalk_notice =
+  "Chalk the new numbers on the pieces, as the old job's rack and cutting sheet give them."
+
+fn split_across(board: Board, from: Int) -> Board {
+  with_flaw(board, :top, :split, from, 0, length: 600, width: board.width)
+}
+
+test "the rack gives each board's new number, and the joiner is told to chalk it" {
+  set_time_limit(120s)
+  clean = [1, 2, 3].map(id => Board { id, length: 2000, width: 200 })
+  boards = [clean[0], split_across(clean[1], 0), split_across(clean[2], 1400)]
+  tab = open_job(Job { boards, parts: [Part { ..rail_job().parts[0], length: 1900, width: 200 }] })
+  rack: List<Text> = ["2 2000 200 25 Has a split 1", "3 2000 200 25 Has a split 2"]
+  expect tab.texts(css(".leftovers tbody tr")) == rack
+  tab.click("Cutting sheet")
+  expect tab.texts(css(".rack-list tbody tr")) == rack
+  tab.click("Close")
+  take_leftovers(tab)
+  expect tab.is_visible(chalk_notice)
+  expect saved_job(tab).boards == [split_across(clean[0], 0), split_across(clean[1], 1400)]
 }
