@@ -1,3 +1,4 @@
+import random
 import test_tabs { BrowserTab, TabStorageArea, css, open_tab }
 import ./helpers { with_flaw }
 import ./job { Allowances, Part, Shop }
@@ -329,4 +330,46 @@ test "the rack gives each board's new number, and the joiner is told to chalk it
   take_leftovers(tab)
   expect tab.is_visible(chalk_notice)
   expect saved_job(tab).boards == [split_across(clean[0], 0), split_across(clean[1], 1400)]
+}
+
+// Each board has a thickness of its own, and a few have the same length and width.
+fn random_job(seed: Int) -> Job {
+  var rng = random.new(seed)
+  Job {
+    boards: List.filled_by(6 + rng.below(7), i => Board {
+      id: i + 1,
+      length: 300 + 200 * rng.below(3),
+      width: 60 + 15 * rng.below(3),
+      thickness: 20 + i,
+    }),
+    parts: List.filled_by(4, id => Part {
+      id,
+      name: "Part {id}",
+      length: 100 + rng.below(200),
+      width: 20 + rng.below(40),
+      quantity: 3,
+    }),
+    shop: Shop { shortest_leftover: 30, narrowest_leftover: 10 },
+  }
+}
+
+test "a joiner who chalks what the rack says has just the next job's boards, however it's sorted" {
+  set_time_limit(120s)
+  (seed, column) = each((1, "Board"), (2, "Length"), (3, "Width"), (4, "New number"))
+  tab = open_job(random_job(seed))
+  if seed % 2 == 0 { tab.click(css(".way.rip")) }
+  tab.click(css(".leftovers th button", text: column))
+  rack = tab.texts(css(".leftovers tbody tr"))
+  tab.click("Cutting sheet")
+  expect tab.texts(css(".rack-list tbody tr")).sorted() == rack.sorted()
+  tab.click("Close")
+
+  chalked = rack.filter(row => not row.ends_with("Not taken")).map(row => {
+    cells = row.words().list()
+    "{cells[cells.size - 1]}: {cells[1]} × {cells[2]} × {cells[3]}"
+  })
+
+  take_leftovers(tab)
+  boards = saved_job(tab).boards.map(it => "{it.id}: {it.length} × {it.width} × {it.thickness}")
+  expect chalked.sorted() == boards.sorted()
 }
