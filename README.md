@@ -20,7 +20,7 @@ are experimental, and it has been tried only in Chromium.
    marked, and a part that's left out gets a reason.
 4. Read the cuts in order, watch them with **Step through**, or print the **Cutting sheet**.
 5. Choose **New job from the leftovers** in the Job menu, and the pieces under "Back on the rack"
-   become the next job's boards, with their paint.
+   become the next job's boards, with their paint. Chalk on each the new number that the rack gave it.
 
 The job is kept in the browser, and can be saved to a file. Press `?` for the keys.
 
@@ -87,6 +87,11 @@ The job is kept in the browser, and can be saved to a file. Press `?` for the ke
   least leftover and the allowances. Of the pieces that are at least 100 × 20, it takes the 12 with
   the largest areas, numbered in the rack's usual order, and says how many it took and didn't take.
   It can't be started without a plan that's up to date, or if no piece would be taken.
+- "Back on the rack", on the page and the sheet, gives each piece's number in a job from the
+  leftovers, or says "Not taken". On taking them, the page says to chalk the new numbers. To read
+  them again after that, use the old job's sheet, or Undo and then Redo.
+- **Pieces of one size from one board can be told apart only by their flaws,** since the rack doesn't
+  say where on its board a piece lay.
 - Each leftover keeps its thickness, and lies as it did in its old board. Tenths are dropped from
   its right end and its near edge.
 - A leftover's squares start at its own corner, so they seldom line up with the old ones. Each gets
@@ -138,6 +143,7 @@ And these are proved of a new job from a plan's leftovers:
 |-|-|
 | The rack has all of the plan's leftovers and nothing else, largest area first, and no two share any wood. | `rack.stet` |
 | The new boards are the rack's first 12 pieces of at least 100 × 20, numbered from 1. A job is made whenever there's such a piece. | `rack.stet` |
+| The board that has a piece's new number is that very piece, and every board's number is on the rack. A piece has no number just if it isn't taken. | `rack.stet` |
 | The job has no parts, and the same kerf, least leftover and allowances. | `rack.stet` |
 | Each new board has its piece's thickness, and its size less any tenths. An unopened board keeps all of its paint, even any that's beyond its edges. | `offcut.stet` |
 | Every flaw on a new board's wood is still painted there, on the same face, as that flaw or a worse one. | `offcut.stet` |
@@ -190,6 +196,7 @@ have claims of their own (`geometry.stet`, `board.stet`, `sawing.stet`).
 - **That the leftovers are taken from the plan that's shown,** and never from one that's out of date
   or has changed since the page asked. Tests also cover the order of pieces with the same area, the
   page's counts, and that Undo brings back the old job with its choice.
+- That the page and the sheet show each piece's new number, however the rack is sorted.
 - The reason that's given for a missing part, and that a saved job comes back with the same plans.
 - **That only a stroke that's meant for the board paints.** Each menu and dialog is closed over the
   board with a double click and a double tap.

@@ -74,9 +74,10 @@ main {
   .masthead h1 { font-size: 1.5rem; }
   .panel { padding-inline: 0.75rem; }
   .compact { font-size: 0.82rem; }
-  .compact :is(td, th) { padding-inline: 0.25rem; white-space: normal; }
+  .compact :is(td, th) { padding-inline: 0.2rem; white-space: normal; }
+  .compact th button { white-space: normal; text-align: inherit; }
 
-  /* A sorting arrow takes room even while it's hidden, and five columns have none to spare. */
+  /* A sorting arrow takes room even while it's hidden, and six columns have none to spare. */
   .compact th { font-size: inherit; }
   .compact th:not([aria-sort="ascending"], [aria-sort="descending"]) svg { display: none; }
 }

@@ -62,9 +62,14 @@ action start(job: Job, news: Str, left_by: Plan? = none) {
   menus.close_popover()
   has_work = workshop.job != empty_job() and workshop.job != example.cockpit_table()
   if has_work {
+    var detail = "Undo can't bring it back after the page is closed or reloaded, so save it to a file first if you'll want it again."
+    if left_by is not none {
+      detail.add(" The pieces get the new numbers that “Back on the rack” gives.")
+    }
+
     is_agreed = await dialog.confirm(
       "Replace this job?",
-      detail: "Undo can't bring it back after the page is closed or reloaded, so save it to a file first if you'll want it again.",
+      detail: detail,
       accept: "Replace it",
       decline: "Keep it",
       is_destructive: true,
@@ -81,6 +86,13 @@ action start(job: Job, news: Str, left_by: Plan? = none) {
   // A job with no parts may be its own leftovers, and Undo mustn't then skip past it.
   workshop.replace_job(job, is_always_a_step: left_by is not none)
   toasts.show("{news} Undo brings back the one before.")
+  if left_by is not none {
+    toasts.show(
+      "Chalk the new numbers on the pieces, as the old job's rack and cutting sheet give them.",
+      kind: :warning,
+      duration: 15s,
+    )
+  }
 }
 
 action open(file: File) {

@@ -196,7 +196,7 @@ test "a job from the leftovers is planned and carried forward like any other" {
   expect says_it_took(tab, "2 pieces taken")
   expect ["length", "width", "thickness"].map(it => tab.value("Board {it}")) == ["597", "100", "32"]
   expect tab.texts(css(".leftovers tbody tr"))
-    == ["1 597 100 32 Clear on both faces", "2 400 37 32 Clear on both faces"]
+    == ["1 597 100 32 Clear on both faces 1", "2 400 37 32 Clear on both faces 2"]
 
   tab.click("Add a part")
   enter(tab, "Width of Part 1", "37")
@@ -226,7 +226,7 @@ test "the chosen plan's leftovers are taken, and Undo brings back the job with t
   wait_for_plan()
   expect saved_job(tab) == next
   expect tab.texts(css(".leftovers tbody tr"))
-    == ["1 1000 37 32 Clear on both faces", "2 597 60 32 Clear on both faces"]
+    == ["1 1000 37 32 Clear on both faces 1", "2 597 60 32 Clear on both faces 2"]
 }
 
 test "if the leftovers make just the same job, Undo doesn't take back an earlier edit" {

@@ -6,8 +6,9 @@ import ./at_the_saw
 import ./geometry { Mm }
 import ./job { Part }
 import ./layout { Layout }
+import ./plan { Plan }
 import ./planning
-import ./rack { rack_of }
+import ./rack { numbered_rack }
 import ./steps { steps_of, why_uncut }
 import ./words { mm }
 
@@ -60,8 +61,19 @@ pub view CutTable(layout: Layout, parts: List<Part>, page_size: Int = usual_page
   if @steps.size > page_size { <data_table.Footer table={@table} label="Pages of cuts"/> }
 }
 
-data LeftoverRow { id: Int, board: Int, length: Mm, width: Mm, thickness: Int, condition: Text }
+data LeftoverRow {
+  id: Int,
+  board: Int,
+  length: Mm,
+  width: Mm,
+  thickness: Int,
+  condition: Text,
+  new_number: Int?,
+}
+
 LeftoverRow is fields.Fields
+
+pub const about_new_numbers = "A piece gets its new number in a job from the leftovers."
 
 const leftover_columns = [
   column("board", "Board"),
@@ -69,12 +81,14 @@ const leftover_columns = [
   column("width", "Width"),
   column("thickness", "Thickness"),
   column("condition", "Condition"),
+  column("new_number", "New number"),
 ]
 
-fn rows_of(layouts: [Layout]) -> List<LeftoverRow> {
+fn rows_of(plan: Plan) -> List<LeftoverRow> {
   var rows = List<LeftoverRow>()
-  for id, leftover in rack_of(layouts) {
-    board = layouts[leftover.source].board
+  for id, piece in numbered_rack(plan) {
+    leftover = piece.leftover
+    board = plan.layouts[leftover.source].board
     rows.push(LeftoverRow {
       id,
       board: board.id,
@@ -82,6 +96,7 @@ fn rows_of(layouts: [Layout]) -> List<LeftoverRow> {
       width: leftover.rect.width(),
       thickness: board.thickness,
       condition: leftover.grade.label,
+      new_number: piece.number,
     })
   }
 
@@ -93,15 +108,18 @@ pub view Leftovers() {
 
   <section class="panel leftovers" class.stale={planning.is_stale} aria-label="Leftovers">
     <header>
-      <hgroup><h2>"Back on the rack"</h2><p>"The usable leftovers from all the boards."</p></hgroup>
+      <hgroup>
+        <h2>"Back on the rack"</h2>
+        <p>"The usable leftovers from all the boards. {about_new_numbers}"</p>
+      </hgroup>
     </header>
-    <LeftoverTable layouts={plan.layouts}/>
+    <LeftoverTable plan={plan}/>
   </section>
 }
 
-pub view LeftoverTable(layouts: List<Layout>, page_size: Int = usual_page_size) {
+pub view LeftoverTable(plan: Plan, page_size: Int = usual_page_size) {
   var query = data_table.Query { page_size }
-  live rows = rows_of(layouts)
+  live rows = rows_of(plan)
   live table =
     data_table.table(@rows, row => "{row.id}", leftover_columns, @query, on.query: @query = value)
 
@@ -116,6 +134,7 @@ pub view LeftoverTable(layouts: List<Layout>, page_size: Int = usual_page_size) 
       match field {
         "length" => "{mm(row.length)}"
         "width" => "{mm(row.width)}"
+        "new_number" if row.new_number is none => "Not taken"
         else => "{@table.cell_text(row, field)}"
       }
     }

@@ -18,7 +18,7 @@ test "the cuts and the leftovers are those of the way that's chosen" {
     "2 Piece A, 1000 × 60 Crosscut 400 mm from the left end Rail (underside shows) + Leftover",
   ]
   expect tab.texts(css(".leftovers tbody tr"))
-    == ["1 1000 37 25 Blemished on both faces", "1 597 60 25 Blemished on both faces"]
+    == ["1 1000 37 25 Blemished on both faces 1", "1 597 60 25 Blemished on both faces 2"]
 }
 
 test "a board that isn't needed has no cuts, and goes back on the rack" {
@@ -28,9 +28,9 @@ test "a board that isn't needed has no cuts, and goes back on the rack" {
   expect tab.is_visible("Cuts for board 5")
     and tab.is_visible("No part comes from this board, so it stays whole.")
   expect tab.texts(css(".leftovers tbody tr")) == [
-    "1 597 100 25 Blemished on both faces",
-    "5 900 50 25 Clear on both faces",
-    "1 400 37 25 Blemished on both faces",
+    "1 597 100 25 Blemished on both faces 1",
+    "5 900 50 25 Clear on both faces 2",
+    "1 400 37 25 Blemished on both faces 3",
   ]
 }
 

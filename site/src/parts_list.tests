@@ -78,7 +78,7 @@ test "a job from before the kerf had tenths keeps its own, until a finer one is 
 
   wait_for_plan()
   expect tab.value("Saw kerf") == "3"
-  expect tab.texts(css(".leftovers tbody tr")) == ["1 200 50 25 Clear on both faces"]
+  expect tab.texts(css(".leftovers tbody tr")) == ["1 200 50 25 Clear on both faces 1"]
 
   enter(tab, "Saw kerf", "3.2")
   for way in ["rip", "crosscut"] {
@@ -143,7 +143,7 @@ test "the allowances at the ends and the edges come out of the leftovers" {
   expect tab.texts(css(".account dd"))
     == ["24,000 24.0%", "71,560 71.6%", "1,560 1.6%", "2,880 2.9%"]
   expect tab.texts(css(".leftovers tbody tr"))
-    == ["1 577 100 25 Clear on both faces", "1 420 33 25 Clear on both faces"]
+    == ["1 577 100 25 Clear on both faces 1", "1 420 33 25 Clear on both faces 2"]
 }
 
 test "any other thickness or allowance is refused, with the reason" {

@@ -105,6 +105,38 @@ pub fn next_job(plan: Plan) -> Job? {
   if boards.is_empty() { none } else { Job { boards, shop: plan.job.shop } }
 }
 
+// `number` is the one that the piece has in the next job, or none if it isn't taken.
+pub data Numbered { leftover: Leftover, number: Int? }
+
+pub fn numbered_rack(plan: Plan) -> List<Numbered> {
+  claim result.map(it => it.leftover) == rack_of(plan.layouts)
+  claim every it in result { (it.number is none) == not taken_from(plan).has(it.leftover) }
+
+  // The board that has a piece's number is that very wood, and every board's number is given.
+  claim every it in result {
+    if it.number is some(number) {
+      next_job(plan) is some(job)
+        and 1 <= number <= job.boards.size
+        and job.boards[number - 1].id == number
+        and is_made_from(
+          plan.layouts[it.leftover.source].board,
+          it.leftover.rect,
+          job.boards[number - 1],
+        )
+    }
+  }
+
+  claim if next_job(plan) is some(job) {
+    every board in job.boards {
+      any it in result { it.number == some(board.id) }
+    }
+  }
+
+  taken = taken_from(plan)
+  rack_of(plan.layouts)
+    .map(leftover => Numbered { leftover, number: taken.find(leftover).map(at => at + 1) })
+}
+
 // The rule about clear faces, in the rack's own words.
 pub proof fn keeps_clear_faces(plan: Plan, leftover: Leftover, made: Board) {
   require is_left_by(plan.layouts, leftover)

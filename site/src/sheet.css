@@ -4,7 +4,7 @@
 
 section { display: grid; grid-template-columns: minmax(0, 1fr); gap: 0.75rem; margin-top: 1.5rem; }
 .blanks { margin-bottom: 1.5rem; }
-.blanks p { margin: 0; }
+.blanks p, .rack-list p { margin: 0; }
 .drawings { break-inside: avoid; }
 figure { width: min(100%, 14rem * var(--length) / var(--width)); margin: 0.4rem 0 0; }
 figcaption { margin: 0 0 0.3rem; font-size: 0.8rem; color: var(--muted-foreground); }

@@ -6,7 +6,7 @@ import widgets/dialog
 import ./board { Face }
 import ./job { Part }
 import ./layout { Layout }
-import ./lists { CutTable, LeftoverTable }
+import ./lists { CutTable, LeftoverTable, about_new_numbers }
 import ./marks { Legend, Marks }
 import ./plan { Plan }
 import ./verdict { Account, Shortages }
@@ -52,7 +52,8 @@ view Contents(plan: Plan) {
   }
   <section class="rack-list">
     <h3>"Back on the rack"</h3>
-    <LeftoverTable layouts={plan.layouts} page_size={all_rows}/>
+    <p>{about_new_numbers}</p>
+    <LeftoverTable plan={plan} page_size={all_rows}/>
   </section>
 }
 

@@ -24,9 +24,9 @@ test "the sheet has each board that's used, what's left out and all the leftover
     "The whole board is one part, so there's nothing to cut. You get Lid (top shows)."
   )
   expect tab.texts(css(".rack-list tbody tr")) == [
-    "1 597 100 25 Blemished on both faces",
-    "1 400 37 25 Blemished on both faces",
-    "3 300 30 12 Clear on both faces",
+    "1 597 100 25 Blemished on both faces 1",
+    "1 400 37 25 Blemished on both faces 2",
+    "3 300 30 12 Clear on both faces 3",
   ]
 }
 

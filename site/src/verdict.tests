@@ -37,7 +37,7 @@ test "the figures and the leftovers allow for the blade's tenths, and nothing is
   expect tab.texts(css(".way[aria-pressed=true] :is(b, .badge)")) == ["Crosswise first", "Better"]
   expect tab.texts(css(".account dd")) == ["24,000 24.0%", "74,400 74.4%", "1,600 1.6%", "0 0.0%"]
   expect tab.texts(css(".leftovers tbody tr"))
-    == ["1 596.8 100 25 Clear on both faces", "1 400 36.8 25 Clear on both faces"]
+    == ["1 596.8 100 25 Clear on both faces 1", "1 400 36.8 25 Clear on both faces 2"]
 
   tab.click(css(".way.rip"))
   expect tab.texts(css(".account dd")) == ["24,000 24.0%", "72,608 72.6%", "3,392 3.4%", "0 0.0%"]
@@ -60,7 +60,7 @@ test "a split board goes back on the rack whole, but its splits count as waste" 
   tab.click("Board 2")
   expect tab.is_visible("No part comes from this board, so it stays whole.")
   expect tab.texts(css(".leftovers tbody tr"))
-    == ["1 1000 100 25 Clear on both faces", "2 1000 100 25 Has a split"]
+    == ["1 1000 100 25 Clear on both faces 1", "2 1000 100 25 Has a split 2"]
   expect tab.texts(css(".account dd")) == ["0 0.0%", "20,000 20.0%", "0 0.0%", "80,000 80.0%"]
   expect tab.texts(css(".way small.figures")) == List.filled(2, "60.0% left over, 40.0% lost")
   expect tab.texts(css(".opens")) == List.filled(2, "Opens 0 of 2 boards")
@@ -111,7 +111,7 @@ test "a part that fits a split board's good end opens only that board" {
   tab = open_job(Job { boards: split_rack(), parts: [cleat] })
   expect tab.texts(css(".opens")) == List.filled(2, "Opens 1 of 2 boards")
   expect tab.texts(css(".way small.figures")) == List.filled(2, "50.0% left over, 42.5% lost")
-  expect tab.texts(css(".leftovers tbody tr")) == ["1 1000 100 25 Clear on both faces"]
+  expect tab.texts(css(".leftovers tbody tr")) == ["1 1000 100 25 Clear on both faces 1"]
 }
 
 // In strips, these parts need the small board too.
