@@ -373,3 +373,28 @@ test "a joiner who chalks what the rack says has just the next job's boards, how
   boards = saved_job(tab).boards.map(it => "{it.id}: {it.length} × {it.width} × {it.thickness}")
   expect chalked.sorted() == boards.sorted()
 }
+
+const settings_will_change = "Your settings will change"
+
+test "the example doesn't take the shop's settings without asking, and a new job keeps them" {
+  set_time_limit(120s)
+  mine = Shop { kerf: 4.5, allowances: Allowances { end: 20 } }
+  tab = open_tab("/")
+  pick(tab, "New job")
+  enter(tab, "Saw kerf", "4.5")
+  enter(tab, "Allowance at each end", "20")
+  pick(tab, "The cockpit table example")
+  expect saved_job(tab).shop == mine and tab.has_text(css("dialog"), settings_will_change)
+  if each(true, false) {
+    tab.click("Keep it")
+    expect saved_job(tab).shop == mine
+    pick(tab, "New job")
+    expect tab.count(css("dialog")) == 0
+  } else {
+    tab.click("Replace it")
+    expect saved_job(tab) == example.cockpit_table()
+    tab.click("Undo")
+  }
+
+  expect saved_job(tab).shop == mine
+}
