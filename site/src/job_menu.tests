@@ -1,5 +1,5 @@
 import random
-import test_tabs { BrowserTab, TabStorageArea, css, open_tab }
+import test_tabs { BrowserTab, TabStorageArea, css, open_tab, wait }
 import ./helpers { with_flaw }
 import ./job { Allowances, Part, Shop }
 import ./visiting {
@@ -397,4 +397,66 @@ test "the example doesn't take the shop's settings without asking, and a new job
   }
 
   expect saved_job(tab).shop == mine
+}
+
+// The example's settings, and then each of them changed alone.
+const shops = [
+  Shop {},
+  Shop { kerf: 3.1 },
+  Shop { shortest_leftover: 150 },
+  Shop { narrowest_leftover: 30 },
+  Shop { allowances: Allowances { end: 1 } },
+  Shop { allowances: Allowances { edge: 1 } },
+  Shop { allowances: Allowances { face: 1 } },
+  Shop { allowances: Allowances { split: 10 } },
+]
+
+type Replacement = new_job | leftovers | the_example | file_like_mine | another_file
+
+test "the page asks just if work would go, and says so just if the settings would change" {
+  set_time_limit(240s)
+  way = each(Replacement.all)
+  var rng = random.new(Int(way))
+  blank = Job { boards: [Board { id: 1, length: 1800, width: 200 }] }
+  starts = [blank, blank, example.cockpit_table(), rail_job()]
+  first = rng.below(starts.size)
+  tab = open_job(blank)
+  for i, mine in shops {
+    start = starts[(first + i) % starts.size]
+    tab.store(:unsent, "job", json.encode(Job { ..start, shop: mine }))
+    wait_for_plan()
+    theirs = match way {
+      :the_example => Shop {}
+      :another_file => shops[(i + 1 + rng.below(shops.size - 1)) % shops.size]
+      else => mine
+    }
+
+    match way {
+      :new_job => pick(tab, "New job")
+      :leftovers => pick(tab, from_leftovers)
+      :the_example => pick(tab, "The cockpit table example")
+      else => open_file(tab, json.encode(Job { ..thick_job(), shop: theirs }))
+    }
+
+    is_asked = tab.count(css("dialog")) == 1
+    expect is_asked == (start == rail_job() or (mine != Shop {} and theirs != mine))
+    if is_asked {
+      expect tab.has_text(css("dialog"), settings_will_change) == (theirs != mine)
+      expect saved_job(tab).shop == mine
+      tab.click("Replace it")
+    }
+
+    expect saved_job(tab).shop == theirs
+    wait(20s)
+  }
+}
+
+test "settings that another tab changes while the page is asking aren't lost unannounced" {
+  set_time_limit(120s)
+  (tab, other) = (open_job(thick_job()), open_tab("/"))
+  pick(tab, each("New job", "The cockpit table example"))
+  enter(other, "Saw kerf", "4.5")
+  tab.click("Replace it")
+  expect saved_job(tab) == Job { ..thick_job(), shop: Shop { kerf: 4.5 } }
+  expect tab.is_visible("Your settings have changed since you asked, so the job wasn't replaced.")
 }
