@@ -76,6 +76,10 @@ The job is kept in the browser, and can be saved to a file. Press `?` for the ke
   seen faces too.
 - Replacing a job that has work in it takes a confirmation, since Undo doesn't outlast a reload. If
   the browser can't save the job, the page says so until it can, and asks before it's left.
+- A kerf, least leftover or allowances that differ from the example's are work. The page asks before
+  the example or a file changes them, and any question says so if the settings will change. A new
+  job and a job from the leftovers keep them, so neither asks for their sake alone. If another tab
+  changes the settings while the page asks, nothing is replaced, and the page says so.
 - What's typed in a field counts, and is saved, once Enter is pressed or the field is left.
 - A click or tap that closes one of the page's menus or dialogs changes no paint. Nor does the second
   half of a double click that began away from the board, which is a press within **half a second**
@@ -187,6 +191,7 @@ have claims of their own (`geometry.stet`, `board.stet`, `sawing.stet`).
   name. He takes no face for granted, and the last words have to turn over just the right pieces.
 - **That a choice of plan stays with its job,** against a model, through edits, files, Undo, Redo
   and reloads. Other tests cover two tabs and full storage.
+- **That no setting goes without a question,** for each setting and each way of replacing a job.
 - That the Better mark goes on the plan that's judged better, and the count and the marked tabs of
   the boards that are opened.
 - That jobs, files and choices from earlier versions of the page still open, and that the example

@@ -55,14 +55,28 @@ fn start_from_leftovers() {
   start(job, "Started a new job from the leftovers: {count}.", left_by: plan)
 }
 
+// Boards and parts are the joiner's work unless they're a new job's or the example's. So are
+// settings that aren't the example's, but they're only lost to a job that has others.
+fn would_lose_work(other: Job) -> Bool {
+  (mine, sample) = (workshop.job, example.cockpit_table())
+  (mine != empty_job() and mine != Job { ..sample, shop: mine.shop })
+    or (mine.shop != sample.shop and mine.shop != other.shop)
+}
+
 // `left_by` is the plan whose leftovers the job is made of, if it is.
 action start(job: Job, news: Str, left_by: Plan? = none) {
   queue if running
 
   menus.close_popover()
-  has_work = workshop.job != empty_job() and workshop.job != example.cockpit_table()
-  if has_work {
+  shop = workshop.job.shop
+  if would_lose_work(job) {
     var detail = "Undo can't bring it back after the page is closed or reloaded, so save it to a file first if you'll want it again."
+    if job.shop != shop {
+      detail.add(
+        " Your settings will change: the other job has its own kerf, least leftover and allowances."
+      )
+    }
+
     if left_by is not none {
       detail.add(" The pieces get the new numbers that “Back on the rack” gives.")
     }
@@ -77,9 +91,17 @@ action start(job: Job, news: Str, left_by: Plan? = none) {
     if not is_agreed { return }
   }
 
-  // Another tab may have changed the plan while the joiner was being asked.
+  // Another tab may have changed the plan or the settings while the joiner was being asked.
   if left_by is not none and left_by != planning.current_plan {
     toasts.show("The plan has changed since you asked, so no leftovers were taken.", kind: :error)
+    return
+  }
+
+  if workshop.job.shop != shop {
+    toasts.show(
+      "Your settings have changed since you asked, so the job wasn't replaced.",
+      kind: :error,
+    )
     return
   }
 

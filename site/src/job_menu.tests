@@ -72,6 +72,7 @@ test "Undo takes back each thickness and allowance, and they outlast a reload an
   expect saved_job(tab).shop.allowances == Allowances { end: 50, edge: 10, face: 3, split: 200 }
   expect tab.value("Board thickness") == "25"
   pick(tab, "The cockpit table example")
+  tab.click("Replace it")
   expect saved_job(tab).shop.allowances == Allowances {}
   open_file(tab, tab.downloads()[0].text())
   for (field, _, after) in rough_fields { expect tab.value(field) == after }
