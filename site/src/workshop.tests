@@ -200,3 +200,25 @@ test "two tabs share a choice and lose it together, and choosing doesn't cost th
   other.click("Replace it")
   expect shown_plan(tab) == ["Crosswise first", "Better"] and tab.is_disabled("Redo")
 }
+
+test "opening a file that holds just this job is a step of its own for Undo" {
+  set_time_limit(120s)
+  tab = open_job(rail_job())
+  enter(tab, "Board length", "1200")
+  pick(tab, "Save to a file")
+  open_file(tab, tab.downloads()[0].text())
+  tab.click("Replace it")
+  for length in ["1200", "1000"] {
+    tab.click("Undo")
+    expect tab.value("Board length") == length
+  }
+}
+
+test "opening the example on a first visit can be undone" {
+  set_time_limit(120s)
+  tab = open_tab("/")
+  pick(tab, "The cockpit table example")
+  expect tab.is_enabled("Undo")
+  tab.click("Undo")
+  expect saved_job(tab) == example.cockpit_table() and tab.is_disabled("Undo")
+}
