@@ -135,13 +135,9 @@ test "whatever is done, the worse plan is shown just in the jobs that it was cho
         name = if move is :open_another { "Rail {turn}" } else { before.name }
         open_file(tab, json.encode(job_named(name)))
         tab.click("Replace it")
-
-        // If neither the job nor its plan is any different, there's nothing to undo.
-        if move is :open_another or chose_worse.has(now.job) {
-          jobs_opened += 1
-          now = Edition { job: jobs_opened, name }
-          (past, future) = (past + [before], [])
-        }
+        jobs_opened += 1
+        now = Edition { job: jobs_opened, name }
+        (past, future) = (past + [before], [])
       }
       :undo => if past.pop() is some(earlier) {
         tab.click("Undo")
@@ -160,6 +156,8 @@ test "whatever is done, the worse plan is shown just in the jobs that it was cho
     is_worse = chose_worse.has(now.job)
     expect shown_plan(tab)[0] == if is_worse { "Lengthwise first" } else { "Crosswise first" }
     expect saved_job(tab) == job_named(now.name)
+    expect (tab.is_disabled("Undo"), tab.is_disabled("Redo"))
+      == (past.is_empty(), future.is_empty())
   }
 }
 
@@ -221,4 +219,26 @@ test "opening the example on a first visit can be undone" {
   expect tab.is_enabled("Undo")
   tab.click("Undo")
   expect saved_job(tab) == example.cockpit_table() and tab.is_disabled("Undo")
+}
+
+test "each way of replacing a job with its like is one step, and Undo keeps 100" {
+  set_time_limit(240s)
+  tab = open_job(rail_job())
+  pick(tab, "New job")
+  tab.click("Replace it")
+  blank = saved_job(tab)
+  for turn in 0..100 {
+    match turn % 10 {
+      0 => pick(tab, "New job from the leftovers")
+      1 => open_file(tab, json.encode(blank))
+      else => pick(tab, "New job")
+    }
+  }
+
+  for _ in 0..100 {
+    expect tab.is_enabled("Undo") and saved_job(tab) == blank
+    tab.click("Undo")
+  }
+
+  expect tab.is_disabled("Undo") and saved_job(tab) == blank
 }
