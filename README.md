@@ -104,7 +104,8 @@ The job is kept in the browser, and can be saved to a file. Press `?` for the ke
   stays behind.
 - An unopened board is carried forward as it is, apart from its number. That includes paint that's
   beyond its edges, which isn't on either face, and shows only if the board is made larger again.
-- Taking the leftovers is always one step for Undo, even if they make just the same job.
+- Replacing the job, in any way, is always one step for Undo, even if nothing changes. **Undo keeps
+  the last 100 steps,** until the page is reloaded or another tab changes the job.
 - If another tab changes the job or the plan while the page asks whether to replace the job with its
   leftovers, nothing is replaced, and the page says so.
 - A job has up to 12 boards of 6000 × 600 mm, and 40 kinds of part with up to 99 of each.
@@ -190,7 +191,8 @@ have claims of their own (`geometry.stet`, `board.stet`, `sawing.stet`).
   by the allowances, it has to be its part's size with a good face showing, even if parts share a
   name. He takes no face for granted, and the last words have to turn over just the right pieces.
 - **That a choice of plan stays with its job,** against a model, through edits, files, Undo, Redo
-  and reloads. Other tests cover two tabs and full storage.
+  and reloads. Other tests cover two tabs, full storage, and that each replacement is one of Undo's
+  100 steps.
 - **That no setting goes without a question,** for each setting and each way of replacing a job.
 - That the Better mark goes on the plan that's judged better, and the count and the marked tabs of
   the boards that are opened.

@@ -105,8 +105,7 @@ action start(job: Job, news: Str, left_by: Plan? = none) {
     return
   }
 
-  // A job with no parts may be its own leftovers, and Undo mustn't then skip past it.
-  workshop.replace_job(job, is_always_a_step: left_by is not none)
+  workshop.replace_job(job)
   toasts.show("{news} Undo brings back the one before.")
   if left_by is not none {
     toasts.show(

@@ -145,14 +145,11 @@ pub fn change_part(id: Int, make_change: pure fn(edit Part)) {
 
 pub fn change_shop(make_change: pure fn(edit Shop)) { change(it => make_change(edit it.shop)) }
 
-// With `is_always_a_step`, Undo comes back to this job even if the other is just like it.
-pub fn replace_job(other: Job, is_always_a_step: Bool = false) {
+// This is a step for Undo even if the other job is just like this one.
+pub fn replace_job(other: Job) {
   before = current_version()
   @store.set(Work { job: Flat(other), preference: Preference {} })
-  if is_always_a_step or current_version() != before {
-    @serial += 1
-    record(before)
-  }
-
+  @serial += 1
+  record(before)
   @chosen_id = other.boards[0].id
 }
