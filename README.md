@@ -20,7 +20,7 @@ are experimental, and it has been tried only in Chromium.
    marked, and a part that's left out gets a reason.
 4. Read the cuts in order, watch them with **Step through**, or print the **Cutting sheet**.
 5. Choose **New job from the leftovers** in the Job menu, and the pieces under "Back on the rack"
-   become the next job's boards, with their paint. Chalk on each the new number that the rack gave it.
+   become the next job's boards, with their paint. Chalk each with its new number from that list.
 
 The job is kept in the browser, and can be saved to a file. Press `?` for the keys.
 
@@ -148,7 +148,7 @@ And these are proved of a new job from a plan's leftovers:
 |-|-|
 | The rack has all of the plan's leftovers and nothing else, largest area first, and no two share any wood. | `rack.stet` |
 | The new boards are the rack's first 12 pieces of at least 100 × 20, numbered from 1. A job is made whenever there's such a piece. | `rack.stet` |
-| The board that has a piece's new number is that very piece, and every board's number is on the rack. A piece has no number just if it isn't taken. | `rack.stet` |
+| The board that has a piece's new number is that very piece, and every board's number is on the rack. Only a piece that isn't taken has no number. | `rack.stet` |
 | The job has no parts, and the same kerf, least leftover and allowances. | `rack.stet` |
 | Each new board has its piece's thickness, and its size less any tenths. An unopened board keeps all of its paint, even any that's beyond its edges. | `offcut.stet` |
 | Every flaw on a new board's wood is still painted there, on the same face, as that flaw or a worse one. | `offcut.stet` |
@@ -205,8 +205,10 @@ have claims of their own (`geometry.stet`, `board.stet`, `sawing.stet`).
   page's counts, and that Undo brings back the old job with its choice.
 - That the page and the sheet show each piece's new number, however the rack is sorted.
 - The reason that's given for a missing part, and that a saved job comes back with the same plans.
-- **That only a stroke that's meant for the board paints.** Each menu and dialog is closed over the
-  board with a double click and a double tap.
+- **That only a stroke that's meant for the board paints.** The Job menu and each dialog are closed
+  over the board with a double click and a double tap. A page that's too busy to hear the second
+  half in time was only tried by hand.
+- That a part's label and eye show at the saw just when there's room, at each zoom.
 - Where the brush puts its paint, and all that the page draws. Page tests read these back, along
   with Undo, files, two tabs, full storage, printing and a phone's screen.
 - That the job is saved where Stet restores it after a crash. A real kill was only tried by hand.
@@ -215,6 +217,8 @@ In Chromium the example took about 0.5 s to load and plan. A job at all of the l
 second on clean boards, and about 5 s with 600 scattered flaws on each, or up to 7 s with allowances
 too. The search runs in a worker, and its work doesn't depend on the clock, so a job always gets the
 same plans. Taking such a job's leftovers and planning the new job took about 2 s in a page test.
+After a zoom at the saw, fitting the labels took about 0.1 s for 250 parts, and 2 to 4 s with all
+3,960 on one board, whose pieces take 10 s to draw.
 
 ## The code
 
