@@ -24,91 +24,114 @@ are experimental, and it has been tried only in Chromium.
 
 The job is kept in the browser, and can be saved to a file. Press `?` for the keys.
 
-## What was decided
+## The rules
 
-- The kerf is in tenths of a millimetre, from 1 to 10, and may be typed with a point or a comma.
-  Boards, parts and the least leftover are whole millimetres, and paint goes in 10 mm squares.
-- A measure is shown with its tenth if it has one. A board's four figures are in square millimetres,
-  with up to two decimals. Neither is ever rounded.
-- Knots and sapwood are blemishes, and count only on the face that they're painted on. A split on
-  either face goes right through. Edges aren't modelled.
-- A thickness is whole millimetres from 3 to 150. A part that has none may come from any board.
+### Entering sizes
+
+- A job has up to 12 boards of 6000 × 600 mm, and 40 kinds of part with up to 99 of each.
+- Boards, parts and the least leftover are in whole millimetres, and a thickness is from 3 to 150.
+  The kerf is in tenths of a millimetre, from 1 to 10, and may be typed with a point or a comma.
 - A job has four allowances, in whole millimetres: at each end of a part (0 to 50), on each edge
-  (0 to 10), on each face (0 to 10), and past a split (0 to 200, in tens). A new job keeps them.
-- Each part is sawn as a blank, with the finished part exactly in its middle. Its board is at least
-  as thick as the part plus the allowance on both faces. A blank has no split, but a blemish may lie
-  in what's trimmed off its ends and edges.
+  (0 to 10), on each face (0 to 10), and past a split (0 to 200, in tens).
+- What's typed in a field counts, and is saved, once Enter is pressed or the field is left.
+
+### Painting flaws
+
+- Paint goes in 10 mm squares, on the two faces. Edges aren't modelled.
+- Knots and sapwood are blemishes, and count only on the face that they're painted on.
+- A split on either face goes right through. It runs on by its allowance, both ways along the grain,
+  and that wood counts as split in every rule.
+- Paint that's beyond a shortened or narrowed board's edges is kept, but it isn't on either face and
+  doesn't run on. It shows again if the board is made larger.
+- Near and far are as the board lies, so the brush's place on the underside is from the near edge.
+- A click or tap that closes one of the page's menus or dialogs changes no paint. Nor does the second
+  half of a double click that began away from the board, which is a press within half a second and
+  40 pixels of the first half's end. After a part's list of seen faces closes, or a file is chosen,
+  that half second covers the whole board. Dabs on the board paint however quick they are.
+- **A click that closes the browser's right-click menu may paint,** since the page can't tell.
+
+### Fitting the parts
+
+- Each part is sawn as a blank, with the finished part exactly in its middle. A blank has no split,
+  but a blemish may lie in what's trimmed off its ends and edges.
+- A part's board is at least as thick as the part plus the allowance on both faces. A part that has
+  no thickness may come from any board.
 - **Planing a face never removes a flaw, and no board is sawn into thinner ones.**
-- A split runs on by its allowance, both ways along the grain, and that wood counts as split in
-  every rule. Paint that a shortened board has left beyond its end is kept, but doesn't run on.
-- In the figures, a part counts at its finished size, and the rest of its blank is waste.
-- A left-out part's reason speaks of its blank, and only of the boards that are thick enough.
-- A mark on a board is labelled with its part's finished size. The sheet gives the blank's.
-- **A small mark has no label,** and so no eye. That's one that's drawn under 30 × 11 pixels. At the
-  saw, zooming in brings out the label once there's room. On paper, go by the steps.
+- A part with one seen face may be turned over. No part is ever turned across the grain.
+- The reason for leaving a part out speaks of its blank, and only of boards that are thick enough.
+
+### Choosing a plan
+
+- Lengthwise first means that a full-length strip is ripped to its width before it's crosscut, and
+  crosswise first is the opposite. Smaller pieces are cut either way. **A plan cuts all of its boards
+  the same way first,** so it can miss a part that one board each way would give.
+- A board is opened if any part comes from it, and each plan's card says how many it opens.
+- The better plan puts more wood into parts, or else keeps more split-free wood in unopened boards,
+  or else leaves more over, or else has fewer cuts. Parts count by area, and the other two by volume,
+  so the better plan's card may show less area left over.
+- The search aims for that order both ways, but may miss the best choice of boards. Where its trials
+  tie on parts and on unopened wood, it goes by more than the leftovers' volume. It favours large
+  and clear pieces, and counts each cut as a small cost.
+- The page shows whichever plan is better until you choose the other. Choosing the better plan goes
+  back to following whichever is better.
+- A choice belongs to its job. Edits, Undo of an edit and reloads keep it, but a file doesn't hold
+  it. A new job, the example or a file shows its better plan, and Undo or Redo brings a job back
+  with its choice.
+- In a board's four figures, a part counts at its finished size, and the rest of its blank is waste.
+  The figures are in square millimetres, with up to two decimals, and a measure shows its tenth if
+  it has one. Neither is ever rounded.
+
+### Sawing
+
+- A plan that's out of date is faded, and can't be printed or stepped through. A step-through that
+  has begun keeps its cuts if another tab changes the job, and shows a warning.
+- A mark on a board is labelled with its part's finished size, and the sheet gives the blank's.
+- **A mark that's drawn under 30 × 11 pixels has no label,** and so no eye to say that its face
+  shows. At the saw, zooming in brings out the label once there's room. On paper, go by the steps.
 - The steps say "(top shows)" or "(underside shows)" of each part that has one seen face. After a
   board's last cut, the words at the saw list the parts to turn over, or say that there are none. If
   only some parts of one name are among them, the words give the cut that freed each, and its side.
-- The example, and older jobs and files, have boards 25 thick, parts with no thickness and
-  allowances of 0. They get the plans that they always did.
-- A part with one seen face may be turned over. No part is ever turned across the grain.
-- Lengthwise first means that a full-length strip is ripped to its width before it's
-  crosscut, and crosswise first is the opposite. Smaller pieces are cut either way.
-- A leftover has no split, and is at least the size that you set. Splits are trimmed off to make
-  one.
-- A board is opened if any part comes from it. One that isn't has no cuts, and goes back on the rack
-  at its full size, even if it's small or split. In the figures, its split-free wood is left over,
-  and wood with a split on either face is waste. That doesn't ask whether the wood between the
-  splits is large enough to use, so a board that's riddled with them is overvalued.
-- The better plan puts more wood into parts, or else keeps more split-free wood in unopened boards,
-  or else leaves more over, or else has fewer cuts. Parts count by area, and the other two by volume,
-  so the better plan's card may show less area left over. Both ways of cutting aim for that order,
-  but the search may miss the best choice of boards. Each plan's card says how many it opens.
-- Among trials that tie on parts and on unopened wood, the search judges the leftovers by more than
-  their volume. It favours large and clear pieces, and counts each cut as a small cost.
-- A choice of plan belongs to its job. Edits, Undo of an edit and reloads keep it. A new job, the
-  example or a file shows its better plan, and Undo or Redo brings a job back with its choice. A
-  file doesn't hold the choice.
-- A plan that's out of date is faded, and can't be printed or stepped through. A step-through that
-  has begun keeps its cuts if another tab changes the job, and shows a warning.
 - If a part's name begins with Piece, Board, Leftover or Waste, or ends with "shows)", the steps put
   it in quotes, as in `the part “Piece A”`. Parts that share a name get their finished sizes and
   seen faces too.
-- Replacing a job that has work in it takes a confirmation, since Undo doesn't outlast a reload. If
-  the browser can't save the job, the page says so until it can, and asks before it's left.
-- A kerf, least leftover or allowances that differ from the example's are work. The page asks before
-  the example or a file changes them, and any question says so if the settings will change. A new
-  job and a job from the leftovers keep them, so neither asks for their sake alone. If another tab
-  changes the settings while the page asks, nothing is replaced, and the page says so.
-- What's typed in a field counts, and is saved, once Enter is pressed or the field is left.
-- A click or tap that closes one of the page's menus or dialogs changes no paint. Nor does the second
-  half of a double click that began away from the board, which is a press within **half a second**
-  and 40 pixels of the first half's end. After a part's list of seen faces closes, or a file is
-  chosen, that half second covers the whole board. Dabs on the board paint however quick they are.
-  The page can't tell that a click has closed the browser's right-click menu.
-- Near and far are as the board lies, so the brush's place on the underside is from the near edge.
-- A job from the leftovers takes the shown plan's rack. It has no parts, and keeps the kerf, the
-  least leftover and the allowances. Of the pieces that are at least 100 × 20, it takes the 12 with
-  the largest areas, numbered in the rack's usual order, and says how many it took and didn't take.
-  It can't be started without a plan that's up to date, or if no piece would be taken.
-- "Back on the rack", on the page and the sheet, gives each piece's number in a job from the
-  leftovers, or says "Not taken". On taking them, the page says to chalk the new numbers. To read
-  them again after that, use the old job's sheet, or Undo and then Redo.
+
+### Keeping the leftovers
+
+- A leftover has no split, and is at least the size that you set. Splits are trimmed off to make one.
+- An unopened board has no cuts, and goes back on the rack at its full size, even if it's small or
+  split. In the figures, its split-free wood is left over and the rest is waste. That counts even
+  wood between splits that's too small to use, so a board that's riddled with them is overvalued.
+- A job from the leftovers takes the shown plan's rack, and has no parts. Of the pieces that are at
+  least 100 × 20, it takes the 12 with the largest areas, numbered in the rack's usual order, and
+  says how many it took and didn't take. It needs a plan that's up to date, and a piece to take.
+- "Back on the rack", on the page and the sheet, gives each piece's number in that job, or says "Not
+  taken". On taking them, the page says to chalk the new numbers. To read them again after that, use
+  the old job's sheet, or Undo and then Redo.
 - **Pieces of one size from one board can be told apart only by their flaws,** since the rack doesn't
   say where on its board a piece lay.
-- Each leftover keeps its thickness, and lies as it did in its old board. Tenths are dropped from
-  its right end and its near edge.
+- An unopened board is carried forward as it is, apart from its number, even with paint beyond its
+  edges. Any other leftover keeps its thickness, lies as it did in its old board, and loses any
+  tenths from its right end and its near edge.
 - A leftover's squares start at its own corner, so they seldom line up with the old ones. Each gets
   the worst flaw that's on its own wood. So no flaw is lost, but one may spread by under 10 mm each
   way whenever it's carried forward. Paint in the kerf, in a neighbour or in the dropped tenths
   stays behind.
-- An unopened board is carried forward as it is, apart from its number. That includes paint that's
-  beyond its edges, which isn't on either face, and shows only if the board is made larger again.
-- Replacing the job, in any way, is always one step for Undo, even if nothing changes. **Undo keeps
-  the last 100 steps,** until the page is reloaded or another tab changes the job.
-- If another tab changes the job or the plan while the page asks whether to replace the job with its
-  leftovers, nothing is replaced, and the page says so.
-- A job has up to 12 boards of 6000 × 600 mm, and 40 kinds of part with up to 99 of each.
+
+### Saving, replacing and undoing
+
+- The job is kept in the browser. If it can't be saved there, the page says so until it can, and
+  asks before it's left.
+- The settings are the kerf, the least leftover and the allowances. A new job and a job from the
+  leftovers keep them, but the example and a file bring their own.
+- The page asks before it replaces a job that has work in it, since Undo doesn't outlast a reload.
+  Settings that differ from the example's count as work if they would change. Any question says so
+  if the settings will change.
+- If another tab changes the settings while the page asks, nothing is replaced, and the page says
+  so. For a job from the leftovers, that goes for any change to the job or the plan.
+- Replacing the job, in any way, is one step for Undo, even if nothing changes. **Undo keeps the last
+  100 steps,** until the page is reloaded or another tab changes the job.
+- The example, and jobs and files from before there were thicknesses, have boards 25 thick, parts
+  with no thickness and allowances of 0.
 
 ## What's proved
 
