@@ -1,13 +1,29 @@
+// Helpers for any test. Those that need a page are in visiting.tests.
 import ./board { Board, Face, Flaw, RunOn, Square, Thickness }
-import ./geometry { Mm, Rect, Span, SquareMm }
+import ./geometry { Direction, Mm, Rect, Span, SquareMm }
 import ./job { Allowances, Job, Part, Seen, Shop }
 import ./plan { Plan, checked_plans }
-import ./sawing { Kerf }
+import ./sawing { Cut, Kerf }
 import ./search { schemes_for, usual_effort }
 
 // Plans a job as the page does.
 pub fn plans_for(job: Job, effort: Int = usual_effort) -> List<Plan> {
   checked_plans(job, schemes_for(job, effort: effort)) else panic("the search broke a rule")
+}
+
+// A cut with a 3 mm blade.
+pub fn cut_at(piece: Rect, direction: Direction, at: Mm) -> Cut {
+  Cut.through(piece, direction, at, 3) else panic("the blade misses the piece")
+}
+
+// Boards of these lengths and widths, numbered from 1.
+pub fn clean_boards(sizes: [(Int, Int)], thickness: Int = 25) -> List<Board> {
+  List.filled_by(sizes.size, i => Board {
+    id: i + 1,
+    length: sizes[i].0,
+    width: sizes[i].1,
+    thickness,
+  })
 }
 
 // Returns a board with a block of squares painted. The block is given in millimetres.

@@ -1,6 +1,6 @@
 import random
 import test_tabs { BrowserTab, TabStorageArea, css, open_tab, wait }
-import ./helpers { with_flaw }
+import ./helpers { clean_boards, with_flaw }
 import ./job { Allowances, Part, Shop }
 import ./visiting {
   enter, open_file, open_job, pick, rail_job, rough_job, saved_job, small_job, wait_for_plan,
@@ -168,17 +168,6 @@ fn thick_job() -> Job {
   }
 }
 
-fn thick_boards(sizes: [(Int, Int)]) -> Job {
-  Job {
-    boards: List.filled_by(sizes.size, i => Board {
-      id: i + 1,
-      length: sizes[i].0,
-      width: sizes[i].1,
-      thickness: 32,
-    }),
-  }
-}
-
 fn take_leftovers(tab: BrowserTab) {
   pick(tab, from_leftovers)
   tab.click("Replace it")
@@ -193,7 +182,7 @@ test "a job from the leftovers is planned and carried forward like any other" {
   set_time_limit(120s)
   tab = open_job(thick_job())
   take_leftovers(tab)
-  expect saved_job(tab) == thick_boards([(597, 100), (400, 37)])
+  expect saved_job(tab) == Job { boards: clean_boards([(597, 100), (400, 37)], thickness: 32) }
   expect says_it_took(tab, "2 pieces taken")
   expect ["length", "width", "thickness"].map(it => tab.value("Board {it}")) == ["597", "100", "32"]
   expect tab.texts(css(".leftovers tbody tr"))
@@ -203,7 +192,8 @@ test "a job from the leftovers is planned and carried forward like any other" {
   enter(tab, "Width of Part 1", "37")
   expect tab.texts(css("#to-fetch")) == ["Fetch board 2"]
   take_leftovers(tab)
-  expect saved_job(tab) == thick_boards([(597, 100)]) and says_it_took(tab, "1 piece taken")
+  expect saved_job(tab) == Job { boards: clean_boards([(597, 100)], thickness: 32) }
+  expect says_it_took(tab, "1 piece taken")
 }
 
 test "the chosen plan's leftovers are taken, and Undo brings back the job with that choice" {
@@ -216,7 +206,7 @@ test "the chosen plan's leftovers are taken, and Undo brings back the job with t
   expect saved_job(tab) == thick_job() and tab.texts(shown) == ["Lengthwise first"]
   expect tab.is_disabled("Undo")
 
-  next = thick_boards([(1000, 37), (597, 60)])
+  next = Job { boards: clean_boards([(1000, 37), (597, 60)], thickness: 32) }
   take_leftovers(tab)
   expect saved_job(tab) == next
   tab.click("Undo")
@@ -231,13 +221,13 @@ test "the chosen plan's leftovers are taken, and Undo brings back the job with t
 }
 
 test "if the leftovers make just the same job, Undo doesn't take back an earlier edit" {
-  tab = open_job(thick_boards([(597, 100)]))
+  tab = open_job(Job { boards: clean_boards([(597, 100)], thickness: 32) })
   enter(tab, "Board length", "500")
   take_leftovers(tab)
   tab.click("Undo")
-  expect saved_job(tab) == thick_boards([(500, 100)])
+  expect saved_job(tab) == Job { boards: clean_boards([(500, 100)], thickness: 32) }
   tab.click("Undo")
-  expect saved_job(tab) == thick_boards([(597, 100)])
+  expect saved_job(tab) == Job { boards: clean_boards([(597, 100)], thickness: 32) }
 }
 
 test "the page counts a piece that's too small, and can't start a job from only those" {
@@ -259,7 +249,7 @@ test "the page counts a piece that's too small, and can't start a job from only 
 
 test "the 12 largest leftovers are taken, however the rack is sorted" {
   set_time_limit(120s)
-  small = List.filled_by(11, i => Board { id: i + 1, length: 300, width: 50 })
+  small = clean_boards(List.filled(11, (300, 50)))
   boards = small + [Board { id: 12, length: 1000, width: 100 }]
   tab = open_job(Job { boards, parts: rail_job().parts })
   if each(false, true) {
@@ -320,7 +310,7 @@ fn split_across(board: Board, from: Int) -> Board {
 
 test "the rack gives each board's new number, and the joiner is told to chalk it" {
   set_time_limit(120s)
-  clean = [1, 2, 3].map(id => Board { id, length: 2000, width: 200 })
+  clean = clean_boards(List.filled(3, (2000, 200)))
   boards = [clean[0], split_across(clean[1], 0), split_across(clean[2], 1400)]
   tab = open_job(Job { boards, parts: [Part { ..rail_job().parts[0], length: 1900, width: 200 }] })
   rack: List<Text> = ["2 2000 200 25 Has a split 1", "3 2000 200 25 Has a split 2"]

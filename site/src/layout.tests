@@ -1,7 +1,6 @@
-import ./helpers { Sketch, Trimming, allowances_of, board_of, count_split_free, with_flaw }
+import ./helpers { Sketch, Trimming, allowances_of, board_of, count_split_free, cut_at, with_flaw }
 import ./board { Flaw }
 import ./job { Seen }
-import ./sawing { Cut }
 
 const plank = Board { id: 1, length: 1000, width: 100 }
 const place = Rect.at(0, 0, 400, 60)
@@ -10,8 +9,8 @@ const strip = Rect.at(0, 63, 1000, 37)
 // Rips at 60, crosscuts the first strip at 400, and takes a part from its left end.
 fn lay_out(board: Board, seen: Seen, show_face: Face, shop: Shop = Shop {}) -> Layout {
   var sawing = Sawing(board.rect(), 3)
-  sawing.cut(Cut.through(board.rect(), :rip, 60, 3) else panic("missed"))
-  sawing.cut(Cut.through(Rect.at(0, 0, 1000, 60), :crosscut, 400, 3) else panic("missed"))
+  sawing.cut(cut_at(board.rect(), :rip, 60))
+  sawing.cut(cut_at(Rect.at(0, 0, 1000, 60), :crosscut, 400))
   part = Part { id: 2, name: "Rail", length: 400, width: 60, thickness: 21, seen }
   Layout(board, shop, sawing, [Placement { rect: place, part, show_face }])
 }
@@ -95,7 +94,7 @@ test "wood that a split runs on into is neither a part nor a leftover" (face: Fa
   board = with_flaw(plank, face, :split, 900, 80)
   var sawing = copy lay_out(plank, :neither, :top).sawing
   (at, use) = each((Mm(870), Use.leftover(:clear)), (Mm(870.1), Use.waste))
-  sawing.cut(Cut.through(strip, :crosscut, at, 3) else panic("missed"))
+  sawing.cut(cut_at(strip, :crosscut, at))
   part = Part { id: 2, name: "Rail", length: 400, width: 60 }
   layout = Layout(board, shop, sawing, [Placement { rect: place, part, show_face: :top }])
   expect use_at(layout, Rect.at(0, 63, at, 37)) == some(use)
@@ -109,7 +108,7 @@ test "an uncut board is kept whole, even with a split" {
 
 test "a board that gives no part may not be cut" {
   var sawing = Sawing(plank.rect(), 3)
-  sawing.cut(Cut.through(plank.rect(), :rip, 60, 3) else panic("missed"))
+  sawing.cut(cut_at(plank.rect(), :rip, 60))
   expect Layout(plank, Shop {}, sawing, []) fails CutsWithoutParts {}
 }
 

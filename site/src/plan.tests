@@ -1,3 +1,4 @@
+import ./helpers { cut_at }
 import ./geometry { Mm }
 import ./layout { Placement }
 import ./sawing { ImpossibleCut }
@@ -5,10 +6,6 @@ import ./sawing { ImpossibleCut }
 const plank = Board { id: 1, length: 1000, width: 100 }
 const rail = Part { id: 2, name: "Rail", length: 400, width: 40, quantity: 2 }
 const far_strip = Rect.at(0, 0, 1000, 40)
-
-fn cut_at(piece: Rect, direction: Direction, at: Mm) -> Cut {
-  Cut.through(piece, direction, at, 3) else panic("the blade misses the piece")
-}
 
 // Two rails from the left end, cut one after the other.
 fn two_rails() -> Proposal {

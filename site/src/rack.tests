@@ -1,4 +1,4 @@
-import ./helpers { JobSketch, job_of, plans_for, with_flaw }
+import ./helpers { JobSketch, clean_boards, job_of, plans_for, with_flaw }
 import ./board { Face }
 import ./geometry { Direction, Mm }
 import ./job { Allowances, Part, Shop }
@@ -18,29 +18,19 @@ fn sizes_on_rack(plan: Plan) -> List<(Mm, Mm)> {
   rack_of(plan.layouts).map(it => (it.rect.length(), it.rect.width()))
 }
 
-// Clean boards, numbered from 1.
-fn boards_of(sizes: [(Int, Int)], thickness: Int = 25) -> List<Board> {
-  List.filled_by(sizes.size, i => Board {
-    id: i + 1,
-    length: sizes[i].0,
-    width: sizes[i].1,
-    thickness,
-  })
-}
-
 test "each plan's leftovers become boards of the same thickness, in a job with no parts" {
   (first, sizes) =
     each((Direction.crosscut, [(597, 100), (400, 37)]), (Direction.rip, [(1000, 37), (597, 60)]))
   plans = plans_for(job_for([Board { ..plank, thickness: 32 }], 400, 60))
   plan = plans.first_where(it => it.first == first) else panic("there's a plan each way")
-  expect next_job(plan) == Job { boards: boards_of(sizes, thickness: 32) }
+  expect next_job(plan) == Job { boards: clean_boards(sizes, thickness: 32) }
 }
 
 test "the next job drops the tenths, and keeps the kerf and the allowances" {
   shop = Shop { kerf: 3.2, allowances: Allowances { end: 10, edge: 2, face: 2, split: 50 } }
   plan = better_plan(job_for([plank], 400, 60, shop))
   expect sizes_on_rack(plan) == [(576.8, 100), (420, 32.8)]
-  expect next_job(plan) == Job { boards: boards_of([(576, 100), (420, 32)]), shop }
+  expect next_job(plan) == Job { boards: clean_boards([(576, 100), (420, 32)]), shop }
 }
 
 fn painted(board: Board, knot_at: Int, sapwood_at: Int) -> Board {
@@ -64,7 +54,7 @@ test "a piece that's too short or too narrow for a board isn't taken" {
   shop = Shop { shortest_leftover: 50, narrowest_leftover: 10 }
   plan = better_plan(job_for([plank], 897, 82, shop))
   expect sizes_on_rack(plan) == [(897, 15), (100, 100)]
-  expect next_job(plan) == Job { boards: boards_of([(100, 100)]), shop }
+  expect next_job(plan) == Job { boards: clean_boards([(100, 100)]), shop }
 
   scraps = better_plan(job_for([plank], 900, 82, shop))
   expect sizes_on_rack(scraps) == [(900, 15), (97, 100)]
@@ -76,15 +66,15 @@ test "the 12 largest pieces are taken, and those of one area keep their order" {
   small = List.filled_by(11, i => Board { id: i + 1, length: 300, width: 50, thickness: 40 - i })
   plan = better_plan(job_for(small + [Board { ..plank, id: 12 }], 400, 60))
   expect next_job(plan)?.boards
-    == boards_of([(597, 100)]) + small.map(it => Board { ..it, id: it.id + 1 })
+    == clean_boards([(597, 100)]) + small.map(it => Board { ..it, id: it.id + 1 })
 }
 
 test "a piece that can't be a board doesn't use up one of the 12 places" {
-  boards = boards_of([(1000, 100)] + List.filled(11, (100, 20)))
+  boards = clean_boards([(1000, 100)] + List.filled(11, (100, 20)))
   plan =
     better_plan(job_for(boards, 897, 82, Shop { shortest_leftover: 50, narrowest_leftover: 10 }))
   expect sizes_on_rack(plan)[0] == (897, 15)
-  expect next_job(plan)?.boards == boards_of([(100, 100)] + List.filled(11, (100, 20)))
+  expect next_job(plan)?.boards == clean_boards([(100, 100)] + List.filled(11, (100, 20)))
 }
 
 test "pieces are put in order before their tenths are dropped" {

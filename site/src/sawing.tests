@@ -1,8 +1,6 @@
-const plank = Rect.at(0, 0, 1000, 200)
+import ./helpers { cut_at }
 
-fn cut_at(piece: Rect, direction: Direction, at: Mm) -> Cut {
-  Cut.through(piece, direction, at, 3) else panic("the blade misses the piece")
-}
+const plank = Rect.at(0, 0, 1000, 200)
 
 test "a rip leaves two strips of the full length, less the kerf" {
   var sawing = Sawing(plank, 3)

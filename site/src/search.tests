@@ -1,6 +1,7 @@
 import json
 import ./helpers {
-  JobSketch, finishes_as, fits_anywhere, is_far_from_splits, job_of, plans_for, with_flaw,
+  JobSketch, clean_boards, finishes_as, fits_anywhere, is_far_from_splits, job_of, plans_for,
+  with_flaw,
 }
 import ./board { Board, Face, Flaw, Thickness }
 import ./example
@@ -134,15 +135,11 @@ test "the hidden part takes the knot, though it's larger and would be placed fir
 }
 
 test "a board that isn't needed is left whole" {
-  boards = [1, 2].map(id => Board { id, length: 1000, width: 100 })
+  boards = clean_boards([(1000, 100), (1000, 100)])
   for plan in plans_for(Job { boards, parts: [part(1, 450, 45, quantity: 4)] }) {
     expect plan.parts_cut() == 4
     expect plan.layouts.count(layout => layout.sawing.cuts.is_empty()) == 1
   }
-}
-
-fn planks(lengths: [Int]) -> List<Board> {
-  List.filled_by(lengths.size, i => Board { id: i + 1, length: lengths[i], width: 100 })
 }
 
 // The boards that a plan takes parts from.
@@ -162,7 +159,11 @@ test "a part comes only from a board that's thick enough, though a smaller one w
 }
 
 test "a second board is opened only if the first can't hold both parts" {
-  job = Job { boards: planks([1000, 1000]), parts: [part(1, 700, 100), part(2, 150, 100)] }
+  job = Job {
+    boards: clean_boards([(1000, 100), (1000, 100)]),
+    parts: [part(1, 700, 100), part(2, 150, 100)],
+  }
+
   for plan in plans_for(job) {
     expect opened(plan).size == 1
     expect plan.layouts.any(
@@ -176,9 +177,10 @@ test "a second board is opened only if the first can't hold both parts" {
 }
 
 test "two boards are opened in place of one just when they hold less wood" {
-  parts = [part(1, 400, 100, quantity: 2)]
-  expect plans_for(Job { boards: planks([1000, 620, 620]), parts }).map(opened) == [[1], [1]]
-  expect plans_for(Job { boards: planks([1000, 450, 450]), parts }).map(opened) == [[2, 3], [2, 3]]
+  (length, ids): (Int, List<Int>) = each((620, [1]), (450, [2, 3]))
+  boards = clean_boards([(1000, 100), (length, 100), (length, 100)])
+  expect plans_for(Job { boards, parts: [part(1, 400, 100, quantity: 2)] }).map(opened)
+    == [ids, ids]
 }
 
 test "a spare board doesn't make the example open three" {
@@ -192,7 +194,7 @@ test "a spare board doesn't make the example open three" {
 }
 
 test "a part comes from a split board's good end, and the clean board stays whole" {
-  var boards = planks([1000, 1000])
+  var boards = clean_boards([(1000, 100), (1000, 100)])
   boards[1] = with_flaw(boards[1], :top, :split, 0, 0, length: 800, width: 100)
   for plan in plans_for(Job { boards, parts: [part(1, 150, 100)] }) {
     expect opened(plan) == [2] and plan.tally().leftovers == 100_000
@@ -285,7 +287,7 @@ test "a thick part doesn't take the place of a larger one, if there's no room fo
 }
 
 test "the longer leftover comes from the thicker board" {
-  var boards = planks([1000, 1000])
+  var boards = clean_boards([(1000, 100), (1000, 100)])
   boards[each(0, 1)].thickness = 50
   for plan in plans_for(Job { boards, parts: [part(1, 600, 100), part(2, 700, 100)] }) {
     rack = plan.layouts.flat_map(
@@ -610,7 +612,7 @@ test "a spare board seldom makes a tight job open more wood" {
 }
 
 test "of two boards that hold as much wood, a hidden part opens the blemished one" {
-  var boards = planks([1000, 1000])
+  var boards = clean_boards([(1000, 100), (1000, 100)])
   knotted = each(0, 1)
   boards[knotted] = with_flaw(boards[knotted], :top, :knot, 100, 40)
   for plan in plans_for(Job { boards, parts: [Part { ..part(1, 400, 100), seen: :neither }] }) {
@@ -620,7 +622,7 @@ test "of two boards that hold as much wood, a hidden part opens the blemished on
 
 // Taking the longest first, each from the tightest place, would leave 300 mm and waste 94.
 test "of the ways to cut every part, the one that saves most teak is found" {
-  boards = [Board { id: 1, length: 900, width: 50 }, Board { id: 2, length: 1003, width: 50 }]
+  boards = clean_boards([(900, 50), (1003, 50)])
   parts = [part(1, 500, 50), part(2, 400, 50), part(3, 300, 50), part(4, 297, 50)]
   for plan in plans_for(Job { boards, parts }) {
     expect plan.parts_cut() == 4 and leftovers_of(plan) == [(397, 50)] and plan.tally().waste == 0

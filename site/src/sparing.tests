@@ -1,4 +1,4 @@
-import ./helpers { with_flaw }
+import ./helpers { clean_boards, with_flaw }
 import ./job { Part }
 
 fn sparings(job: Job) -> List<(List<Size>, CubicMm, SquareMm)> {
@@ -28,7 +28,7 @@ test "the other boards can't give more than their wood, or a part that fits none
 }
 
 test "boards that are just alike aren't tried in each other's places" {
-  boards = [1, 2, 3].map(id => Board { id, length: 1000, width: 100 })
+  boards = clean_boards(List.filled(3, (1000, 100)))
   expect sparings(Job { boards }).map(it => it.0) == [[2], [1, 2], [0, 1, 2]]
 }
 

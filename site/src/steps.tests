@@ -1,24 +1,20 @@
 import json
-import ./helpers { JobSketch, finishes_as, job_of, plans_for, with_flaw }
+import ./helpers { JobSketch, cut_at, finishes_as, job_of, plans_for, with_flaw }
 import ./board { Board, Face }
 import ./example
-import ./geometry { Direction, Mm, Span }
+import ./geometry { Mm, Span }
 import ./job { Allowances, Job, Shop }
 import ./layout { Placement }
 import ./sawing { Sawing }
 
-fn saw(edit sawing: Sawing, piece: Rect, direction: Direction, at: Mm) {
-  sawing.cut(Cut.through(piece, direction, at, 3) else panic("the blade misses the piece"))
-}
-
 test "each step is measured on the piece in hand, and names what falls from it" {
   board = Board { id: 4, length: 1000, width: 100 }
   var sawing = Sawing(board.rect(), 3)
-  saw(edit sawing, board.rect(), :rip, 40)
-  saw(edit sawing, Rect.at(0, 43, 1000, 57), :rip, 42)
-  saw(edit sawing, Rect.at(0, 45, 1000, 55), :crosscut, 97)
-  saw(edit sawing, Rect.at(100, 45, 900, 55), :crosscut, 500)
-  saw(edit sawing, Rect.at(100, 45, 400, 55), :rip, 99)
+  sawing.cut(cut_at(board.rect(), :rip, 40))
+  sawing.cut(cut_at(Rect.at(0, 43, 1000, 57), :rip, 42))
+  sawing.cut(cut_at(Rect.at(0, 45, 1000, 55), :crosscut, 97))
+  sawing.cut(cut_at(Rect.at(100, 45, 900, 55), :crosscut, 500))
+  sawing.cut(cut_at(Rect.at(100, 45, 400, 55), :rip, 99))
   part = Part { id: 1, name: "Rail", length: 400, width: 54 }
   layout = Layout(board, Shop {}, sawing, [
     Placement { rect: Rect.at(100, 45, 400, 54), part, show_face: :top },
