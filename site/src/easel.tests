@@ -4,7 +4,7 @@ import test_tabs { BrowserTab, css, open_tab, wait }
 import ./helpers { with_flaw }
 import ./board { Flaw, Flaws }
 import ./job { Job, Part }
-import ./visiting { open_job, saved_job, wait_for_plan }
+import ./visiting { blank_job, open_job, saved_job, wait_for_plan }
 
 with test_tabs
 
@@ -284,7 +284,6 @@ test "whatever is closed over the board, only a later click paints" {
   set_time_limit(240s)
   pointer = each(Pointer.mouse, Pointer.finger)
   var rng = random.new(Int(pointer))
-  new_job = Job { boards: [Board { id: 1, length: 1800, width: 200 }] }
   tab = open_job(wide_job())
 
   // The board then lies behind every dialog.
@@ -302,7 +301,7 @@ test "whatever is closed over the board, only a later click paints" {
     click_at(tab, pointer, (x - rng.float() * 10.0, y - rng.float() * 10.0))
     wait(1s)
     job = saved_job(tab)
-    expect job == if closer == some("Replace it") { new_job } else { wide_job() }
+    expect job == if closer == some("Replace it") { blank_job() } else { wide_job() }
 
     click_at(tab, pointer, (x, y))
     expect saved_job(tab) != job

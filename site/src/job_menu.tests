@@ -3,7 +3,8 @@ import test_tabs { BrowserTab, TabStorageArea, css, open_tab, wait }
 import ./helpers { clean_boards, with_flaw }
 import ./job { Allowances, Part, Shop }
 import ./visiting {
-  enter, open_file, open_job, pick, rail_job, rough_job, saved_job, small_job, wait_for_plan,
+  blank_job, change_in_another_tab, enter, open_file, open_job, pick, rail_job, rough_job,
+  saved_job, shown_plan, small_job, wait_for_plan,
 }
 
 with test_tabs
@@ -14,7 +15,7 @@ test "a new job has one clean board, and Undo brings the last one back" {
   tab = open_job(small_job())
   pick(tab, "New job")
   tab.click("Replace it")
-  expect saved_job(tab) == Job { boards: [Board { id: 1, length: 1800, width: 200 }] }
+  expect saved_job(tab) == blank_job()
   tab.click("Undo")
   expect saved_job(tab) == small_job()
 }
@@ -142,7 +143,7 @@ test "one click on the example and a reload don't cost the joiner his job" {
 
 test "no kind of work is replaced in any way until the joiner agrees" {
   set_time_limit(120s)
-  blank = Job { boards: [Board { id: 1, length: 1800, width: 200 }] }
+  blank = blank_job()
   job = each(
     Job { ..blank, parts: small_job().parts },
     Job { boards: [with_flaw(blank.boards[0], :underside, :knot, 0, 0)] },
@@ -198,20 +199,18 @@ test "a job from the leftovers is planned and carried forward like any other" {
 
 test "the chosen plan's leftovers are taken, and Undo brings back the job with that choice" {
   set_time_limit(120s)
-  shown = css(".way[aria-pressed=true] b")
   tab = open_job(thick_job())
   tab.click(css(".way.rip"))
   pick(tab, from_leftovers)
   tab.click("Keep it")
-  expect saved_job(tab) == thick_job() and tab.texts(shown) == ["Lengthwise first"]
+  expect saved_job(tab) == thick_job() and shown_plan(tab) == ["Lengthwise first"]
   expect tab.is_disabled("Undo")
 
   next = Job { boards: clean_boards([(1000, 37), (597, 60)], thickness: 32) }
   take_leftovers(tab)
   expect saved_job(tab) == next
   tab.click("Undo")
-  wait_for_plan()
-  expect saved_job(tab) == thick_job() and tab.texts(shown) == ["Lengthwise first"]
+  expect saved_job(tab) == thick_job() and shown_plan(tab) == ["Lengthwise first"]
   tab.click("Redo")
   tab.reload()
   wait_for_plan()
@@ -279,7 +278,7 @@ test "no leftovers can be taken from a plan that's out of date" {
   tab = open_job(thick_job())
   tab.click("Job")
   expect tab.is_enabled(from_leftovers)
-  tab.store(:unsent, "job", json.encode(rail_job()))
+  change_in_another_tab(tab, rail_job())
   expect tab.is_disabled(from_leftovers)
   wait_for_plan()
   expect tab.is_enabled(from_leftovers)
@@ -408,13 +407,13 @@ test "the page asks just if work would go, and says so just if the settings woul
   set_time_limit(240s)
   way = each(Replacement.all)
   var rng = random.new(Int(way))
-  blank = Job { boards: [Board { id: 1, length: 1800, width: 200 }] }
+  blank = blank_job()
   starts = [blank, blank, example.cockpit_table(), rail_job()]
   first = rng.below(starts.size)
   tab = open_job(blank)
   for i, mine in shops {
     start = starts[(first + i) % starts.size]
-    tab.store(:unsent, "job", json.encode(Job { ..start, shop: mine }))
+    change_in_another_tab(tab, Job { ..start, shop: mine })
     wait_for_plan()
     theirs = match way {
       :the_example => Shop {}

@@ -1,7 +1,9 @@
 import test_tabs { css }
 import ./board { Board }
 import ./job { Job }
-import ./visiting { enter, open_file, open_job, rough_job, saved_job, small_job, wait_for_plan }
+import ./visiting {
+  enter, open_file, open_job, rough_job, saved_job, shown_plan, small_job, wait_for_plan,
+}
 
 with test_tabs
 
@@ -139,7 +141,7 @@ test "the allowances at the ends and the edges come out of the leftovers" {
   tab = open_job(Job { ..rough_job(), shop: Shop {} })
   enter(tab, "Allowance at each end", "10")
   enter(tab, "Allowance on each edge", "2")
-  expect tab.texts(css(".way[aria-pressed=true] :is(b, .badge)")) == ["Crosswise first", "Better"]
+  expect shown_plan(tab) == ["Crosswise first", "Better"]
   expect tab.texts(css(".account dd"))
     == ["24,000 24.0%", "71,560 71.6%", "1,560 1.6%", "2,880 2.9%"]
   expect tab.texts(css(".leftovers tbody tr"))

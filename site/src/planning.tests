@@ -1,7 +1,8 @@
-import json
 import test_tabs { BrowserTab, css, open_tab, role }
 import ./helpers { with_flaw }
-import ./visiting { open_job, small_job, wait_for_plan }
+import ./visiting {
+  change_in_another_tab, enter_without_waiting, open_job, small_job, wait_for_plan,
+}
 
 with test_tabs
 
@@ -17,8 +18,6 @@ fn paint_split(tab: BrowserTab) {
   tab.press_in("Top face", "left")
   tab.press("space")
 }
-
-fn change_in_another_tab(tab: BrowserTab, job: Job) { tab.store(:unsent, "job", json.encode(job)) }
 
 test "a plan can't be taken to the saw once a split has been painted under its part" {
   tab = open_job(small_job())
@@ -37,8 +36,7 @@ test "a plan can't be taken to the saw once a split has been painted under its p
 test "a change to a board, a part or the shop puts the plan out of date" {
   tab = open_job(small_job())
   (field, size) = each(("Board width", "99"), ("Width of Rail", "59"), ("Saw kerf", "4"))
-  tab.type(field, size)
-  tab.press("enter")
+  enter_without_waiting(tab, field, size)
   expect tab.is_disabled("Cutting sheet")
   wait_for_plan()
   expect tab.is_enabled("Cutting sheet")
@@ -86,8 +84,7 @@ test "when two tabs change the job faster than it's planned, both end with the l
     (other, "Width of Rail", "50"),
     (tab, "Length of Rail", "350"),
   ] {
-    typist.type(field, size)
-    typist.press("enter")
+    enter_without_waiting(typist, field, size)
     expect tab.is_disabled("Cutting sheet") and other.is_disabled("Cutting sheet")
   }
 
@@ -114,10 +111,7 @@ test "a proposal that breaks a rule gives an error and no plan, until the job ch
 
   match each("a split", "a wider blade", "another board", "no such part") {
     "a split" => paint_split(tab)
-    "a wider blade" => {
-      tab.type("Saw kerf", "4")
-      tab.press("enter")
-    }
+    "a wider blade" => enter_without_waiting(tab, "Saw kerf", "4")
     "another board" => tab.click("Add a board")
     else => tab.click("Remove Rail")
   }

@@ -2,7 +2,7 @@ import test_tabs { css, role }
 import ./helpers { with_flaw }
 import ./board { Flaw }
 import ./job { Job, Part }
-import ./visiting { enter, open_job, saved_job, small_job, wait_for_plan }
+import ./visiting { enter, enter_without_waiting, open_job, saved_job, small_job }
 
 with test_tabs
 
@@ -37,12 +37,9 @@ test "a removed board comes back with its paint" {
 
 test "a board that's shortened by mistake loses no paint" {
   tab = open_job(small_job())
-  tab.type("Board length", "100")
-  tab.press("enter")
-  wait_for_plan()
+  enter(tab, "Board length", "100")
   expect tab.count(css(".part")) == 0
-  tab.type("Board length", "1000")
-  tab.press("enter")
+  enter(tab, "Board length", "1000")
   expect saved_job(tab) == small_job()
 }
 
@@ -147,7 +144,6 @@ test "the tabs that are marked are those of the boards that the shown plan opens
   expect tab.texts(marked) == ["Board 3"] and tab.is_visible("Fetch board 3")
   tab.click(css(".way.rip"))
   expect tab.texts(marked) == ["Board 3", "Board 7"] and tab.is_visible("Fetch boards 3, 7")
-  tab.type("Board length", "101")
-  tab.press("enter")
+  enter_without_waiting(tab, "Board length", "101")
   expect tab.count(css("[role=tab] .opened.stale")) == 2
 }

@@ -2,7 +2,7 @@ import test_tabs { css, wait }
 import ./helpers { with_flaw }
 import ./board { Board }
 import ./job { Job, Part }
-import ./visiting { enter, open_job, rail_job, small_job, wait_for_plan }
+import ./visiting { enter, enter_without_waiting, open_job, rail_job, shown_plan, small_job }
 
 with test_tabs
 
@@ -12,16 +12,14 @@ test "both ways are compared, and the better one is shown" {
     == ["1 of 1 part in 2 cuts", "72.8% left over, 3.2% lost"]
   expect tab.texts(css(".way.crosscut .figures"))
     == ["1 of 1 part in 2 cuts", "74.5% left over, 1.5% lost"]
-  expect tab.texts(css(".way[aria-pressed=true] :is(b, .badge)")) == ["Crosswise first", "Better"]
+  expect shown_plan(tab) == ["Crosswise first", "Better"]
   expect tab.texts(css(".opens")) == ["Opens 1 of 1 board", "Opens 1 of 1 board"]
   expect tab.count(css(".badge")) == 1 and tab.is_visible("Every part fits")
 }
 
 test "the account adds up to the board's cells" {
   tab = open_job(small_job())
-  tab.type("Narrowest leftover", "40")
-  tab.press("enter")
-  wait_for_plan()
+  enter(tab, "Narrowest leftover", "40")
   expect tab.texts(css(".account dt")) == ["Parts", "Leftovers", "Sawdust", "Waste"]
   expect tab.texts(css(".account dd"))
     == ["24,000 24.0%", "59,700 59.7%", "1,500 1.5%", "14,800 14.8%"]
@@ -34,7 +32,7 @@ test "the account adds up to the board's cells" {
 
 test "the figures and the leftovers allow for the blade's tenths, and nothing is rounded" {
   tab = open_job(rail_job())
-  expect tab.texts(css(".way[aria-pressed=true] :is(b, .badge)")) == ["Crosswise first", "Better"]
+  expect shown_plan(tab) == ["Crosswise first", "Better"]
   expect tab.texts(css(".account dd")) == ["24,000 24.0%", "74,400 74.4%", "1,600 1.6%", "0 0.0%"]
   expect tab.texts(css(".leftovers tbody tr"))
     == ["1 596.8 100 25 Clear on both faces 1", "1 400 36.8 25 Clear on both faces 2"]
@@ -70,8 +68,7 @@ test "the other way can be chosen, and it's still chosen after a reload" {
   tab = open_job(small_job())
   tab.click(css(".way.rip"))
   tab.reload()
-  wait_for_plan()
-  expect tab.texts(css(".way[aria-pressed=true] b")) == ["Lengthwise first"]
+  expect shown_plan(tab) == ["Lengthwise first"]
   expect tab.texts(css("[data-face=top] .leftover")).sorted()
     == ["Leftover 1000 × 37", "Leftover 597 × 60"]
 }
@@ -121,7 +118,7 @@ test "the plan that keeps a board whole is marked Better, though the other leave
   expect tab.texts(css(".opens")) == ["Opens 2 of 2 boards", "Opens 1 of 2 boards"]
   expect tab.texts(css(".way small.figures"))
     == ["45.5% left over, 9.8% lost", "34.2% left over, 21.1% lost"]
-  expect tab.texts(css(".way[aria-pressed=true] :is(b, .badge)")) == ["Crosswise first", "Better"]
+  expect shown_plan(tab) == ["Crosswise first", "Better"]
 }
 
 test "either plan's sheet asks for another board just when both run out of room" {
@@ -144,8 +141,7 @@ test "either plan's sheet asks for another board just when both run out of room"
 
 test "a plan that's out of date doesn't say that every part fits" {
   tab = open_job(small_job())
-  tab.type("Length of Rail", "401")
-  tab.press("enter")
+  enter_without_waiting(tab, "Length of Rail", "401")
   expect tab.texts(css(".outcome")) == ["Trying it both ways…"]
     and tab.count(css(".overlay.stale")) == 2
   wait(1s)

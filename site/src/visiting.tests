@@ -32,6 +32,9 @@ pub fn rough_job() -> Job {
   Job { ..rail_job(), shop: Shop { allowances: Allowances { end: 10, edge: 2 } } }
 }
 
+// What "New job" gives, with the usual settings.
+pub fn blank_job() -> Job { Job { boards: [Board { id: 1, length: 1800, width: 200 }] } }
+
 pub fn open_job(job: Job) -> BrowserTab {
   tab = open_blank_tab()
 
@@ -49,9 +52,24 @@ pub fn saved_job(tab: BrowserTab) -> Job {
   json.decode<Job>(tab.stored(:unsent, "job") else "") catch e { panic("no job is saved: {e}") }
 }
 
-pub fn enter(tab: BrowserTab, field: Str, text: Str) {
+// The name on the card of the plan that's shown, and then "Better" if it has that mark.
+pub fn shown_plan(tab: BrowserTab) -> List<Text> {
+  wait_for_plan()
+  tab.texts(css(".way[aria-pressed=true] :is(b, .badge)"))
+}
+
+pub fn change_in_another_tab(tab: BrowserTab, job: Job) {
+  tab.store(:unsent, "job", json.encode(job))
+}
+
+// The plan is out of date after this, until the test waits.
+pub fn enter_without_waiting(tab: BrowserTab, field: Str, text: Str) {
   tab.type(field, text)
   tab.press("enter")
+}
+
+pub fn enter(tab: BrowserTab, field: Str, text: Str) {
+  enter_without_waiting(tab, field, text)
   wait_for_plan()
 }
 

@@ -2,7 +2,7 @@ import json
 import random
 import test_tabs { BrowserTab, css, open_blank_tab, open_tab }
 import ./visiting {
-  enter, open_file, open_job, pick, rail_job, saved_job, small_job, wait_for_plan,
+  enter, open_file, open_job, pick, rail_job, saved_job, shown_plan, small_job, wait_for_plan,
 }
 
 with test_tabs
@@ -38,11 +38,6 @@ test "while the job isn't saved, the page says so, and the browser asks before l
   tab.reload()
   expect tab.browser_messages().has("Leave site?") == is_full
   expect saved_job(tab).boards.size == if is_full { 1 } else { 2 }
-}
-
-fn shown_plan(tab: BrowserTab) -> List<Text> {
-  wait_for_plan()
-  tab.texts(css(".way[aria-pressed=true] :is(b, .badge)"))
 }
 
 fn job_named(name: Str) -> Job {
