@@ -11,6 +11,20 @@ pub fn plans_for(job: Job, effort: Int = usual_effort) -> List<Plan> {
   checked_plans(job, schemes_for(job, effort: effort)) else panic("the search broke a rule")
 }
 
+// How many parts the lengthwise plan cuts, and then the crosswise one.
+pub fn parts_cut(job: Job) -> List<Int> { plans_for(job).map(plan => plan.parts_cut()) }
+
+// Both of its faces are seen.
+pub fn part(id: Int, length: Int, width: Int, quantity: Int = 1) -> Part {
+  Part { id, name: "Part {id}", length, width, quantity, seen: :both_faces }
+}
+
+// The sizes of a plan's leftovers, with the longest first.
+pub fn leftovers_of(plan: Plan) -> List<(Mm, Mm)> {
+  pieces = plan.layouts.flat_map(layout => layout.pieces.filter(it => it.use is :leftover(_)))
+  pieces.map(it => (it.rect.length(), it.rect.width())).sorted().reversed()
+}
+
 // A cut with a 3 mm blade.
 pub fn cut_at(piece: Rect, direction: Direction, at: Mm) -> Cut {
   Cut.through(piece, direction, at, 3) else panic("the blade misses the piece")
