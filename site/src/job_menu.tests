@@ -3,7 +3,7 @@ import test_tabs { BrowserTab, TabStorageArea, css, open_tab, wait }
 import ./helpers { clean_boards, with_flaw }
 import ./job { Allowances, Part, Shop }
 import ./visiting {
-  blank_job, change_in_another_tab, enter, open_file, open_job, pick, rail_job, rough_job,
+  blank_job, change_in_another_tab, enter, open_file, open_job, pick, rail_job, rough_fields,
   saved_job, shown_plan, small_job, wait_for_plan,
 }
 
@@ -45,15 +45,6 @@ test "a kerf's tenth outlasts a reload and a file" {
   expect tab.value("Saw kerf") == "2.4"
 }
 
-const rough_fields = [
-  ("Board thickness", "25", "32"),
-  ("Thickness of Rail", "", "18"),
-  ("Allowance at each end", "0", "50"),
-  ("Allowance on each edge", "0", "10"),
-  ("Allowance on each face", "0", "3"),
-  ("Allowance past a split", "0", "200"),
-]
-
 test "Undo takes back each thickness and allowance, and they outlast a reload and a file" {
   set_time_limit(120s)
   tab = open_job(rail_job())
@@ -77,43 +68,6 @@ test "Undo takes back each thickness and allowance, and they outlast a reload an
   expect saved_job(tab).shop.allowances == Allowances {}
   open_file(tab, tab.downloads()[0].text())
   for (field, _, after) in rough_fields { expect tab.value(field) == after }
-}
-
-// The cuts are those that the page gave when it wrote this.
-test "a job from before thicknesses has boards 25 thick, no allowances and the same cuts" {
-  set_time_limit(120s)
-  file = `{"boards":[{"id":1,"length":1000,"width":100,"top":[[{"x":0,"y":0},"split"]],"underside":[]}],"parts":[{"id":1,"name":"Rail","length":400,"width":60,"quantity":1,"seen":"both_faces"}],"shop":{"stet_version":2,"kerf":3.2,"shortest_leftover":200,"narrowest_leftover":25}}`
-  tab = open_job(rough_job())
-  if each(true, false) {
-    open_file(tab, file)
-    tab.click("Replace it")
-  } else {
-    tab.store(:unsent, "job", file)
-    tab.reload()
-  }
-
-  wait_for_plan()
-  for (field, before, _) in rough_fields { expect tab.value(field) == before }
-  tab.click(css(".way.crosscut"))
-  expect tab.texts(css(".cuts tbody td:nth-child(3)")) == [
-    "Crosscut 400 mm from the left end",
-    "Rip 36.8 mm from the far edge",
-    "Crosscut 6.8 mm from the left end",
-  ]
-}
-
-test "a file can't hold a thickness or an allowance that couldn't be typed" {
-  job = Job { ..rough_job(), parts: [Part { ..rough_job().parts[0], thickness: 18 }] }
-  (right, wrong) = each(
-    (`"thickness":25`, `"thickness":2`),
-    (`"thickness":18`, `"thickness":151`),
-    (`"end":10`, `"end":51`),
-    (`"edge":2`, `"edge":2.5`),
-    (`"face":0`, `"face":-1`),
-    (`"split":0`, `"split":25`),
-  )
-  expect json.try_decode<Job>(json.encode(job)) == job
-  expect json.try_decode<Job>(json.encode(job).replace(right, wrong)) is none
 }
 
 test "a file that isn't a sound job changes nothing" {

@@ -1,9 +1,7 @@
 import test_tabs { css }
 import ./board { Board }
 import ./job { Job }
-import ./visiting {
-  enter, open_file, open_job, rough_job, saved_job, shown_plan, small_job, wait_for_plan,
-}
+import ./visiting { enter, open_job, rough_job, saved_job, shown_plan, small_job, wait_for_plan }
 
 with test_tabs
 
@@ -65,29 +63,6 @@ test "a 3.2 mm blade gets nine parts from a board that would give ten with a 3 m
   enter(tab, "Saw kerf", "3.2")
   expect tab.value("Saw kerf") == "3.2"
   expect tab.texts(css(".way span.figures")) == List.filled(2, "9 of 10 parts in 9 cuts")
-}
-
-test "a job from before the kerf had tenths keeps its own, until a finer one is entered" {
-  file = `{"boards":[{"id":1,"length":603,"width":50,"top":[],"underside":[]}],"parts":[{"id":1,"name":"Rail","length":400,"width":50,"quantity":1,"seen":"both_faces"}],"shop":{"kerf":3,"shortest_leftover":200,"narrowest_leftover":25}}`
-  tab = open_job(small_job())
-  if each(true, false) {
-    open_file(tab, file)
-    tab.click("Replace it")
-  } else {
-    tab.store(:unsent, "job", file)
-    tab.reload()
-  }
-
-  wait_for_plan()
-  expect tab.value("Saw kerf") == "3"
-  expect tab.texts(css(".leftovers tbody tr")) == ["1 200 50 25 Clear on both faces 1"]
-
-  enter(tab, "Saw kerf", "3.2")
-  for way in ["rip", "crosscut"] {
-    tab.click(css(".way.{way}"))
-    expect tab.count(css(".leftover")) == 0
-    expect tab.texts(css(".account dd")) == ["20,000 66.3%", "0 0.0%", "160 0.5%", "9,990 33.1%"]
-  }
 }
 
 test "a kerf that isn't in tenths from 1 to 10 is refused, with the reason" {

@@ -32,6 +32,17 @@ pub fn rough_job() -> Job {
   Job { ..rail_job(), shop: Shop { allowances: Allowances { end: 10, edge: 2 } } }
 }
 
+// Each field for a thickness or an allowance, what it has in the rail job, and another value for
+// it.
+pub const rough_fields = [
+  ("Board thickness", "25", "32"),
+  ("Thickness of Rail", "", "18"),
+  ("Allowance at each end", "0", "50"),
+  ("Allowance on each edge", "0", "10"),
+  ("Allowance on each face", "0", "3"),
+  ("Allowance past a split", "0", "200"),
+]
+
 // What "New job" gives, with the usual settings.
 pub fn blank_job() -> Job { Job { boards: [Board { id: 1, length: 1800, width: 200 }] } }
 

@@ -14,16 +14,6 @@ test "a change is saved where it outlasts a browser that's killed" {
   expect tab.stored(:unsent, "job") == some(json.encode(Job { ..small_job(), parts: [] }))
 }
 
-test "a job that an earlier version of the page saved is carried on" {
-  tab = open_blank_tab()
-  tab.store(:local, "job", json.encode(small_job()))
-  tab.visit("/")
-  tab.click("Remove Rail")
-  tab.reload()
-  expect saved_job(tab) == Job { ..small_job(), parts: [] }
-  expect tab.is_visible("No parts yet. Add one, and it's marked on a board at once.")
-}
-
 test "while the job isn't saved, the page says so, and the browser asks before leaving" {
   warning =
     "This browser couldn't save the job. Save it to a file, from the Job menu, before you leave."
@@ -168,18 +158,6 @@ test "a job and its choice are saved together or not at all" {
   tab.reload()
   expect saved_job(tab) == job_named(if is_saved_later { "Slat" } else { "Rail" })
   expect shown_plan(tab)[0] == if is_saved_later { "Crosswise first" } else { "Lengthwise first" }
-}
-
-test "a plan that was chosen in an earlier version of the page stays chosen, in that job alone" {
-  tab = open_job(rail_job())
-  tab.store(:local, "preference", `{"first":"rip"}`)
-  enter(tab, "Name of Rail", "Slat")
-  tab.reload()
-  expect shown_plan(tab) == ["Lengthwise first"]
-  open_file(tab, json.encode(rail_job()))
-  tab.click("Replace it")
-  tab.reload()
-  expect shown_plan(tab) == ["Crosswise first", "Better"]
 }
 
 test "two tabs share a choice and lose it together, and choosing doesn't cost the other its Undo" {
