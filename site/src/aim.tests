@@ -2,7 +2,7 @@ import json
 import random
 import test_tabs { BrowserTab, css, open_tab, wait }
 import ./helpers { with_flaw }
-import ./board { Board }
+import ./board { Board, Flaw }
 import ./easel { dab, listed, open_plank, panel, plank }
 import ./job { Job, Part }
 import ./visiting { blank_job, open_job, pick, saved_job }
@@ -57,6 +57,16 @@ test "a double click on Replace it leaves the leftovers clear, and is one step f
     == [Board { id: 1, length: 597, width: 150 }, Board { id: 2, length: 400, width: 87 }]
   tab.click("Undo")
   expect saved_job(tab) == wide_job()
+}
+
+test "a second click paints only once half a second has passed" {
+  set_time_limit(120s)
+  (gap, squares) = each((450ms, 0), (550ms, 9))
+  tab = open_in_a_window(wide_job())
+  pick(tab, "New job")
+  click_twice(tab, "Keep it", gap)
+  board = saved_job(tab).boards[0]
+  expect board.top.values() + board.underside.values() == List.filled(squares, Flaw.knot)
 }
 
 test "quick dabs all paint, however close they are" {

@@ -161,6 +161,22 @@ test "a narrow part gets its name and eye on zooming in, and the last words say 
   expect instruction(tab)[2] == words
 }
 
+test "parts of one name that all have to be turned over are counted in the last words" {
+  board = with_flaw(
+    Board { id: 1, length: 1300, width: 60 },
+    :top,
+    :sapwood,
+    0,
+    0,
+    length: 1300,
+    width: 60,
+  )
+  apron = Part { id: 1, name: "Apron", length: 400, width: 60, quantity: 3 }
+  tab = open_job(Job { boards: [board], parts: [apron] })
+  saw_it_all(tab)
+  expect instruction(tab)[2] == "Turn over these parts: Apron (all 3)."
+}
+
 test "at any zoom, whatever has room on the screen has its label, and its eye if it shows" {
   set_time_limit(120s)
   window_width = each(390, 800, 1440)

@@ -3,8 +3,8 @@ import test_tabs { BrowserTab, TabStorageArea, css, open_tab, wait }
 import ./helpers { clean_boards, with_flaw }
 import ./job { Allowances, Part, Shop }
 import ./visiting {
-  blank_job, change_in_another_tab, enter, open_file, open_job, pick, rail_job, rough_fields,
-  saved_job, shown_plan, small_job, wait_for_plan,
+  blank_job, change_in_another_tab, enter, messages, open_file, open_job, pick, plain_rail_job,
+  rail_job, rough_fields, saved_job, shown_plan, small_job, wait_for_plan,
 }
 
 with test_tabs
@@ -403,4 +403,26 @@ test "settings that another tab changes while the page is asking aren't lost una
   tab.click("Replace it")
   expect saved_job(tab) == Job { ..thick_job(), shop: Shop { kerf: 4.5 } }
   expect tab.is_visible("Your settings have changed since you asked, so the job wasn't replaced.")
+}
+
+const about_undo = "Undo can't bring it back after the page is closed or reloaded, so save it to a file first if you'll want it again."
+
+test "if another tab changes the kerf while the page asks about leftovers, only the plan is blamed" {
+  set_time_limit(120s)
+  (tab, other) = (open_job(plain_rail_job()), open_tab("/"))
+  pick(tab, from_leftovers)
+  expect tab.texts(css("dialog p"))
+    == ["{about_undo} The pieces get the new numbers that “Back on the rack” gives."]
+  enter(other, "Saw kerf", "4.5")
+  tab.click("Replace it")
+  expect messages(tab) == ["The plan has changed since you asked, so no leftovers were taken."]
+  expect tab.value("Board length") == "1000"
+}
+
+test "a file with the same settings brings no word of numbers or settings" {
+  tab = open_job(plain_rail_job())
+  open_file(tab, json.encode(small_job()))
+  expect tab.texts(css("dialog p")) == [about_undo]
+  tab.click("Replace it")
+  expect messages(tab) == ["Opened the file. Undo brings back the one before."]
 }

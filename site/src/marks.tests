@@ -1,4 +1,6 @@
 import test_tabs { BrowserTab, css }
+import ./helpers { clean_boards }
+import ./job { Job }
 import ./visiting { open_job, rough_job, small_job }
 
 with test_tabs
@@ -44,4 +46,14 @@ test "the cuts are drawn where they go, and numbered in order" {
   expect place_of(tab, "[data-face=top] .kerf.rip") == ["0%", "60%", "40%", "3%"]
   expect tab.texts(css(".crosscut .cut-number")) == ["1"]
   expect tab.texts(css("[data-face=top] .leftover")) == ["Leftover 597 × 100", "Leftover 400 × 37"]
+}
+
+test "the cuts are numbered on the board only while there are at most 60" {
+  set_time_limit(120s)
+  (quantity, numbered) = each((60, 60), (61, 0))
+  plug = Part { id: 1, name: "Plug", length: 10, width: 20, quantity, seen: :both_faces }
+  tab = open_job(Job { boards: clean_boards([(1000, 20)]), parts: [plug] })
+  expect tab.count(css(".cuts tbody tr")) == quantity
+  expect tab.texts(css("[data-face=top] .cut-number")) == List.filled_by(numbered, i => "{i + 1}")
+  expect tab.count(css(".cut-number")) == numbered
 }

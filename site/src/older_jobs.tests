@@ -8,8 +8,8 @@ import ./example
 import ./job { Job, Part, Shop }
 import ./plan { Plan }
 import ./visiting {
-  enter, open_file, open_job, rail_job, rough_fields, rough_job, saved_job, shown_plan, small_job,
-  wait_for_plan,
+  enter, open_file, open_job, plain_rail_job, rail_job, rough_fields, rough_job, saved_job,
+  shown_plan, small_job, wait_for_plan,
 }
 
 test "a file as the page has written it is read and planned" {
@@ -112,6 +112,21 @@ test "a job that an earlier version of the page saved is carried on" with test_t
   tab.reload()
   expect saved_job(tab) == Job { ..small_job(), parts: [] }
   expect tab.is_visible("No parts yet. Add one, and it's marked on a board at once.")
+}
+
+test "an earlier version's job stands in for one that can't be read, and the page says so"
+    with test_tabs {
+  tab = open_blank_tab()
+  tab.store(:local, "job", json.encode(plain_rail_job()))
+  tab.visit("/")
+  tab.store(:unsent, "job", `{"boards": 7}`)
+  tab.reload()
+  wait_for_plan()
+  expect tab.texts(css("[data-face=top] .part")) == ["Rail 400 × 60"]
+  expect tab.value("Board length") == "1000"
+  expect tab.is_visible(
+    "The job that was saved in this browser can't be read, so this is an earlier one."
+  )
 }
 
 test "a plan that was chosen in an earlier version of the page stays chosen, in that job alone"

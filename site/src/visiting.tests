@@ -27,6 +27,9 @@ pub fn rail_job() -> Job {
   }
 }
 
+// The same rail, with the settings that a first visit has.
+pub fn plain_rail_job() -> Job { Job { ..rail_job(), shop: Shop {} } }
+
 // The same rail, sawn with a 3 mm blade as a blank of 420 × 64.
 pub fn rough_job() -> Job {
   Job { ..rail_job(), shop: Shop { allowances: Allowances { end: 10, edge: 2 } } }
@@ -71,6 +74,11 @@ pub fn shown_plan(tab: BrowserTab) -> List<Text> {
 
 pub fn change_in_another_tab(tab: BrowserTab, job: Job) {
   tab.store(:unsent, "job", json.encode(job))
+}
+
+// The words of each toast, without its button.
+pub fn messages(tab: BrowserTab) -> List<Text> {
+  tab.texts(css(".toast")).map(it => Text(it.strip_suffix(" ×") else it))
 }
 
 // The plan is out of date after this, until the test waits.

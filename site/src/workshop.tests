@@ -2,7 +2,8 @@ import json
 import random
 import test_tabs { BrowserTab, css, open_blank_tab, open_tab }
 import ./visiting {
-  enter, open_file, open_job, pick, rail_job, saved_job, shown_plan, small_job, wait_for_plan,
+  enter, open_file, open_job, pick, plain_rail_job, rail_job, saved_job, shown_plan, small_job,
+  wait_for_plan,
 }
 
 with test_tabs
@@ -55,6 +56,30 @@ test "the worse plan stays chosen in its own job, and comes back with it, but go
   expect shown_plan(tab) == ["Crosswise first", "Better"]
   while tab.is_enabled("Undo") { tab.click("Undo") }
   expect saved_job(tab) == job_named("Slat") and shown_plan(tab) == ["Lengthwise first"]
+}
+
+// Lengthwise first is the better plan for this size.
+fn make_the_rail_slender(tab: BrowserTab) {
+  enter(tab, "Length of Rail", "900")
+  enter(tab, "Width of Rail", "20")
+}
+
+test "choosing the better plan goes back to following whichever is better" {
+  tab = open_job(plain_rail_job())
+  expect shown_plan(tab) == ["Crosswise first", "Better"]
+  tab.click(css(".way.rip"))
+  tab.click(css(".way.crosscut"))
+  make_the_rail_slender(tab)
+  expect shown_plan(tab) == ["Lengthwise first", "Better"]
+}
+
+test "a choice of the worse plan outlasts a time when it's the better" {
+  tab = open_job(plain_rail_job())
+  tab.click(css(".way.rip"))
+  make_the_rail_slender(tab)
+  expect shown_plan(tab) == ["Lengthwise first", "Better"]
+  for _ in 0..2 { tab.click("Undo") }
+  expect saved_job(tab) == plain_rail_job() and shown_plan(tab) == ["Lengthwise first"]
 }
 
 test "Undo and Redo of an edit keep a choice that was made since" {
