@@ -1,6 +1,8 @@
 import random
 import test_tabs { BrowserTab, TabStorageArea, css, open_tab, wait }
 import ./helpers { clean_boards, with_flaw }
+import ./board { Board }
+import ./example
 import ./job { Allowances, Part, Shop }
 import ./visiting {
   blank_job, change_in_another_tab, enter, messages, open_file, open_job, pick, plain_rail_job,
@@ -355,11 +357,11 @@ const shops = [
   Shop { allowances: Allowances { split: 10 } },
 ]
 
-type Replacement = new_job | leftovers | the_example | file_like_mine | another_file
+type MenuChoice = new_job | leftovers | the_example | file_like_mine | another_file
 
 test "the page asks just if work would go, and says so just if the settings would change" {
   set_time_limit(240s)
-  way = each(Replacement.all)
+  way = each(MenuChoice.all)
   var rng = random.new(Int(way))
   blank = blank_job()
   starts = [blank, blank, example.cockpit_table(), rail_job()]
