@@ -2,7 +2,7 @@
 .saw header { display: flex; align-items: center; justify-content: space-between; }
 .saw :global(.zoomable-frame) { container-type: inline-size; background: #0b181d; border-radius: 10px; }
 
-.bench { width: 100cqw; }
+.loose-pieces { width: 100cqw; }
 .pattern { position: absolute; width: 0; height: 0; }
 
 /* The margins leave room for the pieces to drift. */
@@ -77,6 +77,6 @@
 
 @media (max-width: 640px) {
   .saw { padding-inline: 0.6rem; }
-  .bench { --label-size: min(9px * var(--magnified), 12.5px); }
+  .loose-pieces { --label-size: min(9px * var(--magnified), 12.5px); }
   .chalk { display: none; }
 }

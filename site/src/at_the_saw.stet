@@ -9,7 +9,7 @@ import ./layout { Layout }
 import ./marks { Area, PieceMark }
 import ./planning
 import ./sawing { Cut }
-import ./steps { Step, bench_after, name_in, names_of, parts_to_turn, steps_of }
+import ./steps { Step, loose_after, name_in, names_of, parts_to_turn, steps_of }
 import ./wood { Timber }
 import ./words { mm }
 
@@ -85,7 +85,7 @@ view Walkthrough(layout: Layout, parts: List<Part>, on.close) {
       </p>
     }
     <Zoomable label="The pieces on the bench" zoom={edit @zoom} style.--magnified={@magnified}>
-      <Bench layout={layout} parts={parts} cuts_made={@cuts_made}/>
+      <LoosePieces layout={layout} parts={parts} cuts_made={@cuts_made}/>
     </Zoomable>
     <Instruction step={@steps.get(@cuts_made)} count={@steps.size} to_turn={@to_turn}/>
     <div
@@ -139,13 +139,13 @@ view Instruction(step: Step?, count: Int, to_turn: List<Text>) {
   </div>
 }
 
-view Bench(layout: Layout, parts: List<Part>, cuts_made: Size) {
+view LoosePieces(layout: Layout, parts: List<Part>, cuts_made: Size) {
   live board = layout.board
   live names = names_of(layout, parts)
   live finished = Map.of(layout.pieces, piece => (piece.rect, piece))
   live next = layout.sawing.cuts.get(cuts_made)
 
-  <div class="bench" class.busy={@next is not none}>
+  <div class="loose-pieces" class.busy={@next is not none}>
     <svg class="pattern" aria-hidden="true">
       <defs>
         <g id="timber">
@@ -154,7 +154,7 @@ view Bench(layout: Layout, parts: List<Part>, cuts_made: Size) {
       </defs>
     </svg>
     <div class="spread" style.--length={@board.length} style.--width={@board.width}>
-      for loose in bench_after(layout, cuts_made) {
+      for loose in loose_after(layout, cuts_made) {
         rect = loose.rect
         <Drifting
           board={@board}

@@ -1,4 +1,5 @@
-// One trial of a job. Parts are taken one at a time, each from the place where it does least harm.
+// The wood in one trial of a job. Parts are taken from it one at a time, each from the place where
+// it does least harm.
 import ./board { Face, usual_thickness }
 import ./geometry { CubicMm, Direction, Mm, Rect, SquareMm, area_of }
 import ./job { Part, Shop }
@@ -12,12 +13,12 @@ const area_for_a_cut: SquareMm = 2500
 // How many different whims there are. It's a prime, which scatters them well.
 pub const whims = 1009
 
-// A piece that's still free. `board` is a position in the job's list.
-data Offcut { board: Size, rect: Rect, last_offer: Offer? = none }
+// Wood that no part has taken yet. `board` is a position in the job's list.
+data FreePiece { board: Size, rect: Rect, last_offer: Offer? = none }
 
 data Choice { place: Rect, show_face: Face, first: Direction, cost: F64 }
 
-// An offcut's best place for a part, and the work that it took to find.
+// A free piece's best place for a part, and the work that it took to find.
 data Offer { part: Part, whim: Int, choice: Choice?, work: Int }
 
 // What a trial has done to one board.
@@ -26,7 +27,7 @@ pub data Proposal { cuts: List<Cut> = [], placements: List<Placement> = [] }
 pub type Bench {
   shop: Shop,
   first: Direction,
-  offcuts: List<Offcut>,
+  free_pieces: List<FreePiece>,
   pub readonly proposals: List<Proposal>,
   // A count of the pieces and places that were weighed, by which the search limits its time.
   pub readonly work: Int = 0,
@@ -34,26 +35,28 @@ pub type Bench {
 
 // The boards at the positions in `spared` are left on the rack.
 pub fn Bench.new(surveys: [Survey], shop: Shop, first: Direction, spared: [Size] = []) -> Bench {
-  boards = List.filled_by(surveys.size, board => Offcut { board, rect: surveys[board].whole })
+  boards = List.filled_by(surveys.size, board => FreePiece { board, rect: surveys[board].whole })
   Bench {
     shop,
     first,
-    offcuts: boards.filter(it => not spared.has(it.board)),
+    free_pieces: boards.filter(it => not spared.has(it.board)),
     proposals: List.filled(surveys.size, Proposal {}),
   }
 }
 
 // Puts boards that were spared on the bench after all.
 pub fn Bench.fetch(edit self, surveys: [Survey], boards: [Size]) {
-  for board in boards { @offcuts.push(Offcut { board, rect: surveys[board].whole }) }
+  for board in boards {
+    @free_pieces.push(FreePiece { board, rect: surveys[board].whole })
+  }
 }
 
 // Takes one part, or returns false if there's no room for it. A `whim` other than 0 upsets the
 // costs a little, in a way that it always repeats, so that another place may win.
 pub fn Bench.place(edit self, surveys: [Survey], part: Part, whim: Int) -> Bool {
   (index, choice) = @choose(surveys, part, whim) else return false
-  board = @offcuts[index].board
-  @free(index, choice.place, choice.first)
+  board = @free_pieces[index].board
+  @cut_out(index, choice.place, choice.first)
   @proposals[board].placements.push(Placement {
     rect: choice.place,
     part,
@@ -63,23 +66,23 @@ pub fn Bench.place(edit self, surveys: [Survey], part: Part, whim: Int) -> Bool 
   true
 }
 
-// Returns the best place, and the position of its offcut.
+// Returns the best place, and the position of its free piece.
 fn Bench.choose(edit self, surveys: [Survey], part: Part, whim: Int) -> (Size, Choice)? {
   var best: (Size, Choice)? = none
   (length, width) = @shop.allowances.blank_of(part)
-  @work += @offcuts.size
-  for index in 0..@offcuts.size {
-    rect = @offcuts[index].rect
+  @work += @free_pieces.size
+  for index in 0..@free_pieces.size {
+    rect = @free_pieces[index].rect
     if rect.length() < length or rect.width() < width { continue }
-    if not surveys[@offcuts[index].board].is_thick_enough(part) { continue }
+    if not surveys[@free_pieces[index].board].is_thick_enough(part) { continue }
 
-    // Copies of a part come in runs, and each changes only one offcut, so most offers still stand.
-    is_standing = @offcuts[index].last_offer is some(it) and it.whim == whim and it.part == part
+    // Copies of a part come in runs, and each changes only one piece, so most offers still stand.
+    is_standing = @free_pieces[index].last_offer is some(it) and it.whim == whim and it.part == part
     if not is_standing {
-      @offcuts[index].last_offer = @offer_of(surveys, @offcuts[index], part, whim)
+      @free_pieces[index].last_offer = @offer_of(surveys, @free_pieces[index], part, whim)
     }
 
-    offer = @offcuts[index].last_offer else panic("it has just been made")
+    offer = @free_pieces[index].last_offer else panic("it has just been made")
     @work += offer.work
     choice = offer.choice else continue
     if best is some((_, other)) and other.cost <= choice.cost { continue }
@@ -89,17 +92,17 @@ fn Bench.choose(edit self, surveys: [Survey], part: Part, whim: Int) -> (Size, C
   best
 }
 
-fn Bench.offer_of(self, surveys: [Survey], offcut: Offcut, part: Part, whim: Int) -> Offer {
+fn Bench.offer_of(self, surveys: [Survey], piece: FreePiece, part: Part, whim: Int) -> Offer {
   var best: Choice? = none, work = 0
-  survey = surveys[offcut.board]
+  survey = surveys[piece.board]
   for show_face in Face.all {
     if show_face is :underside and part.seen is not :one_face { continue }
-    for place in survey.places(offcut.rect, part, show_face) {
+    for place in survey.places(piece.rect, part, show_face) {
       for first in Direction.all {
-        if first != @first and @is_in_first_stage(survey, offcut.rect) { continue }
+        if first != @first and @is_in_first_stage(survey, piece.rect) { continue }
         work += 10
-        harm = harm_of(survey, offcut.rect, place, first)
-        cost = harm * jitter(whim, offcut.board, place, first)
+        harm = harm_of(survey, piece.rect, place, first)
+        cost = harm * jitter(whim, piece.board, place, first)
         if best is some(other) and other.cost <= cost { continue }
         best = Choice { place, show_face, first, cost }
       }
@@ -115,13 +118,15 @@ fn Bench.is_in_first_stage(self, survey: Survey, piece: Rect) -> Bool {
   piece.divided_by(@first.other()) == survey.whole.divided_by(@first.other())
 }
 
-// Cuts a place out of an offcut, and keeps what falls away.
-fn Bench.free(edit self, index: Size, place: Rect, first: Direction) {
-  offcut = @offcuts.swap_remove(index)
-  for cut in cuts_to_free(offcut.rect, place, first, @shop.kerf) {
-    @proposals[offcut.board].cuts.push(cut)
+// Cuts a place out of a free piece, and keeps what falls away.
+fn Bench.cut_out(edit self, index: Size, place: Rect, first: Direction) {
+  piece = @free_pieces.swap_remove(index)
+  for cut in cuts_to_free(piece.rect, place, first, @shop.kerf) {
+    @proposals[piece.board].cuts.push(cut)
     for half in cut.halves() {
-      if not half.contains(place) { @offcuts.push(Offcut { board: offcut.board, rect: half }) }
+      if not half.contains(place) {
+        @free_pieces.push(FreePiece { board: piece.board, rect: half })
+      }
     }
   }
 }
@@ -172,10 +177,10 @@ fn jitter(whim: Int, board: Int, place: Rect, first: Direction) -> F64 {
 }
 
 // An uncut board goes back on the rack, so it isn't trimmed.
-fn Bench.salvage_from(self, surveys: [Survey], offcut: Offcut) -> Rect? {
-  survey = surveys[offcut.board]
-  if offcut.rect == survey.whole { return none }
-  @largest_leftover(survey.sound, offcut.rect)
+fn Bench.salvage_from(self, surveys: [Survey], piece: FreePiece) -> Rect? {
+  survey = surveys[piece.board]
+  if piece.rect == survey.whole { return none }
+  @largest_leftover(survey.sound, piece.rect)
 }
 
 fn Bench.largest_leftover(self, wood: Clearance, piece: Rect) -> Rect? {
@@ -205,23 +210,23 @@ pub fn Bench.worth_left(self, surveys: [Survey]) -> F64 {
     (worth(survey.split_free) + worth(survey.largest_clear)) * heft(survey)
   })
 
-  on_the_rack - trouble + @offcuts.sum(offcut => {
-    sound = @salvage_from(surveys, offcut) else return 0.0
-    clear = @largest_leftover(surveys[offcut.board].clear, sound)
-    (worth(sound.area()) + worth(clear?.area() else 0)) * heft(surveys[offcut.board])
+  on_the_rack - trouble + @free_pieces.sum(piece => {
+    sound = @salvage_from(surveys, piece) else return 0.0
+    clear = @largest_leftover(surveys[piece.board].clear, sound)
+    (worth(sound.area()) + worth(clear?.area() else 0)) * heft(surveys[piece.board])
   })
 }
 
-// Cuts the splits off any offcut that has a usable leftover in it.
+// Cuts the splits off any free piece that has a usable leftover in it.
 pub fn Bench.trim_splits(edit self, surveys: [Survey]) {
   var index: Size = 0
-  while index < @offcuts.size {
-    offcut = @offcuts[index]
-    if @salvage_from(surveys, offcut) is some(sound) and sound != offcut.rect {
-      @free(
+  while index < @free_pieces.size {
+    piece = @free_pieces[index]
+    if @salvage_from(surveys, piece) is some(sound) and sound != piece.rect {
+      @cut_out(
         index,
         sound,
-        if @is_in_first_stage(surveys[offcut.board], offcut.rect) { @first } else { :crosscut },
+        if @is_in_first_stage(surveys[piece.board], piece.rect) { @first } else { :crosscut },
       )
     } else {
       index += 1

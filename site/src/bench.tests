@@ -68,7 +68,7 @@ test "a bench that forgets its offers does just the same" (
   var bench = Bench(surveys, job.shop, first), forgetful = Bench(surveys, job.shop, first)
   for (pick, has_whim) in wants {
     (part, whim) = (job.parts[Int(pick) % job.parts.size], if has_whim { 500 } else { 0 })
-    for edit offcut in forgetful.offcuts { offcut.last_offer = none }
+    for edit piece in forgetful.free_pieces { piece.last_offer = none }
     expect bench.place(surveys, part, whim) == forgetful.place(surveys, part, whim)
   }
 

@@ -51,7 +51,7 @@ pub type EndAllowance = Int where 0 <= it <= most_at_an_end
 pub type EdgeAllowance = Int where 0 <= it <= most_on_an_edge
 pub type FaceAllowance = Int where 0 <= it <= most_on_a_face
 
-// The spare wood, in millimetres, that a part is sawn with and that's given up past a split.
+// The extra wood, in millimetres, that a part is sawn with and that's given up past a split.
 pub data Allowances {
   end: EndAllowance = 0,
   edge: EdgeAllowance = 0,
@@ -141,7 +141,7 @@ fn lowest_unused(ids: [Int]) -> Int {
 }
 
 // A board's id is the number that's chalked on it, so it stays the same when others come and go.
-// Returns the new board's id, or none if the rack is full.
+// Returns the new board's id, or none if the job has no room for it.
 pub fn Job.add_board(
   edit self,
   length: BoardLength,

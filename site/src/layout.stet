@@ -28,17 +28,17 @@ pub data CutsWithoutParts {}
 // has been trimmed off each end and each edge.
 spec fn keeps_the_rules(
   board: Board,
-  spare: Allowances,
+  allowances: Allowances,
   blank: Rect,
   part: Part,
   show_face: Face,
 ) -> Bool {
-  (left, right) = (blank.along.from + Mm(spare.end), blank.along.to - Mm(spare.end))
-  (far, near) = (blank.across.from + Mm(spare.edge), blank.across.to - Mm(spare.edge))
-  planed = board.thickness - spare.face - spare.face
+  (left, right) = (blank.along.from + Mm(allowances.end), blank.along.to - Mm(allowances.end))
+  (far, near) = (blank.across.from + Mm(allowances.edge), blank.across.to - Mm(allowances.edge))
+  planed = board.thickness - allowances.face - allowances.face
   has_no_split = every x in blank.along.from.units..blank.along.to.units {
     every y in blank.across.from.units..blank.across.to.units {
-      not board.is_split_at(spare.split, x, y)
+      not board.is_split_at(allowances.split, x, y)
     }
   }
 

@@ -19,18 +19,18 @@ test "each part is told the first thing that's in its way" {
 
 test "any part's reason is borne out by trying it at every millimetre" (sketch: JobSketch) {
   job = job_of(sketch)
-  (board, spare) = (job.boards[0], job.shop.allowances)
+  (board, allowances) = (job.boards[0], job.shop.allowances)
   whole = Part {
     id: 4,
     name: "Slab",
-    length: max(board.length - spare.end * 2, 10),
-    width: max(board.width - spare.edge * 2, 10),
+    length: max(board.length - allowances.end * 2, 10),
+    width: max(board.width - allowances.edge * 2, 10),
   }
 
   parts = job.parts + [whole, Part { ..whole, id: 5, length: whole.length + 1 }]
   obstacles = obstacles_of(Job { ..job, parts })
   for part in parts {
-    boards = job.boards.filter(it => can_be_planed_to(it, part, job.shop.allowances))
+    boards = job.boards.filter(it => can_be_planed_to(it, part, allowances))
     expected: Obstacle = if boards.is_empty() {
       :too_thin
     } else if fits_on_any(job, part) {
@@ -38,7 +38,8 @@ test "any part's reason is borne out by trying it at every millimetre" (sketch: 
     } else if fits_on_any(job, Part { ..part, seen: :neither }) {
       :blemishes
     } else if boards.any(
-      it => it.length - spare.end * 2 >= part.length and it.width - spare.edge * 2 >= part.width
+      it => it.length - allowances.end * 2 >= part.length
+        and it.width - allowances.edge * 2 >= part.width
     ) {
       :splits
     } else {

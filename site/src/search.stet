@@ -38,21 +38,21 @@ fn Score.beats(self, other: Score) -> Bool {
 }
 
 // The search for one direction's plan.
-data Search { job: read Job, surveys: [Survey], first: Direction, effort: Int }
+data OneWaySearch { job: read Job, surveys: [Survey], first: Direction, effort: Int }
 
 // Returns a scheme for each of `Direction.all`.
 pub fn schemes_for(job: Job, effort: Int = usual_effort) -> List<Scheme> {
   surveys = job.boards.map(board => Survey.of(board, job.shop.allowances))
   sparings = sparings_of(job, surveys)
   Direction.all.map(first => {
-    var bench = Search { job, surveys, first, effort }.best_bench(sparings)
+    var bench = OneWaySearch { job, surveys, first, effort }.best_bench(sparings)
     bench.trim_splits(surveys)
     Scheme { first, proposals: bench.proposals }
   })
 }
 
 // Finds how much can be cut from all the boards, and then tries to cut as much from fewer.
-fn Search.best_bench(self, sparings: [Sparing]) -> Bench {
+fn OneWaySearch.best_bench(self, sparings: [Sparing]) -> Bench {
   opening = @opening_trial()
   (with_all, _) = @improve(opening, 1, _ => false)
   with_fewer = @spare_boards(sparings, opening.order, with_all)
@@ -71,7 +71,7 @@ fn Search.best_bench(self, sparings: [Sparing]) -> Bench {
 
 // Parts that few boards are thick enough for go first, before others use those boards up. But if
 // some are left out anyway, going by size alone may put more wood into parts.
-fn Search.opening_trial(self) -> Trial {
+fn OneWaySearch.opening_trial(self) -> Trial {
   by_size = opening_order(@job, @first)
   by_choice =
     by_size.sorted_by(want => @surveys.count(it => it.is_thick_enough(@job.parts[want.part])))
@@ -83,7 +83,7 @@ fn Search.opening_trial(self) -> Trial {
 
 // There can be thousands of sparings, so each attempt aims halfway between the least wood that's
 // worth sparing and the last amount that was too much.
-fn Search.spare_boards(self, sparings: [Sparing], order: [Want], take start: Trial) -> Trial {
+fn OneWaySearch.spare_boards(self, sparings: [Sparing], order: [Want], take start: Trial) -> Trial {
   var best = start, untried = copy sparings, too_much: CubicMm? = none, work = 0
   for attempt in 0..most_attempts {
     if attempt >= fewest_attempts and work > @effort { break }
@@ -113,7 +113,12 @@ fn Search.spare_boards(self, sparings: [Sparing], order: [Want], take start: Tri
 
 // Varies a trial's order until its score is enough, or it has had one of this many shares of the
 // effort. Returns the best trial, and the work that was done.
-fn Search.improve(self, start: Trial, shares: Int, is_enough: fn(Score) -> Bool) -> (Trial, Int) {
+fn OneWaySearch.improve(
+  self,
+  start: Trial,
+  shares: Int,
+  is_enough: fn(Score) -> Bool,
+) -> (Trial, Int) {
   var rng = random.new(1)
   var current = start, best = start, work = start.bench.work, trials_since_gain = 0
   for _ in 0..min(most_trials, start.order.size * 300) / shares {
@@ -136,7 +141,7 @@ fn Search.improve(self, start: Trial, shares: Int, is_enough: fn(Score) -> Bool)
   (best, work)
 }
 
-fn Search.run_trial(self, spared: [Size], take order: List<Want>) -> Trial {
+fn OneWaySearch.run_trial(self, spared: [Size], take order: List<Want>) -> Trial {
   var bench = Bench(@surveys, @job.shop, @first, spared: spared)
   var missed = List<Size>(), placed = SquareMm(0)
 

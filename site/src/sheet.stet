@@ -81,7 +81,7 @@ fn blanks_of(plan: Plan) -> List<Blank> {
 }
 
 view Blanks(plan: Plan) {
-  live spare = plan.job.shop.allowances
+  live allowances = plan.job.shop.allowances
   live rows = blanks_of(plan)
   live table = data_table.table(@rows, row => "{row.id}", blank_columns, data_table.Query {
     page_size: all_rows,
@@ -90,7 +90,7 @@ view Blanks(plan: Plan) {
   <section class="blanks">
     <h3>"Blanks"</h3>
     <p>
-      "The allowances are {@spare.end} mm at each end, {@spare.edge} mm on each edge, {@spare.face} mm on each face and {@spare.split} mm past a split."
+      "The allowances are {@allowances.end} mm at each end, {@allowances.edge} mm on each edge, {@allowances.face} mm on each face and {@allowances.split} mm past a split."
       " Trim both ends of a blank equally, and both edges, since the finished part lies exactly in its middle."
     </p>
     <data_table.Table

@@ -5,13 +5,13 @@
   padding: 0.6rem 1.25rem 1rem;
 }
 
-.rack { display: flex; flex-wrap: wrap; align-items: center; gap: 0.25rem 0.5rem; }
-.rack :global([role="tablist"]) { max-width: 100%; overflow-x: auto; }
+.board-tabs { display: flex; flex-wrap: wrap; align-items: center; gap: 0.25rem 0.5rem; }
+.board-tabs :global([role="tablist"]) { max-width: 100%; overflow-x: auto; }
 .opened { flex: none; width: 8px; height: 8px; border-radius: 50%; background: #ffc26b; }
 
 /* A mark takes no room, so the tabs don't move from under the pointer when a plan arrives. */
-.rack :global([role="tab"]) { position: relative; }
-.rack :global([role="tab"]) .opened { position: absolute; top: 4px; right: 2px; }
+.board-tabs :global([role="tab"]) { position: relative; }
+.board-tabs :global([role="tab"]) .opened { position: absolute; top: 4px; right: 2px; }
 
 .to-fetch { display: flex; align-items: center; gap: 0.4rem; margin: 0; font-size: 0.85rem; color: var(--muted-foreground); }
 .board-size { display: flex; align-items: center; gap: 0.4rem; margin-inline-start: auto; color: var(--muted-foreground); }
@@ -52,7 +52,7 @@
 
 /* Marks that are out of date fade, since they may lie over a flaw that has just been painted. */
 .overlay { transition: opacity 0.2s; }
-.overlay.stale, .to-fetch.stale, .rack .stale { opacity: 0.25; }
+.overlay.stale, .to-fetch.stale, .board-tabs .stale { opacity: 0.25; }
 
 .footnotes { display: flex; flex-wrap: wrap; align-items: center; justify-content: space-between; gap: 0.3rem 1.5rem; }
 

@@ -1,4 +1,4 @@
-// The rack of boards, and both faces of the one that's chosen.
+// A tab for each of the job's boards, and both faces of the one that's shown.
 import icons { Icon }
 import widgets/tabs
 import ./board { Board, Face, narrowest_board, shortest_board, thickest, thinnest, widest_board }
@@ -14,7 +14,7 @@ import ./workshop
 
 pub view Stage() {
   <section class="stage dark" aria-label="Boards">
-    <Rack/>
+    <BoardTabs/>
     <tabs.Panel id="boards" class="stage-panel">
       <easel.Toolbar/>
       <Faces board={workshop.board} key={workshop.board.id}/>
@@ -25,8 +25,8 @@ pub view Stage() {
   </section>
 }
 
-view Rack() {
-  <div class="rack">
+view BoardTabs() {
+  <div class="board-tabs">
     <tabs.Tabs
       id="boards"
       aria-label="Boards"

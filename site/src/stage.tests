@@ -15,12 +15,12 @@ test "boards keep their numbers as others are added and removed" {
   expect (tab.value("Board length"), tab.value("Board width")) == ("1000", "100")
   tab.click("Board 2")
   tab.click("Remove this board")
-  expect tab.texts(css(".rack [role=tab]")) == ["Board 1", "Board 3"]
+  expect tab.texts(css(".board-tabs [role=tab]")) == ["Board 1", "Board 3"]
   tab.click("Add a board")
   expect saved_job(tab).boards.map(board => board.id) == [1, 2, 3]
 }
 
-test "the rack holds twelve boards" {
+test "a job holds twelve boards" {
   tab = open_job(small_job())
   for _ in 0..11 { tab.click("Add a board") }
   expect tab.is_disabled("Add a board")

@@ -143,7 +143,7 @@ fn instruction_for(cut: Cut) -> Text {
 pub data Loose { key rect: Rect, parent: Rect }
 
 // What's lying on the bench once this many of the cuts have been made.
-pub fn bench_after(layout: Layout, cuts_made: Size) -> List<Loose> {
+pub fn loose_after(layout: Layout, cuts_made: Size) -> List<Loose> {
   whole = layout.board.rect()
   var parents = Map.of([whole], rect => (rect, rect))
   for cut in layout.sawing.cuts[..cuts_made] {

@@ -48,13 +48,13 @@ test "the figures and the leftovers allow for the blade's tenths, and nothing is
 }
 
 // A clean board, and one of the same size whose left four fifths are split.
-fn split_rack() -> List<Board> {
+fn clean_and_split() -> List<Board> {
   plank = Board { id: 1, length: 1000, width: 100 }
   [plank, with_flaw(Board { ..plank, id: 2 }, :top, :split, 0, 0, length: 800, width: 100)]
 }
 
 test "a split board goes back on the rack whole, but its splits count as waste" {
-  tab = open_job(Job { boards: split_rack() })
+  tab = open_job(Job { boards: clean_and_split() })
   tab.click("Board 2")
   expect tab.is_visible("No part comes from this board, so it stays whole.")
   expect tab.texts(css(".leftovers tbody tr"))
@@ -105,7 +105,7 @@ test "the joiner isn't sent for another board when the other plan needs none" {
 
 test "a part that fits a split board's good end opens only that board" {
   cleat = Part { id: 1, name: "Cleat", length: 150, width: 100, seen: :both_faces }
-  tab = open_job(Job { boards: split_rack(), parts: [cleat] })
+  tab = open_job(Job { boards: clean_and_split(), parts: [cleat] })
   expect tab.texts(css(".opens")) == List.filled(2, "Opens 1 of 2 boards")
   expect tab.texts(css(".way small.figures")) == List.filled(2, "50.0% left over, 42.5% lost")
   expect tab.texts(css(".leftovers tbody tr")) == ["1 1000 100 25 Clear on both faces 1"]
