@@ -9,7 +9,7 @@ import ./layout { Layout }
 import ./marks { Area, PieceMark }
 import ./planning
 import ./sawing { Cut }
-import ./steps { Step, loose_after, name_in, names_of, parts_to_turn, steps_of }
+import ./steps { PieceNames, Step, loose_after, parts_to_turn, steps_of }
 import ./wood { Timber }
 import ./words { mm }
 
@@ -141,7 +141,7 @@ view Instruction(step: Step?, count: Int, to_turn: List<Text>) {
 
 view LoosePieces(layout: Layout, parts: List<Part>, cuts_made: Size) {
   live board = layout.board
-  live names = names_of(layout, parts)
+  live names = PieceNames(layout, parts)
   live finished = Map.of(layout.pieces, piece => (piece.rect, piece))
   live next = layout.sawing.cuts.get(cuts_made)
 
@@ -171,7 +171,7 @@ view LoosePieces(layout: Layout, parts: List<Part>, cuts_made: Size) {
               <use href="#timber"/>
             </svg>
             if not @finished.has(rect) {
-              <div class="room"><span class="chalk">{name_in(@names, rect)}</span></div>
+              <div class="room"><span class="chalk">{@names.of(rect)}</span></div>
             }
           </Area>
           if @finished.get(rect) is some(piece) {

@@ -1,6 +1,6 @@
 import json
 import ./helpers { JobSketch, cut_at, finishes_as, job_of, plans_for, with_flaw }
-import ./board { Board, Face }
+import ./board { Board }
 import ./example
 import ./geometry { Mm, Span }
 import ./job { Allowances, Job, Shop }
@@ -261,7 +261,7 @@ test "the words still tell the pieces apart when their letters go past Z and ZZ"
 
   job = Job { boards: [board], parts }
   expect plans_for(job, effort: 0)
-    .all(plan => names_of(plan.layouts[0], job.parts).values().has("Piece AAA"))
+    .all(plan => PieceNames(plan.layouts[0], job.parts).by_rect.values().has("Piece AAA"))
   saw_by_words(job, 0)
 }
 
