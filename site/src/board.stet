@@ -15,6 +15,12 @@ pub const usual_thickness = 25
 // Flaws are painted in squares of this many millimetres.
 pub const square_size = 10
 
+// The claims count in cells, and this many lie along a millimetre and along a square's side.
+// They're bare numbers so that the claims don't depend on `Mm` or `square_size`, by which the code
+// converts. So use them only in claims and proofs.
+pub const cells_per_mm = 10
+pub const cells_per_square = 100
+
 // How many millimetres a split is taken to run on past its paint, each way along the grain.
 pub const longest_run_on = 200
 pub type RunOn = Int where 0 <= it <= longest_run_on and it % square_size == 0
@@ -52,7 +58,8 @@ pub fn Square.at(column: Int, row: Int) -> Square? {
 pub fn Square.rect(self) -> Rect {
   claim every x: Int {
     every y: Int {
-      result.has(x, y) == (x >= 0 and y >= 0 and x / 100 == @column and y / 100 == @row)
+      result.has(x, y)
+        == (x >= 0 and y >= 0 and x / cells_per_square == @column and y / cells_per_square == @row)
     }
   }
 
@@ -77,7 +84,7 @@ pub Board is Json
 pub fn Board.rect(self) -> Rect {
   claim every x: Int {
     every y: Int {
-      result.has(x, y) == (0 <= x < @length * 10 and 0 <= y < @width * 10)
+      result.has(x, y) == (0 <= x < @length * cells_per_mm and 0 <= y < @width * cells_per_mm)
     }
   }
 
@@ -95,8 +102,8 @@ pub fn Board.flaws(self, face: Face) -> read Flaws {
 // What's painted on one of the board's cells. The claims judge `flaws` by this, so it mustn't call
 // that.
 pub spec fn Board.flaw_at(self, face: Face, x: Int, y: Int) -> Flaw? {
-  column = try Column.of(x / Mm(square_size).units)
-  row = try Row.of(y / Mm(square_size).units)
+  column = try Column.of(x / cells_per_square)
+  row = try Row.of(y / cells_per_square)
   match face {
     :top => @top.get(Square { column, row })
     :underside => @underside.get(Square { column, row })

@@ -1,7 +1,7 @@
 // Turns a piece of one board into a board of its own.
 import ./board {
-  Board, Column, Face, Flaw, Flaws, Row, Square, narrowest_board, paint, shortest_board,
-  square_size, widest_board,
+  Board, Column, Face, Flaw, Flaws, Row, Square, cells_per_mm, cells_per_square, narrowest_board,
+  paint, shortest_board, square_size, widest_board,
 }
 import ./geometry { Mm, Rect, Span }
 
@@ -11,8 +11,8 @@ pub fn can_be_a_board(piece: Rect) -> Bool {
 
 // Each flaw that's on the new board's wood is still there, in the same place, or a worse one is.
 spec fn loses_no_flaw(board: Board, piece: Rect, made: Board, face: Face) -> Bool {
-  every x in 0..made.length * 10 {
-    every y in 0..made.width * 10 {
+  every x in 0..made.length * cells_per_mm {
+    every y in 0..made.width * cells_per_mm {
       if board.flaw_at(face, piece.along.from.units + x, piece.across.from.units + y)
           is some(flaw) {
         made.flaw_at(face, x, y) is some(now) and Int(now) >= Int(flaw)
@@ -34,10 +34,10 @@ spec fn has_a_cell_with(
   square: Square,
   flaw: Flaw,
 ) -> Bool {
-  any x in piece.along.from.units..piece.along.from.units + made.length * 10 {
-    any y in piece.across.from.units..piece.across.from.units + made.width * 10 {
-      (x - piece.along.from.units) / 100 == square.column
-        and (y - piece.across.from.units) / 100 == square.row
+  any x in piece.along.from.units..piece.along.from.units + made.length * cells_per_mm {
+    any y in piece.across.from.units..piece.across.from.units + made.width * cells_per_mm {
+      (x - piece.along.from.units) / cells_per_square == square.column
+        and (y - piece.across.from.units) / cells_per_square == square.row
         and board.flaw_at(face, x, y) == some(flaw)
     }
   }
@@ -48,8 +48,8 @@ pub spec fn is_made_from(board: Board, piece: Rect, made: Board) -> Bool {
   opaque
 
   made.thickness == board.thickness
-    and made.length == piece.length().units / 10
-    and made.width == piece.width().units / 10
+    and made.length == piece.length().units / cells_per_mm
+    and made.width == piece.width().units / cells_per_mm
     and if piece == board.rect() {
       made.top == board.top and made.underside == board.underside
     } else {
@@ -102,13 +102,13 @@ proof fn finds_a_cell(
   claim has_a_cell_with(board, piece, made, face, square, flaw)
 
   prove every it, before in board.flaws(face) {
-    x = max(square.column * 100, it.column * 100 - piece.along.from.units)
-    y = max(square.row * 100, it.row * 100 - piece.across.from.units)
+    x = max(square.column * cells_per_square, it.column * cells_per_square - piece.along.from.units)
+    y = max(square.row * cells_per_square, it.row * cells_per_square - piece.across.from.units)
     if lies_on(it, kept, square) {
-      0 <= x < made.length * 10
-        and 0 <= y < made.width * 10
-        and x / 100 == square.column
-        and y / 100 == square.row
+      0 <= x < made.length * cells_per_mm
+        and 0 <= y < made.width * cells_per_mm
+        and x / cells_per_square == square.column
+        and y / cells_per_square == square.row
         and board.flaw_at(face, piece.along.from.units + x, piece.across.from.units + y)
           == some(before)
     }
@@ -131,8 +131,9 @@ spec fn lies_on(old_square: Square, wood: Rect, new_square: Square) -> Bool {
 }
 
 spec fn meets(old_place: Int, side: Span, new_place: Int) -> Bool {
-  (old_from, new_from) = (old_place * 100, side.from.units + new_place * 100)
-  max(old_from, new_from) < min(min(old_from, new_from) + 100, side.to.units)
+  (old_from, new_from) =
+    (old_place * cells_per_square, side.from.units + new_place * cells_per_square)
+  max(old_from, new_from) < min(min(old_from, new_from) + cells_per_square, side.to.units)
 }
 
 // The paint that's on this wood, in squares that start at its corner. They seldom line up with the
@@ -197,6 +198,7 @@ fn paint_block(edit flaws: Flaws, columns: (Column, Column), rows: (Row, Row), f
 // The first and the last of a side's squares that this stretch lies on, if it's on the side at all.
 fn squares_under(stretch: Span, side: Span) -> (Int, Int)? {
   shared = try stretch.between(side.from, side.to)
-  cells = Mm(square_size).units
-  ((shared.from - side.from).units / cells, ((shared.to - side.from).units - 1) / cells)
+  (first_cell, last_cell) = ((shared.from - side.from).units, (shared.to - side.from).units - 1)
+  square_side = Mm(square_size)
+  (first_cell / square_side.units, last_cell / square_side.units)
 }

@@ -68,6 +68,8 @@ pub fn rack_of(layouts: [Layout]) -> List<Leftover> {
 
 // The pieces that become the next job's boards, in order.
 pub fn taken_from(plan: Plan) -> List<Leftover> {
+  // The least board and the most boards are bare numbers, so that a slip in the code's own
+  // constants can't change the claim too.
   spec large = rack_of(plan.layouts).filter(it => it.rect.length() >= 100 and it.rect.width() >= 20)
   claim result == large[..min(large.size, 12)]
   claim every it in result { is_left_by(plan.layouts, it) }

@@ -18,12 +18,14 @@ pub fn Board.split_free_area(self, run_on: RunOn) -> SquareMm {
   splits = @split_squares(run_on)
   var area = 0
   for column in 0..@length.ceil_div(square_size) {
-    invariant area * 100 == range_list(0, min(column * 100, @length * 10))
-      .sum(x => @split_free_cells_at(run_on, x, 0, @width * 10))
+    invariant SquareMm(area).units
+      == range_list(0, min(column * cells_per_square, @length * cells_per_mm))
+        .sum(x => @split_free_cells_at(run_on, x, 0, @width * cells_per_mm))
 
     length = min(square_size, @length - column * square_size)
     width = @split_free_width(run_on, splits, column)
-    proof adds_a_column(self, run_on, column * 100, length * 10, width * 10)
+    spec from_x = column * cells_per_square
+    proof adds_a_column(self, run_on, from_x, length * cells_per_mm, width * cells_per_mm)
     area += length * width
   }
 
@@ -33,36 +35,42 @@ pub fn Board.split_free_area(self, run_on: RunOn) -> SquareMm {
 proof fn adds_a_column(board: Board, run_on: RunOn, from_x: Int, length: Int, cells: Int) {
   require from_x >= 0 and length >= 0
   require every x in from_x..from_x + length {
-    board.split_free_cells_at(run_on, x, 0, board.width * 10) == cells
+    board.split_free_cells_at(run_on, x, 0, board.width * cells_per_mm) == cells
   }
 
   claim range_list(0, from_x + length)
-      .sum(x => board.split_free_cells_at(run_on, x, 0, board.width * 10))
-    == range_list(0, from_x).sum(x => board.split_free_cells_at(run_on, x, 0, board.width * 10))
+      .sum(x => board.split_free_cells_at(run_on, x, 0, board.width * cells_per_mm))
+    == range_list(0, from_x)
+        .sum(x => board.split_free_cells_at(run_on, x, 0, board.width * cells_per_mm))
       + length * cells
 
   if length > 0 { adds_a_column(board, run_on, from_x, length - 1, cells) }
 }
 
+// How many millimetres of the board's width have no split, in one column of squares.
 fn Board.split_free_width(self, run_on: RunOn, splits: [List<Bool>], column: Column) -> Int {
   proved require @has_splits(run_on, splits) and column * square_size < @length
-  claim every x in column * 100..min(column * 100 + 100, @length * 10) {
-    @split_free_cells_at(run_on, x, 0, @width * 10) == result * 10
+
+  spec from_x = column * cells_per_square
+  spec to_x = min(from_x + cells_per_square, @length * cells_per_mm)
+  claim every x in from_x..to_x {
+    @split_free_cells_at(run_on, x, 0, @width * cells_per_mm) == result * cells_per_mm
   }
 
   var width = 0
   for row in 0..@width.ceil_div(square_size) {
-    invariant every x in column * 100..min(column * 100 + 100, @length * 10) {
-      @split_free_cells_at(run_on, x, 0, min(row * 100, @width * 10)) == width * 10
+    invariant every x in from_x..to_x {
+      @split_free_cells_at(run_on, x, 0, min(row * cells_per_square, @width * cells_per_mm))
+        == width * cells_per_mm
     }
 
     side = min(square_size, @width - row * square_size)
     is_split = splits[row][column]
-    prove every x in column * 100..min(column * 100 + 100, @length * 10) {
-      @split_free_cells_at(run_on, x, 0, row * 100 + side * 10)
-        == (width + if is_split { 0 } else { side }) * 10
+    prove every x in from_x..to_x {
+      @split_free_cells_at(run_on, x, 0, row * cells_per_square + side * cells_per_mm)
+        == (width + if is_split { 0 } else { side }) * cells_per_mm
     } by {
-      adds_a_square(self, run_on, x, row * 100, side * 10, is_split)
+      adds_a_square(self, run_on, x, row * cells_per_square, side * cells_per_mm, is_split)
     }
 
     if not is_split { width += side }

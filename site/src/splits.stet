@@ -4,13 +4,15 @@ part of board
 // A split goes through the board, so it counts whichever face it's painted on. Paint that's beyond
 // the board's end isn't on it.
 spec fn Board.is_painted_split_at(self, x: Int, y: Int) -> Bool {
-  0 <= x < @length * 10
+  0 <= x < @length * cells_per_mm
     and (@flaw_at(:top, x, y) == some(:split) or @flaw_at(:underside, x, y) == some(:split))
 }
 
 // Whether a cell has a split painted on it, or one runs on into it along the grain.
 pub spec fn Board.is_split_at(self, run_on: RunOn, x: Int, y: Int) -> Bool {
-  any painted in x - run_on * 10..=x + run_on * 10 { @is_painted_split_at(painted, y) }
+  any painted in x - run_on * cells_per_mm..=x + run_on * cells_per_mm {
+    @is_painted_split_at(painted, y)
+  }
 }
 
 pub fn Board.is_sound(self, rect: Rect, run_on: RunOn) -> Bool {
@@ -35,8 +37,10 @@ spec fn Board.has_splits(self, run_on: RunOn, splits: [List<Bool>]) -> Bool {
 }
 
 spec fn Board.has_row_of_splits(self, run_on: RunOn, row: Int, splits: [Bool]) -> Bool {
-  splits.size == @length.ceil_div(square_size) and every x in 0..@length * 10 {
-    every y in row * 100..row * 100 + 100 { splits[x / 100] == @is_split_at(run_on, x, y) }
+  splits.size == @length.ceil_div(square_size) and every x in 0..@length * cells_per_mm {
+    every y in row * cells_per_square..row * cells_per_square + cells_per_square {
+      splits[x / cells_per_square] == @is_split_at(run_on, x, y)
+    }
   }
 }
 
@@ -59,9 +63,9 @@ fn Board.splits_in_row(self, run_on: RunOn, row: Row) -> List<Bool> {
     for near in max(column - reach, 0)..min(column + reach + 1, columns) { splits[near] = true }
   }
 
-  prove every x in 0..@length * 10 {
-    every y in row * 100..row * 100 + 100 {
-      @has_split_near(reach, row, x / 100, columns) == @is_split_at(run_on, x, y)
+  prove every x in 0..@length * cells_per_mm {
+    every y in row * cells_per_square..row * cells_per_square + cells_per_square {
+      @has_split_near(reach, row, x / cells_per_square, columns) == @is_split_at(run_on, x, y)
     }
   } by {
     runs_on_by_squares(self, run_on, row, x, y)
@@ -81,16 +85,22 @@ spec fn Board.has_split_near(self, reach: Int, row: Row, column: Int, until: Int
 
 // A split runs on by whole squares, so all of a square's cells are alike.
 proof fn runs_on_by_squares(board: Board, run_on: RunOn, row: Row, x: Int, y: Int) {
-  require 0 <= x < board.length * 10 and row * 100 <= y < row * 100 + 100
-  claim board.has_split_near(run_on / square_size, row, x / 100, board.length.ceil_div(square_size))
-    == board.is_split_at(run_on, x, y)
+  require 0 <= x < board.length * cells_per_mm
+    and row * cells_per_square <= y < row * cells_per_square + cells_per_square
+  claim board.has_split_near(
+    run_on / square_size,
+    row,
+    x / cells_per_square,
+    board.length.ceil_div(square_size),
+  ) == board.is_split_at(run_on, x, y)
 
   prove every it: Column {
-    nearest = max(it * 100, x - run_on * 10)
-    if it * 10 < board.length
-        and (it - x / 100).abs() <= run_on / square_size
+    nearest = max(it * cells_per_square, x - run_on * cells_per_mm)
+    if it * square_size < board.length
+        and (it - x / cells_per_square).abs() <= run_on / square_size
         and board.is_painted_split(Square { column: it, row }) {
-      board.is_painted_split_at(nearest, y) and x - run_on * 10 <= nearest <= x + run_on * 10
+      board.is_painted_split_at(nearest, y)
+        and x - run_on * cells_per_mm <= nearest <= x + run_on * cells_per_mm
     }
   }
 }
