@@ -1,5 +1,10 @@
 // Tells a press that's meant for the board from one that only lands on it, as it closes a menu or
 // after the first half of a double click has uncovered the board.
+//
+// A press is heard on the window, since that's the only way to hear it before an open menu does.
+// But its time, and a release's, have to come from a view's handler. In a page test only those
+// follow the test's clock, and the window's events have the real time. So app.stet passes on each
+// release, and easel.stet each press on the board.
 import browser
 
 // The second half of a double click begins this soon after the first ends, and this near it.
@@ -9,20 +14,24 @@ const farthest_pixels = 40.0
 // What the latest press is for. A second half ends a double click that began elsewhere.
 type Aim = board | elsewhere | second_half
 var aim = Aim.board
+pub live is_at_the_board = @aim is :board
 
 // Where and when a click ended. The page isn't told where one in the browser's own menus was.
 data Click { place: (F64, F64)?, time: F64 }
 var click_elsewhere: Click? = none
 
-// This hears a press before an open menu does. A second finger goes with the first.
+// A second finger goes with the first.
 task watch_presses {
   window.on_pointerdown(press => if press.is_primary { @aim = aim_of(press) }, capture: true)
 }
 
-// A dab that just misses the board's edge isn't elsewhere, so it doesn't cost the next one.
+// The board and its margins. A dab that just misses the board's edge is still in here, so it
+// doesn't count as a click elsewhere and cost the next one.
+pub view BoardArea(children: view(), ...div) {<div data-board-area ...>children()</div>}
+
 fn aim_of(press: browser.PointerEvent) -> Aim {
   closes_a_menu = document.query_selector("[aria-haspopup][aria-expanded=true]") is not none
-  is_by_the_board = press.target?.as<Element>()?.closest(".viewport") is not none
+  is_by_the_board = press.target?.as<Element>()?.closest("[data-board-area]") is not none
   if is_by_the_board and not closes_a_menu { :board } else { :elsewhere }
 }
 
@@ -31,6 +40,7 @@ pub fn note_release(release: PointerEvent) {
   @click_elsewhere = Click { place: (release.client_x, release.client_y), time: release.time_stamp }
 }
 
+// For a click in one of the browser's own lists or dialogs, which the page never hears.
 pub fn note_unseen_click() {
   @click_elsewhere = Click { place: none, time: window.performance.now() }
 }
@@ -48,13 +58,12 @@ task watch_lists {
   }
 }
 
-// Returns whether a press on the board is meant for it.
-pub fn admit(press: PointerEvent) -> Bool {
+// Call this before asking `is_at_the_board`. A second half is remembered until the next press, so
+// that a finger which joins it is turned away too.
+pub fn note_press_on_the_board(press: PointerEvent) {
   if @aim is :board and @click_elsewhere is some(first) and first.is_doubled_by(press) {
     @aim = :second_half
   }
-
-  @aim is :board
 }
 
 // The times are the events' own, since a busy page may hear the second half late.

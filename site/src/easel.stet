@@ -101,7 +101,9 @@ pub view Canvas(board: Board, face: Face) {
   }
 
   fn press(event: PointerEvent) {
-    if event.button != 0 or @tool is :hand or not aim.admit(event) { return }
+    if event.button != 0 or @tool is :hand { return }
+    aim.note_press_on_the_board(event)
+    if not aim.is_at_the_board { return }
 
     // Two fingers are a pinch, and not paint.
     if @gesture is some(it) and it.pointer != event.id { return cancel_stroke() }

@@ -1,6 +1,7 @@
 // A tab for each of the job's boards, and both faces of the one that's shown.
 import icons { Icon }
 import widgets/tabs
+import ./aim
 import ./board { Board, Face, narrowest_board, shortest_board, thickest, thinnest, widest_board }
 import ./easel
 import ./geometry { longest_board }
@@ -106,7 +107,7 @@ view BoardSize(board: Board) {
 }
 
 view Faces(board: Board) {
-  <div class="viewport">
+  <aim.BoardArea class="viewport">
     <div
       class="faces"
       style.--length={board.length}
@@ -121,7 +122,7 @@ view Faces(board: Board) {
       </p>
       <PaintedFace board={board} face={:underside}/>
     </div>
-  </div>
+  </aim.BoardArea>
 }
 
 view PaintedFace(board: Board, face: Face) {
