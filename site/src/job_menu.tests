@@ -81,15 +81,6 @@ test "a file that isn't a sound job changes nothing" {
   expect saved_job(tab) == small_job()
 }
 
-test "a saved job that can't be read isn't passed over in silence" {
-  tab = open_tab("/")
-  tab.store(each(TabStorageArea.unsent, TabStorageArea.local), "job", `{"boards": 7}`)
-  tab.reload()
-  expect tab.is_visible(
-    "The job that was saved in this browser can't be read, so this is the example."
-  )
-}
-
 test "one click on the example and a reload don't cost the joiner his job" {
   tab = open_job(small_job())
   pick(tab, "The cockpit table example")

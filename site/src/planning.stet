@@ -6,6 +6,7 @@ import ./job { Job }
 import ./layout { Layout }
 import ./obstacle { Obstacle, obstacles_of }
 import ./plan { Plan, Scheme, checked_plans }
+import ./saved_work { PlanChoice }
 import ./search { schemes_for }
 import ./workshop
 
@@ -57,7 +58,7 @@ pub live is_stale = @plans.first()?.job != some(workshop.job)
 live best: Direction? =
   @plans.first_where(plan => not @plans.any(other => other.is_better_than(plan)))?.first
 
-pub live plan: Plan? = @plans.first_where(it => it.first == (workshop.chosen_first else @best))
+pub live plan: Plan? = @plans.first_where(it => it.first == (workshop.plan_choice.first else @best))
 
 // Only this may be printed, since an older plan could put a part over a split that's just been
 // painted.
@@ -79,5 +80,5 @@ pub live opened: List<Int> =
 
 // Choosing the better plan goes back to following whichever is better.
 pub fn choose(first: Direction) {
-  workshop.choose_first(if first == @best { none } else { first })
+  workshop.choose_plan(PlanChoice { first: if first == @best { none } else { first } })
 }

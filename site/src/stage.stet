@@ -34,7 +34,7 @@ view BoardTabs() {
       aria-describedby="to-fetch"
       items={workshop.job.boards.map(board => board.id)}
       selected={workshop.board.id}
-      on.select={workshop.choose_board(value)}
+      on.select={workshop.show_board(value)}
     >
       view label(id) {
         "Board {id}"

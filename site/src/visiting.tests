@@ -30,6 +30,12 @@ pub fn rail_job() -> Job {
 // The same rail, with the settings that a first visit has.
 pub fn plain_rail_job() -> Job { Job { ..rail_job(), shop: Shop {} } }
 
+// The rail job, with another name for its part.
+pub fn job_named(name: Str) -> Job {
+  rail = rail_job()
+  Job { ..rail, parts: [Part { ..rail.parts[0], name }] }
+}
+
 // The same rail, sawn with a 3 mm blade as a blank of 420 × 64.
 pub fn rough_job() -> Job {
   Job { ..rail_job(), shop: Shop { allowances: Allowances { end: 10, edge: 2 } } }

@@ -1,88 +1,52 @@
-// The job and the plan that's chosen for it, which are saved in the browser, and the board that's
-// being looked at.
-import format { Flat }
-import json { Json }
-import router
-import storage
+// The job that's being worked on, the board that's shown, and the edits to the job, with Undo.
 import extra/undo
 import ./board { Board, BoardLength, BoardWidth, Thickness }
 import ./brush { Stroke }
-import ./example
-import ./geometry { Direction }
 import ./job { Job, Part, Shop }
+import ./saved_work { PlanChoice, saved_work }
 
-// None stands for whichever plan is better.
-data Preference { first: Direction? = none }
-Preference is Json
+live saved = saved_work(on.outside_change: forget_history_if_outdated())
 
-// These are saved as one, so that neither a crash nor full storage can give a choice to another
-// job. An earlier version of the page saved just the job's fields.
-data Work { job: Flat<Job>, preference: Preference? = none }
-Work is Json { is_saved = true }
+pub live job = @saved.job
+pub live plan_choice = @saved.plan_choice
+pub live is_unreadable = @saved.is_unreadable
+pub live is_unsaved = @saved.is_unsaved
 
-// Earlier versions of the page kept these here. Each is used until it's saved in the new place.
-live earlier_store = storage.slot("job", example.cockpit_table())
-live earlier_preference = storage.slot("preference", Preference {})
+// This isn't a step for Undo.
+pub fn choose_plan(choice: PlanChoice) { @saved.choose_plan(choice) }
 
-// `:unsent` outlasts a browser that's killed. Undo would erase another tab's work, so a change to
-// the job from there clears the history.
-live store = storage.slot(
-  "job",
-  Work { job: Flat(@earlier_store.value) },
-  area: :unsent,
-  on.outside_change: if some(@job) != @last_own_job { @history.clear() },
-)
+var shown_board_id = 0
+
+// If the shown board has gone, the first takes its place.
+pub live board: Board = @job.boards[@job.boards.find_where(it => it.id == @shown_board_id) else 0]
+
+pub fn show_board(id: Int) { @shown_board_id = id }
 
 // What Undo goes back to. `serial` goes up when a job is replaced, and not when it's edited.
-data Version { serial: Int, job: Job, preference: Preference }
+data Version { serial: Int, job: Job, plan_choice: PlanChoice }
 
 var history = undo.History<Version>.new(max_steps: 100)
 var serial = 0
+
+// The job as this tab's latest step, Undo or Redo left it. The page isn't told what another tab has
+// changed, so this is how it tells a change to the job from a mere choice of plan.
 var last_own_job: Job? = none
-var chosen_id = 0
 
-pub live job: Job = @store.value.job.value
-
-live preference = @store.value.preference else @earlier_preference.value
-pub live chosen_first = @preference.first
-
-pub fn choose_first(first: Direction?) { @store.change(it => it.preference = Preference { first }) }
-
-pub live is_unreadable =
-  @store.is_unreadable or (@store.found is none and @earlier_store.is_unreadable)
-
-pub live is_unsaved = @store.has_failed
-
-task guard_unsaved_work {
-  run while @is_unsaved
-
-  await router.ask_before_leaving("The job hasn't been saved. Leave anyway?")
+// Undo would erase another tab's change to the job, but not its choice of plan.
+fn forget_history_if_outdated() {
+  if some(@job) != @last_own_job { @history.clear() }
 }
-
-// If the chosen board has gone, the first takes its place.
-pub live board_index = @job.boards.find_where(board => board.id == @chosen_id) else 0
-pub live board: Board = @job.boards[@board_index]
-
-pub fn choose_board(id: Int) { @chosen_id = id }
 
 pub live can_undo = @history.can_undo()
 pub live can_redo = @history.can_redo()
 
 fn current_version() -> Version {
-  Version { serial: @serial, job: @job, preference: @preference }
+  Version { serial: @serial, job: @job, plan_choice: @plan_choice }
 }
 
 fn record(before: Version) {
   @history.record(before)
   @last_own_job = @job
-}
-
-// Makes a change as one step that can be undone.
-fn change<R: Owned>(make_change: pure fn(edit Job) -> R) -> R {
-  before = current_version()
-  outcome = @store.change(it => make_change(edit it.job.value))
-  if @job != before.job { record(before) }
-  outcome
 }
 
 pub fn undo_change() {
@@ -98,13 +62,30 @@ pub fn redo_change() {
 // Shows the board that's affected, if there is one, so that no paint comes or goes unseen.
 fn travel_to(version: Version) {
   if version.job.boards.first_where(it => not @job.boards.has(it)) is some(changed) {
-    @chosen_id = changed.id
+    show_board(changed.id)
   }
 
   // Undoing an edit keeps the choice, as making one does. A job that comes back brings its own.
-  kept = if version.serial == @serial { @preference } else { version.preference }
-  @store.set(Work { job: Flat(version.job), preference: kept })
+  kept = if version.serial == @serial { @plan_choice } else { version.plan_choice }
+  @saved.set(version.job, kept)
   (@serial, @last_own_job) = (version.serial, version.job)
+}
+
+// This is a step for Undo even if the other job is just like this one.
+pub fn replace_job(other: Job) {
+  before = current_version()
+  @saved.set(other, PlanChoice {})
+  @serial += 1
+  record(before)
+  show_board(other.boards[0].id)
+}
+
+// Makes a change as one step that can be undone. All of the edits below go through this.
+fn change<R: Owned>(make_change: pure fn(edit Job) -> R) -> R {
+  before = current_version()
+  outcome = @saved.change_job(make_change)
+  if @job != before.job { record(before) }
+  outcome
 }
 
 fn change_board(make_change: pure fn(edit Board)) {
@@ -125,7 +106,7 @@ pub fn set_board_thickness(thickness: Thickness) { change_board(it => it.thickne
 // Boards are often bought alike, so a new one has the size of the one that's showing.
 pub fn add_board() {
   (length, width, thickness) = (@board.length, @board.width, @board.thickness)
-  if change(it => it.add_board(length, width, thickness)) is some(id) { @chosen_id = id }
+  if change(it => it.add_board(length, width, thickness)) is some(id) { show_board(id) }
 }
 
 pub fn remove_board() {
@@ -144,12 +125,3 @@ pub fn change_part(id: Int, make_change: pure fn(edit Part)) {
 }
 
 pub fn change_shop(make_change: pure fn(edit Shop)) { change(it => make_change(edit it.shop)) }
-
-// This is a step for Undo even if the other job is just like this one.
-pub fn replace_job(other: Job) {
-  before = current_version()
-  @store.set(Work { job: Flat(other), preference: Preference {} })
-  @serial += 1
-  record(before)
-  @chosen_id = other.boards[0].id
-}

@@ -1,40 +1,13 @@
 import json
 import random
 import test_tabs { BrowserTab, css, open_blank_tab, open_tab }
+import ./example
 import ./visiting {
-  enter, open_file, open_job, pick, plain_rail_job, rail_job, saved_job, shown_plan, small_job,
+  enter, job_named, open_file, open_job, pick, plain_rail_job, rail_job, saved_job, shown_plan,
   wait_for_plan,
 }
 
 with test_tabs
-
-// A test can't kill its browser, but `:unsent` is the area that Stet brings back after that.
-test "a change is saved where it outlasts a browser that's killed" {
-  tab = open_job(small_job())
-  tab.click("Remove Rail")
-  expect tab.stored(:unsent, "job") == some(json.encode(Job { ..small_job(), parts: [] }))
-}
-
-test "while the job isn't saved, the page says so, and the browser asks before leaving" {
-  warning =
-    "This browser couldn't save the job. Save it to a file, from the Job menu, before you leave."
-  tab = open_job(small_job())
-  tab.set_storage_full(true)
-  tab.click("Add a board")
-  tab.click("Dismiss")
-  is_full = each(true, false)
-  tab.set_storage_full(is_full)
-  tab.click("Remove Rail")
-  expect tab.is_visible(warning) == is_full
-  tab.reload()
-  expect tab.browser_messages().has("Leave site?") == is_full
-  expect saved_job(tab).boards.size == if is_full { 1 } else { 2 }
-}
-
-fn job_named(name: Str) -> Job {
-  rail = rail_job()
-  Job { ..rail, parts: [Part { ..rail.parts[0], name }] }
-}
 
 test "the worse plan stays chosen in its own job, and comes back with it, but goes to no other" {
   set_time_limit(120s)
@@ -169,20 +142,6 @@ test "whatever is done, the worse plan is shown just in the jobs that it was cho
     expect (tab.is_disabled("Undo"), tab.is_disabled("Redo"))
       == (past.is_empty(), future.is_empty())
   }
-}
-
-test "a job and its choice are saved together or not at all" {
-  tab = open_job(rail_job())
-  tab.click(css(".way.rip"))
-  tab.set_storage_full(true)
-  open_file(tab, json.encode(job_named("Batten")))
-  tab.click("Replace it")
-  tab.set_storage_full(false)
-  is_saved_later = each(true, false)
-  if is_saved_later { enter(tab, "Name of Batten", "Slat") }
-  tab.reload()
-  expect saved_job(tab) == job_named(if is_saved_later { "Slat" } else { "Rail" })
-  expect shown_plan(tab)[0] == if is_saved_later { "Crosswise first" } else { "Lengthwise first" }
 }
 
 test "two tabs share a choice and lose it together, and choosing doesn't cost the other its Undo" {
