@@ -25,3 +25,11 @@ test "a number that may be left out is cleared by spaces" {
   enter(tab, "Thickness of Rail", "  ")
   expect tab.value("Thickness of Rail") == "" and saved_job(tab) == plain_rail_job()
 }
+
+test "each kind of field asks a phone for its own keypad, and only an optional one has a hint" {
+  tab = open_job(plain_rail_job())
+  fields = ["Length of Rail", "Thickness of Rail", "Saw kerf"]
+  expect fields.map(it => tab.attribute(it, "inputmode") else "")
+    == ["numeric", "numeric", "decimal"]
+  expect fields.map(it => tab.attribute(it, "placeholder") else "") == ["", "any", ""]
+}
