@@ -4,6 +4,7 @@ import extra/zoomable { Zoomable }
 import widgets/dialog
 import ./board { Board }
 import ./geometry { Rect, Span }
+import ./icon_button { CloseButton }
 import ./job { Part }
 import ./layout { Layout }
 import ./marks { Area, PieceMark }
@@ -75,9 +76,7 @@ view Walkthrough(layout: Layout, parts: List<Part>, on.close) {
   <dialog.Dialog class="saw dark" aria-label="At the saw" on.close={on.close()}>
     <header>
       <h2>"Board {layout.board.id} at the saw"</h2>
-      <button class="ghost icon" aria-label="Close" on.click={on.close()}>
-        <Icon name={icons.x}/>
-      </button>
+      <CloseButton on.close={on.close()}/>
     </header>
     if @is_outdated {
       <p class="alert warning" role="alert">

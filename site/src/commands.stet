@@ -1,10 +1,10 @@
 // The keyboard shortcuts, and the help that lists them.
-import icons { Icon }
 import widgets/dialog
 import widgets/shortcuts { Command }
 import ./at_the_saw
 import ./brush { Tool }
 import ./easel
+import ./icon_button { CloseButton }
 import ./workshop
 
 type Order = pick(Tool) | cancel_stroke | undo | redo | step_through | help
@@ -47,9 +47,7 @@ pub view Help() {
   <dialog.Dialog class="help" aria-label="How it works" on.close={@shows_help = false}>
     <header>
       <h2>"How it works"</h2>
-      <button class="ghost icon" aria-label="Close" on.click={@shows_help = false}>
-        <Icon name={icons.x}/>
-      </button>
+      <CloseButton on.close={@shows_help = false}/>
     </header>
     <div class="columns">
       <ol>

@@ -4,6 +4,7 @@ import icons { Icon }
 import extra/data_table { column }
 import widgets/dialog
 import ./board { Face }
+import ./icon_button { CloseButton }
 import ./job { Part }
 import ./layout { Layout }
 import ./lists { CutTable, LeftoverTable, about_new_numbers }
@@ -34,9 +35,7 @@ pub view Sheet(plan: Plan?, on.close) {
         <button class="primary" disabled={plan is none} on.click={Window.print()}>
           <Icon name={icons.printer}/>"Print"
         </button>
-        <button class="ghost icon" aria-label="Close" on.click={on.close()}>
-          <Icon name={icons.x}/>
-        </button>
+        <CloseButton on.close={on.close()}/>
       </div>
     </header>
     if plan is some(it) { <Contents plan={it}/> }
