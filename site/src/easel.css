@@ -19,7 +19,7 @@
 
 .canvas { position: absolute; inset: 0; z-index: 2; cursor: crosshair; touch-action: none; user-select: none; }
 .canvas[data-tool="hand"] { cursor: default; touch-action: auto; }
-.canvas svg { display: block; width: 100%; height: 100%; pointer-events: none; }
+.wet-paint { display: block; width: 100%; height: 100%; pointer-events: none; }
 
 .wet.knot { fill: var(--knot); }
 .wet.sapwood { fill: var(--sapwood); }

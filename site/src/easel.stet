@@ -4,6 +4,7 @@ import ./aim
 import ./board { Board, Face, square_size }
 import ./brush { Spot, Stroke, Tip, Tool, spot_at }
 import ./icon_button { IconButton }
+import ./wood { FaceDrawing }
 import ./workshop
 
 const most_zoom = 8
@@ -171,24 +172,22 @@ fn steer(board: Board, face: Face, key: KeyEvent) -> Bool {
 }
 
 view WetPaint(board: Board, face: Face) {
-  <svg viewBox="0 0 {board.length} {board.width}" preserveAspectRatio="none" aria-hidden="true">
-    <g transform={if face is :underside { "matrix(1 0 0 -1 0 {board.width})" }}>
-      if @gesture is some(it) and it.stroke.face == face {
-        <path class="wet {it.stroke.tool.name}" d={path_of(it.stroke)}/>
-      }
-      // The cursor shows on both faces, to help in lining up a knot that goes right through.
-      if @tool is not :hand and @cursor is some(Cursor { face: pointed_face, spot, .. }) {
-        <circle
-          id="brush-{face.name}"
-          class="cursor"
-          class.from-behind={pointed_face != face}
-          cx={spot.column * square_size + square_size / 2}
-          cy={spot.row * square_size + square_size / 2}
-          r={@tip.millimetres() / 2}
-        />
-      }
-    </g>
-  </svg>
+  <FaceDrawing board={board} face={face} class="wet-paint">
+    if @gesture is some(it) and it.stroke.face == face {
+      <path class="wet {it.stroke.tool.name}" d={path_of(it.stroke)}/>
+    }
+    // The cursor shows on both faces, to help in lining up a knot that goes right through.
+    if @tool is not :hand and @cursor is some(Cursor { face: pointed_face, spot, .. }) {
+      <circle
+        id="brush-{face.name}"
+        class="cursor"
+        class.from-behind={pointed_face != face}
+        cx={spot.column * square_size + square_size / 2}
+        cy={spot.row * square_size + square_size / 2}
+        r={@tip.millimetres() / 2}
+      />
+    }
+  </FaceDrawing>
 }
 
 fn path_of(stroke: Stroke) -> Text {

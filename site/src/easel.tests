@@ -43,6 +43,17 @@ test "a split is painted where it's dragged, and the underside is mirrored" {
   expect tab.attribute(css("[data-face=top] .split.from-behind"), "d") != ""
 }
 
+test "wet paint is drawn under the pointer, on either face" {
+  face = each("Top face", "Underside")
+  tab = open_plank()
+  tab.click("10 mm brush")
+  point_at(tab, face, 205.0, 15.0)
+  tab.pointer_down()
+  (wood, wet) = (tab.bounding_box(face), tab.bounding_box(css(".wet")))
+  expect ((wet.x - wood.x) / wood.width * 1000.0).round() == 200.0
+  expect ((wet.y - wood.y) / wood.height * 100.0).round() == 10.0
+}
+
 // Each face is drawn as it lies in front of the joiner, so its far edge is at the top.
 test "a tape that's laid as the hint says ends under the brush, on either face" {
   tab = open_plank()

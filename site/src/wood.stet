@@ -5,21 +5,26 @@ import ./figure { grain, outlines, path_of, run_on_path }
 // More knots than this would make the grain slow to draw, and no prettier.
 const most_eyes = 30
 
-// The underside is drawn as it's seen when the board has been rolled over toward you.
 pub view Wood(board: Board, face: Face, run_on: RunOn) {
-  <svg
-    class="wood"
-    viewBox="0 0 {board.length} {board.width}"
-    preserveAspectRatio="none"
-    aria-hidden="true"
-  >
-    <g transform={if face is :underside { "matrix(1 0 0 -1 0 {board.width})" }}>
-      <Timber board={board} face={face} run_on={run_on}/>
+  <FaceDrawing board={board} face={face} class="wood">
+    <Timber board={board} face={face} run_on={run_on}/>
+  </FaceDrawing>
+}
+
+// An <svg> of one face, whose children are placed in millimetres from the board's far left corner.
+// The underside is drawn as it's seen when the board has been rolled over toward you, so it's
+// mirrored from edge to edge.
+pub view FaceDrawing(board: Board, face: Face, children: view(), ...svg) {
+  live mirror = "translate(0 {board.width}) scale(1 -1)"
+
+  <svg viewBox="0 0 {board.length} {board.width}" preserveAspectRatio="none" aria-hidden="true" ...>
+    <g transform={if face is :underside { @mirror }}>
+      children()
     </g>
   </svg>
 }
 
-// The same picture, to put in an <svg> that's measured in millimetres.
+// The wood and its flaws, to put in an <svg> that's measured in millimetres.
 pub view Timber(board: Board, face: Face, run_on: RunOn) {
   live knots = outlines(board.flaws(face), :knot)
   live eyes = @knots.filter_map(outline => outline.eye())
