@@ -6,12 +6,13 @@ import widgets/tooltips
 import ./aim
 import ./at_the_saw { AtTheSaw }
 import ./commands
+import ./cut_list { Cuts }
 import ./example
 import ./icon_button { IconButton }
 import ./job_menu { JobMenu }
-import ./lists { Cuts, Leftovers }
 import ./parts_list { PartsList }
 import ./planning
+import ./rack_list { Leftovers }
 import ./sheet { Sheet }
 import ./stage { Stage }
 import ./verdict { Verdict }

@@ -4,12 +4,13 @@ import icons { Icon }
 import extra/data_table { column }
 import widgets/dialog
 import ./board { Face }
+import ./cut_list { CutTable }
 import ./icon_button { CloseButton }
 import ./job { Part }
 import ./layout { Layout }
-import ./lists { CutTable, LeftoverTable, about_new_numbers }
 import ./marks { Legend, Marks }
 import ./plan { Plan }
+import ./rack_list { LeftoverTable, about_new_numbers }
 import ./verdict { Account, Shortages }
 import ./wood { Wood }
 import ./words { blank_size_of, finished_size_of, mm, size_of }
