@@ -45,5 +45,6 @@ pub view CutTable(layout: Layout, parts: List<Part>, page_size: Int = usual_page
     label="Cuts for board {layout.board.id}"
     pages_label="Pages of cuts"
     empty={why_uncut(layout, parts)}
+    own_text={(_, _) => none}
   />
 }

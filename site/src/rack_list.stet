@@ -75,14 +75,15 @@ pub view LeftoverTable(plan: Plan, page_size: Int = usual_page_size) {
     label="Leftovers"
     pages_label="Pages of leftovers"
     empty="Nothing that's left is worth keeping."
-  >
-    view cell(row, field, text) {
-      match field {
-        "length" => "{mm(row.length)}"
-        "width" => "{mm(row.width)}"
-        "new_number" if row.new_number is none => "Not taken"
-        else => "{text}"
-      }
-    }
-  </PagedTable>
+    own_text={own_text_of}
+  />
+}
+
+fn own_text_of(row: LeftoverRow, field: Str) -> Text? {
+  match field {
+    "length" => mm(row.length)
+    "width" => mm(row.width)
+    "new_number" if row.new_number is none => "Not taken"
+    else => none
+  }
 }
