@@ -1,28 +1,54 @@
 # Cutting Around Knots
 
-A web page that divides rough boards into the parts that a joiner needs, and allows blemishes only
-where they won't show. It runs in the browser, with no server. It's written in Stet, whose pages
-are experimental, and it has been tried only in Chromium.
+This web page helps a joiner to cut costly boards without guesswork. You paint the knots, sapwood
+and splits on each board, and list the parts that you need. The page keeps splits out of every part
+and blemishes off every face that will show. It gives you a marked board, the cuts in order, and the
+leftovers that are worth keeping.
+
+## Running it
+
+The page runs in the browser, with no server. It's written in Stet, whose pages are experimental,
+and it has been tried only in Chromium. You need Stet and Node 22.15, and Chromium for the tests.
 
     stet run --watch    # serves it at http://127.0.0.1:8080
     stet prove          # proves the claims
-    stet test           # runs the tests, which need Node 22.15 and Chromium
+    stet test           # runs the tests
     stet release        # writes the site to site/dist
 
-## Using it
+## A first job
 
-1. Give each board its size and thickness, and paint its knots, sapwood and splits on both faces.
-   The underside is drawn as you'd see it after rolling the board toward you.
-2. List the parts at their finished sizes, and say whether both faces, one or neither will be seen.
-   Set the allowances for trimming and planing them, and for how far a split runs on.
-3. The page plans the job lengthwise first and crosswise first after every change. It marks the
-   better plan on the boards, and you can choose the other. The tabs of the boards that it opens are
-   marked, and a part that's left out gets a reason.
-4. Read the cuts in order, watch them with **Step through**, or print the **Cutting sheet**.
-5. Choose **New job from the leftovers** in the Job menu, and the pieces under "Back on the rack"
-   become the next job's boards, with their paint. Chalk each with its new number from that list.
+A first visit shows an example, which is a cockpit table. These steps plan a smaller job of your
+own. All sizes are in millimetres.
 
-The job is kept in the browser, and can be saved to a file. Press `?` for the keys.
+1. Open the **Job** menu and choose **New job**. You get one clean board of 1800 × 200.
+2. Choose **Add a part**. You get Part 1, which is 300 × 50 and has one face seen.
+3. The page plans the job both ways. It shows **Crosswise first**, and marks it Better.
+4. "Cuts for board 1" gives the cuts. The kerf, which is the wood that the saw takes, is 3 mm.
+
+   | No. | Take | Cut | You get |
+   |-|-|-|-|
+   | 1 | Board 1, 1800 × 200 | Crosscut 300 mm from the left end | Piece A + Leftover |
+   | 2 | Piece A, 300 × 200 | Rip 50 mm from the far edge | Part 1 (top shows) + Leftover |
+
+5. "Back on the rack" lists the two leftovers.
+
+   | Board | Length | Width | Thickness | Condition | New number |
+   |-|-|-|-|-|-|
+   | 1 | 1497 | 200 | 25 | Clear on both faces | 1 |
+   | 1 | 300 | 147 | 25 | Clear on both faces | 2 |
+
+6. "Where board 1 goes" has 15,000 mm² in parts, 343,500 in leftovers, 1,500 in sawdust and 0 in
+   waste, which is all of the board.
+7. Choose **New job from the leftovers** in the Job menu, and then **Replace it**. The two pieces
+   become boards 1 and 2 of the next job, so chalk those numbers on them.
+
+For a real job, enter each board's size, and drag on both faces to paint its flaws. The underside is
+drawn as you'd see it after rolling the board toward you. List the parts at their finished sizes,
+say which faces will be seen, and set your allowances for trimming and planing.
+
+The page plans again after every change. It marks the tabs of the boards to fetch, and gives a
+reason for any part that's left out. At the saw, use **Step through** or print the
+**Cutting sheet**. The Job menu saves the job to a file, and `?` lists the keys.
 
 ## The rules
 
@@ -44,10 +70,11 @@ The job is kept in the browser, and can be saved to a file. Press `?` for the ke
 - Paint that's beyond a shortened or narrowed board's edges is kept, but it isn't on either face and
   doesn't run on. It shows again if the board is made larger.
 - Near and far are as the board lies, so the brush's place on the underside is from the near edge.
-- A click or tap that closes one of the page's menus or dialogs changes no paint. Nor does the second
-  half of a double click that began away from the board, which is a press within half a second and
-  40 pixels of the first half's end. After a part's list of seen faces closes, or a file is chosen,
-  that half second covers the whole board. Dabs on the board paint however quick they are.
+- A click or tap that closes one of the page's menus or dialogs changes no paint. Nor does the
+  second half of a double click that began away from the board, which is a press within half a
+  second and 40 pixels of the first half's end. After a part's list of seen faces closes, or a file
+  is chosen, that half second covers the whole board. Dabs on the board paint however quick they
+  are.
 - **A click that closes the browser's right-click menu may paint,** since the page can't tell.
 
 ### Fitting the parts
@@ -63,12 +90,12 @@ The job is kept in the browser, and can be saved to a file. Press `?` for the ke
 ### Choosing a plan
 
 - Lengthwise first means that a full-length strip is ripped to its width before it's crosscut, and
-  crosswise first is the opposite. Smaller pieces are cut either way. **A plan cuts all of its boards
-  the same way first,** so it can miss a part that one board each way would give.
+  crosswise first is the opposite. Smaller pieces are cut either way. **A plan cuts all of its
+  boards the same way first,** so it can miss a part that one board each way would give.
 - A board is opened if any part comes from it, and each plan's card says how many it opens.
 - The better plan puts more wood into parts, or else keeps more split-free wood in unopened boards,
-  or else leaves more over, or else has fewer cuts. Parts count by area, and the other two by volume,
-  so the better plan's card may show less area left over.
+  or else leaves more over, or else has fewer cuts. Parts count by area, and the other two by
+  volume, so the better plan's card may show less area left over.
 - The search aims for that order both ways, but may miss the best choice of boards. Where its trials
   tie on parts and on unopened wood, it goes by more than the leftovers' volume. It favours large
   and clear pieces, and counts each cut as a small cost.
@@ -85,6 +112,7 @@ The job is kept in the browser, and can be saved to a file. Press `?` for the ke
 
 - A plan that's out of date is faded, and can't be printed or stepped through. A step-through that
   has begun keeps its cuts if another tab changes the job, and shows a warning.
+- The cuts are numbered on a board's top face, unless it has more than 60.
 - A mark on a board is labelled with its part's finished size, and the sheet gives the blank's.
 - **A mark that's drawn under 30 × 11 pixels has no label,** and so no eye to say that its face
   shows. At the saw, zooming in brings out the label once there's room. On paper, go by the steps.
@@ -97,7 +125,8 @@ The job is kept in the browser, and can be saved to a file. Press `?` for the ke
 
 ### Keeping the leftovers
 
-- A leftover has no split, and is at least the size that you set. Splits are trimmed off to make one.
+- A leftover has no split, and is at least the size that you set. Splits are trimmed off to make
+  one.
 - An unopened board has no cuts, and goes back on the rack at its full size, even if it's small or
   split. In the figures, its split-free wood is left over and the rest is waste. That counts even
   wood between splits that's too small to use, so a board that's riddled with them is overvalued.
@@ -107,8 +136,8 @@ The job is kept in the browser, and can be saved to a file. Press `?` for the ke
 - "Back on the rack", on the page and the sheet, gives each piece's number in that job, or says "Not
   taken". On taking them, the page says to chalk the new numbers. To read them again after that, use
   the old job's sheet, or Undo and then Redo.
-- **Pieces of one size from one board can be told apart only by their flaws,** since the rack doesn't
-  say where on its board a piece lay.
+- **Pieces of one size from one board can be told apart only by their flaws,** since the rack
+  doesn't say where on its board a piece lay.
 - An unopened board is carried forward as it is, apart from its number, even with paint beyond its
   edges. Any other leftover keeps its thickness, lies as it did in its old board, and loses any
   tenths from its right end and its near edge.
@@ -120,7 +149,8 @@ The job is kept in the browser, and can be saved to a file. Press `?` for the ke
 ### Saving, replacing and undoing
 
 - The job is kept in the browser. If it can't be saved there, the page says so until it can, and
-  asks before it's left.
+  asks before it's left. If what's saved can't be read, the page says so, and shows the job that an
+  earlier version saved, or else the example.
 - The settings are the kerf, the least leftover and the allowances. A new job and a job from the
   leftovers keep them, but the example and a file bring their own.
 - The page asks before it replaces a job that has work in it, since Undo doesn't outlast a reload.
@@ -128,8 +158,8 @@ The job is kept in the browser, and can be saved to a file. Press `?` for the ke
   if the settings will change.
 - If another tab changes the settings while the page asks, nothing is replaced, and the page says
   so. For a job from the leftovers, that goes for any change to the job or the plan.
-- Replacing the job, in any way, is one step for Undo, even if nothing changes. **Undo keeps the last
-  100 steps,** until the page is reloaded or another tab changes the job.
+- Replacing the job, in any way, is one step for Undo, even if nothing changes. **Undo keeps the
+  last 100 steps,** until the page is reloaded or another tab changes the job.
 - The example, and jobs and files from before there were thicknesses, have boards 25 thick, parts
   with no thickness and allowances of 0.
 
@@ -145,7 +175,7 @@ on into, and a blank is a part as it's sawn, with its allowances.
 
 | Rule | Where |
 |-|-|
-| No blank has a split, on either face. | `board.stet`, `layout.stet` |
+| No blank has a split, on either face. | `splits.stet`, `layout.stet` |
 | No finished part has a blemish on a face that will be seen. If only one will, that's the face that the plan chose. | `layout.stet` |
 | A blank that's trimmed by the allowances has exactly its part's size, with its length along the grain. | `layout.stet` |
 | A part's board is at least as thick as the part plus the allowance on both faces. | `layout.stet` |
@@ -155,7 +185,7 @@ on into, and a blank is a part as it's sawn, with its allowances.
 | The areas of parts, leftovers, sawdust and waste are each right, and add up to exactly the board, whether or not it's opened. | `layout.stet`, `plan.stet` |
 | A leftover is an unopened board, or else has no split and is at least the size that you set. Its condition, such as "Clear on one face", is right. | `layout.stet` |
 | A board that gives no part has no cuts. | `layout.stet` |
-| Split wood never counts in the area that's left over, even in an unopened board. | `board.stet`, `layout.stet` |
+| Split wood never counts in the area that's left over, even in an unopened board. | `split_free.stet`, `layout.stet` |
 | No piece that could be a leftover without another cut is called waste. | `layout.stet` |
 | Only listed parts are cut, never more of one than are wanted, and each is counted rightly. | `plan.stet` |
 | Wherever the search placed a part, the cuts leave its blank as one piece. | `layout.stet`, `plan.stet` |
@@ -165,7 +195,7 @@ on into, and a blank is a part as it's sawn, with its allowances.
 It's also proved that a finished stroke changes just its own squares on its own face, as its tool
 should, and that no tool but the eraser takes a split away (`brush.stet`).
 
-And these are proved of a new job from a plan's leftovers:
+These rules are proved of a new job from a plan's leftovers:
 
 | Rule | Where |
 |-|-|
@@ -187,78 +217,79 @@ have claims of their own (`geometry.stet`, `board.stet`, `sawing.stet`).
 
 ## What's checked as it runs
 
-- Each proposal, as above. If one fails, or the search breaks down, the page shows an error and no
-  plan until the job changes. Page tests see that, by putting faulty searches in the real one's
-  place. A panic in the search was only tried by hand.
-- A job's limits, whenever one is typed, opened or read from the browser's storage.
+Each of the search's proposals is checked, as above. If one fails, or the search breaks down, the
+page shows an error and no plan until the job changes. Page tests see that by putting faulty
+searches in the real one's place, but a panic in the search was only tried by hand. A job's limits
+are checked whenever it's typed, opened or read from the browser's storage.
 
 ## What's only tested
 
-- **That the search cuts the parts.** It can miss the best plan, and can leave out a part that
-  could have fitted. A test makes 50 tight jobs that are known to fit, and expects 45 to be cut in
-  full. Those have no thicknesses or allowances. Generated jobs, which do, are sawn by a separate
-  model, which also checks that no offcut could have held a missing part's blank.
-- **That it keeps boards whole.** It can miss the best choice of boards, most of all with many
-  boards or a tight fit. Generated jobs of four boards and up to four parts, all of one width but
-  of any thicknesses, have to keep as much wood unopened as trying every way does. Tight jobs that
-  are given a large spare board may open more wood for it in one plan at most.
-- **That it saves teak.** Small jobs have to get their known best leftovers. Over 12 roomy jobs, 88%
-  of the spare wood has to be left over, and there are limits on how much of it is unopened or
-  clear, how large the pieces are and how many cuts it takes. Those limits are just short of what
-  the search does today, so they show that it hasn't got worse, and not that it's the best.
-- **That splits are trimmed off.** In generated jobs, no leftover could be sawn out of any waste.
-- **That each plan goes lengthwise or crosswise first,** as described above, in generated jobs.
-- **The steps' words.** A model joiner saws generated jobs, the example and a board with over 700
-  lettered pieces by the words alone, with any blade that can be entered. He has to end with the
-  right leftovers, and with each blank in its marked place, on a board that's thick enough. Trimmed
-  by the allowances, it has to be its part's size with a good face showing, even if parts share a
-  name. He takes no face for granted, and the last words have to turn over just the right pieces.
-- **That a choice of plan stays with its job,** against a model, through edits, files, Undo, Redo
-  and reloads. Other tests cover two tabs, full storage, and that each replacement is one of Undo's
-  100 steps.
-- **That no setting goes without a question,** for each setting and each way of replacing a job.
-- That the Better mark goes on the plan that's judged better, and the count and the marked tabs of
-  the boards that are opened.
-- That jobs, files and choices from earlier versions of the page still open, and that the example
-  and three other jobs get just the plans that they did before there were allowances.
-- **That a plan which is out of date can't be printed** or stepped through, whichever tab changed
-  the job.
-- **That the leftovers are taken from the plan that's shown,** and never from one that's out of date
-  or has changed since the page asked. Tests also cover the order of pieces with the same area, the
-  page's counts, and that Undo brings back the old job with its choice.
-- That the page and the sheet show each piece's new number, however the rack is sorted.
-- The reason that's given for a missing part, and that a saved job comes back with the same plans.
-- **That only a stroke that's meant for the board paints.** The Job menu and each dialog are closed
-  over the board with a double click and a double tap. A page that's too busy to hear the second
-  half in time was only tried by hand.
-- That a part's label and eye show at the saw just when there's room, at each zoom.
-- Where the brush puts its paint, and all that the page draws. Page tests read these back, along
-  with Undo, files, two tabs, full storage, printing and a phone's screen.
-- That the job is saved where Stet restores it after a crash. A real kill was only tried by hand.
+**The search can miss the best plan.** It can leave out a part that could have fitted, or open the
+wrong boards, most of all with many boards or a tight fit. These tests say how well it does.
 
-In Chromium the example took about 0.5 s to load and plan. A job at all of the limits took about a
-second on clean boards, and about 5 s with 600 scattered flaws on each, or up to 7 s with allowances
-too. The search runs in a worker, and its work doesn't depend on the clock, so a job always gets the
-same plans. Taking such a job's leftovers and planning the new job took about 2 s in a page test.
-After a zoom at the saw, fitting the labels took about 0.1 s for 250 parts, and 2 to 4 s with all
-3,960 on one board, whose pieces take 10 s to draw.
+- Of 50 tight jobs that are known to fit, 45 have to be cut in full. Those have no thicknesses or
+  allowances. A large spare board may make such jobs open more wood in one plan at most.
+- A separate model saws generated jobs, which do have them. No offcut may be able to hold a missing
+  part's blank, no waste may hold a leftover, and each plan has to go its own way first.
+- Generated jobs of four boards and up to four parts, all of one width but of any thicknesses, have
+  to keep as much wood unopened as trying every way does.
+- Small jobs have to get their known best leftovers. Over 12 roomy jobs, 88% of the spare wood has
+  to be left over, within limits on its size, its clearness, how much is unopened and the number of
+  cuts. Those are just short of what the search does today, so they only show that it's no worse.
+
+**The steps' words are tested by a model joiner.** He saws generated jobs, the example and a board
+with over 700 lettered pieces by the words alone, with any blade that can be entered. He has to end
+with the right leftovers, and with each blank in its marked place on a board that's thick enough.
+Each has to trim to its part's size with a good face showing, even if parts share a name. He takes
+no face for granted, and the last words have to turn over just the right pieces.
+
+**The page is tested in a browser,** where the tests read back what it draws and says.
+
+- They cover where the brush paints, and that only a stroke that's meant for the board does. A page
+  that's too busy to hear a double click's second half in time was only tried by hand.
+- They cover the Better mark, the opened boards, the reason for a missing part, the labels at each
+  zoom, the rack's order and new numbers, printing, a phone's screen and "A first job".
+- They check that a plan which is out of date can't be printed, stepped through or have its
+  leftovers taken, whichever tab changed the job, and that the leftovers are the shown plan's.
+- They follow a choice of plan against a model, through edits, files, Undo, Redo and reloads.
+- They try each setting with each way of replacing a job, and count Undo's 100 steps.
+- They cover two tabs and full storage, and that the job is saved where Stet restores it after a
+  crash. A real kill was only tried by hand.
+
+Other tests check that a saved job comes back with the same plans, that jobs, files and choices from
+earlier versions still open, and that the example and three other jobs get their recorded plans.
+
+## How long it takes
+
+The search runs in a worker, and its work doesn't depend on the clock, so a job always gets the same
+plans. In Chromium the example took about 0.5 s to load and plan. A job at all of the limits took
+about a second on clean boards, and about 5 s with 600 scattered flaws on each, or up to 7 s with
+allowances too. Taking such a job's leftovers and planning the new job took about 2 s in a page
+test.
+
+After a zoom at the saw, fitting the labels took about 0.1 s for 250 parts. It took 2 to 4 s with
+all 3,960 on one board, whose pieces take 10 s to draw.
 
 ## The code
 
-It's all in site/src.
+The code is all in site/src.
 
-| | |
+| Layer | Files |
 |-|-|
-| The rules | `geometry`, `board`, `job`, `sawing`, `layout`, `plan`, and for the next job `rack` and `offcut` |
-| The search | `survey` indexes the good wood, `bench` is one trial, `search` varies the trials, `sparing` lists the boards that it might do without, and `obstacle` explains a miss |
-| Other plain code | `brush`, `steps`, `figure`, `words`, `example` |
-| The state | `workshop` has the job, its choice of plan and Undo, `planning` runs the search and has the plans, and `aim` knows whether a press is meant for the board |
-| The views | `app`, and the rest |
+| The rules | They're in `geometry`, `board` with its parts `splits` and `split_free`, `job`, `sawing`, `layout` and `plan`. `rack` and `offcut` make the next job. |
+| The search | `survey` indexes the good wood, `bench` holds one trial's wood, `search` varies the trials, `sparing` lists the boards that it might do without, and `obstacle` explains a miss. |
+| Other plain code | `replacement` says when to ask before a job is replaced. The rest is `brush`, `steps`, `figure`, `words` and `example`. |
+| The state | `saved_work` keeps the job and its choice of plan in the browser, `workshop` has the edits and Undo, `planning` has the plans, and `aim` knows whether a press is meant for the board. |
+| The views | They're in `app` and the other files. |
+
+The tests of x.stet are in x.tests. The search has more in the search_*.tests files, and whatever an
+earlier version saved is in older_jobs.tests. Shared helpers are in helpers.tests, and those for
+page tests are in visiting.tests.
 
 The page uses Stet's look, data tables, tabs, dialogs, popover, toasts, tooltips, shortcuts, file
-button, undo and icons, and extra/zoomable at the saw. These parts were left out:
+button, undo and icons, and extra/zoomable at the saw. It leaves out these parts.
 
-- extra/zoomable on the painted faces, since a drag there has to paint. They have zoom buttons.
-- The data table's `grid` for the parts, since plain fields need no second tap on a phone.
-- extra/sortable, since the order of boards and parts isn't the joiner's to decide.
-- extra/panes, since a long board needs the window's whole width.
+- The painted faces have zoom buttons and not extra/zoomable, since a drag there has to paint.
+- The parts have plain fields and not the data table's `grid`, which needs a second tap on a phone.
+- There's no extra/sortable, since the order of boards and parts isn't the joiner's to decide.
+- There's no extra/panes, since a long board needs the window's whole width.
